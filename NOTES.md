@@ -1,0 +1,16 @@
+# Notes
+
+## Open questions about the spec
+- **Who gets a bye?** Here a round has a number of byes, which go to the best seeds left if it's reseeded, and to the top lines of the bracket if it isn't. A bye can't be given to a team by name.
+- **What does a round that isn't reseeded do?** Here it's the usual fixed bracket: a winner takes the better of its game's two lines, and the top line meets the bottom one.
+- **Who hosts?** Here it's the better seed, even in a fixed bracket, unless the round has a site of its own.
+- **Do win chances depend on the round or the site?** Here a pair of teams has one chance, wherever and whenever they meet.
+- **May a result come before the results that lead to its game?** Here it's refused until the other results make its game certain, since a mistyped name would otherwise knock out teams that never lost.
+- **Are there conferences?** Here there's one bracket with one list of seeds. Two conferences that are reseeded apart take a file each, which leaves out the final between them.
+
+## Rules that must always hold
+1. In each round, every team that's still in plays exactly once or has a bye, and no team that's out comes back.
+2. The pairings are the ones that I'd get by hand, which is what the plain version does.
+3. The chances of the ways that a round can turn out add up to one, within rounding.
+4. A matchup or a city is called certain or impossible only because of the bracket's rules and the results that I entered. A win chance never does it, not even 0% or 100%, and nor does rounding.
+5. A result that I entered holds in every outcome, and one that's refused changes nothing.
