@@ -32,3 +32,42 @@ pub fn Draw.teams(self) -> List<Int> {
   for (host, visitor) in @games { teams.extend([host, visitor]) }
   teams
 }
+
+pub data Round { byes: Int, is_reseeded: Bool }
+
+// `chances[a][b]` is the chance that a beats b, and a result is a winner and a loser.
+pub data Playoff { rounds: List<Round>, chances: List<List<F64>>, results: List<(Int, Int)> }
+
+// One way for the whole playoff to go. Its last draw has only the champion, with a bye.
+pub data History { draws: List<Draw>, chance: F64 }
+
+// Plays out every history by itself, with nothing merged.
+pub fn Playoff.histories(self) -> List<History> {
+  var histories = List<History>()
+  everyone = List.filled_by(@chances.size, team => team)
+  @play_on(History { draws: [], chance: 1.0 }, everyone, edit histories)
+  histories
+}
+
+fn Playoff.play_on(self, so_far: History, lineup: [Int], edit histories: List<History>) {
+  round = @rounds.get(so_far.draws.size) else {
+    champion = draw(lineup, 1, false)
+    histories.push(History { draws: so_far.draws + [champion], chance: so_far.chance })
+    return
+  }
+
+  drawn = draw(lineup, round.byes, round.is_reseeded)
+  for upsets in 0..1 << drawn.games.size {
+    survivors = drawn.survivors(upsets)
+    var chance = so_far.chance, fits_results = true
+    for (host, visitor) in drawn.games {
+      (winner, loser) = if survivors.has(host) { (host, visitor) } else { (visitor, host) }
+      if @results.has((loser, winner)) { fits_results = false }
+      if not @results.has((winner, loser)) { chance *= @chances[winner][loser] }
+    }
+
+    if fits_results {
+      @play_on(History { draws: so_far.draws + [drawn], chance }, survivors, edit histories)
+    }
+  }
+}

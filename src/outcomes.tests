@@ -1,0 +1,79 @@
+import random
+import ./plain
+import ./samples { FewTeams, is_close }
+
+fn stages_of(playoff: plain.Playoff) -> List<Stage> {
+  enumerate(samples.schedule(playoff), samples.chances(playoff), samples.results(playoff))
+}
+
+fn teams_in(draw: Row) -> List<Int> {
+  draw.filter(team => team != pairing.vacant).map(team => Int(team))
+}
+
+fn expect_plain_outcomes(playoff: plain.Playoff) {
+  histories = playoff.histories()
+  stages = stages_of(playoff)
+  expect stages.size == playoff.rounds.size + 1
+  for round, stage in stages {
+    var expected = Map<List<Int>, F64>()
+    for history in histories {
+      expected.get_or_insert(history.draws[round].teams(), 0.0) += history.chance
+    }
+
+    expect stage.outcomes.map(outcome => teams_in(outcome.draw)).sorted()
+      == expected.keys().sorted()
+    for outcome in stage.outcomes {
+      expect is_close(outcome.chance, expected.get(teams_in(outcome.draw)) else -1.0)
+    }
+  }
+}
+
+test "the draws and their chances are the plain version's" (teams: FewTeams, seed: u64) {
+  expect_plain_outcomes(samples.playoff_under_way(teams, seed))
+}
+
+test "so are those of sixteen teams, with no results" {
+  set_time_limit(120s)
+  var rng = random.new(16)
+  rounds = [false, true, false, true].map(is_reseeded => plain.Round { byes: 0, is_reseeded })
+  chances = samples.any_chances(16, edit rng)
+  expect_plain_outcomes(plain.Playoff { rounds, chances, results: [] })
+}
+
+type Teams = Int where 2 <= it <= 16
+
+test "each round's chances add up to one" (teams: Teams, seed: u64) {
+  for stage in stages_of(samples.playoff_under_way(teams, seed)) {
+    var total = 0.0
+    for outcome in stage.outcomes { total += outcome.chance }
+    expect is_close(total, 1.0)
+  }
+}
+
+test "every survivor has exactly one seat, and nobody who's out has one" (teams: Teams, seed: u64) {
+  playoff = samples.playoff_under_way(teams, seed)
+  var out = List<Int>()
+  for stage in stages_of(playoff) {
+    for outcome in stage.outcomes {
+      seated = teams_in(outcome.draw)
+      expect seated.size == stage.shape.entrants() and Set.of(seated).size == seated.size
+      expect seated.all(team => team < teams and not out.has(team))
+    }
+
+    // A game that has a result is in every draw of its round.
+    for at in 0..stage.shape.games {
+      Game { host, visitor } = stage.shape.game(stage.outcomes[0].draw, at)
+      if playoff.results.has((Int(host), Int(visitor))) { out.push(visitor) }
+      if playoff.results.has((Int(visitor), Int(host))) { out.push(host) }
+    }
+  }
+
+  expect out.size == playoff.results.size
+}
+
+test "win chances don't change which draws are listed" (teams: Teams, seed: u64) {
+  playoff = samples.playoff_under_way(teams, seed)
+  tossups = plain.Playoff { ..playoff, chances: List.filled(teams, List.filled(teams, 0.5)) }
+  expect stages_of(playoff).map(stage => stage.outcomes.map(outcome => outcome.draw))
+    == stages_of(tossups).map(stage => stage.outcomes.map(outcome => outcome.draw))
+}
