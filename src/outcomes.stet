@@ -24,7 +24,7 @@ pub type Schedule = List<Shape>
 pub data Outcome { draw: Row, chance: F64 }
 
 // All the different draws that a round can have.
-pub data Stage { shape: Shape, outcomes: List<Outcome> }
+pub data Stage { shape: Shape, outcomes: List<Outcome> } where not outcomes.is_empty()
 
 // The title is treated as one more round, in which the champion has a bye.
 const title = Shape { byes: 1, games: 0, is_reseeded: false }

@@ -1,10 +1,6 @@
 import random
 import ./plain
-import ./samples { FewTeams, is_close }
-
-fn stages_of(playoff: plain.Playoff) -> List<Stage> {
-  enumerate(samples.schedule(playoff), samples.chances(playoff), samples.results(playoff))
-}
+import ./samples { FewTeams, is_close, stages_of }
 
 fn teams_in(draw: Row) -> List<Int> {
   draw.filter(team => team != pairing.vacant).map(team => Int(team))

@@ -71,3 +71,19 @@ fn Playoff.play_on(self, so_far: History, lineup: [Int], edit histories: List<Hi
     }
   }
 }
+
+// The verdict is "impossible", "possible" or "certain".
+pub data Odds { verdict: Text, chance: F64 }
+
+pub fn odds(histories: [History], round: Int, happens: fn(Draw) -> Bool) -> Odds {
+  var ways = 0, chance = 0.0
+  for history in histories {
+    if happens(history.draws[round]) {
+      ways += 1
+      chance += history.chance
+    }
+  }
+
+  if ways == 0 { return Odds { verdict: "impossible", chance } }
+  Odds { verdict: if ways == histories.size { "certain" } else { "possible" }, chance }
+}

@@ -1,6 +1,6 @@
 // Makes playoffs for the tests, and turns them into the program's types.
 import random
-import ./outcomes { Results, Schedule, WinChances }
+import ./outcomes { Results, Schedule, Stage, WinChances }
 import ./pairing { Shape }
 import ./plain
 
@@ -78,6 +78,10 @@ pub fn results(playoff: plain.Playoff) -> Results {
   var lost_to = outcomes.no_results
   for (winner, loser) in playoff.results { lost_to[loser] = u8(winner) }
   lost_to
+}
+
+pub fn stages_of(playoff: plain.Playoff) -> List<Stage> {
+  outcomes.enumerate(schedule(playoff), chances(playoff), results(playoff))
 }
 
 pub fn is_close(a: F64, b: F64) -> Bool { (a - b).abs() <= 1e-12 }

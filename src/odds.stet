@@ -1,0 +1,74 @@
+// Adds up a round's outcomes into the odds of each matchup, bye and venue.
+import arrays
+import ./outcomes { Stage }
+import ./pairing { Game, Shape, Team, max_teams }
+
+pub type Verdict = impossible | possible | certain
+
+// The verdict never comes from the chance. Something that's possible may have a chance of 0 or 1.
+pub data Odds { verdict: Verdict, chance: F64 }
+
+// What's known of one event, such as a matchup, from the outcomes so far.
+data Tally {
+  is_seen: Bool = false,
+  streak: Size = 0,  // How many outcomes have had it, from the first until one that didn't.
+  chance: F64 = 0.0,
+}
+
+// Notes that the outcome at this position has the event.
+fn Tally.add(edit self, position: Size, chance: F64) {
+  @is_seen = true
+  if @streak == position { @streak += 1 }
+  @chance += chance
+}
+
+fn Tally.odds(self, outcome_count: Size) -> Odds {
+  if not @is_seen { return Odds { verdict: :impossible, chance: 0.0 } }
+  Odds { verdict: if @streak == outcome_count { :certain } else { :possible }, chance: @chance }
+}
+
+// Indexed by the host, and then the visitor.
+pub type MatchupOdds = [[Odds; max_teams]; max_teams]
+
+pub fn of_matchups(stage: Stage) -> MatchupOdds {
+  var tallies = [[Tally {}; max_teams]; max_teams]
+  for position, outcome in stage.outcomes {
+    for at in 0..stage.shape.games {
+      game = stage.shape.game(outcome.draw, at)
+      tallies[game.host][game.visitor].add(position, outcome.chance)
+    }
+  }
+
+  arrays.map(tallies, row => arrays.map(row, tally => tally.odds(stage.outcomes.size)))
+}
+
+// For the title's stage, these are each team's odds of being champion.
+pub fn of_byes(stage: Stage) -> [Odds; max_teams] {
+  var tallies = [Tally {}; max_teams]
+  for position, outcome in stage.outcomes {
+    for team in outcome.draw[..stage.shape.byes] { tallies[team].add(position, outcome.chance) }
+  }
+
+  arrays.map(tallies, tally => tally.odds(stage.outcomes.size))
+}
+
+// A round has at most one venue for each team. Teams may share one.
+pub type Venue = Int where 0 <= it < max_teams
+
+const max_games = max_teams / 2
+
+// `venues` says where each team would host. In the result, `[venue][n]` is the odds that the venue
+// has more than n games.
+pub fn of_venues(stage: Stage, venues: [Venue; max_teams]) -> [[Odds; max_games]; max_teams] {
+  var tallies = [[Tally {}; max_games]; max_teams]
+  for position, outcome in stage.outcomes {
+    var hosted = [u8(0); max_teams]
+    for at in 0..stage.shape.games {
+      venue = venues[stage.shape.game(outcome.draw, at).host]
+      tallies[venue][hosted[venue]].add(position, outcome.chance)
+      hosted[venue] += 1
+    }
+  }
+
+  arrays.map(tallies, row => arrays.map(row, tally => tally.odds(stage.outcomes.size)))
+}
