@@ -3,6 +3,7 @@ import random
 import ./outcomes { Results, Schedule, Stage, WinChances }
 import ./pairing { Shape }
 import ./plain
+import ./playoff { Bracket, Entrant, Round }
 
 // Few enough teams for the plain version to play out quickly.
 pub type FewTeams = Int where 2 <= it <= 9
@@ -33,9 +34,9 @@ pub fn any_playoff(teams: Int, edit rng: random.Rng) -> plain.Playoff {
 }
 
 // The first results of some history, in the order that they could arrive.
-pub fn any_results(playoff: plain.Playoff, edit rng: random.Rng) -> List<(Int, Int)> {
-  var results = List<(Int, Int)>(), lineup = List.filled_by(playoff.chances.size, team => team)
-  for round in playoff.rounds {
+pub fn any_results(sample: plain.Playoff, edit rng: random.Rng) -> List<(Int, Int)> {
+  var results = List<(Int, Int)>(), lineup = List.filled_by(sample.chances.size, team => team)
+  for round in sample.rounds {
     draw = plain.draw(lineup, round.byes, round.is_reseeded)
     lineup = draw.survivors(rng.below(256))
     var played = draw.games.map(((a, b)) => if lineup.has(a) { (a, b) } else { (b, a) })
@@ -49,14 +50,14 @@ pub fn any_results(playoff: plain.Playoff, edit rng: random.Rng) -> List<(Int, I
 
 pub fn playoff_under_way(teams: Int, seed: u64) -> plain.Playoff {
   var rng = random.new(seed)
-  var playoff = any_playoff(teams, edit rng)
-  playoff.results = any_results(playoff, edit rng)
-  playoff
+  var sample = any_playoff(teams, edit rng)
+  sample.results = any_results(sample, edit rng)
+  sample
 }
 
-pub fn schedule(playoff: plain.Playoff) -> Schedule {
-  var shapes = List<Shape>(), left = playoff.chances.size
-  for round in playoff.rounds {
+pub fn schedule(sample: plain.Playoff) -> Schedule {
+  var shapes = List<Shape>(), left = sample.chances.size
+  for round in sample.rounds {
     games = (left - round.byes) / 2
     shapes.push(Shape { byes: round.byes, games, is_reseeded: round.is_reseeded })
     left -= games
@@ -65,23 +66,32 @@ pub fn schedule(playoff: plain.Playoff) -> Schedule {
   shapes
 }
 
-pub fn chances(playoff: plain.Playoff) -> WinChances {
+pub fn chances(sample: plain.Playoff) -> WinChances {
   var grid: WinChances = [[0.5; 16]; 16]
-  for a, row in playoff.chances {
+  for a, row in sample.chances {
     for b, chance in row { grid[a][b] = chance }
   }
 
   grid
 }
 
-pub fn results(playoff: plain.Playoff) -> Results {
+pub fn results(sample: plain.Playoff) -> Results {
   var lost_to = outcomes.no_results
-  for (winner, loser) in playoff.results { lost_to[loser] = u8(winner) }
+  for (winner, loser) in sample.results { lost_to[loser] = u8(winner) }
   lost_to
 }
 
-pub fn stages_of(playoff: plain.Playoff) -> List<Stage> {
-  outcomes.enumerate(schedule(playoff), chances(playoff), results(playoff))
+pub fn bracket(sample: plain.Playoff) -> Bracket {
+  Bracket {
+    teams: List.filled_by(sample.chances.size, at => Entrant { name: "T{at}", city: "C{at}" }),
+    rounds: List.filled_by(sample.rounds.size, at => Round { name: "R{at}", site: none }),
+    schedule: schedule(sample),
+    chances: chances(sample),
+  }
+}
+
+pub fn stages_of(sample: plain.Playoff) -> List<Stage> {
+  outcomes.enumerate(schedule(sample), chances(sample), results(sample))
 }
 
 pub fn is_close(a: F64, b: F64) -> Bool { (a - b).abs() <= 1e-12 }
