@@ -1,0 +1,132 @@
+// Reads one line of a bracket file. README.md describes the format.
+import unicode
+import ./outcomes { Chance }
+import ./pairing { Team, TeamCount, max_teams }
+
+pub data Mistake { message: Text }
+
+// A team beats another in proportion to their strengths.
+pub type Strength = F64 where it > 0.0
+
+pub data TeamLine { team: Team, name: Text, city: Text, strength: Strength? }
+pub data RoundLine { name: Text, byes: TeamCount, is_reseeded: Bool, site: Text? }
+pub data Beats { winner: Text, loser: Text }
+
+pub type Statement = team(TeamLine) | round(RoundLine) | chance(Beats, Chance) | result(Beats)
+
+pub fn mistake(message: Str) -> Mistake { Mistake { message } }
+
+// Returns none for a line that's blank or only has a comment.
+pub fn parse(line: [u8]) -> Statement? {
+  words = split(line.utf8() else fail mistake("the line isn't UTF-8"))
+  match words {
+    [] => none
+    ["team", seed, name, "city", city] => :team(parse_team(seed, name, city, none))
+    ["team", seed, name, "city", city, "strength", strength] => {
+      :team(parse_team(seed, name, city, parse_strength(strength)))
+    }
+    ["round", name, ..] => :round(parse_round(name, words[2..]))
+    ["chance", winner, "beats", loser, chance] => {
+      :chance(Beats { winner, loser }, parse_chance(chance))
+    }
+    ["result", winner, "beats", loser] => :result(Beats { winner, loser })
+    else => fail expected(words[0])
+  }
+}
+
+table form_of(keyword: Str) -> Str {
+  "team"   => "team SEED NAME city CITY [strength NUMBER]"
+  "round"  => "round NAME [byes COUNT] [reseed] [at CITY]"
+  "chance" => "chance TEAM beats TEAM CHANCE"
+  "result" => "result TEAM beats TEAM"
+  else     => ""
+}
+
+fn expected(keyword: Str) -> Mistake {
+  form = form_of(keyword)
+  if form.is_empty() {
+    return mistake("expected team, round, chance or result, not {keyword}")
+  }
+
+  mistake("expected {form}, with quotes around a name that has spaces")
+}
+
+// Splits a line at spaces that aren't in quotes. A word that begins with # starts a comment.
+fn split(line: Str) -> List<Text> {
+  var words = List<Text>(), rest = line.trim_start()
+  while not rest.is_empty() and not rest.starts_with("#") {
+    (word, after) = first_word(rest)
+    if unicode.trim(word).is_empty() { fail mistake("a name can't be blank") }
+    if word.char_list().any(char => char.is_unsafe_to_print()) {
+      fail mistake("a word can't hold a control character")
+    }
+
+    words.push(unicode.trim(word))
+    rest = after.trim_start()
+  }
+
+  words
+}
+
+const spaces = ascii_set(" \t")
+
+fn first_word(text: Str) -> (Str, Str) {
+  if text.strip_prefix("\"") is some(quoted) {
+    (word, some(after)) = quoted.cut('"') else fail mistake("a quote isn't closed")
+    return (word, after)
+  }
+
+  end = text.find_in(spaces) else text.size
+  (text[..end], text[end..])
+}
+
+fn parse_team(seed: Str, name: Str, city: Str, strength: Strength?) -> TeamLine {
+  if seed.parse_digits(10) is some(number) and 1 <= number <= max_teams {
+    return TeamLine { team: u8(number - 1), name, city, strength }
+  }
+
+  fail mistake("a seed is a whole number from 1 to {max_teams}, not {seed}")
+}
+
+fn parse_strength(word: Str) -> Strength {
+  if word.to_float() is some(number) and number > 0.0 { return number }
+  fail mistake("a strength is a number above 0, not {word}")
+}
+
+fn parse_chance(word: Str) -> Chance {
+  whole = if word.ends_with("%") { 100.0 } else { 1.0 }
+  if word.trim_suffix("%").to_float() is some(number) and 0.0 <= number <= whole {
+    return number / whole
+  }
+
+  fail mistake("a chance is from 0% to 100%, or from 0 to 1, not {word}")
+}
+
+fn parse_byes(word: Str) -> TeamCount {
+  if word.parse_digits(10) is some(number) and 0 <= number <= max_teams - 2 { return Int(number) }
+  fail mistake("byes is a whole number from 0 to {max_teams - 2}, not {word}")
+}
+
+// Each option may be given once, in any order.
+fn parse_round(name: Str, options: [Text]) -> RoundLine {
+  var byes: TeamCount? = none, is_reseeded = false, site: Text? = none, at = 0
+  while at < options.size {
+    match options[at..] {
+      ["byes", count, ..] if byes is none => {
+        byes = parse_byes(count)
+        at += 2
+      }
+      ["reseed", ..] if not is_reseeded => {
+        is_reseeded = true
+        at += 1
+      }
+      ["at", city, ..] if site is none => {
+        site = city
+        at += 2
+      }
+      else => fail expected("round")
+    }
+  }
+
+  RoundLine { name, byes: byes else 0, is_reseeded, site }
+}
