@@ -68,7 +68,7 @@ fn split(line: Str) -> List<Text> {
   words
 }
 
-const spaces = ascii_set(" \t")
+const spaces = ascii_set(" \t\r")
 
 fn first_word(text: Str) -> (Str, Str) {
   if text.strip_prefix("\"") is some(quoted) {

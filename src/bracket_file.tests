@@ -1,0 +1,89 @@
+const three_teams = """
+  team 1 Ants city Austin strength 3
+  team 2 Bees city Boston strength 1
+  team 3 Cats city Camden strength 1
+  round Semi byes 1
+  round Final reseed at Denver
+
+  """
+
+fn problem(file: Str) -> Text {
+  _ = read(file) catch e {
+    return if e.line is some(line) { "{line}: {e.message}" } else { e.message }
+  }
+
+  "accepted"
+}
+
+fn changed(from: Str, to: Str) -> Text { problem(three_teams.replace(from, to)) }
+
+test "a file gives the teams, the rounds and the chances" {
+  bracket = read(three_teams).bracket
+  expect bracket.teams[1] == Entrant { name: "Bees", city: "Boston" }
+  expect bracket.rounds[1] == Round { name: "Final", site: "Denver" }
+  expect bracket.schedule[0] == Shape { byes: 1, games: 1, is_reseeded: false }
+  expect bracket.schedule[1] == Shape { byes: 0, games: 1, is_reseeded: true }
+  expect (bracket.chances[0][1], bracket.chances[1][0]) == (0.75, 0.25)
+}
+
+test "a chance line overrides the strengths of just its pair" {
+  chances = read("chance CATS beats ants 87.5%\n" + three_teams).bracket.chances
+  expect (chances[2][0], chances[0][2], chances[0][1]) == (0.875, 0.125, 0.75)
+}
+
+test "extreme strengths still give chances" {
+  chances =
+    read(three_teams.replace("h 3", "h 1e-308").replace("h 1\n", "h 1e308\n")).bracket.chances
+  expect (chances[0][1], chances[1][0], chances[1][2]) == (0.0, 1.0, 0.5)
+}
+
+test "teams and results may be in any order, in a file from Windows" {
+  file = "\u{feff}result Cats beats Ants\nresult Cats beats Bees\nresult Cats beats Bees\n"
+    + three_teams.replace("team 1", "team X").replace("team 2", "team 1").replace("X", "2")
+  under_way = read(file.replace("\n", "\r\n"))
+  expect under_way.bracket.teams.map(team => team.name).join(" ") == "Bees Ants Cats"
+  expect under_way.results[..3] == [u8(2), u8(2), none]
+}
+
+test "mistakes in the teams" {
+  expect problem("") == "a playoff needs at least 2 teams"
+  expect problem("team 1 A city B") == "a playoff needs at least 2 teams"
+  expect changed("team 3", "team 17") == "3: a seed is a whole number from 1 to 16, not 17"
+  expect changed("team 3", "team 1") == "3: seed 1 is already taken"
+  expect changed("team 2", "team 4") == "no team has seed 2"
+  expect changed("Cats", "ANTS") == "3: there's already a team called ANTS"
+}
+
+test "mistakes in the rounds" {
+  expect changed("byes 1", "") == "4: 3 teams with 0 byes leave one with no opponent"
+  expect changed("byes 1", "byes 3") == "4: 3 teams with 3 byes leave no game to play"
+  expect changed("reseed", "byes 1") == "5: 2 teams with 1 bye leave no game to play"
+  expect changed("Final", "semi") == "5: there's already a round called semi"
+  expect changed("round Final", "#") == "the rounds leave 2 teams, so another is needed"
+  expect changed("round", "#") == "the rounds leave 3 teams, so another is needed"
+  expect problem(three_teams + "round More") == "6: the champion is decided before this round"
+}
+
+test "mistakes in the chances" {
+  expect changed(" strength 3", "") == "Ants and Bees need a chance line, or a strength each"
+  expect problem(three_teams + "chance Ants beats Dogs 1") == "6: there's no team called Dogs"
+  expect problem(three_teams + "chance Ants beats ants 1") == "6: a team can't play itself"
+  expect problem(three_teams + "chance Ants beats Bees 1\nchance Bees beats Ants 0")
+    == "7: Bees and Ants already have a chance"
+}
+
+test "mistakes in the results" {
+  expect problem(three_teams + "result Ants beats Bees")
+    == "6: that game isn't certain yet, so an earlier result is missing"
+  expect problem(three_teams + "result Bees beats Cats\nresult Cats beats Bees")
+    == "7: that game already has the opposite result"
+  expect problem(three_teams + "result Ants beats Cats\nresult Bees beats Cats")
+    == "6: those teams can't meet, given the other results"
+}
+
+test "a damaged file is read or refused" (position: u16, new_byte: u8?) {
+  var file = concat([three_teams, "chance Ants beats Bees 50%\nresult Bees beats Cats\n"])
+  at = Int(position) % file.size
+  if new_byte is some(byte) { file[at] = byte } else { file.truncate(at) }
+  _ = read(file) catch _ { return }
+}
