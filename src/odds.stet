@@ -52,17 +52,17 @@ pub fn of_byes(stage: Stage) -> [Odds; max_teams] {
   arrays.map(tallies, tally => tally.odds(stage.outcomes.size))
 }
 
-// A round has at most one venue for each team. Teams may share one.
-pub type Venue = Int where 0 <= it < max_teams
-
+const max_venues = max_teams + 1  // Each team's city, and a round's own site.
 const max_games = max_teams / 2
+
+pub type Venue = Int where 0 <= it < max_venues
 
 // `venues` says where each team would host. In the result, `[venue][n]` is the odds that the venue
 // has more than n games.
-pub fn of_venues(stage: Stage, venues: [Venue; max_teams]) -> [[Odds; max_games]; max_teams] {
-  var tallies = [[Tally {}; max_games]; max_teams]
+pub fn of_venues(stage: Stage, venues: [Venue; max_teams]) -> [[Odds; max_games]; max_venues] {
+  var tallies = [[Tally {}; max_games]; max_venues]
   for position, outcome in stage.outcomes {
-    var hosted = [u8(0); max_teams]
+    var hosted = [u8(0); max_venues]
     for at in 0..stage.shape.games {
       venue = venues[stage.shape.game(outcome.draw, at).host]
       tallies[venue][hosted[venue]].add(position, outcome.chance)
