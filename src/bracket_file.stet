@@ -28,6 +28,16 @@ pub fn read(file: [u8]) -> Playoff {
   under_way
 }
 
+// Enters a line that arrives after the file was read. Returns its result, if that's news.
+pub fn enter_line(edit under_way: Playoff, line: Int, text: [u8]) -> Win? {
+  statement = try on_line(line, () => statements.parse(text))
+  :result(beats) = statement else fail Problem { line, message: "expected result TEAM beats TEAM" }
+  win = on_line(line, () => find_teams(under_way.bracket.teams, beats))
+  if under_way.has(win) { return none }
+  under_way.enter(win) catch refusal { fail Problem { line, message: refusal.reason } }
+  win
+}
+
 fn on_line<T>(line: Int, work: fn() -> T fails Mistake) -> T {
   work() catch e { fail Problem { line, message: e.message } }
 }

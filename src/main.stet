@@ -15,7 +15,8 @@ import ./report
 //   result TEAM beats TEAM
 data Options {
   file: cli.FileOrDash,
-  all: Bool,  // also list what's impossible
+  all: Bool,     // also list what's impossible
+  follow: Bool,  // then read result lines from standard input, and report again after each
 }
 
 Options is cli.Cli { file as "FILE" }
@@ -53,11 +54,45 @@ fn print(text: Str) {
   }
 }
 
+fn complain(exit_code: u8, message: Str) -> u8 {
+  io.report(exit_code, "odds: {system.unquoted_line(message)}")
+}
+
+// A bad line is reported and skipped, so that one typo doesn't end a night's updates. Returns the
+// exit code.
+fn follow(edit under_way: Playoff, options: Options) -> u8 {
+  var input = io.stdin(), line = 0, exit_code: u8 = 0
+  loop {
+    next = input.read_line() catch e {
+      fail Failure { exit_code: unreadable_input, message: "{e}" }
+    }
+
+    text = next else return exit_code
+    line += 1
+    news = bracket_file.enter_line(edit under_way, line, text) catch problem {
+      exit_code = complain(invalid_input, describe("-", problem))
+      continue
+    }
+
+    if news is some(win) {
+      teams = under_way.bracket.teams
+      heading = report.update_heading(teams[win.winner].name, teams[win.loser].name)
+      print(heading + render(under_way, options))
+    }
+  }
+}
+
+fn run(options: Options) -> u8 {
+  var under_way = load(options.file)
+  print(render(under_way, options))
+  if options.follow { follow(edit under_way, options) } else { 0 }
+}
+
 fn main() -> u8 {
   options = cli.read<Options>("odds") catch e { return cli.report(e) }
-  print(render(load(options.file), options)) catch failure {
-    return io.report(failure.exit_code, "odds: {system.unquoted_line(failure.message)}")
+  if options.follow and options.file.file() is none {
+    return cli.report(cli.invalid("odds", "--follow reads standard input, so FILE can't be -"))
   }
 
-  0
+  run(options) catch failure { complain(failure.exit_code, failure.message) }
 }

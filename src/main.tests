@@ -1,5 +1,5 @@
 // These tests run the real main on a simulated machine.
-import server/scenarios { CommandResult, run_command, start_command }
+import server/scenarios { CommandResult, becomes_true, run_command, start_command }
 
 const three_teams = """
   team 1 Ants city Austin strength 3
@@ -103,5 +103,43 @@ test "each way to fail has its message and exit code" with scenarios {
     process = start_command("three")
     process.close_output()
     expect process.wait_for_exit(1m) == 3
+  })
+}
+
+const both_reports = before_any_result + "\n=== Cats beats Bees ===\n\n" + after_an_upset
+
+test "--follow reports each result as it arrives" with scenarios {
+  with_tool(() => {
+    process = start_command("three --follow")
+    expect becomes_true(1s, () => process.stdout() == before_any_result)
+    process.type_text("result cats beats bees\n")
+    expect becomes_true(1s, () => process.stdout() == both_reports)
+    process.type_text("result Cats beats Ants\n")
+    expect becomes_true(1s, () => process.stdout().ends_with("Champion\n   certain  (3) Cats\n"))
+    process.close_input()
+    expect process.wait_for_exit(1s) == 0
+  })
+}
+
+test "--follow goes on past bad lines and repeats, which change nothing" with scenarios {
+  input = """
+    result Ants beats Cats
+    round Extra
+    # a comment
+
+    result Cats beats Bees
+    result Cats beats Bees
+    result Bees beats Cats
+    """
+  stderr = """
+    odds: -:1: that game isn't certain yet, so an earlier result is missing
+    odds: -:2: expected result TEAM beats TEAM
+    odds: -:7: that game already has the opposite result
+
+    """
+  with_tool(() => {
+    expect run_command("three --follow", input)
+      == CommandResult { exit_code: 1, stdout: both_reports, stderr }
+    expect run_command("- --follow", three_teams).exit_code == 2
   })
 }

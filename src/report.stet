@@ -20,6 +20,9 @@ pub fn text(found: Forecast) -> Text {
   sections.join("\n")
 }
 
+// Goes between one report and the next.
+pub fn update_heading(winner: Str, loser: Str) -> Text { "\n=== {winner} beats {loser} ===\n\n" }
+
 fn section(title: Str, rows: [List<Text>]) -> Text {
   "{title}\n{unicode.format_table(rows, [:left])}"
 }
