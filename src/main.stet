@@ -6,6 +6,7 @@ import ./bracket_file { Problem }
 import ./forecast
 import ./playoff { Playoff }
 import ./report
+import ./sheet
 
 // Works out the chance of every matchup and host city in a playoff. FILE has lines like these:
 //
@@ -16,6 +17,7 @@ import ./report
 data Options {
   file: cli.FileOrDash,
   all: Bool,     // also list what's impossible
+  csv: Bool,     // print CSV, with chances to 12 places
   follow: Bool,  // then read result lines from standard input, and report again after each
 }
 
@@ -45,7 +47,7 @@ fn describe(source: Str, problem: Problem) -> Text {
 fn render(under_way: Playoff, options: Options) -> Text {
   var found = forecast.of(under_way)
   if not options.all { found.drop_impossible() }
-  report.text(found)
+  if options.csv { sheet.text(found) } else { report.text(found) }
 }
 
 fn print(text: Str) {
@@ -77,7 +79,7 @@ fn follow(edit under_way: Playoff, options: Options) -> u8 {
     if news is some(win) {
       teams = under_way.bracket.teams
       heading = report.update_heading(teams[win.winner].name, teams[win.loser].name)
-      print(heading + render(under_way, options))
+      print((if options.csv { "\n" } else { heading }) + render(under_way, options))
     }
   }
 }

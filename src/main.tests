@@ -143,3 +143,23 @@ test "--follow goes on past bad lines and repeats, which change nothing" with sc
     expect run_command("- --follow", three_teams).exit_code == 2
   })
 }
+
+test "--csv prints the same entries as a table" with scenarios {
+  stdout = """
+    kind,round,team,opponent,city,games,winner,verdict,chance
+    matchup,Semi,Bees,Cats,"Boston, MA",,Cats,certain,1.000000000000
+    bye,Semi,Ants,,,,,certain,1.000000000000
+    city,Semi,,,"Boston, MA",1,,certain,1.000000000000
+    matchup,Final,Ants,Cats,Austin,,,certain,1.000000000000
+    city,Final,,,Austin,1,,certain,1.000000000000
+    champion,,Ants,,,,,possible,0.750000000000
+    champion,,Cats,,,,,possible,0.250000000000
+
+    """
+  input = three_teams.replace("Boston", "\"Boston, MA\"") + "result Cats beats Bees"
+  with_tool(() => {
+    expect run_command("- --csv", input) == CommandResult { stdout }
+    expect run_command("three --csv --follow", "result Cats beats Bees").stdout
+      .ends_with("0\n\n" + stdout.replace("\"Boston, MA\"", "Boston"))
+  })
+}
