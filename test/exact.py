@@ -1,0 +1,140 @@
+#!/usr/bin/env python3
+"""Compares the built program, with its real vector code, with a model that uses exact fractions.
+
+The model plays out every history, and keeps a team's line in the bracket as a number. Brackets
+have from 2 to 16 teams, and each is checked before any result and again after every one.
+"""
+import csv
+import io
+import itertools
+import os
+import random
+import subprocess
+from collections import Counter, defaultdict
+from fractions import Fraction
+
+
+def draw(lines, byes, reseed):
+    """Takes {team: line}, and returns the lines after any reseeding, the byes and the games."""
+    if reseed:
+        lines = {team: team for team in lines}
+    order = sorted(lines, key=lines.get)
+    playing = order[byes:]
+    games = [sorted((playing[i], playing[-1 - i])) for i in range(len(playing) // 2)]
+    return lines, order[:byes], games
+
+
+def advance(lines, byes, games, winners):
+    after = {team: lines[team] for team in byes}
+    after.update({winner: min(lines[a], lines[b]) for winner, (a, b) in zip(winners, games)})
+    return after
+
+
+def model(bracket, results):
+    """Returns the verdict and chance of each event that can happen, by its CSV cells."""
+    cities, rounds, chances = bracket
+    visits, ways, totals = Counter(), Counter(), defaultdict(Fraction)
+
+    def note(chance, kind, name="", team="", opponent="", city="", games="", winner=""):
+        key = (kind, name, team, opponent, city, games, winner)
+        ways[key] += 1
+        totals[key] += chance
+
+    def play(index, lines, chance):
+        if index == len(rounds):
+            visits[""] += 1
+            note(chance, "champion", team=f"T{next(iter(lines))}")
+            return
+        name, (bye_count, reseed, site) = f"R{index}", rounds[index]
+        visits[name] += 1
+        lines, byes, games = draw(lines, bye_count, reseed)
+        for team in byes:
+            note(chance, "bye", name, f"T{team}")
+        hosted, choices = Counter(), []
+        for a, b in games:
+            city = site or cities[a]
+            hosted[city] += 1
+            known = a if (a, b) in results else b if (b, a) in results else None
+            winner = "" if known is None else f"T{known}"
+            note(chance, "matchup", name, f"T{a}", f"T{b}", city, winner=winner)
+            note(chance, "city", name, city=city, games=str(hosted[city]))
+            choices.append([(known, 1)] if winner else [(a, chances[a, b]), (b, chances[b, a])])
+        for picks in itertools.product(*choices):
+            onward = chance
+            for _, factor in picks:
+                onward *= factor
+            play(index + 1, advance(lines, byes, games, [team for team, _ in picks]), onward)
+
+    play(0, {team: team for team in range(len(cities))}, Fraction(1))
+    certain = {key for key in ways if ways[key] == visits[key[1]]}
+
+    # A city that's certain of three games has no entries for one or two.
+    def is_implied(key):
+        return key[0] == "city" and (*key[:5], str(int(key[5]) + 1), "") in certain
+
+    return {
+        key: ("certain" if key in certain else "possible", totals[key])
+        for key in ways
+        if not is_implied(key)
+    }
+
+
+def any_bracket(teams, rng, reseeds=None):
+    rounds, left = [], teams
+    while left > 1:
+        games = left // 2 if reseeds or rng.random() < 0.6 else rng.randint(1, left // 2)
+        reseed = reseeds[len(rounds)] if reseeds else rng.random() < 0.5
+        rounds.append((left - 2 * games, reseed, rng.choice([None, None, None, "C0", "Site"])))
+        left -= games
+    chances = {}
+    for a, b in itertools.combinations(range(teams), 2):
+        chances[a, b] = Fraction(rng.choice([0, 100, *rng.sample(range(100), 8)]), 100)
+        chances[b, a] = 1 - chances[a, b]
+    spread = rng.choice([3, 1000])
+    return [f"C{rng.randrange(spread)}" for _ in range(teams)], rounds, chances
+
+
+def any_history(bracket, rng):
+    results, lines = [], {team: team for team in range(len(bracket[0]))}
+    for bye_count, reseed, _ in bracket[1]:
+        lines, byes, games = draw(lines, bye_count, reseed)
+        played = [tuple(rng.sample(game, 2)) for game in games]
+        lines = advance(lines, byes, games, [winner for winner, _ in played])
+        results += rng.sample(played, len(played))
+    return results
+
+
+def file_text(bracket):
+    cities, rounds, chances = bracket
+    lines = [f"team {team + 1} T{team} city {city}" for team, city in enumerate(cities)]
+    for index, (byes, reseed, site) in enumerate(rounds):
+        options = (" reseed" if reseed else "") + (f" at {site}" if site else "")
+        lines.append(f"round R{index} byes {byes}{options}")
+    lines += [f"chance T{a} beats T{b} {100 * p}%" for (a, b), p in chances.items() if a > b]
+    return "\n".join(lines)
+
+
+def check(bracket, results):
+    with open("bracket", "w") as file:
+        file.write(file_text(bracket))
+    feed = "".join(f"result T{winner} beats T{loser}\n" for winner, loser in results)
+    command = [os.environ["PROGRAM"], "bracket", "--csv", "--follow"]
+    output = subprocess.run(command, input=feed, stdout=subprocess.PIPE, text=True, check=True)
+    tables = output.stdout.split("\n\n")
+    assert len(tables) == len(results) + 1
+    for count, table in enumerate(tables):
+        context = (file_text(bracket), results[:count])
+        expected = model(bracket, results[:count])
+        rows = list(csv.reader(io.StringIO(table)))[1:]
+        assert sorted(tuple(row[:7]) for row in rows) == sorted(expected), context
+        for row in rows:
+            verdict, chance = expected[tuple(row[:7])]
+            assert row[7] == verdict and abs(float(row[8]) - chance) < 1e-12, (row, context)
+
+
+rng = random.Random(1)
+brackets = [any_bracket(teams, rng) for teams in [*range(2, 17), *list(range(4, 13)) * 4]]
+brackets += [any_bracket(16, rng, [False, second, True, False]) for second in (False, True)]
+brackets.append(any_bracket(16, rng, [False] * 4))
+for each in brackets:
+    check(each, any_history(each, rng))
