@@ -111,6 +111,10 @@ fn schedule_of(teams: TeamCount, lines: [(Int, RoundLine)]) -> Schedule {
 }
 
 fn shape_of(teams: TeamCount, byes: TeamCount, is_reseeded: Bool) -> Shape {
+  // A round is accepted just when it has a game and leaves nobody over, and then it seats everyone.
+  claim succeeds == (teams >= byes + 2 and (teams - byes) % 2 == 0)
+  claim if succeeds { result.byes == byes and byes + 2 * result.games == teams }
+
   if teams == 1 { fail mistake("the champion is decided before this round") }
 
   field = "{teams} teams with {byes.with_noun("bye", "byes")}"

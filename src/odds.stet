@@ -1,6 +1,7 @@
 // Adds up a round's outcomes into the odds of each matchup, bye and venue.
 import arrays
 import ./outcomes { Stage }
+import ./rows { Row }
 import ./pairing { Game, Shape, Team, max_teams }
 
 pub type Verdict = impossible | possible | certain
@@ -30,10 +31,52 @@ fn Tally.odds(self, outcome_count: Size) -> Odds {
 // Indexed by the host, and then the visitor.
 pub type MatchupOdds = [[Odds; max_teams]; max_teams]
 
+// Whether the two teams have the seats of one of a draw's first games.
+spec fn meet(draw: Row, byes: Int, games: Int, host: Int, visitor: Int) -> Bool {
+  any game in 0..games {
+    draw.get(byes + 2 * game) == host and draw.get(byes + 2 * game + 1) == visitor
+  }
+}
+
+spec fn meet_in(stage: Stage, position: Int, host: Int, visitor: Int) -> Bool {
+  stage.outcomes.get(position) is some(outcome)
+    and meet(outcome.draw, stage.shape.byes, stage.shape.games, host, visitor)
+}
+
 pub fn of_matchups(stage: Stage) -> MatchupOdds {
+  // A matchup is certain if it's in every outcome and impossible if it's in none, whatever their
+  // chances.
+  claim every a in 0..max_teams, b in 0..max_teams {
+    (result[a][b].verdict == :certain)
+      == every n in 0..stage.outcomes.size { meet_in(stage, n, a, b) }
+  }
+
+  claim every a in 0..max_teams, b in 0..max_teams {
+    (result[a][b].verdict != :impossible)
+      == any n in 0..stage.outcomes.size { meet_in(stage, n, a, b) }
+  }
+
   var tallies = [[Tally {}; max_teams]; max_teams]
   for position, outcome in stage.outcomes {
+    invariant every a in 0..max_teams, b in 0..max_teams {
+      tallies[a][b].streak <= position
+        and (tallies[a][b].streak == position)
+          == (every n in 0..position { meet_in(stage, n, a, b) })
+        and tallies[a][b].is_seen == (any n in 0..position { meet_in(stage, n, a, b) })
+    }
+
+    spec before = tallies
     for at in 0..stage.shape.games {
+      invariant every a in 0..max_teams, b in 0..max_teams {
+        if meet(outcome.draw, stage.shape.byes, at, a, b) {
+          tallies[a][b].is_seen
+            and tallies[a][b].streak == before[a][b].streak + Int(before[a][b].streak == position)
+        } else {
+          tallies[a][b].is_seen == before[a][b].is_seen
+            and tallies[a][b].streak == before[a][b].streak
+        }
+      }
+
       game = stage.shape.game(outcome.draw, at)
       tallies[game.host][game.visitor].add(position, outcome.chance)
     }

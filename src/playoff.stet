@@ -1,7 +1,7 @@
 // A playoff that's under way: its bracket, the results so far, and what can still happen.
 import ./odds { Verdict }
 import ./outcomes { Results, Schedule, Stage, WinChances }
-import ./pairing { Team }
+import ./pairing { Team, max_teams }
 
 pub data Entrant { name: Text, city: Text }
 
@@ -57,6 +57,11 @@ fn Playoff.refusal(self, win: Win) -> Refusal? {
 
 // Entering a result again does nothing.
 pub fn Playoff.enter(edit self, win: Win) {
+  // A result that's refused changes nothing, and one that's taken is recorded with no other.
+  claim if fails { identical(self, old self) }
+  claim if succeeds { @results[win.loser] == win.winner }
+  claim every team in 0..max_teams { team == win.loser or @results[team] == (old @results)[team] }
+
   if @has(win) { return }
   if @refusal(win) is some(refusal) { fail refusal }
   @results[win.loser] = win.winner
