@@ -56,9 +56,39 @@ pub type Pairer {
   opponents: Shuffle,  // The lane of each seat's opponent, or its own if it has none.
 }
 
+spec fn Pairer.is_for(self, shape: Shape) -> Bool {
+  @is_reseeded == shape.is_reseeded and every k in 0..lanes {
+    @seats[k] == line_of_seat(shape, shape.games, k)
+      and @opponents[k] == opponent_of_seat(shape, shape.games, k)
+  }
+}
+
+// These two describe the shuffles once the first `games` games have been seated.
+spec fn line_of_seat(shape: Shape, games: Int, seat: Int) -> Int {
+  past_byes = seat - shape.byes
+  if not (0 <= past_byes < 2 * games) { return seat }
+  if past_byes % 2 == 0 {
+    shape.byes + past_byes / 2
+  } else {
+    shape.byes + 2 * shape.games - 1 - past_byes / 2
+  }
+}
+
+spec fn opponent_of_seat(shape: Shape, games: Int, seat: Int) -> Int {
+  past_byes = seat - shape.byes
+  if not (0 <= past_byes < 2 * games) { return seat }
+  if past_byes % 2 == 0 { seat + 1 } else { seat - 1 }
+}
+
 pub fn Pairer.new(shape: Shape) -> Pairer {
+  claim result.is_for(shape)
+
   var seats = in_place, opponents = in_place
   for game in 0..shape.games {
+    invariant every k in 0..lanes {
+      seats[k] == line_of_seat(shape, game, k) and opponents[k] == opponent_of_seat(shape, game, k)
+    }
+
     seat = shape.byes + 2 * game
     seats[seat] = u8(shape.byes + game)
     seats[seat + 1] = u8(shape.entrants() - 1 - game)
@@ -86,6 +116,19 @@ pub type Squeezer {
 }
 
 pub fn Squeezer.new(shape: Shape) -> Squeezer {
+  claim every k in 0..shape.survivors() {
+    result.vacancies[k] == 0
+      and if k < shape.byes {
+        result.favorites[k] == k and result.game_bits[k] == 0
+      } else {
+        result.favorites[k] == 2 * k - shape.byes
+          and result.underdogs[k] == 2 * k - shape.byes + 1
+          and result.game_bits[k] == 1 << (k - shape.byes)
+      }
+  }
+
+  claim every k in shape.survivors()..lanes { result.vacancies[k] == vacant }
+
   var favorites = in_place, underdogs = in_place, game_bits = [u8(0); lanes]
   for game in 0..shape.games {
     line = shape.byes + game
@@ -101,6 +144,12 @@ pub fn Squeezer.new(shape: Shape) -> Squeezer {
 
 // Packs the byes and the winners to the front, in their order, with one shuffle.
 pub inline fn Squeezer.survivors(self, draw: Row, upsets: Upsets) -> Row {
+  claim every k in 0..lanes {
+    result[k]
+      == (draw[if (@game_bits[k] & upsets) == 0 { @favorites[k] } else { @underdogs[k] }]
+        | @vacancies[k])
+  }
+
   var sources = in_place
   for k in 0..lanes {
     sources[k] = if (@game_bits[k] & upsets) == 0 { @favorites[k] } else { @underdogs[k] }
@@ -109,4 +158,29 @@ pub inline fn Squeezer.survivors(self, draw: Row, upsets: Upsets) -> Row {
   var lineup = rows.shuffle(draw, sources)
   for k in 0..lanes { lineup[k] |= @vacancies[k] }
   lineup
+}
+
+// Squeezing keeps each bye and each game's winner, in their order, and nobody else.
+pub proof fn squeezing_keeps_the_survivors(shape: Shape, draw: Row, upsets: Upsets, game: Int) {
+  spec lineup = Squeezer(shape).survivors(draw, upsets)
+  claim every line in 0..shape.byes { lineup[line] == draw[line] }
+  claim if 0 <= game < shape.games {
+    lineup[shape.byes + game] == draw[shape.byes + 2 * game + Int((upsets & (u8(1) << game)) != 0)]
+  }
+
+  claim every line in shape.byes + shape.games..lanes { lineup[line] == vacant }
+}
+
+// The top lines sit out, and the rest meet from the outside in, with the better seed as host.
+pub proof fn the_top_line_meets_the_bottom(shape: Shape, lineup: Row, game: Int) {
+  spec lines = if shape.is_reseeded { rows.sort(lineup) } else { lineup }
+  spec entrants = shape.byes + 2 * shape.games
+  spec draw = Pairer(shape).draw(lineup)
+  claim every line in 0..shape.byes { draw[line] == lines[line] }
+  claim every line in entrants..lanes { draw[line] == lines[line] }
+  claim if 0 <= game < shape.games {
+    draw[shape.byes + 2 * game] == min(lines[shape.byes + game], lines[entrants - 1 - game])
+      and draw[shape.byes + 2 * game + 1]
+        == max(lines[shape.byes + game], lines[entrants - 1 - game])
+  }
 }

@@ -10,6 +10,8 @@ pub type Lane = u8 where it < lanes
 pub type Shuffle = [Lane; lanes]
 
 pub inline fn shuffle(row: Row, sources: Shuffle) -> Row {
+  claim every k in 0..lanes { result[k] == row[sources[k]] }
+
   var shuffled = [u8(0); lanes]
   for k in 0..lanes { shuffled[k] = row[sources[k]] }
   shuffled
@@ -18,6 +20,11 @@ pub inline fn shuffle(row: Row, sources: Shuffle) -> Row {
 // One layer of a sorting network. Each lane is compared with its partner, and the earlier of the
 // two gets the smaller value. A lane that's its own partner keeps its value.
 pub inline fn order_pairs(row: Row, partners: Shuffle) -> Row {
+  claim every k in 0..lanes {
+    result[k]
+      == if k < partners[k] { min(row[k], row[partners[k]]) } else { max(row[k], row[partners[k]]) }
+  }
+
   other = shuffle(row, partners)
   var ordered = [u8(0); lanes]
   for k in 0..lanes {
@@ -27,15 +34,56 @@ pub inline fn order_pairs(row: Row, partners: Shuffle) -> Row {
   ordered
 }
 
+// How many lanes hold a value. It's spelled out, so that a proof needs no induction.
+pub spec fn copies(row: Row, value: u8) -> Int {
+  copies_in_four(row, 0, value)
+    + copies_in_four(row, 4, value)
+    + copies_in_four(row, 8, value)
+    + copies_in_four(row, 12, value)
+}
+
+spec fn copies_in_four(row: Row, at: Int, value: u8) -> Int {
+  Int(row.get(at) == value)
+    + Int(row.get(at + 1) == value)
+    + Int(row.get(at + 2) == value)
+    + Int(row.get(at + 3) == value)
+}
+
 // A layer in which the numbers of two partners differ by the bits of `flip`.
 inline fn layer(row: Row, flip: Lane) -> Row {
+  claim every value: u8 { copies(result, value) == copies(row, value) } by {
+    layer_keeps_values(row, result, flip, value)
+  }
+
   var partners: Shuffle = [0; lanes]
   for k in 0..lanes { partners[k] = u8(k) ^ flip }
   order_pairs(row, partners)
 }
 
+// Partners only ever trade values.
+proof fn layer_keeps_values(before: Row, after: Row, flip: Lane, value: u8) {
+  require every k in 0..lanes {
+    after[k]
+      == if k < (u8(k) ^ flip) {
+        min(before[k], before[u8(k) ^ flip])
+      } else {
+        max(before[k], before[u8(k) ^ flip])
+      }
+  }
+
+  claim copies(after, value) == copies(before, value) by { cases flip }
+
+  prove every k in 0..lanes {
+    Int(after[k] == value) + Int(after[u8(k) ^ flip] == value)
+      == Int(before[k] == value) + Int(before[u8(k) ^ flip] == value)
+  }
+}
+
 // Batcher's bitonic network, in ten layers. Each line merges sorted runs in twos.
 pub inline fn sort(row: Row) -> Row {
+  // The result is in order, and nothing is lost or doubled.
+  claim every k in 1..lanes { result[k - 1] <= result[k] } by bits
+  claim every value: u8 { copies(result, value) == copies(row, value) }
   tested claim result[..] == row.sorted()
 
   twos = layer(row, 1)
