@@ -1,8 +1,8 @@
 // Adds up a round's outcomes into the odds of each matchup, bye and venue.
 import arrays
 import ./outcomes { Stage }
+import ./pairing { max_teams }
 import ./rows { Row }
-import ./pairing { Game, Shape, Team, max_teams }
 
 pub type Verdict = impossible | possible | certain
 

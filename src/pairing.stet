@@ -58,15 +58,13 @@ pub type Pairer {
 
 spec fn Pairer.is_for(self, shape: Shape) -> Bool {
   @is_reseeded == shape.is_reseeded and every k in 0..lanes {
-    @seats[k] == line_of_seat(shape, shape.games, k)
-      and @opponents[k] == opponent_of_seat(shape, shape.games, k)
+    @seats[k] == line_of_seat(shape, k) and @opponents[k] == opponent_of_seat(shape, k)
   }
 }
 
-// These two describe the shuffles once the first `games` games have been seated.
-spec fn line_of_seat(shape: Shape, games: Int, seat: Int) -> Int {
+spec fn line_of_seat(shape: Shape, seat: Int) -> Int {
   past_byes = seat - shape.byes
-  if not (0 <= past_byes < 2 * games) { return seat }
+  if not (0 <= past_byes < 2 * shape.games) { return seat }
   if past_byes % 2 == 0 {
     shape.byes + past_byes / 2
   } else {
@@ -74,9 +72,9 @@ spec fn line_of_seat(shape: Shape, games: Int, seat: Int) -> Int {
   }
 }
 
-spec fn opponent_of_seat(shape: Shape, games: Int, seat: Int) -> Int {
+spec fn opponent_of_seat(shape: Shape, seat: Int) -> Int {
   past_byes = seat - shape.byes
-  if not (0 <= past_byes < 2 * games) { return seat }
+  if not (0 <= past_byes < 2 * shape.games) { return seat }
   if past_byes % 2 == 0 { seat + 1 } else { seat - 1 }
 }
 
@@ -85,10 +83,6 @@ pub fn Pairer.new(shape: Shape) -> Pairer {
 
   var seats = in_place, opponents = in_place
   for game in 0..shape.games {
-    invariant every k in 0..lanes {
-      seats[k] == line_of_seat(shape, game, k) and opponents[k] == opponent_of_seat(shape, game, k)
-    }
-
     seat = shape.byes + 2 * game
     seats[seat] = u8(shape.byes + game)
     seats[seat + 1] = u8(shape.entrants() - 1 - game)

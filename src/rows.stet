@@ -71,7 +71,7 @@ proof fn layer_keeps_values(before: Row, after: Row, flip: Lane, value: u8) {
       }
   }
 
-  claim copies(after, value) == copies(before, value) by { cases flip }
+  claim copies(after, value) == copies(before, value)
 
   prove every k in 0..lanes {
     Int(after[k] == value) + Int(after[u8(k) ^ flip] == value)
@@ -84,7 +84,6 @@ pub inline fn sort(row: Row) -> Row {
   // The result is in order, and nothing is lost or doubled.
   claim every k in 1..lanes { result[k - 1] <= result[k] } by bits
   claim every value: u8 { copies(result, value) == copies(row, value) }
-  tested claim result[..] == row.sorted()
 
   twos = layer(row, 1)
   fours = layer(layer(twos, 3), 1)

@@ -12,6 +12,8 @@ test "a layer orders partners, and leaves the other lanes alone" {
 
 expect sort([15, 14, 13, 12, 11, 10, 9, 8, 7, 6, 5, 4, 3, 2, 1, 0]) == counting
 
+test "the network agrees with an ordinary sort" (row: Row) { expect sort(row)[..] == row.sorted() }
+
 // A network that sorts all of these sorts every row, by the zero-one principle.
 test "the network sorts every row of zeros and ones" {
   set_time_limit(120s)
