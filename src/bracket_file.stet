@@ -107,7 +107,7 @@ fn schedule_of(teams: TeamCount, lines: [(Int, RoundLine)]) -> Schedule {
     fail Problem { line: none, message: "the rounds leave {left} teams, so another is needed" }
   }
 
-  shapes
+  shapes  // allow(slow-guard): there are at most 15 rounds, and they're checked once.
 }
 
 fn shape_of(teams: TeamCount, byes: TeamCount, is_reseeded: Bool) -> Shape {

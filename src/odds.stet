@@ -1,5 +1,4 @@
 // Adds up a round's outcomes into the odds of each matchup, bye and venue.
-import arrays
 import ./outcomes { Stage }
 import ./pairing { max_teams }
 import ./rows { Row }
@@ -8,6 +7,8 @@ pub type Verdict = impossible | possible | certain
 
 // The verdict never comes from the chance. Something that's possible may have a chance of 0 or 1.
 pub data Odds { verdict: Verdict, chance: F64 }
+
+const never_happens = Odds { verdict: :impossible, chance: 0.0 }
 
 // What's known of one event, such as a matchup, from the outcomes so far.
 data Tally {
@@ -24,8 +25,18 @@ fn Tally.add(edit self, position: Size, chance: F64) {
 }
 
 fn Tally.odds(self, outcome_count: Size) -> Odds {
-  if not @is_seen { return Odds { verdict: :impossible, chance: 0.0 } }
+  if not @is_seen { return never_happens }
   Odds { verdict: if @streak == outcome_count { :certain } else { :possible }, chance: @chance }
+}
+
+fn odds_of_each<n>(tallies: [Tally; n], outcome_count: Size) -> [Odds; n] {
+  claim every event in 0..n {
+    result[event].verdict == tallies[event].odds(outcome_count).verdict
+  }
+
+  var found = [never_happens; n]
+  for event in 0..n { found[event] = tallies[event].odds(outcome_count) }
+  found
 }
 
 // Indexed by the host, and then the visitor.
@@ -82,7 +93,12 @@ pub fn of_matchups(stage: Stage) -> MatchupOdds {
     }
   }
 
-  arrays.map(tallies, row => arrays.map(row, tally => tally.odds(stage.outcomes.size)))
+  var found = [[never_happens; max_teams]; max_teams]
+  for host in 0..max_teams {
+    found[host] = odds_of_each(tallies[host], stage.outcomes.size)
+  }
+
+  found
 }
 
 // For the title's stage, these are each team's odds of being champion.
@@ -92,7 +108,7 @@ pub fn of_byes(stage: Stage) -> [Odds; max_teams] {
     for team in outcome.draw[..stage.shape.byes] { tallies[team].add(position, outcome.chance) }
   }
 
-  arrays.map(tallies, tally => tally.odds(stage.outcomes.size))
+  odds_of_each(tallies, stage.outcomes.size)
 }
 
 const max_venues = max_teams + 1  // Each team's city, and a round's own site.
@@ -113,5 +129,10 @@ pub fn of_venues(stage: Stage, venues: [Venue; max_teams]) -> [[Odds; max_games]
     }
   }
 
-  arrays.map(tallies, row => arrays.map(row, tally => tally.odds(stage.outcomes.size)))
+  var found = [[never_happens; max_games]; max_venues]
+  for venue in 0..max_venues {
+    found[venue] = odds_of_each(tallies[venue], stage.outcomes.size)
+  }
+
+  found
 }

@@ -24,10 +24,13 @@ test "matchups and byes have the plain version's odds" (teams: FewTeams, seed: u
 type FewVenues = Int where 0 <= it < 3
 
 test "so do venues that teams share" (teams: FewTeams, seed: u64, homes: [FewVenues; 16]) {
+  var venues: [Venue; 16] = [0; 16]
+  for team, home in homes { venues[team] = home }
+
   playoff = samples.playoff_under_way(teams, seed)
   histories = playoff.histories()
   for round, stage in stages_of(playoff) {
-    hosting = of_venues(stage, arrays.map(homes, home => Venue(home)))
+    hosting = of_venues(stage, venues)
     for venue in 0..3 {
       for n in 0..8 {
         expected = plain.odds(histories, round, draw => {
