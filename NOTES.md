@@ -14,3 +14,15 @@
 3. The chances of the ways that a round can turn out add up to one, within rounding.
 4. A matchup or a city is called certain or impossible only because of the bracket's rules and the results that I entered. A win chance never does it, not even 0% or 100%, and nor does rounding.
 5. A result that I entered holds in every outcome, and one that's refused changes nothing.
+
+## Other rules
+- A bracket has at least two teams, its seeds have no gaps or ties, every round has a game, and the last round leaves one champion.
+- Names of teams, rounds and cities match whatever their case. No two teams or rounds share a name, and a city keeps its first spelling.
+- A name can't be blank or hold a control character, and one in quotes can't hold a quote.
+- A pair of teams has at most one `chance` line, in either direction. A pair needs a chance even after one of them is out.
+- A result that's repeated is ignored, and `--follow` prints nothing for it. The opposite result is refused, so a wrong one is mended by editing the file and starting again.
+- `--follow` doesn't hold on to a result that came too early. It has to be sent again.
+- Any mistake in the file stops the run before anything is printed, and only one is reported.
+- Entries are listed with the likeliest first, and ties are in the order of seeds. Games that have been played stay in the report, with their winners.
+- A city that's certain of several games has no lines for fewer.
+- In CSV, a matchup's `team` is the better seed, and a city's `games` means at least that many. A `possible` entry may have a chance of 0 or 1, so only the verdict says what's settled. With `--follow`, a blank line comes between tables.
