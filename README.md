@@ -19,7 +19,7 @@ Part of what that prints:
        certain  Chicago
        certain  Houston
 
-Whatever isn't listed is impossible. Something that's only very likely or very unlikely is shown as `>99.9%` or `<0.1%`. A city's chance is that of having at least one of the round's games, and it gets further lines if it may have more.
+A matchup or a city that isn't listed is impossible. Something that's only very likely or very unlikely is shown as `>99.9%` or `<0.1%`. A city's chance is that of having at least one of the round's games, and it gets further lines if it may have more.
 
 To update the odds, add `result` lines to the file and run it again, or send them to `--follow`:
 
@@ -41,7 +41,7 @@ Put quotes around a name that has spaces. `#` starts a comment. Rounds are playe
 | `team SEED NAME city CITY [strength NUMBER]` | Seeds run from 1, the best. A team of strength 3 beats one of strength 1 three times in four. |
 | `round NAME [byes COUNT] [reseed] [at CITY]` | The top COUNT teams sit out, and the rest meet top against bottom. With `reseed`, teams are ranked by seed. Without it, each winner keeps its place in the bracket. The better seed hosts, unless `at` gives a site. |
 | `chance TEAM beats TEAM 64%` | Overrides the strengths for that pair. `0.64` works too. Each pair needs this, or two strengths. |
-| `result TEAM beats TEAM` | A game that has been played. The other results have to make that game certain. |
+| `result TEAM beats TEAM` | A game that has been played. The bracket and the other results have to make that game certain. |
 
 ## How it works
 A round's teams are the sixteen bytes of one vector. For each way that its games can go, one shuffle squeezes out the losers, a bitonic sorting network reseeds the rest, and a fixed shuffle seats them for the next round (src/rows.stet and src/pairing.stet). Outcomes that reach the same draw are merged (src/outcomes.stet), and then added up (src/odds.stet).
