@@ -1,5 +1,9 @@
 // These tests run the real main on a simulated machine.
+import random
 import server/scenarios { CommandResult, becomes_true, run_command, start_command }
+import ./plain
+import ./plain_report
+import ./samples { FewTeams, word }
 
 const three_teams = """
   team 1 Ants city Austin strength 3
@@ -162,4 +166,45 @@ test "--csv prints the same entries as a table" with scenarios {
     expect run_command("three --csv --follow", "result Cats beats Bees").stdout
       .ends_with("0\n\n" + stdout.replace("\"Boston, MA\"", "Boston"))
   })
+}
+
+// Follows a playoff's results, and compares all that's printed with the plain version's reports.
+fn expect_plain_reports(sample: plain.Playoff, as_csv: Bool, all: Bool, edit rng: random.Rng) {
+  names = samples.any_names(sample, edit rng)
+  var so_far = plain.Playoff { ..sample, results: [] }, input = "", stdout = ""
+  for count in 0..=sample.results.size {
+    if count > 0 {
+      so_far.results.push(sample.results[count - 1])
+      winner = names.teams[sample.results[count - 1].0]
+      loser = names.teams[sample.results[count - 1].1]
+      input.add("result {word(winner)} beats {word(loser)}\n")
+      stdout.add(if as_csv { "\n" } else { "\n=== {winner} beats {loser} ===\n\n" })
+    }
+
+    sections = plain_report.sections(so_far, names, all)
+    stdout.add(if as_csv { plain_report.as_csv(sections) } else { plain_report.as_text(sections) })
+  }
+
+  flags = (if as_csv { " --csv" } else { "" }) + (if all { " --all" } else { "" })
+  file = samples.file_text(sample, names)
+  scenarios.run(main, autostart: false, files: [("bracket", file)], () => {
+    expect run_command("bracket --follow{flags}", input) == CommandResult { stdout }
+  })
+}
+
+test "every report is the plain version's" (teams: FewTeams, seed: u64, as_csv: Bool, all: Bool)
+    with scenarios {
+  var rng = random.new(seed)
+  expect_plain_reports(samples.playoff_under_way(teams, seed), as_csv, all, edit rng)
+}
+
+test "so are those of a large playoff, from its first game to its last" with scenarios {
+  set_time_limit(120s)
+  (teams, is_reseeded, as_csv) =
+    each((16, true, true), (16, false, false), (14, true, false), (12, false, true))
+  var rng = random.new(u64(teams))
+  rounds = [16 - teams, 0, 0, 0].map(byes => plain.Round { byes, is_reseeded })
+  var sample = plain.Playoff { rounds, chances: samples.any_chances(teams, edit rng), results: [] }
+  sample.results = samples.any_history(sample, edit rng)
+  expect_plain_reports(sample, as_csv, false, edit rng)
 }

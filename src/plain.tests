@@ -87,3 +87,45 @@ pub fn odds(histories: [History], round: Int, happens: fn(Draw) -> Bool) -> Odds
   if ways == 0 { return Odds { verdict: "impossible", chance } }
   Odds { verdict: if ways == histories.size { "certain" } else { "possible" }, chance }
 }
+
+// All the different draws of a round, each with its chance.
+pub type Stage = Map<Draw, F64>
+
+// Plays a round at a time, and merges the outcomes that reach the same draw. This multiplies and
+// adds in the order that the program has to, since another order can change a printed digit.
+pub fn Playoff.stages(self) -> List<Stage> {
+  rounds = @rounds + [Round { byes: 1, is_reseeded: false }]
+  var lineups: List<(List<Int>, F64)> = [(List.filled_by(@chances.size, team => team), 1.0)]
+  var stages = List<Stage>()
+  for round in rounds {
+    var stage = Map<Draw, F64>()
+    for (lineup, chance) in lineups {
+      stage.get_or_insert(draw(lineup, round.byes, round.is_reseeded), 0.0) += chance
+    }
+
+    lineups.clear()
+    for drawn, chance in stage {
+      for upsets in 0..1 << drawn.games.size {
+        if @chance_after(drawn, upsets, chance) is some(onward) {
+          lineups.push((drawn.survivors(upsets), onward))
+        }
+      }
+    }
+
+    stages.push(stage)
+  }
+
+  stages
+}
+
+// Returns none if these upsets go against a result.
+fn Playoff.chance_after(self, drawn: Draw, upsets: Int, so_far: F64) -> F64? {
+  var chance = so_far
+  for game, (host, visitor) in drawn.games {
+    (winner, loser) = if ((upsets >> game) & 1) == 1 { (visitor, host) } else { (host, visitor) }
+    if @results.has((loser, winner)) { return none }
+    if not @results.has((winner, loser)) { chance *= @chances[winner][loser] }
+  }
+
+  chance
+}

@@ -3,17 +3,25 @@ import random
 import ./outcomes { Results, Schedule, Stage, WinChances }
 import ./pairing { Shape }
 import ./plain
+import ./plain_report { Names }
 import ./playoff { Bracket, Entrant, Round }
 
 // Few enough teams for the plain version to play out quickly.
 pub type FewTeams = Int where 2 <= it <= 9
 
-// Many chances are 0 or 1, which mustn't make anything certain or impossible.
+// Many chances are 0 or 1, which mustn't make anything certain or impossible. Many others are
+// multiples of 5%, whose products often tie, or fall halfway between two printed numbers.
 pub fn any_chances(teams: Int, edit rng: random.Rng) -> List<List<F64>> {
+  is_coarse = rng.below(2) == 0
   var chances = List.filled(teams, List.filled(teams, 0.5))
   for a in 0..teams {
     for b in 0..a {
-      chances[a][b] = if rng.below(4) == 0 { F64(rng.below(2)) } else { rng.float() }
+      chances[a][b] = match rng.below(4) {
+        0 => F64(rng.below(2))
+        1 => rng.float()
+        else => if is_coarse { F64(rng.below(21)) / 20.0 } else { rng.float() }
+      }
+
       chances[b][a] = 1.0 - chances[a][b]
     }
   }
@@ -33,8 +41,8 @@ pub fn any_playoff(teams: Int, edit rng: random.Rng) -> plain.Playoff {
   plain.Playoff { rounds, chances: any_chances(teams, edit rng), results: [] }
 }
 
-// The first results of some history, in the order that they could arrive.
-pub fn any_results(sample: plain.Playoff, edit rng: random.Rng) -> List<(Int, Int)> {
+// The results of every game, in an order that they could arrive in.
+pub fn any_history(sample: plain.Playoff, edit rng: random.Rng) -> List<(Int, Int)> {
   var results = List<(Int, Int)>(), lineup = List.filled_by(sample.chances.size, team => team)
   for round in sample.rounds {
     draw = plain.draw(lineup, round.byes, round.is_reseeded)
@@ -44,14 +52,14 @@ pub fn any_results(sample: plain.Playoff, edit rng: random.Rng) -> List<(Int, In
     results.append(played)
   }
 
-  results.truncate(rng.below(results.size + 1))
   results
 }
 
 pub fn playoff_under_way(teams: Int, seed: u64) -> plain.Playoff {
   var rng = random.new(seed)
   var sample = any_playoff(teams, edit rng)
-  sample.results = any_results(sample, edit rng)
+  sample.results = any_history(sample, edit rng)
+  sample.results.truncate(rng.below(sample.results.size + 1))
   sample
 }
 
@@ -95,3 +103,58 @@ pub fn stages_of(sample: plain.Playoff) -> List<Stage> {
 }
 
 pub fn is_close(a: F64, b: F64) -> Bool { (a - b).abs() <= 1e-12 }
+
+// Names that are long, wide, joined, in need of quotes, or the same apart from their case.
+const odd_names: List<Text> = [
+  "Austin",
+  "AUSTIN",
+  "New York",
+  "Boston, MA",
+  "O\"Neil",
+  "Montréal",
+  "MONTRE\u{301}AL",
+  "東京",
+  "\u{feff}Marked",
+  "\u{fe0f}\u{200d}\u{1f3fd}",
+  "\u{1f468}\u{200d}\u{1f469}\u{200d}",
+  "\u{212a}ent",
+  "kent",
+  "Llanfairpwllgwyngyllgogerychwyrndrobwllllantysiliogogogoch and District United",
+]
+
+fn any_name(edit rng: random.Rng) -> Text {
+  if rng.below(3) == 0 { return "x".repeat(1 + rng.below(40)) }
+  odd_names[rng.below(odd_names.size)]
+}
+
+pub fn any_names(sample: plain.Playoff, edit rng: random.Rng) -> Names {
+  Names {
+    teams: List.filled_by(sample.chances.size, team => "{any_name(edit rng)}{team}"),
+    cities: List.filled_by(sample.chances.size, _ => any_name(edit rng)),
+    rounds: List.filled_by(sample.rounds.size, round => "{any_name(edit rng)}{round}"),
+    sites: sample.rounds.map(_ => if rng.below(3) == 0 { any_name(edit rng) } else { none }),
+  }
+}
+
+pub fn word(name: Str) -> Text {
+  if name.has(' ') { "\"{name}\"" } else { name }
+}
+
+// The bracket file, without the results.
+pub fn file_text(sample: plain.Playoff, names: Names) -> Text {
+  var file = ""
+  for team, name in names.teams {
+    file.add("team {team + 1} {word(name)} city {word(names.cities[team])}\n")
+    for other, chance in sample.chances[team][..team] {
+      file.add("chance {word(name)} beats {word(names.teams[other])} {chance}\n")
+    }
+  }
+
+  for at, round in sample.rounds {
+    reseed = if round.is_reseeded { " reseed" } else { "" }
+    site = if names.sites[at] is some(city) { " at {word(city)}" } else { "" }
+    file.add("round {word(names.rounds[at])} byes {round.byes}{reseed}{site}\n")
+  }
+
+  file
+}

@@ -1,0 +1,186 @@
+// The plain version of both reports, which leaves the layout and the rounding to the libraries. It
+// calls none of the program's code, and has to stay that way.
+import csv
+import unicode
+import ./plain { Draw, Stage }
+
+pub data Names { teams: List<Text>, cities: List<Text>, rounds: List<Text>, sites: List<Text?> }
+
+type Verdict = impossible | possible | certain
+data Odds { verdict: Verdict, chance: F64 }
+
+// `cells` are for people to read, and `fields` are the first seven of the CSV.
+data Entry { odds: Odds, cells: List<Text>, fields: List<Text> }
+pub type Section { title: Text, entries: List<Entry> }
+
+// An event is a pair of numbers, such as a host and a visitor.
+type Tallies { draws: Int, by_event: Map<(Int, Int), (Int, F64)> }
+
+fn tally(stage: Stage, events: fn(Draw) -> List<(Int, Int)>) -> Tallies {
+  var by_event = Map<(Int, Int), (Int, F64)>()
+  for draw, chance in stage {
+    for event in events(draw) {
+      (ways, total) = by_event.get(event) else (0, 0.0)
+      by_event[event] = (ways + 1, total + chance)
+    }
+  }
+
+  Tallies { draws: stage.size, by_event }
+}
+
+fn Tallies.odds(self, a: Int, b: Int) -> Odds {
+  (ways, chance) = @by_event.get((a, b)) else return Odds { verdict: :impossible, chance: 0.0 }
+  Odds { verdict: if ways == @draws { :certain } else { :possible }, chance }
+}
+
+pub fn sections(playoff: plain.Playoff, names: Names, lists_impossible: Bool) -> List<Section> {
+  stages = playoff.stages()
+  var found = List<Section>()
+  for at, round in names.rounds {
+    map = city_map(names.cities, names.sites[at])
+    games = matchups(stages[at], playoff.results, names, at, map)
+    found.push(Section { title: "{round}: matchups", entries: games })
+    if playoff.rounds[at].byes > 0 {
+      found.push(Section { title: "{round}: byes", entries: byes(stages[at], names, "bye", round) })
+    }
+
+    found.push(Section { title: "{round}: host cities", entries: cities(stages[at], round, map) })
+  }
+
+  champions = byes(stages[names.rounds.size], names, "champion", "")
+  found.push(Section { title: "Champion", entries: champions })
+  for edit section in found {
+    section.entries.retain(entry => lists_impossible or entry.odds.verdict != :impossible)
+    section.entries.sort_by(entry => {
+      (-Int(entry.odds.verdict), -(entry.odds.chance * 1e12).round())
+    })
+  }
+
+  found
+}
+
+// Where each team would host in one round.
+data CityMap { cities: List<Text>, venues: List<Int> }
+
+fn city_map(homes: [Text], site: Text?) -> CityMap {
+  var map = CityMap { cities: [], venues: [] }
+  for city in homes {
+    home = map.venue_of(city)
+    venue = if site is some(name) { map.venue_of(name) } else { home }
+    map.venues.push(venue)
+  }
+
+  map
+}
+
+fn CityMap.venue_of(edit self, city: Str) -> Int {
+  key = unicode.name_key(city)
+  if @cities.find_where(known => unicode.name_key(known) == key) is some(venue) { return venue }
+  @cities.push(city)
+  @cities.size - 1
+}
+
+fn with_seed(names: Names, team: Int) -> Text { "({team + 1}) {names.teams[team]}" }
+
+fn matchups(
+  stage: Stage,
+  results: [(Int, Int)],
+  names: Names,
+  at: Int,
+  map: CityMap,
+) -> List<Entry> {
+  tallies = tally(stage, draw => draw.games)
+  versus = if names.sites[at] is none { "at" } else { "vs" }
+  var entries = List<Entry>()
+  for host, name in names.teams {
+    for visitor in host + 1..names.teams.size {
+      odds = tallies.odds(host, visitor)
+      city = map.cities[map.venues[host]]
+      var winner = ""
+      if odds.verdict == :certain and results.has((host, visitor)) { winner = name }
+      if odds.verdict == :certain and results.has((visitor, host)) { winner = names.teams[visitor] }
+
+      var cells: List<Text> = [
+        with_seed(names, visitor),
+        "{versus} {with_seed(names, host)}",
+        "in {city}",
+      ]
+      if not winner.is_empty() { cells.push("won by {winner}") }
+      fields: List<Text> = [
+        "matchup",
+        names.rounds[at],
+        name,
+        names.teams[visitor],
+        city,
+        "",
+        winner,
+      ]
+      entries.push(Entry { odds, cells, fields })
+    }
+  }
+
+  entries
+}
+
+fn byes(stage: Stage, names: Names, kind: Str, round: Str) -> List<Entry> {
+  tallies = tally(stage, draw => draw.byes.map(team => (team, 0)))
+  List.filled_by(names.teams.size, team => Entry {
+    odds: tallies.odds(team, 0),
+    cells: [with_seed(names, team)],
+    fields: [kind, round, names.teams[team], "", "", "", ""],
+  })
+}
+
+fn cities(stage: Stage, round: Str, map: CityMap) -> List<Entry> {
+  tallies = tally(stage, draw => {
+    venues = draw.games.map(((host, _)) => map.venues[host])
+    List.filled_by(venues.size, at => (venues[at], venues[..at + 1].count(v => v == venues[at])))
+  })
+
+  var entries = List<Entry>()
+  for venue, city in map.cities {
+    verdicts = List.filled_by(8, games => tallies.odds(venue, games + 1).verdict)
+    fewest = max(verdicts.count(verdict => verdict == :certain), 1)
+    most = max(verdicts.count(verdict => verdict != :impossible), 1)
+    for games in fewest..=most {
+      entries.push(Entry {
+        odds: tallies.odds(venue, games),
+        cells: [if games > 1 { "{city}, at least {games} games" } else { city }],
+        fields: ["city", round, "", "", city, "{games}", ""],
+      })
+    }
+  }
+
+  entries
+}
+
+fn label(odds: Odds) -> Text {
+  match odds.verdict {
+    :certain => "certain"
+    :impossible => "impossible"
+    :possible if odds.chance < 0.001 => "<0.1%"
+    :possible if odds.chance > 0.999 => ">99.9%"
+    :possible => "{(100.0 * odds.chance).to_fixed(1)}%"
+  }
+}
+
+pub fn as_text(found: [Section]) -> Text {
+  tables = found.map(section => {
+    rows = section.entries.map(entry => [label(entry.odds).pad_start(10)].list() + entry.cells)
+    "{section.title}\n{unicode.format_table(rows, [:left])}"
+  })
+
+  tables.join("\n")
+}
+
+pub fn as_csv(found: [Section]) -> Text {
+  var out = "kind,round,team,opponent,city,games,winner,verdict,chance\n"
+  for section in found {
+    for entry in section.entries {
+      odds: List<Text> = [entry.odds.verdict.name, entry.odds.chance.to_fixed(12)]
+      csv.add_exact_row(edit out, entry.fields + odds, ',', :lf)
+    }
+  }
+
+  out
+}
