@@ -1,133 +1,159 @@
-// Puts names to the odds, and lists them with the likeliest first. Ties are in the order of seeds.
-import unicode
-import ./odds { Odds, Venue }
+// Lists what a report has to say, with the likeliest first. Ties are in the order of seeds.
+import ./cities { CityMap }
+import ./odds { Odds, Verdict }
 import ./outcomes { Stage }
-import ./pairing { Team, max_teams }
-import ./playoff { Entrant, Playoff, Round, Win }
+import ./pairing { TeamCount, max_teams }
+import ./playoff { Playoff }
 
-pub data Seeded { seed: Int, name: Text }
+pub type Kind = matchups | byes | cities | champions
 
-// The better seed is called the host even if the round has a site of its own.
-pub data Matchup { host: Seeded, visitor: Seeded, city: Text, winner: Text?, odds: Odds }
-pub data TeamOdds { team: Seeded, odds: Odds }
+// What the two numbers are depends on the entry's section:
+// - In matchups they're the host and the visitor. The better seed is called the host even if the
+//   round has a site of its own.
+// - In cities they're a city, and the least number of the round's games that it has.
+// - In byes and champions, the subject is a team.
+pub data Entry { chance: F64, verdict: Verdict, subject: u8, detail: u8 }
 
-// The odds that a city has at least this many of a round's games.
-pub data Hosting { city: Text, games: Int, odds: Odds }
+// The champions are in the round after the last.
+pub data Section { kind: Kind, round: Size, start: Size, end: Size }
 
-pub data RoundForecast {
-  round: Round,
-  matchups: List<Matchup>,
-  byes: List<TeamOdds>,
-  cities: List<Hosting>,
+pub type Forecast {
+  lists_impossible: Bool,
+  pub readonly sections: List<Section> = [],
+  entries: List<Entry> = [],
 }
 
-pub data Forecast { rounds: List<RoundForecast>, champions: List<TeamOdds> }
+const max_pairs = max_teams * (max_teams - 1) / 2
 
-pub fn of(under_way: Playoff) -> Forecast {
-  teams = under_way.bracket.teams
-  var rounds = List<RoundForecast>()
-  for at, round in under_way.bracket.rounds {
-    stage = under_way.stages[at]
-    map = CityMap(teams, round.site)
-    rounds.push(RoundForecast {
-      round,
-      matchups: matchups(under_way, stage, map),
-      byes: if stage.shape.byes > 0 { byes(teams, stage) } else { [] },
-      cities: cities(stage, map),
-    })
-  }
-
-  Forecast { rounds, champions: byes(teams, under_way.stages[rounds.size]) }
+pub fn Forecast.new(under_way: Playoff, map: CityMap, lists_impossible: Bool) -> Forecast {
+  var found = Forecast { lists_impossible }
+  found.entries.reserve(under_way.stages.size * max_pairs)
+  found.update(under_way, map, 0)
+  found
 }
 
-pub fn Forecast.drop_impossible(edit self) {
-  for edit round in @rounds {
-    round.matchups.retain(each => each.odds.verdict != :impossible)
-    round.byes.retain(each => each.odds.verdict != :impossible)
-    round.cities.retain(each => each.odds.verdict != :impossible)
-  }
-
-  @champions.retain(each => each.odds.verdict != :impossible)
+pub fn Forecast.entries_of(self, section: Section) -> [Entry] {
+  @entries[section.start..section.end]
 }
 
-// Where each team would host in one round.
-data CityMap { cities: List<Text>, venues: [Venue; max_teams] }
+// Lists this round and the later ones again.
+pub fn Forecast.update(edit self, under_way: Playoff, map: CityMap, first_round: Size) {
+  @sections.retain(section => section.round < first_round)
+  @entries.truncate(@sections.last()?.end else 0)
 
-fn CityMap.new(teams: [Entrant], site: Text?) -> CityMap {
-  var map = CityMap { cities: [], venues: [0; max_teams] }
-  for at, team in teams {
-    home = map.venue_of(team.city)
-    map.venues[at] = if site is some(city) { map.venue_of(city) } else { home }
-  }
-
-  map
-}
-
-// Adds the city if it's new. It keeps the spelling that it had first.
-fn CityMap.venue_of(edit self, city: Str) -> Venue {
-  key = unicode.name_key(city)
-  if @cities.find_where(known => unicode.name_key(known) == key) is some(venue) { return venue }
-  @cities.push(city)
-  @cities.size - 1
-}
-
-// Chances are rounded, so that a tie isn't broken by the order in which they were added up.
-fn likeliest_first(found: Odds) -> (Int, F64) {
-  (-Int(found.verdict), -(found.chance * 1e12).round())
-}
-
-fn seeded(teams: [Entrant], team: Team) -> Seeded {
-  Seeded { seed: Int(team) + 1, name: teams[team].name }
-}
-
-fn matchups(under_way: Playoff, stage: Stage, map: CityMap) -> List<Matchup> {
-  teams = under_way.bracket.teams
-  grid = odds.of_matchups(stage)
-  var found = List<Matchup>()
-  for host in 0..u8(teams.size) {
-    for visitor in host + 1..u8(teams.size) {
-      is_scheduled = grid[host][visitor].verdict == :certain
-      found.push(Matchup {
-        host: seeded(teams, host),
-        visitor: seeded(teams, visitor),
-        city: map.cities[map.venues[host]],
-        winner: if is_scheduled { winner_of(under_way, host, visitor) } else { none },
-        odds: grid[host][visitor],
-      })
+  teams = under_way.bracket.teams.size
+  title = under_way.bracket.rounds.size
+  var draft = Draft { lists_impossible: @lists_impossible }
+  for round in first_round..title {
+    stage = under_way.stages[round]
+    draft.add_matchups(stage, teams)
+    @add_section(:matchups, round, edit draft)
+    if stage.shape.byes > 0 {
+      draft.add_byes(stage, teams)
+      @add_section(:byes, round, edit draft)
     }
+
+    if map.sites[round] is some(site) {
+      draft.add_site(stage, site, map)
+    } else {
+      draft.add_cities(stage, map)
+    }
+
+    @add_section(:cities, round, edit draft)
   }
 
-  found.sort_by(each => likeliest_first(each.odds))
-  found
+  draft.add_byes(under_way.stages[title], teams)
+  @add_section(:champions, title, edit draft)
 }
 
-fn winner_of(under_way: Playoff, a: Team, b: Team) -> Text? {
-  if under_way.has(Win { winner: a, loser: b }) { return under_way.bracket.teams[a].name }
-  if under_way.has(Win { winner: b, loser: a }) { return under_way.bracket.teams[b].name }
-  none
+const unused = Entry { chance: 0.0, verdict: :impossible, subject: 0, detail: 0 }
+const draft_room = 128
+
+// One section's entries, in the order of seeds.
+type Draft {
+  lists_impossible: Bool,
+  entries: [Entry; draft_room] = [unused; draft_room],
+  size: Size = 0,
 }
 
-fn byes(teams: [Entrant], stage: Stage) -> List<TeamOdds> {
+// An entry that isn't wanted is overwritten by the next, which saves an unpredictable branch.
+inline fn Draft.add(edit self, subject: Int, detail: Int, found: Odds) {
+  Odds { verdict, chance } = found
+  @entries[@size] = Entry { chance, verdict, subject: u8(subject), detail: u8(detail) }
+  @size += Int((verdict != :impossible) | @lists_impossible)
+}
+
+fn Draft.add_matchups(edit self, stage: Stage, teams: TeamCount) {
+  grid = odds.of_matchups(stage)
+  for host in 0..teams {
+    for visitor in host + 1..teams { @add(host, visitor, grid[host][visitor]) }
+  }
+}
+
+fn Draft.add_byes(edit self, stage: Stage, teams: TeamCount) {
   row = odds.of_byes(stage)
-  var found =
-    List.filled_by(teams.size, at => TeamOdds { team: seeded(teams, u8(at)), odds: row[at] })
-  found.sort_by(each => likeliest_first(each.odds))
-  found
+  for team in 0..teams { @add(team, 0, row[team]) }
 }
 
 // A city's entries start at the most games that it's certain of, or at one game, and go on for as
 // long as more are possible.
-fn cities(stage: Stage, map: CityMap) -> List<Hosting> {
-  grid = odds.of_venues(stage, map.venues)
-  var found = List<Hosting>()
-  for venue, city in map.cities {
-    fewest = max(grid[venue].count(each => each.verdict == :certain), 1)
-    most = max(grid[venue].count(each => each.verdict != :impossible), 1)
-    for games in fewest..=most {
-      found.push(Hosting { city, games, odds: grid[venue][games - 1] })
+fn Draft.add_cities(edit self, stage: Stage, map: CityMap) {
+  grid = odds.of_venues(stage, map.homes)
+  for city in 0..map.home_count {
+    row = grid[city]
+    var games = 1
+    while games < row.size and row[games].verdict == :certain { games += 1 }
+    @add(city, games, row[games - 1])
+    while games < row.size and row[games].verdict != :impossible {
+      games += 1
+      @add(city, games, row[games - 1])
+    }
+  }
+}
+
+fn Draft.add_site(edit self, stage: Stage, site: cities.Site, map: CityMap) {
+  @add(site.city, stage.shape.games, odds.of_every_draw(stage))
+  for city in 0..map.home_count {
+    if site.home != city { @add(city, 1, odds.never_happens) }
+  }
+}
+
+// A whole number below 2^50 that's greater for an entry that comes earlier, and differs for every
+// position. Chances are rounded, so that a tie isn't broken by the order in which they were added.
+inline fn precedence(entry: Entry, position: Size) -> F64 {
+  F64((Int(entry.verdict) << 48) - position) + (entry.chance * 1e12).round() * F64(draft_room)
+}
+
+const group_size = 8
+
+// Moves a draft's entries here. Each one's place is the number of entries that come before it.
+// Counting those for a group of entries at once has no branches, so it's quicker than a sort.
+simd fn Forecast.add_section(edit self, kind: Kind, round: Size, edit draft: Draft) {
+  entries = draft.entries[..draft.size]
+  var keys = [0.0; draft_room]
+  for position, entry in entries { keys[position] = precedence(entry, position) }
+
+  start = @entries.size
+  @entries.grow_by(entries.size, unused)
+  for first in 0..entries.size by group_size {
+    var own = [0.0; group_size], places = [u64(0); group_size]
+    for k in 0..group_size { own[k] = keys[first + k] }
+    for other in keys[..entries.size] {
+      for k in 0..group_size { places[k] = places[k] +% u64(other > own[k]) }
+    }
+
+    for k, entry in entries[first..min(first + group_size, entries.size)] {
+      @entries[start + Int(places[k])] = entry
     }
   }
 
-  found.sort_by(each => likeliest_first(each.odds))
-  found
+  @sections.push(Section { kind, round, start, end: @entries.size })
+  draft.size = 0
+}
+
+// The winner, if this is a matchup that has been played.
+pub inline fn Entry.winner(self, under_way: Playoff) -> pairing.Team? {
+  if @verdict != :certain { return none }
+  if under_way.results[@detail] == @subject { return @subject }
+  if under_way.results[@subject] == @detail { @detail } else { none }
 }

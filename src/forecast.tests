@@ -13,39 +13,48 @@ const six_teams = """
 
   """
 
-fn possible(file: Str) -> Forecast {
-  var found = of(bracket_file.read(file))
-  found.drop_impossible()
-  found
+fn listed(file: Str, round: Size, kind: Kind, lists_impossible: Bool = false) -> List<Entry> {
+  under_way = bracket_file.read(file)
+  found = Forecast(under_way, CityMap(under_way.bracket), lists_impossible)
+  section = found.sections.first_where(each => each.round == round and each.kind == kind)
+  copy found.entries_of(section else panic("the report has this section"))
 }
 
-fn games(round: RoundForecast) -> Text {
-  round.matchups.map(each => "{each.host.seed}v{each.visitor.seed} {each.odds.chance}").join(", ")
+fn map_of(file: Str) -> CityMap { CityMap(bracket_file.read(file).bracket) }
+
+fn games(file: Str, round: Size) -> Text {
+  listed(file, round, :matchups)
+    .map(each => "{each.subject + 1}v{each.detail + 1} {each.chance}")
+    .join(", ")
 }
 
-fn hosts(round: RoundForecast) -> Text {
-  round.cities.map(each => "{each.city} {each.games} {each.odds.verdict.name}").join(", ")
+fn hosts(file: Str, round: Size) -> Text {
+  names = map_of(file).names
+  listed(file, round, :cities)
+    .map(each => "{names[each.subject]} {each.detail} {each.verdict.name}")
+    .join(", ")
 }
 
 test "the likeliest matchups are first, and ties are in the order of seeds" {
-  expect games(possible(six_teams).rounds[1])
-    == "1v6 0.5, 2v3 0.5, 1v4 0.25, 1v5 0.25, 2v4 0.25, 2v5 0.25"
+  expect games(six_teams, 1) == "1v6 0.5, 2v3 0.5, 1v4 0.25, 1v5 0.25, 2v4 0.25, 2v5 0.25"
 }
 
 test "a result changes the later rounds, and is shown only with its own game" {
   file = six_teams + "result Foxes beats Cats"
-  expect games(possible(file).rounds[1]) == "1v6 1, 2v4 0.5, 2v5 0.5"
-  expect of(bracket_file.read(file)).rounds
-      .map(round => round.matchups.filter_map(m => m.winner).join(""))
-      .join("/")
-    == "Foxes//"
+  expect games(file, 1) == "1v6 1, 2v4 0.5, 2v5 0.5"
+  under_way = bracket_file.read(file)
+  for round in 0..3 {
+    winners = listed(file, round, :matchups, true).filter_map(each => each.winner(under_way))
+    expect winners.map(team => "{team + 1}").join("") == ["6", "", ""][round]
+  }
 }
 
 test "teams share a city however it's capitalized, and a site has all of its round's games" {
-  rounds = possible(six_teams).rounds
-  expect hosts(rounds[0]) == "New York 2 certain"
-  expect hosts(rounds[2]) == "Denver 1 certain"
-  expect rounds[2].matchups.all(each => each.city == "Denver")
+  expect hosts(six_teams, 0) == "New York 2 certain"
+  expect hosts(six_teams, 2) == "Denver 1 certain"
+  map = map_of(six_teams)
+  expect listed(six_teams, 2, :matchups)
+    .all(each => map.names[map.city_of(2, each.subject)] == "Denver")
 }
 
 test "a city that may have two games has a chance for each number" {
@@ -64,13 +73,14 @@ test "a city that may have two games has a chance for each number" {
     """
 
   // Boston has a semifinal if either of its teams wins, and two if both do and the Ants lose.
-  boston = possible(file).rounds[1].cities.filter(each => each.city == "Boston")
-  expect boston.map(each => (each.games, each.odds.chance)) == [(1, 0.75), (2, 0.125)]
+  boston = listed(file, 1, :cities).filter(each => map_of(file).names[each.subject] == "Boston")
+  expect boston.map(each => (Int(each.detail), each.chance)) == [(1, 0.75), (2, 0.125)]
 }
 
-test "what's impossible is listed last, until it's dropped" {
-  first = of(bracket_file.read(six_teams)).rounds[0]
-  expect first.matchups.size == 15 and first.matchups[2].odds.verdict == :impossible
-  expect first.byes.size == 6 and first.cities.size == 5
-  expect possible(six_teams).rounds[0].byes.map(each => each.team.name).join(" ") == "Ants Bees"
+test "what's impossible is listed last, if it's wanted" {
+  matchups = listed(six_teams, 0, :matchups, true)
+  expect matchups.size == 15 and matchups[2].verdict == :impossible
+  expect listed(six_teams, 0, :byes, true).size == 6
+  expect listed(six_teams, 0, :cities, true).size == 5
+  expect listed(six_teams, 0, :byes).map(each => each.subject + 1) == [1, 2]
 }

@@ -3,10 +3,11 @@ import cli
 import io
 import system
 import ./bracket_file { Problem }
-import ./forecast
-import ./playoff { Playoff }
-import ./report
-import ./sheet
+import ./cities { CityMap }
+import ./forecast { Forecast }
+import ./playoff { Playoff, Win }
+import ./report { Report }
+import ./sheet { Sheet }
 
 // Works out the chance of every matchup and host city in a playoff. FILE has lines like these:
 //
@@ -44,16 +45,49 @@ fn describe(source: Str, problem: Problem) -> Text {
   "{place}: {problem.message}"
 }
 
-fn render(under_way: Playoff, options: Options) -> Text {
-  var found = forecast.of(under_way)
-  if not options.all { found.drop_impossible() }
-  if options.csv { sheet.text(found) } else { report.text(found) }
+type Format = text(Report) | csv(Sheet)
+
+// Prints a playoff's reports.
+type Printer { map: CityMap, found: Forecast, format: Format, out: List<u8> = [] }
+
+fn Printer.new(under_way: Playoff, options: Options) -> Printer {
+  map = CityMap(under_way.bracket)
+  found = Forecast(under_way, map, options.all)
+  format: Format = if options.csv {
+    :csv(Sheet(under_way, map))
+  } else {
+    :text(Report(under_way, map))
+  }
+
+  Printer { map, found, format }
 }
 
-fn print(text: Str) {
-  io.write_stdout(text) catch e {
+fn Printer.add_report(edit self, under_way: Playoff) {
+  for section in @found.sections {
+    entries = @found.entries_of(section)
+    match @format {
+      :text(cells) => cells.add_section(edit @out, under_way, @map, section, entries)
+      :csv(cells) => cells.add_section(edit @out, under_way, @map, section, entries)
+    }
+  }
+}
+
+fn Printer.add_update(edit self, under_way: Playoff, win: Win) {
+  @found.update(under_way, @map, 0)
+  match @format {
+    :text(_) => report.add_update_heading(edit @out, under_way, win)
+    :csv(_) => @out.push('\n')
+  }
+
+  @add_report(under_way)
+}
+
+fn Printer.flush(edit self) {
+  io.write_stdout(@out) catch e {
     fail Failure { exit_code: lost_output, message: "the output is incomplete: {e}" }
   }
+
+  @out.clear()
 }
 
 fn complain(exit_code: u8, message: Str) -> u8 {
@@ -62,7 +96,7 @@ fn complain(exit_code: u8, message: Str) -> u8 {
 
 // A bad line is reported and skipped, so that one typo doesn't end a night's updates. Returns the
 // exit code.
-fn follow(edit under_way: Playoff, options: Options) -> u8 {
+fn follow(edit under_way: Playoff, edit printer: Printer) -> u8 {
   var input = io.stdin(), line = 0, exit_code: u8 = 0
   loop {
     next = input.read_line() catch e {
@@ -77,17 +111,18 @@ fn follow(edit under_way: Playoff, options: Options) -> u8 {
     }
 
     if news is some(win) {
-      teams = under_way.bracket.teams
-      heading = report.update_heading(teams[win.winner].name, teams[win.loser].name)
-      print((if options.csv { "\n" } else { heading }) + render(under_way, options))
+      printer.add_update(under_way, win)
+      printer.flush()
     }
   }
 }
 
 fn run(options: Options) -> u8 {
   var under_way = load(options.file)
-  print(render(under_way, options))
-  if options.follow { follow(edit under_way, options) } else { 0 }
+  var printer = Printer(under_way, options)
+  printer.add_report(under_way)
+  printer.flush()
+  if options.follow { follow(edit under_way, edit printer) } else { 0 }
 }
 
 fn main() -> u8 {

@@ -8,7 +8,7 @@ pub type Verdict = impossible | possible | certain
 // The verdict never comes from the chance. Something that's possible may have a chance of 0 or 1.
 pub data Odds { verdict: Verdict, chance: F64 }
 
-const never_happens = Odds { verdict: :impossible, chance: 0.0 }
+pub const never_happens = Odds { verdict: :impossible, chance: 0.0 }
 
 // What's known of one event, such as a matchup, from the outcomes so far.
 data Tally {
@@ -111,7 +111,14 @@ pub fn of_byes(stage: Stage) -> [Odds; max_teams] {
   odds_of_each(tallies, stage.outcomes.size)
 }
 
-const max_venues = max_teams + 1  // Each team's city, and a round's own site.
+// The odds of something that's in all of a round's draws.
+pub fn of_every_draw(stage: Stage) -> Odds {
+  var chance = 0.0
+  for outcome in stage.outcomes { chance += outcome.chance }
+  Odds { verdict: :certain, chance }
+}
+
+const max_venues = max_teams
 const max_games = max_teams / 2
 
 pub type Venue = Int where 0 <= it < max_venues

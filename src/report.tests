@@ -1,3 +1,5 @@
+import ./odds { Odds }
+
 table Example | chance: F64        | shown: Str {
   zero        | 0.0                | "<0.1%"
   tiny        | 0.00099            | "<0.1%"
@@ -9,6 +11,12 @@ table Example | chance: F64        | shown: Str {
   rounded_up  | 1.0000000000000002 | ">99.9%"
 }
 
+fn label(found: Odds) -> Text {
+  var out = List<u8>()
+  add_label(edit out, Entry { chance: found.chance, verdict: found.verdict, subject: 0, detail: 0 })
+  out.utf8_lossy().trim()
+}
+
 test "what's only possible is never rounded to 0% or 100%" {
   example = each(Example.all)
   expect label(Odds { verdict: :possible, chance: example.chance }) == example.shown
@@ -16,3 +24,12 @@ test "what's only possible is never rounded to 0% or 100%" {
 
 expect label(Odds { verdict: :certain, chance: 0.9999999999999998 }) == "certain"
 expect label(Odds { verdict: :impossible, chance: 0.0 }) == "impossible"
+
+test "a percentage at or near a half is rounded as the library rounds it" {
+  for tenths in 1..999 {
+    half = (F64(tenths) + 0.5) / 1000.0
+    for chance in [half.nextafter(0.0), half, half.nextafter(1.0)] {
+      expect label(Odds { verdict: :possible, chance }) == "{(100.0 * chance).to_fixed(1)}%"
+    }
+  }
+}
