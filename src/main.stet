@@ -73,7 +73,8 @@ fn Printer.add_report(edit self, under_way: Playoff) {
 }
 
 fn Printer.add_update(edit self, under_way: Playoff, win: Win) {
-  @found.update(under_way, @map, 0)
+  round = under_way.round_of(win) catch _ { panic("a game that has a result is certain") }
+  @found.update(under_way, @map, round + 1)
   match @format {
     :text(_) => report.add_update_heading(edit @out, under_way, win)
     :csv(_) => @out.push('\n')

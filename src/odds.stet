@@ -1,7 +1,6 @@
 // Adds up a round's outcomes into the odds of each matchup, bye and venue.
 import ./outcomes { Stage }
 import ./pairing { max_teams }
-import ./rows { Row }
 
 pub type Verdict = impossible | possible | certain
 
@@ -43,32 +42,34 @@ fn odds_of_each<n>(tallies: [Tally; n], outcome_count: Size) -> [Odds; n] {
 pub type MatchupOdds = [[Odds; max_teams]; max_teams]
 
 // Whether the two teams have the seats of one of a draw's first games.
-spec fn meet(draw: Row, byes: Int, games: Int, host: Int, visitor: Int) -> Bool {
+spec fn meet(stage: Stage, position: Int, games: Int, host: Int, visitor: Int) -> Bool {
+  first = position * stage.shape.entrants() + stage.shape.byes
   any game in 0..games {
-    draw.get(byes + 2 * game) == host and draw.get(byes + 2 * game + 1) == visitor
+    stage.seats.get(first + 2 * game) == host and stage.seats.get(first + 2 * game + 1) == visitor
   }
 }
 
 spec fn meet_in(stage: Stage, position: Int, host: Int, visitor: Int) -> Bool {
-  stage.outcomes.get(position) is some(outcome)
-    and meet(outcome.draw, stage.shape.byes, stage.shape.games, host, visitor)
+  meet(stage, position, stage.shape.games, host, visitor)
 }
 
 pub fn of_matchups(stage: Stage) -> MatchupOdds {
+  require not stage.chances.is_empty()
+
   // A matchup is certain if it's in every outcome and impossible if it's in none, whatever their
   // chances.
-  claim every a in 0..max_teams, b in 0..max_teams {
+  tested claim every a in 0..max_teams, b in 0..max_teams {
     (result[a][b].verdict == :certain)
-      == every n in 0..stage.outcomes.size { meet_in(stage, n, a, b) }
+      == every n in 0..stage.chances.size { meet_in(stage, n, a, b) }
   }
 
-  claim every a in 0..max_teams, b in 0..max_teams {
+  tested claim every a in 0..max_teams, b in 0..max_teams {
     (result[a][b].verdict != :impossible)
-      == any n in 0..stage.outcomes.size { meet_in(stage, n, a, b) }
+      == any n in 0..stage.chances.size { meet_in(stage, n, a, b) }
   }
 
   var tallies = [[Tally {}; max_teams]; max_teams]
-  for position, outcome in stage.outcomes {
+  for position, chance in stage.chances {
     invariant every a in 0..max_teams, b in 0..max_teams {
       tallies[a][b].streak <= position
         and (tallies[a][b].streak == position)
@@ -79,7 +80,7 @@ pub fn of_matchups(stage: Stage) -> MatchupOdds {
     spec before = tallies
     for at in 0..stage.shape.games {
       invariant every a in 0..max_teams, b in 0..max_teams {
-        if meet(outcome.draw, stage.shape.byes, at, a, b) {
+        if meet(stage, position, at, a, b) {
           tallies[a][b].is_seen
             and tallies[a][b].streak == before[a][b].streak + Int(before[a][b].streak == position)
         } else {
@@ -88,14 +89,14 @@ pub fn of_matchups(stage: Stage) -> MatchupOdds {
         }
       }
 
-      game = stage.shape.game(outcome.draw, at)
-      tallies[game.host][game.visitor].add(position, outcome.chance)
+      game = stage.game(position, at)
+      tallies[game.host][game.visitor].add(position, chance)
     }
   }
 
   var found = [[never_happens; max_teams]; max_teams]
   for host in 0..max_teams {
-    found[host] = odds_of_each(tallies[host], stage.outcomes.size)
+    found[host] = odds_of_each(tallies[host], stage.chances.size)
   }
 
   found
@@ -104,18 +105,18 @@ pub fn of_matchups(stage: Stage) -> MatchupOdds {
 // For the title's stage, these are each team's odds of being champion.
 pub fn of_byes(stage: Stage) -> [Odds; max_teams] {
   var tallies = [Tally {}; max_teams]
-  for position, outcome in stage.outcomes {
-    for team in outcome.draw[..stage.shape.byes] { tallies[team].add(position, outcome.chance) }
+  for position, chance in stage.chances {
+    for team in stage.teams(position)[..stage.shape.byes] { tallies[team].add(position, chance) }
   }
 
-  odds_of_each(tallies, stage.outcomes.size)
+  odds_of_each(tallies, stage.chances.size)
 }
 
 // The odds of something that's in all of a round's draws.
 pub fn of_every_draw(stage: Stage) -> Odds {
-  var chance = 0.0
-  for outcome in stage.outcomes { chance += outcome.chance }
-  Odds { verdict: :certain, chance }
+  var total = 0.0
+  for chance in stage.chances { total += chance }
+  Odds { verdict: :certain, chance: total }
 }
 
 const max_venues = max_teams
@@ -127,18 +128,18 @@ pub type Venue = Int where 0 <= it < max_venues
 // has more than n games.
 pub fn of_venues(stage: Stage, venues: [Venue; max_teams]) -> [[Odds; max_games]; max_venues] {
   var tallies = [[Tally {}; max_games]; max_venues]
-  for position, outcome in stage.outcomes {
+  for position, chance in stage.chances {
     var hosted = [u8(0); max_venues]
     for at in 0..stage.shape.games {
-      venue = venues[stage.shape.game(outcome.draw, at).host]
-      tallies[venue][hosted[venue]].add(position, outcome.chance)
+      venue = venues[stage.game(position, at).host]
+      tallies[venue][hosted[venue]].add(position, chance)
       hosted[venue] += 1
     }
   }
 
   var found = [[never_happens; max_games]; max_venues]
   for venue in 0..max_venues {
-    found[venue] = odds_of_each(tallies[venue], stage.outcomes.size)
+    found[venue] = odds_of_each(tallies[venue], stage.chances.size)
   }
 
   found

@@ -2,8 +2,8 @@ import random
 import ./plain
 import ./samples { FewTeams, is_close, stages_of }
 
-fn teams_in(draw: Row) -> List<Int> {
-  draw.filter(team => team != pairing.vacant).map(team => Int(team))
+fn Stage.draws(self) -> List<List<Int>> {
+  List.filled_by(@chances.size, position => @teams(position).map(team => Int(team)))
 }
 
 fn expect_plain_outcomes(playoff: plain.Playoff) {
@@ -16,10 +16,9 @@ fn expect_plain_outcomes(playoff: plain.Playoff) {
       expected.get_or_insert(history.draws[round].teams(), 0.0) += history.chance
     }
 
-    expect stage.outcomes.map(outcome => teams_in(outcome.draw)).sorted()
-      == expected.keys().sorted()
-    for outcome in stage.outcomes {
-      expect is_close(outcome.chance, expected.get(teams_in(outcome.draw)) else -1.0)
+    expect stage.draws().sorted() == expected.keys().sorted()
+    for position, draw in stage.draws() {
+      expect is_close(stage.chances[position], expected.get(draw) else -1.0)
     }
   }
 }
@@ -38,10 +37,36 @@ test "so are those of sixteen teams, with no results" {
 
 type Teams = Int where 2 <= it <= 16
 
+fn expect_plain_stages(playoff: plain.Playoff) {
+  expected = playoff.stages()
+  for round, stage in stages_of(playoff) {
+    expect stage.draws() == expected[round].map((draw, _) => draw.teams())
+    expect stage.chances == expected[round].values()
+  }
+}
+
+test "the order of the draws, and every bit of their chances, are too" (teams: Teams, seed: u64) {
+  expect_plain_stages(samples.playoff_under_way(teams, seed))
+}
+
+test "that holds whichever of four rounds are reseeded" {
+  set_time_limit(120s)
+  teams = each(13, 16)
+  reseeds = each(0..8)
+  rounds = List.filled_by(4, round => plain.Round {
+    byes: if round == 0 { 16 - teams } else { 0 },
+    is_reseeded: (((reseeds << 1) >> round) & 1) == 1,
+  })
+
+  var rng = random.new(u64(reseeds))
+  chances = samples.any_chances(teams, edit rng)
+  expect_plain_stages(plain.Playoff { rounds, chances, results: [] })
+}
+
 test "each round's chances add up to one" (teams: Teams, seed: u64) {
   for stage in stages_of(samples.playoff_under_way(teams, seed)) {
     var total = 0.0
-    for outcome in stage.outcomes { total += outcome.chance }
+    for chance in stage.chances { total += chance }
     expect is_close(total, 1.0)
   }
 }
@@ -50,15 +75,14 @@ test "every survivor has exactly one seat, and nobody who's out has one" (teams:
   playoff = samples.playoff_under_way(teams, seed)
   var out = List<Int>()
   for stage in stages_of(playoff) {
-    for outcome in stage.outcomes {
-      seated = teams_in(outcome.draw)
+    for seated in stage.draws() {
       expect seated.size == stage.shape.entrants() and Set.of(seated).size == seated.size
       expect seated.all(team => team < teams and not out.has(team))
     }
 
     // A game that has a result is in every draw of its round.
     for at in 0..stage.shape.games {
-      Game { host, visitor } = stage.shape.game(stage.outcomes[0].draw, at)
+      Game { host, visitor } = stage.game(0, at)
       if playoff.results.has((Int(host), Int(visitor))) { out.push(visitor) }
       if playoff.results.has((Int(visitor), Int(host))) { out.push(host) }
     }
@@ -70,6 +94,6 @@ test "every survivor has exactly one seat, and nobody who's out has one" (teams:
 test "win chances don't change which draws are listed" (teams: Teams, seed: u64) {
   playoff = samples.playoff_under_way(teams, seed)
   tossups = plain.Playoff { ..playoff, chances: List.filled(teams, List.filled(teams, 0.5)) }
-  expect stages_of(playoff).map(stage => stage.outcomes.map(outcome => outcome.draw))
-    == stages_of(tossups).map(stage => stage.outcomes.map(outcome => outcome.draw))
+  expect stages_of(playoff).map(stage => stage.draws())
+    == stages_of(tossups).map(stage => stage.draws())
 }

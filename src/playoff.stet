@@ -1,5 +1,4 @@
 // A playoff that's under way: its bracket, the results so far, and what can still happen.
-import ./odds { Verdict }
 import ./outcomes { Results, Schedule, Stage, WinChances }
 import ./pairing { Team, max_teams }
 
@@ -37,22 +36,17 @@ pub fn Playoff.new(take bracket: Bracket) -> Playoff {
 
 pub fn Playoff.has(self, win: Win) -> Bool { @results[win.loser] == win.winner }
 
-// Certain means that the round is known too.
-fn Playoff.meeting(self, a: Team, b: Team) -> Verdict {
-  verdicts = @stages.map(stage => odds.of_matchups(stage)[min(a, b)][max(a, b)].verdict)
-  if verdicts.has(:certain) { return :certain }
-  if verdicts.has(:possible) { :possible } else { :impossible }
-}
-
-// Only a game that's certain can have a result. So a result removes no draw of its own round or an
-// earlier one, and each round's chances still add up to one without being rescaled.
-fn Playoff.refusal(self, win: Win) -> Refusal? {
-  if @has(Win { winner: win.loser, loser: win.winner }) { return :reversed }
-  match @meeting(win.winner, win.loser) {
-    :certain => none
-    :possible => :unsettled
-    :impossible => :impossible
+// Only a game that's certain can have a result, and that means that its round is known too. So a
+// result removes no draw of its own round or an earlier one, and each round's chances still add up
+// to one without being rescaled.
+pub fn Playoff.round_of(self, win: Win) -> Size {
+  if @has(Win { winner: win.loser, loser: win.winner }) { fail Refusal.reversed }
+  for round, stage in @stages {
+    if stage.always_has(win.winner, win.loser) { return round }
   }
+
+  can_meet = @stages.any(stage => stage.may_have(win.winner, win.loser))
+  fail if can_meet { Refusal.unsettled } else { Refusal.impossible }
 }
 
 // Entering a result again does nothing.
@@ -63,9 +57,9 @@ pub fn Playoff.enter(edit self, win: Win) {
   claim every team in 0..max_teams { team == win.loser or @results[team] == (old @results)[team] }
 
   if @has(win) { return }
-  if @refusal(win) is some(refusal) { fail refusal }
+  round = @round_of(win)
   @results[win.loser] = win.winner
-  @stages = outcomes.enumerate(@bracket.schedule, @bracket.chances, @results)
+  outcomes.enumerate_after(edit @stages, round, @bracket.chances, @results)
 }
 
 pub data Refused { win: Win, refusal: Refusal }
