@@ -1,9 +1,10 @@
 // Puts a file's lines together into a playoff, and checks that they agree with each other.
-import unicode
+import ./names { Spellings }
 import ./outcomes { Chance, Schedule, WinChances }
 import ./pairing { Shape, Team, TeamCount, max_teams }
 import ./playoff { Bracket, Entrant, Playoff, Round, Win }
 import ./statements { Beats, Mistake, RoundLine, TeamLine, mistake }
+import ./team_sets { TeamSet }
 
 // A problem with the file as a whole has no line.
 pub data Problem { line: Int?, message: Text }
@@ -12,19 +13,22 @@ pub data Problem { line: Int?, message: Text }
 data Contents {
   teams: List<(Int, TeamLine)> = [],
   rounds: List<(Int, RoundLine)> = [],
-  chances: List<(Int, Beats, Chance)> = [],
+  chances: List<(Int, Beats, Chance)> = [],  // Those that couldn't be entered as they were read.
   results: List<(Int, Beats)> = [],
+  spellings: Spellings = Spellings {},
 }
 
 pub fn read(file: [u8]) -> Playoff {
-  contents = read_lines(file.strip_prefix("\u{feff}") else file)
+  var given = GivenChances {}
+  contents = read_lines(file.strip_prefix("\u{feff}") else file, edit given)
   seeded = in_seed_order(contents.teams)
   teams = seeded.map(team => Entrant { name: team.name, city: team.city })
   rounds = named_rounds(contents.rounds)
   schedule = schedule_of(teams.size, contents.rounds)
-  chances = win_chances(seeded, given_chances(teams, contents.chances))
-  var under_way = Playoff(Bracket { teams, rounds, schedule, chances })
-  enter_results(edit under_way, contents.results)
+  given.enter_lines(teams, contents.chances)
+  given.fill_from_strengths(seeded)
+  var under_way = Playoff(Bracket { teams, rounds, schedule, chances: given.chances })
+  if not contents.results.is_empty() { enter_results(edit under_way, contents.results) }
   under_way
 }
 
@@ -42,15 +46,27 @@ fn on_line<T>(line: Int, work: fn() -> T fails Mistake) -> T {
   work() catch e { fail Problem { line, message: e.message } }
 }
 
-fn read_lines(file: [u8]) -> Contents {
+fn read_lines(file: [u8], edit given: GivenChances) -> Contents {
+  from file
+
   var contents = Contents {}, line = 0
+  contents.teams.reserve_exact(max_teams)
   for text in file.split('\n') {
     line += 1
     statement = on_line(line, () => statements.parse(text)) else continue
     match statement {
-      :team(team) => contents.teams.push((line, team))
+      :team(team) => {
+        contents.spellings.set(team.team, team.name)
+        contents.teams.push((line, team))
+      }
       :round(round) => contents.rounds.push((line, round))
-      :chance(beats, chance) => contents.chances.push((line, beats, chance))
+      :chance(beats, chance) => {
+        // Once a line has had to wait, the rest do too, so that the first mistake is reported.
+        if not contents.chances.is_empty()
+            or not given.enter_now(contents.spellings, beats, chance) {
+          contents.chances.push((line, beats, chance))
+        }
+      }
       :result(beats) => contents.results.push((line, beats))
     }
   }
@@ -58,36 +74,41 @@ fn read_lines(file: [u8]) -> Contents {
   contents
 }
 
-fn in_seed_order(lines: [(Int, TeamLine)]) -> List<TeamLine> {
-  var seeds = Set<Team>(), names = Set<Text>()
-  for (line, team) in lines {
-    if not seeds.add(team.team) {
+fn in_seed_order(lines: [(Int, TeamLine)]) -> List<read TeamLine> {
+  var by_seed: [Size?; max_teams] = [none; max_teams], keys = List<Text>()
+  keys.reserve_exact(max_teams)
+  for at, (line, team) in lines {
+    if by_seed[team.team] is not none {
       fail Problem { line, message: "seed {team.team + 1} is already taken" }
     }
 
-    if not names.add(unicode.name_key(team.name)) {
+    key = names.key(team.name)
+    if keys.has(key) {
       fail Problem { line, message: "there's already a team called {team.name}" }
     }
+
+    by_seed[team.team] = at
+    keys.push(key)
   }
 
   if lines.size < 2 {
     fail Problem { line: none, message: "a playoff needs at least 2 teams" }
   }
 
-  seeded = lines.map(((_, team)) => team).sorted_by(team => team.team)
-  for at, team in seeded {
-    if team.team != at {
-      fail Problem { line: none, message: "no team has seed {at + 1}" }
-    }
+  var seeded = List<read TeamLine>()
+  seeded.reserve_exact(lines.size)
+  for team in 0..lines.size {
+    at = by_seed[team] else fail Problem { line: none, message: "no team has seed {team + 1}" }
+    seeded.push(lines[at].1)
   }
 
   seeded
 }
 
 fn named_rounds(lines: [(Int, RoundLine)]) -> List<Round> {
-  var names = Set<Text>()
+  var keys = Set<Text>()
   for (line, round) in lines {
-    if not names.add(unicode.name_key(round.name)) {
+    if not keys.add(names.key(round.name)) {
       fail Problem { line, message: "there's already a round called {round.name}" }
     }
   }
@@ -117,15 +138,23 @@ fn shape_of(teams: TeamCount, byes: TeamCount, is_reseeded: Bool) -> Shape {
 
   if teams == 1 { fail mistake("the champion is decided before this round") }
 
-  field = "{teams} teams with {byes.with_noun("bye", "byes")}"
-  if teams - byes < 2 { fail mistake("{field} leave no game to play") }
-  if (teams - byes) % 2 != 0 { fail mistake("{field} leave one with no opponent") }
+  if teams - byes < 2 { fail mistake("{field(teams, byes)} leave no game to play") }
+  if (teams - byes) % 2 != 0 {
+    fail mistake("{field(teams, byes)} leave one with no opponent")
+  }
+
   Shape { byes, games: (teams - byes) / 2, is_reseeded }
 }
 
+fn field(teams: TeamCount, byes: TeamCount) -> Text {
+  "{teams} teams with {byes.with_noun("bye", "byes")}"
+}
+
 fn find_team(teams: [Entrant], name: Str) -> Team {
-  key = unicode.name_key(name)
-  at = teams.find_where(team => unicode.name_key(team.name) == key)
+  if teams.find_where(team => team.name == name) is some(at) { return u8(at) }
+
+  key = names.key(name)
+  at = teams.find_where(team => names.key(team.name) == key)
     else fail mistake("there's no team called {name}")
   u8(at)
 }
@@ -136,34 +165,50 @@ fn find_teams(teams: [Entrant], beats: Beats) -> Win {
   win
 }
 
-type GivenChances = [[Chance?; max_teams]; max_teams]
+data GivenChances {
+  chances: WinChances = [[0.0; max_teams]; max_teams],
+  opponents: [TeamSet; max_teams] = [0; max_teams],  // Those that each team has a chance against.
+}
 
-fn given_chances(teams: [Entrant], lines: [(Int, Beats, Chance)]) -> GivenChances {
-  var given: GivenChances = [[none; max_teams]; max_teams]
+// Returns false if the pair has a chance already.
+inline fn GivenChances.enter(edit self, winner: Team, loser: Team, chance: Chance) -> Bool {
+  if ((@opponents[winner] >> loser) & 1) == 1 { return false }
+  @opponents[winner] |= u16(1) << loser
+  @opponents[loser] |= u16(1) << winner
+  @chances[winner][loser] = chance
+  @chances[loser][winner] = 1.0 - chance
+  true
+}
+
+// Enters a chance if it names two of the teams so far, as their own lines do, and is their first.
+inline fn GivenChances.enter_now(
+  edit self,
+  known: Spellings,
+  beats: Beats,
+  chance: Chance,
+) -> Bool {
+  winner = known.find(beats.winner) else return false
+  loser = known.find(beats.loser) else return false
+  winner != loser and @enter(winner, loser, chance)
+}
+
+fn GivenChances.enter_lines(edit self, teams: [Entrant], lines: [(Int, Beats, Chance)]) {
   for (line, beats, chance) in lines {
     Win { winner, loser } = on_line(line, () => find_teams(teams, beats))
-    if given[winner][loser] is not none {
+    if not @enter(winner, loser, chance) {
       fail Problem { line, message: "{beats.winner} and {beats.loser} already have a chance" }
     }
-
-    given[winner][loser] = chance
-    given[loser][winner] = 1.0 - chance
   }
-
-  given
 }
 
 // Any two teams meet if they both keep winning, so every pair needs a chance.
-fn win_chances(teams: [TeamLine], given: GivenChances) -> WinChances {
-  var chances: WinChances = [[0.0; max_teams]; max_teams]
+fn GivenChances.fill_from_strengths(edit self, teams: [read TeamLine]) {
   for a in teams {
     for b in teams {
-      if a.team == b.team { continue }
-      chances[a.team][b.team] = given[a.team][b.team] else chance_by_strength(a, b)
+      if a.team == b.team or ((@opponents[a.team] >> b.team) & 1) == 1 { continue }
+      @chances[a.team][b.team] = chance_by_strength(a, b)
     }
   }
-
-  chances
 }
 
 fn chance_by_strength(a: TeamLine, b: TeamLine) -> Chance {

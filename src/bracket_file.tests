@@ -72,6 +72,18 @@ test "mistakes in the chances" {
     == "7: Bees and Ants already have a chance"
 }
 
+test "the first mistake in the chances is reported, however their names are spelled" {
+  first = each("Ants", "ANTS")
+  second = each("Bees", "BEES")
+  pair = "chance {first} beats Bees 1\nchance {second} beats Ants 0\n"
+  expect problem(three_teams + pair + "chance Dogs beats Ants 1")
+    == "7: {second} and Ants already have a chance"
+  expect problem(pair + three_teams) == "2: {second} and Ants already have a chance"
+  expect problem(three_teams + "chance {first} beats Ants 1\n" + pair)
+    == "6: a team can't play itself"
+  expect problem(three_teams + pair + "team 1 Dogs city Dallas") == "8: seed 1 is already taken"
+}
+
 test "mistakes in the results" {
   expect problem(three_teams + "result Ants beats Bees")
     == "6: that game isn't certain yet, so an earlier result is missing"

@@ -1,5 +1,5 @@
 // Works out which teams and rounds share a city.
-import unicode
+import ./names as naming
 import ./odds { Venue }
 import ./pairing { max_teams }
 import ./playoff { Bracket }
@@ -19,8 +19,10 @@ pub data CityMap {
 
 pub fn CityMap.new(bracket: Bracket) -> CityMap {
   var names = List<Text>(), keys = List<Text>(), homes: [Venue; max_teams] = [0; max_teams]
+  names.reserve_exact(bracket.teams.size + bracket.rounds.size)
+  keys.reserve_exact(bracket.teams.size)
   for at, team in bracket.teams {
-    key = unicode.name_key(team.city)
+    key = naming.key(team.city)
     if keys.find(key) is some(home) {
       homes[at] = home
     } else {
@@ -38,7 +40,7 @@ pub fn CityMap.new(bracket: Bracket) -> CityMap {
     }
 
     // A site keeps its own spelling, unless it's the top seed's city.
-    home: Venue? = keys.find(unicode.name_key(name))
+    home: Venue? = keys.find(naming.key(name))
     sites.push(Site { city: if home == 0 { 0 } else { u8(names.size) }, home })
     names.push(name)
   }

@@ -8,9 +8,10 @@ pub data Mistake { message: Text }
 // A team beats another in proportion to their strengths.
 pub type Strength = F64 where it > 0.0
 
-pub data TeamLine { team: Team, name: Text, city: Text, strength: Strength? }
-pub data RoundLine { name: Text, byes: TeamCount, is_reseeded: Bool, site: Text? }
-pub data Beats { winner: Text, loser: Text }
+// Names are borrowed from the line.
+pub data TeamLine { team: Team, name: Str, city: Str, strength: Strength? }
+pub data RoundLine { name: Str, byes: TeamCount, is_reseeded: Bool, site: Str? }
+pub data Beats { winner: Str, loser: Str }
 
 pub type Statement = team(TeamLine) | round(RoundLine) | chance(Beats, Chance) | result(Beats)
 
@@ -18,7 +19,8 @@ pub fn mistake(message: Str) -> Mistake { Mistake { message } }
 
 // Returns none for a line that's blank or only has a comment.
 pub fn parse(line: [u8]) -> Statement? {
-  words = split(line.utf8() else fail mistake("the line isn't UTF-8"))
+  found = split(line.utf8() else fail mistake("the line isn't UTF-8"))
+  words = found.list[..found.size]
   match words {
     [] => none
     ["team", seed, name, "city", city] => :team(parse_team(seed, name, city, none))
@@ -51,24 +53,58 @@ fn expected(keyword: Str) -> Mistake {
   mistake("expected {form}, with quotes around a name that has spaces")
 }
 
+// No statement has more than seven words, so an eighth is enough to show that a line has too many.
+const kept_words = 8
+
+data Words { list: [Str; kept_words] = [""; kept_words], size: Size = 0 }
+
+inline fn Words.add(edit self, word: Str) {
+  from word
+
+  if @size == kept_words { return }
+  @list[@size] = word
+  @size += 1
+}
+
 // Splits a line at spaces that aren't in quotes. A word that begins with # starts a comment.
-fn split(line: Str) -> List<Text> {
-  var words = List<Text>(), rest = line.trim_start()
-  while not rest.is_empty() and not rest.starts_with("#") {
-    (word, after) = first_word(rest)
-    if unicode.trim(word).is_empty() { fail mistake("a name can't be blank") }
-    if word.char_list().any(char => char.is_unsafe_to_print()) {
-      fail mistake("a word can't hold a control character")
+inline fn split(line: Str) -> Words {
+  var words = Words {}, at: Size = 0
+  while at < line.size {
+    if line[at] == ' ' {
+      at += 1
+      continue
     }
 
-    words.push(unicode.trim(word))
-    rest = after.trim_start()
+    // Most words are printable ASCII, which needs no trimming and no other checks.
+    if line[at] == '"' {
+      end = line.skip(at + 1, in_quotes)
+      if line.get(end) == '"' and end > at + 1 and line[at + 1] != ' ' and line[end - 1] != ' ' {
+        words.add(line[at + 1..end])
+        at = end + 1
+        continue
+      }
+    } else if line[at] != '#' {
+      end = line.skip(at, visible)
+      if end == line.size or (end > at and spaces.has(line[end])) {
+        words.add(line[at..end])
+        at = end + 1
+        continue
+      }
+    }
+
+    rest = line[at..].trim_start()
+    if rest.is_empty() or rest.starts_with("#") { break }
+    (word, after) = first_word(rest)
+    words.add(checked(word))
+    at = line.size - after.size
   }
 
   words
 }
 
 const spaces = ascii_set(" \t\r")
+const visible = ascii_set_where(c => c is '!'..='~')
+const in_quotes = ascii_set_where(c => c is ' '..='~' and c != '"')
 
 fn first_word(text: Str) -> (Str, Str) {
   if text.strip_prefix("\"") is some(quoted) {
@@ -78,6 +114,16 @@ fn first_word(text: Str) -> (Str, Str) {
 
   end = text.find_in(spaces) else text.size
   (text[..end], text[end..])
+}
+
+fn checked(word: Str) -> Str {
+  trimmed = unicode.trim(word)
+  if trimmed.is_empty() { fail mistake("a name can't be blank") }
+  for char in word.chars {
+    if char.is_unsafe_to_print() { fail mistake("a word can't hold a control character") }
+  }
+
+  trimmed
 }
 
 fn parse_team(seed: Str, name: Str, city: Str, strength: Strength?) -> TeamLine {
@@ -108,8 +154,8 @@ fn parse_byes(word: Str) -> TeamCount {
 }
 
 // Each option may be given once, in any order.
-fn parse_round(name: Str, options: [Text]) -> RoundLine {
-  var byes: TeamCount? = none, is_reseeded = false, site: Text? = none, at = 0
+fn parse_round(name: Str, options: [Str]) -> RoundLine {
+  var byes: TeamCount? = none, is_reseeded = false, site: Str? = none, at = 0
   while at < options.size {
     match options[at..] {
       ["byes", count, ..] if byes is none => {

@@ -1,3 +1,6 @@
+import sim
+import unicode
+
 fn message(line: [u8]) -> Text {
   _ = parse(line) catch e { return e.message }
   "accepted"
@@ -59,4 +62,72 @@ expect message([u8(255)]) == "the line isn't UTF-8"
 
 test "any line is read or refused" (keyword: u8, rest: List<u8>) {
   _ = message(concat([["", "team ", "round ", "chance \"", "result "][keyword % 5], rest]))
+}
+
+// The plain version, which checks every word in the same way and keeps them all.
+fn plain_split(line: Str) -> List<Text> {
+  var words = List<Text>(), rest = line.trim_start()
+  while not rest.is_empty() and not rest.starts_with("#") {
+    (word, after) = plain_first_word(rest)
+    if unicode.trim(word).is_empty() { fail mistake("a name can't be blank") }
+    if word.char_list().any(char => char.is_unsafe_to_print()) {
+      fail mistake("a word can't hold a control character")
+    }
+
+    words.push(unicode.trim(word))
+    rest = after.trim_start()
+  }
+
+  words
+}
+
+fn plain_first_word(text: Str) -> (Str, Str) {
+  if text.strip_prefix("\"") is some(quoted) {
+    (word, some(after)) = quoted.cut('"') else fail mistake("a quote isn't closed")
+    return (word, after)
+  }
+
+  end = text.bytes.find_where(byte => byte is ' ' | '\t' | '\r') else text.size
+  (text[..end], text[end..])
+}
+
+const usual_pieces: List<Text> = [" ", " ", "  ", "a", "Thunderbirds", "\"", "\"New York\""]
+
+const odd_pieces: List<Text> = [
+  "#",
+  "\t",
+  "\r",
+  "\u{b}",
+  "\u{c}",
+  "\u{7f}",
+  "\u{a0}",
+  "é",
+  "\u{202e}",
+  "\"\"",
+  "!",
+  "~",
+]
+
+test "a line is split as the plain version splits it" (size: u8) {
+  for _ in 0..50 {
+    var line = ""
+    for _ in 0..size % 32 {
+      line.add(sim.one_of(if Sim.below(12) == 0 { odd_pieces } else { usual_pieces }))
+    }
+
+    expected = plain_split(line) catch e {
+      expect message(line) == e.message
+      continue
+    }
+
+    found = split(line)
+    expect found.list[..found.size].join("|") == expected.first_items(kept_words).join("|")
+  }
+}
+
+test "a line with more words than are kept is still refused for its first mistake" {
+  expect message("round R byes 1 reseed at A at B").starts_with("expected round NAME")
+  expect message("round R reseed at A byes x y z") == "byes is a whole number from 0 to 14, not x"
+  expect message("team 1 A city B strength 1 2 3").starts_with("expected team SEED")
+  expect message("team 1 A city B strength 1 2 3 \"4") == "a quote isn't closed"
 }
