@@ -1,10 +1,9 @@
 // Puts a file's lines together into a playoff, and checks that they agree with each other.
 import ./names { Spellings }
 import ./outcomes { Chance, Schedule, WinChances }
-import ./pairing { Shape, Team, TeamCount, max_teams }
+import ./pairing { Shape, Team, TeamCount, TeamSet, max_teams }
 import ./playoff { Bracket, Entrant, Playoff, Round, Win }
 import ./statements { Beats, Mistake, RoundLine, TeamLine, mistake }
-import ./team_sets { TeamSet }
 
 // A problem with the file as a whole has no line.
 pub data Problem { line: Int?, message: Text }

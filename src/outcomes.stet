@@ -5,10 +5,10 @@
 //
 // Draws are listed in the order that they're first reached, and chances are multiplied and added in
 // that order. Any other order would round differently, which can change a printed digit.
-import masks
-import ./pairing { Game, Pairer, Shape, Squeezer, Team, TeamCount, Upsets, max_teams }
+import hint
+import ./pairing { Game, Pairer, Shape, Squeezer, Team, Upsets, max_teams }
+import ./quarterfinals { sets_of_four }
 import ./rows { Row, lanes }
-import ./team_sets { TeamSet }
 
 pub type Chance = F64 where 0.0 <= it <= 1.0
 
@@ -31,10 +31,10 @@ pub type Stage {
   pub readonly shape: Shape,
   pub readonly chances: List<F64> = [],
   // Each draw's teams in turn, and then a spare row, so that the last draw can be read as a row.
-  pub readonly seats: List<u8> = [],
+  pub readonly seats: List<Team> = [],
 }
 
-pub inline fn Stage.teams(self, position: Size) -> [u8] {
+pub inline fn Stage.teams(self, position: Size) -> [Team] {
   start = position * @shape.entrants()
   @seats[start..start + @shape.entrants()]
 }
@@ -80,13 +80,17 @@ inline fn Stage.row(self, position: Size) -> Row {
 }
 
 inline fn Stage.push(edit self, draw: Row, chance: F64) {
+  // A vacant lane isn't a team, so it's masked to look like one until it's cut off.
+  var teams: [Team; lanes] = [0; lanes]
+  for k in 0..lanes { teams[k] = draw[k] & 15 }
+
   end = @seats.size + @shape.entrants()
-  @seats.extend(draw)
+  @seats.extend(teams)
   @seats.truncate(end)
   @chances.push(chance)
 }
 
-const spare_row: Row = [pairing.vacant; lanes]
+const spare_row: [Team; lanes] = [0; lanes]
 
 // The title is treated as one more round, in which the champion has a bye.
 const title = Shape { byes: 1, games: 0, is_reseeded: false }
@@ -105,18 +109,16 @@ pub fn enumerate(schedule: Schedule, chances: WinChances, results: Results) -> L
 
 // Lists the draws of the later rounds again, after a result in this one.
 pub fn enumerate_after(edit stages: [Stage], round: Size, chances: WinChances, results: Results) {
-  teams = stages[0].shape.entrants()
   for at in round + 1..stages.size {
     by_survivors = survivors_decide_draw(stages[..at + 1])
-    stages[at].follow(stages[at - 1], teams, by_survivors, chances, results)
+    stages[at].follow(stages[at - 1], by_survivors, chances, results)
   }
 }
 
 // Whether the last of these rounds has just one draw for each set of teams. It does if they're
 // sorted, or if each still has the line that it was given at the start.
 fn survivors_decide_draw(stages: [Stage]) -> Bool {
-  last = stages[stages.size - 1].shape
-  last.is_reseeded or last.entrants() <= 2 or stages[1..].all(stage => not stage.shape.is_reseeded)
+  stages[stages.size - 1].shape.is_reseeded or stages[1..].all(stage => not stage.shape.is_reseeded)
 }
 
 // Replaces these draws with those that can follow the round before. Outcomes that lead to the same
@@ -124,24 +126,20 @@ fn survivors_decide_draw(stages: [Stage]) -> Bool {
 fn Stage.follow(
   edit self,
   before: Stage,
-  teams: TeamCount,
   by_survivors: Bool,
   chances: WinChances,
   results: Results,
 ) {
-  sets = team_sets.count(teams, @shape.entrants())
-  usual_most = min(sets, before.chances.size << before.shape.games)
   @chances.clear()
-  @chances.reserve_exact(usual_most)
   @seats.clear()
-  @seats.reserve_exact(usual_most * @shape.entrants() + lanes)
 
-  is_usual = by_survivors and before.chances.size > 1 and not before.has_a_result(results)
+  // Nearly all of the work is in the last three rounds, while their games have no results.
+  is_open = before.shape.byes == 0 and not before.has_a_result(results)
   match before.shape.games {
-    1 if is_usual => @follow_open_games<2>(before, sets, chances)
-    2 if is_usual => @follow_open_games<4>(before, sets, chances)
-    4 if is_usual => @follow_open_games<16>(before, sets, chances)
-    else => @follow_any_games(before, chances, results)
+    1 if is_open => @follow_final(before, chances)
+    2 if is_open => @follow_semifinals(before, chances)
+    4 if is_open and by_survivors and @shape.byes == 0 => @follow_quarterfinals(before, chances)
+    else => @follow_any_round(before, chances, results)
   }
 
   @seats.extend(spare_row)
@@ -152,58 +150,135 @@ fn Stage.has_a_result(self, results: Results) -> Bool {
   @teams(0)[@shape.byes..].any(team => results[team] is some(winner) and @has_game(0, team, winner))
 }
 
-// Nearly all of the work is in rounds whose games have no results, and so can end in n ways. Each
-// ending finds its draw by who survives it, so a draw is only made the first time that it's
-// reached.
-simd fn Stage.follow_open_games<n>(edit self, before: Stage, sets: Size, chances: WinChances) {
-  squeezer = Squeezer(before.shape)
-  pairer = Pairer(@shape)
-  games = u32(n).trailing_zeros()
-  byes = before.shape.byes
-  size = @shape.entrants()
+// The totals of a few draws, by the order in which they were reached. Slot 0 is for none yet.
+type Totals = [F64; 128]
+type Slot = u8 where it < 128
 
-  // For each set of survivors, 1 more than its draw's position, or 0 if it has none yet.
-  var slots = List.filled(sets, u16(0))
+fn Stage.follow_final(edit self, before: Stage, chances: WinChances) {
+  var slots: [Slot; max_teams] = [0; max_teams], totals: Totals = [0.0; 128]
+  @seats.reserve_exact(max_teams + lanes)
   for position, chance in before.chances {
-    teams = before.teams(position)
-    var survivors: [TeamSet; n] = [0; n], onward = [chance; n]
-    for team in teams[..byes] { survivors[0] |= u16(1) << team }
-    for game in 0..games {
-      host = teams[byes + 2 * game]
-      visitor = teams[byes + 2 * game + 1]
-      upset = 1 << game
-      for k in 0..n / 2 {
-        if k < upset {
-          survivors[k + upset] = survivors[k] | (u16(1) << visitor)
-          survivors[k] |= u16(1) << host
-          onward[k + upset] = onward[k] * chances[visitor][host]
-          onward[k] *= chances[host][visitor]
-        }
+    teams = before.seats[2 * position..][..2]
+    for side in 0..2 {
+      champion = teams[side]
+      if slots[champion] == 0 {
+        @seats.push(champion)
+        slots[champion] = u8(@seats.size)
+      }
+
+      totals[slots[champion]] += chance * chances[champion][teams[1 - side]]
+    }
+  }
+
+  @chances.extend(totals[1..][..@seats.size])
+}
+
+fn Stage.follow_semifinals(edit self, before: Stage, chances: WinChances) {
+  var slots: [[Slot; max_teams]; max_teams] = [[0; max_teams]; max_teams]
+  var finals: [[Team; 2]; 128] = [[0; 2]; 128], totals: Totals = [0.0; 128], count: Slot = 0
+  for position, chance in before.chances {
+    teams = before.seats[4 * position..][..4]
+    halfway = [chance * chances[teams[0]][teams[1]], chance * chances[teams[1]][teams[0]]]
+    second = [chances[teams[2]][teams[3]], chances[teams[3]][teams[2]]]
+    for upsets in 0..4 {
+      a = teams[upsets & 1]
+      b = teams[2 + (upsets >> 1)]
+      var slot = slots[a][b]
+      if slot == 0 {
+        hint.cold_path()
+        count += 1
+        finals[count] = [min(a, b), max(a, b)]
+        (slots[a][b], slots[b][a], slot) = (count, count, count)
+      }
+
+      totals[slot] += halfway[upsets & 1] * second[upsets >> 1]
+    }
+  }
+
+  @chances.extend(totals[1..][..count])
+  @seats.reserve_exact(2 * Int(count) + lanes)
+  for teams in finals[1..][..count] { @seats.extend(teams) }
+}
+
+// The position of a draw that has none yet. It's above any other, and only it has the top bit.
+const unreached: u16 = 0xffff
+
+// Each ending finds its draw by the number of its set of survivors.
+simd fn Stage.follow_quarterfinals(edit self, before: Stage, chances: WinChances) {
+  most = min(sets_of_four, lanes * before.chances.size) + 4 * lanes
+  @chances.reserve_exact(most)
+  @seats.reserve_exact(4 * most)
+
+  var positions = [unreached; sets_of_four], count: u16 = 0
+  for position, chance in before.chances {
+    fixed = quarterfinals.fixed_draws(before.row(position))
+    seeds = quarterfinals.sorted(fixed)
+    numbers = quarterfinals.numbers(seeds)
+    lines = if @shape.is_reseeded { quarterfinals.reseeded_draws(seeds) } else { fixed }
+    var draws: [Team; 4 * lanes] = [0; 4 * lanes]
+    for k in 0..lanes {
+      for line in 0..4 { draws[4 * k + line] = lines[line][k] & 15 }
+    }
+
+    teams = before.seats[8 * position..][..8]
+    var onward = [chance; lanes]
+    for game in 0..4 {
+      held = chances[teams[2 * game]][teams[2 * game + 1]]
+      upset = chances[teams[2 * game + 1]][teams[2 * game]]
+      for k in 0..lanes {
+        onward[k] *= if ((k >> game) & 1) == 0 { held } else { upset }
       }
     }
 
-    var numbers = [u32(0); n], unseen: u64 = 0
-    for k in 0..n {
-      numbers[k] = u32(team_sets.number(survivors[k], size))
-      unseen |= u64(slots[numbers[k]] == 0) << k
+    if @chances.size < Int(count) + lanes {
+      @chances.grow_by(4 * lanes, 0.0)
+      @seats.grow_by(16 * lanes, 0)
     }
 
-    while unseen != 0 {
-      upsets = masks.first_set_bit(unseen)
-      unseen = masks.clear_first_set_bit(unseen)
-      @push(pairer.draw(squeezer.survivors(before.row(position), u8(upsets))), 0.0)
-      slots[numbers[upsets]] = u16(@chances.size)
-    }
-
-    for k in 0..n { @chances[Int(slots[numbers[k]]) - 1] += onward[k] }
+    count = merge(numbers, draws, onward, count, edit positions, edit @seats, edit @chances)
   }
+
+  @chances.truncate(count)
+  @seats.truncate(4 * Int(count))
 }
 
-simd fn Stage.follow_any_games(edit self, before: Stage, chances: WinChances, results: Results) {
+// Whether a draw is new can't be predicted, so each is written as if it were, and then counted or
+// not. Returns the new count.
+inline fn merge(
+  numbers: [u16; lanes],
+  draws: [Team; 4 * lanes],
+  onward: [F64; lanes],
+  known: u16,
+  edit positions: [u16; sets_of_four],
+  edit seats: [Team],
+  edit totals: [F64],
+) -> u16 {
+  require known <= sets_of_four
+
+  edit room = seats[4 * Int(known)..][..4 * lanes]
+  var added: Size = 0
+  for k in 0..lanes {
+    invariant added <= k
+
+    room[4 * added..][..4].copy_from(draws[4 * k..][..4])
+    found = Int(positions[numbers[k]])
+    position = min(found, known + added)
+    added += found >> 15
+    positions[numbers[k]] = u16(position)
+    totals[position] += onward[k]
+  }
+
+  u16(known + added)
+}
+
+simd fn Stage.follow_any_round(edit self, before: Stage, chances: WinChances, results: Results) {
   squeezer = Squeezer(before.shape)
   pairer = Pairer(@shape)
   var positions = Map<Row, Size>(), endings = List<Ending>()
-  endings.reserve_exact(1 << before.shape.games)
+  most = 1 << before.shape.games
+  endings.reserve_exact(most)
+  @chances.reserve_exact(most)
+  @seats.reserve_exact(most * @shape.entrants() + lanes)
   for position, chance in before.chances {
     endings.clear()
     endings.push(Ending { upsets: 0, chance })

@@ -19,6 +19,9 @@ pub type Team = u8 where it < max_teams
 pub type TeamCount = Int where 0 <= it <= max_teams
 pub type GameCount = Int where 0 <= it <= max_teams / 2
 
+// Bit t is set if team t is in the set.
+pub type TeamSet = u16
+
 // Bit g is set if the visitor wins game g.
 pub type Upsets = u8
 

@@ -1,0 +1,74 @@
+// Squeezes, sorts and pairs all sixteen endings of four games at once. Most of a large bracket's
+// draws are made here.
+//
+// Elsewhere a row is one lineup. Here a row is one line of the bracket, with an ending in each
+// lane, so a whole layer of a sorting network is a minimum and a maximum. Lane k has the ending
+// whose upsets are the bits of k.
+import ./rows { Row, Shuffle, lanes }
+
+// The four teams that are left after each ending.
+pub type Lines = [Row; 4]
+
+inline fn winners(draw: Row, game: u8) -> Row {
+  require game < 4
+
+  var sources: Shuffle = [0; lanes]
+  for k in 0..lanes { sources[k] = 2 * game + ((u8(k) >> game) & 1) }
+  rows.shuffle(draw, sources)
+}
+
+inline fn in_order(a: Row, b: Row) -> (Row, Row) {
+  var better = [u8(0); lanes], worse = [u8(0); lanes]
+  for k in 0..lanes { (better[k], worse[k]) = (min(a[k], b[k]), max(a[k], b[k])) }
+  (better, worse)
+}
+
+// Squeezes out the losers, and seats the top line with the bottom one, as a fixed bracket does.
+pub inline fn fixed_draws(draw: Row) -> Lines {
+  (outer_host, outer_visitor) = in_order(winners(draw, 0), winners(draw, 3))
+  (inner_host, inner_visitor) = in_order(winners(draw, 1), winners(draw, 2))
+  [outer_host, outer_visitor, inner_host, inner_visitor]
+}
+
+// Choosing those hosts was the first layer of a sorting network, and these are the other two.
+pub inline fn sorted(fixed: Lines) -> Lines {
+  (first, worse_host) = in_order(fixed[0], fixed[2])
+  (better_visitor, fourth) = in_order(fixed[1], fixed[3])
+  (second, third) = in_order(worse_host, better_visitor)
+  [first, second, third, fourth]
+}
+
+pub inline fn reseeded_draws(seeds: Lines) -> Lines { [seeds[0], seeds[3], seeds[1], seeds[2]] }
+
+// How many sets of four there are among sixteen teams.
+pub const sets_of_four = 1820
+
+// How many sets of this size there are among the teams that are better than each one.
+fn sets_above(size: Int) -> [u16; lanes] {
+  var sets = [u16(1); lanes]
+  for team in 0..lanes {
+    for chosen in 0..size {
+      sets[team] = u16(Int(sets[team]) * (team - chosen) / (chosen + 1))
+    }
+  }
+
+  sets
+}
+
+const twos = sets_above(2)
+const threes = sets_above(3)
+const fours = sets_above(4)
+
+// Gives each set of four teams a number of its own, below `sets_of_four`, by counting the sets that
+// come before it.
+pub inline fn numbers(seeds: Lines) -> [u16; lanes] {
+  var found = [u16(0); lanes]
+  for k in 0..lanes {
+    found[k] = u16(seeds[0][k])
+      +% twos[seeds[1][k] & 15]
+      +% threes[seeds[2][k] & 15]
+      +% fours[seeds[3][k] & 15]
+  }
+
+  found
+}

@@ -1,0 +1,27 @@
+import ./pairing { Pairer, Shape, Squeezer }
+
+test "each lane has the draw that its ending gets by itself" (draw: Row, is_reseeded: Bool) {
+  squeezer = Squeezer(Shape { byes: 0, games: 4, is_reseeded: false })
+  pairer = Pairer(Shape { byes: 0, games: 2, is_reseeded })
+  fixed = fixed_draws(draw)
+  lines = if is_reseeded { reseeded_draws(sorted(fixed)) } else { fixed }
+  for upsets in 0..lanes {
+    expect lines.map(line => line[upsets]) == pairer.draw(squeezer.survivors(draw, u8(upsets)))[..4]
+  }
+}
+
+test "the sets of four are numbered in order, with no gaps" {
+  var next = 0
+  for d in 0..u8(16) {
+    for c in 0..d {
+      for b in 0..c {
+        for a in 0..b {
+          expect numbers([[a; lanes], [b; lanes], [c; lanes], [d; lanes]]) == [u16(next); lanes]
+          next += 1
+        }
+      }
+    }
+  }
+
+  expect next == sets_of_four
+}
