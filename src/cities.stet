@@ -8,7 +8,7 @@ import ./playoff { Bracket }
 pub type City = u8
 
 // A round's own site, and the teams' city that it's the same as, if any.
-pub data Site { city: City, home: Venue? }
+pub data Site { city: City, home: Int? }
 
 pub data CityMap {
   names: List<Text>,  // The teams' cities in the order of their best seeds, and then the sites.
@@ -24,9 +24,9 @@ pub fn CityMap.new(bracket: Bracket) -> CityMap {
   for at, team in bracket.teams {
     key = naming.key(team.city)
     if keys.find(key) is some(home) {
-      homes[at] = home
+      homes[at] = u8(home)
     } else {
-      homes[at] = names.size
+      homes[at] = u8(names.size)
       names.push(team.city)
       keys.push(key)
     }
@@ -40,7 +40,7 @@ pub fn CityMap.new(bracket: Bracket) -> CityMap {
     }
 
     // A site keeps its own spelling, unless it's the top seed's city.
-    home: Venue? = keys.find(naming.key(name))
+    home = keys.find(naming.key(name))
     sites.push(Site { city: if home == 0 { 0 } else { u8(names.size) }, home })
     names.push(name)
   }
@@ -50,5 +50,5 @@ pub fn CityMap.new(bracket: Bracket) -> CityMap {
 
 // Where a team would host in a round.
 pub inline fn CityMap.city_of(self, round: Size, host: pairing.Team) -> City {
-  @sites[round]?.city else u8(@homes[host])
+  @sites[round]?.city else @homes[host]
 }

@@ -1,6 +1,6 @@
 // Lists what a report has to say, with the likeliest first. Ties are in the order of seeds.
 import ./cities { CityMap }
-import ./odds { Odds, Verdict }
+import ./odds { GameOdds, Odds, Verdict }
 import ./outcomes { Stage }
 import ./pairing { TeamCount, max_teams }
 import ./playoff { Playoff }
@@ -46,7 +46,8 @@ pub fn Forecast.update(edit self, under_way: Playoff, map: CityMap, first_round:
   var draft = Draft { lists_impossible: @lists_impossible }
   for round in first_round..title {
     stage = under_way.stages[round]
-    draft.add_matchups(stage, teams)
+    games = odds.of_games(stage, map.homes)
+    draft.add_matchups(games, teams)
     @add_section(:matchups, round, edit draft)
     if stage.shape.byes > 0 {
       draft.add_byes(stage, teams)
@@ -56,7 +57,7 @@ pub fn Forecast.update(edit self, under_way: Playoff, map: CityMap, first_round:
     if map.sites[round] is some(site) {
       draft.add_site(stage, site, map)
     } else {
-      draft.add_cities(stage, map)
+      draft.add_cities(games, map)
     }
 
     @add_section(:cities, round, edit draft)
@@ -83,10 +84,13 @@ inline fn Draft.add(edit self, subject: Int, detail: Int, found: Odds) {
   @size += Int((verdict != :impossible) | @lists_impossible)
 }
 
-fn Draft.add_matchups(edit self, stage: Stage, teams: TeamCount) {
-  grid = odds.of_matchups(stage)
-  for host in 0..teams {
-    for visitor in host + 1..teams { @add(host, visitor, grid[host][visitor]) }
+simd fn Draft.add_matchups(edit self, games: GameOdds, teams: TeamCount) {
+  if not @lists_impossible {
+    return games.each_matchup((host, visitor) => @add(host, visitor, games.matchup(host, visitor)))
+  }
+
+  for host in 0..u8(teams) {
+    for visitor in host + 1..u8(teams) { @add(host, visitor, games.matchup(host, visitor)) }
   }
 }
 
@@ -97,16 +101,10 @@ fn Draft.add_byes(edit self, stage: Stage, teams: TeamCount) {
 
 // A city's entries start at the most games that it's certain of, or at one game, and go on for as
 // long as more are possible.
-fn Draft.add_cities(edit self, stage: Stage, map: CityMap) {
-  grid = odds.of_venues(stage, map.homes)
-  for city in 0..map.home_count {
-    row = grid[city]
-    var games = 1
-    while games < row.size and row[games].verdict == :certain { games += 1 }
-    @add(city, games, row[games - 1])
-    while games < row.size and row[games].verdict != :impossible {
-      games += 1
-      @add(city, games, row[games - 1])
+fn Draft.add_cities(edit self, games: GameOdds, map: CityMap) {
+  for city in 0..u8(map.home_count) {
+    for count in max(games.fewest[city], 1)..=max(games.most[city], 1) {
+      @add(city, count, games.hosting(city, count))
     }
   }
 }
@@ -124,7 +122,7 @@ inline fn precedence(entry: Entry, position: Size) -> F64 {
   F64((Int(entry.verdict) << 48) - position) + (entry.chance * 1e12).round() * F64(draft_room)
 }
 
-const group_size = 8
+const group_size = 16
 
 // Moves a draft's entries here. Each one's place is the number of entries that come before it.
 // Counting those for a group of entries at once has no branches, so it's quicker than a sort.
@@ -136,14 +134,14 @@ simd fn Forecast.add_section(edit self, kind: Kind, round: Size, edit draft: Dra
   start = @entries.size
   @entries.grow_by(entries.size, unused)
   for first in 0..entries.size by group_size {
-    var own = [0.0; group_size], places = [u64(0); group_size]
+    var own = [0.0; group_size], places = [0; group_size]
     for k in 0..group_size { own[k] = keys[first + k] }
     for other in keys[..entries.size] {
-      for k in 0..group_size { places[k] = places[k] +% u64(other > own[k]) }
+      for k in 0..group_size { places[k] += Int(other > own[k]) }
     }
 
     for k, entry in entries[first..min(first + group_size, entries.size)] {
-      @entries[start + Int(places[k])] = entry
+      @entries[start + places[k]] = entry
     }
   }
 

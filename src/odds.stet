@@ -1,6 +1,8 @@
 // Adds up a round's outcomes into the odds of each matchup, bye and venue.
+import masks
 import ./outcomes { Stage }
-import ./pairing { max_teams }
+import ./pairing { GameCount, Team, max_teams }
+import ./rows { Lane, Row, lanes }
 
 pub type Verdict = impossible | possible | certain
 
@@ -9,107 +11,142 @@ pub data Odds { verdict: Verdict, chance: F64 }
 
 pub const never_happens = Odds { verdict: :impossible, chance: 0.0 }
 
-// What's known of one event, such as a matchup, from the outcomes so far.
-data Tally {
-  is_seen: Bool = false,
-  streak: Size = 0,  // How many outcomes have had it, from the first until one that didn't.
-  chance: F64 = 0.0,
+// One of the teams' cities.
+pub type Venue = Lane
+
+const max_games = max_teams / 2
+const pairs = max_teams * max_teams
+
+inline fn pair_of(host: Team, visitor: Team) -> u8 { host * max_teams + visitor }
+
+// The odds of a round's matchups, and of how many games each venue has.
+pub type GameOdds {
+  verdicts: [Verdict; pairs] = [:impossible; pairs],
+  chances: [F64; pairs] = [0.0; pairs],
+  more_than: [[F64; max_games]; lanes] = [[0.0; max_games]; lanes],  // By venue, and then games.
+  pub readonly fewest: Row = [max_games; lanes],  // Each venue's fewest games in any draw.
+  pub readonly most: Row = [0; lanes],
 }
 
-// Notes that the outcome at this position has the event.
-fn Tally.add(edit self, position: Size, chance: F64) {
-  @is_seen = true
-  if @streak == position { @streak += 1 }
-  @chance += chance
+pub inline fn GameOdds.matchup(self, host: Team, visitor: Team) -> Odds {
+  Odds { verdict: @verdicts[pair_of(host, visitor)], chance: @chances[pair_of(host, visitor)] }
 }
 
-fn Tally.odds(self, outcome_count: Size) -> Odds {
-  if not @is_seen { return never_happens }
-  Odds { verdict: if @streak == outcome_count { :certain } else { :possible }, chance: @chance }
-}
-
-fn odds_of_each<n>(tallies: [Tally; n], outcome_count: Size) -> [Odds; n] {
-  claim every event in 0..n {
-    result[event].verdict == tallies[event].odds(outcome_count).verdict
+// Visits the matchups that aren't impossible, in the order of seeds.
+pub inline fn GameOdds.each_matchup(self, visit: fn(Team, Team)) {
+  for first in 0..pairs by 64 {
+    var left = masks.bitmask_x64(k => @verdicts[first + k] != :impossible)
+    while left != 0 {
+      pair = u8(first + masks.first_set_bit(left))
+      visit(pair / max_teams, pair % max_teams)
+      left = masks.clear_first_set_bit(left)
+    }
   }
-
-  var found = [never_happens; n]
-  for event in 0..n { found[event] = tallies[event].odds(outcome_count) }
-  found
 }
 
-// Indexed by the host, and then the visitor.
-pub type MatchupOdds = [[Odds; max_teams]; max_teams]
+// The odds that a venue has at least this many games.
+pub inline fn GameOdds.hosting(self, venue: Venue, games: Int) -> Odds {
+  require 1 <= games <= max_games
 
-// Whether the two teams have the seats of one of a draw's first games.
-spec fn meet(stage: Stage, position: Int, games: Int, host: Int, visitor: Int) -> Bool {
+  if games > @most[venue] { return never_happens }
+  verdict: Verdict = if games <= @fewest[venue] { :certain } else { :possible }
+  Odds { verdict, chance: @more_than[venue][games - 1] }
+}
+
+// Whether the two teams have the seats of one of a draw's games.
+spec fn meet_in(stage: Stage, position: Int, host: Int, visitor: Int) -> Bool {
   first = position * stage.shape.entrants() + stage.shape.byes
-  any game in 0..games {
+  any game in 0..stage.shape.games {
     stage.seats.get(first + 2 * game) == host and stage.seats.get(first + 2 * game + 1) == visitor
   }
 }
 
-spec fn meet_in(stage: Stage, position: Int, host: Int, visitor: Int) -> Bool {
-  meet(stage, position, stage.shape.games, host, visitor)
-}
-
-pub fn of_matchups(stage: Stage) -> MatchupOdds {
+// `venues` says where each team would host.
+pub simd fn of_games(stage: Stage, venues: [Venue; max_teams]) -> GameOdds {
   require not stage.chances.is_empty()
 
   // A matchup is certain if it's in every outcome and impossible if it's in none, whatever their
   // chances.
   tested claim every a in 0..max_teams, b in 0..max_teams {
-    (result[a][b].verdict == :certain)
+    (result.verdicts[a * max_teams + b] == :certain)
       == every n in 0..stage.chances.size { meet_in(stage, n, a, b) }
   }
 
   tested claim every a in 0..max_teams, b in 0..max_teams {
-    (result[a][b].verdict != :impossible)
+    (result.verdicts[a * max_teams + b] != :impossible)
       == any n in 0..stage.chances.size { meet_in(stage, n, a, b) }
   }
 
-  var tallies = [[Tally {}; max_teams]; max_teams]
-  for position, chance in stage.chances {
-    invariant every a in 0..max_teams, b in 0..max_teams {
-      tallies[a][b].streak <= position
-        and (tallies[a][b].streak == position)
-          == (every n in 0..position { meet_in(stage, n, a, b) })
-        and tallies[a][b].is_seen == (any n in 0..position { meet_in(stage, n, a, b) })
-    }
-
-    spec before = tallies
-    for at in 0..stage.shape.games {
-      invariant every a in 0..max_teams, b in 0..max_teams {
-        if meet(stage, position, at, a, b) {
-          tallies[a][b].is_seen
-            and tallies[a][b].streak == before[a][b].streak + Int(before[a][b].streak == position)
-        } else {
-          tallies[a][b].is_seen == before[a][b].is_seen
-            and tallies[a][b].streak == before[a][b].streak
-        }
-      }
-
-      game = stage.game(position, at)
-      tallies[game.host][game.visitor].add(position, chance)
-    }
+  // The usual counts are written out, so that their loops are unrolled.
+  var found = GameOdds {}
+  match stage.shape.games {
+    1 => found.add_draws(stage, 1, venues)
+    2 => found.add_draws(stage, 2, venues)
+    4 => found.add_draws(stage, 4, venues)
+    else => found.add_draws(stage, stage.shape.games, venues)
   }
 
-  var found = [[never_happens; max_teams]; max_teams]
-  for host in 0..max_teams {
-    found[host] = odds_of_each(tallies[host], stage.chances.size)
+  for at in 0..stage.shape.games {
+    game = stage.game(0, at)
+    if stage.always_has(game) { found.verdicts[pair_of(game.host, game.visitor)] = :certain }
   }
 
   found
 }
 
-// For the title's stage, these are each team's odds of being champion.
-pub fn of_byes(stage: Stage) -> [Odds; max_teams] {
-  var tallies = [Tally {}; max_teams]
+type ZeroOrOne = u8 where it <= 1
+
+fn one_game_at(venue: Int) -> [ZeroOrOne; lanes] {
+  var row: [ZeroOrOne; lanes] = [0; lanes]
+  row[venue] = 1
+  row
+}
+
+const one_game = List.filled_by(lanes, one_game_at)
+
+inline fn GameOdds.add_draws(
+  edit self,
+  stage: Stage,
+  games: GameCount,
+  venues: [Venue; max_teams],
+) {
+  var fewest = @fewest, most = @most
   for position, chance in stage.chances {
-    for team in stage.teams(position)[..stage.shape.byes] { tallies[team].add(position, chance) }
+    seats = stage.seats[position * stage.shape.entrants() + stage.shape.byes..][..2 * games]
+
+    // Each venue's games are counted twice: in a row to compare, and in four bits to look up.
+    var hosted = [u8(0); lanes], packed: u64 = 0
+    for at in 0..games {
+      pair = pair_of(seats[2 * at], seats[2 * at + 1])
+      @verdicts[pair] = :possible
+      @chances[pair] += chance
+
+      venue = venues[seats[2 * at]]
+      @more_than[venue][Int((packed >> (4 * venue)) & 15)] += chance
+      packed += u64(1) << (4 * venue)
+      for k in 0..lanes { hosted[k] += one_game[venue][k] }
+    }
+
+    for k in 0..lanes {
+      (fewest[k], most[k]) = (min(fewest[k], hosted[k]), max(most[k], hosted[k]))
+    }
   }
 
-  odds_of_each(tallies, stage.chances.size)
+  (@fewest, @most) = (fewest, most)
+}
+
+// For the title's stage, these are each team's odds of being champion.
+pub fn of_byes(stage: Stage) -> [Odds; max_teams] {
+  var found = [never_happens; max_teams], draws = [0; max_teams]
+  for position, chance in stage.chances {
+    for team in stage.teams(position)[..stage.shape.byes] {
+      draws[team] += 1
+      found[team].verdict = if draws[team] == stage.chances.size { :certain } else { :possible }
+      found[team].chance += chance
+    }
+  }
+
+  found
 }
 
 // The odds of something that's in all of a round's draws.
@@ -117,30 +154,4 @@ pub fn of_every_draw(stage: Stage) -> Odds {
   var total = 0.0
   for chance in stage.chances { total += chance }
   Odds { verdict: :certain, chance: total }
-}
-
-const max_venues = max_teams
-const max_games = max_teams / 2
-
-pub type Venue = Int where 0 <= it < max_venues
-
-// `venues` says where each team would host. In the result, `[venue][n]` is the odds that the venue
-// has more than n games.
-pub fn of_venues(stage: Stage, venues: [Venue; max_teams]) -> [[Odds; max_games]; max_venues] {
-  var tallies = [[Tally {}; max_games]; max_venues]
-  for position, chance in stage.chances {
-    var hosted = [u8(0); max_venues]
-    for at in 0..stage.shape.games {
-      venue = venues[stage.game(position, at).host]
-      tallies[venue][hosted[venue]].add(position, chance)
-      hosted[venue] += 1
-    }
-  }
-
-  var found = [[never_happens; max_games]; max_venues]
-  for venue in 0..max_venues {
-    found[venue] = odds_of_each(tallies[venue], stage.chances.size)
-  }
-
-  found
 }

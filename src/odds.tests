@@ -1,6 +1,8 @@
 import ./plain
 import ./samples { FewTeams, is_close, stages_of }
 
+const own_cities: [Venue; 16] = [0, 1, 2, 3, 4, 5, 6, 7, 8, 9, 10, 11, 12, 13, 14, 15]
+
 fn expect_same(found: Odds, expected: plain.Odds) {
   expect found.verdict.name == expected.verdict
   expect is_close(found.chance, expected.chance)
@@ -10,12 +12,15 @@ test "matchups and byes have the plain version's odds" (teams: FewTeams, seed: u
   playoff = samples.playoff_under_way(teams, seed)
   histories = playoff.histories()
   for round, stage in stages_of(playoff) {
-    matchups = of_matchups(stage)
+    matchups = of_games(stage, own_cities)
     byes = of_byes(stage)
     for a in 0..teams {
       expect_same(byes[a], plain.odds(histories, round, draw => draw.byes.has(a)))
       for b in 0..teams {
-        expect_same(matchups[a][b], plain.odds(histories, round, draw => draw.games.has((a, b))))
+        expect_same(
+          matchups.matchup(u8(a), u8(b)),
+          plain.odds(histories, round, draw => draw.games.has((a, b))),
+        )
       }
     }
   }
@@ -25,19 +30,19 @@ type FewVenues = Int where 0 <= it < 3
 
 test "so do venues that teams share" (teams: FewTeams, seed: u64, homes: [FewVenues; 16]) {
   var venues: [Venue; 16] = [0; 16]
-  for team, home in homes { venues[team] = home }
+  for team, home in homes { venues[team] = u8(home) }
 
   playoff = samples.playoff_under_way(teams, seed)
   histories = playoff.histories()
   for round, stage in stages_of(playoff) {
-    hosting = of_venues(stage, venues)
+    hosting = of_games(stage, venues)
     for venue in 0..3 {
       for n in 0..8 {
         expected = plain.odds(histories, round, draw => {
           draw.games.count(((host, _)) => homes[host] == venue) > n
         })
 
-        expect_same(hosting[venue][n], expected)
+        expect_same(hosting.hosting(u8(venue), n + 1), expected)
       }
     }
   }
@@ -51,20 +56,28 @@ fn one_sided(results: List<(Int, Int)>) -> plain.Playoff {
 }
 
 test "win chances of 0 and 1 settle nothing" {
-  final = of_matchups(stages_of(one_sided([]))[1])
-  expect final[0][1] == Odds { verdict: :possible, chance: 1.0 }
-  expect final[2][3] == Odds { verdict: :possible, chance: 0.0 }
-  expect final[0][3] == Odds { verdict: :impossible, chance: 0.0 }
+  final = of_games(stages_of(one_sided([]))[1], own_cities)
+  expect final.matchup(0, 1) == Odds { verdict: :possible, chance: 1.0 }
+  expect final.matchup(2, 3) == Odds { verdict: :possible, chance: 0.0 }
+  expect final.matchup(0, 3) == Odds { verdict: :impossible, chance: 0.0 }
 }
 
 test "a result counts even if it was given no chance" {
-  final = of_matchups(stages_of(one_sided([(3, 0), (2, 1)]))[1])
-  expect final[2][3] == Odds { verdict: :certain, chance: 1.0 }
+  final = of_games(stages_of(one_sided([(3, 0), (2, 1)]))[1], own_cities)
+  expect final.matchup(2, 3) == Odds { verdict: :certain, chance: 1.0 }
 }
 
 test "a venue can be certain when none of its matchups is" {
-  stage = stages_of(one_sided([(0, 3)]))[1]
-  expect of_matchups(stage)[0][1].verdict == :possible
-  expect of_venues(stage, [0, 1, 2, 3, 0, 0, 0, 0, 0, 0, 0, 0, 0, 0, 0, 0])[0][0].verdict
-    == :certain
+  final = of_games(stages_of(one_sided([(0, 3)]))[1], own_cities)
+  expect final.matchup(0, 1).verdict == :possible
+  expect final.hosting(0, 1).verdict == :certain
+}
+
+test "one venue can have all eight games" {
+  rounds = List.filled(4, plain.Round { byes: 0, is_reseeded: true })
+  chances = List.filled(16, List.filled(16, 0.5))
+  first = stages_of(plain.Playoff { rounds, chances, results: [] })[0]
+  venue = each(u8(0), u8(15))
+  expect of_games(first, [venue; 16]).hosting(venue, each(1..=8))
+    == Odds { verdict: :certain, chance: 1.0 }
 }

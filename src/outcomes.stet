@@ -44,8 +44,7 @@ pub inline fn Stage.game(self, position: Size, game: Size) -> Game {
   Game { host: @seats[seat], visitor: @seats[seat + 1] }
 }
 
-inline fn Stage.has_game(self, position: Size, a: Team, b: Team) -> Bool {
-  wanted = Game { host: min(a, b), visitor: max(a, b) }
+inline fn Stage.has_game(self, position: Size, wanted: Game) -> Bool {
   for game in 0..@shape.games {
     if @game(position, game) == wanted { return true }
   }
@@ -53,19 +52,19 @@ inline fn Stage.has_game(self, position: Size, a: Team, b: Team) -> Bool {
   false
 }
 
-// Whether these two teams meet in every draw.
-pub fn Stage.always_has(self, a: Team, b: Team) -> Bool {
+// Whether this game is in every draw.
+pub fn Stage.always_has(self, game: Game) -> Bool {
   for position in 0..@chances.size {
-    if not @has_game(position, a, b) { return false }
+    if not @has_game(position, game) { return false }
   }
 
   true
 }
 
-// Whether they meet in any.
-pub fn Stage.may_have(self, a: Team, b: Team) -> Bool {
+// Whether it's in any.
+pub fn Stage.may_have(self, game: Game) -> Bool {
   for position in 0..@chances.size {
-    if @has_game(position, a, b) { return true }
+    if @has_game(position, game) { return true }
   }
 
   false
@@ -147,7 +146,12 @@ fn Stage.follow(
 
 // A game that has a result is certain, so it's in the first draw as in all the others.
 fn Stage.has_a_result(self, results: Results) -> Bool {
-  @teams(0)[@shape.byes..].any(team => results[team] is some(winner) and @has_game(0, team, winner))
+  for at in 0..@shape.games {
+    Game { host, visitor } = @game(0, at)
+    if results[host] == visitor or results[visitor] == host { return true }
+  }
+
+  false
 }
 
 // The totals of a few draws, by the order in which they were reached. Slot 0 is for none yet.
@@ -211,20 +215,23 @@ simd fn Stage.follow_quarterfinals(edit self, before: Stage, chances: WinChances
 
   var positions = [unreached; sets_of_four], count: u16 = 0
   for position, chance in before.chances {
-    fixed = quarterfinals.fixed_draws(before.row(position))
+    seats = before.seats[8 * position..][..lanes]
+    var teams: [Team; lanes] = [0; lanes]
+    for k in 0..lanes { teams[k] = seats[k] }
+
+    fixed = quarterfinals.fixed_draws(teams)
     seeds = quarterfinals.sorted(fixed)
     numbers = quarterfinals.numbers(seeds)
     lines = if @shape.is_reseeded { quarterfinals.reseeded_draws(seeds) } else { fixed }
     var draws: [Team; 4 * lanes] = [0; 4 * lanes]
     for k in 0..lanes {
-      for line in 0..4 { draws[4 * k + line] = lines[line][k] & 15 }
+      for line in 0..4 { draws[4 * k + line] = lines[line][k] }
     }
 
-    teams = before.seats[8 * position..][..8]
     var onward = [chance; lanes]
     for game in 0..4 {
-      held = chances[teams[2 * game]][teams[2 * game + 1]]
-      upset = chances[teams[2 * game + 1]][teams[2 * game]]
+      held = chances[seats[2 * game]][seats[2 * game + 1]]
+      upset = chances[seats[2 * game + 1]][seats[2 * game]]
       for k in 0..lanes {
         onward[k] *= if ((k >> game) & 1) == 0 { held } else { upset }
       }

@@ -1,6 +1,6 @@
 // A playoff that's under way: its bracket, the results so far, and what can still happen.
 import ./outcomes { Results, Schedule, Stage, WinChances }
-import ./pairing { Team, max_teams }
+import ./pairing { Game, Team, max_teams }
 
 pub data Entrant { name: Text, city: Text }
 
@@ -41,11 +41,13 @@ pub fn Playoff.has(self, win: Win) -> Bool { @results[win.loser] == win.winner }
 // to one without being rescaled.
 pub fn Playoff.round_of(self, win: Win) -> Size {
   if @has(Win { winner: win.loser, loser: win.winner }) { fail Refusal.reversed }
+
+  game = Game { host: min(win.winner, win.loser), visitor: max(win.winner, win.loser) }
   for round, stage in @stages {
-    if stage.always_has(win.winner, win.loser) { return round }
+    if stage.always_has(game) { return round }
   }
 
-  can_meet = @stages.any(stage => stage.may_have(win.winner, win.loser))
+  can_meet = @stages.any(stage => stage.may_have(game))
   fail if can_meet { Refusal.unsettled } else { Refusal.impossible }
 }
 

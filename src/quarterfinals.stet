@@ -4,27 +4,30 @@
 // Elsewhere a row is one lineup. Here a row is one line of the bracket, with an ending in each
 // lane, so a whole layer of a sorting network is a minimum and a maximum. Lane k has the ending
 // whose upsets are the bits of k.
-import ./rows { Row, Shuffle, lanes }
+import ./pairing { Team }
+import ./rows { lanes }
+
+pub type Teams = [Team; lanes]
 
 // The four teams that are left after each ending.
-pub type Lines = [Row; 4]
+pub type Lines = [Teams; 4]
 
-inline fn winners(draw: Row, game: u8) -> Row {
+inline fn winners(draw: Teams, game: u8) -> Teams {
   require game < 4
 
-  var sources: Shuffle = [0; lanes]
-  for k in 0..lanes { sources[k] = 2 * game + ((u8(k) >> game) & 1) }
-  rows.shuffle(draw, sources)
+  var line: Teams = [0; lanes]
+  for k in 0..lanes { line[k] = draw[2 * game + ((u8(k) >> game) & 1)] }
+  line
 }
 
-inline fn in_order(a: Row, b: Row) -> (Row, Row) {
-  var better = [u8(0); lanes], worse = [u8(0); lanes]
+inline fn in_order(a: Teams, b: Teams) -> (Teams, Teams) {
+  var better: Teams = [0; lanes], worse: Teams = [0; lanes]
   for k in 0..lanes { (better[k], worse[k]) = (min(a[k], b[k]), max(a[k], b[k])) }
   (better, worse)
 }
 
 // Squeezes out the losers, and seats the top line with the bottom one, as a fixed bracket does.
-pub inline fn fixed_draws(draw: Row) -> Lines {
+pub inline fn fixed_draws(draw: Teams) -> Lines {
   (outer_host, outer_visitor) = in_order(winners(draw, 0), winners(draw, 3))
   (inner_host, inner_visitor) = in_order(winners(draw, 1), winners(draw, 2))
   [outer_host, outer_visitor, inner_host, inner_visitor]
@@ -43,9 +46,11 @@ pub inline fn reseeded_draws(seeds: Lines) -> Lines { [seeds[0], seeds[3], seeds
 // How many sets of four there are among sixteen teams.
 pub const sets_of_four = 1820
 
+type SetCount = u16 where it < sets_of_four
+
 // How many sets of this size there are among the teams that are better than each one.
-fn sets_above(size: Int) -> [u16; lanes] {
-  var sets = [u16(1); lanes]
+fn sets_above(size: Int) -> [SetCount; lanes] {
+  var sets: [SetCount; lanes] = [1; lanes]
   for team in 0..lanes {
     for chosen in 0..size {
       sets[team] = u16(Int(sets[team]) * (team - chosen) / (chosen + 1))
@@ -64,10 +69,7 @@ const fours = sets_above(4)
 pub inline fn numbers(seeds: Lines) -> [u16; lanes] {
   var found = [u16(0); lanes]
   for k in 0..lanes {
-    found[k] = u16(seeds[0][k])
-      +% twos[seeds[1][k] & 15]
-      +% threes[seeds[2][k] & 15]
-      +% fours[seeds[3][k] & 15]
+    found[k] = u16(seeds[0][k]) + twos[seeds[1][k]] + threes[seeds[2][k]] + fours[seeds[3][k]]
   }
 
   found

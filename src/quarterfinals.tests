@@ -1,12 +1,16 @@
 import ./pairing { Pairer, Shape, Squeezer }
 
-test "each lane has the draw that its ending gets by itself" (draw: Row, is_reseeded: Bool) {
+test "each lane has the draw that its ending gets by itself" (teams: Teams, is_reseeded: Bool) {
+  var draw = [u8(0); lanes]
+  for k, team in teams { draw[k] = team }
+
   squeezer = Squeezer(Shape { byes: 0, games: 4, is_reseeded: false })
   pairer = Pairer(Shape { byes: 0, games: 2, is_reseeded })
-  fixed = fixed_draws(draw)
+  fixed = fixed_draws(teams)
   lines = if is_reseeded { reseeded_draws(sorted(fixed)) } else { fixed }
   for upsets in 0..lanes {
-    expect lines.map(line => line[upsets]) == pairer.draw(squeezer.survivors(draw, u8(upsets)))[..4]
+    expect lines.map(line => u8(line[upsets]))
+      == pairer.draw(squeezer.survivors(draw, u8(upsets)))[..4]
   }
 }
 
