@@ -48,7 +48,11 @@ pub fn CityMap.new(bracket: Bracket) -> CityMap {
   CityMap { names, home_count: keys.size, homes, sites }
 }
 
-// Where a team would host in a round.
-pub inline fn CityMap.city_of(self, round: Size, host: pairing.Team) -> City {
-  @sites[round]?.city else @homes[host]
+// Where each team would host in a round.
+pub fn CityMap.hosts(self, round: Size) -> [City; max_teams] {
+  if @sites[round] is some(site) { return [site.city; max_teams] }
+
+  var found: [City; max_teams] = [0; max_teams]
+  for team, home in @homes { found[team] = home }
+  found
 }

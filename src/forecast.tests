@@ -54,7 +54,7 @@ test "teams share a city however it's capitalized, and a site has all of its rou
   expect hosts(six_teams, 2) == "Denver 1 certain"
   map = map_of(six_teams)
   expect listed(six_teams, 2, :matchups)
-    .all(each => map.names[map.city_of(2, each.subject)] == "Denver")
+    .all(each => map.names[map.hosts(2)[each.subject]] == "Denver")
 }
 
 test "a city that may have two games has a chance for each number" {

@@ -5,6 +5,7 @@ import system
 import ./bracket_file { Problem }
 import ./cities { CityMap }
 import ./forecast { Forecast }
+import ./output { Buffer }
 import ./playoff { Playoff, Win }
 import ./report { Report }
 import ./sheet { Sheet }
@@ -48,7 +49,7 @@ fn describe(source: Str, problem: Problem) -> Text {
 type Format = text(Report) | csv(Sheet)
 
 // Prints a playoff's reports.
-type Printer { map: CityMap, found: Forecast, format: Format, out: List<u8> = [] }
+type Printer { map: CityMap, found: Forecast, format: Format, out: Buffer }
 
 fn Printer.new(under_way: Playoff, options: Options) -> Printer {
   map = CityMap(under_way.bracket)
@@ -59,7 +60,7 @@ fn Printer.new(under_way: Playoff, options: Options) -> Printer {
     :text(Report(under_way, map))
   }
 
-  Printer { map, found, format }
+  Printer { map, found, format, out: Buffer(32 * 1024) }
 }
 
 fn Printer.add_report(edit self, under_way: Playoff) {
@@ -77,14 +78,14 @@ fn Printer.add_update(edit self, under_way: Playoff, win: Win) {
   @found.update(under_way, @map, round + 1)
   match @format {
     :text(_) => report.add_update_heading(edit @out, under_way, win)
-    :csv(_) => @out.push('\n')
+    :csv(_) => @out.add("\n")
   }
 
   @add_report(under_way)
 }
 
 fn Printer.flush(edit self) {
-  io.write_stdout(@out) catch e {
+  io.write_stdout(@out.contents()) catch e {
     fail Failure { exit_code: lost_output, message: "the output is incomplete: {e}" }
   }
 

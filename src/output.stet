@@ -1,6 +1,8 @@
-// Adds names and numbers to a list of bytes, with no call or allocation for each.
+// Writes names and numbers into a buffer, with no call or allocation for each.
 //
-// A piece whose size varies is copied as a whole block, and then the list is cut back to fit.
+// A piece whose size varies is copied as a whole block, and the next piece overwrites the excess.
+
+import hint
 
 const block_size = 32
 
@@ -8,32 +10,80 @@ type Block = [u8; block_size]
 
 // A piece of text that's written many times.
 pub type Snippet {
-  head: Block,
-  head_size: u8,
+  head: Block,  // Spaces fill any room that's left.
+  pub readonly size: Size,
   tail: List<u8>,  // What doesn't fit in the head, which is nearly always nothing.
-} where head_size <= block_size
+}
 
 pub fn Snippet.new(text: [u8]) -> Snippet {
   head_size = min(text.size, block_size)
-  var head: Block = [0; block_size]
+  var head: Block = [' '; block_size]
   head[..head_size].copy_from(text[..head_size])
-  Snippet { head, head_size: u8(head_size), tail: copy text[head_size..] }
+  Snippet { head, size: text.size, tail: copy text[head_size..] }
 }
 
-inline fn add_start_of(edit out: List<u8>, block: Block, size: Size) {
-  end = out.size + size
-  out.extend(block)
-  out.truncate(end)
+pub fn longest(snippets: [Snippet]) -> Size {
+  var most: Size = 0
+  for snippet in snippets { most = max(most, snippet.size) }
+  most
 }
 
-pub inline fn Snippet.add_to(self, edit out: List<u8>) {
-  add_start_of(edit out, @head, @head_size)
-  if not @tail.is_empty() { out.extend(@tail) }
+// Memory is first touched as the output reaches it, since a fresh page costs as much as a hundred
+// lines do.
+const growth = 512
+
+// Output that hasn't been printed yet.
+pub type Buffer { bytes: List<u8> = [], pub readonly size: Size = 0 }
+
+pub fn Buffer.new(capacity: Size) -> Buffer {
+  var buffer = Buffer {}
+  buffer.bytes.reserve_exact(capacity)
+  buffer
 }
 
-pub inline fn add_spaces(edit out: List<u8>, count: Size) {
-  if count > block_size { return out.grow_by(count, ' ') }
-  add_start_of(edit out, [' '; block_size], count)
+pub fn Buffer.contents(self) -> [u8] { @bytes[..@size] }
+pub fn Buffer.clear(edit self) { @size = 0 }
+
+// Adds what `write` writes to a line, which mustn't be more than `most` bytes.
+pub inline fn Buffer.add_line(edit self, most: Size, write: fn(edit [u8], Size) -> Size) {
+  if @bytes.size - @size < most + block_size {
+    hint.cold_path()
+    @bytes.grow_by(most + growth, 0)
+  }
+
+  @size = write(edit @bytes, @size)
+}
+
+pub fn Buffer.add(edit self, text: [u8]) {
+  @add_line(text.size, (edit out, at) => put(edit out, at, text))
+}
+
+// Each of these writes at a position, and returns the position after what it wrote.
+
+pub inline fn put(edit out: [u8], at: Size, text: [u8]) -> Size {
+  out[at..][..text.size].copy_from(text)
+  at + text.size
+}
+
+pub inline fn Snippet.put(self, edit out: [u8], at: Size) -> Size {
+  @put_padded(edit out, at, @size)
+}
+
+// Adds spaces to make it up to `size` bytes.
+pub inline fn Snippet.put_padded(self, edit out: [u8], at: Size, size: Size) -> Size {
+  out[at..][..block_size].copy_from(@head)
+  if size > block_size {
+    hint.cold_path()
+    @put_tail(edit out[at + block_size..at + size])
+  }
+
+  at + size
+}
+
+fn Snippet.put_tail(self, edit out: [u8]) {
+  hint.no_inline()
+  out[..@tail.size].copy_from(@tail)
+  out[@tail.size..].fill(' ')
 }
 
 // Rounds `number * scale` as if the product were exact, with halves going up, as `to_fixed` does.
@@ -50,22 +100,21 @@ pub inline fn round_scaled(number: F64, scale: F64) -> u64 {
   u64(whole + Int(fraction > 0.5))
 }
 
-// The digits of a number below 100,000,000, with the first in the lowest byte. Each step splits
-// every group of digits in two, dividing by a multiplication and a shift.
-inline fn eight_digits(number: u64) -> u64 {
-  require number < 100_000_000
+// The digits of each number below 1,000, with the first in the lowest byte, and then a line break.
+const three_digits: List<u32> = List.filled_by(1000, n => "{n.zero_pad(3)}\n".bytes.load_le32(0))
 
-  fours = (number / 10_000) | ((number % 10_000) << 32)
-  hundreds = ((fours * 5243) >> 19) & 0x0000_007f_0000_007f
-  twos = hundreds | ((fours - 100 * hundreds) << 16)
-  tens = ((twos * 103) >> 10) & 0x000f_000f_000f_000f
-  tens | ((twos - 10 * tens) << 8) | 0x3030_3030_3030_3030
-}
-
-pub inline fn add_twelve_places(edit out: List<u8>, chance: F64) {
+// Writes a chance to twelve places, and ends the line. Each group overwrites the last one's break.
+pub inline fn put_chance(edit out: [u8], at: Size, chance: F64) -> Size {
   scaled = round_scaled(chance, 1e12)
-  first = eight_digits(scaled / 100_000_000)
-  out.put_le16(u16((first >> 24) & 0xff) | (u16('.') << 8))
-  out.put_le32(u32(first >> 32))
-  out.put_le64(eight_digits(scaled % 100_000_000))
+  millionths = scaled / 1_000_000
+  rest = scaled % 1_000_000
+  places = if millionths < 1_000_000 { millionths } else { millionths - 1_000_000 }
+  edit digits = out[at..][..15]
+  digits[0] = if millionths < 1_000_000 { '0' } else { '1' }
+  digits[1] = '.'
+  digits.store_le32(2, three_digits[places / 1000])
+  digits.store_le32(5, three_digits[places % 1000])
+  digits.store_le32(8, three_digits[rest / 1000])
+  digits.store_le32(11, three_digits[rest % 1000])
+  at + 15
 }

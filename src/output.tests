@@ -1,22 +1,26 @@
-test "snippets and spaces of any size are added whole" (text: List<u8>, spaces: u8) {
-  var out = concat(["before"])
-  Snippet(text).add_to(edit out)
-  add_spaces(edit out, spaces)
-  Snippet(text.repeat(9)).add_to(edit out)
-  expect out == concat(["before", text, " ".repeat(spaces), text.repeat(9)])
+test "snippets of any size are written whole, with their padding" (text: List<u8>, spaces: u8) {
+  var buffer = Buffer(0)
+  buffer.add("before")
+  for snippet in [Snippet(text), Snippet(text.repeat(9))] {
+    size = snippet.size + spaces
+    buffer.add_line(size, (edit out, at) => snippet.put_padded(edit out, at, size))
+    buffer.add_line(snippet.size, (edit out, at) => snippet.put(edit out, at))
+  }
+
+  gap = " ".repeat(spaces)
+  expect buffer.contents() == concat(["before", text, gap, text.repeat(10), gap, text.repeat(9)])
 }
 
-test "every group of four digits is written right, in either half" {
-  for group in 0..10_000 {
-    number = group * 10_000 + (9999 - group)
-    expect eight_digits(u64(number)).le_bytes()[..] == number.zero_pad(8).bytes
+test "every group of three digits is written right, in each place" {
+  for group in 0..1000 {
+    expect_twelve_places(F64(group * 1_000_001_000 + (999 - group) * 1_000_001) / 1e12)
   }
 }
 
 fn expect_twelve_places(chance: F64) {
-  var out = List<u8>()
-  add_twelve_places(edit out, chance)
-  expect out.utf8_lossy() == chance.to_fixed(12)
+  var out = [u8(0); 15]
+  expect put_chance(edit out, 0, chance) == out.size
+  expect out.utf8_lossy() == "{chance.to_fixed(12)}\n"
 }
 
 test "the ends of the range, and an exact half" {

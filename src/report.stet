@@ -2,7 +2,7 @@
 import unicode
 import ./cities { CityMap }
 import ./forecast { Entry, Section }
-import ./output { Snippet }
+import ./output { Buffer, Snippet, put }
 import ./playoff { Playoff, Win }
 
 // `width` is in a terminal's columns.
@@ -17,46 +17,57 @@ fn Cell.new(label: Str, name: Str) -> Cell {
   }
 }
 
-inline fn Cell.add_padded(self, edit out: List<u8>, column: Size) {
-  @snippet.add_to(edit out)
-  output.add_spaces(edit out, column - @width + 2)
+inline fn Cell.put_in_column(self, edit out: [u8], at: Size, column: Size) -> Size {
+  @snippet.put_padded(edit out, at, @snippet.size + (column - @width) + 2)
 }
 
 // The cells that a playoff's reports are made of, such as "(1) Ants" and "in Austin".
-pub type Report { teams: List<Cell>, places: List<Cell> }
+pub type Report { teams: List<Cell>, places: List<Cell>, longest_line: Size }
 
 pub fn Report.new(under_way: Playoff, map: CityMap) -> Report {
-  teams = under_way.bracket.teams
-  Report {
-    teams: List.filled_by(teams.size, at => Cell("({at + 1}) ", teams[at].name)),
-    places: map.names.map(name => Cell("in ", name)),
+  entrants = under_way.bracket.teams
+  teams = List.filled_by(entrants.size, at => Cell("({at + 1}) ", entrants[at].name))
+  places = map.names.map(name => Cell("in ", name))
+
+  // A matchup has at most three teams and a place, and fewer than 40 other bytes.
+  longest_line = 3 * longest_padded(teams) + longest_padded(places) + 40
+  Report { teams, places, longest_line }
+}
+
+fn longest_padded(cells: [Cell]) -> Size {
+  var widest: Size = 0, excess: Size = 0
+  for cell in cells {
+    widest = max(widest, cell.width)
+    excess = max(excess, cell.snippet.size - cell.width)
   }
+
+  widest + excess
 }
 
 // Goes between one report and the next.
-pub fn add_update_heading(edit out: List<u8>, under_way: Playoff, win: Win) {
-  out.extend("\n=== ")
-  out.extend(under_way.bracket.teams[win.winner].name)
-  out.extend(" beats ")
-  out.extend(under_way.bracket.teams[win.loser].name)
-  out.extend(" ===\n\n")
+pub fn add_update_heading(edit buffer: Buffer, under_way: Playoff, win: Win) {
+  buffer.add("\n=== ")
+  buffer.add(under_way.bracket.teams[win.winner].name)
+  buffer.add(" beats ")
+  buffer.add(under_way.bracket.teams[win.loser].name)
+  buffer.add(" ===\n\n")
 }
 
 pub fn Report.add_section(
   self,
-  edit out: List<u8>,
+  edit buffer: Buffer,
   under_way: Playoff,
   map: CityMap,
   section: Section,
   entries: [Entry],
 ) {
-  if section.start > 0 { out.push('\n') }
-  if section.kind != :champions { out.extend(under_way.bracket.rounds[section.round].name) }
-  out.extend(title_of(section.kind))
+  if section.start > 0 { buffer.add("\n") }
+  if section.kind != :champions { buffer.add(under_way.bracket.rounds[section.round].name) }
+  buffer.add(title_of(section.kind))
   match section.kind {
-    :matchups => @add_matchups(edit out, under_way, map, section.round, entries)
-    :cities => add_cities(edit out, map, entries)
-    :byes | :champions => @add_teams(edit out, entries)
+    :matchups => @add_matchups(edit buffer, under_way, map, section.round, entries)
+    :cities => @add_cities(edit buffer, map, entries)
+    :byes | :champions => @add_teams(edit buffer, entries)
   }
 }
 
@@ -67,77 +78,97 @@ table title_of(kind: forecast.Kind) -> Str {
   :champions => "Champion\n"
 }
 
-// Adds the first column, and the spaces after it. Something that's only possible is never shown as
-// 0% or 100%, which would read as a verdict.
-inline fn add_label(edit out: List<u8>, entry: Entry) {
+// The first column, and the spaces after it.
+const label_size = 12
+
+// Something that's only possible is never shown as 0% or 100%, which would read as a verdict.
+inline fn put_label(edit out: [u8], at: Size, entry: Entry) -> Size {
+  edit label = out[at..][..label_size]
   match entry.verdict {
-    :certain => out.extend("   certain  ")
-    :impossible => out.extend("impossible  ")
-    :possible if entry.chance < 0.001 => out.extend("     <0.1%  ")
-    :possible if entry.chance > 0.999 => out.extend("    >99.9%  ")
+    :certain => label.copy_from("   certain  ")
+    :impossible => label.copy_from("impossible  ")
+    :possible if entry.chance < 0.001 => label.copy_from("     <0.1%  ")
+    :possible if entry.chance > 0.999 => label.copy_from("    >99.9%  ")
     :possible => {
-      out.extend("    ")
-      out.put_le64(percentages[Int(output.round_scaled(100.0 * entry.chance, 10.0))])
+      label[..6].copy_from("      ")
+      label.store_le32(5, percentages[output.round_scaled(100.0 * entry.chance, 10.0)])
+      label[9..].copy_from("%  ")
     }
   }
+
+  at + label_size
 }
 
-// Eight bytes for each number of tenths of a percent, such as " 27.5%  ".
-const percentages: List<u64> =
-  List.filled_by(1000, tenths => "{tenths / 10}.{tenths % 10}%  ".pad_start(8).bytes.load_le64(0))
+// Four bytes for each number of tenths of a percent, such as " 7.5".
+const percentages: List<u32> =
+  List.filled_by(1000, tenths => "{tenths / 10}.{tenths % 10}".pad_start(4).bytes.load_le32(0))
 
-fn Report.add_matchups(
+simd fn Report.add_matchups(
   self,
-  edit out: List<u8>,
+  edit buffer: Buffer,
   under_way: Playoff,
   map: CityMap,
   round: Size,
   entries: [Entry],
 ) {
-  var visitors: Size = 0, hosts: Size = 0, places: Size = 0
+  hosts = map.hosts(round)
+  var visitor_column: Size = 0, host_column: Size = 0
   for entry in entries {
-    visitors = max(visitors, @teams[entry.detail].width)
-    hosts = max(hosts, @teams[entry.subject].width)
-    places = max(places, @places[map.city_of(round, entry.subject)].width)
+    visitor_column = max(visitor_column, @teams[entry.detail].width)
+    host_column = max(host_column, @teams[entry.subject].width)
+  }
+
+  // Only a game that's certain can have a winner after its place, and those come first.
+  var place_column: Size = 0
+  if entries[0].verdict == :certain {
+    for entry in entries {
+      place_column = max(place_column, @places[hosts[entry.subject]].width)
+    }
   }
 
   versus: [u8; 3] = if map.sites[round] is none { ['a', 't', ' '] } else { ['v', 's', ' '] }
   for entry in entries {
-    add_label(edit out, entry)
-    @teams[entry.detail].add_padded(edit out, visitors)
-    out.extend(versus)
-    @teams[entry.subject].add_padded(edit out, hosts)
-    place = @places[map.city_of(round, entry.subject)]
-    if entry.winner(under_way) is some(winner) {
-      place.add_padded(edit out, places)
-      out.extend("won by ")
-      out.extend(under_way.bracket.teams[winner].name)
-    } else {
-      place.snippet.add_to(edit out)
-    }
+    buffer.add_line(@longest_line, (edit out, start) => {
+      var at = put_label(edit out, start, entry)
+      at = @teams[entry.detail].put_in_column(edit out, at, visitor_column)
+      at = put(edit out, at, versus)
+      at = @teams[entry.subject].put_in_column(edit out, at, host_column)
+      place = @places[hosts[entry.subject]]
+      if entry.winner(under_way) is some(winner) {
+        at = place.put_in_column(edit out, at, place_column)
+        at = put(edit out, at, "won by ")
+        at = put(edit out, at, under_way.bracket.teams[winner].name)
+      } else {
+        at = place.snippet.put(edit out, at)
+      }
 
-    out.push('\n')
+      put(edit out, at, "\n")
+    })
   }
 }
 
-fn Report.add_teams(self, edit out: List<u8>, entries: [Entry]) {
+fn Report.add_teams(self, edit buffer: Buffer, entries: [Entry]) {
   for entry in entries {
-    add_label(edit out, entry)
-    @teams[entry.subject].snippet.add_to(edit out)
-    out.push('\n')
+    buffer.add_line(@longest_line, (edit out, start) => {
+      var at = put_label(edit out, start, entry)
+      at = @teams[entry.subject].snippet.put(edit out, at)
+      put(edit out, at, "\n")
+    })
   }
 }
 
-fn add_cities(edit out: List<u8>, map: CityMap, entries: [Entry]) {
+fn Report.add_cities(self, edit buffer: Buffer, map: CityMap, entries: [Entry]) {
   for entry in entries {
-    add_label(edit out, entry)
-    out.extend(map.names[entry.subject])
-    if entry.detail > 1 {
-      out.extend(", at least ")
-      out.push('0' + entry.detail)
-      out.extend(" games")
-    }
+    buffer.add_line(@longest_line, (edit out, start) => {
+      var at = put_label(edit out, start, entry)
+      at = put(edit out, at, map.names[entry.subject])
+      if entry.detail > 1 {
+        at = put(edit out, at, ", at least ")
+        at = put(edit out, at, ['0' + entry.detail])
+        at = put(edit out, at, " games")
+      }
 
-    out.push('\n')
+      put(edit out, at, "\n")
+    })
   }
 }

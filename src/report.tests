@@ -12,8 +12,9 @@ table Example | chance: F64        | shown: Str {
 }
 
 fn label(found: Odds) -> Text {
-  var out = List<u8>()
-  add_label(edit out, Entry { chance: found.chance, verdict: found.verdict, subject: 0, detail: 0 })
+  var out = [u8(0); label_size]
+  entry = Entry { chance: found.chance, verdict: found.verdict, subject: 0, detail: 0 }
+  expect put_label(edit out, 0, entry) == label_size
   out.utf8_lossy().trim()
 }
 
