@@ -48,6 +48,10 @@ fn describe(source: Str, problem: Problem) -> Text {
 
 type Format = text(Report) | csv(Sheet)
 
+// Output is printed once there's this much, which keeps both the buffer and the number of writes
+// small. It's also printed before any wait for input.
+const batch_size = 8 * 1024
+
 // Prints a playoff's reports.
 type Printer { map: CityMap, found: Forecast, format: Format, out: Buffer }
 
@@ -60,16 +64,19 @@ fn Printer.new(under_way: Playoff, options: Options) -> Printer {
     :text(Report(under_way, map))
   }
 
-  Printer { map, found, format, out: Buffer(32 * 1024) }
+  Printer { map, found, format, out: Buffer(3 * batch_size) }
 }
 
 fn Printer.add_report(edit self, under_way: Playoff) {
-  for section in @found.sections {
+  for at in 0..@found.sections.size {
+    section = @found.sections[at]
     entries = @found.entries_of(section)
     match @format {
       :text(cells) => cells.add_section(edit @out, under_way, @map, section, entries)
       :csv(cells) => cells.add_section(edit @out, under_way, @map, section, entries)
     }
+
+    if @out.size >= batch_size { @flush() }
   }
 }
 
@@ -85,6 +92,7 @@ fn Printer.add_update(edit self, under_way: Playoff, win: Win) {
 }
 
 fn Printer.flush(edit self) {
+  if @out.size == 0 { return }
   io.write_stdout(@out.contents()) catch e {
     fail Failure { exit_code: lost_output, message: "the output is incomplete: {e}" }
   }
@@ -101,6 +109,7 @@ fn complain(exit_code: u8, message: Str) -> u8 {
 fn follow(edit under_way: Playoff, edit printer: Printer) -> u8 {
   var input = io.stdin(), line = 0, exit_code: u8 = 0
   loop {
+    if not input.buffered().has('\n') { printer.flush() }
     next = input.read_line() catch e {
       fail Failure { exit_code: unreadable_input, message: "{e}" }
     }
@@ -108,14 +117,12 @@ fn follow(edit under_way: Playoff, edit printer: Printer) -> u8 {
     text = next else return exit_code
     line += 1
     news = bracket_file.enter_line(edit under_way, line, text) catch problem {
+      printer.flush()
       exit_code = complain(invalid_input, describe("-", problem))
       continue
     }
 
-    if news is some(win) {
-      printer.add_update(under_way, win)
-      printer.flush()
-    }
+    if news is some(win) { printer.add_update(under_way, win) }
   }
 }
 
