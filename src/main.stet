@@ -25,19 +25,51 @@ data Options {
 
 Options is cli.Cli { file as "FILE" }
 
+// What a command line asks for. `path` is none for standard input.
+data Request { path: Path?, source: Text, all: Bool, csv: Bool, follow: Bool }
+
+// Reads a command line that has just a file's name, and flags that are spelled out once each. That
+// saves loading the code of the full parser, which reads every other.
+fn usual_request() -> Request? {
+  var request = Request { path: none, source: "", all: false, csv: false, follow: false }
+  for word in Env.args() {
+    match word {
+      "--all" if not request.all => request.all = true
+      "--csv" if not request.csv => request.csv = true
+      "--follow" if not request.follow => request.follow = true
+      else => {
+        if word.is_empty() or word.starts_with("-") or request.path is not none { return none }
+        path: Path = "{word}"
+        (request.path, request.source) = (path, copy Str(word))
+      }
+    }
+  }
+
+  if request.path is none { none } else { request }
+}
+
+fn any_request() -> Request {
+  Options { file, all, csv, follow } = cli.read<Options>("odds")
+  if follow and file.file() is none {
+    fail cli.invalid("odds", "--follow reads standard input, so FILE can't be -")
+  }
+
+  Request { path: file.path(), source: file.text(), all, csv, follow }
+}
+
 const invalid_input: u8 = 1
 const unreadable_input: u8 = 2
 const lost_output: u8 = 3
 
 data Failure { exit_code: u8, message: Text }
 
-fn load(file: cli.FileOrDash) -> Playoff {
-  contents = io.reader_or_stdin(file.path()).read_all() catch e {
+fn load(request: Request) -> Playoff {
+  contents = io.reader_or_stdin(request.path).read_all() catch e {
     fail Failure { exit_code: unreadable_input, message: "{e}" }
   }
 
   bracket_file.read(contents) catch problem {
-    fail Failure { exit_code: invalid_input, message: describe(file.text(), problem) }
+    fail Failure { exit_code: invalid_input, message: describe(request.source, problem) }
   }
 }
 
@@ -55,10 +87,10 @@ const batch_size = 8 * 1024
 // Prints a playoff's reports.
 type Printer { map: CityMap, found: Forecast, format: Format, out: Buffer }
 
-fn Printer.new(under_way: Playoff, options: Options) -> Printer {
+fn Printer.new(under_way: Playoff, request: Request) -> Printer {
   map = CityMap(under_way.bracket)
-  found = Forecast(under_way, map, options.all)
-  format: Format = if options.csv {
+  found = Forecast(under_way, map, request.all)
+  format: Format = if request.csv {
     :csv(Sheet(under_way, map))
   } else {
     :text(Report(under_way, map))
@@ -126,19 +158,15 @@ fn follow(edit under_way: Playoff, edit printer: Printer) -> u8 {
   }
 }
 
-fn run(options: Options) -> u8 {
-  var under_way = load(options.file)
-  var printer = Printer(under_way, options)
+fn run(request: Request) -> u8 {
+  var under_way = load(request)
+  var printer = Printer(under_way, request)
   printer.add_report(under_way)
   printer.flush()
-  if options.follow { follow(edit under_way, edit printer) } else { 0 }
+  if request.follow { follow(edit under_way, edit printer) } else { 0 }
 }
 
 fn main() -> u8 {
-  options = cli.read<Options>("odds") catch e { return cli.report(e) }
-  if options.follow and options.file.file() is none {
-    return cli.report(cli.invalid("odds", "--follow reads standard input, so FILE can't be -"))
-  }
-
-  run(options) catch failure { complain(failure.exit_code, failure.message) }
+  request = usual_request() else (any_request() catch e { return cli.report(e) })
+  run(request) catch failure { complain(failure.exit_code, failure.message) }
 }

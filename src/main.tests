@@ -110,6 +110,25 @@ test "each way to fail has its message and exit code" with scenarios {
   })
 }
 
+// After `--`, a command line is left to the full parser.
+test "the shortcut for usual command lines reads them as the full parser does" with scenarios {
+  flags = each("", "--all", "--csv --follow", "--follow --all --csv", "--csv --csv")
+  file = each("three", "missing")
+  with_tool(() => {
+    expected = run_command("{flags} -- {file}", "result Cats beats Bees")
+    expect run_command("{flags} {file}", "result Cats beats Bees") == expected
+    expect run_command("{file} {flags}", "result Cats beats Bees") == expected
+  })
+}
+
+test "it leaves mistakes to the full parser" with scenarios {
+  command = each("three three", "three --cvs", "--csv")
+  with_tool(() => {
+    refused = run_command(command)
+    expect refused.exit_code == 2 and refused.stdout.is_empty()
+  })
+}
+
 const both_reports = before_any_result + "\n=== Cats beats Bees ===\n\n" + after_an_upset
 
 test "--follow reports each result as it arrives" with scenarios {
@@ -122,6 +141,16 @@ test "--follow reports each result as it arrives" with scenarios {
     expect becomes_true(1s, () => process.stdout().ends_with("Champion\n   certain  (3) Cats\n"))
     process.close_input()
     expect process.wait_for_exit(1s) == 0
+  })
+}
+
+test "--follow doesn't hold a report back while a line is unfinished" with scenarios {
+  with_tool(() => {
+    process = start_command("three --follow")
+    process.type_text("result Cats beats Bees\n# a comment\nresult Cats be")
+    expect becomes_true(1s, () => process.stdout() == both_reports)
+    process.close_input()
+    expect process.wait_for_exit(1s) == 1
   })
 }
 

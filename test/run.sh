@@ -27,6 +27,12 @@ expect_exit 0 "$PROGRAM" bracket
 expect_text out 'certain  (2) Bees  at (1) Ants  in Austin'
 expect_text out '75.0%  (1) Ants'
 
+# A complaint comes after the reports of the results before it, though they arrived together.
+printf 'result Ants beats Bees\nmistake\n' | "$PROGRAM" bracket --follow > both 2>&1 || true
+expect_text both 'won by Ants'
+tail -n 1 both > last
+expect_text last 'odds: -:2: expected team, round, chance or result, not mistake'
+
 echo 'result Ants beats Cats' >> bracket
 expect_exit 1 "$PROGRAM" bracket
 expect_text err "bracket:4: there's no team called Cats"
