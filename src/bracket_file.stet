@@ -45,13 +45,21 @@ fn on_line<T>(line: Int, work: fn() -> T fails Mistake) -> T {
   work() catch e { fail Problem { line, message: e.message } }
 }
 
-fn read_lines(file: [u8], edit given: GivenChances) -> Contents {
+simd fn read_lines(file: [u8], edit given: GivenChances) -> Contents {
   from file
 
-  var contents = Contents {}, line = 0
+  var contents = Contents {}, line = 0, rest = file
   contents.teams.reserve_exact(max_teams)
-  for text in file.split('\n') {
+  while not rest.is_empty() {
     line += 1
+    if statements.usual_chance(rest) is some(usual) {
+      contents.add_chance(line, usual.beats, usual.chance, edit given)
+      rest = rest[usual.size..]
+      continue
+    }
+
+    (text, after) = rest.cut('\n')
+    rest = after else []
     statement = on_line(line, () => statements.parse(text)) else continue
     match statement {
       :team(team) => {
@@ -59,18 +67,26 @@ fn read_lines(file: [u8], edit given: GivenChances) -> Contents {
         contents.teams.push((line, team))
       }
       :round(round) => contents.rounds.push((line, round))
-      :chance(beats, chance) => {
-        // Once a line has had to wait, the rest do too, so that the first mistake is reported.
-        if not contents.chances.is_empty()
-            or not given.enter_now(contents.spellings, beats, chance) {
-          contents.chances.push((line, beats, chance))
-        }
-      }
+      :chance(beats, chance) => contents.add_chance(line, beats, chance, edit given)
       :result(beats) => contents.results.push((line, beats))
     }
   }
 
   contents
+}
+
+// Once a line has had to wait, the rest do too, so that the first mistake is the one reported.
+inline fn Contents.add_chance(
+  edit self,
+  line: Int,
+  beats: Beats,
+  chance: Chance,
+  edit given: GivenChances,
+) {
+  from beats
+
+  if @chances.is_empty() and given.enter_now(@spellings, beats, chance) { return }
+  @chances.push((line, beats, chance))
 }
 
 fn in_seed_order(lines: [(Int, TeamLine)]) -> List<read TeamLine> {
