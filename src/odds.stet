@@ -1,7 +1,7 @@
 // Adds up a round's outcomes into the odds of each matchup, bye and venue.
 import masks
 import ./outcomes { Stage }
-import ./pairing { GameCount, Team, max_teams }
+import ./pairing { GameCount, Team, TeamCount, max_teams }
 import ./rows { Lane, Row, lanes }
 
 pub type Verdict = impossible | possible | certain
@@ -21,7 +21,8 @@ inline fn pair_of(host: Team, visitor: Team) -> u8 { host * max_teams + visitor 
 
 // The odds of a round's matchups, and of how many games each venue has.
 pub type GameOdds {
-  verdicts: [Verdict; pairs] = [:impossible; pairs],
+  is_possible: [Bool; pairs] = [false; pairs],
+  is_certain: [Bool; pairs] = [false; pairs],
   chances: [F64; pairs] = [0.0; pairs],
   more_than: [[F64; max_games]; lanes] = [[0.0; max_games]; lanes],  // By venue, and then games.
   pub readonly fewest: Row = [max_games; lanes],  // Each venue's fewest games in any draw.
@@ -29,13 +30,15 @@ pub type GameOdds {
 }
 
 pub inline fn GameOdds.matchup(self, host: Team, visitor: Team) -> Odds {
-  Odds { verdict: @verdicts[pair_of(host, visitor)], chance: @chances[pair_of(host, visitor)] }
+  pair = pair_of(host, visitor)
+  if not @is_possible[pair] { return never_happens }
+  Odds { verdict: if @is_certain[pair] { :certain } else { :possible }, chance: @chances[pair] }
 }
 
 // Visits the matchups that aren't impossible, in the order of seeds.
 pub inline fn GameOdds.each_matchup(self, visit: fn(Team, Team)) {
   for first in 0..pairs by 64 {
-    var left = masks.bitmask_x64(k => @verdicts[first + k] != :impossible)
+    var left = masks.bitmask_x64(k => @is_possible[first + k])
     while left != 0 {
       pair = u8(first + masks.first_set_bit(left))
       visit(pair / max_teams, pair % max_teams)
@@ -68,27 +71,27 @@ pub simd fn of_games(stage: Stage, venues: [Venue; max_teams]) -> GameOdds {
   // A matchup is certain if it's in every outcome and impossible if it's in none, whatever their
   // chances.
   tested claim every a in 0..max_teams, b in 0..max_teams {
-    (result.verdicts[a * max_teams + b] == :certain)
+    (result.matchup(u8(a), u8(b)).verdict == :certain)
       == every n in 0..stage.chances.size { meet_in(stage, n, a, b) }
   }
 
   tested claim every a in 0..max_teams, b in 0..max_teams {
-    (result.verdicts[a * max_teams + b] != :impossible)
+    (result.matchup(u8(a), u8(b)).verdict != :impossible)
       == any n in 0..stage.chances.size { meet_in(stage, n, a, b) }
   }
 
-  // The usual counts are written out, so that their loops are unrolled.
+  // The usual shapes are written out, so that their loops are unrolled.
   var found = GameOdds {}
-  match stage.shape.games {
-    1 => found.add_draws(stage, 1, venues)
-    2 => found.add_draws(stage, 2, venues)
-    4 => found.add_draws(stage, 4, venues)
-    else => found.add_draws(stage, stage.shape.games, venues)
+  match (stage.shape.byes, stage.shape.games) {
+    (0, 1) => found.add_draws(stage, 0, 1, venues)
+    (0, 2) => found.add_draws(stage, 0, 2, venues)
+    (0, 4) => found.add_draws(stage, 0, 4, venues)
+    (byes, games) => found.add_draws(stage, byes, games, venues)
   }
 
   for at in 0..stage.shape.games {
     game = stage.game(0, at)
-    if stage.always_has(game) { found.verdicts[pair_of(game.host, game.visitor)] = :certain }
+    if stage.always_has(game) { found.is_certain[pair_of(game.host, game.visitor)] = true }
   }
 
   found
@@ -107,18 +110,21 @@ const one_game = List.filled_by(lanes, one_game_at)
 inline fn GameOdds.add_draws(
   edit self,
   stage: Stage,
+  byes: TeamCount,
   games: GameCount,
   venues: [Venue; max_teams],
 ) {
+  entrants = byes + 2 * games
+  all_seats = stage.seats[..stage.chances.size * entrants]
   var fewest = @fewest, most = @most
   for position, chance in stage.chances {
-    seats = stage.seats[position * stage.shape.entrants() + stage.shape.byes..][..2 * games]
+    seats = all_seats[position * entrants + byes..][..2 * games]
 
     // Each venue's games are counted twice: in a row to compare, and in four bits to look up.
     var hosted = [u8(0); lanes], packed: u64 = 0
     for at in 0..games {
       pair = pair_of(seats[2 * at], seats[2 * at + 1])
-      @verdicts[pair] = :possible
+      @is_possible[pair] = true
       @chances[pair] += chance
 
       venue = venues[seats[2 * at]]

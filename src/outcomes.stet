@@ -180,8 +180,9 @@ fn Stage.follow_final(edit self, before: Stage, chances: WinChances) {
 fn Stage.follow_semifinals(edit self, before: Stage, chances: WinChances) {
   var slots: [[Slot; max_teams]; max_teams] = [[0; max_teams]; max_teams]
   var finals: [[Team; 2]; 128] = [[0; 2]; 128], totals: Totals = [0.0; 128], count: Slot = 0
+  seats = before.seats[..4 * before.chances.size]
   for position, chance in before.chances {
-    teams = before.seats[4 * position..][..4]
+    teams = seats[4 * position..][..4]
     halfway = [chance * chances[teams[0]][teams[1]], chance * chances[teams[1]][teams[0]]]
     second = [chances[teams[2]][teams[3]], chances[teams[3]][teams[2]]]
     for upsets in 0..4 {
