@@ -56,28 +56,20 @@ pub inline fn GameOdds.hosting(self, venue: Venue, games: Int) -> Odds {
   Odds { verdict, chance: @more_than[venue][games - 1] }
 }
 
-// Whether the two teams have the seats of one of a draw's games.
-spec fn meet_in(stage: Stage, position: Int, host: Int, visitor: Int) -> Bool {
-  first = position * stage.shape.entrants() + stage.shape.byes
-  any game in 0..stage.shape.games {
-    stage.seats.get(first + 2 * game) == host and stage.seats.get(first + 2 * game + 1) == visitor
-  }
-}
-
 // `venues` says where each team would host.
 pub simd fn of_games(stage: Stage, venues: [Venue; max_teams]) -> GameOdds {
   require not stage.chances.is_empty()
 
   // A matchup is certain if it's in every outcome and impossible if it's in none, whatever their
   // chances.
-  tested claim every a in 0..max_teams, b in 0..max_teams {
+  claim every a in 0..max_teams, b in 0..max_teams {
     (result.matchup(u8(a), u8(b)).verdict == :certain)
-      == every n in 0..stage.chances.size { meet_in(stage, n, a, b) }
+      == every n in 0..stage.chances.size { stage.meet(n, a, b) }
   }
 
-  tested claim every a in 0..max_teams, b in 0..max_teams {
+  claim every a in 0..max_teams, b in 0..max_teams {
     (result.matchup(u8(a), u8(b)).verdict != :impossible)
-      == any n in 0..stage.chances.size { meet_in(stage, n, a, b) }
+      == any n in 0..stage.chances.size { stage.meet(n, a, b) }
   }
 
   // The usual shapes are written out, so that their loops are unrolled.
@@ -90,6 +82,12 @@ pub simd fn of_games(stage: Stage, venues: [Venue; max_teams]) -> GameOdds {
   }
 
   for at in 0..stage.shape.games {
+    invariant every a in 0..max_teams, b in 0..max_teams {
+      found.is_certain[a * max_teams + b]
+        == (stage.meet_early(0, at, a, b)
+          and every n in 0..stage.chances.size { stage.meet(n, a, b) })
+    }
+
     game = stage.game(0, at)
     if stage.always_has(game) { found.is_certain[pair_of(game.host, game.visitor)] = true }
   }
@@ -114,15 +112,33 @@ inline fn GameOdds.add_draws(
   games: GameCount,
   venues: [Venue; max_teams],
 ) {
+  require byes == stage.shape.byes, games == stage.shape.games
+  claim every a in 0..max_teams, b in 0..max_teams {
+    @is_possible[a * max_teams + b]
+      == ((old @is_possible)[a * max_teams + b]
+        or any n in 0..stage.chances.size { stage.meet(n, a, b) })
+  }
+
   entrants = byes + 2 * games
   all_seats = stage.seats[..stage.chances.size * entrants]
   var fewest = @fewest, most = @most
   for position, chance in stage.chances {
+    invariant every a in 0..max_teams, b in 0..max_teams {
+      @is_possible[a * max_teams + b]
+        == ((old @is_possible)[a * max_teams + b] or any n in 0..position { stage.meet(n, a, b) })
+    }
+
+    spec before = @is_possible
     seats = all_seats[position * entrants + byes..][..2 * games]
 
     // Each venue's games are counted twice: in a row to compare, and in four bits to look up.
     var hosted = [u8(0); lanes], packed: u64 = 0
     for at in 0..games {
+      invariant every a in 0..max_teams, b in 0..max_teams {
+        @is_possible[a * max_teams + b]
+          == (before[a * max_teams + b] or stage.meet_early(position, at, a, b))
+      }
+
       pair = pair_of(seats[2 * at], seats[2 * at + 1])
       @is_possible[pair] = true
       @chances[pair] += chance

@@ -44,8 +44,24 @@ pub inline fn Stage.game(self, position: Size, game: Size) -> Game {
   Game { host: @seats[seat], visitor: @seats[seat + 1] }
 }
 
+// Whether the two teams have the seats of one of a draw's first games.
+pub spec fn Stage.meet_early(self, position: Int, games: Int, host: Int, visitor: Int) -> Bool {
+  first = position * @shape.entrants() + @shape.byes
+  any game in 0..games {
+    @seats.get(first + 2 * game) == host and @seats.get(first + 2 * game + 1) == visitor
+  }
+}
+
+pub spec fn Stage.meet(self, position: Int, host: Int, visitor: Int) -> Bool {
+  @meet_early(position, @shape.games, host, visitor)
+}
+
 inline fn Stage.has_game(self, position: Size, wanted: Game) -> Bool {
+  claim result == @meet(position, wanted.host, wanted.visitor)
+
   for game in 0..@shape.games {
+    invariant not @meet_early(position, game, wanted.host, wanted.visitor)
+
     if @game(position, game) == wanted { return true }
   }
 
@@ -54,7 +70,11 @@ inline fn Stage.has_game(self, position: Size, wanted: Game) -> Bool {
 
 // Whether this game is in every draw.
 pub fn Stage.always_has(self, game: Game) -> Bool {
+  claim result == every n in 0..@chances.size { @meet(n, game.host, game.visitor) }
+
   for position in 0..@chances.size {
+    invariant every n in 0..position { @meet(n, game.host, game.visitor) }
+
     if not @has_game(position, game) { return false }
   }
 
