@@ -14,6 +14,7 @@ pub type Lines = [Teams; 4]
 
 inline fn winners(draw: Teams, game: u8) -> Teams {
   require game < 4
+  claim every k in 0..lanes { result[k] == winner(draw, game, k) }
 
   var line: Teams = [0; lanes]
   for k in 0..lanes { line[k] = draw[2 * game + ((u8(k) >> game) & 1)] }
@@ -21,20 +22,55 @@ inline fn winners(draw: Teams, game: u8) -> Teams {
 }
 
 inline fn in_order(a: Teams, b: Teams) -> (Teams, Teams) {
+  claim every k in 0..lanes {
+    result.0[k] == min(a[k], b[k]) and result.1[k] == max(a[k], b[k])
+  }
+
   var better: Teams = [0; lanes], worse: Teams = [0; lanes]
   for k in 0..lanes { (better[k], worse[k]) = (min(a[k], b[k]), max(a[k], b[k])) }
   (better, worse)
 }
 
+spec fn winner(draw: Teams, game: Int, upsets: Int) -> Team {
+  require 0 <= game < 4, 0 <= upsets < lanes
+
+  if (upsets & (1 << game)) == 0 { draw[2 * game] } else { draw[2 * game + 1] }
+}
+
 // Squeezes out the losers, and seats the top line with the bottom one, as a fixed bracket does.
 pub inline fn fixed_draws(draw: Teams) -> Lines {
+  claim every k in 0..lanes {
+    result[0][k] == min(winner(draw, 0, k), winner(draw, 3, k))
+      and result[1][k] == max(winner(draw, 0, k), winner(draw, 3, k))
+      and result[2][k] == min(winner(draw, 1, k), winner(draw, 2, k))
+      and result[3][k] == max(winner(draw, 1, k), winner(draw, 2, k))
+  }
+
   (outer_host, outer_visitor) = in_order(winners(draw, 0), winners(draw, 3))
   (inner_host, inner_visitor) = in_order(winners(draw, 1), winners(draw, 2))
   [outer_host, outer_visitor, inner_host, inner_visitor]
 }
 
+spec fn copies(lines: Lines, k: Int, team: Team) -> Int {
+  require 0 <= k < lanes
+
+  Int(lines[0][k] == team)
+    + Int(lines[1][k] == team)
+    + Int(lines[2][k] == team)
+    + Int(lines[3][k] == team)
+}
+
 // Choosing those hosts was the first layer of a sorting network, and these are the other two.
 pub inline fn sorted(fixed: Lines) -> Lines {
+  // Each ending's teams are in order, and none is lost or doubled.
+  claim every k in 0..lanes {
+    if fixed[0][k] <= fixed[1][k] and fixed[2][k] <= fixed[3][k] {
+      result[0][k] <= result[1][k] <= result[2][k] <= result[3][k]
+    }
+  }
+
+  claim every k in 0..lanes, team: Team { copies(result, k, team) == copies(fixed, k, team) }
+
   (first, worse_host) = in_order(fixed[0], fixed[2])
   (better_visitor, fourth) = in_order(fixed[1], fixed[3])
   (second, third) = in_order(worse_host, better_visitor)
