@@ -123,6 +123,7 @@ inline fn GameOdds.add_draws(
   all_seats = stage.seats[..stage.chances.size * entrants]
   var fewest = @fewest, most = @most
   for position, chance in stage.chances {
+    // What's marked so far is just what the draws so far have.
     invariant every a in 0..max_teams, b in 0..max_teams {
       @is_possible[a * max_teams + b]
         == ((old @is_possible)[a * max_teams + b] or any n in 0..position { stage.meet(n, a, b) })

@@ -60,8 +60,6 @@ inline fn Stage.has_game(self, position: Size, wanted: Game) -> Bool {
   claim result == @meet(position, wanted.host, wanted.visitor)
 
   for game in 0..@shape.games {
-    invariant not @meet_early(position, game, wanted.host, wanted.visitor)
-
     if @game(position, game) == wanted { return true }
   }
 
@@ -73,8 +71,6 @@ pub fn Stage.always_has(self, game: Game) -> Bool {
   claim result == every n in 0..@chances.size { @meet(n, game.host, game.visitor) }
 
   for position in 0..@chances.size {
-    invariant every n in 0..position { @meet(n, game.host, game.visitor) }
-
     if not @has_game(position, game) { return false }
   }
 
@@ -286,8 +282,6 @@ inline fn merge(
   edit room = seats[4 * Int(known)..][..4 * lanes]
   var added: Size = 0
   for k in 0..lanes {
-    invariant added <= k
-
     room[4 * added..][..4].copy_from(draws[4 * k..][..4])
     found = Int(positions[numbers[k]])
     position = min(found, known + added)
