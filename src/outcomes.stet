@@ -5,7 +5,6 @@
 //
 // Draws are listed in the order that they're first reached, and chances are multiplied and added in
 // that order. Any other order would round differently, which can change a printed digit.
-import hint
 import ./pairing { Game, Pairer, Shape, Squeezer, Team, Upsets, max_teams }
 import ./quarterfinals { sets_of_four }
 import ./rows { Row, lanes }
@@ -206,7 +205,6 @@ fn Stage.follow_semifinals(edit self, before: Stage, chances: WinChances) {
       b = teams[2 + (upsets >> 1)]
       var slot = slots[a][b]
       if slot == 0 {
-        hint.cold_path()
         count += 1
         finals[count] = [min(a, b), max(a, b)]
         (slots[a][b], slots[b][a], slot) = (count, count, count)

@@ -2,8 +2,6 @@
 //
 // A piece whose size varies is copied as a whole block, and the next piece overwrites the excess.
 
-import hint
-
 const block_size = 32
 
 type Block = [u8; block_size]
@@ -46,10 +44,7 @@ pub fn Buffer.clear(edit self) { @size = 0 }
 
 // Adds what `write` writes to a line, which mustn't be more than `most` bytes.
 pub inline fn Buffer.add_line(edit self, most: Size, write: fn(edit [u8], Size) -> Size) {
-  if @bytes.size - @size < most + block_size {
-    hint.cold_path()
-    @bytes.grow_by(most + growth, 0)
-  }
+  if @bytes.size - @size < most + block_size { @bytes.grow_by(most + growth, 0) }
 
   @size = write(edit @bytes, @size)
 }
@@ -72,16 +67,12 @@ pub inline fn Snippet.put(self, edit out: [u8], at: Size) -> Size {
 // Adds spaces to make it up to `size` bytes.
 pub inline fn Snippet.put_padded(self, edit out: [u8], at: Size, size: Size) -> Size {
   out[at..][..block_size].copy_from(@head)
-  if size > block_size {
-    hint.cold_path()
-    @put_tail(edit out[at + block_size..at + size])
-  }
+  if size > block_size { @put_tail(edit out[at + block_size..at + size]) }
 
   at + size
 }
 
 fn Snippet.put_tail(self, edit out: [u8]) {
-  hint.no_inline()
   out[..@tail.size].copy_from(@tail)
   out[@tail.size..].fill(' ')
 }
