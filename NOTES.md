@@ -22,6 +22,7 @@
 - A pair of teams has at most one `chance` line, in either direction. A pair needs a chance even after one of them is out.
 - A result that's repeated is ignored, and `--follow` prints nothing for it. The opposite result is refused, so a wrong one is mended by editing the file and starting again.
 - `--follow` doesn't hold on to a result that came too early. It has to be sent again.
+- `--follow` may print several reports together if their results arrived together, but prints them all before it waits for input or reports a bad line.
 - Any mistake in the file stops the run before anything is printed, and only one is reported.
 - Entries are listed with the likeliest first, and ties are in the order of seeds. Games that have been played stay in the report, with their winners.
 - A city that's certain of several games has no lines for fewer.
