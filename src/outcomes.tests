@@ -1,10 +1,6 @@
 import random
 import ./plain
-import ./samples { FewTeams, is_close, stages_of }
-
-fn Stage.draws(self) -> List<List<Int>> {
-  List.filled_by(@chances.size, position => @teams(position).map(team => Int(team)))
-}
+import ./samples { FewTeams, draws_of, is_close, stages_of }
 
 fn expect_plain_outcomes(playoff: plain.Playoff) {
   histories = playoff.histories()
@@ -16,8 +12,8 @@ fn expect_plain_outcomes(playoff: plain.Playoff) {
       expected.get_or_insert(history.draws[round].teams(), 0.0) += history.chance
     }
 
-    expect stage.draws().sorted() == expected.keys().sorted()
-    for position, draw in stage.draws() {
+    expect draws_of(stage).sorted() == expected.keys().sorted()
+    for position, draw in draws_of(stage) {
       expect is_close(stage.chances[position], expected.get(draw) else -1.0)
     }
   }
@@ -38,11 +34,7 @@ test "so are those of sixteen teams, with no results" {
 type Teams = Int where 2 <= it <= 16
 
 fn expect_plain_stages(playoff: plain.Playoff) {
-  expected = playoff.stages()
-  for round, stage in stages_of(playoff) {
-    expect stage.draws() == expected[round].map((draw, _) => draw.teams())
-    expect stage.chances == expected[round].values()
-  }
+  samples.expect_plain_stages(stages_of(playoff), playoff)
 }
 
 test "the order of the draws, and every bit of their chances, are too" (teams: Teams, seed: u64) {
@@ -75,7 +67,7 @@ test "every survivor has exactly one seat, and nobody who's out has one" (teams:
   playoff = samples.playoff_under_way(teams, seed)
   var out = List<Int>()
   for stage in stages_of(playoff) {
-    for seated in stage.draws() {
+    for seated in draws_of(stage) {
       expect seated.size == stage.shape.entrants() and Set.of(seated).size == seated.size
       expect seated.all(team => team < teams and not out.has(team))
     }
@@ -94,6 +86,6 @@ test "every survivor has exactly one seat, and nobody who's out has one" (teams:
 test "win chances don't change which draws are listed" (teams: Teams, seed: u64) {
   playoff = samples.playoff_under_way(teams, seed)
   tossups = plain.Playoff { ..playoff, chances: List.filled(teams, List.filled(teams, 0.5)) }
-  expect stages_of(playoff).map(stage => stage.draws())
-    == stages_of(tossups).map(stage => stage.draws())
+  expect stages_of(playoff).map(stage => draws_of(stage))
+    == stages_of(tossups).map(stage => draws_of(stage))
 }

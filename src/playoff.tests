@@ -73,3 +73,76 @@ test "any results are taken or refused as in the plain version" (teams: TinyFiel
     expect playoff.stages == samples.stages_of(sample)
   }
 }
+
+// What the plain version says to each result, by its winner and then its loser. This goes by merged
+// draws, since a large playoff has too many histories.
+fn plain_refusals(sample: plain.Playoff) -> List<List<Refusal?>> {
+  teams = sample.chances.size
+  var refusals = List.filled(teams, List<Refusal?>.filled(teams, :impossible))
+  for stage in sample.stages() {
+    var meetings = Map<(Int, Int), Int>()
+    for draw, _ in stage {
+      for game in draw.games { meetings.increment(game) }
+    }
+
+    for (a, b), draws in meetings {
+      if refusals[a][b] is none { continue }
+      refusal: Refusal? = if draws == stage.size { none } else { :unsettled }
+      (refusals[a][b], refusals[b][a]) = (refusal, refusal)
+    }
+  }
+
+  for (winner, loser) in sample.results { refusals[loser][winner] = :reversed }
+  refusals
+}
+
+// Tries every result, and then enters any one that's news, until there's a champion. So a game may
+// be played as soon as it's certain, even if the round before has games left.
+fn expect_plain_refusals(take start: plain.Playoff, edit rng: random.Rng) {
+  var sample = start
+  var playoff = Playoff(samples.bracket(sample))
+  loop {
+    var news = List<(Int, Int)>()
+    for winner, row in plain_refusals(sample) {
+      for loser, expected in row {
+        var tried = copy playoff, found: Refusal? = none
+        tried.enter(win_of(winner, loser)) catch refusal { found = refusal }
+        expect found == expected
+        if found is none and not sample.results.has((winner, loser)) {
+          news.push((winner, loser))
+        } else {
+          expect tried.results == playoff.results
+        }
+      }
+    }
+
+    (winner, loser) = rng.choice(news) else break
+    sample.results.push((winner, loser))
+    playoff.enter(win_of(winner, loser))
+    samples.expect_plain_stages(playoff.stages, sample)
+  }
+
+  expect sample.results.size == sample.chances.size - 1
+}
+
+type LargeField = Int where 7 <= it <= 16
+
+test "so is every result, at each step of a larger playoff" (teams: LargeField, seed: u64) {
+  set_time_limit(120s)
+  var rng = random.new(seed)
+  expect_plain_refusals(samples.any_playoff(teams, edit rng), edit rng)
+}
+
+test "that holds where the quarterfinals have their own code, whichever rounds are reseeded" {
+  set_time_limit(120s)
+  teams = each(12, 16)
+  reseeds = each(0..4)
+  rounds = List.filled_by(4, round => plain.Round {
+    byes: if round == 0 { 16 - teams } else { 0 },
+    is_reseeded: (((reseeds << 1) >> round) & 1) == 1,
+  })
+
+  var rng = random.new(u64(teams + reseeds))
+  chances = samples.any_chances(teams, edit rng)
+  expect_plain_refusals(plain.Playoff { rounds, chances, results: [] }, edit rng)
+}

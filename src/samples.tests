@@ -102,6 +102,20 @@ pub fn stages_of(sample: plain.Playoff) -> List<Stage> {
   outcomes.enumerate(schedule(sample), chances(sample), results(sample))
 }
 
+pub fn draws_of(stage: Stage) -> List<List<Int>> {
+  List.filled_by(stage.chances.size, position => stage.teams(position).map(team => Int(team)))
+}
+
+// The draws have to be in the plain version's order, and their chances the same in every bit.
+pub fn expect_plain_stages(stages: [Stage], sample: plain.Playoff) {
+  expected = sample.stages()
+  expect stages.size == expected.size
+  for round, stage in stages {
+    expect draws_of(stage) == expected[round].map((draw, _) => draw.teams())
+    expect stage.chances == expected[round].values()
+  }
+}
+
 pub fn is_close(a: F64, b: F64) -> Bool { (a - b).abs() <= 1e-12 }
 
 // Names that are long, wide, joined, in need of quotes, or the same apart from their case.
