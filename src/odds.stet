@@ -58,8 +58,6 @@ pub inline fn GameOdds.hosting(self, venue: Venue, games: Int) -> Odds {
 
 // `venues` says where each team would host.
 pub simd fn of_games(stage: Stage, venues: [Venue; max_teams]) -> GameOdds {
-  require not stage.chances.is_empty()
-
   // A matchup is certain if it's in every outcome and impossible if it's in none, whatever their
   // chances.
   claim every a in 0..max_teams, b in 0..max_teams {

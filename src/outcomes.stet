@@ -5,7 +5,7 @@
 //
 // Draws are listed in the order that they're first reached, and chances are multiplied and added in
 // that order. Any other order would round differently, which can change a printed digit.
-import ./pairing { Game, Pairer, Shape, Squeezer, Team, Upsets, max_teams }
+import ./pairing { Game, Pairer, Shape, Squeezer, Team, TeamCount, Upsets, max_teams }
 import ./quarterfinals { sets_of_four }
 import ./rows { Row, lanes }
 
@@ -28,9 +28,21 @@ pub type Schedule = List<Shape>
 // All the different draws that a round can have, each with its chance.
 pub type Stage {
   pub readonly shape: Shape,
-  pub readonly chances: List<F64> = [],
+  pub readonly chances: List<F64>,
   // Each draw's teams in turn, and then a spare row, so that the last draw can be read as a row.
-  pub readonly seats: List<Team> = [],
+  pub readonly seats: List<Team>,
+}
+  // There's always a draw, and each chance has a full set of seats.
+  claim not @chances.is_empty()
+  claim @seats.size == @chances.size * @shape.entrants() + lanes
+
+const spare_row: [Team; lanes] = [0; lanes]
+
+inline fn Stage.new(shape: Shape, take chances: List<F64>, take seats: List<Team>) -> Stage {
+  proved require not chances.is_empty(), seats.size == chances.size * shape.entrants()
+
+  seats.extend(spare_row)
+  Stage { shape, chances, seats }
 }
 
 pub inline fn Stage.teams(self, position: Size) -> [Team] {
@@ -93,70 +105,79 @@ inline fn Stage.row(self, position: Size) -> Row {
   row
 }
 
-inline fn Stage.push(edit self, draw: Row, chance: F64) {
+inline fn add_draw(edit seats: List<Team>, draw: Row, entrants: TeamCount) {
+  claim seats.size == old seats.size + entrants
+
   // A vacant lane isn't a team, so it's masked to look like one until it's cut off.
   var teams: [Team; lanes] = [0; lanes]
   for k in 0..lanes { teams[k] = draw[k] & 15 }
 
-  end = @seats.size + @shape.entrants()
-  @seats.extend(teams)
-  @seats.truncate(end)
-  @chances.push(chance)
+  end = seats.size + entrants
+  seats.extend(teams)
+  seats.truncate(end)
 }
-
-const spare_row: [Team; lanes] = [0; lanes]
 
 // The title is treated as one more round, in which the champion has a bye.
 const title = Shape { byes: 1, games: 0, is_reseeded: false }
 
 // Returns a stage for each round, and then one for the title.
 pub fn enumerate(schedule: Schedule, chances: WinChances, results: Results) -> List<Stage> {
-  var stages = schedule.map(shape => Stage { shape })
-  stages.push(Stage { shape: title })
-
-  first = schedule[0]
-  stages[0].push(Pairer(first).draw(pairing.first_lineup(first.entrants())), 1.0)
-  stages[0].seats.extend(spare_row)
-  enumerate_after(edit stages, 0, chances, results)
+  var stages = List<Stage>()
+  stages.reserve_exact(schedule.size + 1)
+  stages.push(opening(schedule[0]))
+  enumerate_after(edit stages, 0, schedule, chances, results)
   stages
 }
 
+fn opening(shape: Shape) -> Stage {
+  var seats = List<Team>()
+  seats.reserve_exact(2 * lanes)
+  add_draw(edit seats, Pairer(shape).draw(pairing.first_lineup(shape.entrants())), shape.entrants())
+  Stage(shape, [1.0], seats)
+}
+
 // Lists the draws of the later rounds again, after a result in this one.
-pub fn enumerate_after(edit stages: [Stage], round: Size, chances: WinChances, results: Results) {
-  for at in round + 1..stages.size {
-    by_survivors = survivors_decide_draw(stages[..at + 1])
-    stages[at].follow(stages[at - 1], by_survivors, chances, results)
-  }
-}
-
-// Whether the last of these rounds has just one draw for each set of teams. It does if they're
-// sorted, or if each still has the line that it was given at the start.
-fn survivors_decide_draw(stages: [Stage]) -> Bool {
-  stages[stages.size - 1].shape.is_reseeded or stages[1..].all(stage => not stage.shape.is_reseeded)
-}
-
-// Replaces these draws with those that can follow the round before. Outcomes that lead to the same
-// draw have the same future, so they're merged as they're found.
-fn Stage.follow(
-  edit self,
-  before: Stage,
-  by_survivors: Bool,
+pub fn enumerate_after(
+  edit stages: List<Stage>,
+  round: Size,
+  schedule: Schedule,
   chances: WinChances,
   results: Results,
 ) {
-  @chances.clear()
-  @seats.clear()
+  stages.truncate(round + 1)
+  for at in round + 1..schedule.size + 1 {
+    shape = schedule.get(at) else title
+    stages.push(stages[at - 1].next(shape, survivors_decide_draw(schedule, at), chances, results))
+  }
+}
+
+// Whether a round has just one draw for each set of teams. It does if they're sorted, or if each
+// still has the line that it was given at the start.
+fn survivors_decide_draw(schedule: Schedule, round: Size) -> Bool {
+  round == schedule.size
+    or schedule[round].is_reseeded
+    or schedule[1..=round].all(shape => not shape.is_reseeded)
+}
+
+// The draws that can follow these. Outcomes that lead to the same draw have the same future, so
+// they're merged as they're found.
+fn Stage.next(
+  self,
+  shape: Shape,
+  by_survivors: Bool,
+  chances: WinChances,
+  results: Results,
+) -> Stage {
+  require shape.entrants() == @shape.survivors()
 
   // Nearly all of the work is in the last three rounds, while their games have no results.
-  is_open = before.shape.byes == 0 and not before.has_a_result(results)
-  match before.shape.games {
-    1 if is_open => @follow_final(before, chances)
-    2 if is_open => @follow_semifinals(before, chances)
-    4 if is_open and by_survivors and @shape.byes == 0 => @follow_quarterfinals(before, chances)
-    else => @follow_any_round(before, chances, results)
+  is_open = @shape.byes == 0 and not @has_a_result(results)
+  match @shape.games {
+    1 if is_open => @after_final(shape, chances)
+    2 if is_open => @after_semifinals(shape, chances)
+    4 if is_open and by_survivors and shape.byes == 0 => @after_quarterfinals(shape, chances)
+    else => @after_any_round(shape, chances, results)
   }
-
-  @seats.extend(spare_row)
 }
 
 // A game that has a result is certain, so it's in the first draw as in all the others.
@@ -173,30 +194,35 @@ fn Stage.has_a_result(self, results: Results) -> Bool {
 type Totals = [F64; 128]
 type Slot = u8 where it < 128
 
-fn Stage.follow_final(edit self, before: Stage, chances: WinChances) {
+fn Stage.after_final(self, shape: Shape, chances: WinChances) -> Stage {
+  proved require shape.entrants() == 1
+
   var slots: [Slot; max_teams] = [0; max_teams], totals: Totals = [0.0; 128]
-  @seats.reserve_exact(max_teams + lanes)
-  for position, chance in before.chances {
-    teams = before.seats[2 * position..][..2]
+  var champions = List<Team>()
+  champions.reserve_exact(max_teams + lanes)
+  for position, chance in @chances {
+    teams = @seats[2 * position..][..2]
     for side in 0..2 {
       champion = teams[side]
       if slots[champion] == 0 {
-        @seats.push(champion)
-        slots[champion] = u8(@seats.size)
+        champions.push(champion)
+        slots[champion] = u8(champions.size)
       }
 
       totals[slots[champion]] += chance * chances[champion][teams[1 - side]]
     }
   }
 
-  @chances.extend(totals[1..][..@seats.size])
+  Stage(shape, copy totals[1..][..champions.size], champions)
 }
 
-fn Stage.follow_semifinals(edit self, before: Stage, chances: WinChances) {
+fn Stage.after_semifinals(self, shape: Shape, chances: WinChances) -> Stage {
+  proved require shape.entrants() == 2
+
   var slots: [[Slot; max_teams]; max_teams] = [[0; max_teams]; max_teams]
   var finals: [[Team; 2]; 128] = [[0; 2]; 128], totals: Totals = [0.0; 128], count: Slot = 0
-  seats = before.seats[..4 * before.chances.size]
-  for position, chance in before.chances {
+  seats = @seats[..4 * @chances.size]
+  for position, chance in @chances {
     teams = seats[4 * position..][..4]
     halfway = [chance * chances[teams[0]][teams[1]], chance * chances[teams[1]][teams[0]]]
     second = [chances[teams[2]][teams[3]], chances[teams[3]][teams[2]]]
@@ -214,30 +240,37 @@ fn Stage.follow_semifinals(edit self, before: Stage, chances: WinChances) {
     }
   }
 
-  @chances.extend(totals[1..][..count])
-  @seats.reserve_exact(2 * Int(count) + lanes)
-  for teams in finals[1..][..count] { @seats.extend(teams) }
+  var finalists = List<Team>()
+  finalists.reserve_exact(2 * Int(count) + lanes)
+  for teams in finals[1..][..count] { finalists.extend(teams) }
+  Stage(shape, copy totals[1..][..count], finalists)
 }
 
 // The position of a draw that has none yet. It's above any other, and only it has the top bit.
 const unreached: u16 = 0xffff
 
 // Each ending finds its draw by the number of its set of survivors.
-simd fn Stage.follow_quarterfinals(edit self, before: Stage, chances: WinChances) {
-  most = min(sets_of_four, lanes * before.chances.size) + 4 * lanes
-  @chances.reserve_exact(most)
-  @seats.reserve_exact(4 * most)
+simd fn Stage.after_quarterfinals(self, shape: Shape, chances: WinChances) -> Stage {
+  proved require shape.entrants() == 4
+
+  var totals = List<F64>(), next_seats = List<Team>()
+  most = min(sets_of_four, lanes * @chances.size) + 4 * lanes
+  totals.reserve_exact(most)
+  next_seats.reserve_exact(4 * most)
 
   var positions = [unreached; sets_of_four], count: u16 = 0
-  for position, chance in before.chances {
-    seats = before.seats[8 * position..][..lanes]
+  for position, chance in @chances {
+    invariant next_seats.size == 4 * totals.size and count <= totals.size
+    invariant count > 0 or (position == 0 and every found in positions { found == unreached })
+
+    seats = @seats[8 * position..][..lanes]
     var teams: [Team; lanes] = [0; lanes]
     for k in 0..lanes { teams[k] = seats[k] }
 
     fixed = quarterfinals.fixed_draws(teams)
     seeds = quarterfinals.sorted(fixed)
     numbers = quarterfinals.numbers(seeds)
-    lines = if @shape.is_reseeded { quarterfinals.reseeded_draws(seeds) } else { fixed }
+    lines = if shape.is_reseeded { quarterfinals.reseeded_draws(seeds) } else { fixed }
     var draws: [Team; 4 * lanes] = [0; 4 * lanes]
     for k in 0..lanes {
       for line in 0..4 { draws[4 * k + line] = lines[line][k] }
@@ -252,16 +285,17 @@ simd fn Stage.follow_quarterfinals(edit self, before: Stage, chances: WinChances
       }
     }
 
-    if @chances.size < Int(count) + lanes {
-      @chances.grow_by(4 * lanes, 0.0)
-      @seats.grow_by(16 * lanes, 0)
+    if totals.size < Int(count) + lanes {
+      totals.grow_by(4 * lanes, 0.0)
+      next_seats.grow_by(16 * lanes, 0)
     }
 
-    count = merge(numbers, draws, onward, count, edit positions, edit @seats, edit @chances)
+    count = merge(numbers, draws, onward, count, edit positions, edit next_seats, edit totals)
   }
 
-  @chances.truncate(count)
-  @seats.truncate(4 * Int(count))
+  totals.truncate(count)
+  next_seats.truncate(4 * Int(count))
+  Stage(shape, totals, next_seats)
 }
 
 // Whether a draw is new can't be predicted, so each is written as if it were, and then counted or
@@ -276,6 +310,8 @@ inline fn merge(
   edit totals: [F64],
 ) -> u16 {
   require known <= sets_of_four
+  claim known <= result <= known + lanes
+  claim if (old positions).get(numbers[0]) == unreached { result > known }
 
   edit room = seats[4 * Int(known)..][..4 * lanes]
   var added: Size = 0
@@ -291,35 +327,39 @@ inline fn merge(
   u16(known + added)
 }
 
-simd fn Stage.follow_any_round(edit self, before: Stage, chances: WinChances, results: Results) {
-  squeezer = Squeezer(before.shape)
-  pairer = Pairer(@shape)
+simd fn Stage.after_any_round(self, shape: Shape, chances: WinChances, results: Results) -> Stage {
+  squeezer = Squeezer(@shape)
+  pairer = Pairer(shape)
   var positions = Map<Row, Size>(), endings = List<Ending>()
-  most = 1 << before.shape.games
+  var totals = List<F64>(), seats = List<Team>()
+  most = 1 << @shape.games
   endings.reserve_exact(most)
-  @chances.reserve_exact(most)
-  @seats.reserve_exact(most * @shape.entrants() + lanes)
-  for position, chance in before.chances {
+  totals.reserve_exact(most)
+  seats.reserve_exact(most * shape.entrants() + lanes)
+  for position, chance in @chances {
     endings.clear()
     endings.push(Ending { upsets: 0, chance })
-    for game in 0..before.shape.games {
-      play(edit endings, before.game(position, game), u8(1) << game, chances, results)
+    for game in 0..@shape.games {
+      play(edit endings, @game(position, game), u8(1) << game, chances, results)
     }
 
-    row = before.row(position)
+    row = @row(position)
     for ending in endings {
       draw = pairer.draw(squeezer.survivors(row, ending.upsets))
 
       // One draw's endings all leave different teams, so there's nothing to merge.
-      at = if before.chances.size == 1 {
-        @chances.size
-      } else {
-        positions.get_or_insert(draw, @chances.size)
-      }
+      at = if @chances.size == 1 { totals.size } else { positions.get_or_insert(draw, totals.size) }
 
-      if at == @chances.size { @push(draw, ending.chance) } else { @chances[at] += ending.chance }
+      if at == totals.size {
+        add_draw(edit seats, draw, shape.entrants())
+        totals.push(ending.chance)
+      } else {
+        totals[at] += ending.chance
+      }
     }
   }
+
+  Stage(shape, totals, seats)
 }
 
 // One way that a draw's games can go.

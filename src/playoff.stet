@@ -61,7 +61,7 @@ pub fn Playoff.enter(edit self, win: Win) {
   if @has(win) { return }
   round = @round_of(win)
   @results[win.loser] = win.winner
-  outcomes.enumerate_after(edit @stages, round, @bracket.chances, @results)
+  outcomes.enumerate_after(edit @stages, round, @bracket.schedule, @bracket.chances, @results)
 }
 
 pub data Refused { win: Win, refusal: Refusal }
