@@ -5,9 +5,12 @@
 //
 // Draws are listed in the order that they're first reached, and chances are multiplied and added in
 // that order. Any other order would round differently, which can change a printed digit.
+part proofs/outcomes
+
 import ./pairing { Game, Pairer, Shape, Squeezer, Team, TeamCount, Upsets, max_teams }
 import ./quarterfinals { sets_of_four }
 import ./rows { Row, lanes }
+import ./rules { Draw, are_same, can_end, draw_after, draws_after, is_within }
 
 pub type Chance = F64 where 0.0 <= it <= 1.0
 
@@ -40,9 +43,35 @@ const spare_row: [Team; lanes] = [0; lanes]
 
 inline fn Stage.new(shape: Shape, take chances: List<F64>, take seats: List<Team>) -> Stage {
   proved require not chances.is_empty(), seats.size == chances.size * shape.entrants()
+  claim result.shape == shape
+  claim result.draws() == draws_in(seats, shape.entrants(), chances.size)
 
+  spec listed = seats
   seats.extend(spare_row)
+  proof later_seats_are_ignored(listed, seats, shape.entrants(), chances.size)
   Stage { shape, chances, seats }
+}
+
+pub spec fn Stage.draws(self) -> List<Draw> { draws_in(@seats, @shape.entrants(), @chances.size) }
+
+// Whether the next round has just the draws that the rules give it, after these.
+pub spec fn Stage.leads_to(self, next: Stage, results: Results) -> Bool {
+  are_same(next.draws(), draws_after(@shape, @draws(), next.shape, results))
+}
+
+// The first few draws in a list of seats.
+pub spec fn draws_in(seats: [Team], entrants: Int, count: Int) -> List<Draw> {
+  opaque
+
+  claim result.size == max(count, 0)
+  claim every draw in result { draw.size == max(entrants, 0) }
+  claim every position in 0..count, seat in 0..entrants {
+    result[position][seat] == rules.team_at(seats, position * entrants + seat)
+  }
+
+  range_list(0, count).map(position => {
+    range_list(0, entrants).map(seat => rules.team_at(seats, position * entrants + seat))
+  })
 }
 
 pub inline fn Stage.teams(self, position: Size) -> [Team] {
@@ -174,7 +203,7 @@ fn Stage.next(
   is_open = @shape.byes == 0 and not @has_a_result(results)
   match @shape.games {
     1 if is_open => @after_final(shape, chances)
-    2 if is_open => @after_semifinals(shape, chances)
+    2 if is_open and shape.byes == 0 => @after_semifinals(shape, chances)
     4 if is_open and by_survivors and shape.byes == 0 => @after_quarterfinals(shape, chances)
     else => @after_any_round(shape, chances, results)
   }
@@ -195,15 +224,31 @@ type Totals = [F64; 128]
 type Slot = u8 where it < 128
 
 fn Stage.after_final(self, shape: Shape, chances: WinChances) -> Stage {
-  proved require shape.entrants() == 1
+  proved require @shape.byes == 0, @shape.games == 1, shape.entrants() == 1
+  claim result.shape == shape and @leads_to(result, no_results)
 
   var slots: [Slot; max_teams] = [0; max_teams], totals: Totals = [0.0; 128]
   var champions = List<Team>()
   champions.reserve_exact(max_teams + lanes)
+  spec draws = @draws()
+  spec expected = draws_after(@shape, draws, shape, no_results)
   for position, chance in @chances {
+    invariant every team: Team { slots[team] == 0 or champions.has(team) }
+    invariant every team in champions { expected.has([team]) }
+    invariant every n in 0..position, ending in 0..2 { champions.has(draws[n][ending]) }
+
     teams = @seats[2 * position..][..2]
     for side in 0..2 {
+      invariant every team: Team { slots[team] == 0 or champions.has(team) }
+      invariant every team in champions { expected.has([team]) }
+      invariant every n in 0..position, ending in 0..2 { champions.has(draws[n][ending]) }
+      invariant every ending in 0..side { champions.has(draws[position][ending]) }
+
       champion = teams[side]
+      prove champion == draws[position][side]
+      proof a_final_leaves_its_winner(@shape, draws[position], side, shape)
+      prove can_end(@shape, draws[position], side, no_results)
+      prove expected.has([champion])
       if slots[champion] == 0 {
         champions.push(champion)
         slots[champion] = u8(champions.size)
@@ -213,27 +258,63 @@ fn Stage.after_final(self, shape: Shape, chances: WinChances) -> Stage {
     }
   }
 
+  spec listed = draws_in(champions, 1, champions.size)
+  prove every at, team in champions { listed[at] == [team] }
+  prove is_within(listed, expected)
+  prove every draw in draws, ending in 0..2 {
+    listed.has(draw_after(@shape, draw, ending, shape))
+  } by {
+    a_final_leaves_its_winner(@shape, draw, ending, shape)
+    prove champions.has(draw[ending])
+  }
+
+  prove is_within(expected, listed)
   Stage(shape, copy totals[1..][..champions.size], champions)
 }
 
 fn Stage.after_semifinals(self, shape: Shape, chances: WinChances) -> Stage {
-  proved require shape.entrants() == 2
+  proved require @shape.byes == 0, @shape.games == 2, shape.byes == 0, shape.games == 1
+  claim result.shape == shape and @leads_to(result, no_results)
 
   var slots: [[Slot; max_teams]; max_teams] = [[0; max_teams]; max_teams]
   var finals: [[Team; 2]; 128] = [[0; 2]; 128], totals: Totals = [0.0; 128], count: Slot = 0
   seats = @seats[..4 * @chances.size]
+  spec draws = @draws()
+  spec expected = draws_after(@shape, draws, shape, no_results)
+  spec var listed = List<Draw>()
   for position, chance in @chances {
+    invariant holds_finals(finals, count, slots, listed) and is_within(listed, expected)
+    invariant every n in 0..position, ending in 0..4 {
+      listed.has(draw_after(@shape, draws[n], ending, shape))
+    }
+
     teams = seats[4 * position..][..4]
     halfway = [chance * chances[teams[0]][teams[1]], chance * chances[teams[1]][teams[0]]]
     second = [chances[teams[2]][teams[3]], chances[teams[3]][teams[2]]]
     for upsets in 0..4 {
+      invariant holds_finals(finals, count, slots, listed) and is_within(listed, expected)
+      invariant every n in 0..position, ending in 0..4 {
+        listed.has(draw_after(@shape, draws[n], ending, shape))
+      }
+
+      invariant every ending in 0..upsets {
+        listed.has(draw_after(@shape, draws[position], ending, shape))
+      }
+
       a = teams[upsets & 1]
       b = teams[2 + (upsets >> 1)]
+      spec final = draw_after(@shape, draws[position], upsets, shape)
+      prove a == draws[position][upsets & 1] and b == draws[position][2 + (upsets >> 1)]
+      proof semifinals_leave_their_winners(@shape, draws[position], upsets, shape)
+      prove final == [min(a, b), max(a, b)]
+      prove can_end(@shape, draws[position], upsets, no_results)
+      prove expected.has(final)
       var slot = slots[a][b]
       if slot == 0 {
         count += 1
         finals[count] = [min(a, b), max(a, b)]
         (slots[a][b], slots[b][a], slot) = (count, count, count)
+        spec listed = listed + [final]
       }
 
       totals[slot] += halfway[upsets & 1] * second[upsets >> 1]
@@ -242,7 +323,18 @@ fn Stage.after_semifinals(self, shape: Shape, chances: WinChances) -> Stage {
 
   var finalists = List<Team>()
   finalists.reserve_exact(2 * Int(count) + lanes)
-  for teams in finals[1..][..count] { finalists.extend(teams) }
+  for at, teams in finals[1..][..count] {
+    invariant finalists.size == 2 * at
+    invariant every n in 0..at {
+      finalists[2 * n] == listed[n][0] and finalists[2 * n + 1] == listed[n][1]
+    }
+
+    finalists.extend(teams)
+  }
+
+  prove every n, draw in draws_in(finalists, 2, count) { draw == listed[n] }
+  prove draws_in(finalists, 2, count) == listed
+  prove is_within(expected, listed)
   Stage(shape, copy totals[1..][..count], finalists)
 }
 

@@ -1,0 +1,114 @@
+// The bracket's rules, as a person would apply them by hand. Nothing here runs. The claims on the
+// fast code are written in these terms, so this mustn't call any of that code.
+import ./outcomes { Results }
+import ./pairing { Shape, Team }
+
+// The byes, and then each game's host and visitor.
+pub type Draw = List<Team>
+
+pub spec fn team_at(teams: [Team], place: Int) -> Team { teams.get(place) else 0 }
+
+pub spec fn host(shape: Shape, draw: [Team], game: Int) -> Team {
+  team_at(draw, shape.byes + 2 * game)
+}
+
+pub spec fn visitor(shape: Shape, draw: [Team], game: Int) -> Team {
+  team_at(draw, shape.byes + 2 * game + 1)
+}
+
+// An *ending* is one way for a round's games to go. Its bit g is set if the visitor wins game g.
+pub spec fn is_upset(ending: Int, game: Int) -> Bool {
+  0 <= ending < 256 and 0 <= game < 8 and (u8(ending) & (u8(1) << game)) != 0
+}
+
+// Whether an ending has the winner of this game, if that has been entered.
+pub spec fn keeps_result(
+  shape: Shape,
+  draw: [Team],
+  ending: Int,
+  game: Int,
+  results: Results,
+) -> Bool {
+  (home, away) = (host(shape, draw, game), visitor(shape, draw, game))
+  if is_upset(ending, game) { results[away] != home } else { results[home] != away }
+}
+
+// Win chances have no say in this.
+pub spec fn can_end(shape: Shape, draw: [Team], ending: Int, results: Results) -> Bool {
+  0 <= ending < 1 << shape.games
+    and every game in 0..shape.games { keeps_result(shape, draw, ending, game, results) }
+}
+
+// A team with a bye keeps its line, and a winner takes the better of its game's two lines.
+pub spec fn survivor(shape: Shape, draw: [Team], ending: Int, line: Int) -> Team {
+  game = line - shape.byes
+  if game < 0 { return team_at(draw, line) }
+  if is_upset(ending, game) { visitor(shape, draw, game) } else { host(shape, draw, game) }
+}
+
+pub spec fn survivors(shape: Shape, draw: [Team], ending: Int) -> List<Team> {
+  opaque
+
+  claim result.size == shape.survivors()
+  claim every line, team in result { team == survivor(shape, draw, ending, line) }
+
+  range_list(0, shape.survivors()).map(line => survivor(shape, draw, ending, line))
+}
+
+// The top lines sit out, and the rest meet from the outside in, with the better seed as host.
+pub spec fn seated(shape: Shape, lines: [Team], seat: Int) -> Team {
+  if seat < shape.byes { return team_at(lines, seat) }
+
+  game = (seat - shape.byes) / 2
+  (top, bottom) = (team_at(lines, shape.byes + game), team_at(lines, shape.entrants() - 1 - game))
+  if (seat - shape.byes) % 2 == 0 { min(top, bottom) } else { max(top, bottom) }
+}
+
+pub spec fn paired(shape: Shape, lines: [Team]) -> Draw {
+  opaque
+
+  claim result.size == shape.entrants()
+  claim every seat, team in result { team == seated(shape, lines, seat) }
+
+  range_list(0, shape.entrants()).map(seat => seated(shape, lines, seat))
+}
+
+pub spec fn drawn(shape: Shape, lineup: [Team]) -> Draw {
+  paired(shape, if shape.is_reseeded { lineup.sorted() } else { lineup })
+}
+
+pub spec fn draw_after(shape: Shape, draw: [Team], ending: Int, next: Shape) -> Draw {
+  opaque
+
+  claim result.size == next.entrants()
+
+  drawn(next, survivors(shape, draw, ending))
+}
+
+// The next round's draw after each ending that each of these draws can have.
+pub spec fn draws_after(shape: Shape, draws: [Draw], next: Shape, results: Results) -> List<Draw> {
+  opaque
+
+  claim every draw in draws, ending in 0..256 {
+    if can_end(shape, draw, ending, results) { result.has(draw_after(shape, draw, ending, next)) }
+  }
+
+  claim every later in result {
+    any draw in draws, ending in 0..256 {
+      can_end(shape, draw, ending, results) and later == draw_after(shape, draw, ending, next)
+    }
+  }
+
+  draws.flat_map(draw => {
+    range_list(0, 256)
+      .filter(ending => can_end(shape, draw, ending, results))
+      .map(ending => draw_after(shape, draw, ending, next))
+  })
+}
+
+pub spec fn is_within(some_draws: [Draw], draws: [Draw]) -> Bool {
+  every draw in some_draws { draws.has(draw) }
+}
+
+// Their order doesn't count, and nor do repeats.
+pub spec fn are_same(a: [Draw], b: [Draw]) -> Bool { is_within(a, b) and is_within(b, a) }
