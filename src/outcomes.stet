@@ -8,7 +8,7 @@
 part proofs/outcomes
 
 import ./pairing { Game, Pairer, Shape, Squeezer, Team, TeamCount, Upsets, max_teams }
-import ./quarterfinals { sets_of_four }
+import ./quarterfinals { Endings, number_of, sets_of_four }
 import ./rows { Row, lanes }
 import ./rules { Draw, are_same, can_end, draw_after, draws_after, is_within }
 
@@ -343,7 +343,11 @@ const unreached: u16 = 0xffff
 
 // Each ending finds its draw by the number of its set of survivors.
 simd fn Stage.after_quarterfinals(self, shape: Shape, chances: WinChances) -> Stage {
-  proved require shape.entrants() == 4
+  spec draws = @draws()
+  spec expected = draws_after(@shape, draws, shape, no_results)
+  proved require @shape.byes == 0, @shape.games == 4, shape.byes == 0, shape.games == 2
+  claim result.shape == shape
+  claim if rules.are_decided_by_teams(expected) { @leads_to(result, no_results) }
 
   var totals = List<F64>(), next_seats = List<Team>()
   most = min(sets_of_four, lanes * @chances.size) + 4 * lanes
@@ -353,19 +357,29 @@ simd fn Stage.after_quarterfinals(self, shape: Shape, chances: WinChances) -> St
   var positions = [unreached; sets_of_four], count: u16 = 0
   for position, chance in @chances {
     invariant next_seats.size == 4 * totals.size and count <= totals.size
-    invariant count > 0 or (position == 0 and every found in positions { found == unreached })
+
+    spec listed = draws_in(next_seats, 4, count)
+
+    invariant finds_by_number(positions, listed) and is_within(listed, expected)
+    invariant every n in 0..position, ending in 0..lanes {
+      has_number(listed, number_of(draw_after(@shape, draws[n], ending, shape)))
+    }
 
     seats = @seats[8 * position..][..lanes]
     var teams: [Team; lanes] = [0; lanes]
     for k in 0..lanes { teams[k] = seats[k] }
 
-    fixed = quarterfinals.fixed_draws(teams)
-    seeds = quarterfinals.sorted(fixed)
-    numbers = quarterfinals.numbers(seeds)
-    lines = if shape.is_reseeded { quarterfinals.reseeded_draws(seeds) } else { fixed }
-    var draws: [Team; 4 * lanes] = [0; 4 * lanes]
-    for k in 0..lanes {
-      for line in 0..4 { draws[4 * k + line] = lines[line][k] }
+    endings = quarterfinals.endings(teams, shape.is_reseeded)
+    prove every k in 0..8 { teams[k] == draws[position][k] }
+    prove every k in 0..lanes {
+      endings.draw(k) == draw_after(@shape, draws[position], k, shape)
+    } by {
+      quarterfinals.the_winners_survive(@shape, draws[position], teams, k)
+      unfold draw_after(@shape, draws[position], k, shape)
+    }
+
+    prove every k in 0..lanes { expected.has(endings.draw(k)) } by {
+      prove can_end(@shape, draws[position], k, no_results)
     }
 
     var onward = [chance; lanes]
@@ -377,24 +391,34 @@ simd fn Stage.after_quarterfinals(self, shape: Shape, chances: WinChances) -> St
       }
     }
 
+    spec shorter = next_seats
     if totals.size < Int(count) + lanes {
       totals.grow_by(4 * lanes, 0.0)
       next_seats.grow_by(16 * lanes, 0)
     }
 
-    count = merge(numbers, draws, onward, count, edit positions, edit next_seats, edit totals)
+    proof later_seats_are_ignored(shorter, next_seats, 4, count)
+    count = merge(endings, onward, count, edit positions, edit next_seats, edit totals)
+
+    spec merged = draws_in(next_seats, 4, count)
+    prove is_within(merged, expected)
   }
 
   totals.truncate(count)
+  spec longer = next_seats
+  spec all = draws_in(longer, 4, count)
+  prove has_number(all, number_of(draw_after(@shape, draws[0], 0, shape)))
+  prove every draw in expected { has_number(all, number_of(draw)) and draw.size == 4 }
+  proof if rules.are_decided_by_teams(expected) { one_of_each_number_is_all(all, expected) }
   next_seats.truncate(4 * Int(count))
+  proof later_seats_are_ignored(next_seats, longer, 4, count)
   Stage(shape, totals, next_seats)
 }
 
 // Whether a draw is new can't be predicted, so each is written as if it were, and then counted or
 // not. Returns the new count.
 inline fn merge(
-  numbers: [u16; lanes],
-  draws: [Team; 4 * lanes],
+  endings: Endings,
   onward: [F64; lanes],
   known: u16,
   edit positions: [u16; sets_of_four],
@@ -402,20 +426,40 @@ inline fn merge(
   edit totals: [F64],
 ) -> u16 {
   require known <= sets_of_four
+  spec before = draws_in(old seats, 4, known)
+  proved require finds_by_number(positions, before)
+  proved require every k in 0..lanes { endings.numbers[k] == number_of(endings.draw(k)) }
   claim known <= result <= known + lanes
-  claim if (old positions).get(numbers[0]) == unreached { result > known }
+  claim finds_by_number(positions, draws_in(seats, 4, result))
+  claim has_merged(before, endings, lanes, draws_in(seats, 4, result))
 
   edit room = seats[4 * Int(known)..][..4 * lanes]
   var added: Size = 0
+  spec var listed = before
   for k in 0..lanes {
-    room[4 * added..][..4].copy_from(draws[4 * k..][..4])
-    found = Int(positions[numbers[k]])
+    invariant added <= k and listed.size == known + added
+    invariant every at in 0..known { listed[at] == before[at] }
+    invariant every at in 0..added {
+      listed[known + at] == [room[4 * at], room[4 * at + 1], room[4 * at + 2], room[4 * at + 3]]
+    }
+
+    invariant finds_by_number(positions, listed) and has_merged(before, endings, k, listed)
+
+    room[4 * added..][..4].copy_from(endings.seats[4 * k..][..4])
+    found = Int(positions[endings.numbers[k]])
     position = min(found, known + added)
+    prove found >> 15 == Int(found == unreached)
+    spec listed = if found == unreached { listed + [endings.draw(k)] } else { listed }
     added += found >> 15
-    positions[numbers[k]] = u16(position)
+    positions[endings.numbers[k]] = u16(position)
     totals[position] += onward[k]
   }
 
+  prove every at, draw in draws_in(seats, 4, known + added) { draw == listed[at] } by {
+    cases at < known
+  }
+
+  prove draws_in(seats, 4, known + added) == listed
   u16(known + added)
 }
 

@@ -4,8 +4,11 @@
 // Elsewhere a row is one lineup. Here a row is one line of the bracket, with an ending in each
 // lane, so a whole layer of a sorting network is a minimum and a maximum. Lane k has the ending
 // whose upsets are the bits of k.
-import ./pairing { Team }
+part proofs/quarterfinals
+
+import ./pairing { Shape, Team }
 import ./rows { lanes }
+import ./rules { Draw }
 
 pub type Teams = [Team; lanes]
 
@@ -37,8 +40,19 @@ spec fn winner(draw: Teams, game: Int, upsets: Int) -> Team {
   if (upsets & (1 << game)) == 0 { draw[2 * game] } else { draw[2 * game + 1] }
 }
 
+pub spec fn four_winners(draw: Teams, upsets: Int) -> List<Team> {
+  require 0 <= upsets < lanes
+
+  [
+    winner(draw, 0, upsets),
+    winner(draw, 1, upsets),
+    winner(draw, 2, upsets),
+    winner(draw, 3, upsets),
+  ]
+}
+
 // Squeezes out the losers, and seats the top line with the bottom one, as a fixed bracket does.
-pub inline fn fixed_draws(draw: Teams) -> Lines {
+inline fn fixed_draws(draw: Teams) -> Lines {
   claim every k in 0..lanes {
     result[0][k] == min(winner(draw, 0, k), winner(draw, 3, k))
       and result[1][k] == max(winner(draw, 0, k), winner(draw, 3, k))
@@ -61,7 +75,7 @@ spec fn copies(lines: Lines, k: Int, team: Team) -> Int {
 }
 
 // Choosing those hosts was the first layer of a sorting network, and these are the other two.
-pub inline fn sorted(fixed: Lines) -> Lines {
+inline fn sorted(fixed: Lines) -> Lines {
   // Each ending's teams are in order, and none is lost or doubled.
   claim every k in 0..lanes {
     if fixed[0][k] <= fixed[1][k] and fixed[2][k] <= fixed[3][k] {
@@ -77,7 +91,7 @@ pub inline fn sorted(fixed: Lines) -> Lines {
   [first, second, third, fourth]
 }
 
-pub inline fn reseeded_draws(seeds: Lines) -> Lines { [seeds[0], seeds[3], seeds[1], seeds[2]] }
+inline fn reseeded_draws(seeds: Lines) -> Lines { [seeds[0], seeds[3], seeds[1], seeds[2]] }
 
 // How many sets of four there are among sixteen teams.
 pub const sets_of_four = 1820
@@ -102,10 +116,66 @@ const fours = sets_above(4)
 
 // Gives each set of four teams a number of its own, below `sets_of_four`, by counting the sets that
 // come before it.
-pub inline fn numbers(seeds: Lines) -> [u16; lanes] {
+inline fn numbers(seeds: Lines) -> [u16; lanes] {
+  claim every k in 0..lanes {
+    result[k] == number(seeds[0][k], seeds[1][k], seeds[2][k], seeds[3][k])
+  }
+
   var found = [u16(0); lanes]
   for k in 0..lanes {
     found[k] = u16(seeds[0][k]) + twos[seeds[1][k]] + threes[seeds[2][k]] + fours[seeds[3][k]]
+  }
+
+  found
+}
+
+spec fn number(first: Team, second: Team, third: Team, fourth: Team) -> Int {
+  Int(first) + twos[second] + threes[third] + fours[fourth]
+}
+
+// The number of a draw's set of teams.
+pub spec fn number_of(draw: [Team]) -> Int {
+  opaque
+
+  if draw.size != 4 { return 0 }
+  seeds = draw.sorted()
+  number(seeds[0], seeds[1], seeds[2], seeds[3])
+}
+
+// The semifinals' draw after each ending, and the number of its set of teams.
+pub data Endings { seats: [Team; 4 * lanes], numbers: [u16; lanes] }
+
+pub spec fn Endings.draw(self, ending: Int) -> Draw {
+  require 0 <= ending < lanes
+
+  [@seats[4 * ending], @seats[4 * ending + 1], @seats[4 * ending + 2], @seats[4 * ending + 3]]
+}
+
+// Only the first eight teams count.
+pub inline fn endings(teams: Teams, is_reseeded: Bool) -> Endings {
+  spec next = Shape { byes: 0, games: 2, is_reseeded }
+  claim every k in 0..lanes { result.draw(k) == rules.drawn(next, four_winners(teams, k)) }
+  claim every k in 0..lanes { result.numbers[k] == number_of(result.draw(k)) }
+
+  fixed = fixed_draws(teams)
+  seeds = sorted(fixed)
+  lines = if is_reseeded { reseeded_draws(seeds) } else { fixed }
+  var seats: [Team; 4 * lanes] = [0; 4 * lanes]
+  for k in 0..lanes {
+    for line in 0..4 { seats[4 * k + line] = lines[line][k] }
+  }
+
+  found = Endings { seats, numbers: numbers(seeds) }
+  prove every k in 0..lanes { found.draw(k) == lane(lines, k) }
+  prove every k in 0..lanes {
+    lane(lines, k) == rules.drawn(next, four_winners(teams, k))
+      and lane(lines, k).sorted() == lane(seeds, k)
+  } by {
+    a_lane_follows_the_rules(next, four_winners(teams, k), lane(fixed, k), lane(seeds, k))
+  }
+
+  prove every k in 0..lanes { found.numbers[k] == number_of(lane(lines, k)) } by {
+    unfold number_of(lane(lines, k))
   }
 
   found

@@ -6,10 +6,9 @@ test "each lane has the draw that its ending gets by itself" (teams: Teams, is_r
 
   squeezer = Squeezer(Shape { byes: 0, games: 4, is_reseeded: false })
   pairer = Pairer(Shape { byes: 0, games: 2, is_reseeded })
-  fixed = fixed_draws(teams)
-  lines = if is_reseeded { reseeded_draws(sorted(fixed)) } else { fixed }
+  found = endings(teams, is_reseeded)
   for upsets in 0..lanes {
-    expect lines.map(line => u8(line[upsets]))
+    expect found.seats[4 * upsets..][..4].map(team => u8(team))
       == pairer.draw(squeezer.survivors(draw, u8(upsets)))[..4]
   }
 }

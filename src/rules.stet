@@ -112,3 +112,13 @@ pub spec fn is_within(some_draws: [Draw], draws: [Draw]) -> Bool {
 
 // Their order doesn't count, and nor do repeats.
 pub spec fn are_same(a: [Draw], b: [Draw]) -> Bool { is_within(a, b) and is_within(b, a) }
+
+pub spec fn has_no_repeats(teams: [Team]) -> Bool {
+  every a in 0..teams.size, b in 0..a { teams[a] != teams[b] }
+}
+
+// Whether no draw seats a team twice, and no two seat the same teams differently.
+pub spec fn are_decided_by_teams(draws: [Draw]) -> Bool {
+  (every draw in draws { has_no_repeats(draw) })
+    and every a in draws, b in draws { a == b or not is_permutation(a, b) }
+}

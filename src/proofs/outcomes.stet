@@ -50,3 +50,37 @@ spec fn holds_finals(
           or finals[slots[a][b]][0] == min(a, b) and finals[slots[a][b]][1] == max(a, b))
     }
 }
+
+// Whether each number that has been reached has the position of a draw with that number.
+spec fn finds_by_number(positions: [u16; sets_of_four], listed: [Draw]) -> Bool {
+  every number, position in positions {
+    position == unreached or (position < listed.size and number_of(listed[position]) == number)
+  }
+}
+
+spec fn has_number(draws: [Draw], number: Int) -> Bool {
+  any draw in draws { number_of(draw) == number }
+}
+
+// Whether only the draws of the first few endings were added, and each has one with its number.
+spec fn has_merged(before: [Draw], endings: Endings, count: Int, after: [Draw]) -> Bool {
+  require count <= lanes
+
+  is_within(before, after)
+    and (every draw in after {
+      before.has(draw) or any k in 0..count { draw == endings.draw(k) }
+    })
+    and every k in 0..count { has_number(after, endings.numbers[k]) }
+}
+
+proof fn one_of_each_number_is_all(listed: [Draw], expected: [Draw]) {
+  require rules.are_decided_by_teams(expected), is_within(listed, expected)
+  require every draw in expected { has_number(listed, number_of(draw)) and draw.size == 4 }
+  claim is_within(expected, listed)
+
+  prove every a in expected, b in listed {
+    if number_of(a) == number_of(b) { a == b }
+  } by {
+    quarterfinals.numbers_tell_sets_apart(a, b)
+  }
+}
