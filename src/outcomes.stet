@@ -80,6 +80,11 @@ pub inline fn Stage.teams(self, position: Size) -> [Team] {
 }
 
 pub inline fn Stage.game(self, position: Size, game: Size) -> Game {
+  claim if position < @chances.size and game < @shape.games {
+    result.host == rules.host(@shape, @draws()[position], game)
+      and result.visitor == rules.visitor(@shape, @draws()[position], game)
+  }
+
   seat = position * @shape.entrants() + @shape.byes + 2 * game
   Game { host: @seats[seat], visitor: @seats[seat + 1] }
 }
@@ -128,6 +133,9 @@ pub fn Stage.may_have(self, game: Game) -> Bool {
 
 // The lanes after the draw's teams mean nothing, and squeezing never picks them.
 inline fn Stage.row(self, position: Size) -> Row {
+  proved require position < @chances.size
+  claim every k in 0..@shape.entrants() { result[k] == @draws()[position][k] }
+
   seats = @seats[position * @shape.entrants()..][..lanes]
   var row = [u8(0); lanes]
   for k in 0..lanes { row[k] = seats[k] }
@@ -135,7 +143,10 @@ inline fn Stage.row(self, position: Size) -> Row {
 }
 
 inline fn add_draw(edit seats: List<Team>, draw: Row, entrants: TeamCount) {
-  claim seats.size == old seats.size + entrants
+  claim seats.size == old seats.size + entrants and (old seats).is_prefix_of(seats)
+  claim every k in 0..entrants {
+    if draw[k] < max_teams { seats[old seats.size + k] == draw[k] }
+  }
 
   // A vacant lane isn't a team, so it's masked to look like one until it's cut off.
   var teams: [Team; lanes] = [0; lanes]
@@ -464,6 +475,9 @@ inline fn merge(
 }
 
 simd fn Stage.after_any_round(self, shape: Shape, chances: WinChances, results: Results) -> Stage {
+  proved require shape.entrants() == @shape.survivors()
+  claim result.shape == shape and @leads_to(result, results)
+
   squeezer = Squeezer(@shape)
   pairer = Pairer(shape)
   var positions = Map<Row, Size>(), endings = List<Ending>()
@@ -472,34 +486,79 @@ simd fn Stage.after_any_round(self, shape: Shape, chances: WinChances, results: 
   endings.reserve_exact(most)
   totals.reserve_exact(most)
   seats.reserve_exact(most * shape.entrants() + lanes)
+  spec draws = @draws()
+  spec expected = draws_after(@shape, draws, shape, results)
   for position, chance in @chances {
-    endings.clear()
-    endings.push(Ending { upsets: 0, chance })
-    for game in 0..@shape.games {
-      play(edit endings, @game(position, game), u8(1) << game, chances, results)
-    }
+    spec listed = draws_in(seats, shape.entrants(), totals.size)
 
+    invariant seats.size == totals.size * shape.entrants() and (position == 0 or totals.size > 0)
+    invariant finds_by_row(positions, listed) and is_within(listed, expected)
+    invariant every n in 0..position { has_draws_after(listed, @shape, draws[n], shape, results) }
+
+    @list_endings(edit endings, position, chance, chances, results)
     row = @row(position)
-    for ending in endings {
+    for done, ending in endings {
+      spec so_far = draws_in(seats, shape.entrants(), totals.size)
+
+      invariant seats.size == totals.size * shape.entrants() and (done == 0 or totals.size > 0)
+      invariant finds_by_row(positions, so_far) and is_within(so_far, expected)
+      invariant every n in 0..position { has_draws_after(so_far, @shape, draws[n], shape, results) }
+      invariant every n in 0..done {
+        so_far.has(draw_after(@shape, draws[position], endings[n].upsets, shape))
+      }
+
       draw = pairer.draw(squeezer.survivors(row, ending.upsets))
+      spec by_hand = draw_after(@shape, draws[position], ending.upsets, shape)
+      proof pairing.a_round_follows_the_rules(@shape, draws[position], row, ending.upsets, shape)
+      prove pairing.starts_with(draw, by_hand)
+      prove expected.has(by_hand)
 
       // One draw's endings all leave different teams, so there's nothing to merge.
       at = if @chances.size == 1 { totals.size } else { positions.get_or_insert(draw, totals.size) }
-
       if at == totals.size {
+        spec shorter = seats
         add_draw(edit seats, draw, shape.entrants())
+        prove seats == shorter + by_hand
+        proof seats_make_a_draw(shorter, by_hand, totals.size)
         totals.push(ending.chance)
+        prove draws_in(seats, shape.entrants(), totals.size) == so_far + [by_hand]
       } else {
+        prove so_far[at] == by_hand
         totals[at] += ending.chance
       }
     }
   }
 
+  prove is_within(expected, draws_in(seats, shape.entrants(), totals.size))
   Stage(shape, totals, seats)
 }
 
 // One way that a draw's games can go.
 data Ending { upsets: Upsets, chance: F64 }
+
+// Replaces the list with each ending that a draw can have.
+inline fn Stage.list_endings(
+  self,
+  edit endings: List<Ending>,
+  position: Size,
+  chance: F64,
+  chances: WinChances,
+  results: Results,
+) {
+  proved require position < @chances.size
+  claim are_the_endings(endings, @shape, @draws()[position], @shape.games, results)
+
+  endings.clear()
+  endings.push(Ending { upsets: 0, chance })
+  prove endings[0].upsets == 0
+  for game in 0..@shape.games {
+    invariant are_the_endings(endings, @shape, @draws()[position], game, results)
+
+    spec before = endings
+    play(edit endings, @game(position, game), u8(1) << game, chances, results)
+    proof one_more_game(before, endings, @shape, @draws()[position], game, results)
+  }
+}
 
 // Adds a game to each ending. One that has no result yet splits every ending in two.
 inline fn play(
@@ -509,6 +568,8 @@ inline fn play(
   chances: WinChances,
   results: Results,
 ) {
+  claim has_added_game(old endings, endings, game, upset, results)
+
   if results[game.host] == game.visitor {
     for edit ending in endings { ending.upsets |= upset }
   } else if results[game.visitor] != game.host {

@@ -10,7 +10,10 @@
 //     lineup   1 2 6 4         6 wins at 3, and 4 beats 5
 //     sorted   1 2 4 6         only if the next round is reseeded
 //     draw     1 6 2 4
+part proofs/pairing
+
 import ./rows { Row, Shuffle, lanes }
+import ./rules
 
 pub const max_teams = 16
 

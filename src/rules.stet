@@ -30,13 +30,26 @@ pub spec fn keeps_result(
   results: Results,
 ) -> Bool {
   (home, away) = (host(shape, draw, game), visitor(shape, draw, game))
-  if is_upset(ending, game) { results[away] != home } else { results[home] != away }
+  if results[home] == away { return is_upset(ending, game) }
+  if results[away] == home { not is_upset(ending, game) } else { true }
 }
 
 // Win chances have no say in this.
 pub spec fn can_end(shape: Shape, draw: [Team], ending: Int, results: Results) -> Bool {
-  0 <= ending < 1 << shape.games
-    and every game in 0..shape.games { keeps_result(shape, draw, ending, game, results) }
+  can_begin(shape, draw, ending, shape.games, results)
+}
+
+// The same, for an ending of just the first few games.
+pub spec fn can_begin(
+  shape: Shape,
+  draw: [Team],
+  ending: Int,
+  games: Int,
+  results: Results,
+) -> Bool {
+  0 <= games <= 8
+    and 0 <= ending < 1 << games
+    and every game in 0..games { keeps_result(shape, draw, ending, game, results) }
 }
 
 // A team with a bye keeps its line, and a winner takes the better of its game's two lines.

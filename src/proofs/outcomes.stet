@@ -84,3 +84,118 @@ proof fn one_of_each_number_is_all(listed: [Draw], expected: [Draw]) {
     quarterfinals.numbers_tell_sets_apart(a, b)
   }
 }
+
+proof fn seats_make_a_draw(seats: [Team], draw: [Team], count: Int) {
+  require count >= 0, seats.size == count * draw.size
+  claim draws_in(seats + draw, draw.size, count + 1) == draws_in(seats, draw.size, count) + [draw]
+
+  later_seats_are_ignored(seats, seats + draw, draw.size, count)
+  spec longer = draws_in(seats + draw, draw.size, count + 1)
+  prove longer[count] == draw
+  prove every n in 0..count { longer[n] == draws_in(seats + draw, draw.size, count)[n] }
+}
+
+// Whether each row that has been reached has the position of its draw.
+spec fn finds_by_row(positions: Map<Row, Size>, listed: [Draw]) -> Bool {
+  every row, at in positions { at < listed.size and pairing.starts_with(row, listed[at]) }
+}
+
+spec fn has_draws_after(
+  listed: [Draw],
+  shape: Shape,
+  draw: [Team],
+  next: Shape,
+  results: Results,
+) -> Bool {
+  every ending in 0..256 {
+    if can_end(shape, draw, ending, results) { listed.has(draw_after(shape, draw, ending, next)) }
+  }
+}
+
+// Whether these are all the ways that a draw's first few games can go, and no others.
+spec fn are_the_endings(
+  endings: [Ending],
+  shape: Shape,
+  draw: [Team],
+  games: Int,
+  results: Results,
+) -> Bool {
+  not endings.is_empty()
+    and (every ending in endings { rules.can_begin(shape, draw, ending.upsets, games, results) })
+    and every upsets in 0..256 {
+      if rules.can_begin(shape, draw, upsets, games, results) {
+        any ending in endings { ending.upsets == upsets }
+      }
+    }
+}
+
+spec fn has_added_game(
+  before: [Ending],
+  after: [Ending],
+  game: Game,
+  upset: Upsets,
+  results: Results,
+) -> Bool {
+  if results[game.host] == game.visitor {
+    after.size == before.size
+      and every at, ending in before { after[at].upsets == (ending.upsets | upset) }
+  } else if results[game.visitor] == game.host {
+    after.size == before.size and every at, ending in before { after[at].upsets == ending.upsets }
+  } else {
+    after.size == 2 * before.size and every at, ending in before {
+      after[at].upsets == ending.upsets
+        and after[before.size + at].upsets == (ending.upsets | upset)
+    }
+  }
+}
+
+proof fn an_upset_sets_one_bit(upsets: Upsets, game: Int) {
+  require 0 <= game < 8, upsets < 1 << game
+
+  spec more = upsets | (u8(1) << game)
+  claim more == upsets + (1 << game)
+  claim rules.is_upset(more, game) and not rules.is_upset(upsets, game)
+  claim every earlier in 0..game {
+    rules.is_upset(more, earlier) == rules.is_upset(upsets, earlier)
+  }
+}
+
+proof fn one_more_game(
+  before: [Ending],
+  after: [Ending],
+  shape: Shape,
+  draw: [Team],
+  game: Int,
+  results: Results,
+) {
+  require 0 <= game < 8, are_the_endings(before, shape, draw, game, results)
+  require has_added_game(
+    before,
+    after,
+    Game { host: rules.host(shape, draw, game), visitor: rules.visitor(shape, draw, game) },
+    u8(1) << game,
+    results,
+  )
+  claim are_the_endings(after, shape, draw, game + 1, results)
+
+  prove every at in 0..after.size {
+    rules.can_begin(shape, draw, after[at].upsets, game + 1, results)
+  } by {
+    spec source = if at < before.size { at } else { at - before.size }
+    prove rules.can_begin(shape, draw, before[source].upsets, game, results)
+    an_upset_sets_one_bit(before[source].upsets, game)
+  }
+
+  prove every upsets in 0..256 {
+    if rules.can_begin(shape, draw, upsets, game + 1, results) {
+      any ending in after { ending.upsets == upsets }
+    }
+  } by {
+    spec earlier = if upsets < 1 << game { upsets } else { upsets - (1 << game) }
+    an_upset_sets_one_bit(u8(earlier), game)
+    prove rules.can_begin(shape, draw, earlier, game, results)
+    if before.find_where(ending => ending.upsets == earlier) is some(at) {
+      prove after[at].upsets == upsets or after[before.size + at].upsets == upsets
+    }
+  }
+}
