@@ -11,6 +11,7 @@ import ./pairing { Game, Pairer, Shape, Squeezer, Team, TeamCount, Upsets, max_t
 import ./quarterfinals { Endings, number_of, sets_of_four }
 import ./rows { Row, lanes }
 import ./rules { Draw, are_same, can_end, draw_after, draws_after, is_within }
+import ./proofs/seating
 
 pub type Chance = F64 where 0.0 <= it <= 1.0
 
@@ -194,9 +195,17 @@ pub fn enumerate_after(
 // Whether a round has just one draw for each set of teams. It does if they're sorted, or if each
 // still has the line that it was given at the start.
 fn survivors_decide_draw(schedule: Schedule, round: Size) -> Bool {
-  round == schedule.size
-    or schedule[round].is_reseeded
-    or schedule[1..=round].all(shape => not shape.is_reseeded)
+  require round > 0
+  claim every results: Results {
+    if result {
+      rules.are_decided_by_teams(rules.possible_draws(schedule, results, round))
+    }
+  } by {
+    seating.the_teams_decide_the_draw(schedule, results, round)
+  }
+
+  shape = schedule.get(round) else return false
+  shape.is_reseeded or schedule[1..round].all(earlier => not earlier.is_reseeded)
 }
 
 // The draws that can follow these. Outcomes that lead to the same draw have the same future, so

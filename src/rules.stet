@@ -1,7 +1,7 @@
 // The bracket's rules, as a person would apply them by hand. Nothing here runs. The claims on the
 // fast code are written in these terms, so this mustn't call any of that code.
-import ./outcomes { Results }
-import ./pairing { Shape, Team }
+import ./outcomes { Results, Schedule }
+import ./pairing { Shape, Team, TeamCount }
 
 // The byes, and then each game's host and visitor.
 pub type Draw = List<Team>
@@ -117,6 +117,33 @@ pub spec fn draws_after(shape: Shape, draws: [Draw], next: Shape, results: Resul
       .filter(ending => can_end(shape, draw, ending, results))
       .map(ending => draw_after(shape, draw, ending, next))
   })
+}
+
+// The title is treated as one more round, in which the champion has a bye.
+pub spec fn shape_of(schedule: Schedule, round: Int) -> Shape {
+  schedule.get(round) else Shape { byes: 1, games: 0, is_reseeded: false }
+}
+
+pub spec fn everyone(teams: TeamCount) -> List<Team> {
+  opaque
+
+  claim result.size == teams and every seed, team in result { team == seed }
+
+  range_list(0, teams).map(team => u8(team))
+}
+
+// Every draw that a round can have, by the bracket's rules and the results.
+pub spec fn possible_draws(schedule: Schedule, results: Results, round: Int) -> List<Draw> {
+  opaque
+
+  decreases round
+
+  if round <= 0 {
+    return [paired(schedule[0], everyone(schedule[0].entrants()))]
+  }
+
+  earlier = possible_draws(schedule, results, round - 1)
+  draws_after(shape_of(schedule, round - 1), earlier, shape_of(schedule, round), results)
 }
 
 pub spec fn is_within(some_draws: [Draw], draws: [Draw]) -> Bool {

@@ -1,0 +1,297 @@
+// What the rules mean for who has a seat, and where.
+import ../outcomes { Results, Schedule }
+import ../pairing { Shape, Team }
+import ../rules {
+  Draw, can_end, draw_after, has_no_repeats, host, paired, possible_draws, shape_of, survivors,
+  visitor,
+}
+
+// Every seat is filled, nobody has two, and the better seed hosts.
+pub spec fn is_seated(shape: Shape, draw: [Team]) -> Bool {
+  draw.size == shape.entrants()
+    and has_no_repeats(draw)
+    and every game in 0..shape.games { host(shape, draw, game) < visitor(shape, draw, game) }
+}
+
+pub spec fn loses(shape: Shape, draw: [Team], ending: Int, team: Team) -> Bool {
+  any game in 0..shape.games {
+    team
+      == if rules.is_upset(ending, game) {
+        host(shape, draw, game)
+      } else {
+        visitor(shape, draw, game)
+      }
+  }
+}
+
+// Every team starts with one seat.
+pub proof fn everyone_starts(schedule: Schedule, results: Results, draw: Draw) {
+  require possible_draws(schedule, results, 0).has(draw)
+  claim is_seated(schedule[0], draw)
+  claim every team: Team { draw.has(team) == (team < schedule[0].entrants()) }
+
+  unfold possible_draws(schedule, results, 0)
+  spec teams = rules.everyone(schedule[0].entrants())
+  pairing_keeps_the_teams(schedule[0], teams)
+  prove every team: Team {
+    if team < teams.size { teams[team] == team }
+  }
+}
+
+// The next round has one seat for each team that had one and didn't lose, and no others.
+pub proof fn each_survivor_has_one_seat(shape: Shape, draw: [Team], ending: Int, next: Shape) {
+  require is_seated(shape, draw), next.entrants() == shape.survivors()
+
+  spec later = draw_after(shape, draw, ending, next)
+  claim is_seated(next, later)
+  claim every team: Team {
+    later.has(team) == (draw.has(team) and not loses(shape, draw, ending, team))
+  }
+
+  spec lineup = survivors(shape, draw, ending)
+  only_losers_leave(shape, draw, ending)
+  unfold draw_after(shape, draw, ending, next)
+  prove has_no_repeats(lineup.sorted())
+  pairing_keeps_the_teams(next, if next.is_reseeded { lineup.sorted() } else { lineup })
+}
+
+pub proof fn every_draw_is_seated(schedule: Schedule, results: Results, round: Int) {
+  require 0 <= round <= schedule.size
+  decreases round
+  claim every draw in possible_draws(schedule, results, round) {
+    is_seated(shape_of(schedule, round), draw)
+  }
+
+  if round == 0 {
+    prove every draw in possible_draws(schedule, results, 0) { is_seated(schedule[0], draw) } by {
+      everyone_starts(schedule, results, draw)
+    }
+  } else {
+    every_draw_is_seated(schedule, results, round - 1)
+    unfold possible_draws(schedule, results, round)
+    spec (shape, next) = (shape_of(schedule, round - 1), shape_of(schedule, round))
+    prove next.entrants() == shape.survivors()
+    prove every draw in possible_draws(schedule, results, round - 1), ending in 0..256 {
+      is_seated(next, draw_after(shape, draw, ending, next))
+    } by {
+      each_survivor_has_one_seat(shape, draw, ending, next)
+    }
+  }
+}
+
+// The line that a seat's team has in the next round, if it gets there.
+spec fn line_after(shape: Shape, seat: Int) -> Int {
+  if seat < shape.byes { seat } else { shape.byes + (seat - shape.byes) / 2 }
+}
+
+spec fn seat_of_survivor(shape: Shape, ending: Int, line: Int) -> Int {
+  if line < shape.byes {
+    line
+  } else {
+    2 * line - shape.byes + Int(rules.is_upset(ending, line - shape.byes))
+  }
+}
+
+proof fn only_losers_leave(shape: Shape, draw: [Team], ending: Int) {
+  require is_seated(shape, draw)
+
+  spec lineup = survivors(shape, draw, ending)
+  claim has_no_repeats(lineup)
+  claim every team: Team {
+    lineup.has(team) == (draw.has(team) and not loses(shape, draw, ending, team))
+  }
+
+  prove every line, team in lineup { team == draw[seat_of_survivor(shape, ending, line)] }
+  prove every team in lineup { draw.has(team) and not loses(shape, draw, ending, team) }
+  prove every seat, team in draw {
+    loses(shape, draw, ending, team) or lineup[line_after(shape, seat)] == team
+  } by {
+    spec game = (seat - shape.byes) / 2
+    prove seat < shape.byes or team == host(shape, draw, game) or team == visitor(shape, draw, game)
+  }
+}
+
+// The line that a seat is filled from.
+spec fn source(shape: Shape, lines: [Team], seat: Int) -> Int {
+  if seat < shape.byes { return seat }
+
+  top = line_after(shape, seat)
+  bottom = shape.byes + shape.entrants() - 1 - top
+  if ((seat - shape.byes) % 2 == 0) == (rules.team_at(lines, top) <= rules.team_at(lines, bottom)) {
+    top
+  } else {
+    bottom
+  }
+}
+
+// The better of the two lines that meet.
+spec fn top_line(shape: Shape, line: Int) -> Int {
+  if line < shape.survivors() { line } else { shape.byes + shape.entrants() - 1 - line }
+}
+
+proof fn seats_come_from_lines(shape: Shape, lines: [Team]) {
+  require lines.size == shape.entrants()
+  claim every seat, team in paired(shape, lines) {
+    0 <= source(shape, lines, seat) < lines.size
+      and team == lines[source(shape, lines, seat)]
+      and top_line(shape, source(shape, lines, seat)) == line_after(shape, seat)
+  }
+}
+
+proof fn pairing_keeps_the_teams(shape: Shape, lines: [Team]) {
+  require lines.size == shape.entrants(), has_no_repeats(lines)
+
+  spec draw = paired(shape, lines)
+  claim is_seated(shape, draw)
+  claim every team: Team { draw.has(team) == lines.has(team) }
+
+  seats_come_from_lines(shape, lines)
+  prove every a in 0..draw.size, b in 0..a { source(shape, lines, a) != source(shape, lines, b) }
+  prove has_no_repeats(draw)
+  prove every line, team in lines { draw.has(team) } by {
+    spec seat = 2 * top_line(shape, line) - shape.byes
+    prove if line < shape.byes {
+      draw[line] == team
+    } else {
+      draw[seat] == team or draw[seat + 1] == team
+    }
+  }
+}
+
+// The line that a team has in a round of a fixed bracket, whoever else is left.
+spec fn fixed_line(schedule: Schedule, round: Int, team: Team) -> Int {
+  decreases round
+
+  if round <= 0 {
+    team
+  } else {
+    top_line(shape_of(schedule, round - 1), fixed_line(schedule, round - 1, team))
+  }
+}
+
+spec fn is_fixed_before(schedule: Schedule, round: Int) -> Bool {
+  every earlier in 1..round { not shape_of(schedule, earlier).is_reseeded }
+}
+
+spec fn has_fixed_lines(schedule: Schedule, round: Int, lineup: [Team]) -> Bool {
+  every line, team in lineup { fixed_line(schedule, round, team) == line }
+}
+
+proof fn a_round_keeps_lines(schedule: Schedule, round: Int, lines: [Team], ending: Int) {
+  spec shape = shape_of(schedule, round)
+
+  require round >= 0, lines.size == shape.entrants(), has_fixed_lines(schedule, round, lines)
+
+  claim has_fixed_lines(schedule, round + 1, survivors(shape, paired(shape, lines), ending))
+
+  seats_come_from_lines(shape, lines)
+  spec draw = paired(shape, lines)
+  prove every seat, team in draw {
+    fixed_line(schedule, round + 1, team) == line_after(shape, seat)
+  }
+
+  prove every line, team in survivors(shape, draw, ending) {
+    team == draw[seat_of_survivor(shape, ending, line)]
+  }
+}
+
+proof fn a_fixed_bracket_keeps_lines(schedule: Schedule, results: Results, round: Int) {
+  require 0 <= round < schedule.size, is_fixed_before(schedule, round + 1)
+  decreases round
+
+  spec shape = shape_of(schedule, round)
+  claim every draw in possible_draws(schedule, results, round), ending in 0..256 {
+    has_fixed_lines(schedule, round + 1, survivors(shape, draw, ending))
+  }
+
+  unfold possible_draws(schedule, results, round)
+  if round == 0 {
+    spec teams = rules.everyone(shape.entrants())
+    prove every ending in 0..256 {
+      has_fixed_lines(schedule, 1, survivors(shape, paired(shape, teams), ending))
+    } by {
+      a_round_keeps_lines(schedule, 0, teams, ending)
+    }
+  } else {
+    a_fixed_bracket_keeps_lines(schedule, results, round - 1)
+    spec before = shape_of(schedule, round - 1)
+    prove every draw in possible_draws(
+      schedule,
+      results,
+      round - 1,
+    ), first in 0..256, ending in 0..256 {
+      has_fixed_lines(
+        schedule,
+        round + 1,
+        survivors(shape, draw_after(before, draw, first, shape), ending),
+      )
+    } by {
+      unfold draw_after(before, draw, first, shape)
+      a_round_keeps_lines(schedule, round, survivors(before, draw, first), ending)
+    }
+  }
+}
+
+proof fn the_same_survivors_have_the_same_draw(
+  schedule: Schedule,
+  round: Int,
+  a: [Team],
+  b: [Team],
+) {
+  spec shape = shape_of(schedule, round)
+
+  require a.size == shape.entrants(), b.size == a.size, has_no_repeats(a), has_no_repeats(b)
+  require shape.is_reseeded
+    or (has_fixed_lines(schedule, round, a) and has_fixed_lines(schedule, round, b))
+  require is_permutation(rules.drawn(shape, a), rules.drawn(shape, b))
+
+  claim rules.drawn(shape, a) == rules.drawn(shape, b)
+
+  spec (x, y) = if shape.is_reseeded { (a.sorted(), b.sorted()) } else { (a.list(), b.list()) }
+  prove has_no_repeats(x) and has_no_repeats(y)
+  prove paired(shape, x) == rules.drawn(shape, a) and paired(shape, y) == rules.drawn(shape, b)
+  the_same_seats_come_from_the_same_teams(shape, x, y)
+  if shape.is_reseeded { same_members_sorted(x, y, (p, q) => p < q) } else { prove a == b }
+}
+
+proof fn the_same_seats_come_from_the_same_teams(shape: Shape, a: [Team], b: [Team]) {
+  require a.size == shape.entrants(), b.size == a.size, has_no_repeats(a), has_no_repeats(b)
+  require is_permutation(paired(shape, a), paired(shape, b))
+  claim every team: Team { a.has(team) == b.has(team) }
+
+  pairing_keeps_the_teams(shape, a)
+  pairing_keeps_the_teams(shape, b)
+  prove every team: Team { paired(shape, a).has(team) == paired(shape, b).has(team) } by {
+    permutation_count_of(paired(shape, a), paired(shape, b), team)
+  }
+}
+
+// Endings that leave the same teams lead to the same draw, if it's reseeded or no round has been.
+pub proof fn the_teams_decide_the_draw(schedule: Schedule, results: Results, round: Int) {
+  require 0 < round < schedule.size, schedule[round].is_reseeded or is_fixed_before(schedule, round)
+  claim rules.are_decided_by_teams(possible_draws(schedule, results, round))
+
+  spec (before, shape) = (shape_of(schedule, round - 1), shape_of(schedule, round))
+  spec earlier = possible_draws(schedule, results, round - 1)
+  every_draw_is_seated(schedule, results, round - 1)
+  every_draw_is_seated(schedule, results, round)
+  if not shape.is_reseeded { a_fixed_bracket_keeps_lines(schedule, results, round - 1) }
+  prove every a in earlier, i in 0..256, b in earlier, j in 0..256 {
+    if is_permutation(draw_after(before, a, i, shape), draw_after(before, b, j, shape)) {
+      draw_after(before, a, i, shape) == draw_after(before, b, j, shape)
+    }
+  } by {
+    unfold draw_after(before, a, i, shape)
+    unfold draw_after(before, b, j, shape)
+    only_losers_leave(before, a, i)
+    only_losers_leave(before, b, j)
+    the_same_survivors_have_the_same_draw(
+      schedule,
+      round,
+      survivors(before, a, i),
+      survivors(before, b, j),
+    )
+  }
+
+  unfold possible_draws(schedule, results, round)
+}
