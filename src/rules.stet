@@ -146,6 +146,50 @@ pub spec fn possible_draws(schedule: Schedule, results: Results, round: Int) -> 
   draws_after(shape_of(schedule, round - 1), earlier, shape_of(schedule, round), results)
 }
 
+pub spec fn has_game(shape: Shape, draw: [Team], home: Int, away: Int) -> Bool {
+  any game in 0..shape.games {
+    host(shape, draw, game) == home and visitor(shape, draw, game) == away
+  }
+}
+
+pub spec fn always_meet(
+  schedule: Schedule,
+  results: Results,
+  round: Int,
+  a: Team,
+  b: Team,
+) -> Bool {
+  every draw in possible_draws(schedule, results, round) {
+    has_game(shape_of(schedule, round), draw, min(a, b), max(a, b))
+  }
+}
+
+pub spec fn may_meet(schedule: Schedule, results: Results, round: Int, a: Team, b: Team) -> Bool {
+  any draw in possible_draws(schedule, results, round) {
+    has_game(shape_of(schedule, round), draw, min(a, b), max(a, b))
+  }
+}
+
+pub spec fn is_sure_game(schedule: Schedule, results: Results, a: Team, b: Team) -> Bool {
+  any round in 0..schedule.size { always_meet(schedule, results, round, a, b) }
+}
+
+// Whether each result is for a game that's certain, and no game has two winners.
+pub spec fn are_settled(schedule: Schedule, results: Results) -> Bool {
+  every loser: Team {
+    if results[loser] is some(winner) {
+      results[winner] != loser and is_sure_game(schedule, results, winner, loser)
+    }
+  }
+}
+
+pub spec fn has_a_result(shape: Shape, draw: [Team], results: Results) -> Bool {
+  any game in 0..shape.games {
+    results[host(shape, draw, game)] == visitor(shape, draw, game)
+      or results[visitor(shape, draw, game)] == host(shape, draw, game)
+  }
+}
+
 pub spec fn is_within(some_draws: [Draw], draws: [Draw]) -> Bool {
   every draw in some_draws { draws.has(draw) }
 }

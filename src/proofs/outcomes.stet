@@ -149,17 +149,6 @@ spec fn has_added_game(
   }
 }
 
-proof fn an_upset_sets_one_bit(upsets: Upsets, game: Int) {
-  require 0 <= game < 8, upsets < 1 << game
-
-  spec more = upsets | (u8(1) << game)
-  claim more == upsets + (1 << game)
-  claim rules.is_upset(more, game) and not rules.is_upset(upsets, game)
-  claim every earlier in 0..game {
-    rules.is_upset(more, earlier) == rules.is_upset(upsets, earlier)
-  }
-}
-
 proof fn one_more_game(
   before: [Ending],
   after: [Ending],
@@ -183,7 +172,7 @@ proof fn one_more_game(
   } by {
     spec source = if at < before.size { at } else { at - before.size }
     prove rules.can_begin(shape, draw, before[source].upsets, game, results)
-    an_upset_sets_one_bit(before[source].upsets, game)
+    entered.an_upset_sets_one_bit(before[source].upsets, game)
   }
 
   prove every upsets in 0..256 {
@@ -192,7 +181,7 @@ proof fn one_more_game(
     }
   } by {
     spec earlier = if upsets < 1 << game { upsets } else { upsets - (1 << game) }
-    an_upset_sets_one_bit(u8(earlier), game)
+    entered.an_upset_sets_one_bit(u8(earlier), game)
     prove rules.can_begin(shape, draw, earlier, game, results)
     if before.find_where(ending => ending.upsets == earlier) is some(at) {
       prove after[at].upsets == upsets or after[before.size + at].upsets == upsets

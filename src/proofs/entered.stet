@@ -1,0 +1,321 @@
+// What the rules mean for results that have been entered.
+import ../outcomes { Results, Schedule }
+import ../pairing { Shape, Team, Upsets }
+import ../rules {
+  Draw, always_meet, are_settled, can_end, draw_after, has_game, host, is_upset, is_within,
+  may_meet, possible_draws, shape_of, visitor,
+}
+import ./seating { each_survivor_has_one_seat, every_draw_is_seated, is_seated, loses }
+
+// A result holds in every outcome. Its game is in every draw of some round, its winner is in every
+// draw of the next, and its loser is in no later one.
+pub proof fn a_result_holds(schedule: Schedule, results: Results, winner: Team, loser: Team) {
+  require are_settled(schedule, results), results[loser] == winner
+  claim any round in 0..schedule.size {
+    always_meet(schedule, results, round, winner, loser)
+      and always_play(schedule, results, round + 1, winner, winner)
+      and every later in round + 1..schedule.size + 1 {
+        not may_play(schedule, results, later, loser, loser)
+      }
+  }
+
+  prove every round in 0..schedule.size {
+    if always_meet(schedule, results, round, winner, loser) {
+      always_play(schedule, results, round + 1, winner, winner)
+        and every later in round + 1..schedule.size + 1 {
+          not may_play(schedule, results, later, loser, loser)
+        }
+    }
+  } by {
+    the_winner_goes_on(schedule, results, round, winner, loser)
+    prove every later in round + 1..schedule.size + 1 {
+      not may_play(schedule, results, later, loser, loser)
+    } by {
+      nobody_comes_back(schedule, results, round + 1, later, loser, loser)
+    }
+  }
+}
+
+// Whether both teams have seats in every draw of a round.
+spec fn always_play(schedule: Schedule, results: Results, round: Int, a: Team, b: Team) -> Bool {
+  every draw in possible_draws(schedule, results, round) { draw.has(a) and draw.has(b) }
+}
+
+spec fn may_play(schedule: Schedule, results: Results, round: Int, a: Team, b: Team) -> Bool {
+  any draw in possible_draws(schedule, results, round) { draw.has(a) and draw.has(b) }
+}
+
+pub proof fn an_upset_sets_one_bit(upsets: Upsets, game: Int) {
+  require 0 <= game < 8, upsets < 1 << game
+
+  spec more = upsets | (u8(1) << game)
+  claim more == upsets + (1 << game)
+  claim is_upset(more, game) and not is_upset(upsets, game)
+  claim every earlier in 0..game { is_upset(more, earlier) == is_upset(upsets, earlier) }
+}
+
+// The ending of the first few games in which this team loses, unless a result says that it won.
+spec fn worst_ending(shape: Shape, draw: [Team], results: Results, team: Team, games: Int) -> Int {
+  decreases games
+
+  if not (0 < games <= 8) { return 0 }
+  earlier = worst_ending(shape, draw, results, team, games - 1)
+  if is_worst_upset(shape, draw, results, team, games - 1) {
+    earlier + (1 << (games - 1))
+  } else {
+    earlier
+  }
+}
+
+spec fn is_worst_upset(
+  shape: Shape,
+  draw: [Team],
+  results: Results,
+  team: Team,
+  game: Int,
+) -> Bool {
+  (home, away) = (host(shape, draw, game), visitor(shape, draw, game))
+  results[home] == away or (results[away] != home and home == team)
+}
+
+proof fn the_worst_can_happen(
+  shape: Shape,
+  draw: [Team],
+  results: Results,
+  team: Team,
+  games: Int,
+) {
+  require 0 <= games <= 8
+  decreases games
+
+  spec ending = worst_ending(shape, draw, results, team, games)
+  claim 0 <= ending < 1 << games
+  claim every game in 0..games {
+    is_upset(ending, game) == is_worst_upset(shape, draw, results, team, game)
+  }
+
+  if games > 0 {
+    the_worst_can_happen(shape, draw, results, team, games - 1)
+    an_upset_sets_one_bit(u8(worst_ending(shape, draw, results, team, games - 1)), games - 1)
+  }
+}
+
+spec fn worst_draw(
+  schedule: Schedule,
+  results: Results,
+  round: Int,
+  draw: [Team],
+  team: Team,
+) -> Draw {
+  shape = shape_of(schedule, round)
+  draw_after(
+    shape,
+    draw,
+    worst_ending(shape, draw, results, team, shape.games),
+    shape_of(schedule, round + 1),
+  )
+}
+
+// Each draw leads to one that has no new team, and has lost one from each game.
+proof fn every_draw_goes_on(
+  schedule: Schedule,
+  results: Results,
+  round: Int,
+  draw: Draw,
+  team: Team,
+) {
+  require 0 <= round < schedule.size, possible_draws(schedule, results, round).has(draw)
+
+  spec shape = shape_of(schedule, round)
+  spec later = worst_draw(schedule, results, round, draw, team)
+  claim possible_draws(schedule, results, round + 1).has(later)
+  claim every other in later { draw.has(other) }
+  claim every game in 0..shape.games {
+    not later.has(
+      if is_worst_upset(shape, draw, results, team, game) {
+        host(shape, draw, game)
+      } else {
+        visitor(shape, draw, game)
+      }
+    )
+  }
+
+  spec ending = worst_ending(shape, draw, results, team, shape.games)
+  the_worst_can_happen(shape, draw, results, team, shape.games)
+  prove can_end(shape, draw, ending, results)
+  every_draw_is_seated(schedule, results, round)
+  each_survivor_has_one_seat(shape, draw, ending, shape_of(schedule, round + 1))
+  unfold possible_draws(schedule, results, round + 1)
+}
+
+pub proof fn every_round_has_a_draw(schedule: Schedule, results: Results, round: Int) {
+  require 0 <= round <= schedule.size
+  decreases round
+  claim possible_draws(schedule, results, round).size > 0
+
+  if round == 0 {
+    unfold possible_draws(schedule, results, 0)
+  } else {
+    every_round_has_a_draw(schedule, results, round - 1)
+    every_draw_goes_on(
+      schedule,
+      results,
+      round - 1,
+      possible_draws(schedule, results, round - 1)[0],
+      0,
+    )
+  }
+}
+
+proof fn nobody_comes_back(
+  schedule: Schedule,
+  results: Results,
+  round: Int,
+  later: Int,
+  a: Team,
+  b: Team,
+) {
+  require 0 <= round <= later <= schedule.size
+  decreases later
+  claim if may_play(schedule, results, later, a, b) { may_play(schedule, results, round, a, b) }
+  claim if always_play(schedule, results, later, a, b) {
+    always_play(schedule, results, round, a, b)
+  }
+
+  if round < later {
+    nobody_comes_back(schedule, results, round, later - 1, a, b)
+    spec (shape, next) = (shape_of(schedule, later - 1), shape_of(schedule, later))
+    spec draws = possible_draws(schedule, results, later - 1)
+    every_draw_is_seated(schedule, results, later - 1)
+    prove every draw in draws, ending in 0..256 {
+      if draw_after(shape, draw, ending, next).has(a)
+          and draw_after(shape, draw, ending, next).has(b) {
+        draw.has(a) and draw.has(b)
+      }
+    } by {
+      each_survivor_has_one_seat(shape, draw, ending, next)
+    }
+
+    prove if may_play(schedule, results, later, a, b) {
+      may_play(schedule, results, later - 1, a, b)
+    } by {
+      unfold possible_draws(schedule, results, later)
+    }
+
+    if always_play(schedule, results, later, a, b) {
+      prove every draw in draws { draw.has(a) and draw.has(b) } by {
+        every_draw_goes_on(schedule, results, later - 1, draw, a)
+      }
+    }
+  }
+}
+
+// Just one of a game's teams goes on, and it's the winner if that has been entered.
+proof fn one_team_goes_on(
+  shape: Shape,
+  draw: [Team],
+  ending: Int,
+  next: Shape,
+  results: Results,
+  a: Team,
+  b: Team,
+) {
+  require is_seated(shape, draw),
+    next.entrants() == shape.survivors(),
+    has_game(shape, draw, min(a, b), max(a, b))
+
+  spec later = draw_after(shape, draw, ending, next)
+  claim later.has(a) != later.has(b)
+  claim if can_end(shape, draw, ending, results) and results[b] == a and results[a] != b {
+    later.has(a)
+  }
+
+  each_survivor_has_one_seat(shape, draw, ending, next)
+  prove every game in 0..shape.games {
+    loses(shape, draw, ending, host(shape, draw, game)) == is_upset(ending, game)
+      and loses(shape, draw, ending, visitor(shape, draw, game)) != is_upset(ending, game)
+      and draw.has(host(shape, draw, game))
+      and draw.has(visitor(shape, draw, game))
+  }
+}
+
+proof fn the_winner_goes_on(schedule: Schedule, results: Results, round: Int, a: Team, b: Team) {
+  require 0 <= round < schedule.size, always_meet(schedule, results, round, a, b)
+  claim not may_play(schedule, results, round + 1, a, b)
+  claim if results[b] == a and results[a] != b {
+    always_play(schedule, results, round + 1, a, a)
+      and not may_play(schedule, results, round + 1, b, b)
+  }
+
+  spec (shape, next) = (shape_of(schedule, round), shape_of(schedule, round + 1))
+  every_draw_is_seated(schedule, results, round)
+  prove every draw in possible_draws(schedule, results, round), ending in 0..256 {
+    later = draw_after(shape, draw, ending, next)
+    later.has(a) != later.has(b)
+      and if can_end(shape, draw, ending, results) and results[b] == a and results[a] != b {
+        later.has(a)
+      }
+  } by {
+    one_team_goes_on(shape, draw, ending, next, results, a, b)
+  }
+
+  unfold possible_draws(schedule, results, round + 1)
+}
+
+proof fn those_who_meet_have_seats(
+  schedule: Schedule,
+  results: Results,
+  round: Int,
+  a: Team,
+  b: Team,
+) {
+  require 0 <= round <= schedule.size
+  claim if may_meet(schedule, results, round, a, b) {
+    a != b and may_play(schedule, results, round, a, b)
+  }
+
+  claim if always_meet(schedule, results, round, a, b) {
+    may_meet(schedule, results, round, a, b) and always_play(schedule, results, round, a, b)
+  }
+
+  spec draws = possible_draws(schedule, results, round)
+  every_draw_is_seated(schedule, results, round)
+  every_round_has_a_draw(schedule, results, round)
+  prove draws.has(draws[0])
+  prove every draw in draws {
+    if has_game(shape_of(schedule, round), draw, min(a, b), max(a, b)) {
+      a != b and draw.has(a) and draw.has(b)
+    }
+  }
+}
+
+// A game that's certain in one round is impossible in all the others.
+pub proof fn a_sure_game_has_one_round(
+  schedule: Schedule,
+  results: Results,
+  round: Int,
+  other: Int,
+  a: Team,
+  b: Team,
+) {
+  require 0 <= round < schedule.size,
+    0 <= other <= schedule.size,
+    always_meet(schedule, results, round, a, b)
+  claim may_meet(schedule, results, other, a, b) == (other == round)
+
+  those_who_meet_have_seats(schedule, results, round, a, b)
+  those_who_meet_have_seats(schedule, results, other, a, b)
+  if other > round {
+    the_winner_goes_on(schedule, results, round, a, b)
+    nobody_comes_back(schedule, results, round + 1, other, a, b)
+  }
+
+  if other < round {
+    nobody_comes_back(schedule, results, other + 1, round, a, b)
+    prove every draw in possible_draws(schedule, results, other) {
+      not has_game(shape_of(schedule, other), draw, min(a, b), max(a, b))
+    } by {
+      every_draw_goes_on(schedule, results, other, draw, a)
+    }
+  }
+}
