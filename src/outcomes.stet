@@ -93,9 +93,9 @@ pub inline fn Stage.game(self, position: Size, game: Size) -> Game {
 
 // Whether the two teams have the seats of one of a draw's first games.
 pub spec fn Stage.meet_early(self, position: Int, games: Int, host: Int, visitor: Int) -> Bool {
-  first = position * @shape.entrants() + @shape.byes
+  draw = @draws().get(position) else return false
   any game in 0..games {
-    @seats.get(first + 2 * game) == host and @seats.get(first + 2 * game + 1) == visitor
+    rules.host(@shape, draw, game) == host and rules.visitor(@shape, draw, game) == visitor
   }
 }
 
@@ -104,7 +104,8 @@ pub spec fn Stage.meet(self, position: Int, host: Int, visitor: Int) -> Bool {
 }
 
 inline fn Stage.has_game(self, position: Size, wanted: Game) -> Bool {
-  claim result == @meet(position, wanted.host, wanted.visitor)
+  proved require position < @chances.size
+  claim result == rules.has_game(@shape, @draws()[position], wanted.host, wanted.visitor)
 
   for game in 0..@shape.games {
     if @game(position, game) == wanted { return true }
@@ -115,7 +116,7 @@ inline fn Stage.has_game(self, position: Size, wanted: Game) -> Bool {
 
 // Whether this game is in every draw.
 pub fn Stage.always_has(self, game: Game) -> Bool {
-  claim result == every n in 0..@chances.size { @meet(n, game.host, game.visitor) }
+  claim result == every draw in @draws() { rules.has_game(@shape, draw, game.host, game.visitor) }
 
   for position in 0..@chances.size {
     if not @has_game(position, game) { return false }
@@ -126,6 +127,8 @@ pub fn Stage.always_has(self, game: Game) -> Bool {
 
 // Whether it's in any.
 pub fn Stage.may_have(self, game: Game) -> Bool {
+  claim result == any draw in @draws() { rules.has_game(@shape, draw, game.host, game.visitor) }
+
   for position in 0..@chances.size {
     if @has_game(position, game) { return true }
   }
@@ -162,19 +165,37 @@ inline fn add_draw(edit seats: List<Team>, draw: Row, entrants: TeamCount) {
 // The title is treated as one more round, in which the champion has a bye.
 const title = Shape { byes: 1, games: 0, is_reseeded: false }
 
+// Whether each stage has just the draws that the rules and the results give its round.
+pub spec fn follow_the_rules(stages: [Stage], schedule: Schedule, results: Results) -> Bool {
+  every round, stage in stages {
+    stage.shape == rules.shape_of(schedule, round)
+      and are_same(stage.draws(), rules.possible_draws(schedule, results, round))
+  }
+}
+
 // Returns a stage for each round, and then one for the title.
 pub fn enumerate(schedule: Schedule, chances: WinChances, results: Results) -> List<Stage> {
+  proved require rules.are_settled(schedule, results)
+  claim result.size == schedule.size + 1 and follow_the_rules(result, schedule, results)
+
   var stages = List<Stage>()
   stages.reserve_exact(schedule.size + 1)
   stages.push(opening(schedule[0]))
+  proof unfold rules.possible_draws(schedule, results, 0)
   enumerate_after(edit stages, 0, schedule, chances, results)
   stages
 }
 
 fn opening(shape: Shape) -> Stage {
+  claim result.shape == shape
+  claim result.draws() == [rules.paired(shape, rules.everyone(shape.entrants()))]
+
+  proof pairing.the_first_round_follows_the_rules(shape)
   var seats = List<Team>()
   seats.reserve_exact(2 * lanes)
   add_draw(edit seats, Pairer(shape).draw(pairing.first_lineup(shape.entrants())), shape.entrants())
+  prove seats == rules.paired(shape, rules.everyone(shape.entrants()))
+  prove draws_in(seats, shape.entrants(), 1)[0] == seats
   Stage(shape, [1.0], seats)
 }
 
@@ -186,10 +207,19 @@ pub fn enumerate_after(
   chances: WinChances,
   results: Results,
 ) {
+  proved require rules.are_settled(schedule, results)
+  proved require round < schedule.size, round < stages.size
+  proved require follow_the_rules(stages[..=round], schedule, results)
+  claim stages.size == schedule.size + 1 and follow_the_rules(stages, schedule, results)
+
   stages.truncate(round + 1)
   for at in round + 1..schedule.size + 1 {
+    invariant stages.size == at and follow_the_rules(stages, schedule, results)
+
     shape = schedule.get(at) else title
+    proof the_rules_go_on_from(stages[at - 1].draws(), schedule, results, at)
     stages.push(stages[at - 1].next(shape, survivors_decide_draw(schedule, at), chances, results))
+    prove are_same(stages[at].draws(), rules.possible_draws(schedule, results, at))
   }
 }
 
@@ -219,9 +249,16 @@ fn Stage.next(
   results: Results,
 ) -> Stage {
   require shape.entrants() == @shape.survivors()
+  proved require entered.agree_on_results(@shape, @draws(), results)
+  proved require if by_survivors {
+    rules.are_decided_by_teams(draws_after(@shape, @draws(), shape, results))
+  }
+
+  claim result.shape == shape and @leads_to(result, results)
 
   // Nearly all of the work is in the last three rounds, while their games have no results.
   is_open = @shape.byes == 0 and not @has_a_result(results)
+  proof if is_open { no_result_matters(@shape, @draws(), shape, results) }
   match @shape.games {
     1 if is_open => @after_final(shape, chances)
     2 if is_open and shape.byes == 0 => @after_semifinals(shape, chances)
@@ -232,6 +269,10 @@ fn Stage.next(
 
 // A game that has a result is certain, so it's in the first draw as in all the others.
 fn Stage.has_a_result(self, results: Results) -> Bool {
+  proved require entered.agree_on_results(@shape, @draws(), results)
+  claim every draw in @draws() { result == rules.has_a_result(@shape, draw, results) }
+
+  prove @draws().has(@draws()[0])
   for at in 0..@shape.games {
     Game { host, visitor } = @game(0, at)
     if results[host] == visitor or results[visitor] == host { return true }

@@ -1,6 +1,8 @@
 // A playoff that's under way: its bracket, the results so far, and what can still happen.
 import ./outcomes { Results, Schedule, Stage, WinChances }
 import ./pairing { Game, Team, max_teams }
+import ./proofs/entered
+import ./rules
 
 pub data Entrant { name: Text, city: Text }
 
@@ -28,6 +30,11 @@ pub type Playoff {
   pub readonly results: Results,
   pub readonly stages: List<Stage>,  // One for each round, and then one for the title.
 }
+  // Each round lists all the draws that the rules and the results allow, and no others.
+  claim @stages.size == @bracket.schedule.size + 1
+  claim outcomes.follow_the_rules(@stages, @bracket.schedule, @results)
+  // Each result is for a game that's certain, so `entered.a_result_holds` applies to it.
+  claim rules.are_settled(@bracket.schedule, @results)
 
 pub fn Playoff.new(take bracket: Bracket) -> Playoff {
   stages = outcomes.enumerate(bracket.schedule, bracket.chances, outcomes.no_results)
@@ -40,6 +47,12 @@ pub fn Playoff.has(self, win: Win) -> Bool { @results[win.loser] == win.winner }
 // result removes no draw of its own round or an earlier one, and each round's chances still add up
 // to one without being rescaled.
 pub fn Playoff.round_of(self, win: Win) -> Size {
+  claim if succeeds {
+    @results[win.winner] != win.loser
+      and result < @bracket.schedule.size
+      and rules.always_meet(@bracket.schedule, @results, result, win.winner, win.loser)
+  }
+
   if @has(Win { winner: win.loser, loser: win.winner }) { fail Refusal.reversed }
 
   game = Game { host: min(win.winner, win.loser), visitor: max(win.winner, win.loser) }
@@ -61,6 +74,14 @@ pub fn Playoff.enter(edit self, win: Win) {
   if @has(win) { return }
   round = @round_of(win)
   @results[win.loser] = win.winner
+  proof entered.a_result_changes_only_later_rounds(
+    @bracket.schedule,
+    old @results,
+    @results,
+    round,
+    win.winner,
+    win.loser,
+  )
   outcomes.enumerate_after(edit @stages, round, @bracket.schedule, @bracket.chances, @results)
 }
 

@@ -2,8 +2,8 @@
 import ../outcomes { Results, Schedule }
 import ../pairing { Shape, Team, Upsets }
 import ../rules {
-  Draw, always_meet, are_settled, can_end, draw_after, has_game, host, is_upset, is_within,
-  may_meet, possible_draws, shape_of, visitor,
+  Draw, always_meet, are_same, are_settled, can_end, draw_after, has_game, host, is_upset,
+  is_within, may_meet, possible_draws, shape_of, visitor,
 }
 import ./seating { each_survivor_has_one_seat, every_draw_is_seated, is_seated, loses }
 
@@ -318,4 +318,198 @@ pub proof fn a_sure_game_has_one_round(
       every_draw_goes_on(schedule, results, other, draw, a)
     }
   }
+}
+
+// Whether each draw of a round has a game with a result, or none of them has.
+pub spec fn agree_on_results(shape: Shape, draws: [Draw], results: Results) -> Bool {
+  every a in draws, b in draws {
+    rules.has_a_result(shape, a, results) == rules.has_a_result(shape, b, results)
+  }
+}
+
+pub proof fn any_draw_shows_a_result(schedule: Schedule, results: Results, round: Int) {
+  require 0 <= round <= schedule.size, are_settled(schedule, results)
+
+  spec shape = shape_of(schedule, round)
+  spec draws = possible_draws(schedule, results, round)
+  claim agree_on_results(shape, draws, results)
+
+  every_draw_is_seated(schedule, results, round)
+  prove every a in draws, b in draws, game in 0..shape.games {
+    (home, away) = (host(shape, a, game), visitor(shape, a, game))
+    if results[home] == away or results[away] == home { has_game(shape, b, home, away) }
+  } by {
+    spec (home, away) = (host(shape, a, game), visitor(shape, a, game))
+    prove home < away and has_game(shape, a, home, away)
+    prove may_meet(schedule, results, round, home, away)
+    prove if results[home] == away or results[away] == home {
+      rules.is_sure_game(schedule, results, home, away)
+    }
+
+    prove every sure in 0..schedule.size {
+      if always_meet(schedule, results, sure, home, away) { sure == round }
+    } by {
+      a_sure_game_has_one_round(schedule, results, sure, round, home, away)
+    }
+  }
+}
+
+// Whether `after` has this result in place of any other that the loser had.
+pub spec fn is_entered(before: Results, after: Results, winner: Team, loser: Team) -> Bool {
+  after[loser] == winner and every team: Team { team == loser or after[team] == before[team] }
+}
+
+// A team can't have a game that's certain and unplayed if it has lost another.
+proof fn a_team_loses_once(
+  schedule: Schedule,
+  results: Results,
+  round: Int,
+  winner: Team,
+  loser: Team,
+  other_round: Int,
+  other: Team,
+) {
+  require 0 <= round < schedule.size,
+    always_meet(schedule, results, round, winner, loser),
+    results[winner] != loser
+  require 0 <= other_round < schedule.size,
+    always_meet(schedule, results, other_round, other, loser)
+  require results[loser] == other, results[other] != loser
+  claim other == winner
+
+  those_who_meet_have_seats(schedule, results, round, winner, loser)
+  those_who_meet_have_seats(schedule, results, other_round, other, loser)
+  every_round_has_a_draw(schedule, results, round)
+  every_draw_is_seated(schedule, results, round)
+  spec draw = possible_draws(schedule, results, round)[0]
+  prove has_game(shape_of(schedule, round), draw, min(winner, loser), max(winner, loser))
+  if other_round < round {
+    the_winner_goes_on(schedule, results, other_round, other, loser)
+    nobody_comes_back(schedule, results, other_round + 1, round, loser, loser)
+  }
+
+  if other_round == round {
+    prove has_game(shape_of(schedule, round), draw, min(other, loser), max(other, loser))
+  }
+
+  if other_round > round {
+    nobody_comes_back(schedule, results, round + 1, other_round, loser, loser)
+    every_draw_goes_on(schedule, results, round, draw, loser)
+    prove worst_draw(schedule, results, round, draw, loser).has(loser)
+  }
+}
+
+proof fn a_result_only_removes_draws(
+  schedule: Schedule,
+  before: Results,
+  after: Results,
+  winner: Team,
+  loser: Team,
+  round: Int,
+) {
+  require is_entered(before, after, winner, loser),
+    before[loser] is none,
+    before[winner] != loser,
+    winner != loser
+  require 0 <= round <= schedule.size
+  decreases round
+  claim is_within(possible_draws(schedule, after, round), possible_draws(schedule, before, round))
+  claim if every earlier in 0..round { not may_meet(schedule, before, earlier, winner, loser) } {
+    is_within(possible_draws(schedule, before, round), possible_draws(schedule, after, round))
+  }
+
+  unfold possible_draws(schedule, before, round)
+  unfold possible_draws(schedule, after, round)
+  if round > 0 {
+    a_result_only_removes_draws(schedule, before, after, winner, loser, round - 1)
+    spec (shape, next) = (shape_of(schedule, round - 1), shape_of(schedule, round))
+    spec (had, has) =
+      (possible_draws(schedule, before, round - 1), possible_draws(schedule, after, round - 1))
+    every_draw_is_seated(schedule, before, round - 1)
+    prove every draw in has, ending in 0..256 {
+      if can_end(shape, draw, ending, after) { can_end(shape, draw, ending, before) }
+    }
+
+    fewer_endings_give_fewer_draws(shape, has, after, had, before, next)
+    if every earlier in 0..round { not may_meet(schedule, before, earlier, winner, loser) } {
+      prove every draw in had {
+        not has_game(shape, draw, min(winner, loser), max(winner, loser))
+      }
+
+      prove every draw in had, ending in 0..256 {
+        if can_end(shape, draw, ending, before) { can_end(shape, draw, ending, after) }
+      }
+
+      fewer_endings_give_fewer_draws(shape, had, before, has, after, next)
+    }
+  }
+}
+
+pub proof fn fewer_endings_give_fewer_draws(
+  shape: Shape,
+  few: [Draw],
+  strict: Results,
+  many: [Draw],
+  loose: Results,
+  next: Shape,
+) {
+  require is_within(few, many)
+  require every draw in few, ending in 0..256 {
+    if can_end(shape, draw, ending, strict) { can_end(shape, draw, ending, loose) }
+  }
+
+  claim is_within(
+    rules.draws_after(shape, few, next, strict),
+    rules.draws_after(shape, many, next, loose),
+  )
+}
+
+// The result of a game that's certain replaces no other, and changes only the later rounds.
+pub proof fn a_result_changes_only_later_rounds(
+  schedule: Schedule,
+  before: Results,
+  after: Results,
+  round: Int,
+  winner: Team,
+  loser: Team,
+) {
+  require are_settled(schedule, before), is_entered(before, after, winner, loser)
+  require before[loser] != winner, before[winner] != loser
+  require 0 <= round < schedule.size, always_meet(schedule, before, round, winner, loser)
+  claim before[loser] is none
+    and are_settled(schedule, after)
+    and always_meet(schedule, after, round, winner, loser)
+  claim every earlier in 0..round + 1 {
+    are_same(possible_draws(schedule, before, earlier), possible_draws(schedule, after, earlier))
+  }
+
+  if before[loser] is some(other) {
+    prove every other_round in 0..schedule.size {
+      not always_meet(schedule, before, other_round, other, loser)
+    } by {
+      if always_meet(schedule, before, other_round, other, loser) {
+        a_team_loses_once(schedule, before, round, winner, loser, other_round, other)
+      }
+    }
+  }
+
+  prove before[loser] is none
+  those_who_meet_have_seats(schedule, before, round, winner, loser)
+  prove every earlier in 0..round { not may_meet(schedule, before, earlier, winner, loser) } by {
+    a_sure_game_has_one_round(schedule, before, round, earlier, winner, loser)
+  }
+
+  prove every earlier in 0..round + 1 {
+    are_same(possible_draws(schedule, before, earlier), possible_draws(schedule, after, earlier))
+  } by {
+    a_result_only_removes_draws(schedule, before, after, winner, loser, earlier)
+  }
+
+  prove every sure in 0..schedule.size, a: Team, b: Team {
+    if always_meet(schedule, before, sure, a, b) { always_meet(schedule, after, sure, a, b) }
+  } by {
+    a_result_only_removes_draws(schedule, before, after, winner, loser, sure)
+  }
+
+  prove rules.is_sure_game(schedule, after, winner, loser)
 }

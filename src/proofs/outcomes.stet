@@ -188,3 +188,40 @@ proof fn one_more_game(
     }
   }
 }
+
+proof fn the_same_draws_are_decided(a: [Draw], b: [Draw]) {
+  require are_same(a, b)
+  claim rules.are_decided_by_teams(a) == rules.are_decided_by_teams(b)
+}
+
+proof fn no_result_matters(shape: Shape, draws: [Draw], next: Shape, results: Results) {
+  require every draw in draws { not rules.has_a_result(shape, draw, results) }
+
+  spec open = draws_after(shape, draws, next, no_results)
+  spec expected = draws_after(shape, draws, next, results)
+  claim are_same(open, expected)
+  claim rules.are_decided_by_teams(open) == rules.are_decided_by_teams(expected)
+
+  entered.fewer_endings_give_fewer_draws(shape, draws, no_results, draws, results, next)
+  entered.fewer_endings_give_fewer_draws(shape, draws, results, draws, no_results, next)
+  the_same_draws_are_decided(open, expected)
+}
+
+proof fn the_rules_go_on_from(draws: [Draw], schedule: Schedule, results: Results, round: Int) {
+  require 0 < round <= schedule.size, rules.are_settled(schedule, results)
+  require are_same(draws, rules.possible_draws(schedule, results, round - 1))
+
+  spec shape = rules.shape_of(schedule, round - 1)
+  spec later = draws_after(shape, draws, rules.shape_of(schedule, round), results)
+  spec expected = rules.possible_draws(schedule, results, round)
+  claim are_same(later, expected) and entered.agree_on_results(shape, draws, results)
+  claim rules.are_decided_by_teams(later) == rules.are_decided_by_teams(expected)
+
+  spec (earlier, next) =
+    (rules.possible_draws(schedule, results, round - 1), rules.shape_of(schedule, round))
+  unfold rules.possible_draws(schedule, results, round)
+  entered.any_draw_shows_a_result(schedule, results, round - 1)
+  entered.fewer_endings_give_fewer_draws(shape, draws, results, earlier, results, next)
+  entered.fewer_endings_give_fewer_draws(shape, earlier, results, draws, results, next)
+  the_same_draws_are_decided(later, expected)
+}

@@ -96,3 +96,11 @@ pub proof fn a_round_follows_the_rules(
   pairing_follows_the_rules(next, lineup, rules.survivors(shape, draw, upsets))
   unfold rules.draw_after(shape, draw, upsets, next)
 }
+
+pub proof fn the_first_round_follows_the_rules(shape: Shape) {
+  spec teams = rules.everyone(shape.entrants())
+  claim starts_with(Pairer(shape).draw(first_lineup(shape.entrants())), rules.paired(shape, teams))
+
+  pairing_follows_the_rules(shape, first_lineup(shape.entrants()), teams)
+  prove teams.sorted() == teams
+}
