@@ -43,16 +43,34 @@ pub fn Playoff.new(take bracket: Bracket) -> Playoff {
 
 pub fn Playoff.has(self, win: Win) -> Bool { @results[win.loser] == win.winner }
 
+pub spec fn Playoff.can_take(self, win: Win) -> Bool {
+  @results[win.winner] != win.loser
+    and rules.is_sure_game(@bracket.schedule, @results, win.winner, win.loser)
+}
+
+pub spec fn Playoff.refusal_of(self, win: Win) -> Refusal {
+  if @results[win.winner] == win.loser { return :reversed }
+
+  can_meet = any round in 0..@bracket.schedule.size {
+    rules.may_meet(@bracket.schedule, @results, round, win.winner, win.loser)
+  }
+
+  if can_meet { :unsettled } else { :impossible }
+}
+
 // Only a game that's certain can have a result, and that means that its round is known too. So a
 // result removes no draw of its own round or an earlier one, and each round's chances still add up
 // to one without being rescaled.
 pub fn Playoff.round_of(self, win: Win) -> Size {
+  claim succeeds == @can_take(win)
   claim if succeeds {
-    @results[win.winner] != win.loser
-      and result < @bracket.schedule.size
+    result < @bracket.schedule.size
       and rules.always_meet(@bracket.schedule, @results, result, win.winner, win.loser)
   }
 
+  claim if fails refusal { refusal == @refusal_of(win) }
+
+  proof stages_show_who_meets(self, win)
   if @has(Win { winner: win.loser, loser: win.winner }) { fail Refusal.reversed }
 
   game = Game { host: min(win.winner, win.loser), visitor: max(win.winner, win.loser) }
@@ -70,6 +88,12 @@ pub fn Playoff.enter(edit self, win: Win) {
   claim if fails { identical(self, old self) }
   claim if succeeds { @results[win.loser] == win.winner }
   claim every team in 0..max_teams { team == win.loser or @results[team] == (old @results)[team] }
+
+  // It's taken just when its game is certain and has no other winner, and it replaces no result.
+  claim succeeds == (old self).can_take(win)
+  claim if fails refusal { refusal == @refusal_of(win) }
+  claim every team, winner in old @results { winner is none or @results[team] == winner }
+  claim identical(@bracket, old @bracket)
 
   if @has(win) { return }
   round = @round_of(win)
@@ -99,4 +123,24 @@ pub fn Playoff.enter_all(edit self, wins: [Win]) -> List<Refused> {
     if refused.size == waiting.size { return refused }
     waiting = refused.map(each => each.win)
   }
+}
+
+proof fn stages_show_who_meets(under_way: Playoff, win: Win) {
+  spec schedule = under_way.bracket.schedule
+  spec host = min(win.winner, win.loser)
+  spec visitor = max(win.winner, win.loser)
+  claim every round, stage in under_way.stages {
+    (every draw in stage.draws() { rules.has_game(stage.shape, draw, host, visitor) })
+      == (round < schedule.size
+        and rules.always_meet(schedule, under_way.results, round, win.winner, win.loser))
+  }
+
+  claim every round, stage in under_way.stages {
+    (any draw in stage.draws() { rules.has_game(stage.shape, draw, host, visitor) })
+      == (round < schedule.size
+        and rules.may_meet(schedule, under_way.results, round, win.winner, win.loser))
+  }
+
+  spec title = under_way.stages[schedule.size]
+  prove title.draws().has(title.draws()[0]) and title.shape.games == 0
 }
