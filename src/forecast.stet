@@ -4,6 +4,7 @@ import ./odds { GameOdds, Odds, Verdict }
 import ./outcomes { Stage }
 import ./pairing { TeamCount, max_teams }
 import ./playoff { Playoff }
+import ./rules
 
 pub type Kind = matchups | byes | cities | champions
 
@@ -50,6 +51,7 @@ pub fn Forecast.update(edit self, under_way: Playoff, map: CityMap, first_round:
     draft.add_matchups(games, teams)
     @add_section(:matchups, round, edit draft)
     if stage.shape.byes > 0 {
+      proof playoff.nobody_has_two_seats(under_way, round)
       draft.add_byes(stage, teams)
       @add_section(:byes, round, edit draft)
     }
@@ -63,6 +65,7 @@ pub fn Forecast.update(edit self, under_way: Playoff, map: CityMap, first_round:
     @add_section(:cities, round, edit draft)
   }
 
+  proof playoff.nobody_has_two_seats(under_way, title)
   draft.add_byes(under_way.stages[title], teams)
   @add_section(:champions, title, edit draft)
 }
@@ -95,6 +98,8 @@ simd fn Draft.add_matchups(edit self, games: GameOdds, teams: TeamCount) {
 }
 
 fn Draft.add_byes(edit self, stage: Stage, teams: TeamCount) {
+  proved require every draw in stage.draws() { rules.has_no_repeats(draw) }
+
   row = odds.of_byes(stage)
   for team in 0..teams { @add(team, 0, row[team]) }
 }

@@ -3,6 +3,7 @@ import masks
 import ./outcomes { Stage }
 import ./pairing { GameCount, Team, TeamCount, max_teams }
 import ./rows { Lane, Row, lanes }
+import ./rules { games_in, verdict_on }
 
 pub type Verdict = impossible | possible | certain
 
@@ -58,16 +59,15 @@ pub inline fn GameOdds.hosting(self, venue: Venue, games: Int) -> Odds {
 
 // `venues` says where each team would host.
 pub simd fn of_games(stage: Stage, venues: [Venue; max_teams]) -> GameOdds {
-  // A matchup is certain if it's in every outcome and impossible if it's in none, whatever their
+  // Something is certain if it's in every draw and impossible if it's in none, whatever their
   // chances.
-  claim every a in 0..max_teams, b in 0..max_teams {
-    (result.matchup(u8(a), u8(b)).verdict == :certain)
-      == every n in 0..stage.chances.size { stage.meet(n, a, b) }
+  claim every a: Team, b: Team {
+    result.matchup(a, b).verdict == verdict_on(:matchup(a, b), stage.shape, stage.draws())
   }
 
-  claim every a in 0..max_teams, b in 0..max_teams {
-    (result.matchup(u8(a), u8(b)).verdict != :impossible)
-      == any n in 0..stage.chances.size { stage.meet(n, a, b) }
+  claim every venue in 0..lanes, games in 1..max_games + 1 {
+    result.hosting(u8(venue), games).verdict
+      == verdict_on(:hosting(venue, games, venues), stage.shape, stage.draws())
   }
 
   // The usual shapes are written out, so that their loops are unrolled.
@@ -90,7 +90,43 @@ pub simd fn of_games(stage: Stage, venues: [Venue; max_teams]) -> GameOdds {
     if stage.always_has(game) { found.is_certain[pair_of(game.host, game.visitor)] = true }
   }
 
+  spec draws = stage.draws()
+  prove draws.has(draws[0])
+  prove every a in 0..max_teams, b in 0..max_teams, n in 0..draws.size {
+    stage.meet(n, a, b) == rules.happens(:matchup(a, b), stage.shape, draws[n])
+  }
+
+  prove every venue in 0..lanes, games in 1..max_games + 1, n in 0..draws.size {
+    rules.happens(:hosting(venue, games, venues), stage.shape, draws[n])
+      == (games_at(venue, venues, stage, n) >= games)
+  }
+
   found
+}
+
+spec fn games_at(venue: Int, venues: [Venue; max_teams], stage: Stage, position: Int) -> Int {
+  games_in(venue, venues, stage.shape, stage.draws().get(position) else [], stage.shape.games)
+}
+
+// Whether these are each venue's fewest and most games in the first few draws.
+spec fn are_extremes(
+  fewest: Row,
+  most: Row,
+  venues: [Venue; max_teams],
+  stage: Stage,
+  count: Int,
+) -> Bool {
+  every venue in 0..lanes {
+    (every n in 0..count {
+      fewest[venue] <= games_at(venue, venues, stage, n) <= most[venue]
+    })
+      and if count == 0 {
+        fewest[venue] == max_games and most[venue] == 0
+      } else {
+        (any n in 0..count { games_at(venue, venues, stage, n) == fewest[venue] })
+          and any n in 0..count { games_at(venue, venues, stage, n) == most[venue] }
+      }
+  }
 }
 
 type ZeroOrOne = u8 where it <= 1
@@ -111,6 +147,8 @@ inline fn GameOdds.add_draws(
   venues: [Venue; max_teams],
 ) {
   require byes == stage.shape.byes, games == stage.shape.games
+  proved require are_extremes(@fewest, @most, venues, stage, 0)
+  claim are_extremes(@fewest, @most, venues, stage, stage.chances.size)
   claim every a in 0..max_teams, b in 0..max_teams {
     @is_possible[a * max_teams + b]
       == ((old @is_possible)[a * max_teams + b]
@@ -127,7 +165,10 @@ inline fn GameOdds.add_draws(
         == ((old @is_possible)[a * max_teams + b] or any n in 0..position { stage.meet(n, a, b) })
     }
 
+    invariant are_extremes(fewest, most, venues, stage, position)
+
     spec before = @is_possible
+    spec draw = stage.draws()[position]
     seats = all_seats[position * entrants + byes..][..2 * games]
 
     // Each venue's games are counted twice: in a row to compare, and in four bits to look up.
@@ -138,6 +179,10 @@ inline fn GameOdds.add_draws(
           == (before[a * max_teams + b] or stage.meet_early(position, at, a, b))
       }
 
+      invariant every k in 0..lanes { hosted[k] == games_in(k, venues, stage.shape, draw, at) }
+
+      prove seats[2 * at] == rules.host(stage.shape, draw, at)
+      prove seats[2 * at + 1] == rules.visitor(stage.shape, draw, at)
       pair = pair_of(seats[2 * at], seats[2 * at + 1])
       @is_possible[pair] = true
       @chances[pair] += chance
@@ -148,6 +193,7 @@ inline fn GameOdds.add_draws(
       for k in 0..lanes { hosted[k] += one_game[venue][k] }
     }
 
+    prove every k in 0..lanes { hosted[k] == games_at(k, venues, stage, position) }
     for k in 0..lanes {
       (fewest[k], most[k]) = (min(fewest[k], hosted[k]), max(most[k], hosted[k]))
     }
@@ -156,11 +202,53 @@ inline fn GameOdds.add_draws(
   (@fewest, @most) = (fewest, most)
 }
 
+// How many of the first few draws give a team a bye.
+spec fn byes_of(team: Int, stage: Stage, count: Int) -> Int {
+  require 0 <= count <= stage.chances.size
+  decreases count
+  claim 0 <= result <= count
+  claim (result == 0)
+    == every n in 0..count { not rules.happens(:bye(team), stage.shape, stage.draws()[n]) }
+  claim (result == count)
+    == every n in 0..count { rules.happens(:bye(team), stage.shape, stage.draws()[n]) }
+
+  if count == 0 { return 0 }
+  byes_of(team, stage, count - 1)
+    + Int(rules.happens(:bye(team), stage.shape, stage.draws()[count - 1]))
+}
+
+spec fn verdict_by_count(count: Int, draws: Int) -> Verdict {
+  if count == 0 { :impossible } else if count == draws { :certain } else { :possible }
+}
+
 // For the title's stage, these are each team's odds of being champion.
 pub fn of_byes(stage: Stage) -> [Odds; max_teams] {
+  proved require every draw in stage.draws() { rules.has_no_repeats(draw) }
+  claim every team, found in result {
+    found.verdict == verdict_on(:bye(team), stage.shape, stage.draws())
+  }
+
   var found = [never_happens; max_teams], draws = [0; max_teams]
   for position, chance in stage.chances {
-    for team in stage.teams(position)[..stage.shape.byes] {
+    invariant every team in 0..max_teams { draws[team] == byes_of(team, stage, position) }
+    invariant every team in 0..max_teams {
+      found[team].verdict == verdict_by_count(draws[team], stage.chances.size)
+    }
+
+    spec draw = stage.draws()[position]
+    prove rules.has_no_repeats(draw)
+    for seat, team in stage.teams(position)[..stage.shape.byes] {
+      invariant every other in 0..max_teams {
+        draws[other]
+          == byes_of(other, stage, position)
+            + Int(any earlier in 0..seat { draw[earlier] == other })
+      }
+
+      invariant every other in 0..max_teams {
+        found[other].verdict == verdict_by_count(draws[other], stage.chances.size)
+      }
+
+      prove team == draw[seat]
       draws[team] += 1
       found[team].verdict = if draws[team] == stage.chances.size { :certain } else { :possible }
       found[team].chance += chance

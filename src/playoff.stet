@@ -2,6 +2,7 @@
 import ./outcomes { Results, Schedule, Stage, WinChances }
 import ./pairing { Game, Team, max_teams }
 import ./proofs/entered
+import ./proofs/seating
 import ./rules
 
 pub data Entrant { name: Text, city: Text }
@@ -143,4 +144,11 @@ proof fn stages_show_who_meets(under_way: Playoff, win: Win) {
 
   spec title = under_way.stages[schedule.size]
   prove title.draws().has(title.draws()[0]) and title.shape.games == 0
+}
+
+pub proof fn nobody_has_two_seats(under_way: Playoff, round: Int) {
+  require 0 <= round < under_way.stages.size
+  claim every draw in under_way.stages[round].draws() { rules.has_no_repeats(draw) }
+
+  seating.every_draw_is_seated(under_way.bracket.schedule, under_way.results, round)
 }

@@ -1,5 +1,6 @@
 // The bracket's rules, as a person would apply them by hand. Nothing here runs. The claims on the
 // fast code are written in these terms, so this mustn't call any of that code.
+import ./odds { Verdict }
 import ./outcomes { Results, Schedule }
 import ./pairing { Shape, Team, TeamCount }
 
@@ -205,4 +206,32 @@ pub spec fn has_no_repeats(teams: [Team]) -> Bool {
 pub spec fn are_decided_by_teams(draws: [Draw]) -> Bool {
   (every draw in draws { has_no_repeats(draw) })
     and every a in draws, b in draws { a == b or not is_permutation(a, b) }
+}
+
+// How many of a draw's first games are in a city. `homes` says where each team would host.
+pub spec fn games_in(city: Int, homes: [u8; 16], shape: Shape, draw: [Team], games: Int) -> Int {
+  decreases games
+  claim 0 <= result <= max(games, 0)
+
+  if games <= 0 { return 0 }
+  games_in(city, homes, shape, draw, games - 1) + Int(homes[host(shape, draw, games - 1)] == city)
+}
+
+// Something that a report gives a verdict on. Being champion is having a bye in the title's round.
+pub spec type Event =
+  | matchup(host: Int, visitor: Int)
+  | bye(team: Int)
+  | hosting(city: Int, at_least: Int, homes: [u8; 16])
+
+pub spec fn happens(event: Event, shape: Shape, draw: [Team]) -> Bool {
+  match event {
+    :matchup(home, away) => has_game(shape, draw, home, away)
+    :bye(team) => any seat in 0..shape.byes { team_at(draw, seat) == team }
+    :hosting(city, at_least, homes) => games_in(city, homes, shape, draw, shape.games) >= at_least
+  }
+}
+
+pub spec fn verdict_on(event: Event, shape: Shape, draws: [Draw]) -> Verdict {
+  if every draw in draws { not happens(event, shape, draw) } { return :impossible }
+  if every draw in draws { happens(event, shape, draw) } { :certain } else { :possible }
 }
