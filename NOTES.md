@@ -17,7 +17,7 @@
 
 ## Other rules
 - A bracket has at least two teams, its seeds have no gaps or ties, every round has a game, and the last round leaves one champion.
-- Names of teams, rounds and cities match whatever their case. No two teams or rounds share a name, and a city keeps its first spelling.
+- Names of teams, rounds and cities match whatever their case. No two teams or rounds share a name, and a city keeps its first spelling, going by the teams' seeds and then by the rounds.
 - A name can't be blank or hold a control character, and one in quotes can't hold a quote.
 - A pair of teams has at most one `chance` line, in either direction. A pair needs a chance even after one of them is out.
 - A result that's repeated is ignored, and `--follow` prints nothing for it. The opposite result is refused, so a wrong one is mended by editing the file and starting again.

@@ -7,50 +7,44 @@ import ./playoff { Bracket }
 // A position among a map's names.
 pub type City = u8
 
-// A round's own site, and the teams' city that it's the same as, if any.
-pub data Site { city: City, home: Int? }
-
-pub data CityMap {
-  names: List<Text>,  // The teams' cities in the order of their best seeds, and then the sites.
-  home_count: Size,
-  homes: [Venue; max_teams],
-  sites: List<Site?>,  // One for each round.
+pub type CityMap {
+  // The teams' cities in the order of their best seeds, and then any other sites.
+  pub readonly names: List<Text>,
+  pub readonly home_count: Size,
+  pub readonly homes: [Venue; max_teams],
+  pub readonly sites: List<City?>,  // One for each round.
 }
 
 pub fn CityMap.new(bracket: Bracket) -> CityMap {
-  var names = List<Text>(), keys = List<Text>(), homes: [Venue; max_teams] = [0; max_teams]
-  names.reserve_exact(bracket.teams.size + bracket.rounds.size)
-  keys.reserve_exact(bracket.teams.size)
-  for at, team in bracket.teams {
-    key = naming.key(team.city)
-    if keys.find(key) is some(home) {
-      homes[at] = u8(home)
-    } else {
-      homes[at] = u8(names.size)
-      names.push(team.city)
-      keys.push(key)
-    }
-  }
+  var known = Known {}, homes: [Venue; max_teams] = [0; max_teams]
+  known.names.reserve_exact(bracket.teams.size + bracket.rounds.size)
+  known.keys.reserve_exact(bracket.teams.size + bracket.rounds.size)
+  for at, team in bracket.teams { homes[at] = known.city(team.city) }
 
-  var sites = List<Site?>()
+  home_count = known.names.size
+  var sites = List<City?>()
   for round in bracket.rounds {
-    name = round.site else {
-      sites.push(none)
-      continue
-    }
-
-    // A site keeps its own spelling, unless it's the top seed's city.
-    home = keys.find(naming.key(name))
-    sites.push(Site { city: if home == 0 { 0 } else { u8(names.size) }, home })
-    names.push(name)
+    sites.push(if round.site is some(name) { known.city(name) } else { none })
   }
 
-  CityMap { names, home_count: keys.size, homes, sites }
+  CityMap { names: take known.names, home_count, homes, sites }
+}
+
+type Known { names: List<Text> = [], keys: List<Text> = [] }
+
+// Finds a city, or adds it with this spelling.
+fn Known.city(edit self, name: Str) -> City {
+  key = naming.key(name)
+  if @keys.find(key) is some(at) { return u8(at) }
+
+  @names.push(name)
+  @keys.push(key)
+  u8(@keys.size - 1)
 }
 
 // Where each team would host in a round.
 pub fn CityMap.hosts(self, round: Size) -> [City; max_teams] {
-  if @sites[round] is some(site) { return [site.city; max_teams] }
+  if @sites[round] is some(site) { return [site; max_teams] }
 
   var found: [City; max_teams] = [0; max_teams]
   for team, home in @homes { found[team] = home }

@@ -114,10 +114,10 @@ fn Draft.add_cities(edit self, games: GameOdds, map: CityMap) {
   }
 }
 
-fn Draft.add_site(edit self, stage: Stage, site: cities.Site, map: CityMap) {
-  @add(site.city, stage.shape.games, odds.of_every_draw(stage))
+fn Draft.add_site(edit self, stage: Stage, site: cities.City, map: CityMap) {
+  @add(site, stage.shape.games, odds.of_every_draw(stage))
   for city in 0..map.home_count {
-    if site.home != city { @add(city, 1, odds.never_happens) }
+    if site != city { @add(city, 1, odds.never_happens) }
   }
 }
 

@@ -57,6 +57,13 @@ test "teams share a city however it's capitalized, and a site has all of its rou
     .all(each => map.names[map.hosts(2)[each.subject]] == "Denver")
 }
 
+test "a site keeps the first spelling of its city, whether that's a team's or a round's" {
+  file = six_teams.replace("byes 2", "byes 2 at BOSTON").replace("reseed", "reseed at denver")
+  expect hosts(file, 0) == "Boston 2 certain"
+  expect hosts(file, 1) == "denver 2 certain"
+  expect hosts(file, 2) == "denver 1 certain"
+}
+
 test "a city that may have two games has a chance for each number" {
   file = """
     team 1 Ants city Austin strength 1

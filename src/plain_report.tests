@@ -37,7 +37,7 @@ pub fn sections(playoff: plain.Playoff, names: Names, lists_impossible: Bool) ->
   stages = playoff.stages()
   var found = List<Section>()
   for at, round in names.rounds {
-    map = city_map(names.cities, names.sites[at])
+    map = city_map(names.cities, names.sites[at].map(site => first_spelling(names, site)))
     games = matchups(stages[at], playoff.results, names, at, map)
     found.push(Section { title: "{round}: matchups", entries: games })
     if playoff.rounds[at].byes > 0 {
@@ -57,6 +57,14 @@ pub fn sections(playoff: plain.Playoff, names: Names, lists_impossible: Bool) ->
   }
 
   found
+}
+
+fn first_spelling(names: Names, city: Str) -> Text {
+  for known in names.cities + names.sites.filter_map(site => site) {
+    if unicode.name_key(known) == unicode.name_key(city) { return known }
+  }
+
+  city
 }
 
 // Where each team would host in one round.
