@@ -14,12 +14,20 @@ pub type CityMap {
   pub readonly homes: [Venue; max_teams],
   pub readonly sites: List<City?>,  // One for each round.
 }
+  claim every home in @homes { home < @home_count }
 
 pub fn CityMap.new(bracket: Bracket) -> CityMap {
+  require not bracket.teams.is_empty()
+
   var known = Known {}, homes: [Venue; max_teams] = [0; max_teams]
   known.names.reserve_exact(bracket.teams.size + bracket.rounds.size)
   known.keys.reserve_exact(bracket.teams.size + bracket.rounds.size)
-  for at, team in bracket.teams { homes[at] = known.city(team.city) }
+  for at, team in bracket.teams {
+    invariant known.names.size == known.keys.size and (at == 0 or known.names.size > 0)
+    invariant every home in homes { home < max(known.names.size, 1) }
+
+    homes[at] = known.city(team.city)
+  }
 
   home_count = known.names.size
   var sites = List<City?>()

@@ -1,10 +1,14 @@
 // Lists what a report has to say, with the likeliest first. Ties are in the order of seeds.
+part proofs/forecast
+
+import masks
 import ./cities { CityMap }
 import ./odds { GameOdds, Odds, Verdict }
 import ./outcomes { Stage }
-import ./pairing { TeamCount, max_teams }
+import ./pairing { Shape, TeamCount, max_teams }
 import ./playoff { Playoff }
-import ./rules
+import ./proofs/seating { are_seated }
+import ./rules { Draw, verdict_on }
 
 pub type Kind = matchups | byes | cities | champions
 
@@ -14,6 +18,57 @@ pub type Kind = matchups | byes | cities | champions
 // - In cities they're a city, and the least number of the round's games that it has.
 // - In byes and champions, the subject is a team.
 pub data Entry { chance: F64, verdict: Verdict, subject: u8, detail: u8 }
+
+// An entry without its chance.
+pub spec data Finding { verdict: Verdict, subject: Int, detail: Int }
+
+pub spec fn findings_in(entries: [Entry]) -> List<Finding> {
+  entries.map(entry => Finding {
+    verdict: entry.verdict,
+    subject: entry.subject,
+    detail: entry.detail,
+  })
+}
+
+// What a section is about. `homes` says where each team would host.
+pub spec data Topic { kind: Kind, shape: Shape, draws: List<Draw>, homes: [u8; max_teams] }
+
+// What the rules say of an entry with these numbers.
+pub spec fn Topic.verdict(self, subject: Int, detail: Int) -> Verdict {
+  event: rules.Event = match @kind {
+    :matchups => :matchup(subject, detail)
+    :byes | :champions => :bye(subject)
+    :cities => :hosting(subject, detail, @homes)
+  }
+
+  verdict_on(event, @shape, @draws)
+}
+
+pub spec fn Topic.agrees_with(self, findings: [Finding]) -> Bool {
+  every found in findings { found.verdict == @verdict(found.subject, found.detail) }
+}
+
+// A city that's certain of several games needs no entries for fewer.
+pub spec fn Topic.mentions(self, findings: [Finding], subject: Int, detail: Int) -> Bool {
+  any found in findings {
+    found.subject == subject and match @kind {
+      :matchups => found.detail == detail
+      :byes | :champions => true
+      :cities => found.detail == detail or (found.detail > detail and found.verdict == :certain)
+    }
+  }
+}
+
+// Whether each verdict is the rules' own, and all that's left out is impossible.
+pub spec fn Topic.is_told_by(self, findings: [Finding]) -> Bool {
+  @agrees_with(findings) and every subject in 0..256, detail in Int(@kind == :cities)..256 {
+    @verdict(subject, detail) == :impossible or @mentions(findings, subject, detail)
+  }
+}
+
+spec fn topic_of(kind: Kind, stage: Stage, homes: [u8; max_teams]) -> Topic {
+  Topic { kind, shape: stage.shape, draws: stage.draws(), homes }
+}
 
 // The champions are in the round after the last.
 pub data Section { kind: Kind, round: Size, start: Size, end: Size }
@@ -46,12 +101,15 @@ pub fn Forecast.update(edit self, under_way: Playoff, map: CityMap, first_round:
   title = under_way.bracket.rounds.size
   var draft = Draft { lists_impossible: @lists_impossible }
   for round in first_round..title {
+    invariant draft.size == 0
+
     stage = under_way.stages[round]
+    proof playoff.stages_are_seated(under_way, round)
     games = odds.of_games(stage, map.homes)
     draft.add_matchups(games, teams)
+    proof the_matchups_are_told(draft, games, stage, map.homes, teams)
     @add_section(:matchups, round, edit draft)
     if stage.shape.byes > 0 {
-      proof playoff.nobody_has_two_seats(under_way, round)
       draft.add_byes(stage, teams)
       @add_section(:byes, round, edit draft)
     }
@@ -60,12 +118,13 @@ pub fn Forecast.update(edit self, under_way: Playoff, map: CityMap, first_round:
       draft.add_site(stage, site, map)
     } else {
       draft.add_cities(games, map)
+      proof the_cities_are_told(draft, games, stage, map)
     }
 
     @add_section(:cities, round, edit draft)
   }
 
-  proof playoff.nobody_has_two_seats(under_way, title)
+  proof playoff.stages_are_seated(under_way, title)
   draft.add_byes(under_way.stages[title], teams)
   @add_section(:champions, title, edit draft)
 }
@@ -80,43 +139,119 @@ type Draft {
   size: Size = 0,
 }
 
+spec fn Draft.findings(self) -> List<Finding> { findings_in(@entries.first_items(@size)) }
+
 // An entry that isn't wanted is overwritten by the next, which saves an unpredictable branch.
 inline fn Draft.add(edit self, subject: Int, detail: Int, found: Odds) {
+  claim @lists_impossible == old @lists_impossible
+  claim @findings()
+    == if found.verdict != :impossible or @lists_impossible {
+      (old self).findings() + [Finding { verdict: found.verdict, subject, detail }]
+    } else {
+      (old self).findings()
+    }
+
   Odds { verdict, chance } = found
   @entries[@size] = Entry { chance, verdict, subject: u8(subject), detail: u8(detail) }
   @size += Int((verdict != :impossible) | @lists_impossible)
 }
 
 simd fn Draft.add_matchups(edit self, games: GameOdds, teams: TeamCount) {
-  if not @lists_impossible {
-    return games.each_matchup((host, visitor) => @add(host, visitor, games.matchup(host, visitor)))
-  }
+  proved require @size == 0
+  claim every found in @findings() { is_matchup_of(games, found) }
+  claim every a in 0..teams, b in a + 1..teams { @has_pair(games, a * max_teams + b) }
 
-  for host in 0..u8(teams) {
-    for visitor in host + 1..u8(teams) { @add(host, visitor, games.matchup(host, visitor)) }
+  if not @lists_impossible { return @add_possible_matchups(games) }
+
+  for host in 0..teams {
+    invariant every found in @findings() { is_matchup_of(games, found) }
+    invariant every a in 0..host, b in a + 1..teams { @has_pair(games, a * max_teams + b) }
+
+    for visitor in host + 1..teams {
+      invariant every found in @findings() { is_matchup_of(games, found) }
+      invariant every a in 0..host, b in a + 1..teams { @has_pair(games, a * max_teams + b) }
+      invariant every b in host + 1..visitor { @has_pair(games, host * max_teams + b) }
+
+      @add(host, visitor, games.matchup(u8(host), u8(visitor)))
+    }
+  }
+}
+
+inline fn Draft.add_possible_matchups(edit self, games: GameOdds) {
+  proved require @size == 0
+  claim every found in @findings() { is_matchup_of(games, found) }
+  claim every pair in 0..odds.pairs { @has_pair(games, pair) }
+
+  for word in 0..odds.pairs / 64 {
+    invariant every found in @findings() { is_matchup_of(games, found) }
+    invariant every pair in 0..64 * word { @has_pair(games, pair) }
+
+    first = 64 * word
+    var left = games.possible_pairs(first)
+    while left != 0 {
+      invariant every found in @findings() { is_matchup_of(games, found) }
+      invariant every pair in 0..first { @has_pair(games, pair) }
+      invariant every pair in first..first + 64 {
+        has_bit(left, pair - first) or @has_pair(games, pair)
+      }
+
+      pair = u8(first + masks.first_set_bit(left))
+      (host, visitor) = (pair / max_teams, pair % max_teams)
+      @add(host, visitor, games.matchup(host, visitor))
+      prove @has_pair(games, pair)
+      left = masks.clear_first_set_bit(left)
+    }
   }
 }
 
 fn Draft.add_byes(edit self, stage: Stage, teams: TeamCount) {
-  proved require every draw in stage.draws() { rules.has_no_repeats(draw) }
+  proved require @size == 0, are_seated(stage.shape, stage.draws(), teams)
+  spec topic = topic_of(:byes, stage, [0; max_teams])
+  claim topic.is_told_by(@findings())
 
   row = odds.of_byes(stage)
-  for team in 0..teams { @add(team, 0, row[team]) }
+  for team in 0..teams {
+    invariant topic.agrees_with(@findings())
+    invariant every done in 0..team {
+      row[done].verdict == :impossible or topic.mentions(@findings(), done, 0)
+    }
+
+    @add(team, 0, row[team])
+  }
 }
 
 // A city's entries start at the most games that it's certain of, or at one game, and go on for as
 // long as more are possible.
 fn Draft.add_cities(edit self, games: GameOdds, map: CityMap) {
-  for city in 0..u8(map.home_count) {
-    for count in max(games.fewest[city], 1)..=max(games.most[city], 1) {
-      @add(city, count, games.hosting(city, count))
+  proved require @size == 0
+  claim every found in @findings() { is_hosting_of(games, found) }
+  claim every city in 0..map.home_count { @has_city(games, city, 256) }
+
+  for city in 0..map.home_count {
+    invariant every found in @findings() { is_hosting_of(games, found) }
+    invariant every done in 0..city { @has_city(games, done, 256) }
+
+    for count in max(Int(games.fewest[city]), 1)..max(Int(games.most[city]), 1) + 1 {
+      invariant every found in @findings() { is_hosting_of(games, found) }
+      invariant every done in 0..city { @has_city(games, done, 256) }
+      invariant @has_city(games, city, count)
+
+      @add(city, count, games.hosting(u8(city), count))
     }
   }
 }
 
 fn Draft.add_site(edit self, stage: Stage, site: cities.City, map: CityMap) {
+  proved require @size == 0
+  spec topic = topic_of(:cities, stage, [site; max_teams])
+  claim topic.is_told_by(@findings())
+
+  prove stage.draws().has(stage.draws()[0])
+  spec hosted = Finding { verdict: :certain, subject: site, detail: stage.shape.games }
   @add(site, stage.shape.games, odds.of_every_draw(stage))
   for city in 0..map.home_count {
+    invariant topic.agrees_with(@findings()) and @findings().has(hosted)
+
     if site != city { @add(city, 1, odds.never_happens) }
   }
 }
@@ -132,6 +267,8 @@ const group_size = 16
 // Moves a draft's entries here. Each one's place is the number of entries that come before it.
 // Counting those for a group of entries at once has no branches, so it's quicker than a sort.
 simd fn Forecast.add_section(edit self, kind: Kind, round: Size, edit draft: Draft) {
+  claim draft.size == 0
+
   entries = draft.entries[..draft.size]
   var keys = [0.0; draft_room]
   for position, entry in entries { keys[position] = precedence(entry, position) }

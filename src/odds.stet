@@ -16,7 +16,7 @@ pub const never_happens = Odds { verdict: :impossible, chance: 0.0 }
 pub type Venue = Lane
 
 const max_games = max_teams / 2
-const pairs = max_teams * max_teams
+pub const pairs = max_teams * max_teams
 
 inline fn pair_of(host: Team, visitor: Team) -> u8 { host * max_teams + visitor }
 
@@ -36,16 +36,20 @@ pub inline fn GameOdds.matchup(self, host: Team, visitor: Team) -> Odds {
   Odds { verdict: if @is_certain[pair] { :certain } else { :possible }, chance: @chances[pair] }
 }
 
-// Visits the matchups that aren't impossible, in the order of seeds.
-pub inline fn GameOdds.each_matchup(self, visit: fn(Team, Team)) {
-  for first in 0..pairs by 64 {
-    var left = masks.bitmask_x64(k => @is_possible[first + k])
-    while left != 0 {
-      pair = u8(first + masks.first_set_bit(left))
-      visit(pair / max_teams, pair % max_teams)
-      left = masks.clear_first_set_bit(left)
-    }
+// Bit k is set if the pair `first + k` may meet. Pairs are numbered in the order of seeds.
+pub inline fn GameOdds.possible_pairs(self, first: Size) -> u64 {
+  require first <= pairs - 64
+  claim every k in 0..64 {
+    has_bit(result, k) == (@verdict_on_pair(first + k) != :impossible)
   }
+
+  masks.bitmask_x64(k => @is_possible[first + k])
+}
+
+pub spec fn GameOdds.verdict_on_pair(self, pair: Int) -> Verdict {
+  require 0 <= pair < pairs
+
+  @matchup(u8(pair / max_teams), u8(pair % max_teams)).verdict
 }
 
 // The odds that a venue has at least this many games.
@@ -57,18 +61,21 @@ pub inline fn GameOdds.hosting(self, venue: Venue, games: Int) -> Odds {
   Odds { verdict, chance: @more_than[venue][games - 1] }
 }
 
+// Whether something is certain just if it's in every draw, and impossible just if it's in none.
+pub spec fn GameOdds.are_of(self, stage: Stage, venues: [Venue; max_teams]) -> Bool {
+  (every a in 0..max_teams, b in 0..max_teams {
+    @matchup(u8(a), u8(b)).verdict == verdict_on(:matchup(a, b), stage.shape, stage.draws())
+  })
+    and every venue in 0..lanes, games in 1..max_games + 1 {
+      @fewest[venue] <= @most[venue] <= max_games
+        and @hosting(u8(venue), games).verdict
+          == verdict_on(:hosting(venue, games, venues), stage.shape, stage.draws())
+    }
+}
+
 // `venues` says where each team would host.
 pub simd fn of_games(stage: Stage, venues: [Venue; max_teams]) -> GameOdds {
-  // Something is certain if it's in every draw and impossible if it's in none, whatever their
-  // chances.
-  claim every a: Team, b: Team {
-    result.matchup(a, b).verdict == verdict_on(:matchup(a, b), stage.shape, stage.draws())
-  }
-
-  claim every venue in 0..lanes, games in 1..max_games + 1 {
-    result.hosting(u8(venue), games).verdict
-      == verdict_on(:hosting(venue, games, venues), stage.shape, stage.draws())
-  }
+  claim result.are_of(stage, venues)
 
   // The usual shapes are written out, so that their loops are unrolled.
   var found = GameOdds {}

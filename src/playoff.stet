@@ -146,9 +146,11 @@ proof fn stages_show_who_meets(under_way: Playoff, win: Win) {
   prove title.draws().has(title.draws()[0]) and title.shape.games == 0
 }
 
-pub proof fn nobody_has_two_seats(under_way: Playoff, round: Int) {
+pub proof fn stages_are_seated(under_way: Playoff, round: Int) {
   require 0 <= round < under_way.stages.size
-  claim every draw in under_way.stages[round].draws() { rules.has_no_repeats(draw) }
+
+  spec stage = under_way.stages[round]
+  claim seating.are_seated(stage.shape, stage.draws(), under_way.bracket.teams.size)
 
   seating.every_draw_is_seated(under_way.bracket.schedule, under_way.results, round)
 }

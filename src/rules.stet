@@ -212,6 +212,8 @@ pub spec fn are_decided_by_teams(draws: [Draw]) -> Bool {
 pub spec fn games_in(city: Int, homes: [u8; 16], shape: Shape, draw: [Team], games: Int) -> Int {
   decreases games
   claim 0 <= result <= max(games, 0)
+  claim if every home in homes { home != city } { result == 0 }
+  claim if every home in homes { home == city } { result == max(games, 0) }
 
   if games <= 0 { return 0 }
   games_in(city, homes, shape, draw, games - 1) + Int(homes[host(shape, draw, games - 1)] == city)

@@ -58,9 +58,11 @@ pub proof fn each_survivor_has_one_seat(shape: Shape, draw: [Team], ending: Int,
 pub proof fn every_draw_is_seated(schedule: Schedule, results: Results, round: Int) {
   require 0 <= round <= schedule.size
   decreases round
-  claim every draw in possible_draws(schedule, results, round) {
-    is_seated(shape_of(schedule, round), draw)
-  }
+  claim are_seated(
+    shape_of(schedule, round),
+    possible_draws(schedule, results, round),
+    schedule[0].entrants(),
+  )
 
   if round == 0 {
     prove every draw in possible_draws(schedule, results, 0) { is_seated(schedule[0], draw) } by {
@@ -73,9 +75,17 @@ pub proof fn every_draw_is_seated(schedule: Schedule, results: Results, round: I
     prove next.entrants() == shape.survivors()
     prove every draw in possible_draws(schedule, results, round - 1), ending in 0..256 {
       is_seated(next, draw_after(shape, draw, ending, next))
+        and every team in draw_after(shape, draw, ending, next) { draw.has(team) }
     } by {
       each_survivor_has_one_seat(shape, draw, ending, next)
     }
+  }
+}
+
+// Whether each draw is seated, with none but the playoff's own teams.
+pub spec fn are_seated(shape: Shape, draws: [Draw], teams: Int) -> Bool {
+  every draw in draws {
+    is_seated(shape, draw) and every team in draw { team < teams }
   }
 }
 

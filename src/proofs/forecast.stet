@@ -1,0 +1,88 @@
+// Lemmas for what a forecast lists.
+part of forecast
+
+spec fn is_matchup_of(games: GameOdds, found: Finding) -> Bool {
+  0 <= found.subject < max_teams
+    and 0 <= found.detail < max_teams
+    and found.verdict == games.matchup(u8(found.subject), u8(found.detail)).verdict
+}
+
+// Whether a pair is listed, unless it's impossible.
+spec fn Draft.has_pair(self, games: GameOdds, pair: Int) -> Bool {
+  require 0 <= pair < odds.pairs
+
+  verdict = games.verdict_on_pair(pair)
+  verdict == :impossible
+    or @findings().has(Finding { verdict, subject: pair / max_teams, detail: pair % max_teams })
+}
+
+proof fn the_matchups_are_told(
+  draft: Draft,
+  games: GameOdds,
+  stage: Stage,
+  homes: [odds.Venue; max_teams],
+  teams: TeamCount,
+) {
+  require games.are_of(stage, homes), are_seated(stage.shape, stage.draws(), teams)
+  require every found in draft.findings() { is_matchup_of(games, found) }
+  require every a in 0..teams, b in a + 1..teams { draft.has_pair(games, a * max_teams + b) }
+
+  spec topic = topic_of(:matchups, stage, [0; max_teams])
+  claim topic.is_told_by(draft.findings())
+
+  prove topic.agrees_with(draft.findings())
+  prove every a in 0..256, b in 0..256 {
+    topic.verdict(a, b) == :impossible or topic.mentions(draft.findings(), a, b)
+  } by {
+    prove every draw in stage.draws() {
+      if rules.has_game(stage.shape, draw, a, b) { a < b < teams }
+    }
+
+    prove a < b < teams
+    prove draft.has_pair(games, a * max_teams + b)
+    prove games.verdict_on_pair(a * max_teams + b) == topic.verdict(a, b)
+  }
+}
+
+spec fn is_hosting_of(games: GameOdds, found: Finding) -> Bool {
+  0 <= found.subject < max_teams
+    and 1 <= found.detail <= 8
+    and found.verdict == games.hosting(u8(found.subject), found.detail).verdict
+}
+
+// Whether each number of games that a city may have is listed, from its fewest up to `end`.
+spec fn Draft.has_city(self, games: GameOdds, city: Int, end: Int) -> Bool {
+  0 <= city < max_teams and every count in 1..9 {
+    if games.fewest[city] <= count <= games.most[city] and count < end {
+      @findings().has(Finding {
+        verdict: games.hosting(u8(city), count).verdict,
+        subject: city,
+        detail: count,
+      })
+    }
+  }
+}
+
+proof fn the_cities_are_told(draft: Draft, games: GameOdds, stage: Stage, map: CityMap) {
+  require games.are_of(stage, map.homes)
+  require every found in draft.findings() { is_hosting_of(games, found) }
+  require every city in 0..map.home_count { draft.has_city(games, city, 256) }
+
+  spec topic = topic_of(:cities, stage, map.homes)
+  claim topic.is_told_by(draft.findings())
+
+  prove topic.agrees_with(draft.findings())
+  prove every city in 0..256, count in 1..256 {
+    topic.verdict(city, count) == :impossible or topic.mentions(draft.findings(), city, count)
+  } by {
+    prove city < map.home_count and count <= 8
+    prove draft.has_city(games, city, 256)
+    spec listed = max(count, min(Int(games.fewest[city]), 8))
+    prove games.hosting(u8(city), count).verdict == topic.verdict(city, count)
+    prove draft.findings().has(Finding {
+      verdict: games.hosting(u8(city), listed).verdict,
+      subject: city,
+      detail: listed,
+    })
+  }
+}
