@@ -256,10 +256,15 @@ fn Draft.add_site(edit self, stage: Stage, site: cities.City, map: CityMap) {
   }
 }
 
-// A whole number below 2^50 that's greater for an entry that comes earlier, and differs for every
-// position. Chances are rounded, so that a tie isn't broken by the order in which they were added.
-inline fn precedence(entry: Entry, position: Size) -> F64 {
-  F64((Int(entry.verdict) << 48) - position) + (entry.chance * 1e12).round() * F64(draft_room)
+// A number that's greater for an entry that comes earlier, and differs for every position. Chances
+// are rounded, so that a tie isn't broken by the order in which they were added.
+inline fn precedence(entry: Entry, position: Size) -> Int {
+  proved require position < draft_room
+  claim result % draft_room == draft_room - 1 - position and result >= 0
+
+  rounded =
+    (entry.chance * 1e12).round().to_int(0, 1 << 40) else panic("a chance is never far from 0 to 1")
+  ((Int(entry.verdict) << 41) + rounded) * draft_room + (draft_room - 1 - position)
 }
 
 const group_size = 16
@@ -267,28 +272,68 @@ const group_size = 16
 // Moves a draft's entries here. Each one's place is the number of entries that come before it.
 // Counting those for a group of entries at once has no branches, so it's quicker than a sort.
 simd fn Forecast.add_section(edit self, kind: Kind, round: Size, edit draft: Draft) {
-  claim draft.size == 0
+  spec start = old @entries.size
+  claim draft.size == 0 and @entries.size >= start
+  claim @sections == old @sections + [Section { kind, round, start, end: @entries.size }]
+  claim every at in 0..start { identical(@entries[at], (old @entries)[at]) }
+
+  // Putting the entries in order loses none, and makes none up.
+  claim are_the_same(findings_in(@entries[start..]), (old draft).findings())
 
   entries = draft.entries[..draft.size]
-  var keys = [0.0; draft_room]
-  for position, entry in entries { keys[position] = precedence(entry, position) }
+  var keys = [0; draft_room]
+  for position, entry in entries {
+    invariant every at in 0..position { keys[at] % draft_room == draft_room - 1 - at }
 
-  start = @entries.size
+    keys[position] = precedence(entry, position)
+  }
+
+  spec used = keys[..entries.size]
+  proof each_key_has_its_own_place(used)
+  offset = @entries.size
   @entries.grow_by(entries.size, unused)
-  for first in 0..entries.size by group_size {
-    var own = [0.0; group_size], places = [0; group_size]
-    for k in 0..group_size { own[k] = keys[first + k] }
-    for other in keys[..entries.size] {
-      for k in 0..group_size { places[k] += Int(other > own[k]) }
+  for group in 0..entries.size.ceil_div(group_size) {
+    invariant @entries.size == offset + entries.size
+    invariant every at in 0..start { identical(@entries[at], (old @entries)[at]) }
+    invariant every at in 0..min(group * group_size, entries.size) {
+      identical(@entries[offset + place_of(used, at)], entries[at])
     }
 
+    first = group * group_size
+    places = count_greater(keys, entries.size, first)
     for k, entry in entries[first..min(first + group_size, entries.size)] {
-      @entries[start + places[k]] = entry
+      invariant @entries.size == offset + entries.size
+      invariant every at in 0..start { identical(@entries[at], (old @entries)[at]) }
+      invariant every at in 0..first + k {
+        identical(@entries[offset + place_of(used, at)], entries[at])
+      }
+
+      prove places[k] == place_of(used, first + k) by { unfold place_of(used, first + k) }
+      @entries[offset + places[k]] = entry
     }
   }
 
-  @sections.push(Section { kind, round, start, end: @entries.size })
+  proof placing_keeps_the_findings(entries, used, @entries[offset..])
+  @sections.push(Section { kind, round, start: offset, end: @entries.size })
   draft.size = 0
+}
+
+// For each of a group's keys, how many of the first `size` keys are greater.
+inline fn count_greater(keys: [Int; draft_room], size: Size, first: Size) -> [Int; group_size] {
+  proved require size <= draft_room, first + group_size <= draft_room
+  claim every k in 0..group_size {
+    result[k] == keys[..size].count(other => other > keys[first + k])
+  }
+
+  var own = [0; group_size], places = [0; group_size]
+  for k in 0..group_size { own[k] = keys[first + k] }
+  for done, other in keys[..size] {
+    invariant every k in 0..group_size { places[k] == keys[..done].count(key => key > own[k]) }
+
+    for k in 0..group_size { places[k] += Int(other > own[k]) }
+  }
+
+  places
 }
 
 // The winner, if this is a matchup that has been played.

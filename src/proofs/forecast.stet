@@ -86,3 +86,61 @@ proof fn the_cities_are_told(draft: Draft, games: GameOdds, stage: Stage, map: C
     })
   }
 }
+
+spec fn are_the_same(a: [Finding], b: [Finding]) -> Bool {
+  (every found in a { b.has(found) }) and every found in b { a.has(found) }
+}
+
+spec fn place_of(keys: [Int], at: Int) -> Int {
+  opaque
+
+  own = keys.get(at) else return 0
+  keys.count(other => other > own)
+}
+
+// Whether the keys' places fill a list of their size, with one in each.
+spec fn fill_their_places(keys: [Int]) -> Bool {
+  (every at in 0..keys.size { 0 <= place_of(keys, at) < keys.size })
+    and (every a in 0..keys.size, b in 0..a { place_of(keys, a) != place_of(keys, b) })
+    and every place in 0..keys.size {
+      any at in 0..keys.size { place_of(keys, at) == place }
+    }
+}
+
+proof fn a_greater_key_comes_first(keys: [Int], greater: Int, less: Int) {
+  require greater > less
+  claim keys.count(key => key > greater) + Int(keys.has(greater)) <= keys.count(key => key > less)
+}
+
+proof fn each_key_has_its_own_place(keys: [Int]) {
+  require every a in 0..keys.size, b in 0..a { keys[a] != keys[b] }
+  claim fill_their_places(keys)
+
+  prove every at in 0..keys.size { 0 <= place_of(keys, at) < keys.size } by {
+    unfold place_of(keys, at)
+    a_greater_key_comes_first(keys, keys[at], keys[at] - 1)
+  }
+
+  prove every a in 0..keys.size, b in 0..a { place_of(keys, a) != place_of(keys, b) } by {
+    unfold place_of(keys, a)
+    unfold place_of(keys, b)
+    if keys[a] > keys[b] {
+      a_greater_key_comes_first(keys, keys[a], keys[b])
+    } else {
+      a_greater_key_comes_first(keys, keys[b], keys[a])
+    }
+  }
+
+  pigeonhole_in_range(range_list(0, keys.size), at => place_of(keys, at), 0, keys.size)
+}
+
+proof fn placing_keeps_the_findings(entries: [Entry], keys: [Int], placed: [Entry]) {
+  require keys.size == entries.size, placed.size == entries.size, fill_their_places(keys)
+  require every at, entry in entries { identical(placed[place_of(keys, at)], entry) }
+  claim are_the_same(findings_in(placed), findings_in(entries))
+
+  prove every at, found in findings_in(entries) { findings_in(placed)[place_of(keys, at)] == found }
+  prove every place, found in findings_in(placed) { findings_in(entries).has(found) } by {
+    prove any at in 0..keys.size { place_of(keys, at) == place }
+  }
+}
