@@ -33,6 +33,12 @@ pub fn read(file: [u8]) -> Playoff {
 
 // Enters a line that arrives after the file was read. Returns its result, if that's news.
 pub fn enter_line(edit under_way: Playoff, line: Int, text: [u8]) -> Win? {
+  // A line that's refused or isn't news changes nothing.
+  claim if fails or result is none { identical(under_way, old under_way) }
+  claim if succeeds and result is some(win) {
+    under_way.has(win) and under_way.has_moved_on(old under_way, win)
+  }
+
   statement = try on_line(line, () => statements.parse(text))
   :result(beats) = statement else fail Problem { line, message: "expected result TEAM beats TEAM" }
   win = on_line(line, () => find_teams(under_way.bracket.teams, beats))

@@ -51,7 +51,13 @@ fn Known.city(edit self, name: Str) -> City {
 }
 
 // Where each team would host in a round.
+pub spec fn CityMap.homes_in(self, round: Int) -> [City; max_teams] {
+  if @sites.get(round) is some(some(site)) { [site; max_teams] } else { @homes }
+}
+
 pub fn CityMap.hosts(self, round: Size) -> [City; max_teams] {
+  claim result == @homes_in(round)
+
   if @sites[round] is some(site) { return [site; max_teams] }
 
   var found: [City; max_teams] = [0; max_teams]

@@ -4,7 +4,7 @@ part proofs/forecast
 import masks
 import ./cities { CityMap }
 import ./odds { GameOdds, Odds, Verdict }
-import ./outcomes { Stage }
+import ./outcomes { Results, Schedule, Stage }
 import ./pairing { Shape, TeamCount, max_teams }
 import ./playoff { Playoff }
 import ./proofs/seating { are_seated }
@@ -78,10 +78,78 @@ pub type Forecast {
   pub readonly sections: List<Section> = [],
   entries: List<Entry> = [],
 }
+  claim every section in @sections { section.start <= section.end <= @entries.size }
+  claim every a in 0..@sections.size, b in 0..a { @sections[b].end <= @sections[a].end }
+
+pub spec fn Forecast.findings_of(self, section: Section) -> List<Finding> {
+  if section.start <= section.end <= @entries.size {
+    findings_in(@entries[section.start..section.end])
+  } else {
+    []
+  }
+}
+
+// Whether a section says just what the rules and the results do. Win chances have no part in it.
+pub spec fn is_true(
+  findings: [Finding],
+  kind: Kind,
+  round: Int,
+  schedule: Schedule,
+  results: Results,
+  map: CityMap,
+) -> Bool {
+  opaque
+
+  draws = rules.possible_draws(schedule, results, round)
+  Topic {
+    kind,
+    shape: rules.shape_of(schedule, round),
+    draws,
+    homes: map.homes_in(round),
+  }.is_told_by(findings)
+}
+
+pub spec fn is_needed(kind: Kind, round: Int, schedule: Schedule) -> Bool {
+  match kind {
+    :matchups | :cities => round < schedule.size
+    :byes => round < schedule.size and rules.shape_of(schedule, round).byes > 0
+    :champions => round == schedule.size
+  }
+}
+
+pub spec fn Forecast.has_section(self, kind: Kind, round: Int) -> Bool {
+  any section in @sections { section.kind == kind and section.round == round }
+}
+
+// Whether the rounds before `end` have all of their sections, and each of those is true.
+pub spec fn Forecast.is_right_before(self, end: Int, under_way: Playoff, map: CityMap) -> Bool {
+  schedule = under_way.bracket.schedule
+  (every section in @sections {
+    section.round >= end
+      or is_true(
+        @findings_of(section),
+        section.kind,
+        section.round,
+        schedule,
+        under_way.results,
+        map,
+      )
+  })
+    and every round in 0..end, kind in Kind.all {
+      if is_needed(kind, round, schedule) { @has_section(kind, round) }
+    }
+}
+
+pub spec fn Forecast.is_right(self, under_way: Playoff, map: CityMap) -> Bool {
+  end = under_way.bracket.schedule.size + 1
+  @is_right_before(end, under_way, map) and every section in @sections { section.round < end }
+}
 
 const max_pairs = max_teams * (max_teams - 1) / 2
 
 pub fn Forecast.new(under_way: Playoff, map: CityMap, lists_impossible: Bool) -> Forecast {
+  claim result.is_right(under_way, map)
+
   var found = Forecast { lists_impossible }
   found.entries.reserve(under_way.stages.size * max_pairs)
   found.update(under_way, map, 0)
@@ -89,29 +157,50 @@ pub fn Forecast.new(under_way: Playoff, map: CityMap, lists_impossible: Bool) ->
 }
 
 pub fn Forecast.entries_of(self, section: Section) -> [Entry] {
+  claim findings_in(result) == @findings_of(section)
+
   @entries[section.start..section.end]
 }
 
 // Lists this round and the later ones again.
 pub fn Forecast.update(edit self, under_way: Playoff, map: CityMap, first_round: Size) {
-  @sections.retain(section => section.round < first_round)
-  @entries.truncate(@sections.last()?.end else 0)
+  proved require first_round <= under_way.bracket.schedule.size,
+    @is_right_before(first_round, under_way, map)
+  claim @is_right(under_way, map)
 
+  @forget_from(first_round)
   teams = under_way.bracket.teams.size
   title = under_way.bracket.rounds.size
   var draft = Draft { lists_impossible: @lists_impossible }
   for round in first_round..title {
-    invariant draft.size == 0
+    invariant draft.size == 0 and @is_right_before(round, under_way, map)
+    invariant every section in @sections { section.round < round }
 
     stage = under_way.stages[round]
     proof playoff.stages_are_seated(under_way, round)
     games = odds.of_games(stage, map.homes)
     draft.add_matchups(games, teams)
     proof the_matchups_are_told(draft, games, stage, map.homes, teams)
+    spec matchups_draft = draft.findings()
     @add_section(:matchups, round, edit draft)
+    proof the_last_section_is_true(
+      self,
+      matchups_draft,
+      topic_of(:matchups, stage, [0; max_teams]),
+      under_way,
+      map,
+    )
     if stage.shape.byes > 0 {
       draft.add_byes(stage, teams)
+      spec byes_draft = draft.findings()
       @add_section(:byes, round, edit draft)
+      proof the_last_section_is_true(
+        self,
+        byes_draft,
+        topic_of(:byes, stage, [0; max_teams]),
+        under_way,
+        map,
+      )
     }
 
     if map.sites[round] is some(site) {
@@ -121,12 +210,36 @@ pub fn Forecast.update(edit self, under_way: Playoff, map: CityMap, first_round:
       proof the_cities_are_told(draft, games, stage, map)
     }
 
+    spec cities_draft = draft.findings()
     @add_section(:cities, round, edit draft)
+    proof the_last_section_is_true(
+      self,
+      cities_draft,
+      topic_of(:cities, stage, map.homes_in(round)),
+      under_way,
+      map,
+    )
   }
 
   proof playoff.stages_are_seated(under_way, title)
   draft.add_byes(under_way.stages[title], teams)
+  spec champions_draft = draft.findings()
   @add_section(:champions, title, edit draft)
+  proof the_last_section_is_true(
+    self,
+    champions_draft,
+    topic_of(:byes, under_way.stages[title], [0; max_teams]),
+    under_way,
+    map,
+  )
+}
+
+inline fn Forecast.forget_from(edit self, round: Size) {
+  claim @sections == (old @sections).filter(section => section.round < round)
+  claim every section in @sections { @findings_of(section) == (old self).findings_of(section) }
+
+  @sections.retain(section => section.round < round)
+  @entries.truncate(@sections.last()?.end else 0)
 }
 
 const unused = Entry { chance: 0.0, verdict: :impossible, subject: 0, detail: 0 }
@@ -273,12 +386,12 @@ const group_size = 16
 // Counting those for a group of entries at once has no branches, so it's quicker than a sort.
 simd fn Forecast.add_section(edit self, kind: Kind, round: Size, edit draft: Draft) {
   spec start = old @entries.size
-  claim draft.size == 0 and @entries.size >= start
-  claim @sections == old @sections + [Section { kind, round, start, end: @entries.size }]
-  claim every at in 0..start { identical(@entries[at], (old @entries)[at]) }
+  claim draft.size == 0
+    and @sections == old @sections + [Section { kind, round, start, end: @entries.size }]
+  claim every section in old @sections { @findings_of(section) == (old self).findings_of(section) }
 
   // Putting the entries in order loses none, and makes none up.
-  claim are_the_same(findings_in(@entries[start..]), (old draft).findings())
+  claim are_the_same(@findings_of(@sections[@sections.size - 1]), (old draft).findings())
 
   entries = draft.entries[..draft.size]
   var keys = [0; draft_room]

@@ -87,7 +87,11 @@ const batch_size = 8 * 1024
 // Prints a playoff's reports.
 type Printer { map: CityMap, found: Forecast, format: Format, out: Buffer }
 
+spec fn Printer.is_right(self, under_way: Playoff) -> Bool { @found.is_right(under_way, @map) }
+
 fn Printer.new(under_way: Playoff, request: Request) -> Printer {
+  claim result.is_right(under_way)
+
   map = CityMap(under_way.bracket)
   found = Forecast(under_way, map, request.all)
   format: Format = if request.csv {
@@ -100,6 +104,11 @@ fn Printer.new(under_way: Playoff, request: Request) -> Printer {
 }
 
 fn Printer.add_report(edit self, under_way: Playoff) {
+  // Every report's verdicts are those of the rules and of all the results so far, and whatever it
+  // leaves out is impossible. Turning its entries into text is only tested.
+  proved require @is_right(under_way)
+  claim @is_right(under_way)
+
   for at in 0..@found.sections.size {
     section = @found.sections[at]
     entries = @found.entries_of(section)
@@ -113,6 +122,9 @@ fn Printer.add_report(edit self, under_way: Playoff) {
 }
 
 fn Printer.add_update(edit self, under_way: Playoff, win: Win) {
+  proved require @found.is_right_up_to(win, under_way, @map)
+  claim if succeeds { @is_right(under_way) }
+
   round = under_way.round_of(win) catch _ { panic("a game that has a result is certain") }
   @found.update(under_way, @map, round + 1)
   match @format {
@@ -139,8 +151,13 @@ fn complain(exit_code: u8, message: Str) -> u8 {
 // A bad line is reported and skipped, so that one typo doesn't end a night's updates. Returns the
 // exit code.
 fn follow(edit under_way: Playoff, edit printer: Printer) -> u8 {
+  proved require printer.is_right(under_way)
+
   var input = io.stdin(), line = 0, exit_code: u8 = 0
   loop {
+    invariant printer.is_right(under_way)
+
+    spec before = under_way
     if not input.buffered().has('\n') { printer.flush() }
     next = input.read_line() catch e {
       fail Failure { exit_code: unreadable_input, message: "{e}" }
@@ -154,7 +171,10 @@ fn follow(edit under_way: Playoff, edit printer: Printer) -> u8 {
       continue
     }
 
-    if news is some(win) { printer.add_update(under_way, win) }
+    if news is some(win) {
+      proof forecast.earlier_rounds_stay_right(printer.found, before, under_way, printer.map, win)
+      printer.add_update(under_way, win)
+    }
   }
 }
 

@@ -83,6 +83,19 @@ pub fn Playoff.round_of(self, win: Win) -> Size {
   fail if can_meet { Refusal.unsettled } else { Refusal.impossible }
 }
 
+// Whether only the rounds after this game's have changed.
+pub spec fn Playoff.has_moved_on(self, before: Playoff, win: Win) -> Bool {
+  schedule = @bracket.schedule
+  schedule == before.bracket.schedule and every round in 0..schedule.size, earlier in 0..round + 1 {
+    if rules.always_meet(schedule, @results, round, win.winner, win.loser) {
+      rules.are_same(
+        rules.possible_draws(schedule, before.results, earlier),
+        rules.possible_draws(schedule, @results, earlier),
+      )
+    }
+  }
+}
+
 // Entering a result again does nothing.
 pub fn Playoff.enter(edit self, win: Win) {
   // A result that's refused changes nothing, and one that's taken is recorded with no other.
@@ -95,6 +108,7 @@ pub fn Playoff.enter(edit self, win: Win) {
   claim if fails refusal { refusal == @refusal_of(win) }
   claim every team, winner in old @results { winner is none or @results[team] == winner }
   claim identical(@bracket, old @bracket)
+  claim if succeeds { @has_moved_on(old self, win) }
 
   if @has(win) { return }
   round = @round_of(win)
@@ -107,6 +121,19 @@ pub fn Playoff.enter(edit self, win: Win) {
     win.winner,
     win.loser,
   )
+  prove every other in 0..@bracket.schedule.size {
+    if rules.always_meet(@bracket.schedule, @results, other, win.winner, win.loser) {
+      other == round
+    }
+  } by {
+    entered.a_sure_game_has_one_round(
+      @bracket.schedule, @results, round, other, win.winner, win.loser,
+    )
+    entered.a_sure_game_has_one_round(
+      @bracket.schedule, @results, other, other, win.winner, win.loser,
+    )
+  }
+
   outcomes.enumerate_after(edit @stages, round, @bracket.schedule, @bracket.chances, @results)
 }
 

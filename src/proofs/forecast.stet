@@ -144,3 +144,132 @@ proof fn placing_keeps_the_findings(entries: [Entry], keys: [Int], placed: [Entr
     prove any at in 0..keys.size { place_of(keys, at) == place }
   }
 }
+
+proof fn the_same_draws_have_the_same_verdicts(a: Topic, b: Topic, findings: [Finding]) {
+  require a.shape == b.shape, rules.are_same(a.draws, b.draws), a.is_told_by(findings)
+  require a.kind == b.kind or (a.kind == :byes and b.kind == :champions)
+  require a.kind != :cities or a.homes == b.homes
+  claim b.is_told_by(findings)
+
+  prove every found in findings {
+    a.verdict(found.subject, found.detail) == b.verdict(found.subject, found.detail)
+  }
+
+  prove every subject in 0..256, detail in 0..256 {
+    a.verdict(subject, detail) == b.verdict(subject, detail)
+  }
+}
+
+proof fn the_last_section_is_true(
+  found: Forecast,
+  drafted: [Finding],
+  topic: Topic,
+  under_way: Playoff,
+  map: CityMap,
+) {
+  require found.sections.size > 0
+
+  spec section = found.sections[found.sections.size - 1]
+
+  require section.round < under_way.stages.size, topic.is_told_by(drafted)
+  require topic.shape == under_way.stages[section.round].shape,
+    topic.draws == under_way.stages[section.round].draws()
+  require topic.kind == section.kind or (topic.kind == :byes and section.kind == :champions)
+  require topic.kind != :cities or topic.homes == map.homes_in(section.round)
+  require are_the_same(found.findings_of(section), drafted)
+
+  claim is_true(
+    found.findings_of(section),
+    section.kind,
+    section.round,
+    under_way.bracket.schedule,
+    under_way.results,
+    map,
+  )
+
+  spec (schedule, round) = (under_way.bracket.schedule, section.round)
+  spec draws = rules.possible_draws(schedule, under_way.results, round)
+  spec by_rules = Topic {
+    kind: section.kind,
+    shape: rules.shape_of(schedule, round),
+    draws,
+    homes: map.homes_in(round),
+  }
+
+  prove topic.is_told_by(found.findings_of(section))
+  the_same_draws_have_the_same_verdicts(topic, by_rules, found.findings_of(section))
+  unfold is_true(found.findings_of(section), section.kind, round, schedule, under_way.results, map)
+}
+
+proof fn a_section_stays_true(
+  findings: [Finding],
+  kind: Kind,
+  round: Int,
+  schedule: Schedule,
+  before: Results,
+  after: Results,
+  map: CityMap,
+) {
+  spec had = rules.possible_draws(schedule, before, round)
+  spec has = rules.possible_draws(schedule, after, round)
+
+  require is_true(findings, kind, round, schedule, before, map), rules.are_same(had, has)
+
+  claim is_true(findings, kind, round, schedule, after, map)
+
+  spec topic = Topic {
+    kind,
+    shape: rules.shape_of(schedule, round),
+    draws: had,
+    homes: map.homes_in(round),
+  }
+
+  unfold is_true(findings, kind, round, schedule, before, map)
+  unfold is_true(findings, kind, round, schedule, after, map)
+  the_same_draws_have_the_same_verdicts(topic, Topic { ..topic, draws: has }, findings)
+}
+
+// A result leaves the sections of its own round and the earlier ones as right as they were.
+pub proof fn earlier_rounds_stay_right(
+  found: Forecast,
+  before: Playoff,
+  after: Playoff,
+  map: CityMap,
+  win: playoff.Win,
+) {
+  require found.is_right(before, map), after.has_moved_on(before, win)
+  claim found.is_right_up_to(win, after, map)
+
+  spec schedule = after.bracket.schedule
+  prove every round in 0..schedule.size, section in found.sections {
+    if section.round <= round
+        and rules.always_meet(schedule, after.results, round, win.winner, win.loser) {
+      is_true(found.findings_of(section), section.kind, section.round, schedule, after.results, map)
+    }
+  } by {
+    a_section_stays_true(
+      found.findings_of(section),
+      section.kind,
+      section.round,
+      schedule,
+      before.results,
+      after.results,
+      map,
+    )
+  }
+}
+
+// Whether a forecast is right as far as the round that has this game.
+pub spec fn Forecast.is_right_up_to(
+  self,
+  win: playoff.Win,
+  under_way: Playoff,
+  map: CityMap,
+) -> Bool {
+  schedule = under_way.bracket.schedule
+  every round in 0..schedule.size {
+    if rules.always_meet(schedule, under_way.results, round, win.winner, win.loser) {
+      @is_right_before(round + 1, under_way, map)
+    }
+  }
+}
