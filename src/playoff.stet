@@ -139,12 +139,44 @@ pub fn Playoff.enter(edit self, win: Win) {
 
 pub data Refused { win: Win, refusal: Refusal }
 
+pub spec fn Playoff.has_only_added(self, before: Results, wins: [Win]) -> Bool {
+  every loser: Team {
+    @results[loser] == before[loser]
+      or (before[loser] is none
+        and @results[loser] is some(winner)
+        and wins.has(Win { winner, loser }))
+  }
+}
+
 // Enters results that may be in any order. If some never fit, the rest are still entered.
 pub fn Playoff.enter_all(edit self, wins: [Win]) -> List<Refused> {
+  // No result is dropped silently, and the ones that come back still can't be taken.
+  claim every win in wins {
+    @has(win) or any each in result { each.win == win }
+  }
+
+  claim every each in result { wins.has(each.win) and not @can_take(each.win) }
+
+  // Nothing else is entered, and no earlier result is lost.
+  claim @has_only_added(old @results, wins)
+
   var waiting = copy wins
   loop {
+    invariant every win in wins { @has(win) or waiting.has(win) }
+    invariant every win in waiting { wins.has(win) }
+    invariant @has_only_added(old @results, wins)
+
     var refused = List<Refused>()
-    for win in waiting {
+    for done, win in waiting {
+      invariant every each in wins { @has(each) or waiting.has(each) }
+      invariant every at in 0..done {
+        @has(waiting[at]) or any each in refused { each.win == waiting[at] }
+      }
+
+      invariant every each in refused { wins.has(each.win) }
+      invariant refused.size <= done and @has_only_added(old @results, wins)
+      invariant refused.size < done or every each in refused { not @can_take(each.win) }
+
       @enter(win) catch refusal { refused.push(Refused { win, refusal }) }
     }
 

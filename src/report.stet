@@ -83,6 +83,9 @@ const label_size = 12
 
 // Something that's only possible is never shown as 0% or 100%, which would read as a verdict.
 inline fn put_label(edit out: [u8], at: Size, entry: Entry) -> Size {
+  claim (out[at..][..label_size] == "   certain  ") == (entry.verdict == :certain)
+  claim (out[at..][..label_size] == "impossible  ") == (entry.verdict == :impossible)
+
   edit label = out[at..][..label_size]
   match entry.verdict {
     :certain => label.copy_from("   certain  ")
