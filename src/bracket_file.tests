@@ -1,3 +1,6 @@
+import random
+import ./samples { is_close }
+
 const three_teams = """
   team 1 Ants city Austin strength 3
   team 2 Bees city Boston strength 1
@@ -35,6 +38,37 @@ test "extreme strengths still give chances" {
   chances =
     read(three_teams.replace("h 3", "h 1e-308").replace("h 1\n", "h 1e308\n")).bracket.chances
   expect (chances[0][1], chances[1][0], chances[1][2]) == (0.0, 1.0, 0.5)
+}
+
+const strengths: List<Text> = ["1e-308", "1e-17", "0.1", "1", "3", "1500", "1e17", "1e308"]
+
+type Teams = Int where 2 <= it <= 16
+
+test "with any strengths and chance lines, each round adds up to one" (teams: Teams, seed: u64) {
+  var rng = random.new(seed), file = ""
+  sample = samples.any_playoff(teams, edit rng)
+  for team in 0..teams {
+    file.add("team {team + 1} T{team} city C strength {strengths[rng.below(strengths.size)]}\n")
+    for other in 0..team {
+      (a, b) = if rng.below(2) == 0 { (team, other) } else { (other, team) }
+      if rng.below(3) == 0 { file.add("chance T{a} beats T{b} {sample.chances[a][b]}\n") }
+    }
+  }
+
+  for at, round in sample.rounds {
+    file.add("round R{at} byes {round.byes}{if round.is_reseeded { " reseed" } else { "" }}\n")
+  }
+
+  var under_way = read(file)
+  for (winner, loser) in samples.any_history(sample, edit rng) {
+    for stage in under_way.stages {
+      var total = 0.0
+      for chance in stage.chances { total += chance }
+      expect is_close(total, 1.0)
+    }
+
+    expect enter_line(edit under_way, 1, "result T{winner} beats T{loser}") is not none
+  }
 }
 
 test "teams and results may be in any order, in a file from Windows" {
