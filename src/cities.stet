@@ -24,7 +24,6 @@ pub fn CityMap.new(bracket: Bracket) -> CityMap {
   known.keys.reserve_exact(bracket.teams.size + bracket.rounds.size)
   for at, team in bracket.teams {
     invariant known.names.size == known.keys.size and (at == 0 or known.names.size > 0)
-    invariant every home in homes { home < max(known.names.size, 1) }
 
     homes[at] = known.city(team.city)
   }

@@ -221,7 +221,6 @@ pub fn Forecast.update(edit self, under_way: Playoff, map: CityMap, first_round:
     )
   }
 
-  proof playoff.stages_are_seated(under_way, title)
   draft.add_byes(under_way.stages[title], teams)
   spec champions_draft = draft.findings()
   @add_section(:champions, title, edit draft)
@@ -278,15 +277,8 @@ simd fn Draft.add_matchups(edit self, games: GameOdds, teams: TeamCount) {
 
   for host in 0..teams {
     invariant every found in @findings() { is_matchup_of(games, found) }
-    invariant every a in 0..host, b in a + 1..teams { @has_pair(games, a * max_teams + b) }
 
-    for visitor in host + 1..teams {
-      invariant every found in @findings() { is_matchup_of(games, found) }
-      invariant every a in 0..host, b in a + 1..teams { @has_pair(games, a * max_teams + b) }
-      invariant every b in host + 1..visitor { @has_pair(games, host * max_teams + b) }
-
-      @add(host, visitor, games.matchup(u8(host), u8(visitor)))
-    }
+    for visitor in host + 1..teams { @add(host, visitor, games.matchup(u8(host), u8(visitor))) }
   }
 }
 
@@ -296,9 +288,6 @@ inline fn Draft.add_possible_matchups(edit self, games: GameOdds) {
   claim every pair in 0..odds.pairs { @has_pair(games, pair) }
 
   for word in 0..odds.pairs / 64 {
-    invariant every found in @findings() { is_matchup_of(games, found) }
-    invariant every pair in 0..64 * word { @has_pair(games, pair) }
-
     first = 64 * word
     var left = games.possible_pairs(first)
     while left != 0 {
@@ -311,7 +300,6 @@ inline fn Draft.add_possible_matchups(edit self, games: GameOdds) {
       pair = u8(first + masks.first_set_bit(left))
       (host, visitor) = (pair / max_teams, pair % max_teams)
       @add(host, visitor, games.matchup(host, visitor))
-      prove @has_pair(games, pair)
       left = masks.clear_first_set_bit(left)
     }
   }
@@ -324,7 +312,6 @@ fn Draft.add_byes(edit self, stage: Stage, teams: TeamCount) {
 
   row = odds.of_byes(stage)
   for team in 0..teams {
-    invariant topic.agrees_with(@findings())
     invariant every done in 0..team {
       row[done].verdict == :impossible or topic.mentions(@findings(), done, 0)
     }
@@ -341,9 +328,6 @@ fn Draft.add_cities(edit self, games: GameOdds, map: CityMap) {
   claim every city in 0..map.home_count { @has_city(games, city, 256) }
 
   for city in 0..map.home_count {
-    invariant every found in @findings() { is_hosting_of(games, found) }
-    invariant every done in 0..city { @has_city(games, done, 256) }
-
     for count in max(Int(games.fewest[city]), 1)..max(Int(games.most[city]), 1) + 1 {
       invariant every found in @findings() { is_hosting_of(games, found) }
       invariant every done in 0..city { @has_city(games, done, 256) }
@@ -360,11 +344,8 @@ fn Draft.add_site(edit self, stage: Stage, site: cities.City, map: CityMap) {
   claim topic.is_told_by(@findings())
 
   prove stage.draws().has(stage.draws()[0])
-  spec hosted = Finding { verdict: :certain, subject: site, detail: stage.shape.games }
   @add(site, stage.shape.games, odds.of_every_draw(stage))
   for city in 0..map.home_count {
-    invariant topic.agrees_with(@findings()) and @findings().has(hosted)
-
     if site != city { @add(city, 1, odds.never_happens) }
   }
 }
@@ -406,7 +387,6 @@ simd fn Forecast.add_section(edit self, kind: Kind, round: Size, edit draft: Dra
   offset = @entries.size
   @entries.grow_by(entries.size, unused)
   for group in 0..entries.size.ceil_div(group_size) {
-    invariant @entries.size == offset + entries.size
     invariant every at in 0..start { identical(@entries[at], (old @entries)[at]) }
     invariant every at in 0..min(group * group_size, entries.size) {
       identical(@entries[offset + place_of(used, at)], entries[at])
@@ -415,13 +395,11 @@ simd fn Forecast.add_section(edit self, kind: Kind, round: Size, edit draft: Dra
     first = group * group_size
     places = count_greater(keys, entries.size, first)
     for k, entry in entries[first..min(first + group_size, entries.size)] {
-      invariant @entries.size == offset + entries.size
-      invariant every at in 0..start { identical(@entries[at], (old @entries)[at]) }
       invariant every at in 0..first + k {
         identical(@entries[offset + place_of(used, at)], entries[at])
       }
 
-      prove places[k] == place_of(used, first + k) by { unfold place_of(used, first + k) }
+      prove places[k] == place_of(used, first + k)
       @entries[offset + places[k]] = entry
     }
   }

@@ -155,6 +155,7 @@ fn follow(edit under_way: Playoff, edit printer: Printer) -> u8 {
 
   var input = io.stdin(), line = 0, exit_code: u8 = 0
   loop {
+    // A line that's skipped leaves the forecast right, and a result has it brought up to date.
     invariant printer.is_right(under_way)
 
     spec before = under_way

@@ -189,7 +189,6 @@ inline fn GameOdds.add_draws(
       invariant every k in 0..lanes { hosted[k] == games_in(k, venues, stage.shape, draw, at) }
 
       prove seats[2 * at] == rules.host(stage.shape, draw, at)
-      prove seats[2 * at + 1] == rules.visitor(stage.shape, draw, at)
       pair = pair_of(seats[2 * at], seats[2 * at + 1])
       @is_possible[pair] = true
       @chances[pair] += chance
@@ -200,7 +199,6 @@ inline fn GameOdds.add_draws(
       for k in 0..lanes { hosted[k] += one_game[venue][k] }
     }
 
-    prove every k in 0..lanes { hosted[k] == games_at(k, venues, stage, position) }
     for k in 0..lanes {
       (fewest[k], most[k]) = (min(fewest[k], hosted[k]), max(most[k], hosted[k]))
     }
@@ -243,7 +241,6 @@ pub fn of_byes(stage: Stage) -> [Odds; max_teams] {
     }
 
     spec draw = stage.draws()[position]
-    prove rules.has_no_repeats(draw)
     for seat, team in stage.teams(position)[..stage.shape.byes] {
       invariant every other in 0..max_teams {
         draws[other]
@@ -251,11 +248,6 @@ pub fn of_byes(stage: Stage) -> [Odds; max_teams] {
             + Int(any earlier in 0..seat { draw[earlier] == other })
       }
 
-      invariant every other in 0..max_teams {
-        found[other].verdict == verdict_by_count(draws[other], stage.chances.size)
-      }
-
-      prove team == draw[seat]
       draws[team] += 1
       found[team].verdict = if draws[team] == stage.chances.size { :certain } else { :possible }
       found[team].chance += chance

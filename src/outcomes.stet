@@ -48,9 +48,7 @@ inline fn Stage.new(shape: Shape, take chances: List<F64>, take seats: List<Team
   claim result.shape == shape
   claim result.draws() == draws_in(seats, shape.entrants(), chances.size)
 
-  spec listed = seats
   seats.extend(spare_row)
-  proof later_seats_are_ignored(listed, seats, shape.entrants(), chances.size)
   Stage { shape, chances, seats }
 }
 
@@ -181,7 +179,6 @@ pub fn enumerate(schedule: Schedule, chances: WinChances, results: Results) -> L
   var stages = List<Stage>()
   stages.reserve_exact(schedule.size + 1)
   stages.push(opening(schedule[0]))
-  proof unfold rules.possible_draws(schedule, results, 0)
   enumerate_after(edit stages, 0, schedule, chances, results)
   stages
 }
@@ -194,8 +191,6 @@ fn opening(shape: Shape) -> Stage {
   var seats = List<Team>()
   seats.reserve_exact(2 * lanes)
   add_draw(edit seats, Pairer(shape).draw(pairing.first_lineup(shape.entrants())), shape.entrants())
-  prove seats == rules.paired(shape, rules.everyone(shape.entrants()))
-  prove draws_in(seats, shape.entrants(), 1)[0] == seats
   Stage(shape, [1.0], seats)
 }
 
@@ -295,9 +290,7 @@ fn Stage.after_final(self, shape: Shape, chances: WinChances) -> Stage {
   spec draws = @draws()
   spec expected = draws_after(@shape, draws, shape, no_results)
   for position, chance in @chances {
-    invariant every team: Team { slots[team] == 0 or champions.has(team) }
     invariant every team in champions { expected.has([team]) }
-    invariant every n in 0..position, ending in 0..2 { champions.has(draws[n][ending]) }
 
     teams = @seats[2 * position..][..2]
     for side in 0..2 {
@@ -307,10 +300,7 @@ fn Stage.after_final(self, shape: Shape, chances: WinChances) -> Stage {
       invariant every ending in 0..side { champions.has(draws[position][ending]) }
 
       champion = teams[side]
-      prove champion == draws[position][side]
       proof a_final_leaves_its_winner(@shape, draws[position], side, shape)
-      prove can_end(@shape, draws[position], side, no_results)
-      prove expected.has([champion])
       if slots[champion] == 0 {
         champions.push(champion)
         slots[champion] = u8(champions.size)
@@ -322,15 +312,12 @@ fn Stage.after_final(self, shape: Shape, chances: WinChances) -> Stage {
 
   spec listed = draws_in(champions, 1, champions.size)
   prove every at, team in champions { listed[at] == [team] }
-  prove is_within(listed, expected)
   prove every draw in draws, ending in 0..2 {
     listed.has(draw_after(@shape, draw, ending, shape))
   } by {
     a_final_leaves_its_winner(@shape, draw, ending, shape)
-    prove champions.has(draw[ending])
   }
 
-  prove is_within(expected, listed)
   Stage(shape, copy totals[1..][..champions.size], champions)
 }
 
@@ -370,7 +357,6 @@ fn Stage.after_semifinals(self, shape: Shape, chances: WinChances) -> Stage {
       proof semifinals_leave_their_winners(@shape, draws[position], upsets, shape)
       prove final == [min(a, b), max(a, b)]
       prove can_end(@shape, draws[position], upsets, no_results)
-      prove expected.has(final)
       var slot = slots[a][b]
       if slot == 0 {
         count += 1
@@ -387,16 +373,11 @@ fn Stage.after_semifinals(self, shape: Shape, chances: WinChances) -> Stage {
   finalists.reserve_exact(2 * Int(count) + lanes)
   for at, teams in finals[1..][..count] {
     invariant finalists.size == 2 * at
-    invariant every n in 0..at {
-      finalists[2 * n] == listed[n][0] and finalists[2 * n + 1] == listed[n][1]
-    }
 
     finalists.extend(teams)
   }
 
   prove every n, draw in draws_in(finalists, 2, count) { draw == listed[n] }
-  prove draws_in(finalists, 2, count) == listed
-  prove is_within(expected, listed)
   Stage(shape, copy totals[1..][..count], finalists)
 }
 
@@ -437,12 +418,9 @@ simd fn Stage.after_quarterfinals(self, shape: Shape, chances: WinChances) -> St
       endings.draw(k) == draw_after(@shape, draws[position], k, shape)
     } by {
       quarterfinals.the_winners_survive(@shape, draws[position], teams, k)
-      unfold draw_after(@shape, draws[position], k, shape)
     }
 
-    prove every k in 0..lanes { expected.has(endings.draw(k)) } by {
-      prove can_end(@shape, draws[position], k, no_results)
-    }
+    prove every k in 0..lanes { expected.has(endings.draw(k)) }
 
     var onward = [chance; lanes]
     for game in 0..4 {
@@ -470,7 +448,6 @@ simd fn Stage.after_quarterfinals(self, shape: Shape, chances: WinChances) -> St
   spec longer = next_seats
   spec all = draws_in(longer, 4, count)
   prove has_number(all, number_of(draw_after(@shape, draws[0], 0, shape)))
-  prove every draw in expected { has_number(all, number_of(draw)) and draw.size == 4 }
   proof if rules.are_decided_by_teams(expected) { one_of_each_number_is_all(all, expected) }
   next_seats.truncate(4 * Int(count))
   proof later_seats_are_ignored(next_seats, longer, 4, count)
@@ -500,10 +477,6 @@ inline fn merge(
   spec var listed = before
   for k in 0..lanes {
     invariant added <= k and listed.size == known + added
-    invariant every at in 0..known { listed[at] == before[at] }
-    invariant every at in 0..added {
-      listed[known + at] == [room[4 * at], room[4 * at + 1], room[4 * at + 2], room[4 * at + 3]]
-    }
 
     invariant finds_by_number(positions, listed) and has_merged(before, endings, k, listed)
 
@@ -517,11 +490,8 @@ inline fn merge(
     totals[position] += onward[k]
   }
 
-  prove every at, draw in draws_in(seats, 4, known + added) { draw == listed[at] } by {
-    cases at < known
-  }
+  prove every at, draw in draws_in(seats, 4, known + added) { draw == listed[at] }
 
-  prove draws_in(seats, 4, known + added) == listed
   u16(known + added)
 }
 
@@ -542,9 +512,7 @@ simd fn Stage.after_any_round(self, shape: Shape, chances: WinChances, results: 
   for position, chance in @chances {
     spec listed = draws_in(seats, shape.entrants(), totals.size)
 
-    invariant seats.size == totals.size * shape.entrants() and (position == 0 or totals.size > 0)
     invariant finds_by_row(positions, listed) and is_within(listed, expected)
-    invariant every n in 0..position { has_draws_after(listed, @shape, draws[n], shape, results) }
 
     @list_endings(edit endings, position, chance, chances, results)
     row = @row(position)
@@ -562,7 +530,6 @@ simd fn Stage.after_any_round(self, shape: Shape, chances: WinChances, results: 
       spec by_hand = draw_after(@shape, draws[position], ending.upsets, shape)
       proof pairing.a_round_follows_the_rules(@shape, draws[position], row, ending.upsets, shape)
       prove pairing.starts_with(draw, by_hand)
-      prove expected.has(by_hand)
 
       // One draw's endings all leave different teams, so there's nothing to merge.
       at = if @chances.size == 1 { totals.size } else { positions.get_or_insert(draw, totals.size) }
@@ -580,7 +547,6 @@ simd fn Stage.after_any_round(self, shape: Shape, chances: WinChances, results: 
     }
   }
 
-  prove is_within(expected, draws_in(seats, shape.entrants(), totals.size))
   Stage(shape, totals, seats)
 }
 
@@ -601,10 +567,7 @@ inline fn Stage.list_endings(
 
   endings.clear()
   endings.push(Ending { upsets: 0, chance })
-  prove endings[0].upsets == 0
   for game in 0..@shape.games {
-    invariant are_the_endings(endings, @shape, @draws()[position], game, results)
-
     spec before = endings
     play(edit endings, @game(position, game), u8(1) << game, chances, results)
     proof one_more_game(before, endings, @shape, @draws()[position], game, results)

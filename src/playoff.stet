@@ -164,7 +164,6 @@ pub fn Playoff.enter_all(edit self, wins: [Win]) -> List<Refused> {
   loop {
     invariant every win in wins { @has(win) or waiting.has(win) }
     invariant every win in waiting { wins.has(win) }
-    invariant @has_only_added(old @results, wins)
 
     var refused = List<Refused>()
     for done, win in waiting {
@@ -174,7 +173,6 @@ pub fn Playoff.enter_all(edit self, wins: [Win]) -> List<Refused> {
       }
 
       invariant every each in refused { wins.has(each.win) }
-      invariant refused.size <= done and @has_only_added(old @results, wins)
       invariant refused.size < done or every each in refused { not @can_take(each.win) }
 
       @enter(win) catch refusal { refused.push(Refused { win, refusal }) }

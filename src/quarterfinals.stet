@@ -174,9 +174,5 @@ pub inline fn endings(teams: Teams, is_reseeded: Bool) -> Endings {
     a_lane_follows_the_rules(next, four_winners(teams, k), lane(fixed, k), lane(seeds, k))
   }
 
-  prove every k in 0..lanes { found.numbers[k] == number_of(lane(lines, k)) } by {
-    unfold number_of(lane(lines, k))
-  }
-
   found
 }

@@ -145,7 +145,6 @@ proof fn every_draw_goes_on(
   prove can_end(shape, draw, ending, results)
   every_draw_is_seated(schedule, results, round)
   each_survivor_has_one_seat(shape, draw, ending, shape_of(schedule, round + 1))
-  unfold possible_draws(schedule, results, round + 1)
 }
 
 pub proof fn every_round_has_a_draw(schedule: Schedule, results: Results, round: Int) {
@@ -153,9 +152,7 @@ pub proof fn every_round_has_a_draw(schedule: Schedule, results: Results, round:
   decreases round
   claim possible_draws(schedule, results, round).size > 0
 
-  if round == 0 {
-    unfold possible_draws(schedule, results, 0)
-  } else {
+  if round > 0 {
     every_round_has_a_draw(schedule, results, round - 1)
     every_draw_goes_on(
       schedule,
@@ -196,12 +193,6 @@ proof fn nobody_comes_back(
       each_survivor_has_one_seat(shape, draw, ending, next)
     }
 
-    prove if may_play(schedule, results, later, a, b) {
-      may_play(schedule, results, later - 1, a, b)
-    } by {
-      unfold possible_draws(schedule, results, later)
-    }
-
     if always_play(schedule, results, later, a, b) {
       prove every draw in draws { draw.has(a) and draw.has(b) } by {
         every_draw_goes_on(schedule, results, later - 1, draw, a)
@@ -231,12 +222,6 @@ proof fn one_team_goes_on(
   }
 
   each_survivor_has_one_seat(shape, draw, ending, next)
-  prove every game in 0..shape.games {
-    loses(shape, draw, ending, host(shape, draw, game)) == is_upset(ending, game)
-      and loses(shape, draw, ending, visitor(shape, draw, game)) != is_upset(ending, game)
-      and draw.has(host(shape, draw, game))
-      and draw.has(visitor(shape, draw, game))
-  }
 }
 
 proof fn the_winner_goes_on(schedule: Schedule, results: Results, round: Int, a: Team, b: Team) {
@@ -258,8 +243,6 @@ proof fn the_winner_goes_on(schedule: Schedule, results: Results, round: Int, a:
   } by {
     one_team_goes_on(shape, draw, ending, next, results, a, b)
   }
-
-  unfold possible_draws(schedule, results, round + 1)
 }
 
 proof fn those_who_meet_have_seats(
@@ -278,15 +261,8 @@ proof fn those_who_meet_have_seats(
     may_meet(schedule, results, round, a, b) and always_play(schedule, results, round, a, b)
   }
 
-  spec draws = possible_draws(schedule, results, round)
   every_draw_is_seated(schedule, results, round)
   every_round_has_a_draw(schedule, results, round)
-  prove draws.has(draws[0])
-  prove every draw in draws {
-    if has_game(shape_of(schedule, round), draw, min(a, b), max(a, b)) {
-      a != b and draw.has(a) and draw.has(b)
-    }
-  }
 }
 
 // A game that's certain in one round is impossible in all the others.
@@ -304,7 +280,6 @@ pub proof fn a_sure_game_has_one_round(
   claim may_meet(schedule, results, other, a, b) == (other == round)
 
   those_who_meet_have_seats(schedule, results, round, a, b)
-  those_who_meet_have_seats(schedule, results, other, a, b)
   if other > round {
     the_winner_goes_on(schedule, results, round, a, b)
     nobody_comes_back(schedule, results, round + 1, other, a, b)
@@ -378,8 +353,6 @@ proof fn a_team_loses_once(
   claim other == winner
 
   those_who_meet_have_seats(schedule, results, round, winner, loser)
-  those_who_meet_have_seats(schedule, results, other_round, other, loser)
-  every_round_has_a_draw(schedule, results, round)
   every_draw_is_seated(schedule, results, round)
   spec draw = possible_draws(schedule, results, round)[0]
   prove has_game(shape_of(schedule, round), draw, min(winner, loser), max(winner, loser))
@@ -395,7 +368,6 @@ proof fn a_team_loses_once(
   if other_round > round {
     nobody_comes_back(schedule, results, round + 1, other_round, loser, loser)
     every_draw_goes_on(schedule, results, round, draw, loser)
-    prove worst_draw(schedule, results, round, draw, loser).has(loser)
   }
 }
 
@@ -419,7 +391,6 @@ proof fn a_result_only_removes_draws(
   }
 
   unfold possible_draws(schedule, before, round)
-  unfold possible_draws(schedule, after, round)
   if round > 0 {
     a_result_only_removes_draws(schedule, before, after, winner, loser, round - 1)
     spec (shape, next) = (shape_of(schedule, round - 1), shape_of(schedule, round))
@@ -439,8 +410,6 @@ proof fn a_result_only_removes_draws(
       prove every draw in had, ending in 0..256 {
         if can_end(shape, draw, ending, before) { can_end(shape, draw, ending, after) }
       }
-
-      fewer_endings_give_fewer_draws(shape, had, before, has, after, next)
     }
   }
 }
@@ -493,7 +462,6 @@ pub proof fn a_result_changes_only_later_rounds(
     }
   }
 
-  prove before[loser] is none
   those_who_meet_have_seats(schedule, before, round, winner, loser)
   prove every earlier in 0..round { not may_meet(schedule, before, earlier, winner, loser) } by {
     a_sure_game_has_one_round(schedule, before, round, earlier, winner, loser)
@@ -510,6 +478,4 @@ pub proof fn a_result_changes_only_later_rounds(
   } by {
     a_result_only_removes_draws(schedule, before, after, winner, loser, sure)
   }
-
-  prove rules.is_sure_game(schedule, after, winner, loser)
 }

@@ -29,19 +29,6 @@ proof fn the_matchups_are_told(
 
   spec topic = topic_of(:matchups, stage, [0; max_teams])
   claim topic.is_told_by(draft.findings())
-
-  prove topic.agrees_with(draft.findings())
-  prove every a in 0..256, b in 0..256 {
-    topic.verdict(a, b) == :impossible or topic.mentions(draft.findings(), a, b)
-  } by {
-    prove every draw in stage.draws() {
-      if rules.has_game(stage.shape, draw, a, b) { a < b < teams }
-    }
-
-    prove a < b < teams
-    prove draft.has_pair(games, a * max_teams + b)
-    prove games.verdict_on_pair(a * max_teams + b) == topic.verdict(a, b)
-  }
 }
 
 spec fn is_hosting_of(games: GameOdds, found: Finding) -> Bool {
@@ -75,15 +62,7 @@ proof fn the_cities_are_told(draft: Draft, games: GameOdds, stage: Stage, map: C
   prove every city in 0..256, count in 1..256 {
     topic.verdict(city, count) == :impossible or topic.mentions(draft.findings(), city, count)
   } by {
-    prove city < map.home_count and count <= 8
     prove draft.has_city(games, city, 256)
-    spec listed = max(count, min(Int(games.fewest[city]), 8))
-    prove games.hosting(u8(city), count).verdict == topic.verdict(city, count)
-    prove draft.findings().has(Finding {
-      verdict: games.hosting(u8(city), listed).verdict,
-      subject: city,
-      detail: listed,
-    })
   }
 }
 
@@ -107,29 +86,9 @@ spec fn fill_their_places(keys: [Int]) -> Bool {
     }
 }
 
-proof fn a_greater_key_comes_first(keys: [Int], greater: Int, less: Int) {
-  require greater > less
-  claim keys.count(key => key > greater) + Int(keys.has(greater)) <= keys.count(key => key > less)
-}
-
 proof fn each_key_has_its_own_place(keys: [Int]) {
   require every a in 0..keys.size, b in 0..a { keys[a] != keys[b] }
   claim fill_their_places(keys)
-
-  prove every at in 0..keys.size { 0 <= place_of(keys, at) < keys.size } by {
-    unfold place_of(keys, at)
-    a_greater_key_comes_first(keys, keys[at], keys[at] - 1)
-  }
-
-  prove every a in 0..keys.size, b in 0..a { place_of(keys, a) != place_of(keys, b) } by {
-    unfold place_of(keys, a)
-    unfold place_of(keys, b)
-    if keys[a] > keys[b] {
-      a_greater_key_comes_first(keys, keys[a], keys[b])
-    } else {
-      a_greater_key_comes_first(keys, keys[b], keys[a])
-    }
-  }
 
   pigeonhole_in_range(range_list(0, keys.size), at => place_of(keys, at), 0, keys.size)
 }
@@ -138,11 +97,6 @@ proof fn placing_keeps_the_findings(entries: [Entry], keys: [Int], placed: [Entr
   require keys.size == entries.size, placed.size == entries.size, fill_their_places(keys)
   require every at, entry in entries { identical(placed[place_of(keys, at)], entry) }
   claim are_the_same(findings_in(placed), findings_in(entries))
-
-  prove every at, found in findings_in(entries) { findings_in(placed)[place_of(keys, at)] == found }
-  prove every place, found in findings_in(placed) { findings_in(entries).has(found) } by {
-    prove any at in 0..keys.size { place_of(keys, at) == place }
-  }
 }
 
 proof fn the_same_draws_have_the_same_verdicts(a: Topic, b: Topic, findings: [Finding]) {
@@ -150,14 +104,6 @@ proof fn the_same_draws_have_the_same_verdicts(a: Topic, b: Topic, findings: [Fi
   require a.kind == b.kind or (a.kind == :byes and b.kind == :champions)
   require a.kind != :cities or a.homes == b.homes
   claim b.is_told_by(findings)
-
-  prove every found in findings {
-    a.verdict(found.subject, found.detail) == b.verdict(found.subject, found.detail)
-  }
-
-  prove every subject in 0..256, detail in 0..256 {
-    a.verdict(subject, detail) == b.verdict(subject, detail)
-  }
 }
 
 proof fn the_last_section_is_true(
@@ -196,9 +142,7 @@ proof fn the_last_section_is_true(
     homes: map.homes_in(round),
   }
 
-  prove topic.is_told_by(found.findings_of(section))
   the_same_draws_have_the_same_verdicts(topic, by_rules, found.findings_of(section))
-  unfold is_true(found.findings_of(section), section.kind, round, schedule, under_way.results, map)
 }
 
 proof fn a_section_stays_true(
@@ -217,16 +161,8 @@ proof fn a_section_stays_true(
 
   claim is_true(findings, kind, round, schedule, after, map)
 
-  spec topic = Topic {
-    kind,
-    shape: rules.shape_of(schedule, round),
-    draws: had,
-    homes: map.homes_in(round),
-  }
-
   unfold is_true(findings, kind, round, schedule, before, map)
   unfold is_true(findings, kind, round, schedule, after, map)
-  the_same_draws_have_the_same_verdicts(topic, Topic { ..topic, draws: has }, findings)
 }
 
 // A result leaves the sections of its own round and the earlier ones as right as they were.

@@ -4,19 +4,12 @@ part of outcomes
 proof fn later_seats_are_ignored(seats: [Team], longer: [Team], entrants: Int, count: Int) {
   require entrants >= 0, count >= 0, count * entrants <= seats.size, seats.is_prefix_of(longer)
   claim draws_in(longer, entrants, count) == draws_in(seats, entrants, count)
-
-  prove every n in 0..count {
-    draws_in(longer, entrants, count)[n] == draws_in(seats, entrants, count)[n]
-  } by {
-    prove (n + 1) * entrants <= count * entrants
-  }
 }
 
 proof fn a_final_leaves_its_winner(shape: Shape, draw: [Team], ending: Int, next: Shape) {
   require shape.byes == 0, shape.games == 1, draw.size == 2, 0 <= ending < 2, next.entrants() == 1
   claim draw_after(shape, draw, ending, next) == [draw[ending]]
 
-  unfold draw_after(shape, draw, ending, next)
   prove rules.survivors(shape, draw, ending) == [draw[ending]]
 }
 
@@ -28,11 +21,7 @@ proof fn semifinals_leave_their_winners(shape: Shape, draw: [Team], ending: Int,
   spec b = draw[2 + (ending >> 1)]
   claim draw_after(shape, draw, ending, next) == [min(a, b), max(a, b)]
 
-  unfold draw_after(shape, draw, ending, next)
   prove rules.survivors(shape, draw, ending) == [a, b]
-  spec lines: List<Team> = [min(a, b), max(a, b)]
-  prove is_permutation(rules.survivors(shape, draw, ending), lines)
-  prove rules.survivors(shape, draw, ending).sorted() == lines
 }
 
 // Whether these are the finals that have been listed, and two teams only have a slot if theirs is.
@@ -88,11 +77,6 @@ proof fn one_of_each_number_is_all(listed: [Draw], expected: [Draw]) {
 proof fn seats_make_a_draw(seats: [Team], draw: [Team], count: Int) {
   require count >= 0, seats.size == count * draw.size
   claim draws_in(seats + draw, draw.size, count + 1) == draws_in(seats, draw.size, count) + [draw]
-
-  later_seats_are_ignored(seats, seats + draw, draw.size, count)
-  spec longer = draws_in(seats + draw, draw.size, count + 1)
-  prove longer[count] == draw
-  prove every n in 0..count { longer[n] == draws_in(seats + draw, draw.size, count)[n] }
 }
 
 // Whether each row that has been reached has the position of its draw.
@@ -201,10 +185,6 @@ proof fn no_result_matters(shape: Shape, draws: [Draw], next: Shape, results: Re
   spec expected = draws_after(shape, draws, next, results)
   claim are_same(open, expected)
   claim rules.are_decided_by_teams(open) == rules.are_decided_by_teams(expected)
-
-  entered.fewer_endings_give_fewer_draws(shape, draws, no_results, draws, results, next)
-  entered.fewer_endings_give_fewer_draws(shape, draws, results, draws, no_results, next)
-  the_same_draws_are_decided(open, expected)
 }
 
 proof fn the_rules_go_on_from(draws: [Draw], schedule: Schedule, results: Results, round: Int) {
@@ -217,11 +197,7 @@ proof fn the_rules_go_on_from(draws: [Draw], schedule: Schedule, results: Result
   claim are_same(later, expected) and entered.agree_on_results(shape, draws, results)
   claim rules.are_decided_by_teams(later) == rules.are_decided_by_teams(expected)
 
-  spec (earlier, next) =
-    (rules.possible_draws(schedule, results, round - 1), rules.shape_of(schedule, round))
   unfold rules.possible_draws(schedule, results, round)
   entered.any_draw_shows_a_result(schedule, results, round - 1)
-  entered.fewer_endings_give_fewer_draws(shape, draws, results, earlier, results, next)
-  entered.fewer_endings_give_fewer_draws(shape, earlier, results, draws, results, next)
   the_same_draws_are_decided(later, expected)
 }

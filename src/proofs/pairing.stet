@@ -12,25 +12,6 @@ spec fn is_lineup(row: Row, teams: [Team]) -> Bool {
 
 proof fn copies_are_counted(row: Row, value: u8) {
   claim rows.copies(row, value) == row.count_of(value)
-
-  prove row[..] == [
-    row[0],
-    row[1],
-    row[2],
-    row[3],
-    row[4],
-    row[5],
-    row[6],
-    row[7],
-    row[8],
-    row[9],
-    row[10],
-    row[11],
-    row[12],
-    row[13],
-    row[14],
-    row[15],
-  ]
 }
 
 spec fn padded(teams: [Team]) -> List<u8> {
@@ -44,15 +25,9 @@ proof fn the_network_reseeds(row: Row, teams: [Team]) {
   spec in_order = rows.sort(row)
   prove every value: u8 { in_order.count_of(value) == row.count_of(value) } by {
     copies_are_counted(row, value)
-    copies_are_counted(in_order, value)
   }
 
-  prove is_permutation(in_order[..], row[..])
   prove row[..] == padded(teams)
-  permutation_map(teams.sorted(), teams, team => u8(team))
-  prove is_permutation(padded(teams.sorted()), padded(teams))
-  prove is_permutation(in_order[..], padded(teams.sorted()))
-  prove padded(teams.sorted()).is_sorted()
   permutation_sorted(in_order[..], padded(teams.sorted()), (a, b) => a < b)
 }
 
@@ -86,15 +61,11 @@ pub proof fn a_round_follows_the_rules(
   )
 
   spec lineup = Squeezer(shape).survivors(row, upsets)
-  squeezing_keeps_the_survivors(shape, row, upsets, 0)
   prove every line in 0..shape.survivors() {
     lineup[line] == rules.survivor(shape, draw, upsets, line)
-  } by {
-    squeezing_keeps_the_survivors(shape, row, upsets, line - shape.byes)
   }
 
   pairing_follows_the_rules(next, lineup, rules.survivors(shape, draw, upsets))
-  unfold rules.draw_after(shape, draw, upsets, next)
 }
 
 pub proof fn the_first_round_follows_the_rules(shape: Shape) {
@@ -102,5 +73,4 @@ pub proof fn the_first_round_follows_the_rules(shape: Shape) {
   claim starts_with(Pairer(shape).draw(first_lineup(shape.entrants())), rules.paired(shape, teams))
 
   pairing_follows_the_rules(shape, first_lineup(shape.entrants()), teams)
-  prove teams.sorted() == teams
 }

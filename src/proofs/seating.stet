@@ -30,12 +30,8 @@ pub proof fn everyone_starts(schedule: Schedule, results: Results, draw: Draw) {
   claim is_seated(schedule[0], draw)
   claim every team: Team { draw.has(team) == (team < schedule[0].entrants()) }
 
-  unfold possible_draws(schedule, results, 0)
   spec teams = rules.everyone(schedule[0].entrants())
   pairing_keeps_the_teams(schedule[0], teams)
-  prove every team: Team {
-    if team < teams.size { teams[team] == team }
-  }
 }
 
 // The next round has one seat for each team that had one and didn't lose, and no others.
@@ -50,8 +46,6 @@ pub proof fn each_survivor_has_one_seat(shape: Shape, draw: [Team], ending: Int,
 
   spec lineup = survivors(shape, draw, ending)
   only_losers_leave(shape, draw, ending)
-  unfold draw_after(shape, draw, ending, next)
-  prove has_no_repeats(lineup.sorted())
   pairing_keeps_the_teams(next, if next.is_reseeded { lineup.sorted() } else { lineup })
 }
 
@@ -89,11 +83,6 @@ pub spec fn are_seated(shape: Shape, draws: [Draw], teams: Int) -> Bool {
   }
 }
 
-// The line that a seat's team has in the next round, if it gets there.
-spec fn line_after(shape: Shape, seat: Int) -> Int {
-  if seat < shape.byes { seat } else { shape.byes + (seat - shape.byes) / 2 }
-}
-
 spec fn seat_of_survivor(shape: Shape, ending: Int, line: Int) -> Int {
   if line < shape.byes {
     line
@@ -111,41 +100,12 @@ proof fn only_losers_leave(shape: Shape, draw: [Team], ending: Int) {
     lineup.has(team) == (draw.has(team) and not loses(shape, draw, ending, team))
   }
 
-  prove every line, team in lineup { team == draw[seat_of_survivor(shape, ending, line)] }
   prove every team in lineup { draw.has(team) and not loses(shape, draw, ending, team) }
-  prove every seat, team in draw {
-    loses(shape, draw, ending, team) or lineup[line_after(shape, seat)] == team
-  } by {
-    spec game = (seat - shape.byes) / 2
-    prove seat < shape.byes or team == host(shape, draw, game) or team == visitor(shape, draw, game)
-  }
-}
-
-// The line that a seat is filled from.
-spec fn source(shape: Shape, lines: [Team], seat: Int) -> Int {
-  if seat < shape.byes { return seat }
-
-  top = line_after(shape, seat)
-  bottom = shape.byes + shape.entrants() - 1 - top
-  if ((seat - shape.byes) % 2 == 0) == (rules.team_at(lines, top) <= rules.team_at(lines, bottom)) {
-    top
-  } else {
-    bottom
-  }
 }
 
 // The better of the two lines that meet.
 spec fn top_line(shape: Shape, line: Int) -> Int {
   if line < shape.survivors() { line } else { shape.byes + shape.entrants() - 1 - line }
-}
-
-proof fn seats_come_from_lines(shape: Shape, lines: [Team]) {
-  require lines.size == shape.entrants()
-  claim every seat, team in paired(shape, lines) {
-    0 <= source(shape, lines, seat) < lines.size
-      and team == lines[source(shape, lines, seat)]
-      and top_line(shape, source(shape, lines, seat)) == line_after(shape, seat)
-  }
 }
 
 proof fn pairing_keeps_the_teams(shape: Shape, lines: [Team]) {
@@ -155,9 +115,6 @@ proof fn pairing_keeps_the_teams(shape: Shape, lines: [Team]) {
   claim is_seated(shape, draw)
   claim every team: Team { draw.has(team) == lines.has(team) }
 
-  seats_come_from_lines(shape, lines)
-  prove every a in 0..draw.size, b in 0..a { source(shape, lines, a) != source(shape, lines, b) }
-  prove has_no_repeats(draw)
   prove every line, team in lines { draw.has(team) } by {
     spec seat = 2 * top_line(shape, line) - shape.byes
     prove if line < shape.byes {
@@ -194,11 +151,7 @@ proof fn a_round_keeps_lines(schedule: Schedule, round: Int, lines: [Team], endi
 
   claim has_fixed_lines(schedule, round + 1, survivors(shape, paired(shape, lines), ending))
 
-  seats_come_from_lines(shape, lines)
   spec draw = paired(shape, lines)
-  prove every seat, team in draw {
-    fixed_line(schedule, round + 1, team) == line_after(shape, seat)
-  }
 
   prove every line, team in survivors(shape, draw, ending) {
     team == draw[seat_of_survivor(shape, ending, line)]
@@ -219,8 +172,6 @@ proof fn a_fixed_bracket_keeps_lines(schedule: Schedule, results: Results, round
     spec teams = rules.everyone(shape.entrants())
     prove every ending in 0..256 {
       has_fixed_lines(schedule, 1, survivors(shape, paired(shape, teams), ending))
-    } by {
-      a_round_keeps_lines(schedule, 0, teams, ending)
     }
   } else {
     a_fixed_bracket_keeps_lines(schedule, results, round - 1)
@@ -236,7 +187,6 @@ proof fn a_fixed_bracket_keeps_lines(schedule: Schedule, results: Results, round
         survivors(shape, draw_after(before, draw, first, shape), ending),
       )
     } by {
-      unfold draw_after(before, draw, first, shape)
       a_round_keeps_lines(schedule, round, survivors(before, draw, first), ending)
     }
   }
@@ -258,7 +208,6 @@ proof fn the_same_survivors_have_the_same_draw(
   claim rules.drawn(shape, a) == rules.drawn(shape, b)
 
   spec (x, y) = if shape.is_reseeded { (a.sorted(), b.sorted()) } else { (a.list(), b.list()) }
-  prove has_no_repeats(x) and has_no_repeats(y)
   prove paired(shape, x) == rules.drawn(shape, a) and paired(shape, y) == rules.drawn(shape, b)
   the_same_seats_come_from_the_same_teams(shape, x, y)
   if shape.is_reseeded { same_members_sorted(x, y, (p, q) => p < q) } else { prove a == b }
@@ -271,9 +220,6 @@ proof fn the_same_seats_come_from_the_same_teams(shape: Shape, a: [Team], b: [Te
 
   pairing_keeps_the_teams(shape, a)
   pairing_keeps_the_teams(shape, b)
-  prove every team: Team { paired(shape, a).has(team) == paired(shape, b).has(team) } by {
-    permutation_count_of(paired(shape, a), paired(shape, b), team)
-  }
 }
 
 // Endings that leave the same teams lead to the same draw, if it's reseeded or no round has been.
@@ -291,8 +237,6 @@ pub proof fn the_teams_decide_the_draw(schedule: Schedule, results: Results, rou
       draw_after(before, a, i, shape) == draw_after(before, b, j, shape)
     }
   } by {
-    unfold draw_after(before, a, i, shape)
-    unfold draw_after(before, b, j, shape)
     only_losers_leave(before, a, i)
     only_losers_leave(before, b, j)
     the_same_survivors_have_the_same_draw(
@@ -302,6 +246,4 @@ pub proof fn the_teams_decide_the_draw(schedule: Schedule, results: Results, rou
       survivors(before, b, j),
     )
   }
-
-  unfold possible_draws(schedule, results, round)
 }
