@@ -1,5 +1,5 @@
 // Lists what a report has to say, with the likeliest first. Ties are in the order of seeds.
-part proofs/forecast
+part verdicts, proofs/forecast
 
 import masks
 import ./cities { CityMap }
@@ -19,57 +19,6 @@ pub type Kind = matchups | byes | cities | champions
 // - In byes and champions, the subject is a team.
 pub data Entry { chance: F64, verdict: Verdict, subject: u8, detail: u8 }
 
-// An entry without its chance.
-pub spec data Finding { verdict: Verdict, subject: Int, detail: Int }
-
-pub spec fn findings_in(entries: [Entry]) -> List<Finding> {
-  entries.map(entry => Finding {
-    verdict: entry.verdict,
-    subject: entry.subject,
-    detail: entry.detail,
-  })
-}
-
-// What a section is about. `homes` says where each team would host.
-pub spec data Topic { kind: Kind, shape: Shape, draws: List<Draw>, homes: [u8; max_teams] }
-
-// What the rules say of an entry with these numbers.
-pub spec fn Topic.verdict(self, subject: Int, detail: Int) -> Verdict {
-  event: rules.Event = match @kind {
-    :matchups => :matchup(subject, detail)
-    :byes | :champions => :bye(subject)
-    :cities => :hosting(subject, detail, @homes)
-  }
-
-  verdict_on(event, @shape, @draws)
-}
-
-pub spec fn Topic.agrees_with(self, findings: [Finding]) -> Bool {
-  every found in findings { found.verdict == @verdict(found.subject, found.detail) }
-}
-
-// A city that's certain of several games needs no entries for fewer.
-pub spec fn Topic.mentions(self, findings: [Finding], subject: Int, detail: Int) -> Bool {
-  any found in findings {
-    found.subject == subject and match @kind {
-      :matchups => found.detail == detail
-      :byes | :champions => true
-      :cities => found.detail == detail or (found.detail > detail and found.verdict == :certain)
-    }
-  }
-}
-
-// Whether each verdict is the rules' own, and all that's left out is impossible.
-pub spec fn Topic.is_told_by(self, findings: [Finding]) -> Bool {
-  @agrees_with(findings) and every subject in 0..256, detail in Int(@kind == :cities)..256 {
-    @verdict(subject, detail) == :impossible or @mentions(findings, subject, detail)
-  }
-}
-
-spec fn topic_of(kind: Kind, stage: Stage, homes: [u8; max_teams]) -> Topic {
-  Topic { kind, shape: stage.shape, draws: stage.draws(), homes }
-}
-
 // The champions are in the round after the last.
 pub data Section { kind: Kind, round: Size, start: Size, end: Size }
 
@@ -80,70 +29,6 @@ pub type Forecast {
 }
   claim every section in @sections { section.start <= section.end <= @entries.size }
   claim every a in 0..@sections.size, b in 0..a { @sections[b].end <= @sections[a].end }
-
-pub spec fn Forecast.findings_of(self, section: Section) -> List<Finding> {
-  if section.start <= section.end <= @entries.size {
-    findings_in(@entries[section.start..section.end])
-  } else {
-    []
-  }
-}
-
-// Whether a section says just what the rules and the results do. Win chances have no part in it.
-pub spec fn is_true(
-  findings: [Finding],
-  kind: Kind,
-  round: Int,
-  schedule: Schedule,
-  results: Results,
-  map: CityMap,
-) -> Bool {
-  opaque
-
-  draws = rules.possible_draws(schedule, results, round)
-  Topic {
-    kind,
-    shape: rules.shape_of(schedule, round),
-    draws,
-    homes: map.homes_in(round),
-  }.is_told_by(findings)
-}
-
-pub spec fn is_needed(kind: Kind, round: Int, schedule: Schedule) -> Bool {
-  match kind {
-    :matchups | :cities => round < schedule.size
-    :byes => round < schedule.size and rules.shape_of(schedule, round).byes > 0
-    :champions => round == schedule.size
-  }
-}
-
-pub spec fn Forecast.has_section(self, kind: Kind, round: Int) -> Bool {
-  any section in @sections { section.kind == kind and section.round == round }
-}
-
-// Whether the rounds before `end` have all of their sections, and each of those is true.
-pub spec fn Forecast.is_right_before(self, end: Int, under_way: Playoff, map: CityMap) -> Bool {
-  schedule = under_way.bracket.schedule
-  (every section in @sections {
-    section.round >= end
-      or is_true(
-        @findings_of(section),
-        section.kind,
-        section.round,
-        schedule,
-        under_way.results,
-        map,
-      )
-  })
-    and every round in 0..end, kind in Kind.all {
-      if is_needed(kind, round, schedule) { @has_section(kind, round) }
-    }
-}
-
-pub spec fn Forecast.is_right(self, under_way: Playoff, map: CityMap) -> Bool {
-  end = under_way.bracket.schedule.size + 1
-  @is_right_before(end, under_way, map) and every section in @sections { section.round < end }
-}
 
 const max_pairs = max_teams * (max_teams - 1) / 2
 
@@ -181,26 +66,14 @@ pub fn Forecast.update(edit self, under_way: Playoff, map: CityMap, first_round:
     games = odds.of_games(stage, map.homes)
     draft.add_matchups(games, teams)
     proof the_matchups_are_told(draft, games, stage, map.homes, teams)
-    spec matchups_draft = draft.findings()
+    spec drafted_matchups = draft.findings()
     @add_section(:matchups, round, edit draft)
-    proof the_last_section_is_true(
-      self,
-      matchups_draft,
-      topic_of(:matchups, stage, [0; max_teams]),
-      under_way,
-      map,
-    )
+    proof the_last_section_is_true(self, drafted_matchups, under_way, map)
     if stage.shape.byes > 0 {
       draft.add_byes(stage, teams)
-      spec byes_draft = draft.findings()
+      spec drafted_byes = draft.findings()
       @add_section(:byes, round, edit draft)
-      proof the_last_section_is_true(
-        self,
-        byes_draft,
-        topic_of(:byes, stage, [0; max_teams]),
-        under_way,
-        map,
-      )
+      proof the_last_section_is_true(self, drafted_byes, under_way, map)
     }
 
     if map.sites[round] is some(site) {
@@ -210,27 +83,15 @@ pub fn Forecast.update(edit self, under_way: Playoff, map: CityMap, first_round:
       proof the_cities_are_told(draft, games, stage, map)
     }
 
-    spec cities_draft = draft.findings()
+    spec drafted_cities = draft.findings()
     @add_section(:cities, round, edit draft)
-    proof the_last_section_is_true(
-      self,
-      cities_draft,
-      topic_of(:cities, stage, map.homes_in(round)),
-      under_way,
-      map,
-    )
+    proof the_last_section_is_true(self, drafted_cities, under_way, map)
   }
 
   draft.add_byes(under_way.stages[title], teams)
-  spec champions_draft = draft.findings()
+  spec drafted_champions = draft.findings()
   @add_section(:champions, title, edit draft)
-  proof the_last_section_is_true(
-    self,
-    champions_draft,
-    topic_of(:byes, under_way.stages[title], [0; max_teams]),
-    under_way,
-    map,
-  )
+  proof the_last_section_is_true(self, drafted_champions, under_way, map)
 }
 
 inline fn Forecast.forget_from(edit self, round: Size) {
@@ -250,8 +111,6 @@ type Draft {
   entries: [Entry; draft_room] = [unused; draft_room],
   size: Size = 0,
 }
-
-spec fn Draft.findings(self) -> List<Finding> { findings_in(@entries.first_items(@size)) }
 
 // An entry that isn't wanted is overwritten by the next, which saves an unpredictable branch.
 inline fn Draft.add(edit self, subject: Int, detail: Int, found: Odds) {
@@ -366,9 +225,9 @@ const group_size = 16
 // Moves a draft's entries here. Each one's place is the number of entries that come before it.
 // Counting those for a group of entries at once has no branches, so it's quicker than a sort.
 simd fn Forecast.add_section(edit self, kind: Kind, round: Size, edit draft: Draft) {
-  spec start = old @entries.size
   claim draft.size == 0
-    and @sections == old @sections + [Section { kind, round, start, end: @entries.size }]
+  claim @sections
+    == old @sections + [Section { kind, round, start: old @entries.size, end: @entries.size }]
   claim every section in old @sections { @findings_of(section) == (old self).findings_of(section) }
 
   // Putting the entries in order loses none, and makes none up.
@@ -384,28 +243,28 @@ simd fn Forecast.add_section(edit self, kind: Kind, round: Size, edit draft: Dra
 
   spec used = keys[..entries.size]
   proof each_key_has_its_own_place(used)
-  offset = @entries.size
+  start = @entries.size
   @entries.grow_by(entries.size, unused)
   for group in 0..entries.size.ceil_div(group_size) {
     invariant every at in 0..start { identical(@entries[at], (old @entries)[at]) }
     invariant every at in 0..min(group * group_size, entries.size) {
-      identical(@entries[offset + place_of(used, at)], entries[at])
+      identical(@entries[start + place_of(used, at)], entries[at])
     }
 
     first = group * group_size
     places = count_greater(keys, entries.size, first)
     for k, entry in entries[first..min(first + group_size, entries.size)] {
       invariant every at in 0..first + k {
-        identical(@entries[offset + place_of(used, at)], entries[at])
+        identical(@entries[start + place_of(used, at)], entries[at])
       }
 
       prove places[k] == place_of(used, first + k)
-      @entries[offset + places[k]] = entry
+      @entries[start + places[k]] = entry
     }
   }
 
-  proof placing_keeps_the_findings(entries, used, @entries[offset..])
-  @sections.push(Section { kind, round, start: offset, end: @entries.size })
+  proof placing_keeps_the_findings(entries, used, @entries[start..])
+  @sections.push(Section { kind, round, start, end: @entries.size })
   draft.size = 0
 }
 

@@ -8,11 +8,11 @@
 part proofs/outcomes
 
 import ./pairing { Game, Pairer, Shape, Squeezer, Team, TeamCount, Upsets, max_teams }
+import ./proofs/entered
+import ./proofs/seating
 import ./quarterfinals { Endings, number_of, sets_of_four }
 import ./rows { Row, lanes }
 import ./rules { Draw, are_same, can_end, draw_after, draws_after, is_within }
-import ./proofs/entered
-import ./proofs/seating
 
 pub type Chance = F64 where 0.0 <= it <= 1.0
 

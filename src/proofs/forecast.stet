@@ -1,6 +1,12 @@
 // Lemmas for what a forecast lists.
 part of forecast
 
+spec fn Draft.findings(self) -> List<Finding> { findings_in(@entries.first_items(@size)) }
+
+spec fn topic_of(kind: Kind, stage: Stage, homes: [u8; max_teams]) -> Topic {
+  Topic { kind, shape: stage.shape, draws: stage.draws(), homes }
+}
+
 spec fn is_matchup_of(games: GameOdds, found: Finding) -> Bool {
   0 <= found.subject < max_teams
     and 0 <= found.detail < max_teams
@@ -109,7 +115,6 @@ proof fn the_same_draws_have_the_same_verdicts(a: Topic, b: Topic, findings: [Fi
 proof fn the_last_section_is_true(
   found: Forecast,
   drafted: [Finding],
-  topic: Topic,
   under_way: Playoff,
   map: CityMap,
 ) {
@@ -117,11 +122,15 @@ proof fn the_last_section_is_true(
 
   spec section = found.sections[found.sections.size - 1]
 
-  require section.round < under_way.stages.size, topic.is_told_by(drafted)
-  require topic.shape == under_way.stages[section.round].shape,
-    topic.draws == under_way.stages[section.round].draws()
-  require topic.kind == section.kind or (topic.kind == :byes and section.kind == :champions)
-  require topic.kind != :cities or topic.homes == map.homes_in(section.round)
+  require section.round < under_way.stages.size
+
+  spec topic = topic_of(
+    if section.kind == :champions { :byes } else { section.kind },
+    under_way.stages[section.round],
+    if section.kind == :cities { map.homes_in(section.round) } else { [0; max_teams] },
+  )
+
+  require topic.is_told_by(drafted)
   require are_the_same(found.findings_of(section), drafted)
 
   claim is_true(

@@ -49,6 +49,7 @@ pub proof fn each_survivor_has_one_seat(shape: Shape, draw: [Team], ending: Int,
   pairing_keeps_the_teams(next, if next.is_reseeded { lineup.sorted() } else { lineup })
 }
 
+// So no draw of any round has an empty seat, or a team in two.
 pub proof fn every_draw_is_seated(schedule: Schedule, results: Results, round: Int) {
   require 0 <= round <= schedule.size
   decreases round

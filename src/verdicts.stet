@@ -1,0 +1,113 @@
+// What it means for a forecast to be right. Nothing here runs.
+part of forecast
+
+// An entry without its chance.
+pub spec data Finding { verdict: Verdict, subject: Int, detail: Int }
+
+pub spec fn findings_in(entries: [Entry]) -> List<Finding> {
+  entries.map(entry => Finding {
+    verdict: entry.verdict,
+    subject: entry.subject,
+    detail: entry.detail,
+  })
+}
+
+// What a section is about. `homes` says where each team would host.
+pub spec data Topic { kind: Kind, shape: Shape, draws: List<Draw>, homes: [u8; max_teams] }
+
+// What the rules say of an entry with these numbers.
+pub spec fn Topic.verdict(self, subject: Int, detail: Int) -> Verdict {
+  event: rules.Event = match @kind {
+    :matchups => :matchup(subject, detail)
+    :byes | :champions => :bye(subject)
+    :cities => :hosting(subject, detail, @homes)
+  }
+
+  verdict_on(event, @shape, @draws)
+}
+
+pub spec fn Topic.agrees_with(self, findings: [Finding]) -> Bool {
+  every found in findings { found.verdict == @verdict(found.subject, found.detail) }
+}
+
+// A city that's certain of several games needs no entries for fewer.
+pub spec fn Topic.mentions(self, findings: [Finding], subject: Int, detail: Int) -> Bool {
+  any found in findings {
+    found.subject == subject and match @kind {
+      :matchups => found.detail == detail
+      :byes | :champions => true
+      :cities => found.detail == detail or (found.detail > detail and found.verdict == :certain)
+    }
+  }
+}
+
+// Whether each verdict is the rules' own, and all that's left out is impossible.
+pub spec fn Topic.is_told_by(self, findings: [Finding]) -> Bool {
+  @agrees_with(findings) and every subject in 0..256, detail in Int(@kind == :cities)..256 {
+    @verdict(subject, detail) == :impossible or @mentions(findings, subject, detail)
+  }
+}
+
+pub spec fn Forecast.findings_of(self, section: Section) -> List<Finding> {
+  if section.start <= section.end <= @entries.size {
+    findings_in(@entries[section.start..section.end])
+  } else {
+    []
+  }
+}
+
+// Whether a section says just what the rules and the results do. Win chances have no part in it.
+pub spec fn is_true(
+  findings: [Finding],
+  kind: Kind,
+  round: Int,
+  schedule: Schedule,
+  results: Results,
+  map: CityMap,
+) -> Bool {
+  opaque
+
+  draws = rules.possible_draws(schedule, results, round)
+  Topic {
+    kind,
+    shape: rules.shape_of(schedule, round),
+    draws,
+    homes: map.homes_in(round),
+  }.is_told_by(findings)
+}
+
+pub spec fn is_needed(kind: Kind, round: Int, schedule: Schedule) -> Bool {
+  match kind {
+    :matchups | :cities => round < schedule.size
+    :byes => round < schedule.size and rules.shape_of(schedule, round).byes > 0
+    :champions => round == schedule.size
+  }
+}
+
+pub spec fn Forecast.has_section(self, kind: Kind, round: Int) -> Bool {
+  any section in @sections { section.kind == kind and section.round == round }
+}
+
+// Whether the rounds before `end` have all of their sections, and each of those is true.
+pub spec fn Forecast.is_right_before(self, end: Int, under_way: Playoff, map: CityMap) -> Bool {
+  schedule = under_way.bracket.schedule
+  (every section in @sections {
+    section.round >= end
+      or is_true(
+        @findings_of(section),
+        section.kind,
+        section.round,
+        schedule,
+        under_way.results,
+        map,
+      )
+  })
+    and every round in 0..end, kind in Kind.all {
+      if is_needed(kind, round, schedule) { @has_section(kind, round) }
+    }
+}
+
+pub spec fn Forecast.is_right(self, under_way: Playoff, map: CityMap) -> Bool {
+  end = under_way.bracket.schedule.size + 1
+  @is_right_before(end, under_way, map) and every section in @sections { section.round < end }
+}
