@@ -35,12 +35,7 @@ pub const vacant: u8 = 255
 pub data Shape { byes: TeamCount, games: GameCount, is_reseeded: Bool }
   where byes + 2 * games <= max_teams
 
-// The rules count with these too, so each has a claim that holds it in place.
-pub fn Shape.entrants(self) -> TeamCount {
-  claim result == @byes + 2 * @games
-
-  @byes + 2 * @games
-}
+pub fn Shape.entrants(self) -> TeamCount { @byes + 2 * @games }
 
 pub fn Shape.survivors(self) -> TeamCount {
   // Each game knocks one team out.

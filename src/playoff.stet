@@ -38,6 +38,8 @@ pub type Playoff {
   claim rules.are_settled(@bracket.schedule, @results)
 
 pub fn Playoff.new(take bracket: Bracket) -> Playoff {
+  claim identical(result.bracket, old bracket) and every winner in result.results { winner is none }
+
   stages = outcomes.enumerate(bracket.schedule, bracket.chances, outcomes.no_results)
   Playoff { bracket, results: outcomes.no_results, stages }
 }
