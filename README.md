@@ -54,16 +54,21 @@ To time it on 2,000 playoffs, each followed to its champion:
     time PROGRAM=$PWD/tmp/odds sh tmp/load/run.sh > /dev/null
 
 ## What's proved, and what's tested
-Proved, for every input:
-- The general code for a round squeezes, reseeds and pairs correctly:
-  - Squeezing keeps each bye and each game's winner, in their order, and nobody else.
-  - Reseeding puts the teams in order, and loses or doubles none.
-  - Pairing gives the byes to the top teams, and seats the rest top against bottom, with the better seed as host.
-- The quarterfinals' own code keeps each game's winner, pairs them as a fixed bracket does, and sorts them with none lost or doubled. Seating the sorted teams is only tested, and so is the code for the semifinals and the final.
-- A matchup's verdict is certain just when it's in every draw that was listed for its round, and impossible just when it's in none, whatever their chances. Listing the draws, and printing the verdict, are only tested.
-- A round's byes pass their check just when they leave at least one game and no odd team over.
-- Entering a result changes nothing if it's refused, and otherwise records that result and no other. Which results are refused is only tested.
+The proofs start from a bracket that has been read, and end at the entries that are handed over for printing. They're stated in terms of src/rules.stet, which says in plain steps how a round is played by hand, and never mentions a chance. That file and src/verdicts.stet are the ones to read to check what they mean.
 
-Tested against a plain version that plays out every history (src/plain.tests): each round's draws and their chances, the odds and verdicts of matchups, byes and cities, and which results are refused. Both reports are compared byte for byte with a plain version's after every result (src/plain_report.tests). Tests also check that each round's chances add up to one within 10⁻¹², that every survivor has exactly one seat, and that win chances never change which draws are listed. test/exact.py compares the built program with a second model, in exact fractions, on brackets of 2 to 16 teams after every result. Reading the file is tested by examples, and its shortcuts are compared with the plain way on generated lines.
+Proved, for every bracket and any results, in any run that doesn't crash:
+- **Draws.** Each round lists every draw that the rules and the results allow, whatever its chance, and no other. That holds for the general code and for the quarterfinals', the semifinals' and the final's own, and again after each result. A round always has a draw, and a full set of seats for each chance.
+- **Seats.** Every team starts with one seat. After that, each team that hasn't lost has exactly one, as a bye or in a game, and nobody else has any. The better seed is the host.
+- **Results.** A result is taken just when its game is in every draw of some round and doesn't have the opposite result. Otherwise it's refused for the right reason, and changes nothing. One that's taken replaces no other. Its winner is in every draw of the next round, and its loser is in no later draw. Of several results that are entered together, each is either taken or handed back as refused.
+- **Verdicts.** A matchup, a bye, a champion or a city's number of games is certain just when it's in every draw of its round, and impossible just when it's in none.
+- **What's listed.** Every report, including those of `--follow`, has each round's sections, and each entry in them has that verdict. Whatever they leave out is impossible, apart from the smaller numbers of games for a city that's certain of more. In the report for people, an entry is labeled `certain` or `impossible` just when that's its verdict.
+- **Byes.** A round's byes pass their check just when they leave at least one game and no odd team over.
 
-Checked on every run: each round is played by the survivors of the one before, and the last leaves one team.
+Only tested:
+- **The chances.** Each round's add up to one within 10⁻¹², from `chance` lines or from strengths. They, the order of the draws, and that no draw is listed twice, are compared with a plain version (src/plain.tests), on 2 to 16 teams. So are the refusals.
+- **Reading** the file and the result lines, by examples. The shortcuts are compared with the plain way on generated lines.
+- **Which teams and sites share a city,** and how it's spelled. The proofs about cities take that as given.
+- **Printing:** the entries' order, names, numbers and winners, all of the CSV's text, and that what's impossible is listed with `--all` and not without. Both reports are compared byte for byte with a plain version's after every result (src/plain_report.tests).
+- **The built program,** which test/exact.py compares with a second model, in exact fractions, on brackets of 2 to 16 teams after every result.
+
+Checked on every run: each round is played by the survivors of the one before, and the last leaves one team. Indexes and counts that the compiler can't prove safe are checked too, so that the program never crashes is only tested.
