@@ -151,7 +151,6 @@ inline fn Draft.add_possible_matchups(edit self, games: GameOdds) {
     var left = games.possible_pairs(first)
     while left != 0 {
       invariant every found in @findings() { is_matchup_of(games, found) }
-      invariant every pair in 0..first { @has_pair(games, pair) }
       invariant every pair in first..first + 64 {
         has_bit(left, pair - first) or @has_pair(games, pair)
       }
@@ -189,7 +188,6 @@ fn Draft.add_cities(edit self, games: GameOdds, map: CityMap) {
   for city in 0..map.home_count {
     for count in max(Int(games.fewest[city]), 1)..max(Int(games.most[city]), 1) + 1 {
       invariant every found in @findings() { is_hosting_of(games, found) }
-      invariant every done in 0..city { @has_city(games, done, 256) }
       invariant @has_city(games, city, count)
 
       @add(city, count, games.hosting(u8(city), count))

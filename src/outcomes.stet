@@ -290,8 +290,6 @@ fn Stage.after_final(self, shape: Shape, chances: WinChances) -> Stage {
   spec draws = @draws()
   spec expected = draws_after(@shape, draws, shape, no_results)
   for position, chance in @chances {
-    invariant every team in champions { expected.has([team]) }
-
     teams = @seats[2 * position..][..2]
     for side in 0..2 {
       invariant every team: Team { slots[team] == 0 or champions.has(team) }
@@ -333,9 +331,6 @@ fn Stage.after_semifinals(self, shape: Shape, chances: WinChances) -> Stage {
   spec var listed = List<Draw>()
   for position, chance in @chances {
     invariant holds_finals(finals, count, slots, listed) and is_within(listed, expected)
-    invariant every n in 0..position, ending in 0..4 {
-      listed.has(draw_after(@shape, draws[n], ending, shape))
-    }
 
     teams = seats[4 * position..][..4]
     halfway = [chance * chances[teams[0]][teams[1]], chance * chances[teams[1]][teams[0]]]
@@ -353,10 +348,8 @@ fn Stage.after_semifinals(self, shape: Shape, chances: WinChances) -> Stage {
       a = teams[upsets & 1]
       b = teams[2 + (upsets >> 1)]
       spec final = draw_after(@shape, draws[position], upsets, shape)
-      prove a == draws[position][upsets & 1] and b == draws[position][2 + (upsets >> 1)]
       proof semifinals_leave_their_winners(@shape, draws[position], upsets, shape)
       prove final == [min(a, b), max(a, b)]
-      prove can_end(@shape, draws[position], upsets, no_results)
       var slot = slots[a][b]
       if slot == 0 {
         count += 1

@@ -166,7 +166,6 @@ pub inline fn endings(teams: Teams, is_reseeded: Bool) -> Endings {
   }
 
   found = Endings { seats, numbers: numbers(seeds) }
-  prove every k in 0..lanes { found.draw(k) == lane(lines, k) }
   prove every k in 0..lanes {
     lane(lines, k) == rules.drawn(next, four_winners(teams, k))
       and lane(lines, k).sorted() == lane(seeds, k)

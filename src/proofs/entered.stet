@@ -361,10 +361,6 @@ proof fn a_team_loses_once(
     nobody_comes_back(schedule, results, other_round + 1, round, loser, loser)
   }
 
-  if other_round == round {
-    prove has_game(shape_of(schedule, round), draw, min(other, loser), max(other, loser))
-  }
-
   if other_round > round {
     nobody_comes_back(schedule, results, round + 1, other_round, loser, loser)
     every_draw_goes_on(schedule, results, round, draw, loser)
@@ -397,9 +393,6 @@ proof fn a_result_only_removes_draws(
     spec (had, has) =
       (possible_draws(schedule, before, round - 1), possible_draws(schedule, after, round - 1))
     every_draw_is_seated(schedule, before, round - 1)
-    prove every draw in has, ending in 0..256 {
-      if can_end(shape, draw, ending, after) { can_end(shape, draw, ending, before) }
-    }
 
     fewer_endings_give_fewer_draws(shape, has, after, had, before, next)
     if every earlier in 0..round { not may_meet(schedule, before, earlier, winner, loser) } {

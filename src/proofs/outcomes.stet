@@ -9,8 +9,6 @@ proof fn later_seats_are_ignored(seats: [Team], longer: [Team], entrants: Int, c
 proof fn a_final_leaves_its_winner(shape: Shape, draw: [Team], ending: Int, next: Shape) {
   require shape.byes == 0, shape.games == 1, draw.size == 2, 0 <= ending < 2, next.entrants() == 1
   claim draw_after(shape, draw, ending, next) == [draw[ending]]
-
-  prove rules.survivors(shape, draw, ending) == [draw[ending]]
 }
 
 proof fn semifinals_leave_their_winners(shape: Shape, draw: [Team], ending: Int, next: Shape) {

@@ -168,7 +168,6 @@ proof fn a_fixed_bracket_keeps_lines(schedule: Schedule, results: Results, round
     has_fixed_lines(schedule, round + 1, survivors(shape, draw, ending))
   }
 
-  unfold possible_draws(schedule, results, round)
   if round == 0 {
     spec teams = rules.everyone(shape.entrants())
     prove every ending in 0..256 {
