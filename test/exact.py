@@ -2,7 +2,8 @@
 """Compares the built program, with its real vector code, with a model that uses exact fractions.
 
 The model plays out every history, and keeps a team's line in the bracket as a number. Brackets
-have from 2 to 16 teams, and each is checked before any result and again after every one.
+have from 2 to 16 teams, and each is checked before any result and again after every one: the CSV's
+entries and their order, and the labels that the other report gives them.
 """
 import csv
 import io
@@ -79,7 +80,30 @@ def model(bracket, results):
     }
 
 
-def any_bracket(teams, rng, reseeds=None):
+def label(verdict, chance):
+    """A chance counts to twelve places, and halves go up."""
+    chance = round(chance, 12)
+    if verdict == "certain":
+        return verdict
+    if chance < Fraction("0.001"):
+        return "<0.1%"
+    if chance > Fraction("0.999"):
+        return ">99.9%"
+    tenths = int(1000 * chance + Fraction(1, 2))
+    return f"{tenths // 10}.{tenths % 10}%"
+
+
+def rank(row, cities):
+    """Sorts a section's rows with the likeliest first, and ties in the order of seeds."""
+    kind, _, team, opponent, city, games, _, verdict, chance = row
+    if kind == "city":
+        seeds = [(cities + [city]).index(city), int(games)]
+    else:
+        seeds = [int(name[1:]) for name in (team, opponent) if name]
+    return verdict != "certain", -Fraction(chance), seeds
+
+
+def any_bracket(teams, rng, reseeds=None, percents=None):
     rounds, left = [], teams
     while left > 1:
         games = left // 2 if reseeds or rng.random() < 0.6 else rng.randint(1, left // 2)
@@ -88,7 +112,7 @@ def any_bracket(teams, rng, reseeds=None):
         left -= games
     chances = {}
     for a, b in itertools.combinations(range(teams), 2):
-        chances[a, b] = Fraction(rng.choice([0, 100, *rng.sample(range(100), 8)]), 100)
+        chances[a, b] = Fraction(rng.choice(percents or [0, 100, *rng.sample(range(100), 8)])) / 100
         chances[b, a] = 1 - chances[a, b]
     spread = rng.choice([3, 1000])
     return [f"C{rng.randrange(spread)}" for _ in range(teams)], rounds, chances
@@ -110,26 +134,36 @@ def file_text(bracket):
     for index, (byes, reseed, site) in enumerate(rounds):
         options = (" reseed" if reseed else "") + (f" at {site}" if site else "")
         lines.append(f"round R{index} byes {byes}{options}")
-    lines += [f"chance T{a} beats T{b} {100 * p}%" for (a, b), p in chances.items() if a > b]
+    for (a, b), chance in chances.items():
+        if a > b:
+            lines.append(f"chance T{a} beats T{b} {float(100 * chance):g}%")
     return "\n".join(lines)
+
+
+def follow(results, *flags):
+    feed = "".join(f"result T{winner} beats T{loser}\n" for winner, loser in results)
+    command = [os.environ["PROGRAM"], "bracket", "--follow", *flags]
+    return subprocess.run(command, input=feed, stdout=subprocess.PIPE, text=True, check=True).stdout
 
 
 def check(bracket, results):
     with open("bracket", "w") as file:
         file.write(file_text(bracket))
-    feed = "".join(f"result T{winner} beats T{loser}\n" for winner, loser in results)
-    command = [os.environ["PROGRAM"], "bracket", "--csv", "--follow"]
-    output = subprocess.run(command, input=feed, stdout=subprocess.PIPE, text=True, check=True)
-    tables = output.stdout.split("\n\n")
-    assert len(tables) == len(results) + 1
-    for count, table in enumerate(tables):
+    tables, reports = follow(results, "--csv").split("\n\n"), follow(results).split("\n===")
+    assert len(tables) == len(reports) == len(results) + 1
+    for count, (table, report) in enumerate(zip(tables, reports)):
         context = (file_text(bracket), results[:count])
         expected = model(bracket, results[:count])
         rows = list(csv.reader(io.StringIO(table)))[1:]
         assert sorted(tuple(row[:7]) for row in rows) == sorted(expected), context
-        for row in rows:
+        labels = [line.split()[0] for line in report.splitlines()[1:] if line.startswith(" ")]
+        assert len(labels) == len(rows), context
+        for row, shown in zip(rows, labels):
             verdict, chance = expected[tuple(row[:7])]
             assert row[7] == verdict and abs(float(row[8]) - chance) < 1e-12, (row, context)
+            assert shown == label(verdict, chance), (shown, row, context)
+        for a, b in zip(rows, rows[1:]):
+            assert a[:2] != b[:2] or rank(a, bracket[0]) < rank(b, bracket[0]), (a, b, context)
 
 
 rng = random.Random(1)
@@ -138,3 +172,9 @@ brackets += [any_bracket(16, rng, [False, second, True, False]) for second in (F
 brackets.append(any_bracket(16, rng, [False] * 4))
 for each in brackets:
     check(each, any_history(each, rng))
+
+# With few different chances, entries often tie, or fall just where the printed number changes.
+for percents in (["65"], ["35", "50", "90"], ["0.1", "50", "99.9", "100"]):
+    for teams in list(range(2, 11)) * 2:
+        each = any_bracket(teams, rng, percents=percents)
+        check(each, any_history(each, rng))
