@@ -24,6 +24,7 @@
 - `--follow` doesn't hold on to a result that came too early. It has to be sent again.
 - `--follow` may print several reports together if their results arrived together, but prints them all before it waits for input or reports a bad line.
 - Any mistake in the file stops the run before anything is printed, and only one is reported.
-- Entries are listed with the likeliest first, and ties are in the order of seeds. Games that have been played stay in the report, with their winners.
+- A chance is rounded to twelve places, as the CSV shows it, and its percentage is made from that, with halves going up.
+- Entries are listed with the likeliest first, and those that tie to twelve places are in the order of seeds. Games that have been played stay in the report, with their winners.
 - A city that's certain of several games has no lines for fewer.
 - In CSV, a matchup's `team` is the better seed, and a city's `games` means at least that many. A `possible` entry may have a chance of 0 or 1, so only the verdict says what's settled. With `--follow`, a blank line comes between tables.

@@ -8,6 +8,7 @@ import ./outcomes { Results, Schedule, Stage }
 import ./pairing { Shape, TeamCount, max_teams }
 import ./playoff { Playoff }
 import ./proofs/seating { are_seated }
+import ./rounding { Rounded }
 import ./rules { Draw, verdict_on }
 
 pub type Kind = matchups | byes | cities | champions
@@ -17,7 +18,7 @@ pub type Kind = matchups | byes | cities | champions
 //   round has a site of its own.
 // - In cities they're a city, and the least number of the round's games that it has.
 // - In byes and champions, the subject is a team.
-pub data Entry { chance: F64, verdict: Verdict, subject: u8, detail: u8 }
+pub data Entry { chance: Rounded, verdict: Verdict, subject: u8, detail: u8 }
 
 // The champions are in the round after the last.
 pub data Section { kind: Kind, round: Size, start: Size, end: Size }
@@ -102,7 +103,7 @@ inline fn Forecast.forget_from(edit self, round: Size) {
   @entries.truncate(@sections.last()?.end else 0)
 }
 
-const unused = Entry { chance: 0.0, verdict: :impossible, subject: 0, detail: 0 }
+const unused = Entry { chance: 0, verdict: :impossible, subject: 0, detail: 0 }
 const draft_room = 128
 
 // One section's entries, in the order of seeds.
@@ -122,7 +123,7 @@ inline fn Draft.add(edit self, subject: Int, detail: Int, found: Odds) {
       (old self).findings()
     }
 
-  Odds { verdict, chance } = found
+  (verdict, chance) = (found.verdict, rounding.to_twelve_places(found.chance))
   @entries[@size] = Entry { chance, verdict, subject: u8(subject), detail: u8(detail) }
   @size += Int((verdict != :impossible) | @lists_impossible)
 }
@@ -207,15 +208,12 @@ fn Draft.add_site(edit self, stage: Stage, site: cities.City, map: CityMap) {
   }
 }
 
-// A number that's greater for an entry that comes earlier, and differs for every position. Chances
-// are rounded, so that a tie isn't broken by the order in which they were added.
+// A number that's greater for an entry that comes earlier, and differs for every position.
 inline fn precedence(entry: Entry, position: Size) -> Int {
   proved require position < draft_room
   claim result % draft_room == draft_room - 1 - position and result >= 0
 
-  rounded =
-    (entry.chance * 1e12).round().to_int(0, 1 << 40) else panic("a chance is never far from 0 to 1")
-  ((Int(entry.verdict) << 41) + rounded) * draft_room + (draft_room - 1 - position)
+  ((Int(entry.verdict) << 40) + entry.chance) * draft_room + (draft_room - 1 - position)
 }
 
 const group_size = 16

@@ -24,7 +24,7 @@ fn map_of(file: Str) -> CityMap { CityMap(bracket_file.read(file).bracket) }
 
 fn games(file: Str, round: Size) -> Text {
   listed(file, round, :matchups)
-    .map(each => "{each.subject + 1}v{each.detail + 1} {each.chance}")
+    .map(each => "{each.subject + 1}v{each.detail + 1} {F64(each.chance) / 1e12}")
     .join(", ")
 }
 
@@ -81,7 +81,7 @@ test "a city that may have two games has a chance for each number" {
 
   // Boston has a semifinal if either of its teams wins, and two if both do and the Ants lose.
   boston = listed(file, 1, :cities).filter(each => map_of(file).names[each.subject] == "Boston")
-  expect boston.map(each => (Int(each.detail), each.chance)) == [(1, 0.75), (2, 0.125)]
+  expect boston.map(each => (Int(each.detail), F64(each.chance) / 1e12)) == [(1, 0.75), (2, 0.125)]
 }
 
 test "what's impossible is listed last, if it's wanted" {

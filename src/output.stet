@@ -1,6 +1,7 @@
 // Writes names and numbers into a buffer, with no call or allocation for each.
 //
 // A piece whose size varies is copied as a whole block, and the next piece overwrites the excess.
+import ./rounding { Rounded }
 
 const block_size = 32
 
@@ -77,28 +78,13 @@ fn Snippet.put_tail(self, edit out: [u8]) {
   out[@tail.size..].fill(' ')
 }
 
-// Rounds `number * scale` as if the product were exact, with halves going up, as `to_fixed` does.
-pub inline fn round_scaled(number: F64, scale: F64) -> u64 {
-  product = number * scale
-  whole = product.to_int(0, 1 << 50) else panic("a chance is never far from 0 to 1")
-  fraction = product - F64(whole)
-
-  // Rounding the product can move it onto a half, but never past one.
-  if fraction == 0.5 {
-    return u64(whole + Int(number.mul_add(scale, -product) >= 0.0))
-  }
-
-  u64(whole + Int(fraction > 0.5))
-}
-
 // The digits of each number below 1,000, with the first in the lowest byte, and then a line break.
 const three_digits: List<u32> = List.filled_by(1000, n => "{n.zero_pad(3)}\n".bytes.load_le32(0))
 
 // Writes a chance to twelve places, and ends the line. Each group overwrites the last one's break.
-pub inline fn put_chance(edit out: [u8], at: Size, chance: F64) -> Size {
-  scaled = round_scaled(chance, 1e12)
-  millionths = scaled / 1_000_000
-  rest = scaled % 1_000_000
+pub inline fn put_chance(edit out: [u8], at: Size, chance: Rounded) -> Size {
+  millionths = chance / 1_000_000
+  rest = chance % 1_000_000
   places = if millionths < 1_000_000 { millionths } else { millionths - 1_000_000 }
   edit digits = out[at..][..15]
   digits[0] = if millionths < 1_000_000 { '0' } else { '1' }

@@ -51,12 +51,15 @@ pub fn sections(playoff: plain.Playoff, names: Names, lists_impossible: Bool) ->
   found.push(Section { title: "Champion", entries: champions })
   for edit section in found {
     section.entries.retain(entry => lists_impossible or entry.odds.verdict != :impossible)
-    section.entries.sort_by(entry => {
-      (-Int(entry.odds.verdict), -(entry.odds.chance * 1e12).round())
-    })
+    section.entries.sort_by(entry => (-Int(entry.odds.verdict), -twelve_places(entry.odds)))
   }
 
   found
+}
+
+// The digits of the chance in the CSV, as a whole number.
+fn twelve_places(odds: Odds) -> Int {
+  odds.chance.to_fixed(12).replace(".", "").to_int() else panic("it's all digits")
 }
 
 fn first_spelling(names: Names, city: Str) -> Text {
@@ -163,12 +166,13 @@ fn cities(stage: Stage, round: Str, map: CityMap) -> List<Entry> {
 }
 
 fn label(odds: Odds) -> Text {
+  chance = F64(twelve_places(odds))
   match odds.verdict {
     :certain => "certain"
     :impossible => "impossible"
-    :possible if odds.chance < 0.001 => "<0.1%"
-    :possible if odds.chance > 0.999 => ">99.9%"
-    :possible => "{(100.0 * odds.chance).to_fixed(1)}%"
+    :possible if chance < 0.001e12 => "<0.1%"
+    :possible if chance > 0.999e12 => ">99.9%"
+    :possible => "{((chance / 1e9).round() / 10.0).to_fixed(1)}%"
   }
 }
 

@@ -81,6 +81,9 @@ table title_of(kind: forecast.Kind) -> Str {
 // The first column, and the spaces after it.
 const label_size = 12
 
+// A tenth of a percent, as a rounded chance.
+const tenth = 1_000_000_000
+
 // Something that's only possible is never shown as 0% or 100%, which would read as a verdict.
 inline fn put_label(edit out: [u8], at: Size, entry: Entry) -> Size {
   claim (out[at..][..label_size] == "   certain  ") == (entry.verdict == :certain)
@@ -90,11 +93,11 @@ inline fn put_label(edit out: [u8], at: Size, entry: Entry) -> Size {
   match entry.verdict {
     :certain => label.copy_from("   certain  ")
     :impossible => label.copy_from("impossible  ")
-    :possible if entry.chance < 0.001 => label.copy_from("     <0.1%  ")
-    :possible if entry.chance > 0.999 => label.copy_from("    >99.9%  ")
+    :possible if entry.chance < tenth => label.copy_from("     <0.1%  ")
+    :possible if entry.chance > 999 * tenth => label.copy_from("    >99.9%  ")
     :possible => {
       label[..6].copy_from("      ")
-      label.store_le32(5, percentages[output.round_scaled(100.0 * entry.chance, 10.0)])
+      label.store_le32(5, percentages[(entry.chance + tenth / 2) / tenth])
       label[9..].copy_from("%  ")
     }
   }

@@ -1,4 +1,5 @@
 import ./odds { Odds }
+import ./rounding
 
 table Example | chance: F64        | shown: Str {
   zero        | 0.0                | "<0.1%"
@@ -13,7 +14,8 @@ table Example | chance: F64        | shown: Str {
 
 fn label(found: Odds) -> Text {
   var out = [u8(0); label_size]
-  entry = Entry { chance: found.chance, verdict: found.verdict, subject: 0, detail: 0 }
+  chance = rounding.to_twelve_places(found.chance)
+  entry = Entry { chance, verdict: found.verdict, subject: 0, detail: 0 }
   expect put_label(edit out, 0, entry) == label_size
   out.utf8_lossy().trim()
 }
@@ -26,11 +28,14 @@ test "what's only possible is never rounded to 0% or 100%" {
 expect label(Odds { verdict: :certain, chance: 0.9999999999999998 }) == "certain"
 expect label(Odds { verdict: :impossible, chance: 0.0 }) == "impossible"
 
-test "a percentage at or near a half is rounded as the library rounds it" {
+test "a half goes up, even with a rounding error, and anything less goes down" {
   for tenths in 1..999 {
     half = (F64(tenths) + 0.5) / 1000.0
     for chance in [half.nextafter(0.0), half, half.nextafter(1.0)] {
-      expect label(Odds { verdict: :possible, chance }) == "{(100.0 * chance).to_fixed(1)}%"
+      expect label(Odds { verdict: :possible, chance }) == "{(F64(tenths + 1) / 10.0).to_fixed(1)}%"
     }
+
+    expect label(Odds { verdict: :possible, chance: half - 1e-12 })
+      == "{(F64(tenths) / 10.0).to_fixed(1)}%"
   }
 }
