@@ -79,6 +79,11 @@ test "teams and results may be in any order, in a file from Windows" {
   expect under_way.results[..3] == [u8(2), u8(2), none]
 }
 
+test "a round is reseeded even if the space before the word is a no-break one" {
+  bracket = read(three_teams.replace("Final reseed", "Final\u{a0}reseed")).bracket
+  expect bracket.schedule[1].is_reseeded and bracket.rounds[1].name == "Final"
+}
+
 test "mistakes in the teams" {
   expect problem("") == "a playoff needs at least 2 teams"
   expect problem("team 1 A city B") == "a playoff needs at least 2 teams"
