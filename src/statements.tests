@@ -28,6 +28,38 @@ test "spaces and comments are skipped" {
   expect parse("result \"#1\" beats O'Neil#2") == :result(Beats { winner: "#1", loser: "O'Neil#2" })
 }
 
+// Every character that's shown as a gap in a line.
+fn gaps() -> List<Text> {
+  var found: List<Text> = ["\t"]
+  for code in u32(0)..0x1_0000 {
+    if Char.of(code) is some(char) and char.is_space() and not char.is_unsafe_to_print() {
+      found.push("{char}")
+    }
+  }
+
+  found
+}
+
+test "a line means the same whichever kind of space is between its words" {
+  words = each(
+    "team|1|Rams|city|\"Los Angeles\"|strength|2",
+    "round|Semis|reseed|at|Québec|byes|2|#|note",
+    "chance|Lions|beats|Rams|60%",
+    "|result|Lions|beats|Rams|",
+  )
+    .split('|')
+    .list()
+  usual = words.join(" ")
+  for gap in gaps() {
+    for at in 1..words.size {
+      for run in [gap, " {gap} "] {
+        line = "{words[..at].join(" ")}{run}{words[at..].join(" ")}"
+        expect parse(line) == parse(usual)
+      }
+    }
+  }
+}
+
 test "numbers are checked" {
   seed = each("0", "17", "-1", "1.0", "99999999999999999999")
   expect message("team {seed} A city B") == "a seed is a whole number from 1 to 16, not {seed}"
