@@ -139,7 +139,7 @@ inline fn split(line: Str) -> Words {
       }
     }
 
-    rest = line[at..].trim_start()
+    (_, rest) = unicode.split_prefix_where(line[at..], char => is_gap(char) or char == form_feed)
     if rest.is_empty() or rest.starts_with("#") { break }
     (word, after) = first_word(rest)
     words.add(checked(word))
@@ -153,14 +153,20 @@ const spaces = ascii_set(" \t\r")
 const visible = ascii_set_where(c => c is '!'..='~')
 const in_quotes = ascii_set_where(c => c is ' '..='~' and c != '"')
 
+const form_feed = '\u{c}'
+
+// A no-break space, like the other spaces outside ASCII, can't be told from a plain one by eye.
+fn is_gap(char: Char) -> Bool {
+  char is '\t' | '\r' or (char.is_space() and not char.is_unsafe_to_print())
+}
+
 fn first_word(text: Str) -> (Str, Str) {
   if text.strip_prefix("\"") is some(quoted) {
     (word, some(after)) = quoted.cut('"') else fail mistake("a quote isn't closed")
     return (word, after)
   }
 
-  end = text.find_in(spaces) else text.size
-  (text[..end], text[end..])
+  unicode.split_prefix_where(text, char => not is_gap(char))
 }
 
 fn checked(word: Str) -> Str {

@@ -98,7 +98,7 @@ test "any line is read or refused" (keyword: u8, rest: List<u8>) {
 
 // The plain version, which checks every word in the same way and keeps them all.
 fn plain_split(line: Str) -> List<Text> {
-  var words = List<Text>(), rest = line.trim_start()
+  var words = List<Text>(), rest = after_spaces(line)
   while not rest.is_empty() and not rest.starts_with("#") {
     (word, after) = plain_first_word(rest)
     if unicode.trim(word).is_empty() { fail mistake("a name can't be blank") }
@@ -107,10 +107,18 @@ fn plain_split(line: Str) -> List<Text> {
     }
 
     words.push(unicode.trim(word))
-    rest = after.trim_start()
+    rest = after_spaces(after)
   }
 
   words
+}
+
+const plain_spaces = gaps() + ["\r"]
+
+fn after_spaces(text: Str) -> Str {
+  space = plain_spaces.first_where(each => text.trim_start().starts_with(each))
+    else return text.trim_start()
+  after_spaces(text.trim_start()[space.size..])
 }
 
 fn plain_first_word(text: Str) -> (Str, Str) {
@@ -119,7 +127,7 @@ fn plain_first_word(text: Str) -> (Str, Str) {
     return (word, after)
   }
 
-  end = text.bytes.find_where(byte => byte is ' ' | '\t' | '\r') else text.size
+  end = plain_spaces.filter_map(space => text.find_bytes(space)).min() else text.size
   (text[..end], text[end..])
 }
 
