@@ -84,6 +84,19 @@ test "--all also lists what's impossible" with scenarios {
   })
 }
 
+test "--all lists a round's site as impossible for the other rounds" with scenarios {
+  input = three_teams.replace("round Final", "round Final at Denver")
+  with_tool(() => {
+    expect run_command("- --all", input).stdout.contains("""
+      Semi: host cities
+         certain  Boston
+      impossible  Austin
+      impossible  Cape May
+      impossible  Denver
+      """)
+  })
+}
+
 test "a game with a chance of 100% isn't called certain" with scenarios {
   with_tool(() => {
     expect run_command("-", input: three_teams.replace("60%", "100%")).stdout.contains("""
