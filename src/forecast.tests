@@ -1,4 +1,7 @@
+import random
+import unicode
 import ./bracket_file
+import ./samples
 
 const six_teams = """
   team 1 Ants city Austin strength 1
@@ -90,4 +93,30 @@ test "what's impossible is listed last, if it's wanted" {
   expect listed(six_teams, 0, :byes, true).size == 6
   expect listed(six_teams, 0, :cities, true).size == 5
   expect listed(six_teams, 0, :byes).map(each => each.subject + 1) == [1, 2]
+}
+
+type Teams = Int where 2 <= it <= 16
+
+test "with what's impossible, each round has every pair, team and city" (teams: Teams, seed: u64) {
+  var rng = random.new(seed)
+  sample = samples.any_playoff(teams, edit rng)
+  names = samples.any_names(sample, edit rng)
+  under_way = bracket_file.read(samples.file_text(sample, names))
+  map = CityMap(under_way.bracket)
+  places = names.cities + names.sites.filter_map(site => site)
+  found = Forecast(under_way, map, true)
+  for section in found.sections {
+    entries = found.entries_of(section)
+    match section.kind {
+      :matchups => {
+        expect entries.all(each => each.subject < each.detail < teams)
+        expect Set.of(entries.map(each => (each.subject, each.detail))).size == entries.size
+        expect entries.size == teams * (teams - 1) / 2
+      }
+      :byes | :champions => expect entries.map(each => Int(each.subject)).sorted()
+        == List.filled_by(teams, team => team)
+      :cities => expect Set.of(entries.map(each => unicode.name_key(map.names[each.subject])))
+        == Set.of(places.map(city => unicode.name_key(city)))
+    }
+  }
 }
