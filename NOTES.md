@@ -26,5 +26,5 @@
 - Any mistake in the file stops the run before anything is printed, and only one is reported.
 - A chance is rounded to twelve places, as the CSV shows it, and its percentage is made from that, with halves going up.
 - Entries are listed with the likeliest first, and those that tie to twelve places are in the order of seeds. Games that have been played stay in the report, with their winners.
-- A city that's certain of several games has no lines for fewer.
+- A city that's certain of several games has no lines for fewer. `--all` lists every city in the file for every round, but not the numbers of games that a possible host can't reach.
 - In CSV, a matchup's `team` is the better seed, and a city's `games` means at least that many. A `possible` entry may have a chance of 0 or 1, so only the verdict says what's settled. With `--follow`, a blank line comes between tables.

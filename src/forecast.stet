@@ -180,10 +180,10 @@ fn Draft.add_byes(edit self, stage: Stage, teams: TeamCount) {
 }
 
 // A city's entries start at the most games that it's certain of, or at one game, and go on for as
-// long as more are possible.
+// long as more are possible. One that's only another round's site can have none.
 fn Draft.add_cities(edit self, games: GameOdds, map: CityMap) {
   proved require @size == 0
-  claim every found in @findings() { is_hosting_of(games, found) }
+  claim every found in @findings() { is_hosting_of(games, found) or is_idle_site(map, found) }
   claim every city in 0..map.home_count { @has_city(games, city, 256) }
 
   for city in 0..map.home_count {
@@ -194,6 +194,8 @@ fn Draft.add_cities(edit self, games: GameOdds, map: CityMap) {
       @add(city, count, games.hosting(u8(city), count))
     }
   }
+
+  for city in map.home_count..map.names.size { @add(city, 1, odds.never_happens) }
 }
 
 fn Draft.add_site(edit self, stage: Stage, site: cities.City, map: CityMap) {
@@ -203,7 +205,7 @@ fn Draft.add_site(edit self, stage: Stage, site: cities.City, map: CityMap) {
 
   prove stage.draws().has(stage.draws()[0])
   @add(site, stage.shape.games, odds.of_every_draw(stage))
-  for city in 0..map.home_count {
+  for city in 0..map.names.size {
     if site != city { @add(city, 1, odds.never_happens) }
   }
 }

@@ -91,7 +91,7 @@ test "what's impossible is listed last, if it's wanted" {
   matchups = listed(six_teams, 0, :matchups, true)
   expect matchups.size == 15 and matchups[2].verdict == :impossible
   expect listed(six_teams, 0, :byes, true).size == 6
-  expect listed(six_teams, 0, :cities, true).size == 5
+  expect listed(six_teams, 0, :cities, true).size == 6
   expect listed(six_teams, 0, :byes).map(each => each.subject + 1) == [1, 2]
 }
 

@@ -37,7 +37,7 @@ pub fn sections(playoff: plain.Playoff, names: Names, lists_impossible: Bool) ->
   stages = playoff.stages()
   var found = List<Section>()
   for at, round in names.rounds {
-    map = city_map(names.cities, names.sites[at].map(site => first_spelling(names, site)))
+    map = city_map(names, at)
     games = matchups(stages[at], playoff.results, names, at, map)
     found.push(Section { title: "{round}: matchups", entries: games })
     if playoff.rounds[at].byes > 0 {
@@ -62,22 +62,14 @@ fn twelve_places(odds: Odds) -> Int {
   odds.chance.to_fixed(12).replace(".", "").to_int() else panic("it's all digits")
 }
 
-fn first_spelling(names: Names, city: Str) -> Text {
-  for known in names.cities + names.sites.filter_map(site => site) {
-    if unicode.name_key(known) == unicode.name_key(city) { return known }
-  }
-
-  city
-}
-
 // Where each team would host in one round.
 data CityMap { cities: List<Text>, venues: List<Int> }
 
-fn city_map(homes: [Text], site: Text?) -> CityMap {
+fn city_map(names: Names, round: Int) -> CityMap {
   var map = CityMap { cities: [], venues: [] }
-  for city in homes {
-    home = map.venue_of(city)
-    venue = if site is some(name) { map.venue_of(name) } else { home }
+  for city in names.cities + names.sites.filter_map(site => site) { _ = map.venue_of(city) }
+  for home in names.cities {
+    venue = map.venue_of(names.sites[round] else home)
     map.venues.push(venue)
   }
 

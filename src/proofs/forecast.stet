@@ -43,6 +43,10 @@ spec fn is_hosting_of(games: GameOdds, found: Finding) -> Bool {
     and found.verdict == games.hosting(u8(found.subject), found.detail).verdict
 }
 
+spec fn is_idle_site(map: CityMap, found: Finding) -> Bool {
+  found.subject >= map.home_count and found.detail == 1 and found.verdict == :impossible
+}
+
 // Whether each number of games that a city may have is listed, from its fewest up to `end`.
 spec fn Draft.has_city(self, games: GameOdds, city: Int, end: Int) -> Bool {
   0 <= city < max_teams and every count in 1..9 {
@@ -58,7 +62,10 @@ spec fn Draft.has_city(self, games: GameOdds, city: Int, end: Int) -> Bool {
 
 proof fn the_cities_are_told(draft: Draft, games: GameOdds, stage: Stage, map: CityMap) {
   require games.are_of(stage, map.homes)
-  require every found in draft.findings() { is_hosting_of(games, found) }
+  require every found in draft.findings() {
+    is_hosting_of(games, found) or is_idle_site(map, found)
+  }
+
   require every city in 0..map.home_count { draft.has_city(games, city, 256) }
 
   spec topic = topic_of(:cities, stage, map.homes)
