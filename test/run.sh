@@ -42,3 +42,9 @@ expect_text err 'no such file or folder'
 
 expect_exit 0 "$PROGRAM" --help
 expect_text out usage
+
+# Where there's a device that's always full, lost help is reported as a lost report is.
+if [ -w /dev/full ]; then
+  expect_exit 3 sh -c '"$PROGRAM" --help > /dev/full'
+  expect_text err 'odds: the output is incomplete'
+fi
