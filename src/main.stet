@@ -49,7 +49,7 @@ fn usual_request() -> Request? {
 }
 
 fn any_request() -> Request {
-  Options { file, all, csv, follow } = cli.read<Options>("odds")
+  Options { file, all, csv, follow } = cli.read<Options>("odds", prints_help: false)
   if follow and file.file() is none {
     fail cli.invalid("odds", "--follow reads standard input, so FILE can't be -")
   }
@@ -137,11 +137,14 @@ fn Printer.add_update(edit self, under_way: Playoff, win: Win) {
 
 fn Printer.flush(edit self) {
   if @out.size == 0 { return }
-  io.write_stdout(@out.contents()) catch e {
+  print(@out.contents())
+  @out.clear()
+}
+
+fn print(text: [u8]) {
+  io.write_stdout(text) catch e {
     fail Failure { exit_code: lost_output, message: "the output is incomplete: {e}" }
   }
-
-  @out.clear()
 }
 
 fn complain(exit_code: u8, message: Str) -> u8 {
@@ -187,7 +190,18 @@ fn run(request: Request) -> u8 {
   if request.follow { follow(edit under_way, edit printer) } else { 0 }
 }
 
+// Prints the help, or what's wrong with the command line. Returns the exit code.
+fn explain(stop: cli.Error) -> u8 {
+  if stop.reason != :help { return cli.report(stop) }
+  print(stop.help.map(line => "{line}\n").join(""))
+  0
+}
+
 fn main() -> u8 {
-  request = usual_request() else (any_request() catch e { return cli.report(e) })
-  run(request) catch failure { complain(failure.exit_code, failure.message) }
+  {
+    request = usual_request() else (any_request() catch stop { return explain(stop) })
+    run(request)
+  } catch failure {
+    complain(failure.exit_code, failure.message)
+  }
 }
