@@ -39,6 +39,12 @@ pub fn enter_line(edit under_way: Playoff, line: Int, text: [u8]) -> Win? {
     under_way.has(win) and under_way.has_moved_on(old under_way, win)
   }
 
+  // A result's line is refused or entered, and never passed over. If it's new, it's returned.
+  claim if succeeds and statements.parse(text) returns some(:result(beats)) {
+    win = find_teams(under_way.bracket.teams, beats)
+    under_way.has(win) and result == if (old under_way).has(win) { none } else { win }
+  }
+
   statement = try on_line(line, () => statements.parse(text))
   :result(beats) = statement else fail Problem { line, message: "expected result TEAM beats TEAM" }
   win = on_line(line, () => find_teams(under_way.bracket.teams, beats))
@@ -138,6 +144,13 @@ fn named_rounds(lines: [(Int, RoundLine)]) -> List<Round> {
 }
 
 fn schedule_of(teams: TeamCount, lines: [(Int, RoundLine)]) -> Schedule {
+  // Each round has the byes and the reseeding that its line asks for.
+  claim if succeeds {
+    result.size == lines.size and every at, (_, round) in lines {
+      result[at].byes == round.byes and result[at].is_reseeded == round.is_reseeded
+    }
+  }
+
   var shapes = List<Shape>(), left = teams
   for (line, round) in lines {
     shape = on_line(line, () => shape_of(left, round.byes, round.is_reseeded))
@@ -156,6 +169,7 @@ fn shape_of(teams: TeamCount, byes: TeamCount, is_reseeded: Bool) -> Shape {
   // A round is accepted just when it has a game and leaves nobody over, and then it seats everyone.
   claim succeeds == (teams >= byes + 2 and (teams - byes) % 2 == 0)
   claim if succeeds { result.byes == byes and byes + 2 * result.games == teams }
+  claim if succeeds { result.is_reseeded == is_reseeded }
 
   if teams == 1 { fail mistake("the champion is decided before this round") }
 
@@ -180,7 +194,17 @@ fn find_team(teams: [Entrant], name: Str) -> Team {
   u8(at)
 }
 
+spec fn is_called(teams: [Entrant], team: Team, name: Str) -> Bool {
+  team < teams.size and (teams[team].name == name or names.key(teams[team].name) == names.key(name))
+}
+
+spec fn is_named_by(beats: Beats, teams: [Entrant], win: Win) -> Bool {
+  is_called(teams, win.winner, beats.winner) and is_called(teams, win.loser, beats.loser)
+}
+
 fn find_teams(teams: [Entrant], beats: Beats) -> Win {
+  claim if succeeds { is_named_by(beats, teams, result) }
+
   win = Win { winner: find_team(teams, beats.winner), loser: find_team(teams, beats.loser) }
   if win.winner == win.loser { fail mistake("a team can't play itself") }
   win
@@ -243,8 +267,21 @@ fn chance_by_strength(a: TeamLine, b: TeamLine) -> Chance {
 }
 
 fn enter_results(edit under_way: Playoff, lines: [(Int, Beats)]) {
+  // Unless the file is refused, each of its results is entered.
+  claim if succeeds {
+    every (_, beats) in lines {
+      any win: Win {
+        is_named_by(beats, under_way.bracket.teams, win) and under_way.has(win)
+      }
+    }
+  }
+
   var first_lines = Map<Win, Int>()
-  for (line, beats) in lines {
+  for done, (line, beats) in lines {
+    invariant every at in 0..done {
+      any win in first_lines.keys() { is_named_by(lines[at].1, under_way.bracket.teams, win) }
+    }
+
     win = on_line(line, () => find_teams(under_way.bracket.teams, beats))
     if not first_lines.has(win) { first_lines[win] = line }
   }

@@ -141,6 +141,10 @@ pub fn Playoff.enter(edit self, win: Win) {
 
 pub data Refused { win: Win, refusal: Refusal }
 
+pub spec fn Playoff.refuses(self, refused: Refused) -> Bool {
+  not @can_take(refused.win) and refused.refusal == @refusal_of(refused.win)
+}
+
 pub spec fn Playoff.has_only_added(self, before: Results, wins: [Win]) -> Bool {
   every loser: Team {
     @results[loser] == before[loser]
@@ -152,15 +156,17 @@ pub spec fn Playoff.has_only_added(self, before: Results, wins: [Win]) -> Bool {
 
 // Enters results that may be in any order. If some never fit, the rest are still entered.
 pub fn Playoff.enter_all(edit self, wins: [Win]) -> List<Refused> {
-  // No result is dropped silently, and the ones that come back still can't be taken.
+  // No result is dropped silently, and those that come back still can't be taken, for the reason
+  // given.
   claim every win in wins {
     @has(win) or any each in result { each.win == win }
   }
 
-  claim every each in result { wins.has(each.win) and not @can_take(each.win) }
+  claim every each in result { wins.has(each.win) and @refuses(each) }
 
-  // Nothing else is entered, and no earlier result is lost.
+  // Nothing else is entered, no earlier result is lost, and the bracket is as it was.
   claim @has_only_added(old @results, wins)
+  claim identical(@bracket, old @bracket)
 
   var waiting = copy wins
   loop {
@@ -175,7 +181,7 @@ pub fn Playoff.enter_all(edit self, wins: [Win]) -> List<Refused> {
       }
 
       invariant every each in refused { wins.has(each.win) }
-      invariant refused.size < done or every each in refused { not @can_take(each.win) }
+      invariant refused.size < done or every each in refused { @refuses(each) }
 
       @enter(win) catch refusal { refused.push(Refused { win, refusal }) }
     }
