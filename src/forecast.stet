@@ -30,6 +30,7 @@ pub type Forecast {
 }
   claim every section in @sections { section.start <= section.end <= @entries.size }
   claim every a in 0..@sections.size, b in 0..a { @sections[b].end <= @sections[a].end }
+  claim every section in @sections { is_likeliest_first(@entries, section.start, section.end) }
 
 const max_pairs = max_teams * (max_teams - 1) / 2
 
@@ -214,6 +215,7 @@ fn Draft.add_site(edit self, stage: Stage, site: cities.City, map: CityMap) {
 inline fn precedence(entry: Entry, position: Size) -> Int {
   proved require position < draft_room
   claim result % draft_room == draft_room - 1 - position and result >= 0
+  claim result / draft_room == likelihood(entry)
 
   ((Int(entry.verdict) << 40) + entry.chance) * draft_room + (draft_room - 1 - position)
 }
@@ -235,6 +237,7 @@ simd fn Forecast.add_section(edit self, kind: Kind, round: Size, edit draft: Dra
   var keys = [0; draft_room]
   for position, entry in entries {
     invariant every at in 0..position { keys[at] % draft_room == draft_room - 1 - at }
+    invariant every at in 0..position { keys[at] / draft_room == likelihood(entries[at]) }
 
     keys[position] = precedence(entry, position)
   }
@@ -262,6 +265,7 @@ simd fn Forecast.add_section(edit self, kind: Kind, round: Size, edit draft: Dra
   }
 
   proof placing_keeps_the_findings(entries, used, @entries[start..])
+  proof placing_puts_the_likeliest_first(entries, used, @entries, start)
   @sections.push(Section { kind, round, start, end: @entries.size })
   draft.size = 0
 }

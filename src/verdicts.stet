@@ -111,3 +111,15 @@ pub spec fn Forecast.is_right(self, under_way: Playoff, map: CityMap) -> Bool {
   end = under_way.bracket.schedule.size + 1
   @is_right_before(end, under_way, map) and every section in @sections { section.round < end }
 }
+
+// What's certain comes first, what's impossible comes last, and otherwise the greater chance leads.
+pub spec fn may_precede(a: Entry, b: Entry) -> Bool {
+  if a.verdict == b.verdict { return a.chance >= b.chance }
+  a.verdict == :certain or b.verdict == :impossible
+}
+
+pub spec fn is_likeliest_first(entries: [Entry], start: Int, end: Int) -> Bool {
+  0 <= start and end <= entries.size and every later in start..end, earlier in start..later {
+    may_precede(entries[earlier], entries[later])
+  }
+}

@@ -112,6 +112,42 @@ proof fn placing_keeps_the_findings(entries: [Entry], keys: [Int], placed: [Entr
   claim are_the_same(findings_in(placed), findings_in(entries))
 }
 
+spec fn likelihood(entry: Entry) -> Int { (Int(entry.verdict) << 40) + entry.chance }
+
+proof fn a_greater_key_has_an_earlier_place(keys: [Int], a: Int, b: Int) {
+  require 0 <= a < keys.size, 0 <= b < keys.size
+  claim if keys[a] >= keys[b] { place_of(keys, a) <= place_of(keys, b) }
+
+  unfold place_of(keys, a)
+  unfold place_of(keys, b)
+}
+
+proof fn placing_puts_the_likeliest_first(entries: [Entry], keys: [Int], all: [Entry], start: Int) {
+  require keys.size == entries.size,
+    0 <= start,
+    all.size == start + entries.size,
+    fill_their_places(keys)
+  require every at, entry in entries { identical(all[start + place_of(keys, at)], entry) }
+  require every at, entry in entries {
+    keys[at] >= 0 and keys[at] / draft_room == likelihood(entry)
+  }
+
+  claim is_likeliest_first(all, start, all.size)
+
+  prove every a in 0..keys.size, b in 0..keys.size {
+    if place_of(keys, a) < place_of(keys, b) { may_precede(entries[a], entries[b]) }
+  } by {
+    a_greater_key_has_an_earlier_place(keys, b, a)
+  }
+
+  prove every later in start..all.size, earlier in start..later {
+    may_precede(all[earlier], all[later])
+  } by {
+    prove any a in 0..keys.size { place_of(keys, a) == earlier - start }
+    prove any b in 0..keys.size { place_of(keys, b) == later - start }
+  }
+}
+
 proof fn the_same_draws_have_the_same_verdicts(a: Topic, b: Topic, findings: [Finding]) {
   require a.shape == b.shape, rules.are_same(a.draws, b.draws), a.is_told_by(findings)
   require a.kind == b.kind or (a.kind == :byes and b.kind == :champions)
