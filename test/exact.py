@@ -3,7 +3,8 @@
 
 The model plays out every history, and keeps a team's line in the bracket as a number. Brackets
 have from 2 to 16 teams, and each is checked before any result and again after every one: the CSV's
-entries and their order, and the labels that the other report gives them.
+entries and their order, and the labels that the other report gives them. Results have
+to give the same table from the file as from --follow.
 """
 import csv
 import io
@@ -146,6 +147,15 @@ def follow(results, *flags):
     return subprocess.run(command, input=feed, stdout=subprocess.PIPE, text=True, check=True).stdout
 
 
+def from_file(bracket, results):
+    """Returns the CSV for a file that has the results in it, in any order."""
+    lines = [f"result T{winner} beats T{loser}" for winner, loser in results]
+    random.Random(len(lines)).shuffle(lines)
+    text = "\n".join([file_text(bracket), *lines])
+    command = [os.environ["PROGRAM"], "-", "--csv"]
+    return subprocess.run(command, input=text, stdout=subprocess.PIPE, text=True, check=True).stdout
+
+
 def check(bracket, results):
     with open("bracket", "w") as file:
         file.write(file_text(bracket))
@@ -153,6 +163,7 @@ def check(bracket, results):
     assert len(tables) == len(reports) == len(results) + 1
     for count, (table, report) in enumerate(zip(tables, reports)):
         context = (file_text(bracket), results[:count])
+        assert from_file(bracket, results[:count]).splitlines() == table.splitlines(), context
         expected = model(bracket, results[:count])
         rows = list(csv.reader(io.StringIO(table)))[1:]
         assert sorted(tuple(row[:7]) for row in rows) == sorted(expected), context
