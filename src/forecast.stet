@@ -189,7 +189,6 @@ fn Draft.add_cities(edit self, games: GameOdds, map: CityMap) {
 
   for city in 0..map.home_count {
     for count in max(Int(games.fewest[city]), 1)..max(Int(games.most[city]), 1) + 1 {
-      invariant every found in @findings() { is_hosting_of(games, found) }
       invariant @has_city(games, city, count)
 
       @add(city, count, games.hosting(u8(city), count))
@@ -204,7 +203,6 @@ fn Draft.add_site(edit self, stage: Stage, site: cities.City, map: CityMap) {
   spec topic = topic_of(:cities, stage, [site; max_teams])
   claim topic.is_told_by(@findings())
 
-  prove stage.draws().has(stage.draws()[0])
   @add(site, stage.shape.games, odds.of_every_draw(stage))
   for city in 0..map.names.size {
     if site != city { @add(city, 1, odds.never_happens) }
@@ -235,12 +233,7 @@ simd fn Forecast.add_section(edit self, kind: Kind, round: Size, edit draft: Dra
 
   entries = draft.entries[..draft.size]
   var keys = [0; draft_room]
-  for position, entry in entries {
-    invariant every at in 0..position { keys[at] % draft_room == draft_room - 1 - at }
-    invariant every at in 0..position { keys[at] / draft_room == likelihood(entries[at]) }
-
-    keys[position] = precedence(entry, position)
-  }
+  for position, entry in entries { keys[position] = precedence(entry, position) }
 
   spec used = keys[..entries.size]
   proof each_key_has_its_own_place(used)

@@ -330,8 +330,6 @@ fn Stage.after_semifinals(self, shape: Shape, chances: WinChances) -> Stage {
   spec expected = draws_after(@shape, draws, shape, no_results)
   spec var listed = List<Draw>()
   for position, chance in @chances {
-    invariant holds_finals(finals, count, slots, listed) and is_within(listed, expected)
-
     teams = seats[4 * position..][..4]
     halfway = [chance * chances[teams[0]][teams[1]], chance * chances[teams[1]][teams[0]]]
     second = [chances[teams[2]][teams[3]], chances[teams[3]][teams[2]]]

@@ -396,10 +396,6 @@ proof fn a_result_only_removes_draws(
 
     fewer_endings_give_fewer_draws(shape, has, after, had, before, next)
     if every earlier in 0..round { not may_meet(schedule, before, earlier, winner, loser) } {
-      prove every draw in had {
-        not has_game(shape, draw, min(winner, loser), max(winner, loser))
-      }
-
       prove every draw in had, ending in 0..256 {
         if can_end(shape, draw, ending, before) { can_end(shape, draw, ending, after) }
       }

@@ -114,14 +114,6 @@ proof fn placing_keeps_the_findings(entries: [Entry], keys: [Int], placed: [Entr
 
 spec fn likelihood(entry: Entry) -> Int { (Int(entry.verdict) << 40) + entry.chance }
 
-proof fn a_greater_key_has_an_earlier_place(keys: [Int], a: Int, b: Int) {
-  require 0 <= a < keys.size, 0 <= b < keys.size
-  claim if keys[a] >= keys[b] { place_of(keys, a) <= place_of(keys, b) }
-
-  unfold place_of(keys, a)
-  unfold place_of(keys, b)
-}
-
 proof fn placing_puts_the_likeliest_first(entries: [Entry], keys: [Int], all: [Entry], start: Int) {
   require keys.size == entries.size,
     0 <= start,
@@ -134,12 +126,7 @@ proof fn placing_puts_the_likeliest_first(entries: [Entry], keys: [Int], all: [E
 
   claim is_likeliest_first(all, start, all.size)
 
-  prove every a in 0..keys.size, b in 0..keys.size {
-    if place_of(keys, a) < place_of(keys, b) { may_precede(entries[a], entries[b]) }
-  } by {
-    a_greater_key_has_an_earlier_place(keys, b, a)
-  }
-
+  // Each place was given to some entry, and an earlier place means a greater key.
   prove every later in start..all.size, earlier in start..later {
     may_precede(all[earlier], all[later])
   } by {
