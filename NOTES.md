@@ -7,6 +7,8 @@
 - **Do win chances depend on the round or the site?** Here a pair of teams has one chance, wherever and whenever they meet.
 - **May a result come before the results that lead to its game?** Here it's refused until the other results make its game certain, since a mistyped name would otherwise knock out teams that never lost.
 - **Are there conferences?** Here there's one bracket with one list of seeds. Two conferences that are reseeded apart take a file each, which leaves out the final between them.
+- **Which spellings are the same city?** Here they may differ only in case, by Unicode's default rules, and in how an accent is typed. So `İzmir` and `İZMİR` are two cities, and so are names that differ by a doubled space, a no-break space or an invisible character. Each then has its own lines, and their games aren't added up. They could be merged instead, or the file refused.
+- **May a round be called `reseed`?** Here the word after `round` is always the name, so `round reseed` is a fixed round with that name. It could be refused as a missing name instead.
 
 ## Rules that must always hold
 1. In each round, every team that's still in plays exactly once or has a bye, and no team that's out comes back.
@@ -17,8 +19,9 @@
 
 ## Other rules
 - A bracket has at least two teams, its seeds have no gaps or ties, every round has a game, and the last round leaves one champion.
-- Names of teams, rounds and cities match whatever their case. No two teams or rounds share a name, and a city keeps its first spelling, going by the teams' seeds and then by the rounds.
+- Names of teams, rounds and cities match whatever their case, apart from Turkish's dotted and dotless i. No two teams or rounds share a name, and a city keeps its first spelling, going by the teams' seeds and then by the rounds.
 - A name can't be blank or hold a control character, and one in quotes can't hold a quote.
+- A line ends with LF or CR LF. A CR alone counts as a space, so it doesn't end a comment.
 - A pair of teams has at most one `chance` line, in either direction. A pair needs a chance even after one of them is out.
 - A result that's repeated is ignored, and `--follow` prints nothing for it. The opposite result is refused, so a wrong one is mended by editing the file and starting again.
 - `--follow` doesn't hold on to a result that came too early. It has to be sent again.
@@ -27,4 +30,4 @@
 - A chance is rounded to twelve places, as the CSV shows it, and its percentage is made from that, with halves going up.
 - Entries are listed with the likeliest first, and those that tie to twelve places are in the order of seeds. Games that have been played stay in the report, with their winners.
 - A city that's certain of several games has no lines for fewer. `--all` lists every city in the file for every round, but not the numbers of games that a possible host can't reach.
-- In CSV, a matchup's `team` is the better seed, and a city's `games` means at least that many. A `possible` entry may have a chance of 0 or 1, so only the verdict says what's settled. With `--follow`, a blank line comes between tables.
+- In CSV, a matchup's `team` is the better seed, and a city's `games` means at least that many. A `possible` entry may have a chance of 0 or 1, so only the verdict says what's settled. Names are written as they are, even one that a spreadsheet would take for a formula. With `--follow`, a blank line comes between tables.
