@@ -59,7 +59,7 @@ The proofs start from a bracket that has been read and from result lines that ha
 Proved, for every bracket and any results, in any run that doesn't crash:
 - **Draws.** Each round lists every draw that the rules and the results allow, whatever its chance, and no other. That holds for the general code and for the quarterfinals', the semifinals' and the final's own, and again after each result. A round always has a draw, and a full set of seats for each chance.
 - **Seats.** Every team starts with one seat. After that, each team that hasn't lost has exactly one, as a bye or in a game, and nobody else has any. The better seed is the host.
-- **Results.** A result is taken just when its game is in every draw of some round and doesn't have the opposite result. Otherwise it's refused for the right reason, and changes nothing. One that's taken replaces no other. Its winner is in every draw of the next round, and its loser is in no later draw. Of several results that are entered together, each is either taken or handed back as refused, with the right reason. A result's line is never passed over: it's entered for the teams that it names, or else the line or its file is refused.
+- **Results.** A result is taken just when its game is in every draw of some round and doesn't have the opposite result. Otherwise it's refused for the right reason, and changes nothing. One that's taken replaces no other. Its winner is in every draw of the next round, and its loser is in no later draw. Of several results that are entered together, each is either taken or handed back as refused, with the right reason. Each result that the reading code hands over is entered for the teams that it names, or else its line or its file is refused.
 - **Verdicts.** A matchup, a bye, a champion or a city's number of games is certain just when it's in every draw of its round, and impossible just when it's in none.
 - **What's listed.** Every report, including those of `--follow`, has each round's sections, and each entry in them has that verdict. Whatever they leave out is impossible, apart from the smaller numbers of games for a city that's certain of more. The label that's made for an entry reads `certain` or `impossible` just when that's its verdict, however its chance rounds.
 - **Order.** In each section, what's certain is first and what's impossible is last. Otherwise no entry has a greater chance than the one before it.
@@ -67,7 +67,7 @@ Proved, for every bracket and any results, in any run that doesn't crash:
 
 Only tested:
 - **The chances.** Each round's add up to one within 10⁻¹², from `chance` lines or from strengths. They, the order of the draws, and that no draw is listed twice, are compared with a plain version (src/plain.tests), on 2 to 16 teams. So are the refusals.
-- **Reading** the file and the result lines, by examples. That includes collecting a file's lines and handing them to the proved code, and that a line which names its teams rightly isn't refused for its names. The shortcuts are compared with the plain way on generated lines.
+- **Reading** the file and the result lines, by examples. That includes handing every line to the proved code, and finding a team whenever its name is right. The shortcuts are compared with the plain way on generated lines.
 - **Which teams and sites share a city,** and how it's spelled. The proofs about cities take that as given.
 - **Printing:** that each entry gets its line in turn, the order of ties, names, numbers and winners, all of the CSV's text, and that what's impossible is listed with `--all` and not without. Both reports are compared byte for byte with a plain version's after every result (src/plain_report.tests).
 - **The built program,** which test/exact.py compares with a second model, in exact fractions, on brackets of 2 to 16 teams after every result. That covers the percentages and their order, and results from a file as well as from `--follow`.
