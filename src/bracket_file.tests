@@ -1,5 +1,5 @@
 import random
-import ./samples { is_close }
+import ./samples { is_close, respelled, word }
 
 const three_teams = """
   team 1 Ants city Austin strength 3
@@ -101,6 +101,24 @@ test "mistakes in the rounds" {
   expect changed("round Final", "#") == "the rounds leave 2 teams, so another is needed"
   expect changed("round", "#") == "the rounds leave 3 teams, so another is needed"
   expect problem(three_teams + "round More") == "6: the champion is decided before this round"
+}
+
+test "two teams or two rounds can't share a name, however it's spelled" (seed: u64) {
+  var rng = random.new(seed)
+  first = word(respelled("Côte Nord", edit rng))
+  second = word(respelled("Côte Nord", edit rng))
+  expect problem(three_teams.replace("Ants", first).replace("Cats", second))
+    .starts_with("3: there's already a team called")
+  expect problem(three_teams.replace("Semi", first).replace("Final", second))
+    .starts_with("5: there's already a round called")
+}
+
+test "no name can be blank, however it's spelled" (seed: u64) {
+  var rng = random.new(seed)
+  for (line, name) in [(1, "Ants"), (2, "Boston"), (4, "Semi"), (5, "Denver")] {
+    expect changed(name, word(respelled(" ", edit rng))) == "{line}: a name can't be blank"
+    expect changed(name, "\u{ad}\u{200b}\u{2060}\u{feff}") == "{line}: a name can't be blank"
+  }
 }
 
 test "mistakes in the chances" {

@@ -1,6 +1,6 @@
 import random
-import unicode
 import ./bracket_file
+import ./plain_report
 import ./samples
 
 const six_teams = """
@@ -101,7 +101,7 @@ test "with what's impossible, each round has every pair, team and city" (teams: 
   var rng = random.new(seed)
   sample = samples.any_playoff(teams, edit rng)
   names = samples.any_names(sample, edit rng)
-  under_way = bracket_file.read(samples.file_text(sample, names))
+  under_way = bracket_file.read(samples.file_text(sample, names, samples.word))
   map = CityMap(under_way.bracket)
   places = names.cities + names.sites.filter_map(site => site)
   found = Forecast(under_way, map, true)
@@ -115,8 +115,8 @@ test "with what's impossible, each round has every pair, team and city" (teams: 
       }
       :byes | :champions => expect entries.map(each => Int(each.subject)).sorted()
         == List.filled_by(teams, team => team)
-      :cities => expect Set.of(entries.map(each => unicode.name_key(map.names[each.subject])))
-        == Set.of(places.map(city => unicode.name_key(city)))
+      :cities => expect Set.of(entries.map(each => plain_report.name_key(map.names[each.subject])))
+        == Set.of(places.map(city => plain_report.name_key(city)))
     }
   }
 }

@@ -1,8 +1,8 @@
 // These tests run the real main on a simulated machine.
 import random
-import server/scenarios { CommandResult, becomes_true, run_command, start_command }
+import server/scenarios { CommandResult, becomes_true, run_command, start_command, write_file }
 import ./plain
-import ./plain_report
+import ./plain_report { Names }
 import ./samples { FewTeams, word }
 
 const three_teams = """
@@ -260,7 +260,7 @@ fn expect_plain_reports(sample: plain.Playoff, as_csv: Bool, all: Bool, edit rng
   }
 
   flags = (if as_csv { " --csv" } else { "" }) + (if all { " --all" } else { "" })
-  file = samples.file_text(sample, names)
+  file = samples.file_text(sample, names, word)
   scenarios.run(main, autostart: false, files: [("bracket", file)], () => {
     expect run_command("bracket --follow{flags}", input) == CommandResult { stdout }
   })
@@ -400,5 +400,34 @@ test "a name with nothing to see is refused" with scenarios {
     """
   with_tool(() => {
     expect run_command("-", input) == refusal(2, "a name can't be blank")
+  })
+}
+
+// The kind, the verdict and the chance of every entry, before and after each result.
+fn odds_as_spelled(sample: plain.Playoff, names: Names, spell: fn(Str) -> Text) -> List<Text> {
+  var input = "", found = List<Text>()
+  for (winner, loser) in sample.results {
+    input.add("result {spell(names.teams[winner])} beats {spell(names.teams[loser])}\n")
+  }
+
+  write_file("bracket", samples.file_text(sample, names, spell))
+  run = run_command("bracket --csv --all --follow", input)
+  expect run.exit_code == 0
+  for line in run.stdout.lines() {
+    cells = line.split(',').list()
+    found.push("{cells[0]} {cells.last_items(2).join(" ")}")
+  }
+
+  found
+}
+
+test "respelling names changes no chance and no verdict" (teams: FewTeams, seed: u64)
+    with scenarios {
+  var rng = random.new(seed)
+  sample = samples.playoff_under_way(teams, seed)
+  names = samples.any_names(sample, edit rng)
+  with_tool(() => {
+    expect odds_as_spelled(sample, names, name => word(samples.respelled(name, edit rng)))
+      == odds_as_spelled(sample, names, word)
   })
 }

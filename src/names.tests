@@ -1,9 +1,20 @@
 import unicode
+import ./plain_report
 
-test "a key is the library's" (name: Text) {
-  trimmed = unicode.trim(name)
-  expect key(trimmed) == unicode.name_key(trimmed)
+test "a key is the plain version's" (name: Text) { expect key(name) == plain_report.name_key(name) }
+
+test "just four characters are left out, and just spaces count as a space" {
+  (joined, parted) = (key("ab"), key("a b"))
+  for code in u32(0)..0x1_0000 {
+    char = Char.of(code) else continue
+    found = key("a{char}b")
+    expect (found == joined) == (code is 0xad | 0x200b | 0x2060 | 0xfeff)
+    expect (found == parted) == char.is_space()
+  }
 }
+
+expect key("İzmir") != key("İZMİR")
+expect key("Montréal") != key("Montreal")
 
 test "so it is with each printable character of ASCII" {
   for byte in u8(' ')..=u8('~') {

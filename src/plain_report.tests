@@ -76,9 +76,16 @@ fn city_map(names: Names, round: Int) -> CityMap {
   map
 }
 
+// Names match if this is the same for both, and a name is blank if it's empty.
+pub fn name_key(name: Str) -> Text {
+  var text = copy name
+  for unseen in ["\u{ad}", "\u{200b}", "\u{2060}", "\u{feff}"] { text = text.replace(unseen, "") }
+  unicode.name_key(unicode.words(text).join(" "))
+}
+
 fn CityMap.venue_of(edit self, city: Str) -> Int {
-  key = unicode.name_key(city)
-  if @cities.find_where(known => unicode.name_key(known) == key) is some(venue) { return venue }
+  key = name_key(city)
+  if @cities.find_where(known => name_key(known) == key) is some(venue) { return venue }
   @cities.push(city)
   @cities.size - 1
 }

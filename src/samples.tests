@@ -1,5 +1,6 @@
 // Makes playoffs for the tests, and turns them into the program's types.
 import random
+import unicode
 import ./outcomes { Results, Schedule, Stage, WinChances }
 import ./pairing { Shape }
 import ./plain
@@ -118,11 +119,15 @@ pub fn expect_plain_stages(stages: [Stage], sample: plain.Playoff) {
 
 pub fn is_close(a: F64, b: F64) -> Bool { (a - b).abs() <= 1e-12 }
 
-// Names that are long, wide, joined, in need of quotes, or the same apart from their case.
+// Names that are long, wide, joined, in need of quotes, or the same or nearly so as another.
 const odd_names: List<Text> = [
   "Austin",
   "AUSTIN",
   "New York",
+  "New  York",
+  "new\u{a0}\u{200b} Yo\u{ad}rk\u{2060}",
+  "NewYork",
+  "New\u{200b}York",
   "Boston, MA",
   "O\"Neil",
   "Montréal",
@@ -150,24 +155,53 @@ pub fn any_names(sample: plain.Playoff, edit rng: random.Rng) -> Names {
   }
 }
 
-pub fn word(name: Str) -> Text {
-  if name.has(' ') { "\"{name}\"" } else { name }
+const invisibles: List<Text> = ["\u{ad}", "\u{200b}", "\u{2060}", "\u{feff}"]
+const spaces: List<Text> = [" ", " ", " ", "\u{a0}", "\u{2003}", "\u{202f}", "\u{3000}"]
+
+// Up to two of the pieces, and usually none.
+fn padding(pieces: [Text], edit rng: random.Rng) -> Text {
+  count = if rng.below(4) == 0 { 1 + rng.below(2) } else { 0 }
+  List.filled_by(count, _ => pieces[rng.below(pieces.size)]).join("")
 }
 
-// The bracket file, without the results.
-pub fn file_text(sample: plain.Playoff, names: Names) -> Text {
+// Another way to write the same name. One that holds a quote can't be quoted, so it gets no spaces.
+pub fn respelled(name: Str, edit rng: random.Rng) -> Text {
+  blanks = invisibles + spaces
+  at_ends = if name.has('"') { invisibles } else { blanks }
+  inside = if rng.below(2) == 0 { invisibles } else { [""] }
+  letters = if rng.below(2) == 0 { unicode.nfd(name) } else { unicode.nfc(name) }
+  var text = padding(at_ends, edit rng)
+  for char in letters.chars {
+    if char.is_space() {
+      text.add(spaces[rng.below(spaces.size)] + padding(blanks, edit rng))
+    } else {
+      text.push_char(if rng.below(4) == 0 { unicode.upper_char(char) } else { char })
+    }
+
+    text.add(padding(inside, edit rng))
+  }
+
+  text + padding(at_ends, edit rng)
+}
+
+pub fn word(name: Str) -> Text {
+  if name.char_list().any(char => char.is_space()) { "\"{name}\"" } else { name }
+}
+
+// The bracket file, without the results. `spell` writes a name, each time that it's used.
+pub fn file_text(sample: plain.Playoff, names: Names, spell: fn(Str) -> Text) -> Text {
   var file = ""
   for team, name in names.teams {
-    file.add("team {team + 1} {word(name)} city {word(names.cities[team])}\n")
+    file.add("team {team + 1} {spell(name)} city {spell(names.cities[team])}\n")
     for other, chance in sample.chances[team][..team] {
-      file.add("chance {word(name)} beats {word(names.teams[other])} {chance}\n")
+      file.add("chance {spell(name)} beats {spell(names.teams[other])} {chance}\n")
     }
   }
 
   for at, round in sample.rounds {
     reseed = if round.is_reseeded { " reseed" } else { "" }
-    site = if names.sites[at] is some(city) { " at {word(city)}" } else { "" }
-    file.add("round {word(names.rounds[at])} byes {round.byes}{reseed}{site}\n")
+    site = if names.sites[at] is some(city) { " at {spell(city)}" } else { "" }
+    file.add("round {spell(names.rounds[at])} byes {round.byes}{reseed}{site}\n")
   }
 
   file

@@ -1,5 +1,6 @@
 import sim
 import unicode
+import ./plain_report
 
 fn message(line: [u8]) -> Text {
   _ = parse(line) catch e { return e.message }
@@ -101,7 +102,7 @@ fn plain_split(line: Str) -> List<Text> {
   var words = List<Text>(), rest = after_spaces(line)
   while not rest.is_empty() and not rest.starts_with("#") {
     (word, after) = plain_first_word(rest)
-    if unicode.trim(word).is_empty() { fail mistake("a name can't be blank") }
+    if plain_report.name_key(word).is_empty() { fail mistake("a name can't be blank") }
     if word.char_list().any(char => char.is_unsafe_to_print()) {
       fail mistake("a word can't hold a control character")
     }
@@ -141,6 +142,7 @@ const odd_pieces: List<Text> = [
   "\u{c}",
   "\u{7f}",
   "\u{a0}",
+  "\u{200b}",
   "é",
   "\u{202e}",
   "\"\"",
