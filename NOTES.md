@@ -7,7 +7,6 @@
 - **Do win chances depend on the round or the site?** Here a pair of teams has one chance, wherever and whenever they meet.
 - **May a result come before the results that lead to its game?** Here it's refused until the other results make its game certain, since a mistyped name would otherwise knock out teams that never lost.
 - **Are there conferences?** Here there's one bracket with one list of seeds. Two conferences that are reseeded apart take a file each, which leaves out the final between them.
-- **Which spellings are the same city?** Here they may differ only in case, by Unicode's default rules, and in how an accent is typed. So `İzmir` and `İZMİR` are two cities, and so are names that differ by a doubled space, a no-break space or an invisible character. Each then has its own lines, and their games aren't added up. They could be merged instead, or the file refused.
 - **May a round be called `reseed`?** Here the word after `round` is always the name, so `round reseed` is a fixed round with that name. It could be refused as a missing name instead.
 
 ## Rules that must always hold
@@ -16,11 +15,12 @@
 3. The chances of the ways that a round can turn out add up to one, within rounding.
 4. A matchup or a city is called certain or impossible only because of the bracket's rules and the results that I entered. A win chance never does it, not even 0% or 100%, and nor does rounding.
 5. A result that I entered holds in every outcome, and one that's refused changes nothing.
+6. Respelling a name in any of the ways that match changes no chance and no verdict.
 
 ## Other rules
 - A bracket has at least two teams, its seeds have no gaps or ties, every round has a game, and the last round leaves one champion.
-- Names of teams, rounds and cities match whatever their case, apart from Turkish's dotted and dotless i. No two teams or rounds share a name, and a city keeps its first spelling, going by the teams' seeds and then by the rounds.
-- A name can't be blank or hold a control character, and one in quotes can't hold a quote.
+- No two teams or rounds have names that match, and a city keeps its first spelling, going by the teams' seeds and then by the rounds.
+- A name can't hold a control character, not even a tab or a CR in quotes, and one in quotes can't hold a quote.
 - A line ends with LF or CR LF. A CR alone counts as a space, so it doesn't end a comment.
 - A pair of teams has at most one `chance` line, in either direction. A pair needs a chance even after one of them is out.
 - A result that's repeated is ignored, and `--follow` prints nothing for it. The opposite result is refused, so a wrong one is mended by editing the file and starting again.

@@ -43,6 +43,13 @@ Put quotes around a name that has spaces, even no-break ones. A word that begins
 | `chance TEAM beats TEAM 64%` | Overrides the strengths for that pair. `0.64` works too. Each pair needs this, or two strengths. |
 | `result TEAM beats TEAM` | A game that has been played. The bracket and the other results have to make that game certain. |
 
+Names of teams, rounds and cities are all matched by one rule, and printed as they're written:
+- Soft hyphens, zero-width spaces, word joiners and byte order marks (U+00AD, U+200B, U+2060 and U+FEFF) are left out.
+- Any run of spaces, of any kind, then counts as one plain space, and those at either end are ignored. A name with nothing left is blank, and is refused.
+- Case doesn't matter, and nor does whether an accented letter is typed as one character or two.
+
+Nothing else is merged. `LosAngeles` and `Los Angeles` are two cities, whose games aren't added up. So are `Montreal` and `Montréal`, and `İzmir` and `İZMİR`.
+
 ## How it works
 A round's teams are the sixteen bytes of one vector. For each way that its games can go, one shuffle squeezes out the losers, a bitonic sorting network reseeds the rest, and a fixed shuffle seats them for the next round (src/rows.stet and src/pairing.stet). Outcomes that reach the same draw are merged (src/outcomes.stet), and then added up (src/odds.stet). A result only changes the rounds after its own, so only those are listed again.
 
@@ -69,6 +76,7 @@ Only tested:
 - **The chances.** Each round's add up to one within 10⁻¹², from `chance` lines or from strengths. They, the order of the draws, and that no draw is listed twice, are compared with a plain version (src/plain.tests), on 2 to 16 teams. So are the refusals.
 - **Reading** the file and the result lines, by examples. That includes handing every line to the proved code, and finding a team whenever its name is right. The shortcuts are compared with the plain way on generated lines.
 - **Which teams and sites share a city,** and how it's spelled. The proofs about cities take that as given.
+- **Which names match.** Generated brackets give the same chances and verdicts with every name respelled.
 - **Printing:** that each entry gets its line in turn, the order of ties, names, numbers and winners, all of the CSV's text, and that what's impossible is listed with `--all` and not without. Both reports are compared byte for byte with a plain version's after every result (src/plain_report.tests).
 - **The built program,** which test/exact.py compares with a second model, in exact fractions, on brackets of 2 to 16 teams after every result. That covers the percentages and their order, and results from a file as well as from `--follow`.
 

@@ -3,9 +3,46 @@ import masks
 import unicode
 import ./pairing { Team, max_teams }
 
-// Names match if their keys are equal. The name has to be trimmed already.
+// Names match if their keys are equal.
 pub fn key(name: Str) -> Text {
-  if name.is_ascii() { name.lower_ascii() } else { unicode.name_key(name) }
+  if is_tidy_ascii(name) { return name.lower_ascii() }
+
+  // Tidying comes first, since an invisible character may stand between a letter and its accent.
+  tidy = tidied(name)
+  if tidy.is_ascii() { tidy.lower_ascii() } else { unicode.name_key(tidy) }
+}
+
+pub fn is_blank(name: Str) -> Bool {
+  name.chars.all(char => char.is_space() or is_invisible(char))
+}
+
+// A soft hyphen, a zero-width space, a word joiner or a byte order mark.
+fn is_invisible(char: Char) -> Bool { char is '\u{ad}' | '\u{200b}' | '\u{2060}' | '\u{feff}' }
+
+// Leaves out what's invisible, and has one plain space between words and none at the ends.
+fn tidied(name: Str) -> Text {
+  var tidy = "", needs_space = false
+  for char in name.chars {
+    if char.is_space() {
+      needs_space = not tidy.is_empty()
+    } else if not is_invisible(char) {
+      if needs_space { tidy.push(' ') }
+      tidy.push_char(char)
+      needs_space = false
+    }
+  }
+
+  tidy
+}
+
+fn is_tidy_ascii(name: Str) -> Bool {
+  var previous: u8 = ' '
+  for byte in name.bytes {
+    if byte is not '!'..='~' and (byte != ' ' or previous == ' ') { return false }
+    previous = byte
+  }
+
+  previous != ' '
 }
 
 // Finds a team by the exact spelling of its name.

@@ -1,6 +1,7 @@
 // Reads one line of a bracket file. README.md describes the format.
 import masks
 import unicode
+import ./names
 import ./outcomes { Chance }
 import ./pairing { Team, TeamCount, max_teams }
 
@@ -170,13 +171,12 @@ fn first_word(text: Str) -> (Str, Str) {
 }
 
 fn checked(word: Str) -> Str {
-  trimmed = unicode.trim(word)
-  if trimmed.is_empty() { fail mistake("a name can't be blank") }
+  if names.is_blank(word) { fail mistake("a name can't be blank") }
   for char in word.chars {
     if char.is_unsafe_to_print() { fail mistake("a word can't hold a control character") }
   }
 
-  trimmed
+  unicode.trim(word)
 }
 
 fn parse_team(seed: Str, name: Str, city: Str, strength: Strength?) -> TeamLine {
