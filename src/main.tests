@@ -431,3 +431,20 @@ test "respelling names changes no chance and no verdict" (teams: FewTeams, seed:
       == odds_as_spelled(sample, names, word)
   })
 }
+
+test "a round that has reseed in place of its name is refused" with scenarios {
+  input = """
+    team 1 A city Austin strength 1
+    team 2 B city Boston strength 1
+    team 3 C city Chicago strength 1
+    team 4 D city Denver strength 1
+    team 5 E city Erie strength 1
+    team 6 F city Fresno strength 1
+    round One byes 2
+    round reseed
+    round Final
+    """
+  with_tool(() => {
+    expect run_command("-", input) == refusal(8, "the round needs a name first, before reseed")
+  })
+}
