@@ -1,6 +1,8 @@
+import random
 import sim
 import unicode
 import ./plain_report
+import ./samples
 
 fn message(line: [u8]) -> Text {
   _ = parse(line) catch e { return e.message }
@@ -80,6 +82,41 @@ test "a chance has to be in range" {
 test "a round's options are known, whole and given once" {
   options = each("byes", "at", "reseeded", "reseed reseed", "byes 1 byes 1", "at A at B")
   expect message("round R {options}").starts_with("expected round NAME [byes COUNT]")
+}
+
+test "a round's line that says reseed is reseeded or refused, unless that's its site" (seed: u64) {
+  var rng = random.new(seed)
+  for _ in 0..50 {
+    var line = "round", reseeds = 0
+    for _ in 0..1 + rng.below(4) {
+      if rng.below(3) == 0 {
+        respelled = samples.word(samples.respelled("reseed", edit rng))
+        line.add(" " + sim.one_of(["reseed", "\"reseed\"", respelled]))
+        reseeds += 1
+      } else {
+        line.add(" " + sim.one_of(["Semis", "byes", "byes 2", "at", "at Denver"]))
+      }
+    }
+
+    statement = parse(line) catch _ { continue }
+    some(:round(round)) = statement else panic("the line begins with round")
+    is_site = round.site is some(city) and plain_report.name_key(city) == "reseed"
+    expect reseeds == Int(round.is_reseeded) + Int(is_site)
+  }
+}
+
+test "a missing name is what's reported, whatever follows it" {
+  name = each("reseed", "\"reseed\"", "RESEED", "\" Re\u{ad}seed\u{200b}\"", "re\u{17f}eed")
+  options = each("", "reseed", "byes 2", "at Denver", "Semis")
+  expect message("round {name} {options}") == "the round needs a name first, before reseed"
+}
+
+test "a team or a city may be called reseed, and a round nearly so" {
+  expect parse("team 1 reseed city reseed")
+    == :team(TeamLine { team: 0, name: "reseed", city: "reseed", strength: none })
+  name = each("Reseeded", "re seed", "reseed 2")
+  expect parse("round \"{name}\" at reseed")
+    == :round(RoundLine { name, byes: 0, is_reseeded: false, site: "reseed" })
 }
 
 expect message("round R byes 15") == "byes is a whole number from 0 to 14, not 15"
