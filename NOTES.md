@@ -7,7 +7,6 @@
 - **Do win chances depend on the round or the site?** Here a pair of teams has one chance, wherever and whenever they meet.
 - **May a result come before the results that lead to its game?** Here it's refused until the other results make its game certain, since a mistyped name would otherwise knock out teams that never lost.
 - **Are there conferences?** Here there's one bracket with one list of seeds. Two conferences that are reseeded apart take a file each, which leaves out the final between them.
-- **May a round be called `reseed`?** Here the word after `round` is always the name, so `round reseed` is a fixed round with that name. It could be refused as a missing name instead.
 
 ## Rules that must always hold
 1. In each round, every team that's still in plays exactly once or has a bye, and no team that's out comes back.
@@ -20,6 +19,7 @@
 ## Other rules
 - A bracket has at least two teams, its seeds have no gaps or ties, every round has a game, and the last round leaves one champion.
 - No two teams or rounds have names that match, and a city keeps its first spelling, going by the teams' seeds and then by the rounds.
+- A round's name can't match `reseed`, in quotes or not, since that's a round whose name was left out. A team or a city may be called that.
 - A name can't hold a control character, not even a tab or a CR in quotes, and one in quotes can't hold a quote.
 - A line ends with LF or CR LF. A CR alone counts as a space, so it doesn't end a comment.
 - A pair of teams has at most one `chance` line, in either direction. A pair needs a chance even after one of them is out.

@@ -209,6 +209,8 @@ fn parse_byes(word: Str) -> TeamCount {
 
 // Each option may be given once, in any order.
 fn parse_round(name: Str, options: [Str]) -> RoundLine {
+  if names.key(name) == "reseed" { fail mistake("the round needs a name first, before reseed") }
+
   var byes: TeamCount? = none, is_reseeded = false, site: Str? = none, at = 0
   while at < options.size {
     match options[at..] {
