@@ -448,3 +448,40 @@ test "a round that has reseed in place of its name is refused" with scenarios {
     expect run_command("-", input) == refusal(8, "the round needs a name first, before reseed")
   })
 }
+
+const one_game = """
+  team 1 A city Austin strength 1
+  team 2 B city Boston strength 1
+  round Final
+
+  """
+
+const after_a_cr = "the comment has more text after a CR, so end the line with LF or CR LF"
+
+test "a result after a comment and a CR stops the run" with scenarios {
+  with_tool(() => {
+    expect run_command("-", input: one_game + "# played\rresult B beats A\n")
+      == refusal(4, after_a_cr)
+  })
+}
+
+test "--follow skips the whole of such a line, and takes any other CR as a space" with scenarios {
+  input = "result A beats B # first\rresult B beats A\nresult B\rbeats A # mended\r\n"
+  stdout = """
+    kind,round,team,opponent,city,games,winner,verdict,chance
+    matchup,Final,A,B,Austin,,,certain,1.000000000000
+    city,Final,,,Austin,1,,certain,1.000000000000
+    champion,,A,,,,,possible,0.500000000000
+    champion,,B,,,,,possible,0.500000000000
+
+    kind,round,team,opponent,city,games,winner,verdict,chance
+    matchup,Final,A,B,Austin,,B,certain,1.000000000000
+    city,Final,,,Austin,1,,certain,1.000000000000
+    champion,,B,,,,,certain,1.000000000000
+
+    """
+  scenarios.run(main, autostart: false, files: [("bracket", one_game)], () => {
+    expect run_command("bracket --csv --follow", input)
+      == CommandResult { ..refusal(1, after_a_cr), stdout }
+  })
+}
