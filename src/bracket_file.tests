@@ -79,6 +79,28 @@ test "teams and results may be in any order, in a file from Windows" {
   expect under_way.results[..3] == [u8(2), u8(2), none]
 }
 
+// An editor may show any of these as the end of a line.
+const line_ends: List<Text> = ["\n", "\r\n", "\r\r\n", "\r", "\r\r", "\r\t", "\r \n"]
+const comments: List<Text> = ["", " ", " #", " # note", "\n# note", "\r# note", " # \"é\" # 2"]
+
+test "no line is lost, whatever comment and line end come before it" {
+  lines = (three_teams + "chance Ants beats Bees 10%\nresult Bees beats Cats").lines()
+  usual = read(lines.join("\n"))
+  for at in 1..lines.size {
+    for comment in comments {
+      for end in line_ends {
+        file = lines[..at].join("\n") + comment + end + lines[at..].join("\n")
+        found = read(file) catch e {
+          expect not end.has('\n') and e.line == at + comment.count("\n")
+          continue
+        }
+
+        expect found.bracket == usual.bracket and found.results == usual.results
+      }
+    }
+  }
+}
+
 test "a round is reseeded even if the space before the word is a no-break one" {
   bracket = read(three_teams.replace("Final reseed", "Final\u{a0}reseed")).bracket
   expect bracket.schedule[1].is_reseeded and bracket.rounds[1].name == "Final"

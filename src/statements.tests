@@ -134,6 +134,18 @@ test "any line is read or refused" (keyword: u8, rest: List<u8>) {
   _ = message(concat([["", "team ", "round ", "chance \"", "result "][keyword % 5], rest]))
 }
 
+const after_a_cr = "the comment has more text after a CR, so end the line with LF or CR LF"
+
+test "only spaces, tabs and CRs may follow a CR in a comment" {
+  start = each("#", "result A beats B # a", "result A beats \"B\"#", "round R 1 2 3 4 5 6 7 # é")
+  for gap in plain_spaces {
+    expect message("{start}\r{gap}") == message(start)
+    for text in ["x", "#", "é", "\u{c}", "\u{200b}"] {
+      expect message("{start}\r{gap}{text}\r") == after_a_cr
+    }
+  }
+}
+
 // The plain version, which checks every word in the same way and keeps them all.
 fn plain_split(line: Str) -> List<Text> {
   var words = List<Text>(), rest = after_spaces(line)
@@ -146,6 +158,10 @@ fn plain_split(line: Str) -> List<Text> {
 
     words.push(unicode.trim(word))
     rest = after_spaces(after)
+  }
+
+  for part in rest.split('\r').list().last_items(rest.count("\r")) {
+    if part.char_list().any(char => not plain_spaces.has("{char}")) { fail mistake(after_a_cr) }
   }
 
   words
