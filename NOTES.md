@@ -21,7 +21,7 @@
 - No two teams or rounds have names that match, and a city keeps its first spelling, going by the teams' seeds and then by the rounds.
 - A round's name can't match `reseed`, in quotes or not, since that's a round whose name was left out. A team or a city may be called that.
 - A name can't hold a control character, not even a tab or a CR in quotes, and one in quotes can't hold a quote.
-- A line ends with LF or CR LF. A CR alone counts as a space, so it doesn't end a comment.
+- A line ends with LF or CR LF. Outside a comment, a CR alone counts as a space. In a comment, only spaces of any kind, tabs and CRs may follow a CR, or else the whole line is refused.
 - A pair of teams has at most one `chance` line, in either direction. A pair needs a chance even after one of them is out.
 - A result that's repeated is ignored, and `--follow` prints nothing for it. The opposite result is refused, so a wrong one is mended by editing the file and starting again.
 - `--follow` doesn't hold on to a result that came too early. It has to be sent again.

@@ -141,7 +141,11 @@ inline fn split(line: Str) -> Words {
     }
 
     (_, rest) = unicode.split_prefix_where(line[at..], char => is_gap(char) or char == form_feed)
-    if rest.is_empty() or rest.starts_with("#") { break }
+    if rest.is_empty() or rest.starts_with("#") {
+      check_comment(rest)
+      break
+    }
+
     (word, after) = first_word(rest)
     words.add(checked(word))
     at = line.size - after.size
@@ -159,6 +163,14 @@ const form_feed = '\u{c}'
 // A no-break space, like the other spaces outside ASCII, can't be told from a plain one by eye.
 fn is_gap(char: Char) -> Bool {
   char is '\t' | '\r' or (char.is_space() and not char.is_unsafe_to_print())
+}
+
+// An editor may show what follows a CR as a line of its own, which mustn't be skipped unread.
+fn check_comment(comment: Str) {
+  (_, some(after)) = comment.cut('\r') else return
+  if not after.chars.all(is_gap) {
+    fail mistake("the comment has more text after a CR, so end the line with LF or CR LF")
+  }
 }
 
 fn first_word(text: Str) -> (Str, Str) {
