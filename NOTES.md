@@ -1,12 +1,7 @@
 # Notes
 
 ## Open questions about the spec
-- **Who gets a bye?** Here a round has a number of byes, which go to the best seeds left if it's reseeded, and to the top lines of the bracket if it isn't. A bye can't be given to a team by name.
-- **What does a round that isn't reseeded do?** Here it's the usual fixed bracket: a winner takes the better of its game's two lines, and the top line meets the bottom one.
-- **Who hosts?** Here it's the better seed, even in a fixed bracket, unless the round has a site of its own.
-- **Do win chances depend on the round or the site?** Here a pair of teams has one chance, wherever and whenever they meet.
-- **May a result come before the results that lead to its game?** Here it's refused until the other results make its game certain, since a mistyped name would otherwise knock out teams that never lost.
-- **Are there conferences?** Here there's one bracket with one list of seeds. Two conferences that are reseeded apart take a file each, which leaves out the final between them.
+- **Should other line breaks in a comment be refused, as a CR is?** Some editors also break a line at U+2028, U+2029, U+0085, a vertical tab or a form feed. Here what follows one in a comment is still part of the comment, so a result there is ignored.
 
 ## Rules that must always hold
 1. In each round, every team that's still in plays exactly once or has a bye, and no team that's out comes back.
@@ -18,11 +13,17 @@
 
 ## Other rules
 - A bracket has at least two teams, its seeds have no gaps or ties, every round has a game, and the last round leaves one champion.
+- A file has one bracket, with one list of seeds. Two conferences that are reseeded apart take a file each, which leaves out the final between them.
+- A round's byes go to the best seeds left if it's reseeded, and to the top lines of the bracket if it isn't. A bye can't be given to a team by name.
+- A round that isn't reseeded is the usual fixed bracket: a winner takes the better of its game's two lines, and the top line meets the bottom one.
+- The better seed hosts, even in a fixed bracket, unless the round has a site of its own.
 - No two teams or rounds have names that match, and a city keeps its first spelling, going by the teams' seeds and then by the rounds.
 - A round's name can't match `reseed`, in quotes or not, since that's a round whose name was left out. A team or a city may be called that.
 - A name can't hold a control character, not even a tab or a CR in quotes, and one in quotes can't hold a quote.
 - A line ends with LF or CR LF. Outside a comment, a CR alone counts as a space. In a comment, only spaces of any kind, tabs and CRs may follow a CR, or else the whole line is refused.
-- A pair of teams has at most one `chance` line, in either direction. A pair needs a chance even after one of them is out.
+- A `#` inside a word starts no comment.
+- A pair of teams has one chance, wherever and whenever they meet, and at most one `chance` line, in either direction. A pair needs a chance even after one of them is out.
+- A result is refused until the other results make its game certain, since a mistyped name would otherwise knock out teams that never lost.
 - A result that's repeated is ignored, and `--follow` prints nothing for it. The opposite result is refused, so a wrong one is mended by editing the file and starting again.
 - `--follow` doesn't hold on to a result that came too early. It has to be sent again.
 - `--follow` may print several reports together if their results arrived together, but prints them all before it waits for input or reports a bad line.
