@@ -34,7 +34,7 @@ To update the odds, add `result` lines to the file and run it again, or send the
 A file of `-` means standard input. The exit code is 1 for a mistake in the bracket or in any result, 2 for a wrong option or unreadable input, and 3 if output was lost.
 
 ## The bracket file
-Put quotes around a name that has spaces, even no-break ones. A word that begins with `#` starts a comment. A line is refused if its comment has more text after a CR, since an editor may show that as another line. Rounds are played in the order that they're listed, and other lines may be in any order.
+Put quotes around a name that has spaces, even no-break ones. A word that begins with `#` starts a comment. A line is refused if its comment has more text after a CR or another line break (U+2028, U+2029, U+0085, a vertical tab or a form feed), since an editor may show that as another line. Rounds are played in the order that they're listed, and other lines may be in any order.
 
 | Line | Meaning |
 |-|-|

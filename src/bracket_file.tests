@@ -81,6 +81,7 @@ test "teams and results may be in any order, in a file from Windows" {
 
 // An editor may show any of these as the end of a line.
 const line_ends: List<Text> = ["\n", "\r\n", "\r\r\n", "\r", "\r\r", "\r\t", "\r \n"]
+const rare_line_ends: List<Text> = ["\u{2028}", "\u{2029}", "\u{85}", "\u{b}", "\u{c}"]
 const comments: List<Text> = ["", " ", " #", " # note", "\n# note", "\r# note", " # \"é\" # 2"]
 
 test "no line is lost, whatever comment and line end come before it" {
@@ -88,7 +89,7 @@ test "no line is lost, whatever comment and line end come before it" {
   usual = read(lines.join("\n"))
   for at in 1..lines.size {
     for comment in comments {
-      for end in line_ends {
+      for end in line_ends + if comment.has('#') { rare_line_ends } else { [] } {
         file = lines[..at].join("\n") + comment + end + lines[at..].join("\n")
         found = read(file) catch e {
           expect not end.has('\n') and e.line == at + comment.count("\n")

@@ -485,3 +485,13 @@ test "--follow skips the whole of such a line, and takes any other CR as a space
       == CommandResult { ..refusal(1, after_a_cr), stdout }
   })
 }
+
+test "any other line break in a comment is treated as a CR is" with scenarios {
+  line = "# played{each("\u{2028}", "\u{2029}", "\u{85}", "\u{b}", "\u{c}")}result B beats A\n"
+  message = "the comment has more text after a line break, so end the line with LF or CR LF"
+  scenarios.run(main, autostart: false, files: [("bracket", one_game)], () => {
+    expect run_command("-", input: one_game + line) == refusal(4, message)
+    expect run_command("bracket --follow", input: line)
+      == CommandResult { ..refusal(1, message), stdout: run_command("bracket").stdout }
+  })
+}

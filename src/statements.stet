@@ -165,12 +165,40 @@ fn is_gap(char: Char) -> Bool {
   char is '\t' | '\r' or (char.is_space() and not char.is_unsafe_to_print())
 }
 
-// An editor may show what follows a CR as a line of its own, which mustn't be skipped unread.
+// The line breaks other than LF and CR.
+const rare_breaks: List<Text> = ["\u{b}", "\u{c}", "\u{85}", "\u{2028}", "\u{2029}"]
+
+// An editor may show what follows a line break as a line of its own, which mustn't be skipped
+// unread.
 fn check_comment(comment: Str) {
-  (_, some(after)) = comment.cut('\r') else return
-  if not after.chars.all(is_gap) {
+  if not may_have_a_break(comment.trim_end()) { return }
+
+  text = unicode.trim(comment)  // Every line break is a space too.
+  if rare_breaks.any(line_break => text.contains(line_break)) {
+    fail mistake("the comment has more text after a line break, so end the line with LF or CR LF")
+  }
+
+  if text.has('\r') {
     fail mistake("the comment has more text after a CR, so end the line with LF or CR LF")
   }
+}
+
+// One quick pass, for the last two bytes of any line break that's after the comment's #.
+simd fn may_have_a_break(comment: [u8]) -> Bool {
+  if comment.size <= 16 { return comment.any(byte => byte is not ' '..='~') }
+
+  for start in 0..comment.size - 1 by 16 {
+    window = comment[min(start, comment.size - 17)..][..17]
+    if masks.bitmask_x16(k => may_end_a_break(window[k], window[k + 1])) != 0 { return true }
+  }
+
+  false
+}
+
+inline fn may_end_a_break(before: u8, byte: u8) -> Bool {
+  ((byte >= 0xb) & (byte <= '\r'))
+    | ((before == 0xc2) & (byte == 0x85))
+    | ((before == 0x80) & ((byte == 0xa8) | (byte == 0xa9)))
 }
 
 fn first_word(text: Str) -> (Str, Str) {

@@ -136,13 +136,40 @@ test "any line is read or refused" (keyword: u8, rest: List<u8>) {
 
 const after_a_cr = "the comment has more text after a CR, so end the line with LF or CR LF"
 
-test "only spaces, tabs and CRs may follow a CR in a comment" {
+const after_a_break =
+  "the comment has more text after a line break, so end the line with LF or CR LF"
+
+const other_breaks: List<Text> = ["\u{2028}", "\u{2029}", "\u{85}", "\u{b}", "\u{c}"]
+
+test "only spaces, tabs and line breaks may follow a line break in a comment" {
   start = each("#", "result A beats B # a", "result A beats \"B\"#", "round R 1 2 3 4 5 6 7 # é")
-  for gap in plain_spaces {
-    expect message("{start}\r{gap}") == message(start)
-    for text in ["x", "#", "é", "\u{c}", "\u{200b}"] {
-      expect message("{start}\r{gap}{text}\r") == after_a_cr
+  for line_break in other_breaks + ["\r"] {
+    for gap in plain_spaces + other_breaks {
+      expect message("{start}{line_break}{gap}") == message(start)
+      is_cr = line_break == "\r" and not other_breaks.has(gap)
+      for text in ["x", "#", "é", "\u{1c}", "\u{200b}"] {
+        expect message("{start}{line_break}{gap}{text}\r")
+          == if is_cr { after_a_cr } else { after_a_break }
+      }
     }
+  }
+}
+
+test "a line break is found anywhere in a comment of any size" {
+  line_break = each(other_breaks + ["\r"])
+  for before in 0..40 {
+    for after in 1..40 {
+      expect message("#{"x".repeat(before)}{line_break}{"y".repeat(after)}")
+        == if line_break == "\r" { after_a_cr } else { after_a_break }
+    }
+  }
+}
+
+test "no other character breaks a comment" {
+  for code in u32(0)..0x3100 {
+    char = Char.of(code) else continue
+    if char is '\n' | '\r' or other_breaks.has("{char}") { continue }
+    expect parse("# a{char}b") is none
   }
 }
 
@@ -160,11 +187,15 @@ fn plain_split(line: Str) -> List<Text> {
     rest = after_spaces(after)
   }
 
-  for part in rest.split('\r').list().last_items(rest.count("\r")) {
-    if part.char_list().any(char => not plain_spaces.has("{char}")) { fail mistake(after_a_cr) }
-  }
-
+  if has_text_after(rest, other_breaks) { fail mistake(after_a_break) }
+  if has_text_after(rest, ["\r"]) { fail mistake(after_a_cr) }
   words
+}
+
+fn has_text_after(comment: Str, breaks: [Text]) -> Bool {
+  chars: List<Text> = comment.char_list().map(char => "{char}")
+  first = chars.find_where(char => breaks.has(char)) else return false
+  chars[first..].any(char => not plain_spaces.has(char) and not other_breaks.has(char))
 }
 
 const plain_spaces = gaps() + ["\r"]
@@ -194,7 +225,9 @@ const odd_pieces: List<Text> = [
   "\u{b}",
   "\u{c}",
   "\u{7f}",
+  "\u{85}",
   "\u{a0}",
+  "\u{2028}",
   "\u{200b}",
   "é",
   "\u{202e}",
