@@ -1,6 +1,6 @@
 // Puts a file's lines together into a playoff, and checks that they agree with each other.
 import ./names { Spellings }
-import ./outcomes { Chance, Schedule, WinChances }
+import ./outcomes { Chance, Rounds, Schedule, WinChances }
 import ./pairing { Shape, Team, TeamCount, TeamSet, max_teams }
 import ./playoff { Bracket, Entrant, Playoff, Round, Win }
 import ./statements { Beats, Mistake, RoundLine, TeamLine, mistake }
@@ -23,7 +23,7 @@ pub fn read(file: [u8]) -> Playoff {
   seeded = in_seed_order(contents.teams)
   teams = seeded.map(team => Entrant { name: team.name, city: team.city })
   rounds = named_rounds(contents.rounds)
-  schedule = schedule_of(teams.size, contents.rounds)
+  schedule = Schedule.by_seed(shapes_of(teams.size, contents.rounds))
   given.enter_lines(teams, contents.chances)
   given.fill_from_strengths(seeded)
   var under_way = Playoff(Bracket { teams, rounds, schedule, chances: given.chances })
@@ -143,7 +143,7 @@ fn named_rounds(lines: [(Int, RoundLine)]) -> List<Round> {
   lines.map(((_, round)) => Round { name: round.name, site: round.site })
 }
 
-fn schedule_of(teams: TeamCount, lines: [(Int, RoundLine)]) -> Schedule {
+fn shapes_of(teams: TeamCount, lines: [(Int, RoundLine)]) -> Rounds {
   // Each round has the byes and the reseeding that its line asks for.
   claim if succeeds {
     result.size == lines.size and every at, (_, round) in lines {

@@ -24,8 +24,8 @@ test "a file gives the teams, the rounds and the chances" {
   bracket = read(three_teams).bracket
   expect bracket.teams[1] == Entrant { name: "Bees", city: "Boston" }
   expect bracket.rounds[1] == Round { name: "Final", site: "Denver" }
-  expect bracket.schedule[0] == Shape { byes: 1, games: 1, is_reseeded: false }
-  expect bracket.schedule[1] == Shape { byes: 0, games: 1, is_reseeded: true }
+  expect bracket.schedule.rounds[0] == Shape { byes: 1, games: 1, is_reseeded: false }
+  expect bracket.schedule.rounds[1] == Shape { byes: 0, games: 1, is_reseeded: true }
   expect (bracket.chances[0][1], bracket.chances[1][0]) == (0.75, 0.25)
 }
 
@@ -104,7 +104,7 @@ test "no line is lost, whatever comment and line end come before it" {
 
 test "a round is reseeded even if the space before the word is a no-break one" {
   bracket = read(three_teams.replace("Final reseed", "Final\u{a0}reseed")).bracket
-  expect bracket.schedule[1].is_reseeded and bracket.rounds[1].name == "Final"
+  expect bracket.schedule.rounds[1].is_reseeded and bracket.rounds[1].name == "Final"
 }
 
 test "mistakes in the teams" {

@@ -51,7 +51,7 @@ pub fn Forecast.entries_of(self, section: Section) -> [Entry] {
 
 // Lists this round and the later ones again.
 pub fn Forecast.update(edit self, under_way: Playoff, map: CityMap, first_round: Size) {
-  proved require first_round <= under_way.bracket.schedule.size,
+  proved require first_round <= under_way.bracket.schedule.rounds.size,
     @is_right_before(first_round, under_way, map)
   claim @is_right(under_way, map)
 

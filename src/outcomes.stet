@@ -25,10 +25,28 @@ pub type Results = [Team?; max_teams]
 pub const no_results: Results = [none; max_teams]
 
 // The rounds of a whole playoff. Each is played by the survivors of the last, until one is left.
-pub type Schedule = List<Shape>
+pub type Rounds = List<Shape>
   where not it.is_empty(),
     it[it.size - 1].survivors() == 1,
     every round in 1..it.size { it[round].entrants() == it[round - 1].survivors() }
+
+// The teams of a first round, from the top line of the bracket down.
+pub type Start = List<Team> where every a in 0..it.size, b in 0..a { it[a] != it[b] }
+
+// A bracket has several starts while it isn't known which of its teams will qualify.
+pub data Schedule { teams: TeamCount, starts: List<Start>, rounds: Rounds }
+  where not starts.is_empty(),
+    every start in starts {
+      start.size == rounds[0].entrants() and every team in start { team < teams }
+    }
+
+// Every team starts, on the line of its seed.
+pub fn Schedule.by_seed(take rounds: Rounds) -> Schedule {
+  claim result.rounds == old rounds and result.starts == [rules.everyone(result.teams)]
+
+  teams = rounds[0].entrants()
+  Schedule { teams, starts: [List.filled_by(teams, team => u8(team))], rounds }
+}
 
 // All the different draws that a round can have, each with its chance.
 pub type Stage {
@@ -172,26 +190,36 @@ pub spec fn follow_the_rules(stages: [Stage], schedule: Schedule, results: Resul
 }
 
 // Returns a stage for each round, and then one for the title.
-pub fn enumerate(schedule: Schedule, chances: WinChances, results: Results) -> List<Stage> {
+pub fn enumerate(
+  schedule: Schedule,
+  start_chances: [F64],
+  chances: WinChances,
+  results: Results,
+) -> List<Stage> {
+  require start_chances.size == schedule.starts.size
   proved require rules.are_settled(schedule, results)
-  claim result.size == schedule.size + 1 and follow_the_rules(result, schedule, results)
+  claim result.size == schedule.rounds.size + 1 and follow_the_rules(result, schedule, results)
 
   var stages = List<Stage>()
-  stages.reserve_exact(schedule.size + 1)
-  stages.push(opening(schedule[0]))
+  stages.reserve_exact(schedule.rounds.size + 1)
+  stages.push(opening(schedule, start_chances))
   enumerate_after(edit stages, 0, schedule, chances, results)
   stages
 }
 
-fn opening(shape: Shape) -> Stage {
-  claim result.shape == shape
-  claim result.draws() == [rules.paired(shape, rules.everyone(shape.entrants()))]
+fn opening(schedule: Schedule, start_chances: [F64]) -> Stage {
+  proved require start_chances.size == schedule.starts.size
+  claim result.shape == schedule.rounds[0] and result.draws() == rules.first_draws(schedule)
 
-  proof pairing.the_first_round_follows_the_rules(shape)
+  shape = schedule.rounds[0]
+  pairer = Pairer(shape)
   var seats = List<Team>()
-  seats.reserve_exact(2 * lanes)
-  add_draw(edit seats, Pairer(shape).draw(pairing.first_lineup(shape.entrants())), shape.entrants())
-  Stage(shape, [1.0], seats)
+  seats.reserve_exact((schedule.starts.size + 1) * lanes)
+  for start in schedule.starts {
+    add_draw(edit seats, pairer.draw(pairing.lineup_of(start)), shape.entrants())
+  }
+
+  Stage(shape, copy start_chances, seats)
 }
 
 // Lists the draws of the later rounds again, after a result in this one.
@@ -203,15 +231,15 @@ pub fn enumerate_after(
   results: Results,
 ) {
   proved require rules.are_settled(schedule, results)
-  proved require round < schedule.size, round < stages.size
+  proved require round < schedule.rounds.size, round < stages.size
   proved require follow_the_rules(stages[..=round], schedule, results)
-  claim stages.size == schedule.size + 1 and follow_the_rules(stages, schedule, results)
+  claim stages.size == schedule.rounds.size + 1 and follow_the_rules(stages, schedule, results)
 
   stages.truncate(round + 1)
-  for at in round + 1..schedule.size + 1 {
+  for at in round + 1..schedule.rounds.size + 1 {
     invariant stages.size == at and follow_the_rules(stages, schedule, results)
 
-    shape = schedule.get(at) else title
+    shape = schedule.rounds.get(at) else title
     proof the_rules_go_on_from(stages[at - 1].draws(), schedule, results, at)
     stages.push(stages[at - 1].next(shape, survivors_decide_draw(schedule, at), chances, results))
     prove are_same(stages[at].draws(), rules.possible_draws(schedule, results, at))
@@ -219,7 +247,7 @@ pub fn enumerate_after(
 }
 
 // Whether a round has just one draw for each set of teams. It does if they're sorted, or if each
-// still has the line that it was given at the start.
+// still has the line that it was given at the only start.
 fn survivors_decide_draw(schedule: Schedule, round: Size) -> Bool {
   require round > 0
   claim every results: Results {
@@ -230,8 +258,9 @@ fn survivors_decide_draw(schedule: Schedule, round: Size) -> Bool {
     seating.the_teams_decide_the_draw(schedule, results, round)
   }
 
-  shape = schedule.get(round) else return false
-  shape.is_reseeded or schedule[1..round].all(earlier => not earlier.is_reseeded)
+  shape = schedule.rounds.get(round) else return false
+  if shape.is_reseeded { return true }
+  schedule.starts.size == 1 and schedule.rounds[1..round].all(earlier => not earlier.is_reseeded)
 }
 
 // The draws that can follow these. Outcomes that lead to the same draw have the same future, so

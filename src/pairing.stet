@@ -53,9 +53,12 @@ pub fn Shape.game(self, draw: Row, game: Int) -> Game {
   Game { host: draw[@byes + 2 * game], visitor: draw[@byes + 2 * game + 1] }
 }
 
-pub fn first_lineup(teams: TeamCount) -> Row {
+pub fn lineup_of(teams: [Team]) -> Row {
+  require teams.size <= lanes
+  claim is_lineup(result, teams)
+
   var lineup = [vacant; lanes]
-  for team in 0..teams { lineup[team] = u8(team) }
+  for line, team in teams { lineup[line] = team }
   lineup
 }
 

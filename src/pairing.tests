@@ -14,7 +14,7 @@ fn drawn(lineup: [Int], byes: TeamCount, is_reseeded: Bool) -> Row {
   Pairer(Shape { byes, games: (lineup.size - byes) / 2, is_reseeded }).draw(seeds(lineup))
 }
 
-expect first_lineup(3) == seeds([1, 2, 3])
+expect lineup_of([0, 1, 2]) == seeds([1, 2, 3])
 expect drawn([1, 2, 3, 4, 5, 6], 2, false) == seeds([1, 2, 3, 6, 4, 5])
 
 test "the losers are squeezed out, and the rest keep their order" {

@@ -94,8 +94,13 @@ pub type Stage = Map<Draw, F64>
 // Plays a round at a time, and merges the outcomes that reach the same draw. This multiplies and
 // adds in the order that the program has to, since another order can change a printed digit.
 pub fn Playoff.stages(self) -> List<Stage> {
+  @stages_from([(List.filled_by(@chances.size, team => team), 1.0)])
+}
+
+// The same, from any of these lineups, each with its chance.
+pub fn Playoff.stages_from(self, starts: [(List<Int>, F64)]) -> List<Stage> {
   rounds = @rounds + [Round { byes: 1, is_reseeded: false }]
-  var lineups: List<(List<Int>, F64)> = [(List.filled_by(@chances.size, team => team), 1.0)]
+  var lineups = copy starts
   var stages = List<Stage>()
   for round in rounds {
     var stage = Map<Draw, F64>()

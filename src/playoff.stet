@@ -1,5 +1,5 @@
 // A playoff that's under way: its bracket, the results so far, and what can still happen.
-import ./outcomes { Results, Schedule, Stage, WinChances }
+import ./outcomes { Results, Schedule, Stage, Start, WinChances }
 import ./pairing { Game, Team, max_teams }
 import ./proofs/entered
 import ./proofs/seating
@@ -15,8 +15,12 @@ pub data Bracket {
   teams: List<Entrant>,
   rounds: List<Round>,
   schedule: Schedule,
+  start_chances: List<F64> = [1.0],  // One for each of the schedule's starts.
   chances: WinChances,
-} where rounds.size == schedule.size, teams.size == schedule[0].entrants()
+}
+  where rounds.size == schedule.rounds.size,
+    teams.size == schedule.teams,
+    start_chances.size == schedule.starts.size
 
 pub data Win { winner: Team, loser: Team }
 
@@ -32,7 +36,7 @@ pub type Playoff {
   pub readonly stages: List<Stage>,  // One for each round, and then one for the title.
 }
   // Each round lists all the draws that the rules and the results allow, and no others.
-  claim @stages.size == @bracket.schedule.size + 1
+  claim @stages.size == @bracket.schedule.rounds.size + 1
   claim outcomes.follow_the_rules(@stages, @bracket.schedule, @results)
   // Each result is for a game that's certain, so `entered.a_result_holds` applies to it.
   claim rules.are_settled(@bracket.schedule, @results)
@@ -40,7 +44,9 @@ pub type Playoff {
 pub fn Playoff.new(take bracket: Bracket) -> Playoff {
   claim identical(result.bracket, old bracket) and every winner in result.results { winner is none }
 
-  stages = outcomes.enumerate(bracket.schedule, bracket.chances, outcomes.no_results)
+  stages = outcomes.enumerate(
+    bracket.schedule, bracket.start_chances, bracket.chances, outcomes.no_results,
+  )
   Playoff { bracket, results: outcomes.no_results, stages }
 }
 
@@ -54,7 +60,7 @@ pub spec fn Playoff.can_take(self, win: Win) -> Bool {
 pub spec fn Playoff.refusal_of(self, win: Win) -> Refusal {
   if @results[win.winner] == win.loser { return :reversed }
 
-  can_meet = any round in 0..@bracket.schedule.size {
+  can_meet = any round in 0..@bracket.schedule.rounds.size {
     rules.may_meet(@bracket.schedule, @results, round, win.winner, win.loser)
   }
 
@@ -67,7 +73,7 @@ pub spec fn Playoff.refusal_of(self, win: Win) -> Refusal {
 pub fn Playoff.round_of(self, win: Win) -> Size {
   claim succeeds == @can_take(win)
   claim if succeeds {
-    result < @bracket.schedule.size
+    result < @bracket.schedule.rounds.size
       and rules.always_meet(@bracket.schedule, @results, result, win.winner, win.loser)
   }
 
@@ -88,14 +94,15 @@ pub fn Playoff.round_of(self, win: Win) -> Size {
 // Whether only the rounds after this game's have changed.
 pub spec fn Playoff.has_moved_on(self, before: Playoff, win: Win) -> Bool {
   schedule = @bracket.schedule
-  schedule == before.bracket.schedule and every round in 0..schedule.size, earlier in 0..round + 1 {
-    if rules.always_meet(schedule, @results, round, win.winner, win.loser) {
-      rules.are_same(
-        rules.possible_draws(schedule, before.results, earlier),
-        rules.possible_draws(schedule, @results, earlier),
-      )
+  schedule == before.bracket.schedule
+    and every round in 0..schedule.rounds.size, earlier in 0..round + 1 {
+      if rules.always_meet(schedule, @results, round, win.winner, win.loser) {
+        rules.are_same(
+          rules.possible_draws(schedule, before.results, earlier),
+          rules.possible_draws(schedule, @results, earlier),
+        )
+      }
     }
-  }
 }
 
 // Entering a result again does nothing.
@@ -123,7 +130,7 @@ pub fn Playoff.enter(edit self, win: Win) {
     win.winner,
     win.loser,
   )
-  prove every other in 0..@bracket.schedule.size {
+  prove every other in 0..@bracket.schedule.rounds.size {
     if rules.always_meet(@bracket.schedule, @results, other, win.winner, win.loser) {
       other == round
     }
@@ -137,6 +144,20 @@ pub fn Playoff.enter(edit self, win: Win) {
   }
 
   outcomes.enumerate_after(edit @stages, round, @bracket.schedule, @bracket.chances, @results)
+}
+
+// Rules out some of the starts, and gives the rest new chances. A game that was certain still is,
+// so the results are kept.
+pub fn Playoff.narrow(edit self, take starts: List<Start>, take start_chances: List<F64>) {
+  proved require every start in starts { @bracket.schedule.starts.has(start) }
+  claim @bracket.schedule.starts == old starts and @results == old @results
+  claim @bracket.schedule.rounds == old @bracket.schedule.rounds
+  claim @bracket.schedule.teams == old @bracket.schedule.teams
+  claim identical(@bracket.chances, old @bracket.chances)
+
+  schedule = Schedule { ..@bracket.schedule, starts }
+  @stages = outcomes.enumerate(schedule, start_chances, @bracket.chances, @results)
+  @bracket = Bracket { ..@bracket, schedule, start_chances }
 }
 
 pub data Refused { win: Win, refusal: Refusal }
@@ -197,17 +218,17 @@ proof fn stages_show_who_meets(under_way: Playoff, win: Win) {
   spec visitor = max(win.winner, win.loser)
   claim every round, stage in under_way.stages {
     (every draw in stage.draws() { rules.has_game(stage.shape, draw, host, visitor) })
-      == (round < schedule.size
+      == (round < schedule.rounds.size
         and rules.always_meet(schedule, under_way.results, round, win.winner, win.loser))
   }
 
   claim every round, stage in under_way.stages {
     (any draw in stage.draws() { rules.has_game(stage.shape, draw, host, visitor) })
-      == (round < schedule.size
+      == (round < schedule.rounds.size
         and rules.may_meet(schedule, under_way.results, round, win.winner, win.loser))
   }
 
-  spec title = under_way.stages[schedule.size]
+  spec title = under_way.stages[schedule.rounds.size]
   prove title.draws().has(title.draws()[0]) and title.shape.games == 0
 }
 

@@ -146,3 +146,55 @@ test "that holds where the quarterfinals have their own code, whichever rounds a
   chances = samples.any_chances(teams, edit rng)
   expect_plain_refusals(plain.Playoff { rounds, chances, results: [] }, edit rng)
 }
+
+// Each line of the bracket is open to two teams.
+fn any_starts(lines: Int, edit rng: random.Rng) -> List<(List<Int>, F64)> {
+  var teams = List.filled_by(16, team => team)
+  rng.shuffle(edit teams)
+  List.filled_by(1 << lines, picks => {
+    (List.filled_by(lines, line => teams[2 * line + ((picks >> line) & 1)]), rng.float())
+  })
+}
+
+fn lineups_of(starts: [(List<Int>, F64)]) -> List<Start> {
+  starts.map(((lineup, _)) => Start(lineup.map(team => Team(team))))
+}
+
+fn expect_stages_from(playoff: Playoff, sample: plain.Playoff, starts: [(List<Int>, F64)]) {
+  for round, expected in sample.stages_from(starts) {
+    expect samples.draws_of(playoff.stages[round]) == expected.map((draw, _) => draw.teams())
+    expect playoff.stages[round].chances == expected.values()
+  }
+}
+
+type Lines = Int where 2 <= it <= 8
+
+test "a bracket may have many starts, and keeps its results as they go" (lines: Lines, seed: u64) {
+  var rng = random.new(seed)
+  var sample = samples.any_playoff(lines, edit rng), starts = any_starts(lines, edit rng)
+  seeded = samples.bracket(sample)
+  sample.chances = samples.any_chances(16, edit rng)
+  var playoff = Playoff(Bracket {
+    teams: List.filled(16, seeded.teams[0]),
+    rounds: seeded.rounds,
+    schedule: Schedule { teams: 16, starts: lineups_of(starts), rounds: seeded.schedule.rounds },
+    start_chances: starts.map(start => start.1),
+    chances: samples.chances(sample),
+  })
+
+  for line in 0..lines {
+    expect_stages_from(playoff, sample, starts)
+    qualifier = starts[rng.below(starts.size)].0[line]
+    starts.retain(start => start.0[line] == qualifier)
+    playoff.narrow(lineups_of(starts), starts.map(start => start.1))
+
+    // Any game that has become certain is played.
+    for other in 0..16 {
+      playoff.enter(win_of(other, qualifier)) catch _ { continue }
+      sample.results.push((other, qualifier))
+    }
+  }
+
+  expect_stages_from(playoff, sample, starts)
+  expect not sample.results.is_empty()
+}

@@ -122,7 +122,7 @@ pub spec fn draws_after(shape: Shape, draws: [Draw], next: Shape, results: Resul
 
 // The title is treated as one more round, in which the champion has a bye.
 pub spec fn shape_of(schedule: Schedule, round: Int) -> Shape {
-  schedule.get(round) else Shape { byes: 1, games: 0, is_reseeded: false }
+  schedule.rounds.get(round) else Shape { byes: 1, games: 0, is_reseeded: false }
 }
 
 pub spec fn everyone(teams: TeamCount) -> List<Team> {
@@ -133,15 +133,17 @@ pub spec fn everyone(teams: TeamCount) -> List<Team> {
   range_list(0, teams).map(team => u8(team))
 }
 
+pub spec fn first_draws(schedule: Schedule) -> List<Draw> {
+  schedule.starts.map(start => drawn(schedule.rounds[0], start))
+}
+
 // Every draw that a round can have, by the bracket's rules and the results.
 pub spec fn possible_draws(schedule: Schedule, results: Results, round: Int) -> List<Draw> {
   opaque
 
   decreases round
 
-  if round <= 0 {
-    return [paired(schedule[0], everyone(schedule[0].entrants()))]
-  }
+  if round <= 0 { return first_draws(schedule) }
 
   earlier = possible_draws(schedule, results, round - 1)
   draws_after(shape_of(schedule, round - 1), earlier, shape_of(schedule, round), results)
@@ -172,7 +174,7 @@ pub spec fn may_meet(schedule: Schedule, results: Results, round: Int, a: Team, 
 }
 
 pub spec fn is_sure_game(schedule: Schedule, results: Results, a: Team, b: Team) -> Bool {
-  any round in 0..schedule.size { always_meet(schedule, results, round, a, b) }
+  any round in 0..schedule.rounds.size { always_meet(schedule, results, round, a, b) }
 }
 
 // Whether each result is for a game that's certain, and no game has two winners.

@@ -72,7 +72,7 @@ pub fn schedule(sample: plain.Playoff) -> Schedule {
     left -= games
   }
 
-  shapes
+  Schedule.by_seed(shapes)
 }
 
 pub fn chances(sample: plain.Playoff) -> WinChances {
@@ -100,7 +100,7 @@ pub fn bracket(sample: plain.Playoff) -> Bracket {
 }
 
 pub fn stages_of(sample: plain.Playoff) -> List<Stage> {
-  outcomes.enumerate(schedule(sample), chances(sample), results(sample))
+  outcomes.enumerate(schedule(sample), [1.0], chances(sample), results(sample))
 }
 
 pub fn draws_of(stage: Stage) -> List<List<Int>> {

@@ -78,9 +78,9 @@ pub spec fn is_true(
 
 pub spec fn is_needed(kind: Kind, round: Int, schedule: Schedule) -> Bool {
   match kind {
-    :matchups | :cities => round < schedule.size
-    :byes => round < schedule.size and rules.shape_of(schedule, round).byes > 0
-    :champions => round == schedule.size
+    :matchups | :cities => round < schedule.rounds.size
+    :byes => round < schedule.rounds.size and rules.shape_of(schedule, round).byes > 0
+    :champions => round == schedule.rounds.size
   }
 }
 
@@ -108,7 +108,7 @@ pub spec fn Forecast.is_right_before(self, end: Int, under_way: Playoff, map: Ci
 }
 
 pub spec fn Forecast.is_right(self, under_way: Playoff, map: CityMap) -> Bool {
-  end = under_way.bracket.schedule.size + 1
+  end = under_way.bracket.schedule.rounds.size + 1
   @is_right_before(end, under_way, map) and every section in @sections { section.round < end }
 }
 

@@ -11,24 +11,24 @@ import ./seating { each_survivor_has_one_seat, every_draw_is_seated, is_seated, 
 // draw of the next, and its loser is in no later one.
 pub proof fn a_result_holds(schedule: Schedule, results: Results, winner: Team, loser: Team) {
   require are_settled(schedule, results), results[loser] == winner
-  claim any round in 0..schedule.size {
+  claim any round in 0..schedule.rounds.size {
     always_meet(schedule, results, round, winner, loser)
       and always_play(schedule, results, round + 1, winner, winner)
-      and every later in round + 1..schedule.size + 1 {
+      and every later in round + 1..schedule.rounds.size + 1 {
         not may_play(schedule, results, later, loser, loser)
       }
   }
 
-  prove every round in 0..schedule.size {
+  prove every round in 0..schedule.rounds.size {
     if always_meet(schedule, results, round, winner, loser) {
       always_play(schedule, results, round + 1, winner, winner)
-        and every later in round + 1..schedule.size + 1 {
+        and every later in round + 1..schedule.rounds.size + 1 {
           not may_play(schedule, results, later, loser, loser)
         }
     }
   } by {
     the_winner_goes_on(schedule, results, round, winner, loser)
-    prove every later in round + 1..schedule.size + 1 {
+    prove every later in round + 1..schedule.rounds.size + 1 {
       not may_play(schedule, results, later, loser, loser)
     } by {
       nobody_comes_back(schedule, results, round + 1, later, loser, loser)
@@ -124,7 +124,7 @@ proof fn every_draw_goes_on(
   draw: Draw,
   team: Team,
 ) {
-  require 0 <= round < schedule.size, possible_draws(schedule, results, round).has(draw)
+  require 0 <= round < schedule.rounds.size, possible_draws(schedule, results, round).has(draw)
 
   spec shape = shape_of(schedule, round)
   spec later = worst_draw(schedule, results, round, draw, team)
@@ -148,7 +148,7 @@ proof fn every_draw_goes_on(
 }
 
 pub proof fn every_round_has_a_draw(schedule: Schedule, results: Results, round: Int) {
-  require 0 <= round <= schedule.size
+  require 0 <= round <= schedule.rounds.size
   decreases round
   claim possible_draws(schedule, results, round).size > 0
 
@@ -172,7 +172,7 @@ proof fn nobody_comes_back(
   a: Team,
   b: Team,
 ) {
-  require 0 <= round <= later <= schedule.size
+  require 0 <= round <= later <= schedule.rounds.size
   decreases later
   claim if may_play(schedule, results, later, a, b) { may_play(schedule, results, round, a, b) }
   claim if always_play(schedule, results, later, a, b) {
@@ -225,7 +225,7 @@ proof fn one_team_goes_on(
 }
 
 proof fn the_winner_goes_on(schedule: Schedule, results: Results, round: Int, a: Team, b: Team) {
-  require 0 <= round < schedule.size, always_meet(schedule, results, round, a, b)
+  require 0 <= round < schedule.rounds.size, always_meet(schedule, results, round, a, b)
   claim not may_play(schedule, results, round + 1, a, b)
   claim if results[b] == a and results[a] != b {
     always_play(schedule, results, round + 1, a, a)
@@ -252,7 +252,7 @@ proof fn those_who_meet_have_seats(
   a: Team,
   b: Team,
 ) {
-  require 0 <= round <= schedule.size
+  require 0 <= round <= schedule.rounds.size
   claim if may_meet(schedule, results, round, a, b) {
     a != b and may_play(schedule, results, round, a, b)
   }
@@ -274,8 +274,8 @@ pub proof fn a_sure_game_has_one_round(
   a: Team,
   b: Team,
 ) {
-  require 0 <= round < schedule.size,
-    0 <= other <= schedule.size,
+  require 0 <= round < schedule.rounds.size,
+    0 <= other <= schedule.rounds.size,
     always_meet(schedule, results, round, a, b)
   claim may_meet(schedule, results, other, a, b) == (other == round)
 
@@ -303,7 +303,7 @@ pub spec fn agree_on_results(shape: Shape, draws: [Draw], results: Results) -> B
 }
 
 pub proof fn any_draw_shows_a_result(schedule: Schedule, results: Results, round: Int) {
-  require 0 <= round <= schedule.size, are_settled(schedule, results)
+  require 0 <= round <= schedule.rounds.size, are_settled(schedule, results)
 
   spec shape = shape_of(schedule, round)
   spec draws = possible_draws(schedule, results, round)
@@ -321,7 +321,7 @@ pub proof fn any_draw_shows_a_result(schedule: Schedule, results: Results, round
       rules.is_sure_game(schedule, results, home, away)
     }
 
-    prove every sure in 0..schedule.size {
+    prove every sure in 0..schedule.rounds.size {
       if always_meet(schedule, results, sure, home, away) { sure == round }
     } by {
       a_sure_game_has_one_round(schedule, results, sure, round, home, away)
@@ -344,10 +344,10 @@ proof fn a_team_loses_once(
   other_round: Int,
   other: Team,
 ) {
-  require 0 <= round < schedule.size,
+  require 0 <= round < schedule.rounds.size,
     always_meet(schedule, results, round, winner, loser),
     results[winner] != loser
-  require 0 <= other_round < schedule.size,
+  require 0 <= other_round < schedule.rounds.size,
     always_meet(schedule, results, other_round, other, loser)
   require results[loser] == other, results[other] != loser
   claim other == winner
@@ -379,7 +379,7 @@ proof fn a_result_only_removes_draws(
     before[loser] is none,
     before[winner] != loser,
     winner != loser
-  require 0 <= round <= schedule.size
+  require 0 <= round <= schedule.rounds.size
   decreases round
   claim is_within(possible_draws(schedule, after, round), possible_draws(schedule, before, round))
   claim if every earlier in 0..round { not may_meet(schedule, before, earlier, winner, loser) } {
@@ -433,7 +433,7 @@ pub proof fn a_result_changes_only_later_rounds(
 ) {
   require are_settled(schedule, before), is_entered(before, after, winner, loser)
   require before[loser] != winner, before[winner] != loser
-  require 0 <= round < schedule.size, always_meet(schedule, before, round, winner, loser)
+  require 0 <= round < schedule.rounds.size, always_meet(schedule, before, round, winner, loser)
   claim before[loser] is none
     and are_settled(schedule, after)
     and always_meet(schedule, after, round, winner, loser)
@@ -442,7 +442,7 @@ pub proof fn a_result_changes_only_later_rounds(
   }
 
   if before[loser] is some(other) {
-    prove every other_round in 0..schedule.size {
+    prove every other_round in 0..schedule.rounds.size {
       not always_meet(schedule, before, other_round, other, loser)
     } by {
       if always_meet(schedule, before, other_round, other, loser) {
@@ -462,7 +462,7 @@ pub proof fn a_result_changes_only_later_rounds(
     a_result_only_removes_draws(schedule, before, after, winner, loser, earlier)
   }
 
-  prove every sure in 0..schedule.size, a: Team, b: Team {
+  prove every sure in 0..schedule.rounds.size, a: Team, b: Team {
     if always_meet(schedule, before, sure, a, b) { always_meet(schedule, after, sure, a, b) }
   } by {
     a_result_only_removes_draws(schedule, before, after, winner, loser, sure)

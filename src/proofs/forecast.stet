@@ -216,7 +216,7 @@ pub proof fn earlier_rounds_stay_right(
   claim found.is_right_up_to(win, after, map)
 
   spec schedule = after.bracket.schedule
-  prove every round in 0..schedule.size, section in found.sections {
+  prove every round in 0..schedule.rounds.size, section in found.sections {
     if section.round <= round
         and rules.always_meet(schedule, after.results, round, win.winner, win.loser) {
       is_true(found.findings_of(section), section.kind, section.round, schedule, after.results, map)
@@ -242,7 +242,7 @@ pub spec fn Forecast.is_right_up_to(
   map: CityMap,
 ) -> Bool {
   schedule = under_way.bracket.schedule
-  every round in 0..schedule.size {
+  every round in 0..schedule.rounds.size {
     if rules.always_meet(schedule, under_way.results, round, win.winner, win.loser) {
       @is_right_before(round + 1, under_way, map)
     }

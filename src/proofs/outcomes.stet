@@ -186,7 +186,7 @@ proof fn no_result_matters(shape: Shape, draws: [Draw], next: Shape, results: Re
 }
 
 proof fn the_rules_go_on_from(draws: [Draw], schedule: Schedule, results: Results, round: Int) {
-  require 0 < round <= schedule.size, rules.are_settled(schedule, results)
+  require 0 < round <= schedule.rounds.size, rules.are_settled(schedule, results)
   require are_same(draws, rules.possible_draws(schedule, results, round - 1))
 
   spec shape = rules.shape_of(schedule, round - 1)

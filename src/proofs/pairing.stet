@@ -6,7 +6,7 @@ pub spec fn starts_with(row: Row, teams: [Team]) -> Bool {
 }
 
 // Whether a row has just these teams.
-spec fn is_lineup(row: Row, teams: [Team]) -> Bool {
+pub spec fn is_lineup(row: Row, teams: [Team]) -> Bool {
   starts_with(row, teams) and every k in teams.size..lanes { row[k] == vacant }
 }
 
@@ -31,7 +31,7 @@ proof fn the_network_reseeds(row: Row, teams: [Team]) {
   permutation_sorted(in_order[..], padded(teams.sorted()), (a, b) => a < b)
 }
 
-proof fn pairing_follows_the_rules(shape: Shape, row: Row, lineup: [Team]) {
+pub proof fn pairing_follows_the_rules(shape: Shape, row: Row, lineup: [Team]) {
   require is_lineup(row, lineup), lineup.size == shape.entrants()
   claim starts_with(Pairer(shape).draw(row), rules.drawn(shape, lineup))
 
@@ -66,11 +66,4 @@ pub proof fn a_round_follows_the_rules(
   }
 
   pairing_follows_the_rules(next, lineup, rules.survivors(shape, draw, upsets))
-}
-
-pub proof fn the_first_round_follows_the_rules(shape: Shape) {
-  spec teams = rules.everyone(shape.entrants())
-  claim starts_with(Pairer(shape).draw(first_lineup(shape.entrants())), rules.paired(shape, teams))
-
-  pairing_follows_the_rules(shape, first_lineup(shape.entrants()), teams)
 }

@@ -24,14 +24,21 @@ pub spec fn loses(shape: Shape, draw: [Team], ending: Int, team: Team) -> Bool {
   }
 }
 
-// Every team starts with one seat.
+// Every team of a start has one seat.
 pub proof fn everyone_starts(schedule: Schedule, results: Results, draw: Draw) {
   require possible_draws(schedule, results, 0).has(draw)
-  claim is_seated(schedule[0], draw)
-  claim every team: Team { draw.has(team) == (team < schedule[0].entrants()) }
+  claim is_seated(schedule.rounds[0], draw)
+  claim any start in schedule.starts {
+    every team: Team { draw.has(team) == start.has(team) }
+  }
 
-  spec teams = rules.everyone(schedule[0].entrants())
-  pairing_keeps_the_teams(schedule[0], teams)
+  spec shape = schedule.rounds[0]
+  prove every start in schedule.starts {
+    is_seated(shape, rules.drawn(shape, start))
+      and every team: Team { rules.drawn(shape, start).has(team) == start.has(team) }
+  } by {
+    pairing_keeps_the_teams(shape, if shape.is_reseeded { start.sorted() } else { start })
+  }
 }
 
 // The next round has one seat for each team that had one and didn't lose, and no others.
@@ -51,16 +58,18 @@ pub proof fn each_survivor_has_one_seat(shape: Shape, draw: [Team], ending: Int,
 
 // So no draw of any round has an empty seat, or a team in two.
 pub proof fn every_draw_is_seated(schedule: Schedule, results: Results, round: Int) {
-  require 0 <= round <= schedule.size
+  require 0 <= round <= schedule.rounds.size
   decreases round
   claim are_seated(
     shape_of(schedule, round),
     possible_draws(schedule, results, round),
-    schedule[0].entrants(),
+    schedule.teams,
   )
 
   if round == 0 {
-    prove every draw in possible_draws(schedule, results, 0) { is_seated(schedule[0], draw) } by {
+    prove every draw in possible_draws(schedule, results, 0) {
+      is_seated(schedule.rounds[0], draw)
+    } by {
       everyone_starts(schedule, results, draw)
     }
   } else {
@@ -126,19 +135,24 @@ proof fn pairing_keeps_the_teams(shape: Shape, lines: [Team]) {
   }
 }
 
+spec fn first_lines(schedule: Schedule) -> List<Team> {
+  if schedule.rounds[0].is_reseeded { schedule.starts[0].sorted() } else { schedule.starts[0] }
+}
+
 // The line that a team has in a round of a fixed bracket, whoever else is left.
 spec fn fixed_line(schedule: Schedule, round: Int, team: Team) -> Int {
   decreases round
 
   if round <= 0 {
-    team
+    first_lines(schedule).find(team) else 0
   } else {
     top_line(shape_of(schedule, round - 1), fixed_line(schedule, round - 1, team))
   }
 }
 
 spec fn is_fixed_before(schedule: Schedule, round: Int) -> Bool {
-  every earlier in 1..round { not shape_of(schedule, earlier).is_reseeded }
+  schedule.starts.size == 1
+    and every earlier in 1..round { not shape_of(schedule, earlier).is_reseeded }
 }
 
 spec fn has_fixed_lines(schedule: Schedule, round: Int, lineup: [Team]) -> Bool {
@@ -160,7 +174,7 @@ proof fn a_round_keeps_lines(schedule: Schedule, round: Int, lines: [Team], endi
 }
 
 proof fn a_fixed_bracket_keeps_lines(schedule: Schedule, results: Results, round: Int) {
-  require 0 <= round < schedule.size, is_fixed_before(schedule, round + 1)
+  require 0 <= round < schedule.rounds.size, is_fixed_before(schedule, round + 1)
   decreases round
 
   spec shape = shape_of(schedule, round)
@@ -169,7 +183,7 @@ proof fn a_fixed_bracket_keeps_lines(schedule: Schedule, results: Results, round
   }
 
   if round == 0 {
-    spec teams = rules.everyone(shape.entrants())
+    spec teams = first_lines(schedule)
     prove every ending in 0..256 {
       has_fixed_lines(schedule, 1, survivors(shape, paired(shape, teams), ending))
     }
@@ -224,7 +238,8 @@ proof fn the_same_seats_come_from_the_same_teams(shape: Shape, a: [Team], b: [Te
 
 // Endings that leave the same teams lead to the same draw, if it's reseeded or no round has been.
 pub proof fn the_teams_decide_the_draw(schedule: Schedule, results: Results, round: Int) {
-  require 0 < round < schedule.size, schedule[round].is_reseeded or is_fixed_before(schedule, round)
+  require 0 < round < schedule.rounds.size,
+    schedule.rounds[round].is_reseeded or is_fixed_before(schedule, round)
   claim rules.are_decided_by_teams(possible_draws(schedule, results, round))
 
   spec (before, shape) = (shape_of(schedule, round - 1), shape_of(schedule, round))
