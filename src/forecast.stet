@@ -203,7 +203,7 @@ fn Draft.add_site(edit self, stage: Stage, site: cities.City, map: CityMap) {
   spec topic = topic_of(:cities, stage, [site; max_teams])
   claim topic.is_told_by(@findings())
 
-  @add(site, stage.shape.games, odds.of_every_draw(stage))
+  @add(site, stage.shape.games, odds.of_every_draw([stage]))
   for city in 0..map.names.size {
     if site != city { @add(city, 1, odds.never_happens) }
   }

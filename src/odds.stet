@@ -3,9 +3,9 @@ part proofs/odds
 
 import masks
 import ./outcomes { Stage }
-import ./pairing { GameCount, Team, TeamCount, max_teams }
+import ./pairing { GameCount, Shape, Team, TeamCount, max_teams }
 import ./rows { Lane, Row, lanes }
-import ./rules { games_in, verdict_on }
+import ./rules { Draw, games_in, verdict_across, verdict_on }
 
 pub type Verdict = impossible | possible | certain
 
@@ -216,8 +216,96 @@ pub fn of_byes(stage: Stage) -> [Odds; max_teams] {
 }
 
 // The odds of something that's in all of a round's draws.
-pub fn of_every_draw(stage: Stage) -> Odds {
-  var total = 0.0
-  for chance in stage.chances { total += chance }
-  Odds { verdict: :certain, chance: total }
+pub fn of_every_draw(stages: [Stage]) -> Odds {
+  var product = 1.0
+  for stage in stages {
+    var total = 0.0
+    for chance in stage.chances { total += chance }
+    product *= total
+  }
+
+  Odds { verdict: :certain, chance: product }
+}
+
+// The rest is for brackets that play a round side by side, with a stage for each. A matchup or a
+// bye only ever has 0 added to its chance, which stays the same in every bit as its own bracket's.
+
+pub spec fn draws_of(stages: [Stage]) -> List<List<Draw>> { stages.map(stage => stage.draws()) }
+
+pub spec fn are_alike(stages: [Stage]) -> Bool {
+  stages.size > 0 and every stage in stages { stage.shape == stages[0].shape }
+}
+
+pub spec fn GameOdds.are_across(
+  self,
+  shape: Shape,
+  brackets: [List<Draw>],
+  venues: [Venue; max_teams],
+) -> Bool {
+  (every a in 0..max_teams, b in 0..max_teams {
+    @matchup(u8(a), u8(b)).verdict == verdict_across(:matchup(a, b), shape, brackets)
+  })
+    and every venue in 0..lanes {
+      totals = rules.city_totals(venue, venues, shape, brackets)
+      totals.has(@fewest[venue])
+        and totals.has(@most[venue])
+        and every total in totals { @fewest[venue] <= total <= @most[venue] <= max_games }
+    }
+}
+
+pub inline fn of_games_across(stages: [Stage], venues: [Venue; max_teams]) -> GameOdds {
+  proved require are_alike(stages)
+  claim result.are_across(stages[0].shape, draws_of(stages), venues)
+
+  var found = of_games(stages[0], venues)
+  for at in 1..stages.size { found.add(of_games(stages[at], venues)) }
+  found
+}
+
+fn GameOdds.add(edit self, other: GameOdds) {
+  for pair in 0..pairs {
+    @is_certain[pair] = (@is_possible[pair] and @is_certain[pair])
+      or (other.is_possible[pair] and other.is_certain[pair])
+    @is_possible[pair] = @is_possible[pair] or other.is_possible[pair]
+    @chances[pair] += other.chances[pair]
+  }
+
+  for venue in 0..lanes {
+    if @most[venue] + other.most[venue] > max_games { panic("a round has at most eight games") }
+    @fewest[venue] += other.fewest[venue]
+    @most[venue] += other.most[venue]
+    @more_than[venue] = more_than_together(@more_than[venue], other.more_than[venue])
+  }
+}
+
+// Each row has the chances that a venue has more than 0, 1, 2… games, and the two are independent.
+fn more_than_together(first: [F64; max_games], second: [F64; max_games]) -> [F64; max_games] {
+  var together = first
+  for games in 0..max_games {
+    // Either the first has enough by itself, or it has exactly `own` and the second has the rest.
+    for own in 0..games + 1 {
+      at_least_own = if own == 0 { 1.0 } else { first[own - 1] }
+      together[games] += (at_least_own - first[own]) * second[games - own]
+    }
+  }
+
+  together
+}
+
+pub inline fn of_byes_across(stages: [Stage]) -> [Odds; max_teams] {
+  proved require are_alike(stages)
+  proved require every stage in stages, draw in stage.draws() { rules.has_no_repeats(draw) }
+  claim every team, found in result {
+    found.verdict == verdict_across(:bye(team), stages[0].shape, draws_of(stages))
+  }
+
+  var found = of_byes(stages[0])
+  for at in 1..stages.size {
+    for team, own in of_byes(stages[at]) {
+      if Int(own.verdict) > Int(found[team].verdict) { found[team].verdict = own.verdict }
+      found[team].chance += own.chance
+    }
+  }
+
+  found
 }

@@ -1,3 +1,4 @@
+import random
 import ./plain
 import ./samples { FewTeams, is_close, stages_of }
 
@@ -80,4 +81,47 @@ test "one venue can have all eight games" {
   venue = each(u8(0), u8(15))
   expect of_games(first, [venue; 16]).hosting(venue, each(1..=8))
     == Odds { verdict: :certain, chance: 1.0 }
+}
+
+type HalfField = Int where 2 <= it <= 6
+
+test "side by side, two brackets keep their own odds and add up a venue's games" (
+  teams: HalfField,
+  seed: u64,
+  homes: [FewVenues; 16],
+) {
+  var venues: [Venue; 16] = [0; 16], rng = random.new(seed)
+  for team, home in homes { venues[team] = u8(home) }
+
+  east = samples.playoff_under_way(teams, seed)
+  var west = plain.Playoff { ..east, chances: samples.any_chances(teams, edit rng), results: [] }
+  west.results = samples.any_history(west, edit rng).first_items(rng.below(teams))
+  (east_histories, west_histories) = (east.histories(), west.histories())
+  members = List.filled_by(teams, team => Team(teams + team))
+  for round, first in stages_of(east) {
+    second = stages_of(west)[round].renumbered(members)
+    games = of_games_across([first, second], venues)
+    byes = of_byes_across([first, second])
+    for a in 0..u8(2 * teams) {
+      own = if a < teams { first } else { second }
+      own_games = of_games(own, venues)
+      expect byes[a] == of_byes(own)[a]
+      for b in 0..u8(2 * teams) { expect games.matchup(a, b) == own_games.matchup(a, b) }
+    }
+
+    both = east_histories.flat_map(one => west_histories.map(other => {
+      moved = other.draws[round].games.map(((a, b)) => (teams + a, teams + b))
+      draw = plain.Draw { byes: [], games: one.draws[round].games + moved }
+      plain.History { draws: [draw], chance: one.chance * other.chance }
+    }))
+
+    for venue in 0..3 {
+      for n in 0..8 {
+        expected =
+          plain.odds(both, 0, draw => { draw.games.count(((host, _)) => homes[host] == venue) > n })
+
+        expect_same(games.hosting(u8(venue), n + 1), expected)
+      }
+    }
+  }
 }

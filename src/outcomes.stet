@@ -92,6 +92,13 @@ pub spec fn draws_in(seats: [Team], entrants: Int, count: Int) -> List<Draw> {
   })
 }
 
+// The same draws, with `members[team]` in place of each team.
+pub fn Stage.renumbered(self, members: [Team]) -> Stage {
+  claim result.shape == @shape and result.draws() == rules.renumbered(@draws(), members)
+
+  Stage { shape: @shape, chances: @chances, seats: @seats.map(team => members[team]) }
+}
+
 pub inline fn Stage.teams(self, position: Size) -> [Team] {
   start = position * @shape.entrants()
   @seats[start..start + @shape.entrants()]

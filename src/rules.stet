@@ -149,6 +149,10 @@ pub spec fn possible_draws(schedule: Schedule, results: Results, round: Int) -> 
   draws_after(shape_of(schedule, round - 1), earlier, shape_of(schedule, round), results)
 }
 
+pub spec fn renumbered(draws: [Draw], members: [Team]) -> List<Draw> {
+  draws.map(draw => draw.map(team => team_at(members, team)))
+}
+
 pub spec fn has_game(shape: Shape, draw: [Team], home: Int, away: Int) -> Bool {
   any game in 0..shape.games {
     host(shape, draw, game) == home and visitor(shape, draw, game) == away
@@ -238,4 +242,37 @@ pub spec fn happens(event: Event, shape: Shape, draw: [Team]) -> Bool {
 pub spec fn verdict_on(event: Event, shape: Shape, draws: [Draw]) -> Verdict {
   if every draw in draws { not happens(event, shape, draw) } { return :impossible }
   if every draw in draws { happens(event, shape, draw) } { :certain } else { :possible }
+}
+
+// Conferences play a round side by side, and any draw of one can go with any draw of another. These
+// are the numbers of games that a city can get from one draw of each.
+pub spec fn city_totals(
+  city: Int,
+  homes: [u8; 16],
+  shape: Shape,
+  brackets: [List<Draw>],
+) -> List<Int> {
+  decreases brackets.size
+
+  draws = brackets.last() else return [0]
+  city_totals(city, homes, shape, brackets[..brackets.size - 1]).flat_map(total => {
+    draws.map(draw => total + games_in(city, homes, shape, draw, shape.games))
+  })
+}
+
+// The verdict for brackets that play side by side. A city's games add up across them, and anything
+// else needs just one bracket to have it.
+pub spec fn verdict_across(event: Event, shape: Shape, brackets: [List<Draw>]) -> Verdict {
+  if event is :hosting(city, at_least, homes) {
+    totals = city_totals(city, homes, shape, brackets)
+    if every total in totals { total < at_least } { return :impossible }
+    return if every total in totals { total >= at_least } { :certain } else { :possible }
+  }
+
+  if every draws in brackets { verdict_on(event, shape, draws) == :impossible } {
+    return :impossible
+  }
+
+  is_certain = any draws in brackets { verdict_on(event, shape, draws) == :certain }
+  if is_certain { :certain } else { :possible }
 }
