@@ -35,8 +35,43 @@ pub fn Draw.teams(self) -> List<Int> {
 
 pub data Round { byes: Int, is_reseeded: Bool }
 
-// `chances[a][b]` is the chance that a beats b, and a result is a winner and a loser.
-pub data Playoff { rounds: List<Round>, chances: List<List<F64>>, results: List<(Int, Int)> }
+// `chances[a][b]` is the chance that a beats b, and a result is a winner and a loser. Teams are
+// numbered by conference and then by seed, and each has a rank or none does.
+pub data Playoff {
+  rounds: List<Round>,
+  chances: List<List<F64>>,
+  results: List<(Int, Int)>,
+  conferences: Int = 0,
+  ranks: List<Int> = [],
+}
+
+pub fn Playoff.conference_of(self, team: Int) -> Int? {
+  if @conferences == 0 { none } else { team * @conferences / @chances.size }
+}
+
+// Whether a is shown as the host of b.
+pub fn Playoff.hosts(self, a: Int, b: Int) -> Bool {
+  if @ranks.is_empty() or @conference_of(a) == @conference_of(b) { return a < b }
+  @ranks[a] < @ranks[b]
+}
+
+// Conferences play apart until each has one team left, and then those play together.
+pub fn Playoff.draw(self, lineup: [Int], round: Round) -> Draw {
+  if @conferences == 0 { return draw(lineup, round.byes, round.is_reseeded) }
+
+  if lineup.size > @conferences {
+    apart = List.filled_by(@conferences, conference => {
+      draw(lineup.filter(team => @conference_of(team) == conference), round.byes, round.is_reseeded)
+    })
+
+    return Draw { byes: apart.flat_map(own => own.byes), games: apart.flat_map(own => own.games) }
+  }
+
+  lines = if round.is_reseeded { lineup.sorted_by(team => @ranks[team]) } else { lineup.list() }
+  together = draw(lines, round.byes, false)
+  games = together.games.map(((a, b)) => if @hosts(a, b) { (a, b) } else { (b, a) })
+  Draw { ..together, games }
+}
 
 // One way for the whole playoff to go. Its last draw has only the champion, with a bye.
 pub data History { draws: List<Draw>, chance: F64 }
@@ -56,7 +91,7 @@ fn Playoff.play_on(self, so_far: History, lineup: [Int], edit histories: List<Hi
     return
   }
 
-  drawn = draw(lineup, round.byes, round.is_reseeded)
+  drawn = @draw(lineup, round)
   for upsets in 0..1 << drawn.games.size {
     survivors = drawn.survivors(upsets)
     var chance = so_far.chance, fits_results = true
@@ -104,9 +139,7 @@ pub fn Playoff.stages_from(self, starts: [(List<Int>, F64)]) -> List<Stage> {
   var stages = List<Stage>()
   for round in rounds {
     var stage = Map<Draw, F64>()
-    for (lineup, chance) in lineups {
-      stage.get_or_insert(draw(lineup, round.byes, round.is_reseeded), 0.0) += chance
-    }
+    for (lineup, chance) in lineups { stage.get_or_insert(@draw(lineup, round), 0.0) += chance }
 
     lineups.clear()
     for drawn, chance in stage {

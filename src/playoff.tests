@@ -74,28 +74,6 @@ test "any results are taken or refused as in the plain version" (teams: TinyFiel
   }
 }
 
-// What the plain version says to each result, by its winner and then its loser. This goes by merged
-// draws, since a large playoff has too many histories.
-fn plain_refusals(sample: plain.Playoff) -> List<List<Refusal?>> {
-  teams = sample.chances.size
-  var refusals = List.filled(teams, List<Refusal?>.filled(teams, :impossible))
-  for stage in sample.stages() {
-    var meetings = Map<(Int, Int), Int>()
-    for draw, _ in stage {
-      for game in draw.games { meetings.increment(game) }
-    }
-
-    for (a, b), draws in meetings {
-      if refusals[a][b] is none { continue }
-      refusal: Refusal? = if draws == stage.size { none } else { :unsettled }
-      (refusals[a][b], refusals[b][a]) = (refusal, refusal)
-    }
-  }
-
-  for (winner, loser) in sample.results { refusals[loser][winner] = :reversed }
-  refusals
-}
-
 // Tries every result, and then enters any one that's news, until there's a champion. So a game may
 // be played as soon as it's certain, even if the round before has games left.
 fn expect_plain_refusals(take start: plain.Playoff, edit rng: random.Rng) {
@@ -103,7 +81,7 @@ fn expect_plain_refusals(take start: plain.Playoff, edit rng: random.Rng) {
   var playoff = Playoff(samples.bracket(sample))
   loop {
     var news = List<(Int, Int)>()
-    for winner, row in plain_refusals(sample) {
+    for winner, row in samples.plain_refusals(sample) {
       for loser, expected in row {
         var tried = copy playoff, found: Refusal? = none
         tried.enter(win_of(winner, loser)) catch refusal { found = refusal }

@@ -1,11 +1,12 @@
 // Makes playoffs for the tests, and turns them into the program's types.
 import random
 import unicode
-import ./outcomes { Results, Schedule, Stage, WinChances }
-import ./pairing { Shape }
+import ./league { Conferences, League }
+import ./outcomes { Results, Rounds, Schedule, Stage, WinChances }
+import ./pairing { Shape, Team }
 import ./plain
 import ./plain_report { Names }
-import ./playoff { Bracket, Entrant, Round }
+import ./playoff { Bracket, Entrant, Refusal, Round }
 
 // Few enough teams for the plain version to play out quickly.
 pub type FewTeams = Int where 2 <= it <= 9
@@ -30,8 +31,8 @@ pub fn any_chances(teams: Int, edit rng: random.Rng) -> List<List<F64>> {
   chances
 }
 
-// Has any byes and reseeding, and no results.
-pub fn any_playoff(teams: Int, edit rng: random.Rng) -> plain.Playoff {
+// Has any byes and reseeding.
+fn any_rounds(teams: Int, edit rng: random.Rng) -> List<plain.Round> {
   var rounds = List<plain.Round>(), left = teams
   while left > 1 {
     games = if rng.below(2) == 0 { left / 2 } else { 1 + rng.below(left / 2) }
@@ -39,14 +40,37 @@ pub fn any_playoff(teams: Int, edit rng: random.Rng) -> plain.Playoff {
     left -= games
   }
 
+  rounds
+}
+
+// Has no results.
+pub fn any_playoff(teams: Int, edit rng: random.Rng) -> plain.Playoff {
+  rounds = any_rounds(teams, edit rng)
   plain.Playoff { rounds, chances: any_chances(teams, edit rng), results: [] }
+}
+
+// Has any number of conferences, of any size, and no results. One in three has no ranks, and so
+// doesn't reseed the champions.
+pub fn any_conferences(edit rng: random.Rng) -> plain.Playoff {
+  size = 2 + rng.below(if rng.below(2) == 0 { 3 } else { 7 })
+  conferences = 2 + rng.below(16 / size - 1)
+  var ranks = List.filled_by(999, place => place + 1), between = any_rounds(conferences, edit rng)
+  rng.shuffle(edit ranks)
+  ranks.truncate(if rng.below(3) == 0 { 0 } else { conferences * size })
+  if ranks.is_empty() {
+    for edit round in between { round.is_reseeded = false }
+  }
+
+  rounds = any_rounds(size, edit rng) + between
+  chances = any_chances(conferences * size, edit rng)
+  plain.Playoff { rounds, chances, results: [], conferences, ranks }
 }
 
 // The results of every game, in an order that they could arrive in.
 pub fn any_history(sample: plain.Playoff, edit rng: random.Rng) -> List<(Int, Int)> {
   var results = List<(Int, Int)>(), lineup = List.filled_by(sample.chances.size, team => team)
   for round in sample.rounds {
-    draw = plain.draw(lineup, round.byes, round.is_reseeded)
+    draw = sample.draw(lineup, round)
     lineup = draw.survivors(rng.below(256))
     var played = draw.games.map(((a, b)) => if lineup.has(a) { (a, b) } else { (b, a) })
     rng.shuffle(edit played)
@@ -64,15 +88,21 @@ pub fn playoff_under_way(teams: Int, seed: u64) -> plain.Playoff {
   sample
 }
 
-pub fn schedule(sample: plain.Playoff) -> Schedule {
-  var shapes = List<Shape>(), left = sample.chances.size
-  for round in sample.rounds {
+// The shapes of as many of the rounds as these teams need.
+fn shapes_of(teams: Int, rounds: [plain.Round]) -> Rounds {
+  var shapes = List<Shape>(), left = teams
+  while left > 1 {
+    round = rounds[shapes.size]
     games = (left - round.byes) / 2
     shapes.push(Shape { byes: round.byes, games, is_reseeded: round.is_reseeded })
     left -= games
   }
 
-  Schedule.by_seed(shapes)
+  shapes
+}
+
+pub fn schedule(sample: plain.Playoff) -> Schedule {
+  Schedule.by_seed(shapes_of(sample.chances.size, sample.rounds))
 }
 
 pub fn chances(sample: plain.Playoff) -> WinChances {
@@ -99,6 +129,26 @@ pub fn bracket(sample: plain.Playoff) -> Bracket {
   }
 }
 
+// Has no results.
+pub fn league(sample: plain.Playoff) -> League {
+  teams = List.filled_by(sample.chances.size, at => Entrant { name: "T{at}", city: "C{at}" })
+  rounds = List.filled_by(sample.rounds.size, at => Round { name: "R{at}", site: none })
+  if sample.conferences == 0 {
+    return League(teams, rounds, schedule(sample).rounds, chances(sample))
+  }
+
+  inside = shapes_of(teams.size / sample.conferences, sample.rounds)
+  everyone = List.filled_by(teams.size, team => Team(team))
+  plan = Conferences {
+    names: List.filled_by(sample.conferences, at => "K{at}"),
+    inside,
+    between: shapes_of(sample.conferences, sample.rounds[inside.size..]),
+    standings: everyone.sorted_by(team => sample.ranks.get(team) else 0),
+  }
+
+  League.with_conferences(teams, rounds, plan, chances(sample))
+}
+
 pub fn stages_of(sample: plain.Playoff) -> List<Stage> {
   outcomes.enumerate(schedule(sample), [1.0], chances(sample), results(sample))
 }
@@ -115,6 +165,28 @@ pub fn expect_plain_stages(stages: [Stage], sample: plain.Playoff) {
     expect draws_of(stage) == expected[round].map((draw, _) => draw.teams())
     expect stage.chances == expected[round].values()
   }
+}
+
+// What the plain version says to each result, by its winner and then its loser. This goes by merged
+// draws, since a large playoff has too many histories.
+pub fn plain_refusals(sample: plain.Playoff) -> List<List<Refusal?>> {
+  teams = sample.chances.size
+  var refusals = List.filled(teams, List<Refusal?>.filled(teams, :impossible))
+  for stage in sample.stages() {
+    var meetings = Map<(Int, Int), Int>()
+    for draw, _ in stage {
+      for game in draw.games { meetings.increment(game) }
+    }
+
+    for (a, b), draws in meetings {
+      if refusals[a][b] is none { continue }
+      refusal: Refusal? = if draws == stage.size { none } else { :unsettled }
+      (refusals[a][b], refusals[b][a]) = (refusal, refusal)
+    }
+  }
+
+  for (winner, loser) in sample.results { refusals[loser][winner] = :reversed }
+  refusals
 }
 
 pub fn is_close(a: F64, b: F64) -> Bool { (a - b).abs() <= 1e-12 }

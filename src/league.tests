@@ -1,0 +1,84 @@
+import random
+import ./plain
+import ./playoff { Refusal }
+import ./samples { is_close }
+
+fn win_of(winner: Int, loser: Int) -> Win { Win { winner: u8(winner), loser: u8(loser) } }
+
+// Any draw of one bracket goes with any draw of the next.
+fn combined(stages: [Stage]) -> plain.Stage {
+  var found = Map.of_pairs([(plain.Draw { byes: [], games: [] }, 1.0)])
+  for stage in stages {
+    var longer = plain.Stage()
+    for so_far, chance in found {
+      for position, teams in samples.draws_of(stage) {
+        games = teams[stage.shape.byes..].chunks(2).map(pair => (pair[0], pair[1]))
+        draw = plain.Draw {
+          byes: so_far.byes + teams[..stage.shape.byes],
+          games: so_far.games + games,
+        }
+
+        longer[draw] = chance * stage.chances[position]
+      }
+    }
+
+    found = longer
+  }
+
+  found
+}
+
+fn expect_plain_draws(league: League, sample: plain.Playoff) {
+  for round, expected in sample.stages() {
+    found = combined(league.stages_in(round))
+    expect found.size == expected.size
+    for draw, chance in expected { expect is_close(found.get(draw) else -1.0, chance) }
+  }
+}
+
+// Tries every result, and then enters any one that's news, until there's a champion. So conferences
+// run ahead of each other, and champions may play while other conferences are undecided.
+test "conferences have the plain version's draws, chances and refusals" (seed: u64) {
+  set_time_limit(120s)
+  var rng = random.new(seed)
+  var sample = samples.any_conferences(edit rng)
+  var league = samples.league(sample)
+  loop {
+    expect_plain_draws(league, sample)
+    var news = List<(Int, Int)>()
+    for winner, row in samples.plain_refusals(sample) {
+      for loser, expected in row {
+        win = win_of(winner, loser)
+        expect league.has(win) == sample.results.has((winner, loser))
+        if expected is none {
+          if not league.has(win) { news.push((winner, loser)) }
+          continue
+        }
+
+        var found: Refusal? = none
+        league.enter(win) catch refusal { found = refusal }
+        expect found == expected
+      }
+    }
+
+    (winner, loser) = rng.choice(news) else break
+    sample.results.push((winner, loser))
+    league.enter(win_of(winner, loser))
+  }
+
+  expect sample.results.size == sample.chances.size - 1
+}
+
+test "two champions may play while other conferences are undecided" {
+  rounds = List.filled(3, plain.Round { byes: 0, is_reseeded: false })
+  chances = List.filled(8, List.filled(8, 0.5))
+  var league = samples.league(plain.Playoff { rounds, chances, results: [], conferences: 4 })
+  league.enter(win_of(1, 0))
+  expect league.enter(win_of(6, 1)) fails :unsettled
+  league.enter(win_of(6, 7))
+  league.enter(win_of(6, 1))
+  league.enter(win_of(2, 3))
+  expect league.has(win_of(6, 1)) and league.round_of(win_of(6, 1)) == 1
+  expect league.enter(win_of(1, 6)) fails :reversed
+  expect league.enter(win_of(1, 2)) fails :impossible
+}

@@ -1,0 +1,87 @@
+// Some of a league's teams, and the bracket that they play among themselves. The bracket has its
+// own seeds for them, so it's just what a file of their own would give. Everything here takes and
+// returns the league's numbers for teams.
+import ./outcomes { Schedule, Stage, Start, WinChances }
+import ./pairing { Shape, Team, max_teams }
+import ./playoff { Bracket, Playoff, Refusal, Win }
+import ./rules { Draw }
+
+// The team that has each seed.
+pub type Members = List<Team> where every a in 0..it.size, b in 0..a { it[a] != it[b] }
+
+pub type Pool {
+  pub readonly members: Members,
+  seeds: [Team?; max_teams],
+  pub readonly playoff: Playoff,
+}
+  claim @members.size == @playoff.bracket.schedule.teams
+  claim every seed, team in @members { @seeds[team] == seed }
+  claim every team, seed in @seeds { seed is none or @members.has(u8(team)) }
+
+pub fn Pool.new(take members: Members, take bracket: Bracket) -> Pool {
+  require members.size == bracket.schedule.teams
+  claim result.members == old members and identical(result.playoff.bracket, old bracket)
+  claim every winner in result.playoff.results { winner is none }
+
+  var seeds: [Team?; max_teams] = [none; max_teams]
+  for seed, team in members { seeds[team] = u8(seed) }
+  Pool { members, seeds, playoff: Playoff(bracket) }
+}
+
+// Picks the members' win chances out of the league's.
+pub fn chances_among(members: Members, chances: WinChances) -> WinChances {
+  var own: WinChances = [[0.0; max_teams]; max_teams]
+  for a, winner in members {
+    for b, loser in members { own[a][b] = chances[winner][loser] }
+  }
+
+  own
+}
+
+// A team's seed here, less one.
+pub inline fn Pool.seed_of(self, team: Team) -> Team? { @seeds[team] }
+
+// The same result by the teams' seeds, if they're both members.
+pub inline fn Pool.by_seeds(self, win: Win) -> Win? {
+  Win { winner: try @seeds[win.winner], loser: try @seeds[win.loser] }
+}
+
+pub fn Pool.round_count(self) -> Size { @playoff.bracket.schedule.rounds.size }
+
+pub spec fn Pool.shape(self, round: Int) -> Shape {
+  rules.shape_of(@playoff.bracket.schedule, round)
+}
+
+// Every draw that a round can have, by the rules and the results.
+pub spec fn Pool.draws(self, round: Int) -> List<Draw> {
+  opaque
+
+  rules.renumbered(
+    rules.possible_draws(@playoff.bracket.schedule, @playoff.results, round),
+    @members,
+  )
+}
+
+pub fn Pool.stage(self, round: Size) -> Stage {
+  require round <= @round_count()
+  claim result.shape == @shape(round) and rules.are_same(result.draws(), @draws(round))
+
+  @playoff.stages[round].renumbered(@members)
+}
+
+pub inline fn Pool.has(self, win: Win) -> Bool { @by_seeds(win) is some(own) and @playoff.has(own) }
+
+pub fn Pool.round_of(self, win: Win) -> Size {
+  @playoff.round_of(@by_seeds(win) else fail Refusal.impossible)
+}
+
+pub fn Pool.enter(edit self, win: Win) {
+  @playoff.enter(@by_seeds(win) else fail Refusal.impossible)
+}
+
+// The starts are by seeds.
+pub fn Pool.narrow(edit self, take starts: List<Start>, take start_chances: List<F64>) {
+  proved require every start in starts { @playoff.bracket.schedule.starts.has(start) }
+
+  @playoff.narrow(starts, start_chances)
+}
