@@ -1,8 +1,9 @@
 // Puts a file's lines together into a playoff, and checks that they agree with each other.
 import ./names { Spellings }
-import ./outcomes { Chance, Rounds, Schedule, WinChances }
+import ./outcomes { Chance, Rounds, WinChances }
 import ./pairing { Shape, Team, TeamCount, TeamSet, max_teams }
-import ./playoff { Bracket, Entrant, Playoff, Round, Win }
+import ./league { Entrant, League, Round }
+import ./playoff { Win }
 import ./statements { Beats, Mistake, RoundLine, TeamLine, mistake }
 
 // A problem with the file as a whole has no line.
@@ -17,22 +18,22 @@ data Contents {
   spellings: Spellings = Spellings {},
 }
 
-pub fn read(file: [u8]) -> Playoff {
+pub fn read(file: [u8]) -> League {
   var given = GivenChances {}
   contents = read_lines(file.strip_prefix("\u{feff}") else file, edit given)
   seeded = in_seed_order(contents.teams)
   teams = seeded.map(team => Entrant { name: team.name, city: team.city })
   rounds = named_rounds(contents.rounds)
-  schedule = Schedule.by_seed(shapes_of(teams.size, contents.rounds))
+  shapes = shapes_of(teams.size, contents.rounds)
   given.enter_lines(teams, contents.chances)
   given.fill_from_strengths(seeded)
-  var under_way = Playoff(Bracket { teams, rounds, schedule, chances: given.chances })
+  var under_way = League(teams, rounds, shapes, given.chances)
   if not contents.results.is_empty() { enter_results(edit under_way, contents.results) }
   under_way
 }
 
 // Enters a line that arrives after the file was read. Returns its result, if that's news.
-pub fn enter_line(edit under_way: Playoff, line: Int, text: [u8]) -> Win? {
+pub fn enter_line(edit under_way: League, line: Int, text: [u8]) -> Win? {
   // A line that's refused or isn't news changes nothing.
   claim if fails or result is none { identical(under_way, old under_way) }
   claim if succeeds and result is some(win) {
@@ -41,13 +42,13 @@ pub fn enter_line(edit under_way: Playoff, line: Int, text: [u8]) -> Win? {
 
   // A result's line is refused or entered, and never passed over. If it's new, it's returned.
   claim if succeeds and statements.parse(text) returns some(:result(beats)) {
-    win = find_teams(under_way.bracket.teams, beats)
+    win = find_teams(under_way.teams, beats)
     under_way.has(win) and result == if (old under_way).has(win) { none } else { win }
   }
 
   statement = try on_line(line, () => statements.parse(text))
   :result(beats) = statement else fail Problem { line, message: "expected result TEAM beats TEAM" }
-  win = on_line(line, () => find_teams(under_way.bracket.teams, beats))
+  win = on_line(line, () => find_teams(under_way.teams, beats))
   if under_way.has(win) { return none }
   under_way.enter(win) catch refusal { fail Problem { line, message: refusal.reason } }
   win
@@ -266,12 +267,12 @@ fn chance_by_strength(a: TeamLine, b: TeamLine) -> Chance {
   1.0 / (1.0 + other / own)
 }
 
-fn enter_results(edit under_way: Playoff, lines: [(Int, Beats)]) {
+fn enter_results(edit under_way: League, lines: [(Int, Beats)]) {
   // Unless the file is refused, each of its results is entered.
   claim if succeeds {
     every (_, beats) in lines {
       any win: Win {
-        is_named_by(beats, under_way.bracket.teams, win) and under_way.has(win)
+        is_named_by(beats, under_way.teams, win) and under_way.has(win)
       }
     }
   }
@@ -279,10 +280,10 @@ fn enter_results(edit under_way: Playoff, lines: [(Int, Beats)]) {
   var first_lines = Map<Win, Int>()
   for done, (line, beats) in lines {
     invariant every at in 0..done {
-      any win in first_lines.keys() { is_named_by(lines[at].1, under_way.bracket.teams, win) }
+      any win in first_lines.keys() { is_named_by(lines[at].1, under_way.teams, win) }
     }
 
-    win = on_line(line, () => find_teams(under_way.bracket.teams, beats))
+    win = on_line(line, () => find_teams(under_way.teams, beats))
     if not first_lines.has(win) { first_lines[win] = line }
   }
 

@@ -21,22 +21,24 @@ fn problem(file: Str) -> Text {
 fn changed(from: Str, to: Str) -> Text { problem(three_teams.replace(from, to)) }
 
 test "a file gives the teams, the rounds and the chances" {
-  bracket = read(three_teams).bracket
-  expect bracket.teams[1] == Entrant { name: "Bees", city: "Boston" }
-  expect bracket.rounds[1] == Round { name: "Final", site: "Denver" }
+  found = read(three_teams)
+  bracket = found.finals.playoff.bracket
+  expect found.teams[1] == Entrant { name: "Bees", city: "Boston" }
+  expect found.rounds[1] == Round { name: "Final", site: "Denver" }
   expect bracket.schedule.rounds[0] == Shape { byes: 1, games: 1, is_reseeded: false }
   expect bracket.schedule.rounds[1] == Shape { byes: 0, games: 1, is_reseeded: true }
   expect (bracket.chances[0][1], bracket.chances[1][0]) == (0.75, 0.25)
 }
 
 test "a chance line overrides the strengths of just its pair" {
-  chances = read("chance CATS beats ants 87.5%\n" + three_teams).bracket.chances
+  chances = read("chance CATS beats ants 87.5%\n" + three_teams).finals.playoff.bracket.chances
   expect (chances[2][0], chances[0][2], chances[0][1]) == (0.875, 0.125, 0.75)
 }
 
 test "extreme strengths still give chances" {
-  chances =
-    read(three_teams.replace("h 3", "h 1e-308").replace("h 1\n", "h 1e308\n")).bracket.chances
+  chances = read(
+    three_teams.replace("h 3", "h 1e-308").replace("h 1\n", "h 1e308\n")
+  ).finals.playoff.bracket.chances
   expect (chances[0][1], chances[1][0], chances[1][2]) == (0.0, 1.0, 0.5)
 }
 
@@ -61,7 +63,7 @@ test "with any strengths and chance lines, each round adds up to one" (teams: Te
 
   var under_way = read(file)
   for (winner, loser) in samples.any_history(sample, edit rng) {
-    for stage in under_way.stages {
+    for stage in under_way.finals.playoff.stages {
       var total = 0.0
       for chance in stage.chances { total += chance }
       expect is_close(total, 1.0)
@@ -75,8 +77,8 @@ test "teams and results may be in any order, in a file from Windows" {
   file = "\u{feff}result Cats beats Ants\nresult Cats beats Bees\nresult Cats beats Bees\n"
     + three_teams.replace("team 1", "team X").replace("team 2", "team 1").replace("X", "2")
   under_way = read(file.replace("\n", "\r\n"))
-  expect under_way.bracket.teams.map(team => team.name).join(" ") == "Bees Ants Cats"
-  expect under_way.results[..3] == [u8(2), u8(2), none]
+  expect under_way.teams.map(team => team.name).join(" ") == "Bees Ants Cats"
+  expect under_way.finals.playoff.results[..3] == [u8(2), u8(2), none]
 }
 
 // An editor may show any of these as the end of a line.
@@ -96,15 +98,16 @@ test "no line is lost, whatever comment and line end come before it" {
           continue
         }
 
-        expect found.bracket == usual.bracket and found.results == usual.results
+        expect found == usual
       }
     }
   }
 }
 
 test "a round is reseeded even if the space before the word is a no-break one" {
-  bracket = read(three_teams.replace("Final reseed", "Final\u{a0}reseed")).bracket
-  expect bracket.schedule.rounds[1].is_reseeded and bracket.rounds[1].name == "Final"
+  found = read(three_teams.replace("Final reseed", "Final\u{a0}reseed"))
+  expect found.finals.playoff.bracket.schedule.rounds[1].is_reseeded
+  expect found.rounds[1].name == "Final"
 }
 
 test "mistakes in the teams" {

@@ -2,7 +2,7 @@
 import ./names as naming
 import ./odds { Venue }
 import ./pairing { max_teams }
-import ./playoff { Bracket }
+import ./league { League }
 
 // A position among a map's names.
 pub type City = u8
@@ -16,13 +16,13 @@ pub type CityMap {
 }
   claim every home in @homes { home < @home_count }
 
-pub fn CityMap.new(bracket: Bracket) -> CityMap {
-  require not bracket.teams.is_empty()
+pub fn CityMap.new(league: League) -> CityMap {
+  require not league.teams.is_empty()
 
   var known = Known {}, homes: [Venue; max_teams] = [0; max_teams]
-  known.names.reserve_exact(bracket.teams.size + bracket.rounds.size)
-  known.keys.reserve_exact(bracket.teams.size + bracket.rounds.size)
-  for at, team in bracket.teams {
+  known.names.reserve_exact(league.teams.size + league.rounds.size)
+  known.keys.reserve_exact(league.teams.size + league.rounds.size)
+  for at, team in league.teams {
     invariant known.names.size == known.keys.size and (at == 0 or known.names.size > 0)
 
     homes[at] = known.city(team.city)
@@ -30,7 +30,7 @@ pub fn CityMap.new(bracket: Bracket) -> CityMap {
 
   home_count = known.names.size
   var sites = List<City?>()
-  for round in bracket.rounds {
+  for round in league.rounds {
     sites.push(if round.site is some(name) { known.city(name) } else { none })
   }
 

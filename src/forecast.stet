@@ -4,12 +4,12 @@ part verdicts, proofs/forecast
 import masks
 import ./cities { CityMap }
 import ./odds { GameOdds, Odds, Verdict }
-import ./outcomes { Results, Schedule, Stage }
-import ./pairing { Shape, TeamCount, max_teams }
-import ./playoff { Playoff }
-import ./proofs/seating { are_seated }
+import ./outcomes { Stage }
+import ./pairing { Shape, Team, TeamCount, max_teams }
+import ./league { League }
+import ./playoff { Win }
 import ./rounding { Rounded }
-import ./rules { Draw, verdict_on }
+import ./rules { Draw, verdict_across }
 
 pub type Kind = matchups | byes | cities | champions
 
@@ -34,11 +34,11 @@ pub type Forecast {
 
 const max_pairs = max_teams * (max_teams - 1) / 2
 
-pub fn Forecast.new(under_way: Playoff, map: CityMap, lists_impossible: Bool) -> Forecast {
+pub fn Forecast.new(under_way: League, map: CityMap, lists_impossible: Bool) -> Forecast {
   claim result.is_right(under_way, map)
 
   var found = Forecast { lists_impossible }
-  found.entries.reserve(under_way.stages.size * max_pairs)
+  found.entries.reserve((under_way.rounds.size + 1) * max_pairs)
   found.update(under_way, map, 0)
   found
 }
@@ -50,50 +50,71 @@ pub fn Forecast.entries_of(self, section: Section) -> [Entry] {
 }
 
 // Lists this round and the later ones again.
-pub fn Forecast.update(edit self, under_way: Playoff, map: CityMap, first_round: Size) {
-  proved require first_round <= under_way.bracket.schedule.rounds.size,
-    @is_right_before(first_round, under_way, map)
+pub fn Forecast.update(edit self, under_way: League, map: CityMap, first_round: Size) {
+  proved require first_round <= under_way.rounds.size, @is_right_before(first_round, under_way, map)
   claim @is_right(under_way, map)
 
   @forget_from(first_round)
-  teams = under_way.bracket.teams.size
-  title = under_way.bracket.rounds.size
   var draft = Draft { lists_impossible: @lists_impossible }
-  for round in first_round..title {
+  for round in first_round..under_way.rounds.size + 1 {
     invariant draft.size == 0 and @is_right_before(round, under_way, map)
     invariant every section in @sections { section.round < round }
 
-    stage = under_way.stages[round]
-    proof playoff.stages_are_seated(under_way, round)
-    games = odds.of_games(stage, map.homes)
-    draft.add_matchups(games, teams)
-    proof the_matchups_are_told(draft, games, stage, map.homes, teams)
-    spec drafted_matchups = draft.findings()
-    @add_section(:matchups, round, edit draft)
-    proof the_last_section_is_true(self, drafted_matchups, under_way, map)
-    if stage.shape.byes > 0 {
-      draft.add_byes(stage, teams)
-      spec drafted_byes = draft.findings()
-      @add_section(:byes, round, edit draft)
-      proof the_last_section_is_true(self, drafted_byes, under_way, map)
-    }
-
-    if map.sites[round] is some(site) {
-      draft.add_site(stage, site, map)
+    if under_way.conferences.is_empty() {
+      @add_round(under_way, map, round, under_way.only_stage_in(round), edit draft)
     } else {
-      draft.add_cities(games, map)
-      proof the_cities_are_told(draft, games, stage, map)
+      @add_round(under_way, map, round, under_way.stages_in(round), edit draft)
     }
+  }
+}
 
-    spec drafted_cities = draft.findings()
-    @add_section(:cities, round, edit draft)
-    proof the_last_section_is_true(self, drafted_cities, under_way, map)
+// There's a stage for each bracket that plays the round.
+fn Forecast.add_round(
+  edit self,
+  under_way: League,
+  map: CityMap,
+  round: Size,
+  stages: [Stage],
+  edit draft: Draft,
+) {
+  proved require round <= under_way.rounds.size, under_way.is_staged_by(round, stages)
+  proved require draft.size == 0, @is_right_before(round, under_way, map)
+  proved require every section in @sections { section.round < round }
+  claim draft.size == 0 and @is_right_before(round + 1, under_way, map)
+  claim every section in @sections { section.round <= round }
+
+  teams = under_way.teams.size
+  if round == under_way.rounds.size {
+    draft.add_byes(stages, teams)
+    spec drafted_champions = draft.findings()
+    @add_section(:champions, round, edit draft)
+    proof the_last_section_is_true(self, drafted_champions, stages, under_way, map)
+    return
   }
 
-  draft.add_byes(under_way.stages[title], teams)
-  spec drafted_champions = draft.findings()
-  @add_section(:champions, title, edit draft)
-  proof the_last_section_is_true(self, drafted_champions, under_way, map)
+  games = odds.of_games_across(stages, map.homes)
+  draft.add_matchups(games, teams)
+  proof the_matchups_are_told(draft, games, stages, map.homes, teams)
+  spec drafted_matchups = draft.findings()
+  @add_section(:matchups, round, edit draft)
+  proof the_last_section_is_true(self, drafted_matchups, stages, under_way, map)
+  if stages[0].shape.byes > 0 {
+    draft.add_byes(stages, teams)
+    spec drafted_byes = draft.findings()
+    @add_section(:byes, round, edit draft)
+    proof the_last_section_is_true(self, drafted_byes, stages, under_way, map)
+  }
+
+  if map.sites[round] is some(site) {
+    draft.add_site(stages, site, map)
+  } else {
+    draft.add_cities(games, map)
+    proof the_cities_are_told(draft, games, stages, map)
+  }
+
+  spec drafted_cities = draft.findings()
+  @add_section(:cities, round, edit draft)
+  proof the_last_section_is_true(self, drafted_cities, stages, under_way, map)
 }
 
 inline fn Forecast.forget_from(edit self, round: Size) {
@@ -165,12 +186,16 @@ inline fn Draft.add_possible_matchups(edit self, games: GameOdds) {
   }
 }
 
-fn Draft.add_byes(edit self, stage: Stage, teams: TeamCount) {
-  proved require @size == 0, are_seated(stage.shape, stage.draws(), teams)
-  spec topic = topic_of(:byes, stage, [0; max_teams])
+fn Draft.add_byes(edit self, stages: [Stage], teams: TeamCount) {
+  proved require @size == 0, odds.are_alike(stages)
+  proved require every stage in stages, draw in stage.draws() {
+    rules.has_no_repeats(draw) and every team in draw { team < teams }
+  }
+
+  spec topic = topic_of(:byes, stages, [0; max_teams])
   claim topic.is_told_by(@findings())
 
-  row = odds.of_byes(stage)
+  row = odds.of_byes_across(stages)
   for team in 0..teams {
     invariant every done in 0..team {
       row[done].verdict == :impossible or topic.mentions(@findings(), done, 0)
@@ -198,12 +223,12 @@ fn Draft.add_cities(edit self, games: GameOdds, map: CityMap) {
   for city in map.home_count..map.names.size { @add(city, 1, odds.never_happens) }
 }
 
-fn Draft.add_site(edit self, stage: Stage, site: cities.City, map: CityMap) {
-  proved require @size == 0
-  spec topic = topic_of(:cities, stage, [site; max_teams])
+fn Draft.add_site(edit self, stages: [Stage], site: cities.City, map: CityMap) {
+  proved require @size == 0, odds.are_alike(stages)
+  spec topic = topic_of(:cities, stages, [site; max_teams])
   claim topic.is_told_by(@findings())
 
-  @add(site, stage.shape.games, odds.of_every_draw([stage]))
+  @add(site, stages.size * stages[0].shape.games, odds.of_every_draw(stages))
   for city in 0..map.names.size {
     if site != city { @add(city, 1, odds.never_happens) }
   }
@@ -282,8 +307,9 @@ inline fn count_greater(keys: [Int; draft_room], size: Size, first: Size) -> [In
 }
 
 // The winner, if this is a matchup that has been played.
-pub inline fn Entry.winner(self, under_way: Playoff) -> pairing.Team? {
+pub inline fn Entry.winner(self, under_way: League) -> Team? {
   if @verdict != :certain { return none }
-  if under_way.results[@detail] == @subject { return @subject }
-  if under_way.results[@subject] == @detail { @detail } else { none }
+  (host, visitor) = (Team(@subject), Team(@detail))
+  if under_way.has(Win { winner: host, loser: visitor }) { return host }
+  if under_way.has(Win { winner: visitor, loser: host }) { visitor } else { none }
 }

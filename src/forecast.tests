@@ -18,12 +18,12 @@ const six_teams = """
 
 fn listed(file: Str, round: Size, kind: Kind, lists_impossible: Bool = false) -> List<Entry> {
   under_way = bracket_file.read(file)
-  found = Forecast(under_way, CityMap(under_way.bracket), lists_impossible)
+  found = Forecast(under_way, CityMap(under_way), lists_impossible)
   section = found.sections.first_where(each => each.round == round and each.kind == kind)
   copy found.entries_of(section else panic("the report has this section"))
 }
 
-fn map_of(file: Str) -> CityMap { CityMap(bracket_file.read(file).bracket) }
+fn map_of(file: Str) -> CityMap { CityMap(bracket_file.read(file)) }
 
 fn games(file: Str, round: Size) -> Text {
   listed(file, round, :matchups)
@@ -102,7 +102,7 @@ test "with what's impossible, each round has every pair, team and city" (teams: 
   sample = samples.any_playoff(teams, edit rng)
   names = samples.any_names(sample, edit rng)
   under_way = bracket_file.read(samples.file_text(sample, names, samples.word))
-  map = CityMap(under_way.bracket)
+  map = CityMap(under_way)
   places = names.cities + names.sites.filter_map(site => site)
   found = Forecast(under_way, map, true)
   for section in found.sections {

@@ -3,10 +3,17 @@
 // Teams are numbered by conference and then by seed. Each conference is a bracket of its own, and
 // so are the finals, whose seeds are the ranks. With no conferences, every team starts in the
 // finals.
+import ./odds
 import ./outcomes { Rounds, Schedule, Stage, Start, WinChances }
-import ./pairing { Team }
-import ./playoff { Bracket, Entrant, Round, Win }
+import ./pairing { Shape, Team }
+import ./playoff { Bracket, Refusal, Win }
 import ./pool { Members, Pool }
+import ./rules { Draw }
+
+pub data Entrant { name: Text, city: Text }
+
+// With no site, each game is in its host's city.
+pub data Round { name: Text, site: Text? }
 
 pub type League {
   pub readonly teams: List<Entrant>,
@@ -25,7 +32,7 @@ pub fn League.new(
   require rounds.size == shapes.size, teams.size == shapes[0].entrants()
 
   everyone = List.filled_by(teams.size, team => Team(team))
-  finals = Pool(everyone, Bracket { teams, rounds, schedule: Schedule.by_seed(shapes), chances })
+  finals = Pool(everyone, Bracket { schedule: Schedule.by_seed(shapes), chances })
   League { teams, rounds, finals }
 }
 
@@ -49,18 +56,12 @@ pub fn League.with_conferences(
   var conferences = List<Pool>()
   for at in 0..plan.names.size {
     members: Members = List.filled_by(schedule.teams, seed => Team(at * schedule.teams + seed))
-    conferences.push(Pool(members, Bracket {
-      teams: members.map(team => teams[team]),
-      rounds: rounds[..plan.inside.size],
-      schedule,
-      chances: pool.chances_among(members, chances),
-    }))
+    bracket = Bracket { schedule, chances: pool.chances_among(members, chances) }
+    conferences.push(Pool(members, bracket))
   }
 
   (starts, start_chances) = lineups_of_champions(conferences, plan.standings)
   finals = Pool(plan.standings, Bracket {
-    teams: plan.standings.map(team => teams[team]),
-    rounds: rounds[plan.inside.size..],
     schedule: Schedule { teams: teams.size, starts, rounds: plan.between },
     start_chances,
     chances: pool.chances_among(plan.standings, chances),
@@ -89,12 +90,45 @@ fn lineups_of_champions(conferences: [Pool], standings: Members) -> (List<Start>
 // How many rounds are played inside the conferences.
 pub inline fn League.first_of_finals(self) -> Size { @rounds.size - @finals.round_count() }
 
+// The shape that a round has in each bracket that plays it.
+pub spec fn League.shape(self, round: Int) -> Shape {
+  first = @first_of_finals()
+  if round < first and @conferences.first() is some(any_one) { return any_one.shape(round) }
+  @finals.shape(round - first)
+}
+
+// For each of those brackets, every draw that the rules and the results allow.
+pub spec fn League.draws(self, round: Int) -> List<List<Draw>> {
+  first = @first_of_finals()
+  if round >= first { return [@finals.draws(round - first)] }
+  @conferences.map(conference => conference.draws(round))
+}
+
+pub spec fn League.is_staged_by(self, round: Int, stages: [Stage]) -> Bool {
+  stages.size > 0
+    and rules.are_all_same(odds.draws_of(stages), @draws(round))
+    and every stage in stages {
+      stage.shape == @shape(round) and every draw in stage.draws() {
+        rules.has_no_repeats(draw) and every team in draw { team < @teams.size }
+      }
+    }
+}
+
 // A round's stage in each bracket that plays it. The title is the round after the last.
 pub fn League.stages_in(self, round: Size) -> List<Stage> {
   require round <= @rounds.size
+  claim @is_staged_by(round, result)
 
   if round >= @first_of_finals() { return [@finals.stage(round - @first_of_finals())] }
   @conferences.map(conference => conference.stage(round))
+}
+
+// The same, with no copy, since a bracket of everyone by seed needs no renumbering.
+pub inline fn League.only_stage_in(self, round: Size) -> [Stage] {
+  require @conferences.is_empty(), round <= @rounds.size
+  claim @is_staged_by(round, result)
+
+  @finals.playoff.stages[round..][..1]
 }
 
 // The conference that has both teams, if one has.
@@ -109,15 +143,110 @@ pub inline fn League.pool_of(self, a: Team, b: Team) -> read Pool {
 
 pub inline fn League.has(self, win: Win) -> Bool { @pool_of(win.winner, win.loser).has(win) }
 
+pub spec fn League.can_take(self, win: Win) -> Bool {
+  @pool_of(win.winner, win.loser).can_take(win)
+}
+
+pub spec fn League.refusal_of(self, win: Win) -> Refusal {
+  @pool_of(win.winner, win.loser).refusal_of(win)
+}
+
+// Whether the game is in every draw of this round.
+pub spec fn League.is_sure_in(self, round: Int, win: Win) -> Bool {
+  at = @conference_of(win.winner, win.loser)
+    else return @finals.is_sure_in(round - @first_of_finals(), win)
+  @conferences[at].is_sure_in(round, win)
+}
+
 pub fn League.round_of(self, win: Win) -> Size {
+  claim succeeds == @can_take(win)
+  claim if succeeds { result < @rounds.size and @is_sure_in(result, win) }
+
   if @conference_of(win.winner, win.loser) is some(at) { return @conferences[at].round_of(win) }
   @first_of_finals() + @finals.round_of(win)
 }
 
+// Whether nothing has changed but the results, and so who may start in the finals.
+pub spec fn League.has_the_rules_of(self, before: League) -> Bool {
+  @teams == before.teams
+    and @rounds == before.rounds
+    and @conference_names == before.conference_names
+    and @finals.has_the_rules_of(before.finals)
+    and @conferences.size == before.conferences.size
+    and every at, conference in @conferences { conference.has_the_rules_of(before.conferences[at]) }
+}
+
+// Whether only the rounds after this game's have changed.
+pub spec fn League.has_moved_on(self, before: League, win: Win) -> Bool {
+  @has_the_rules_of(before) and every round in 0..@rounds.size, earlier in 0..round + 1 {
+    if @is_sure_in(round, win) { rules.are_all_same(before.draws(earlier), @draws(earlier)) }
+  }
+}
+
 // Entering a result again does nothing.
 pub fn League.enter(edit self, win: Win) {
+  // A result that's refused changes nothing. One that's taken is added, and no other comes or goes.
+  claim if fails { identical(self, old self) }
+  claim if succeeds {
+    every other: Win { @has(other) == (other == win or (old self).has(other)) }
+  }
+
+  // It's taken just when its game is certain and has no other winner.
+  claim succeeds == (old self).can_take(win)
+  claim if fails refusal { refusal == @refusal_of(win) }
+  claim if succeeds { @has_moved_on(old self, win) }
+
   at = @conference_of(win.winner, win.loser) else return @finals.enter(win)
   @conferences[at].enter(win)
   (starts, start_chances) = lineups_of_champions(@conferences, @finals.members)
   @finals.narrow(starts, start_chances)
+}
+
+pub data Refused { win: Win, refusal: Refusal }
+
+pub spec fn League.refuses(self, refused: Refused) -> Bool {
+  not @can_take(refused.win) and refused.refusal == @refusal_of(refused.win)
+}
+
+pub spec fn League.has_only_added(self, before: League, wins: [Win]) -> Bool {
+  every win: Win {
+    @has(win) == before.has(win) or (@has(win) and wins.has(win))
+  }
+}
+
+// Enters results that may be in any order. If some never fit, the rest are still entered.
+pub fn League.enter_all(edit self, wins: [Win]) -> List<Refused> {
+  // No result is dropped silently, and those that come back still can't be taken, for the reason
+  // given.
+  claim every win in wins {
+    @has(win) or any each in result { each.win == win }
+  }
+
+  claim every each in result { wins.has(each.win) and @refuses(each) }
+
+  // Nothing else is entered, no earlier result is lost, and the rules are as they were.
+  claim @has_only_added(old self, wins)
+  claim @has_the_rules_of(old self)
+
+  var waiting = copy wins
+  loop {
+    invariant every win in wins { @has(win) or waiting.has(win) }
+    invariant every win in waiting { wins.has(win) }
+
+    var refused = List<Refused>()
+    for done, win in waiting {
+      invariant every each in wins { @has(each) or waiting.has(each) }
+      invariant every at in 0..done {
+        @has(waiting[at]) or any each in refused { each.win == waiting[at] }
+      }
+
+      invariant every each in refused { wins.has(each.win) }
+      invariant refused.size < done or every each in refused { @refuses(each) }
+
+      @enter(win) catch refusal { refused.push(Refused { win, refusal }) }
+    }
+
+    if refused.size == waiting.size { return refused }
+    waiting = refused.map(each => each.win)
+  }
 }

@@ -1,9 +1,31 @@
 import random
 import ./plain
-import ./playoff { Refusal }
-import ./samples { is_close }
+import ./samples { FewTeams, is_close }
 
 fn win_of(winner: Int, loser: Int) -> Win { Win { winner: u8(winner), loser: u8(loser) } }
+
+fn eight_teams(is_reseeded: Bool) -> League {
+  rounds = List.filled(3, plain.Round { byes: 0, is_reseeded })
+  chances = List.filled(8, List.filled(8, 0.5))
+  samples.league(plain.Playoff { rounds, chances, results: [] })
+}
+
+test "half of a fixed bracket can run ahead of the other, but not if it's reseeded" {
+  wins = [win_of(0, 7), win_of(3, 4), win_of(3, 0)]
+  var fixed = eight_teams(false), reseeded = eight_teams(true)
+  expect fixed.enter_all(wins).is_empty()
+  expect reseeded.enter_all(wins) == [Refused { win: win_of(3, 0), refusal: :unsettled }]
+}
+
+test "results may be in any order" (teams: FewTeams, seed: u64) {
+  sample = samples.playoff_under_way(teams, seed)
+  var wins = sample.results.map(((winner, loser)) => win_of(winner, loser))
+  var rng = random.new(seed), league = samples.league(sample)
+  rng.shuffle(edit wins)
+  expect league.enter_all(wins).is_empty()
+  expect league.finals.playoff.results == samples.results(sample)
+  expect league.finals.playoff.stages == samples.stages_of(sample)
+}
 
 // Any draw of one bracket goes with any draw of the next.
 fn combined(stages: [Stage]) -> plain.Stage {
@@ -67,6 +89,17 @@ test "conferences have the plain version's draws, chances and refusals" (seed: u
   }
 
   expect sample.results.size == sample.chances.size - 1
+}
+
+test "their results may be in any order too" (seed: u64) {
+  var rng = random.new(seed)
+  var sample = samples.any_conferences(edit rng)
+  sample.results = samples.any_history(sample, edit rng).first_items(rng.below(16))
+  var wins = sample.results.map(((winner, loser)) => win_of(winner, loser))
+  var league = samples.league(sample)
+  rng.shuffle(edit wins)
+  expect league.enter_all(wins).is_empty()
+  expect_plain_draws(league, sample)
 }
 
 test "two champions may play while other conferences are undecided" {

@@ -6,7 +6,8 @@ import ./bracket_file { Problem }
 import ./cities { CityMap }
 import ./forecast { Forecast }
 import ./output { Buffer }
-import ./playoff { Playoff, Win }
+import ./league { League }
+import ./playoff { Win }
 import ./report { Report }
 import ./sheet { Sheet }
 
@@ -63,7 +64,7 @@ const lost_output: u8 = 3
 
 data Failure { exit_code: u8, message: Text }
 
-fn load(request: Request) -> Playoff {
+fn load(request: Request) -> League {
   contents = io.reader_or_stdin(request.path).read_all() catch e {
     fail Failure { exit_code: unreadable_input, message: "{e}" }
   }
@@ -87,12 +88,12 @@ const batch_size = 8 * 1024
 // Prints a playoff's reports.
 type Printer { map: CityMap, found: Forecast, format: Format, out: Buffer }
 
-spec fn Printer.is_right(self, under_way: Playoff) -> Bool { @found.is_right(under_way, @map) }
+spec fn Printer.is_right(self, under_way: League) -> Bool { @found.is_right(under_way, @map) }
 
-fn Printer.new(under_way: Playoff, request: Request) -> Printer {
+fn Printer.new(under_way: League, request: Request) -> Printer {
   claim result.is_right(under_way)
 
-  map = CityMap(under_way.bracket)
+  map = CityMap(under_way)
   found = Forecast(under_way, map, request.all)
   format: Format = if request.csv {
     :csv(Sheet(under_way, map))
@@ -103,7 +104,7 @@ fn Printer.new(under_way: Playoff, request: Request) -> Printer {
   Printer { map, found, format, out: Buffer(3 * batch_size) }
 }
 
-fn Printer.add_report(edit self, under_way: Playoff) {
+fn Printer.add_report(edit self, under_way: League) {
   // Every report's verdicts are those of the rules and of all the results so far, and whatever it
   // leaves out is impossible. Turning its entries into text is only tested.
   proved require @is_right(under_way)
@@ -121,7 +122,7 @@ fn Printer.add_report(edit self, under_way: Playoff) {
   }
 }
 
-fn Printer.add_update(edit self, under_way: Playoff, win: Win) {
+fn Printer.add_update(edit self, under_way: League, win: Win) {
   proved require @found.is_right_up_to(win, under_way, @map)
   claim if succeeds { @is_right(under_way) }
 
@@ -153,7 +154,7 @@ fn complain(exit_code: u8, message: Str) -> u8 {
 
 // A bad line is reported and skipped, so that one typo doesn't end a night's updates. Returns the
 // exit code.
-fn follow(edit under_way: Playoff, edit printer: Printer) -> u8 {
+fn follow(edit under_way: League, edit printer: Printer) -> u8 {
   proved require printer.is_right(under_way)
 
   var input = io.stdin(), line = 0, exit_code: u8 = 0

@@ -1,26 +1,15 @@
-// A playoff that's under way: its bracket, the results so far, and what can still happen.
+// One bracket that's under way: its rules, the results so far, and what can still happen.
 import ./outcomes { Results, Schedule, Stage, Start, WinChances }
 import ./pairing { Game, Team, max_teams }
 import ./proofs/entered
 import ./proofs/seating
 import ./rules
 
-pub data Entrant { name: Text, city: Text }
-
-// With no site, each game is in its host's city.
-pub data Round { name: Text, site: Text? }
-
-// The teams are in the order of their seeds.
 pub data Bracket {
-  teams: List<Entrant>,
-  rounds: List<Round>,
   schedule: Schedule,
   start_chances: List<F64> = [1.0],  // One for each of the schedule's starts.
   chances: WinChances,
-}
-  where rounds.size == schedule.rounds.size,
-    teams.size == schedule.teams,
-    start_chances.size == schedule.starts.size
+} where start_chances.size == schedule.starts.size
 
 pub data Win { winner: Team, loser: Team }
 
@@ -160,58 +149,6 @@ pub fn Playoff.narrow(edit self, take starts: List<Start>, take start_chances: L
   @bracket = Bracket { ..@bracket, schedule, start_chances }
 }
 
-pub data Refused { win: Win, refusal: Refusal }
-
-pub spec fn Playoff.refuses(self, refused: Refused) -> Bool {
-  not @can_take(refused.win) and refused.refusal == @refusal_of(refused.win)
-}
-
-pub spec fn Playoff.has_only_added(self, before: Results, wins: [Win]) -> Bool {
-  every loser: Team {
-    @results[loser] == before[loser]
-      or (before[loser] is none
-        and @results[loser] is some(winner)
-        and wins.has(Win { winner, loser }))
-  }
-}
-
-// Enters results that may be in any order. If some never fit, the rest are still entered.
-pub fn Playoff.enter_all(edit self, wins: [Win]) -> List<Refused> {
-  // No result is dropped silently, and those that come back still can't be taken, for the reason
-  // given.
-  claim every win in wins {
-    @has(win) or any each in result { each.win == win }
-  }
-
-  claim every each in result { wins.has(each.win) and @refuses(each) }
-
-  // Nothing else is entered, no earlier result is lost, and the bracket is as it was.
-  claim @has_only_added(old @results, wins)
-  claim identical(@bracket, old @bracket)
-
-  var waiting = copy wins
-  loop {
-    invariant every win in wins { @has(win) or waiting.has(win) }
-    invariant every win in waiting { wins.has(win) }
-
-    var refused = List<Refused>()
-    for done, win in waiting {
-      invariant every each in wins { @has(each) or waiting.has(each) }
-      invariant every at in 0..done {
-        @has(waiting[at]) or any each in refused { each.win == waiting[at] }
-      }
-
-      invariant every each in refused { wins.has(each.win) }
-      invariant refused.size < done or every each in refused { @refuses(each) }
-
-      @enter(win) catch refusal { refused.push(Refused { win, refusal }) }
-    }
-
-    if refused.size == waiting.size { return refused }
-    waiting = refused.map(each => each.win)
-  }
-}
-
 proof fn stages_show_who_meets(under_way: Playoff, win: Win) {
   spec schedule = under_way.bracket.schedule
   spec host = min(win.winner, win.loser)
@@ -236,7 +173,7 @@ pub proof fn stages_are_seated(under_way: Playoff, round: Int) {
   require 0 <= round < under_way.stages.size
 
   spec stage = under_way.stages[round]
-  claim seating.are_seated(stage.shape, stage.draws(), under_way.bracket.teams.size)
+  claim seating.are_seated(stage.shape, stage.draws(), under_way.bracket.schedule.teams)
 
   seating.every_draw_is_seated(under_way.bracket.schedule, under_way.results, round)
 }

@@ -24,23 +24,6 @@ test "a result has to be for a game that's certain" {
   expect playoff.enter(win_of(2, 2)) fails :impossible
 }
 
-test "half of a fixed bracket can run ahead of the other, but not if it's reseeded" {
-  wins = [win_of(0, 7), win_of(3, 4), win_of(3, 0)]
-  var fixed = eight_teams(false), reseeded = eight_teams(true)
-  expect fixed.enter_all(wins).is_empty()
-  expect reseeded.enter_all(wins) == [Refused { win: win_of(3, 0), refusal: :unsettled }]
-}
-
-test "results may be in any order" (teams: FewTeams, seed: u64) {
-  sample = samples.playoff_under_way(teams, seed)
-  var wins = sample.results.map(((winner, loser)) => win_of(winner, loser))
-  var rng = random.new(seed), playoff = Playoff(samples.bracket(sample))
-  rng.shuffle(edit wins)
-  expect playoff.enter_all(wins).is_empty()
-  expect playoff.results == samples.results(sample)
-  expect playoff.stages == samples.stages_of(sample)
-}
-
 fn plain_refusal(sample: plain.Playoff, winner: Int, loser: Int) -> Refusal? {
   if sample.results.has((loser, winner)) { return :reversed }
 
@@ -150,12 +133,10 @@ type Lines = Int where 2 <= it <= 8
 test "a bracket may have many starts, and keeps its results as they go" (lines: Lines, seed: u64) {
   var rng = random.new(seed)
   var sample = samples.any_playoff(lines, edit rng), starts = any_starts(lines, edit rng)
-  seeded = samples.bracket(sample)
+  rounds = samples.schedule(sample).rounds
   sample.chances = samples.any_chances(16, edit rng)
   var playoff = Playoff(Bracket {
-    teams: List.filled(16, seeded.teams[0]),
-    rounds: seeded.rounds,
-    schedule: Schedule { teams: 16, starts: lineups_of(starts), rounds: seeded.schedule.rounds },
+    schedule: Schedule { teams: 16, starts: lineups_of(starts), rounds },
     start_chances: starts.map(start => start.1),
     chances: samples.chances(sample),
   })

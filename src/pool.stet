@@ -71,8 +71,35 @@ pub fn Pool.stage(self, round: Size) -> Stage {
 
 pub inline fn Pool.has(self, win: Win) -> Bool { @by_seeds(win) is some(own) and @playoff.has(own) }
 
+pub spec fn Pool.can_take(self, win: Win) -> Bool {
+  @by_seeds(win) is some(own) and @playoff.can_take(own)
+}
+
+pub spec fn Pool.refusal_of(self, win: Win) -> Refusal {
+  own = @by_seeds(win) else return :impossible
+  @playoff.refusal_of(own)
+}
+
+// Whether the game is in every draw of this round.
+pub spec fn Pool.is_sure_in(self, round: Int, win: Win) -> Bool {
+  own = @by_seeds(win) else return false
+  0 <= round < @round_count()
+    and rules.always_meet(@playoff.bracket.schedule, @playoff.results, round, own.winner, own.loser)
+}
+
 pub fn Pool.round_of(self, win: Win) -> Size {
+  claim succeeds == @can_take(win)
+  claim if succeeds { @is_sure_in(result, win) }
+  claim if fails refusal { refusal == @refusal_of(win) }
+
   @playoff.round_of(@by_seeds(win) else fail Refusal.impossible)
+}
+
+// Whether nothing has changed but the results and the starts.
+pub spec fn Pool.has_the_rules_of(self, before: Pool) -> Bool {
+  @members == before.members
+    and @playoff.bracket.schedule.rounds == before.playoff.bracket.schedule.rounds
+    and identical(@playoff.bracket.chances, before.playoff.bracket.chances)
 }
 
 pub fn Pool.enter(edit self, win: Win) {

@@ -3,7 +3,8 @@ import unicode
 import ./cities { CityMap }
 import ./forecast { Entry, Section }
 import ./output { Buffer, Snippet, put }
-import ./playoff { Playoff, Win }
+import ./league { League }
+import ./playoff { Win }
 
 // `width` is in a terminal's columns.
 data Cell { snippet: Snippet, width: Size }
@@ -24,8 +25,8 @@ inline fn Cell.put_in_column(self, edit out: [u8], at: Size, column: Size) -> Si
 // The cells that a playoff's reports are made of, such as "(1) Ants" and "in Austin".
 pub type Report { teams: List<Cell>, places: List<Cell>, longest_line: Size }
 
-pub fn Report.new(under_way: Playoff, map: CityMap) -> Report {
-  entrants = under_way.bracket.teams
+pub fn Report.new(under_way: League, map: CityMap) -> Report {
+  entrants = under_way.teams
   teams = List.filled_by(entrants.size, at => Cell("({at + 1}) ", entrants[at].name))
   places = map.names.map(name => Cell("in ", name))
 
@@ -45,24 +46,24 @@ fn longest_padded(cells: [Cell]) -> Size {
 }
 
 // Goes between one report and the next.
-pub fn add_update_heading(edit buffer: Buffer, under_way: Playoff, win: Win) {
+pub fn add_update_heading(edit buffer: Buffer, under_way: League, win: Win) {
   buffer.add("\n=== ")
-  buffer.add(under_way.bracket.teams[win.winner].name)
+  buffer.add(under_way.teams[win.winner].name)
   buffer.add(" beats ")
-  buffer.add(under_way.bracket.teams[win.loser].name)
+  buffer.add(under_way.teams[win.loser].name)
   buffer.add(" ===\n\n")
 }
 
 pub fn Report.add_section(
   self,
   edit buffer: Buffer,
-  under_way: Playoff,
+  under_way: League,
   map: CityMap,
   section: Section,
   entries: [Entry],
 ) {
   if section.start > 0 { buffer.add("\n") }
-  if section.kind != :champions { buffer.add(under_way.bracket.rounds[section.round].name) }
+  if section.kind != :champions { buffer.add(under_way.rounds[section.round].name) }
   buffer.add(title_of(section.kind))
   match section.kind {
     :matchups => @add_matchups(edit buffer, under_way, map, section.round, entries)
@@ -112,7 +113,7 @@ const percentages: List<u32> =
 simd fn Report.add_matchups(
   self,
   edit buffer: Buffer,
-  under_way: Playoff,
+  under_way: League,
   map: CityMap,
   round: Size,
   entries: [Entry],
@@ -143,7 +144,7 @@ simd fn Report.add_matchups(
       if entry.winner(under_way) is some(winner) {
         at = place.put_in_column(edit out, at, place_column)
         at = put(edit out, at, "won by ")
-        at = put(edit out, at, under_way.bracket.teams[winner].name)
+        at = put(edit out, at, under_way.teams[winner].name)
       } else {
         at = place.snippet.put(edit out, at)
       }

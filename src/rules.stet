@@ -204,6 +204,10 @@ pub spec fn is_within(some_draws: [Draw], draws: [Draw]) -> Bool {
 // Their order doesn't count, and nor do repeats.
 pub spec fn are_same(a: [Draw], b: [Draw]) -> Bool { is_within(a, b) and is_within(b, a) }
 
+pub spec fn are_all_same(a: [List<Draw>], b: [List<Draw>]) -> Bool {
+  a.size == b.size and every at in 0..a.size { are_same(a[at], b[at]) }
+}
+
 pub spec fn has_no_repeats(teams: [Team]) -> Bool {
   every a in 0..teams.size, b in 0..a { teams[a] != teams[b] }
 }

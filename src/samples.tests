@@ -1,12 +1,12 @@
 // Makes playoffs for the tests, and turns them into the program's types.
 import random
 import unicode
-import ./league { Conferences, League }
+import ./league { Conferences, Entrant, League, Round }
 import ./outcomes { Results, Rounds, Schedule, Stage, WinChances }
 import ./pairing { Shape, Team }
 import ./plain
 import ./plain_report { Names }
-import ./playoff { Bracket, Entrant, Refusal, Round }
+import ./playoff { Bracket, Refusal }
 
 // Few enough teams for the plain version to play out quickly.
 pub type FewTeams = Int where 2 <= it <= 9
@@ -121,12 +121,7 @@ pub fn results(sample: plain.Playoff) -> Results {
 }
 
 pub fn bracket(sample: plain.Playoff) -> Bracket {
-  Bracket {
-    teams: List.filled_by(sample.chances.size, at => Entrant { name: "T{at}", city: "C{at}" }),
-    rounds: List.filled_by(sample.rounds.size, at => Round { name: "R{at}", site: none }),
-    schedule: schedule(sample),
-    chances: chances(sample),
-  }
+  Bracket { schedule: schedule(sample), chances: chances(sample) }
 }
 
 // Has no results.

@@ -3,7 +3,7 @@
 import ./cities { CityMap }
 import ./forecast { Entry, Section }
 import ./output { Buffer, Snippet, longest, put }
-import ./playoff { Playoff }
+import ./league { League }
 
 const header = "kind,round,team,opponent,city,games,winner,verdict,chance\n"
 
@@ -24,9 +24,9 @@ pub type Sheet {
   longest_line: Size,
 }
 
-pub fn Sheet.new(under_way: Playoff, map: CityMap) -> Sheet {
-  rounds = under_way.bracket.rounds.map(round => cell(round.name))
-  teams = under_way.bracket.teams.map(team => cell(team.name))
+pub fn Sheet.new(under_way: League, map: CityMap) -> Sheet {
+  rounds = under_way.rounds.map(round => cell(round.name))
+  teams = under_way.teams.map(team => cell(team.name))
   cities = map.names.map(name => cell(name))
 
   // A line has at most a round, three teams and a city, and no more than 40 other bytes.
@@ -37,7 +37,7 @@ pub fn Sheet.new(under_way: Playoff, map: CityMap) -> Sheet {
 pub simd fn Sheet.add_section(
   self,
   edit buffer: Buffer,
-  under_way: Playoff,
+  under_way: League,
   map: CityMap,
   section: Section,
   entries: [Entry],

@@ -12,8 +12,9 @@ pub spec fn findings_in(entries: [Entry]) -> List<Finding> {
   })
 }
 
-// What a section is about. `homes` says where each team would host.
-pub spec data Topic { kind: Kind, shape: Shape, draws: List<Draw>, homes: [u8; max_teams] }
+// What a section is about. It has the draws of each bracket that plays the round, and `homes` says
+// where each team would host.
+pub spec data Topic { kind: Kind, shape: Shape, brackets: List<List<Draw>>, homes: [u8; max_teams] }
 
 // What the rules say of an entry with these numbers.
 pub spec fn Topic.verdict(self, subject: Int, detail: Int) -> Verdict {
@@ -23,7 +24,7 @@ pub spec fn Topic.verdict(self, subject: Int, detail: Int) -> Verdict {
     :cities => :hosting(subject, detail, @homes)
   }
 
-  verdict_on(event, @shape, @draws)
+  verdict_across(event, @shape, @brackets)
 }
 
 pub spec fn Topic.agrees_with(self, findings: [Finding]) -> Bool {
@@ -56,31 +57,33 @@ pub spec fn Forecast.findings_of(self, section: Section) -> List<Finding> {
   }
 }
 
+pub spec fn topic_by_rules(kind: Kind, round: Int, under_way: League, map: CityMap) -> Topic {
+  Topic {
+    kind,
+    shape: under_way.shape(round),
+    brackets: under_way.draws(round),
+    homes: map.homes_in(round),
+  }
+}
+
 // Whether a section says just what the rules and the results do. Win chances have no part in it.
 pub spec fn is_true(
   findings: [Finding],
   kind: Kind,
   round: Int,
-  schedule: Schedule,
-  results: Results,
+  under_way: League,
   map: CityMap,
 ) -> Bool {
   opaque
 
-  draws = rules.possible_draws(schedule, results, round)
-  Topic {
-    kind,
-    shape: rules.shape_of(schedule, round),
-    draws,
-    homes: map.homes_in(round),
-  }.is_told_by(findings)
+  topic_by_rules(kind, round, under_way, map).is_told_by(findings)
 }
 
-pub spec fn is_needed(kind: Kind, round: Int, schedule: Schedule) -> Bool {
+pub spec fn is_needed(kind: Kind, round: Int, under_way: League) -> Bool {
   match kind {
-    :matchups | :cities => round < schedule.rounds.size
-    :byes => round < schedule.rounds.size and rules.shape_of(schedule, round).byes > 0
-    :champions => round == schedule.rounds.size
+    :matchups | :cities => round < under_way.rounds.size
+    :byes => round < under_way.rounds.size and under_way.shape(round).byes > 0
+    :champions => round == under_way.rounds.size
   }
 }
 
@@ -89,26 +92,18 @@ pub spec fn Forecast.has_section(self, kind: Kind, round: Int) -> Bool {
 }
 
 // Whether the rounds before `end` have all of their sections, and each of those is true.
-pub spec fn Forecast.is_right_before(self, end: Int, under_way: Playoff, map: CityMap) -> Bool {
-  schedule = under_way.bracket.schedule
+pub spec fn Forecast.is_right_before(self, end: Int, under_way: League, map: CityMap) -> Bool {
   (every section in @sections {
     section.round >= end
-      or is_true(
-        @findings_of(section),
-        section.kind,
-        section.round,
-        schedule,
-        under_way.results,
-        map,
-      )
+      or is_true(@findings_of(section), section.kind, section.round, under_way, map)
   })
     and every round in 0..end, kind in Kind.all {
-      if is_needed(kind, round, schedule) { @has_section(kind, round) }
+      if is_needed(kind, round, under_way) { @has_section(kind, round) }
     }
 }
 
-pub spec fn Forecast.is_right(self, under_way: Playoff, map: CityMap) -> Bool {
-  end = under_way.bracket.schedule.rounds.size + 1
+pub spec fn Forecast.is_right(self, under_way: League, map: CityMap) -> Bool {
+  end = under_way.rounds.size + 1
   @is_right_before(end, under_way, map) and every section in @sections { section.round < end }
 }
 

@@ -3,8 +3,10 @@ part of forecast
 
 spec fn Draft.findings(self) -> List<Finding> { findings_in(@entries.first_items(@size)) }
 
-spec fn topic_of(kind: Kind, stage: Stage, homes: [u8; max_teams]) -> Topic {
-  Topic { kind, shape: stage.shape, draws: stage.draws(), homes }
+spec fn topic_of(kind: Kind, stages: [Stage], homes: [u8; max_teams]) -> Topic {
+  require stages.size > 0
+
+  Topic { kind, shape: stages[0].shape, brackets: odds.draws_of(stages), homes }
 }
 
 spec fn is_matchup_of(games: GameOdds, found: Finding) -> Bool {
@@ -25,15 +27,15 @@ spec fn Draft.has_pair(self, games: GameOdds, pair: Int) -> Bool {
 proof fn the_matchups_are_told(
   draft: Draft,
   games: GameOdds,
-  stage: Stage,
+  stages: [Stage],
   homes: [odds.Venue; max_teams],
   teams: TeamCount,
 ) {
-  require games.are_of(stage, homes), are_seated(stage.shape, stage.draws(), teams)
+  require stages.size > 0, games.are_across(stages[0].shape, odds.draws_of(stages), homes)
   require every found in draft.findings() { is_matchup_of(games, found) }
   require every a in 0..teams, b in a + 1..teams { draft.has_pair(games, a * max_teams + b) }
 
-  spec topic = topic_of(:matchups, stage, [0; max_teams])
+  spec topic = topic_of(:matchups, stages, [0; max_teams])
   claim topic.is_told_by(draft.findings())
 }
 
@@ -60,15 +62,15 @@ spec fn Draft.has_city(self, games: GameOdds, city: Int, end: Int) -> Bool {
   }
 }
 
-proof fn the_cities_are_told(draft: Draft, games: GameOdds, stage: Stage, map: CityMap) {
-  require games.are_of(stage, map.homes)
+proof fn the_cities_are_told(draft: Draft, games: GameOdds, stages: [Stage], map: CityMap) {
+  require stages.size > 0, games.are_across(stages[0].shape, odds.draws_of(stages), map.homes)
   require every found in draft.findings() {
     is_hosting_of(games, found) or is_idle_site(map, found)
   }
 
   require every city in 0..map.home_count { draft.has_city(games, city, 256) }
 
-  spec topic = topic_of(:cities, stage, map.homes)
+  spec topic = topic_of(:cities, stages, map.homes)
   claim topic.is_told_by(draft.findings())
 
   prove topic.agrees_with(draft.findings())
@@ -136,7 +138,7 @@ proof fn placing_puts_the_likeliest_first(entries: [Entry], keys: [Int], all: [E
 }
 
 proof fn the_same_draws_have_the_same_verdicts(a: Topic, b: Topic, findings: [Finding]) {
-  require a.shape == b.shape, rules.are_same(a.draws, b.draws), a.is_told_by(findings)
+  require a.shape == b.shape, rules.are_all_same(a.brackets, b.brackets), a.is_told_by(findings)
   require a.kind == b.kind or (a.kind == :byes and b.kind == :champions)
   require a.kind != :cities or a.homes == b.homes
   claim b.is_told_by(findings)
@@ -145,42 +147,28 @@ proof fn the_same_draws_have_the_same_verdicts(a: Topic, b: Topic, findings: [Fi
 proof fn the_last_section_is_true(
   found: Forecast,
   drafted: [Finding],
-  under_way: Playoff,
+  stages: [Stage],
+  under_way: League,
   map: CityMap,
 ) {
   require found.sections.size > 0
 
   spec section = found.sections[found.sections.size - 1]
 
-  require section.round < under_way.stages.size
+  require under_way.is_staged_by(section.round, stages)
 
   spec topic = topic_of(
     if section.kind == :champions { :byes } else { section.kind },
-    under_way.stages[section.round],
+    stages,
     if section.kind == :cities { map.homes_in(section.round) } else { [0; max_teams] },
   )
 
   require topic.is_told_by(drafted)
   require are_the_same(found.findings_of(section), drafted)
 
-  claim is_true(
-    found.findings_of(section),
-    section.kind,
-    section.round,
-    under_way.bracket.schedule,
-    under_way.results,
-    map,
-  )
+  claim is_true(found.findings_of(section), section.kind, section.round, under_way, map)
 
-  spec (schedule, round) = (under_way.bracket.schedule, section.round)
-  spec draws = rules.possible_draws(schedule, under_way.results, round)
-  spec by_rules = Topic {
-    kind: section.kind,
-    shape: rules.shape_of(schedule, round),
-    draws,
-    homes: map.homes_in(round),
-  }
-
+  spec by_rules = topic_by_rules(section.kind, section.round, under_way, map)
   the_same_draws_have_the_same_verdicts(topic, by_rules, found.findings_of(section))
 }
 
@@ -188,63 +176,49 @@ proof fn a_section_stays_true(
   findings: [Finding],
   kind: Kind,
   round: Int,
-  schedule: Schedule,
-  before: Results,
-  after: Results,
+  before: League,
+  after: League,
   map: CityMap,
 ) {
-  spec had = rules.possible_draws(schedule, before, round)
-  spec has = rules.possible_draws(schedule, after, round)
+  require is_true(findings, kind, round, before, map), after.has_the_rules_of(before)
+  require rules.are_all_same(before.draws(round), after.draws(round))
 
-  require is_true(findings, kind, round, schedule, before, map), rules.are_same(had, has)
+  claim is_true(findings, kind, round, after, map)
 
-  claim is_true(findings, kind, round, schedule, after, map)
-
-  unfold is_true(findings, kind, round, schedule, before, map)
-  unfold is_true(findings, kind, round, schedule, after, map)
+  unfold is_true(findings, kind, round, before, map)
+  unfold is_true(findings, kind, round, after, map)
 }
 
 // A result leaves the sections of its own round and the earlier ones as right as they were.
 pub proof fn earlier_rounds_stay_right(
   found: Forecast,
-  before: Playoff,
-  after: Playoff,
+  before: League,
+  after: League,
   map: CityMap,
-  win: playoff.Win,
+  win: Win,
 ) {
   require found.is_right(before, map), after.has_moved_on(before, win)
   claim found.is_right_up_to(win, after, map)
 
-  spec schedule = after.bracket.schedule
-  prove every round in 0..schedule.rounds.size, section in found.sections {
-    if section.round <= round
-        and rules.always_meet(schedule, after.results, round, win.winner, win.loser) {
-      is_true(found.findings_of(section), section.kind, section.round, schedule, after.results, map)
+  prove every round in 0..after.rounds.size, section in found.sections {
+    if section.round <= round and after.is_sure_in(round, win) {
+      is_true(found.findings_of(section), section.kind, section.round, after, map)
     }
   } by {
     a_section_stays_true(
       found.findings_of(section),
       section.kind,
       section.round,
-      schedule,
-      before.results,
-      after.results,
+      before,
+      after,
       map,
     )
   }
 }
 
 // Whether a forecast is right as far as the round that has this game.
-pub spec fn Forecast.is_right_up_to(
-  self,
-  win: playoff.Win,
-  under_way: Playoff,
-  map: CityMap,
-) -> Bool {
-  schedule = under_way.bracket.schedule
-  every round in 0..schedule.rounds.size {
-    if rules.always_meet(schedule, under_way.results, round, win.winner, win.loser) {
-      @is_right_before(round + 1, under_way, map)
-    }
+pub spec fn Forecast.is_right_up_to(self, win: Win, under_way: League, map: CityMap) -> Bool {
+  every round in 0..under_way.rounds.size {
+    if under_way.is_sure_in(round, win) { @is_right_before(round + 1, under_way, map) }
   }
 }
