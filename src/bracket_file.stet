@@ -2,7 +2,8 @@
 import ./names { Spellings }
 import ./outcomes { Chance, Rounds, WinChances }
 import ./pairing { Shape, Team, TeamCount, TeamSet, max_teams }
-import ./league { Entrant, League, Round }
+import ./membership
+import ./league { Conferences, Entrant, League, Round }
 import ./playoff { Win }
 import ./statements { Beats, Mistake, RoundLine, TeamLine, mistake }
 
@@ -11,6 +12,7 @@ pub data Problem { line: Int?, message: Text }
 
 // Each statement is kept with the number of its line.
 data Contents {
+  conferences: List<(Int, Str)> = [],
   teams: List<(Int, TeamLine)> = [],
   rounds: List<(Int, RoundLine)> = [],
   chances: List<(Int, Beats, Chance)> = [],  // Those that couldn't be entered as they were read.
@@ -21,15 +23,53 @@ data Contents {
 pub fn read(file: [u8]) -> League {
   var given = GivenChances {}
   contents = read_lines(file.strip_prefix("\u{feff}") else file, edit given)
-  seeded = in_seed_order(contents.teams)
-  teams = seeded.map(team => Entrant { name: team.name, city: team.city })
-  rounds = named_rounds(contents.rounds)
-  shapes = shapes_of(teams.size, contents.rounds)
-  given.enter_lines(teams, contents.chances)
-  given.fill_from_strengths(seeded)
-  var under_way = League(teams, rounds, shapes, given.chances)
+  var under_way = if contents.conferences.is_empty() {
+    one_bracket(contents, edit given)
+  } else {
+    conferences_and_finals(contents, edit given)
+  }
+
   if not contents.results.is_empty() { enter_results(edit under_way, contents.results) }
   under_way
+}
+
+fn one_bracket(contents: Contents, edit given: GivenChances) -> League {
+  membership.check_none(contents.teams)
+  var keys = List<Text>()
+  seeded = in_seed_order(contents.teams, edit keys)
+  teams = entrants(seeded)
+  rounds = named_rounds(contents.rounds)
+  shapes = last_shapes(teams.size, "teams", contents.rounds)
+  given.enter_lines(teams, contents.chances)
+  given.fill_from_strengths(seeded)
+  League(teams, rounds, shapes, given.chances)
+}
+
+fn conferences_and_finals(contents: Contents, edit given: GivenChances) -> League {
+  groups = membership.by_conference(contents.conferences, contents.teams)
+  var keys = List<Text>(), seeded = List<read TeamLine>()
+  for group in groups { seeded.append(in_seed_order(group, edit keys)) }
+
+  teams = entrants(seeded)
+  rounds = named_rounds(contents.rounds)
+  inside = first_shapes(groups[0].size, "teams in each conference", contents.rounds)
+  finals = contents.rounds[inside.size..]
+  between = last_shapes(groups.size, "conference champions", finals)
+  membership.check_ranks(contents.teams, finals)
+  given.enter_lines(teams, contents.chances)
+  given.fill_from_strengths(seeded)
+  plan = Conferences {
+    names: contents.conferences.map(((_, name)) => Text(name)),
+    inside,
+    between,
+    standings: membership.standings(seeded),
+  }
+
+  League.with_conferences(teams, rounds, plan, given.chances)
+}
+
+fn entrants(seeded: [read TeamLine]) -> List<Entrant> {
+  seeded.map(team => Entrant { name: team.name, city: team.city })
 }
 
 // Enters a line that arrives after the file was read. Returns its result, if that's news.
@@ -75,8 +115,10 @@ simd fn read_lines(file: [u8], edit given: GivenChances) -> Contents {
     rest = after else []
     statement = on_line(line, () => statements.parse(text)) else continue
     match statement {
+      :conference(name) => contents.conferences.push((line, name))
       :team(team) => {
-        contents.spellings.set(team.team, team.name)
+        // In a conference, a team's number isn't known until the end, so its chances have to wait.
+        if team.conference is none { contents.spellings.set(team.team, team.name) }
         contents.teams.push((line, team))
       }
       :round(round) => contents.rounds.push((line, round))
@@ -102,17 +144,21 @@ inline fn Contents.add_chance(
   @chances.push((line, beats, chance))
 }
 
-fn in_seed_order(lines: [(Int, TeamLine)]) -> List<read TeamLine> {
-  var by_seed: [Size?; max_teams] = [none; max_teams], keys = List<Text>()
+// `keys` are those of the names that are taken, in any conference.
+fn in_seed_order(lines: [(Int, TeamLine)], edit keys: List<Text>) -> List<read TeamLine> {
+  from lines
+
+  var by_seed: [Size?; max_teams] = [none; max_teams]
   keys.reserve_exact(max_teams)
   for at, (line, team) in lines {
     if by_seed[team.team] is not none {
-      fail Problem { line, message: "seed {team.team + 1} is already taken" }
+      fail Problem { line, message: "seed {team.team + 1} is already taken{team.within()}" }
     }
 
     key = names.key(team.name)
     if keys.has(key) {
-      fail Problem { line, message: "there's already a team called {team.name}" }
+      anywhere = if team.conference is none { "" } else { ", in this conference or another" }
+      fail Problem { line, message: "there's already a team called {team.name}{anywhere}" }
     }
 
     by_seed[team.team] = at
@@ -126,7 +172,8 @@ fn in_seed_order(lines: [(Int, TeamLine)]) -> List<read TeamLine> {
   var seeded = List<read TeamLine>()
   seeded.reserve_exact(lines.size)
   for team in 0..lines.size {
-    at = by_seed[team] else fail Problem { line: none, message: "no team has seed {team + 1}" }
+    at = by_seed[team]
+      else fail Problem { line: none, message: "no team has seed {team + 1}{lines[0].1.within()}" }
     seeded.push(lines[at].1)
   }
 
@@ -144,46 +191,61 @@ fn named_rounds(lines: [(Int, RoundLine)]) -> List<Round> {
   lines.map(((_, round)) => Round { name: round.name, site: round.site })
 }
 
-fn shapes_of(teams: TeamCount, lines: [(Int, RoundLine)]) -> Rounds {
-  // Each round has the byes and the reseeding that its line asks for.
-  claim if succeeds {
-    result.size == lines.size and every at, (_, round) in lines {
-      result[at].byes == round.byes and result[at].is_reseeded == round.is_reseeded
-    }
+// Whether each round has the byes and the reseeding that its line asks for.
+spec fn are_as_asked(shapes: [Shape], lines: [(Int, RoundLine)]) -> Bool {
+  shapes.size <= lines.size and every at, shape in shapes {
+    shape.byes == lines[at].1.byes and shape.is_reseeded == lines[at].1.is_reseeded
   }
+}
+
+// As many of the rounds as it takes to leave one team. `who` is what a message calls the teams.
+fn first_shapes(teams: TeamCount, who: Str, lines: [(Int, RoundLine)]) -> Rounds {
+  claim if succeeds { are_as_asked(result, lines) }
 
   var shapes = List<Shape>(), left = teams
   for (line, round) in lines {
-    shape = on_line(line, () => shape_of(left, round.byes, round.is_reseeded))
+    shape = on_line(line, () => shape_of(left, who, round.byes, round.is_reseeded))
     shapes.push(shape)
     left = shape.survivors()
+
+    // allow(slow-guard): there are at most 15 rounds, and they're checked once.
+    if left == 1 { return shapes }
   }
 
-  if left != 1 {
-    fail Problem { line: none, message: "the rounds leave {left} teams, so another is needed" }
-  }
-
-  shapes  // allow(slow-guard): there are at most 15 rounds, and they're checked once.
+  fail Problem { line: none, message: "the rounds leave {left} {who}, so another is needed" }
 }
 
-fn shape_of(teams: TeamCount, byes: TeamCount, is_reseeded: Bool) -> Shape {
+// The same, where no round may be left over.
+fn last_shapes(teams: TeamCount, who: Str, lines: [(Int, RoundLine)]) -> Rounds {
+  claim if succeeds { result.size == lines.size and are_as_asked(result, lines) }
+
+  shapes = first_shapes(teams, who, lines)
+  if lines.get(shapes.size) is some((line, _)) {
+    fail Problem { line, message: "the champion is decided before this round" }
+  }
+
+  shapes
+}
+
+fn shape_of(teams: TeamCount, who: Str, byes: TeamCount, is_reseeded: Bool) -> Shape {
   // A round is accepted just when it has a game and leaves nobody over, and then it seats everyone.
   claim succeeds == (teams >= byes + 2 and (teams - byes) % 2 == 0)
   claim if succeeds { result.byes == byes and byes + 2 * result.games == teams }
   claim if succeeds { result.is_reseeded == is_reseeded }
 
-  if teams == 1 { fail mistake("the champion is decided before this round") }
+  if teams - byes < 2 {
+    fail mistake("{field(teams, who, byes)} leave no game to play")
+  }
 
-  if teams - byes < 2 { fail mistake("{field(teams, byes)} leave no game to play") }
   if (teams - byes) % 2 != 0 {
-    fail mistake("{field(teams, byes)} leave one with no opponent")
+    fail mistake("{field(teams, who, byes)} leave one with no opponent")
   }
 
   Shape { byes, games: (teams - byes) / 2, is_reseeded }
 }
 
-fn field(teams: TeamCount, byes: TeamCount) -> Text {
-  "{teams} teams with {byes.with_noun("bye", "byes")}"
+fn field(teams: TeamCount, who: Str, byes: TeamCount) -> Text {
+  "{teams} {who} with {byes.with_noun("bye", "byes")}"
 }
 
 fn find_team(teams: [Entrant], name: Str) -> Team {
@@ -249,10 +311,10 @@ fn GivenChances.enter_lines(edit self, teams: [Entrant], lines: [(Int, Beats, Ch
 
 // Any two teams meet if they both keep winning, so every pair needs a chance.
 fn GivenChances.fill_from_strengths(edit self, teams: [read TeamLine]) {
-  for a in teams {
-    for b in teams {
-      if a.team == b.team or ((@opponents[a.team] >> b.team) & 1) == 1 { continue }
-      @chances[a.team][b.team] = chance_by_strength(a, b)
+  for a, team in teams {
+    for b, opponent in teams {
+      if a == b or ((@opponents[a] >> b) & 1) == 1 { continue }
+      @chances[a][b] = chance_by_strength(team, opponent)
     }
   }
 }

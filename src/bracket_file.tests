@@ -182,3 +182,89 @@ test "a damaged file is read or refused" (position: u16, new_byte: u8?) {
   if new_byte is some(byte) { file[at] = byte } else { file.truncate(at) }
   _ = read(file) catch _ { return }
 }
+
+const two_conferences = """
+  conference East
+  conference West
+  team 1 Ants city Austin strength 3 conference East rank 4
+  team 2 Bees city Boston strength 1 conference East rank 2
+  team 1 Cats city Camden strength 1 conference West rank 30
+  team 2 Dogs city Dallas strength 1 conference West rank 1
+  round Semis
+  round Final
+
+  """
+
+const unranked = two_conferences.replace(" rank", " # rank")
+
+fn with_change(from: Str, to: Str) -> Text { problem(two_conferences.replace(from, to)) }
+
+test "conferences are in the order of their lines, which may stand anywhere" {
+  found = read(two_conferences.replace("conference East\n", "") + "conference \"\u{200b}EAST\"")
+  expect found.conference_names == ["West", "\u{200b}EAST"]
+  expect found.teams.map(team => team.name).join(" ") == "Cats Dogs Ants Bees"
+  expect found.finals.members == [1, 3, 2, 0]
+}
+
+test "a chance line finds its own teams, though other conferences have their seeds" {
+  found = read(two_conferences + "chance Cats beats Dogs 12.5%\n" + "# padding\n".repeat(8))
+  expect found.conferences.map(each => each.playoff.bracket.chances[0][1]) == [0.75, 0.125]
+}
+
+test "mistakes in the conferences" {
+  expect with_change("conference West\n", "")
+    == "1: a file with a conference needs at least 2 of them"
+  expect with_change("West\n", "EAST\n") == "2: there's already a conference called EAST"
+  expect with_change("West\n", "North\n") == "5: there's no conference called West"
+  expect with_change("conference West rank 1", "rank 1") == "6: Dogs needs a conference"
+  expect with_change("West rank 1", "East rank 1") == "2: conference West needs at least 2 teams"
+  expect problem(two_conferences + "conference North")
+    == "9: conference North needs at least 2 teams"
+  expect problem(two_conferences + "team 3 Eels city Erie conference West")
+    == "2: conference West has 3 teams, but East has 2"
+  expect problem(two_conferences + "team 3 Eels city Erie conference West\n".repeat(13))
+    == "21: the conferences can't have more than 16 teams in all"
+  expect problem("conference East\nconference West") == "1: conference East needs at least 2 teams"
+  expect changed("Boston", "Boston conference East") == "2: there's no conference called East"
+}
+
+test "mistakes in their teams" {
+  expect with_change("2 Dogs", "1 Dogs") == "6: seed 1 is already taken in conference West"
+  expect with_change("2 Dogs", "4 Dogs") == "no team has seed 2 in conference West"
+  expect with_change("2 Dogs", "0 Dogs")
+    == "6: a seed in conference West is a whole number from 1 to 16, not 0"
+  expect with_change("Dogs", "ants")
+    == "6: there's already a team called ants, in this conference or another"
+  expect problem(two_conferences.replace(" strength 3", "") + "chance Ants beats Bees 1")
+    == "Ants and Cats need a chance line, or a strength each"
+}
+
+test "mistakes in their rounds" {
+  expect with_change("Semis", "Semis byes 2")
+    == "7: 2 teams in each conference with 2 byes leave no game to play"
+  expect with_change("Final", "Final byes 1")
+    == "8: 2 conference champions with 1 bye leave no game to play"
+  expect with_change("round", "#")
+    == "the rounds leave 2 teams in each conference, so another is needed"
+  expect with_change("round Final", "")
+    == "the rounds leave 2 conference champions, so another is needed"
+  expect problem(two_conferences + "round More") == "9: the champion is decided before this round"
+}
+
+test "mistakes in the ranks" {
+  expect with_change("rank 30", "rank 04") == "5: rank 4 is already taken"
+  expect with_change(" rank 4", "") == "3: Ants needs a rank, since another team has one"
+  expect changed("Boston", "Boston rank 1")
+    == "2: a rank needs conference lines, and this file has none"
+  expect problem(unranked.replace("Final", each("Final", "Final reseed", "Final reseed at Erie")))
+    == "8: the teams need ranks, since this round of champions is reseeded or has no site"
+  expect problem(unranked.replace("Final", "Final at Erie").replace("Semis", "Semis reseed"))
+    == "accepted"
+}
+
+test "a damaged file with conferences is read or refused" (position: u16, new_byte: u8?) {
+  var file = concat([two_conferences, "result Bees beats Ants\nresult Cats beats Dogs\n"])
+  at = Int(position) % file.size
+  if new_byte is some(byte) { file[at] = byte } else { file.truncate(at) }
+  _ = read(file) catch _ { return }
+}

@@ -13,7 +13,8 @@ import ./sheet { Sheet }
 
 // Works out the chance of every matchup and host city in a playoff. FILE has lines like these:
 //
-//   team SEED NAME city CITY [strength NUMBER]
+//   conference NAME
+//   team SEED NAME city CITY [strength NUMBER] [conference NAME] [rank NUMBER]
 //   round NAME [byes COUNT] [reseed] [at CITY]
 //   chance TEAM beats TEAM 64%
 //   result TEAM beats TEAM

@@ -10,12 +10,29 @@ pub data Mistake { message: Text }
 // A team beats another in proportion to their strengths.
 pub type Strength = F64 where it > 0.0
 
-// Names are borrowed from the line.
-pub data TeamLine { team: Team, name: Str, city: Str, strength: Strength? }
+const worst_rank = 999
+
+pub type Rank = Int where 1 <= it <= worst_rank
+
+// Names are borrowed from the line. `team` is the seed less one, within any conference.
+pub data TeamLine {
+  team: Team,
+  name: Str,
+  city: Str,
+  strength: Strength?,
+  conference: Str? = none,
+  rank: Rank? = none,
+}
+
 pub data RoundLine { name: Str, byes: TeamCount, is_reseeded: Bool, site: Str? }
 pub data Beats { winner: Str, loser: Str }
 
-pub type Statement = team(TeamLine) | round(RoundLine) | chance(Beats, Chance) | result(Beats)
+pub type Statement =
+  | conference(Str)
+  | team(TeamLine)
+  | round(RoundLine)
+  | chance(Beats, Chance)
+  | result(Beats)
 
 pub fn mistake(message: Str) -> Mistake { Mistake { message } }
 
@@ -25,15 +42,13 @@ pub fn parse(line: [u8]) -> Statement? {
   words = found.list[..found.size]
   match words {
     [] => none
-    ["team", seed, name, "city", city] => :team(parse_team(seed, name, city, none))
-    ["team", seed, name, "city", city, "strength", strength] => {
-      :team(parse_team(seed, name, city, parse_strength(strength)))
-    }
+    ["team", seed, name, "city", city, ..] => :team(parse_team(seed, name, city, words[5..]))
     ["round", name, ..] => :round(parse_round(name, words[2..]))
     ["chance", winner, "beats", loser, chance] => {
       :chance(Beats { winner, loser }, parse_chance(chance))
     }
     ["result", winner, "beats", loser] => :result(Beats { winner, loser })
+    ["conference", name] => :conference(name)
     else => fail expected(words[0])
   }
 }
@@ -85,24 +100,25 @@ inline fn Marked.name_at(self, at: Size) -> (Str, Size)? {
 }
 
 table form_of(keyword: Str) -> Str {
-  "team"   => "team SEED NAME city CITY [strength NUMBER]"
-  "round"  => "round NAME [byes COUNT] [reseed] [at CITY]"
-  "chance" => "chance TEAM beats TEAM CHANCE"
-  "result" => "result TEAM beats TEAM"
-  else     => ""
+  "conference" => "conference NAME"
+  "team"       => "team SEED NAME city CITY [strength NUMBER] [conference NAME] [rank NUMBER]"
+  "round"      => "round NAME [byes COUNT] [reseed] [at CITY]"
+  "chance"     => "chance TEAM beats TEAM CHANCE"
+  "result"     => "result TEAM beats TEAM"
+  else         => ""
 }
 
 fn expected(keyword: Str) -> Mistake {
   form = form_of(keyword)
   if form.is_empty() {
-    return mistake("expected team, round, chance or result, not {keyword}")
+    return mistake("expected conference, team, round, chance or result, not {keyword}")
   }
 
   mistake("expected {form}, with quotes around a name that has spaces")
 }
 
-// No statement has more than seven words, so an eighth is enough to show that a line has too many.
-const kept_words = 8
+// No statement has more than eleven words, so a twelfth is enough to show that a line has too many.
+const kept_words = 12
 
 data Words { list: [Str; kept_words] = [""; kept_words], size: Size = 0 }
 
@@ -219,12 +235,36 @@ fn checked(word: Str) -> Str {
   unicode.trim(word)
 }
 
-fn parse_team(seed: Str, name: Str, city: Str, strength: Strength?) -> TeamLine {
-  if seed.parse_digits(10) is some(number) and 1 <= number <= max_teams {
-    return TeamLine { team: u8(number - 1), name, city, strength }
+// Each option may be given once, in any order.
+fn parse_team(seed: Str, name: Str, city: Str, options: [Str]) -> TeamLine {
+  var strength: Str? = none, conference: Str? = none, rank: Str? = none
+  for at in 0..options.size by 2 {
+    match options[at..] {
+      ["strength", word, ..] if strength is none => strength = word
+      ["conference", word, ..] if conference is none => conference = word
+      ["rank", word, ..] if rank is none => rank = word
+      else => fail expected("team")
+    }
   }
 
-  fail mistake("a seed is a whole number from 1 to {max_teams}, not {seed}")
+  var team = TeamLine { team: 0, name, city, strength: none, conference }
+  if strength is some(word) { team.strength = parse_strength(word) }
+  if rank is some(word) { team.rank = parse_rank(word) }
+  if seed.parse_digits(10) is some(number) and 1 <= number <= max_teams {
+    return TeamLine { ..team, team: u8(number - 1) }
+  }
+
+  fail mistake("a seed{team.within()} is a whole number from 1 to {max_teams}, not {seed}")
+}
+
+// What a message adds to say whose seeds it means.
+pub fn TeamLine.within(self) -> Text {
+  if @conference is some(name) { " in conference {name}" } else { "" }
+}
+
+fn parse_rank(word: Str) -> Rank {
+  if word.parse_digits(10) is some(number) and 1 <= number <= worst_rank { return Int(number) }
+  fail mistake("a rank is a whole number from 1 to {worst_rank}, not {word}")
 }
 
 fn parse_strength(word: Str) -> Strength {

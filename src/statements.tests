@@ -25,6 +25,46 @@ test "each kind of line" {
   expect parse("result Lions beats Rams") == :result(lions_beat_rams)
 }
 
+test "a team's options may be in any order" {
+  (a, b, c) = ("strength 2", "conference \"Big East\"", "rank 999")
+  options =
+    each("{a} {b} {c}", "{a} {c} {b}", "{b} {a} {c}", "{b} {c} {a}", "{c} {a} {b}", "{c} {b} {a}")
+  expect parse("team 2 rank city conference {options}") == :team(TeamLine {
+    team: 1,
+    name: "rank",
+    city: "conference",
+    strength: 2.0,
+    conference: "Big East",
+    rank: 999,
+  })
+
+  expect parse(b) == :conference("Big East")
+}
+
+test "they're known, whole and given once" {
+  options = each(
+    "rank",
+    "conference",
+    "seed 1",
+    "rank 1 rank 1",
+    "conference E conference E",
+    "strength 1 strength 1",
+    "strength 1 conference E rank 1 x",
+    "strength 1 conference E rank 1 rank 2",
+  )
+  expect message("team 1 A city B {options}").starts_with("expected team SEED NAME")
+}
+
+test "a rank is from 1 to 999" {
+  word = each("0", "1000", "-1", "+1", "1.0", "first", "99999999999999999999")
+  expect message("team 1 A city B rank {word}")
+    == "a rank is a whole number from 1 to 999, not {word}"
+}
+
+test "a conference has one name" {
+  expect message(each("conference", "conference Big East")).starts_with("expected conference NAME,")
+}
+
 test "spaces and comments are skipped" {
   expect parse(each("", " \t", "# an \"open quote")) is none
   expect parse("\tresult  Lions\tbeats \" Rams\"  # 24 to 23\r") == :result(lions_beat_rams)
@@ -122,9 +162,10 @@ test "a team or a city may be called reseed, and a round nearly so" {
 expect message("round R byes 15") == "byes is a whole number from 0 to 14, not 15"
 
 expect message("team 1 Rams city Los Angeles")
-  == "expected team SEED NAME city CITY [strength NUMBER], with quotes around a name that has spaces"
+  == "expected team SEED NAME city CITY [strength NUMBER] [conference NAME] [rank NUMBER], "
+    + "with quotes around a name that has spaces"
 
-expect message("score 3") == "expected team, round, chance or result, not score"
+expect message("score 3") == "expected conference, team, round, chance or result, not score"
 expect message("round \"Wild Card") == "a quote isn't closed"
 expect message("round \" \"") == "a name can't be blank"
 expect message("round \u{1b}[2J") == "a word can't hold a control character"
@@ -257,7 +298,7 @@ test "a line with more words than are kept is still refused for its first mistak
   expect message("round R byes 1 reseed at A at B").starts_with("expected round NAME")
   expect message("round R reseed at A byes x y z") == "byes is a whole number from 0 to 14, not x"
   expect message("team 1 A city B strength 1 2 3").starts_with("expected team SEED")
-  expect message("team 1 A city B strength 1 2 3 \"4") == "a quote isn't closed"
+  expect message("team 1 A city B strength 1 2 3 4 5 6 7 \"8") == "a quote isn't closed"
 }
 
 fn followed(line: Str) -> Text { line + "\n" + "chance \"A\" beats B 1\n".repeat(4) }
