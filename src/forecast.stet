@@ -5,26 +5,43 @@ import masks
 import ./cities { CityMap }
 import ./odds { GameOdds, Odds, Verdict }
 import ./outcomes { Stage }
-import ./pairing { Shape, Team, TeamCount, max_teams }
+import ./pairing { Shape, Team, max_teams }
 import ./league { League }
 import ./playoff { Win }
 import ./rounding { Rounded }
 import ./rules { Draw, verdict_across }
 
-pub type Kind = matchups | byes | cities | champions
+pub type Kind = matchups | byes | cities | conference_champions(conference: Size) | champions
 
 // What the two numbers are depends on the entry's section:
-// - In matchups they're the host and the visitor. The better seed is called the host even if the
-//   round has a site of its own.
+// - In matchups they're the host and the visitor. The better seed, or between champions the
+//   better rank, is called the host even if the round has a site of its own.
 // - In cities they're a city, and the least number of the round's games that it has.
 // - In byes and champions, the subject is a team.
 pub data Entry { chance: Rounded, verdict: Verdict, subject: u8, detail: u8 }
 
-// The champions are in the round after the last.
+// The champions, and those of the conferences, are in the round after the last.
 pub data Section { kind: Kind, round: Size, start: Size, end: Size }
+
+// A bit for each host and visitor, in the order of seeds.
+type PairSet = [u64; odds.pairs / 64]
+
+fn every_pair(under_way: League) -> PairSet {
+  var found: PairSet = [0; odds.pairs / 64]
+  for a in 0..u8(under_way.teams.size) {
+    for b in 0..a {
+      pair = if under_way.would_host(a, b) { a * max_teams + b } else { b * max_teams + a }
+      found[pair / 64] |= u64(1) << (pair % 64)
+    }
+  }
+
+  found
+}
 
 pub type Forecast {
   lists_impossible: Bool,
+  // The matchups to list even if they're impossible.
+  always_listed: PairSet = [0; odds.pairs / 64],
   pub readonly sections: List<Section> = [],
   entries: List<Entry> = [],
 }
@@ -38,6 +55,7 @@ pub fn Forecast.new(under_way: League, map: CityMap, lists_impossible: Bool) -> 
   claim result.is_right(under_way, map)
 
   var found = Forecast { lists_impossible }
+  if lists_impossible { found.always_listed = every_pair(under_way) }
   found.entries.reserve((under_way.rounds.size + 1) * max_pairs)
   found.update(under_way, map, 0)
   found
@@ -68,6 +86,8 @@ pub fn Forecast.update(edit self, under_way: League, map: CityMap, first_round: 
   }
 }
 
+const everyone: List<Team> = List.filled_by(max_teams, team => Team(team))
+
 // There's a stage for each bracket that plays the round.
 fn Forecast.add_round(
   edit self,
@@ -83,8 +103,14 @@ fn Forecast.add_round(
   claim draft.size == 0 and @is_right_before(round + 1, under_way, map)
   claim every section in @sections { section.round <= round }
 
-  teams = under_way.teams.size
+  teams = everyone[..under_way.teams.size]
   if round == under_way.rounds.size {
+    for at, conference in under_way.conferences {
+      title = [conference.stage(conference.round_count())]
+      draft.add_byes(title, conference.members)
+      @add_section(:conference_champions(at), round, edit draft)
+    }
+
     draft.add_byes(stages, teams)
     spec drafted_champions = draft.findings()
     @add_section(:champions, round, edit draft)
@@ -93,8 +119,8 @@ fn Forecast.add_round(
   }
 
   games = odds.of_games_across(stages, map.homes)
-  draft.add_matchups(games, teams)
-  proof the_matchups_are_told(draft, games, stages, map.homes, teams)
+  draft.add_matchups(games, @always_listed)
+  proof the_matchups_are_told(draft, games, stages, map.homes)
   spec drafted_matchups = draft.findings()
   @add_section(:matchups, round, edit draft)
   proof the_last_section_is_true(self, drafted_matchups, stages, under_way, map)
@@ -150,28 +176,14 @@ inline fn Draft.add(edit self, subject: Int, detail: Int, found: Odds) {
   @size += Int((verdict != :impossible) | @lists_impossible)
 }
 
-simd fn Draft.add_matchups(edit self, games: GameOdds, teams: TeamCount) {
-  proved require @size == 0
-  claim every found in @findings() { is_matchup_of(games, found) }
-  claim every a in 0..teams, b in a + 1..teams { @has_pair(games, a * max_teams + b) }
-
-  if not @lists_impossible { return @add_possible_matchups(games) }
-
-  for host in 0..teams {
-    invariant every found in @findings() { is_matchup_of(games, found) }
-
-    for visitor in host + 1..teams { @add(host, visitor, games.matchup(u8(host), u8(visitor))) }
-  }
-}
-
-inline fn Draft.add_possible_matchups(edit self, games: GameOdds) {
+simd fn Draft.add_matchups(edit self, games: GameOdds, always_listed: PairSet) {
   proved require @size == 0
   claim every found in @findings() { is_matchup_of(games, found) }
   claim every pair in 0..odds.pairs { @has_pair(games, pair) }
 
   for word in 0..odds.pairs / 64 {
     first = 64 * word
-    var left = games.possible_pairs(first)
+    var left = games.possible_pairs(first) | always_listed[word]
     while left != 0 {
       invariant every found in @findings() { is_matchup_of(games, found) }
       invariant every pair in first..first + 64 {
@@ -186,18 +198,18 @@ inline fn Draft.add_possible_matchups(edit self, games: GameOdds) {
   }
 }
 
-fn Draft.add_byes(edit self, stages: [Stage], teams: TeamCount) {
+fn Draft.add_byes(edit self, stages: [Stage], teams: [Team]) {
   proved require @size == 0, odds.are_alike(stages)
   proved require every stage in stages, draw in stage.draws() {
-    rules.has_no_repeats(draw) and every team in draw { team < teams }
+    rules.has_no_repeats(draw) and every team in draw { teams.has(team) }
   }
 
   spec topic = topic_of(:byes, stages, [0; max_teams])
   claim topic.is_told_by(@findings())
 
   row = odds.of_byes_across(stages)
-  for team in 0..teams {
-    invariant every done in 0..team {
+  for at, team in teams {
+    invariant every done in teams[..at] {
       row[done].verdict == :impossible or topic.mentions(@findings(), done, 0)
     }
 

@@ -115,6 +115,7 @@ test "with what's impossible, each round has every pair, team and city" (teams: 
       }
       :byes | :champions => expect entries.map(each => Int(each.subject)).sorted()
         == List.filled_by(teams, team => team)
+      :conference_champions(_) => panic("the file has no conferences")
       :cities => expect Set.of(entries.map(each => plain_report.name_key(map.names[each.subject])))
         == Set.of(places.map(city => plain_report.name_key(city)))
     }

@@ -141,6 +141,12 @@ pub inline fn League.pool_of(self, a: Team, b: Team) -> read Pool {
   if @conference_of(a, b) is some(at) { @conferences[at] } else { @finals }
 }
 
+// Whether a is shown as the host, if it meets b.
+pub fn League.would_host(self, a: Team, b: Team) -> Bool {
+  seeds = @pool_of(a, b).by_seeds(Win { winner: a, loser: b }) else return false
+  seeds.winner < seeds.loser
+}
+
 pub inline fn League.has(self, win: Win) -> Bool { @pool_of(win.winner, win.loser).has(win) }
 
 pub spec fn League.can_take(self, win: Win) -> Bool {

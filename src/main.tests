@@ -256,7 +256,8 @@ fn expect_plain_reports(sample: plain.Playoff, as_csv: Bool, all: Bool, edit rng
     }
 
     sections = plain_report.sections(so_far, names, all)
-    stdout.add(if as_csv { plain_report.as_csv(sections) } else { plain_report.as_text(sections) })
+    table = plain_report.as_csv(sections, sample.conferences > 0)
+    stdout.add(if as_csv { table } else { plain_report.as_text(sections) })
   }
 
   flags = (if as_csv { " --csv" } else { "" }) + (if all { " --all" } else { "" })
@@ -281,6 +282,23 @@ test "so are those of a large playoff, from its first game to its last" with sce
   var sample = plain.Playoff { rounds, chances: samples.any_chances(teams, edit rng), results: [] }
   sample.results = samples.any_history(sample, edit rng)
   expect_plain_reports(sample, as_csv, false, edit rng)
+}
+
+// The plain version adds up all the conferences' draws together, so the chances here are in
+// eighths, which nothing rounds. test/exact.py tries others.
+test "so are those of conferences" (seed: u64, as_csv: Bool, all: Bool) with scenarios {
+  set_time_limit(120s)
+  var rng = random.new(seed)
+  var sample = samples.any_conferences(edit rng)
+  for a in 0..sample.chances.size {
+    for b in 0..a {
+      sample.chances[a][b] = F64(rng.below(9)) / 8.0
+      sample.chances[b][a] = 1.0 - sample.chances[a][b]
+    }
+  }
+
+  sample.results = samples.any_history(sample, edit rng)
+  expect_plain_reports(sample, as_csv, all, edit rng)
 }
 
 const two_in_los_angeles = """

@@ -4,13 +4,19 @@ import csv
 import unicode
 import ./plain { Draw, Stage }
 
-pub data Names { teams: List<Text>, cities: List<Text>, rounds: List<Text>, sites: List<Text?> }
+pub data Names {
+  teams: List<Text>,
+  cities: List<Text>,
+  rounds: List<Text>,
+  sites: List<Text?>,
+  conferences: List<Text> = [],
+}
 
 type Verdict = impossible | possible | certain
 data Odds { verdict: Verdict, chance: F64 }
 
 // `cells` are for people to read, and `fields` are the first seven of the CSV.
-data Entry { odds: Odds, cells: List<Text>, fields: List<Text> }
+data Entry { odds: Odds, cells: List<Text>, fields: List<Text>, conference: Text = "" }
 pub type Section { title: Text, entries: List<Entry> }
 
 // An event is a pair of numbers, such as a host and a visitor.
@@ -38,16 +44,26 @@ pub fn sections(playoff: plain.Playoff, names: Names, lists_impossible: Bool) ->
   var found = List<Section>()
   for at, round in names.rounds {
     map = city_map(names, at)
-    games = matchups(stages[at], playoff.results, names, at, map)
+    games = matchups(stages[at], playoff, names, at, map)
     found.push(Section { title: "{round}: matchups", entries: games })
     if playoff.rounds[at].byes > 0 {
-      found.push(Section { title: "{round}: byes", entries: byes(stages[at], names, "bye", round) })
+      resting = teams(stages[at], draw => draw.byes, playoff, names, ["bye", round])
+      found.push(Section { title: "{round}: byes", entries: resting })
     }
 
     found.push(Section { title: "{round}: host cities", entries: cities(stages[at], round, map) })
   }
 
-  champions = byes(stages[names.rounds.size], names, "champion", "")
+  // A conference's champion is the team that it has in the first round with one from each.
+  for conference in names.conferences {
+    stage = stages.first_where(each => each.keys()[0].teams().size == playoff.conferences)
+      else panic("each conference is played down to one team")
+    all = teams(stage, draw => draw.teams(), playoff, names, ["conference_champion", ""])
+    own = all.filter(entry => entry.conference == conference)
+    found.push(Section { title: "{conference} champion", entries: own })
+  }
+
+  champions = teams(stages[names.rounds.size], draw => draw.byes, playoff, names, ["champion", ""])
   found.push(Section { title: "Champion", entries: champions })
   for edit section in found {
     section.entries.retain(entry => lists_impossible or entry.odds.verdict != :impossible)
@@ -90,20 +106,30 @@ fn CityMap.venue_of(edit self, city: Str) -> Int {
   @cities.size - 1
 }
 
-fn with_seed(names: Names, team: Int) -> Text { "({team + 1}) {names.teams[team]}" }
+fn conference_name(playoff: plain.Playoff, names: Names, team: Int) -> Text {
+  if playoff.conference_of(team) is some(at) { names.conferences[at] } else { "" }
+}
+
+fn with_seed(playoff: plain.Playoff, names: Names, team: Int) -> Text {
+  if playoff.conferences == 0 { return "({team + 1}) {names.teams[team]}" }
+  seed = team % (names.teams.size / playoff.conferences) + 1
+  "({conference_name(playoff, names, team)} {seed}) {names.teams[team]}"
+}
 
 fn matchups(
   stage: Stage,
-  results: [(Int, Int)],
+  playoff: plain.Playoff,
   names: Names,
   at: Int,
   map: CityMap,
 ) -> List<Entry> {
   tallies = tally(stage, draw => draw.games)
+  results = playoff.results
   versus = if names.sites[at] is none { "at" } else { "vs" }
   var entries = List<Entry>()
   for host, name in names.teams {
-    for visitor in host + 1..names.teams.size {
+    for visitor in 0..names.teams.size {
+      if not playoff.hosts(host, visitor) { continue }
       odds = tallies.odds(host, visitor)
       city = map.cities[map.venues[host]]
       var winner = ""
@@ -111,8 +137,8 @@ fn matchups(
       if odds.verdict == :certain and results.has((visitor, host)) { winner = names.teams[visitor] }
 
       var cells: List<Text> = [
-        with_seed(names, visitor),
-        "{versus} {with_seed(names, host)}",
+        with_seed(playoff, names, visitor),
+        "{versus} {with_seed(playoff, names, host)}",
         "in {city}",
       ]
       if not winner.is_empty() { cells.push("won by {winner}") }
@@ -125,19 +151,29 @@ fn matchups(
         "",
         winner,
       ]
-      entries.push(Entry { odds, cells, fields })
+      is_inside = playoff.conference_of(host) == playoff.conference_of(visitor)
+      conference = if is_inside { conference_name(playoff, names, host) } else { "" }
+      entries.push(Entry { odds, cells, fields, conference })
     }
   }
 
   entries
 }
 
-fn byes(stage: Stage, names: Names, kind: Str, round: Str) -> List<Entry> {
-  tallies = tally(stage, draw => draw.byes.map(team => (team, 0)))
+// Each team's odds of being picked from a draw. `start` is the CSV's kind and round.
+fn teams(
+  stage: Stage,
+  pick: fn(Draw) -> List<Int>,
+  playoff: plain.Playoff,
+  names: Names,
+  start: List<Text>,
+) -> List<Entry> {
+  tallies = tally(stage, draw => pick(draw).map(team => (team, 0)))
   List.filled_by(names.teams.size, team => Entry {
     odds: tallies.odds(team, 0),
-    cells: [with_seed(names, team)],
-    fields: [kind, round, names.teams[team], "", "", "", ""],
+    cells: [with_seed(playoff, names, team)],
+    fields: start + [names.teams[team], "", "", "", ""],
+    conference: conference_name(playoff, names, team),
   })
 }
 
@@ -184,12 +220,14 @@ pub fn as_text(found: [Section]) -> Text {
   tables.join("\n")
 }
 
-pub fn as_csv(found: [Section]) -> Text {
-  var out = "kind,round,team,opponent,city,games,winner,verdict,chance\n"
+pub fn as_csv(found: [Section], has_conferences: Bool) -> Text {
+  var out = "kind,round,team,opponent,city,games,winner,verdict,chance"
+  out.add(if has_conferences { ",conference\n" } else { "\n" })
   for section in found {
     for entry in section.entries {
-      odds: List<Text> = [entry.odds.verdict.name, entry.odds.chance.to_fixed(12)]
-      csv.add_exact_row(edit out, entry.fields + odds, ',', :lf)
+      var rest: List<Text> = [entry.odds.verdict.name, entry.odds.chance.to_fixed(12)]
+      if has_conferences { rest.push(entry.conference) }
+      csv.add_exact_row(edit out, entry.fields + rest, ',', :lf)
     }
   }
 

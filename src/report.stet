@@ -9,12 +9,12 @@ import ./playoff { Win }
 // `width` is in a terminal's columns.
 data Cell { snippet: Snippet, width: Size }
 
-// `label` is ASCII, and ends with the space that's before the name.
+// `label` ends with the space that's before the name.
 fn Cell.new(label: Str, name: Str) -> Cell {
   text = "{label}{name}"
   Cell {
     snippet: Snippet(text),
-    width: if name.is_ascii() { text.size } else { unicode.display_width(text) },
+    width: if text.is_ascii() { text.size } else { unicode.display_width(text) },
   }
 }
 
@@ -22,17 +22,33 @@ inline fn Cell.put_in_column(self, edit out: [u8], at: Size, column: Size) -> Si
   @snippet.put_padded(edit out, at, @snippet.size + (column - @width) + 2)
 }
 
-// The cells that a playoff's reports are made of, such as "(1) Ants" and "in Austin".
+// The cells that a playoff's reports are made of, such as "(1) Ants", "(East 2) Bees" and "in
+// Austin".
 pub type Report { teams: List<Cell>, places: List<Cell>, longest_line: Size }
 
 pub fn Report.new(under_way: League, map: CityMap) -> Report {
-  entrants = under_way.teams
-  teams = List.filled_by(entrants.size, at => Cell("({at + 1}) ", entrants[at].name))
+  teams = team_cells(under_way)
   places = map.names.map(name => Cell("in ", name))
 
   // A matchup has at most three teams and a place, and fewer than 40 other bytes.
   longest_line = 3 * longest_padded(teams) + longest_padded(places) + 40
   Report { teams, places, longest_line }
+}
+
+fn team_cells(under_way: League) -> List<Cell> {
+  entrants = under_way.teams
+  if under_way.conferences.is_empty() {
+    return List.filled_by(entrants.size, at => Cell("({at + 1}) ", entrants[at].name))
+  }
+
+  var cells = List<Cell>()
+  for at, conference in under_way.conferences {
+    for seed, team in conference.members {
+      cells.push(Cell("({under_way.conference_names[at]} {seed + 1}) ", entrants[team].name))
+    }
+  }
+
+  cells
 }
 
 fn longest_padded(cells: [Cell]) -> Size {
@@ -63,20 +79,26 @@ pub fn Report.add_section(
   entries: [Entry],
 ) {
   if section.start > 0 { buffer.add("\n") }
-  if section.kind != :champions { buffer.add(under_way.rounds[section.round].name) }
+  match section.kind {
+    :matchups | :byes | :cities => buffer.add(under_way.rounds[section.round].name)
+    :conference_champions(at) => buffer.add(under_way.conference_names[at])
+    :champions => {}
+  }
+
   buffer.add(title_of(section.kind))
   match section.kind {
     :matchups => @add_matchups(edit buffer, under_way, map, section.round, entries)
     :cities => @add_cities(edit buffer, map, entries)
-    :byes | :champions => @add_teams(edit buffer, entries)
+    :byes | :conference_champions(_) | :champions => @add_teams(edit buffer, entries)
   }
 }
 
 table title_of(kind: forecast.Kind) -> Str {
-  :matchups  => ": matchups\n"
-  :byes      => ": byes\n"
-  :cities    => ": host cities\n"
-  :champions => "Champion\n"
+  :matchups                => ": matchups\n"
+  :byes                    => ": byes\n"
+  :cities                  => ": host cities\n"
+  :conference_champions(_) => " champion\n"
+  :champions               => "Champion\n"
 }
 
 // The first column, and the spaces after it.

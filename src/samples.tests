@@ -214,12 +214,21 @@ fn any_name(edit rng: random.Rng) -> Text {
 }
 
 pub fn any_names(sample: plain.Playoff, edit rng: random.Rng) -> Names {
-  Names {
+  var names = Names {
     teams: List.filled_by(sample.chances.size, team => "{any_name(edit rng)}{team}"),
     cities: List.filled_by(sample.chances.size, _ => any_name(edit rng)),
     rounds: List.filled_by(sample.rounds.size, round => "{any_name(edit rng)}{round}"),
     sites: sample.rounds.map(_ => if rng.below(3) == 0 { any_name(edit rng) } else { none }),
+    conferences: List.filled_by(sample.conferences, at => "{any_name(edit rng)}{at}"),
   }
+
+  // Without ranks, the champions' rounds need sites.
+  if sample.conferences > 0 and sample.ranks.is_empty() {
+    inside = shapes_of(sample.chances.size / sample.conferences, sample.rounds)
+    for edit site in names.sites[inside.size..] { site = any_name(edit rng) }
+  }
+
+  names
 }
 
 const invisibles: List<Text> = ["\u{ad}", "\u{200b}", "\u{2060}", "\u{feff}"]
@@ -259,7 +268,14 @@ pub fn word(name: Str) -> Text {
 pub fn file_text(sample: plain.Playoff, names: Names, spell: fn(Str) -> Text) -> Text {
   var file = ""
   for team, name in names.teams {
-    file.add("team {team + 1} {spell(name)} city {spell(names.cities[team])}\n")
+    seed = team % (names.teams.size / max(sample.conferences, 1)) + 1
+    file.add("team {seed} {spell(name)} city {spell(names.cities[team])}")
+    if sample.ranks.get(team) is some(rank) { file.add(" rank {rank}") }
+    if sample.conference_of(team) is some(at) {
+      file.add(" conference {spell(names.conferences[at])}")
+    }
+
+    file.add("\n")
     for other, chance in sample.chances[team][..team] {
       file.add("chance {spell(name)} beats {spell(names.teams[other])} {chance}\n")
     }
@@ -271,5 +287,6 @@ pub fn file_text(sample: plain.Playoff, names: Names, spell: fn(Str) -> Text) ->
     file.add("round {spell(names.rounds[at])} byes {round.byes}{reseed}{site}\n")
   }
 
+  for name in names.conferences { file.add("conference {spell(name)}\n") }
   file
 }

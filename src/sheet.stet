@@ -1,19 +1,19 @@
 // Writes a forecast as CSV, for spreadsheets and other programs. A cell that doesn't apply to the
 // kind of entry is empty.
 import ./cities { CityMap }
-import ./forecast { Entry, Section }
+import ./forecast { Entry, Kind, Section }
 import ./output { Buffer, Snippet, longest, put }
 import ./league { League }
 
-const header = "kind,round,team,opponent,city,games,winner,verdict,chance\n"
+const header = "kind,round,team,opponent,city,games,winner,verdict,chance"
 
-// A name as a cell, with the comma after it. A name has no line breaks.
-fn cell(name: Str) -> Snippet {
+// A name as a cell, with the comma or the line break after it. A name has no line breaks.
+fn cell(name: Str, end: Str = ",") -> Snippet {
   if name.has(',') or name.has('"') or name.starts_with("\u{feff}") {
-    return Snippet("\"{name.replace("\"", "\"\"")}\",")
+    return Snippet("\"{name.replace("\"", "\"\"")}\"{end}")
   }
 
-  Snippet("{name},")
+  Snippet("{name}{end}")
 }
 
 // The cells that a playoff's tables are made of.
@@ -21,6 +21,7 @@ pub type Sheet {
   rounds: List<Snippet>,
   teams: List<Snippet>,
   cities: List<Snippet>,
+  conferences: List<Snippet>,
   longest_line: Size,
 }
 
@@ -28,13 +29,14 @@ pub fn Sheet.new(under_way: League, map: CityMap) -> Sheet {
   rounds = under_way.rounds.map(round => cell(round.name))
   teams = under_way.teams.map(team => cell(team.name))
   cities = map.names.map(name => cell(name))
+  conferences = under_way.conference_names.map(name => cell(name, end: "\n"))
 
-  // A line has at most a round, three teams and a city, and no more than 40 other bytes.
-  longest_line = longest(rounds) + 3 * longest(teams) + longest(cities) + 40
-  Sheet { rounds, teams, cities, longest_line }
+  // A line has at most a round, three teams, a city and a conference, and up to 52 other bytes.
+  longest_line = longest(rounds) + 3 * longest(teams) + longest(cities) + longest(conferences) + 52
+  Sheet { rounds, teams, cities, conferences, longest_line }
 }
 
-pub simd fn Sheet.add_section(
+pub fn Sheet.add_section(
   self,
   edit buffer: Buffer,
   under_way: League,
@@ -42,7 +44,45 @@ pub simd fn Sheet.add_section(
   section: Section,
   entries: [Entry],
 ) {
-  if section.start == 0 { buffer.add(header) }
+  if section.start == 0 {
+    buffer.add(header)
+    buffer.add(if @conferences.is_empty() { "\n" } else { ",conference\n" })
+  }
+
+  if @conferences.is_empty() {
+    return @add_entries(edit buffer, under_way, map, section, entries)
+  }
+
+  // Each line's break makes way for one more cell.
+  for at, entry in entries {
+    @add_entries(edit buffer, under_way, map, section, entries[at..][..1])
+    buffer.add_line(@longest_line, (edit out, start) => {
+      out[start - 1] = ','
+      conference =
+        conference_of(entry, section.kind, under_way) else return put(edit out, start, "\n")
+      @conferences[conference].put(edit out, start)
+    })
+  }
+}
+
+// There's none for a city, or for a matchup across conferences.
+fn conference_of(entry: Entry, kind: Kind, under_way: League) -> Size? {
+  match kind {
+    :matchups => under_way.conference_of(entry.subject, entry.detail)
+    :cities => none
+    :byes | :conference_champions(_) | :champions =>
+      under_way.conference_of(entry.subject, entry.subject)
+  }
+}
+
+simd fn Sheet.add_entries(
+  self,
+  edit buffer: Buffer,
+  under_way: League,
+  map: CityMap,
+  section: Section,
+  entries: [Entry],
+) {
   match section.kind {
     :matchups => {
       round = @rounds[section.round]
@@ -71,11 +111,21 @@ pub simd fn Sheet.add_section(
       at = @cities[entry.subject].put(edit out, at)
       put(edit out, at, ['0' + entry.detail, ',', ','])
     })
-    :champions => @add_lines(edit buffer, entries, (edit out, start, entry) => {
-      var at = put(edit out, start, "champion,,")
-      at = @teams[entry.subject].put(edit out, at)
-      put(edit out, at, ",,,,")
-    })
+    :conference_champions(_) | :champions => @add_lines(
+      edit buffer,
+      entries,
+      (edit out, start, entry) => {
+        var at = if section.kind == :champions {
+          start
+        } else {
+          put(edit out, start, "conference_")
+        }
+
+        at = put(edit out, at, "champion,,")
+        at = @teams[entry.subject].put(edit out, at)
+        put(edit out, at, ",,,,")
+      },
+    )
   }
 }
 

@@ -20,7 +20,7 @@ pub spec data Topic { kind: Kind, shape: Shape, brackets: List<List<Draw>>, home
 pub spec fn Topic.verdict(self, subject: Int, detail: Int) -> Verdict {
   event: rules.Event = match @kind {
     :matchups => :matchup(subject, detail)
-    :byes | :champions => :bye(subject)
+    :byes | :conference_champions(_) | :champions => :bye(subject)
     :cities => :hosting(subject, detail, @homes)
   }
 
@@ -36,7 +36,7 @@ pub spec fn Topic.mentions(self, findings: [Finding], subject: Int, detail: Int)
   any found in findings {
     found.subject == subject and match @kind {
       :matchups => found.detail == detail
-      :byes | :champions => true
+      :byes | :conference_champions(_) | :champions => true
       :cities => found.detail == detail or (found.detail > detail and found.verdict == :certain)
     }
   }
@@ -58,12 +58,18 @@ pub spec fn Forecast.findings_of(self, section: Section) -> List<Finding> {
 }
 
 pub spec fn topic_by_rules(kind: Kind, round: Int, under_way: League, map: CityMap) -> Topic {
-  Topic {
-    kind,
-    shape: under_way.shape(round),
-    brackets: under_way.draws(round),
-    homes: map.homes_in(round),
+  homes = map.homes_in(round)
+  if kind is :conference_champions(at) and under_way.conferences.get(at) is some(conference) {
+    title = conference.round_count()
+    return Topic {
+      kind,
+      shape: conference.shape(title),
+      brackets: [conference.draws(title)],
+      homes,
+    }
   }
+
+  Topic { kind, shape: under_way.shape(round), brackets: under_way.draws(round), homes }
 }
 
 // Whether a section says just what the rules and the results do. Win chances have no part in it.
@@ -83,6 +89,7 @@ pub spec fn is_needed(kind: Kind, round: Int, under_way: League) -> Bool {
   match kind {
     :matchups | :cities => round < under_way.rounds.size
     :byes => round < under_way.rounds.size and under_way.shape(round).byes > 0
+    :conference_champions(at) => round == under_way.rounds.size and at < under_way.conferences.size
     :champions => round == under_way.rounds.size
   }
 }
@@ -97,7 +104,7 @@ pub spec fn Forecast.is_right_before(self, end: Int, under_way: League, map: Cit
     section.round >= end
       or is_true(@findings_of(section), section.kind, section.round, under_way, map)
   })
-    and every round in 0..end, kind in Kind.all {
+    and every round in 0..end, kind: Kind {
       if is_needed(kind, round, under_way) { @has_section(kind, round) }
     }
 }

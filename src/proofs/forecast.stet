@@ -29,11 +29,10 @@ proof fn the_matchups_are_told(
   games: GameOdds,
   stages: [Stage],
   homes: [odds.Venue; max_teams],
-  teams: TeamCount,
 ) {
   require stages.size > 0, games.are_across(stages[0].shape, odds.draws_of(stages), homes)
   require every found in draft.findings() { is_matchup_of(games, found) }
-  require every a in 0..teams, b in a + 1..teams { draft.has_pair(games, a * max_teams + b) }
+  require every pair in 0..odds.pairs { draft.has_pair(games, pair) }
 
   spec topic = topic_of(:matchups, stages, [0; max_teams])
   claim topic.is_told_by(draft.findings())
