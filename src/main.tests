@@ -433,7 +433,8 @@ fn odds_as_spelled(sample: plain.Playoff, names: Names, spell: fn(Str) -> Text) 
   expect run.exit_code == 0
   for line in run.stdout.lines() {
     cells = line.split(',').list()
-    found.push("{cells[0]} {cells.last_items(2).join(" ")}")
+    verdict = cells.find_last_where(cell => cell is "certain" | "possible" | "impossible") else 0
+    found.push("{cells[0]} {cells[verdict..].first_items(2).join(" ")}")
   }
 
   found
@@ -442,7 +443,16 @@ fn odds_as_spelled(sample: plain.Playoff, names: Names, spell: fn(Str) -> Text) 
 test "respelling names changes no chance and no verdict" (teams: FewTeams, seed: u64)
     with scenarios {
   var rng = random.new(seed)
-  sample = samples.playoff_under_way(teams, seed)
+  expect_spelling_is_ignored(samples.playoff_under_way(teams, seed), edit rng)
+}
+
+test "nor does respelling conferences" (seed: u64) with scenarios {
+  var rng = random.new(seed)
+  sample = conferences_under_way(edit rng)
+  expect_spelling_is_ignored(sample, edit rng)
+}
+
+fn expect_spelling_is_ignored(sample: plain.Playoff, edit rng: random.Rng) {
   names = samples.any_names(sample, edit rng)
   with_tool(() => {
     expect odds_as_spelled(sample, names, name => word(samples.respelled(name, edit rng)))
@@ -993,5 +1003,91 @@ test "a final with no site needs ranks, and conferences need equally many teams"
     )
     expect run_command("-", input: uneven.replace("Final", "Final at Fresno"))
       == refusal(2, "conference East has 3 teams, but West has 2")
+  })
+}
+
+fn table_of(sample: plain.Playoff, names: Names) -> List<List<Text>> {
+  var input = samples.file_text(sample, names, word)
+  for (winner, loser) in sample.results {
+    input.add("result {names.teams[winner]} beats {names.teams[loser]}\n")
+  }
+
+  run = run_command("- --csv", input)
+  expect run.exit_code == 0
+  run.stdout.lines().map(line => line.split(',').map(cell => Text(cell)))
+}
+
+// Names that need no quotes. A team is T and its number in the league.
+fn short_names(sample: plain.Playoff, first_team: Int) -> Names {
+  Names {
+    teams: List.filled_by(sample.chances.size, team => "T{first_team + team}"),
+    cities: List.filled(sample.chances.size, "Austin"),
+    rounds: List.filled_by(sample.rounds.size, round => "{round}"),
+    sites: List<Text?>.filled(sample.rounds.size, "Denver"),
+    conferences: List.filled_by(sample.conferences, at => "K{at}"),
+  }
+}
+
+// Each conference's results are cut off at a point of its own, and the finals have none.
+fn conferences_under_way(edit rng: random.Rng) -> plain.Playoff {
+  var sample = samples.any_conferences(edit rng)
+  size = sample.chances.size / sample.conferences
+  history = samples.any_history(sample, edit rng)
+  for at in 0..sample.conferences {
+    own = history.filter(((winner, loser)) => winner / size == at and loser / size == at)
+    sample.results.extend(own.first_items(rng.below(size)))
+  }
+
+  sample
+}
+
+test "a conference's rows are those of a file of its own, to the last digit" (seed: u64)
+    with scenarios {
+  var rng = random.new(seed)
+  sample = conferences_under_way(edit rng)
+  size = sample.chances.size / sample.conferences
+  inside = samples.league(sample).first_of_finals()
+  with_tool(() => {
+    whole = table_of(sample, short_names(sample, 0))
+    for at in 0..sample.conferences {
+      first = at * size
+      alone = plain.Playoff {
+        rounds: sample.rounds[..inside],
+        chances: sample.chances[first..][..size].map(row => row[first..][..size].list()),
+        results: sample.results
+          .filter(((winner, _)) => winner / size == at)
+          .map(((winner, loser)) => (winner - first, loser - first)),
+      }
+
+      own = whole.filter(row => {
+        row[9] == "K{at}" and row[0] != "champion" and (row[1].to_int() else 0) < inside
+      })
+
+      expected =
+        table_of(alone, short_names(alone, first)).filter(row => row[0] is not "kind" | "city")
+      expect own.map(row => row[..9].join(",").replace("conference_", ""))
+        == expected.map(row => row.join(","))
+    }
+  })
+}
+
+test "teams from two conferences meet only after those are over, and if both may win them" (
+  seed: u64,
+) with scenarios {
+  var rng = random.new(seed)
+  sample = conferences_under_way(edit rng)
+  inside = samples.league(sample).first_of_finals()
+  with_tool(() => {
+    rows = table_of(sample, short_names(sample, 0))
+    for game in rows.filter(row => row[0] == "matchup") {
+      is_across = game[9].is_empty()
+      expect is_across == ((game[1].to_int() else -1) >= inside)
+      if not is_across { continue }
+      for team in game[2..4] {
+        title = rows.first_where(row => row[0] == "conference_champion" and row[2] == team)
+          else panic("{team} plays in the finals, but can't win its conference")
+        expect game[7] != "certain" or title[7] == "certain"
+      }
+    }
   })
 }

@@ -2,9 +2,9 @@
 """Compares the built program, with its real vector code, with a model that uses exact fractions.
 
 The model plays out every history, and keeps a team's line in the bracket as a number. Brackets
-have from 2 to 16 teams, and each is checked before any result and again after every one: the CSV's
-entries and their order, and the labels that the other report gives them. Results have
-to give the same table from the file as from --follow.
+have from 2 to 16 teams, with conferences or without, and each is checked before any result and
+again after every one: the CSV's entries and their order, and the labels that the other report gives
+them. Results have to give the same table from the file as from --follow.
 """
 import csv
 import io
@@ -12,18 +12,37 @@ import itertools
 import os
 import random
 import subprocess
-from collections import Counter, defaultdict
+from collections import Counter, defaultdict, namedtuple
 from fractions import Fraction
 
+# `homes` has each team's conference, and `ranks` its rank. Either may be empty.
+Bracket = namedtuple("Bracket", "cities rounds chances homes ranks", defaults=([], []))
 
-def draw(lines, byes, reseed):
+
+def draw_one(lines, byes, reseed, seed_of):
     """Takes {team: line}, and returns the lines after any reseeding, the byes and the games."""
     if reseed:
-        lines = {team: team for team in lines}
+        lines = {team: seed_of(team) for team in lines}
     order = sorted(lines, key=lines.get)
     playing = order[byes:]
-    games = [sorted((playing[i], playing[-1 - i])) for i in range(len(playing) // 2)]
+    games = [sorted((playing[i], playing[-1 - i]), key=seed_of) for i in range(len(playing) // 2)]
     return lines, order[:byes], games
+
+
+def draw(bracket, lines, byes, reseed):
+    """The same, for each conference while it has several teams, and then for their champions."""
+    homes, count = bracket.homes, len(set(bracket.homes))
+    if not homes:
+        return draw_one(lines, byes, reseed, int)
+    if len(lines) <= count:
+        if len(lines) == count:
+            lines = {team: homes[team] for team in lines}
+        return draw_one(lines, byes, reseed, bracket.ranks.__getitem__ if bracket.ranks else int)
+    after, resting, games = {}, [], []
+    for home in range(count):
+        own = draw_one({t: line for t, line in lines.items() if homes[t] == home}, byes, reseed, int)
+        after, resting, games = {**after, **own[0]}, resting + own[1], games + own[2]
+    return after, resting, games
 
 
 def advance(lines, byes, games, winners):
@@ -34,7 +53,7 @@ def advance(lines, byes, games, winners):
 
 def model(bracket, results):
     """Returns the verdict and chance of each event that can happen, by its CSV cells."""
-    cities, rounds, chances = bracket
+    cities, rounds, chances, homes, _ = bracket
     visits, ways, totals = Counter(), Counter(), defaultdict(Fraction)
 
     def note(chance, kind, name="", team="", opponent="", city="", games="", winner=""):
@@ -43,13 +62,17 @@ def model(bracket, results):
         totals[key] += chance
 
     def play(index, lines, chance):
+        if len(lines) == len(set(homes)):
+            visits["conference_champion"] += 1
+            for team in lines:
+                note(chance, "conference_champion", team=f"T{team}")
         if index == len(rounds):
-            visits[""] += 1
+            visits["champion"] += 1
             note(chance, "champion", team=f"T{next(iter(lines))}")
             return
         name, (bye_count, reseed, site) = f"R{index}", rounds[index]
         visits[name] += 1
-        lines, byes, games = draw(lines, bye_count, reseed)
+        lines, byes, games = draw(bracket, lines, bye_count, reseed)
         for team in byes:
             note(chance, "bye", name, f"T{team}")
         hosted, choices = Counter(), []
@@ -68,7 +91,7 @@ def model(bracket, results):
             play(index + 1, advance(lines, byes, games, [team for team, _ in picks]), onward)
 
     play(0, {team: team for team in range(len(cities))}, Fraction(1))
-    certain = {key for key in ways if ways[key] == visits[key[1]]}
+    certain = {key for key in ways if ways[key] == visits[key[1] or key[0]]}
 
     # A city that's certain of three games has no entries for one or two.
     def is_implied(key):
@@ -96,7 +119,7 @@ def label(verdict, chance):
 
 def rank(row, cities):
     """Sorts a section's rows with the likeliest first, and ties in the order of seeds."""
-    kind, _, team, opponent, city, games, _, verdict, chance = row
+    kind, _, team, opponent, city, games, _, verdict, chance = row[:9]
     if kind == "city":
         seeds = [(cities + [city]).index(city), int(games)]
     else:
@@ -116,13 +139,28 @@ def any_bracket(teams, rng, reseeds=None, percents=None):
         chances[a, b] = Fraction(rng.choice(percents or [0, 100, *rng.sample(range(100), 8)])) / 100
         chances[b, a] = 1 - chances[a, b]
     spread = rng.choice([3, 1000])
-    return [f"C{rng.randrange(spread)}" for _ in range(teams)], rounds, chances
+    return Bracket([f"C{rng.randrange(spread)}" for _ in range(teams)], rounds, chances)
+
+
+def any_conferences(count, size, rng, is_ranked):
+    cities, _, chances, _, _ = any_bracket(count * size, rng)
+    finals = any_bracket(count, rng).rounds
+    if not is_ranked:
+        finals = [(byes, False, site or "C1") for byes, _, site in finals]
+    homes = [team // size for team in range(count * size)]
+    ranks = rng.sample(range(1, 1000), count * size) if is_ranked else []
+    return Bracket(cities, any_bracket(size, rng).rounds + finals, chances, homes, ranks)
+
+
+def conference_of(row, bracket):
+    homes = {bracket.homes[int(name[1:])] for name in row[2:4] if name}
+    return f"K{homes.pop()}" if len(homes) == 1 else ""
 
 
 def any_history(bracket, rng):
     results, lines = [], {team: team for team in range(len(bracket[0]))}
     for bye_count, reseed, _ in bracket[1]:
-        lines, byes, games = draw(lines, bye_count, reseed)
+        lines, byes, games = draw(bracket, lines, bye_count, reseed)
         played = [tuple(rng.sample(game, 2)) for game in games]
         lines = advance(lines, byes, games, [winner for winner, _ in played])
         results += rng.sample(played, len(played))
@@ -130,8 +168,13 @@ def any_history(bracket, rng):
 
 
 def file_text(bracket):
-    cities, rounds, chances = bracket
-    lines = [f"team {team + 1} T{team} city {city}" for team, city in enumerate(cities)]
+    cities, rounds, chances, homes, ranks = bracket
+    lines = [f"conference K{home}" for home in sorted(set(homes))]
+    for team, city in enumerate(cities):
+        seed = homes[: team + 1].count(homes[team]) if homes else team + 1
+        options = f" conference K{homes[team]}" if homes else ""
+        options += f" rank {ranks[team]}" if ranks else ""
+        lines.append(f"team {seed} T{team} city {city}{options}")
     for index, (byes, reseed, site) in enumerate(rounds):
         options = (" reseed" if reseed else "") + (f" at {site}" if site else "")
         lines.append(f"round R{index} byes {byes}{options}")
@@ -173,7 +216,11 @@ def check(bracket, results):
             verdict, chance = expected[tuple(row[:7])]
             assert row[7] == verdict and abs(float(row[8]) - chance) < 1e-12, (row, context)
             assert shown == label(verdict, chance), (shown, row, context)
+            assert row[9:] == ([conference_of(row, bracket)] if bracket.homes else []), context
         for a, b in zip(rows, rows[1:]):
+            if a[0] == b[0] == "conference_champion" and a[9] != b[9]:
+                assert a[9] < b[9], (a, b, context)
+                continue
             assert a[:2] != b[:2] or rank(a, bracket[0]) < rank(b, bracket[0]), (a, b, context)
 
 
@@ -188,4 +235,10 @@ for each in brackets:
 for percents in (["65"], ["35", "50", "90"], ["0.1", "50", "99.9", "100"]):
     for teams in list(range(2, 11)) * 2:
         each = any_bracket(teams, rng, percents=percents)
+        check(each, any_history(each, rng))
+
+# Every number and size of conferences that's allowed.
+for count in range(2, 9):
+    for size in range(2, 16 // count + 1):
+        each = any_conferences(count, size, rng, is_ranked=(count + size) % 3 != 1)
         check(each, any_history(each, rng))
