@@ -191,8 +191,7 @@ simd fn Draft.add_matchups(edit self, games: GameOdds, always_listed: PairSet) {
       }
 
       pair = u8(first + masks.first_set_bit(left))
-      (host, visitor) = (pair / max_teams, pair % max_teams)
-      @add(host, visitor, games.matchup(host, visitor))
+      @add(pair / max_teams, pair % max_teams, games.of_pair(pair))
       left = masks.clear_first_set_bit(left)
     }
   }
@@ -321,7 +320,5 @@ inline fn count_greater(keys: [Int; draft_room], size: Size, first: Size) -> [In
 // The winner, if this is a matchup that has been played.
 pub inline fn Entry.winner(self, under_way: League) -> Team? {
   if @verdict != :certain { return none }
-  (host, visitor) = (Team(@subject), Team(@detail))
-  if under_way.has(Win { winner: host, loser: visitor }) { return host }
-  if under_way.has(Win { winner: visitor, loser: host }) { visitor } else { none }
+  under_way.pool_of(@subject, @detail).winner_of(@subject, @detail)
 }

@@ -33,7 +33,10 @@ pub type GameOdds {
 }
 
 pub inline fn GameOdds.matchup(self, host: Team, visitor: Team) -> Odds {
-  pair = pair_of(host, visitor)
+  @of_pair(pair_of(host, visitor))
+}
+
+pub inline fn GameOdds.of_pair(self, pair: u8) -> Odds {
   if not @is_possible[pair] { return never_happens }
   Odds { verdict: if @is_certain[pair] { :certain } else { :possible }, chance: @chances[pair] }
 }

@@ -71,6 +71,13 @@ pub fn Pool.stage(self, round: Size) -> Stage {
 
 pub inline fn Pool.has(self, win: Win) -> Bool { @by_seeds(win) is some(own) and @playoff.has(own) }
 
+// The winner, if these two have played.
+pub inline fn Pool.winner_of(self, a: Team, b: Team) -> Team? {
+  own = try @by_seeds(Win { winner: a, loser: b })
+  if @playoff.has(own) { return a }
+  if @playoff.has(Win { winner: own.loser, loser: own.winner }) { b } else { none }
+}
+
 pub spec fn Pool.can_take(self, win: Win) -> Bool {
   @by_seeds(win) is some(own) and @playoff.can_take(own)
 }
