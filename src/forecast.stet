@@ -8,6 +8,8 @@ import ./outcomes { Stage }
 import ./pairing { Shape, Team, max_teams }
 import ./league { League }
 import ./playoff { Win }
+import ./pool
+import ./proofs/across
 import ./rounding { Rounded }
 import ./rules { Draw, verdict_across }
 
@@ -104,13 +106,9 @@ fn Forecast.add_round(
   claim every section in @sections { section.round <= round }
 
   teams = everyone[..under_way.teams.size]
+  proof the_stages_have_only_teams(under_way, round, stages, teams)
   if round == under_way.rounds.size {
-    for at, conference in under_way.conferences {
-      title = [conference.stage(conference.round_count())]
-      draft.add_byes(title, conference.members)
-      @add_section(:conference_champions(at), round, edit draft)
-    }
-
+    @add_conference_champions(under_way, map, edit draft)
     draft.add_byes(stages, teams)
     spec drafted_champions = draft.findings()
     @add_section(:champions, round, edit draft)
@@ -141,6 +139,28 @@ fn Forecast.add_round(
   spec drafted_cities = draft.findings()
   @add_section(:cities, round, edit draft)
   proof the_last_section_is_true(self, drafted_cities, stages, under_way, map)
+}
+
+fn Forecast.add_conference_champions(
+  edit self,
+  under_way: League,
+  map: CityMap,
+  edit draft: Draft,
+) {
+  proved require draft.size == 0, @has_champions_of(0, under_way, map)
+  claim draft.size == 0 and @has_champions_of(under_way.conferences.size, under_way, map)
+
+  title = under_way.rounds.size
+  for at, conference in under_way.conferences {
+    invariant draft.size == 0 and @has_champions_of(at, under_way, map)
+
+    stages = [conference.stage(conference.round_count())]
+    proof pool.draws_have_only_members(conference, conference.round_count())
+    draft.add_byes(stages, conference.members)
+    spec drafted = draft.findings()
+    @add_section(:conference_champions(at), title, edit draft)
+    proof the_last_section_is_true(self, drafted, stages, under_way, map)
+  }
 }
 
 inline fn Forecast.forget_from(edit self, round: Size) {
@@ -239,8 +259,13 @@ fn Draft.add_site(edit self, stages: [Stage], site: cities.City, map: CityMap) {
   spec topic = topic_of(:cities, stages, [site; max_teams])
   claim topic.is_told_by(@findings())
 
-  @add(site, stages.size * stages[0].shape.games, odds.of_every_draw(stages))
+  games = stages.size * stages[0].shape.games
+  proof a_site_has_every_game(topic, site, games)
+  @add(site, games, odds.of_every_draw(stages))
   for city in 0..map.names.size {
+    invariant topic.agrees_with(@findings())
+    invariant @findings().has(Finding { verdict: :certain, subject: site, detail: games })
+
     if site != city { @add(city, 1, odds.never_happens) }
   }
 }

@@ -3,6 +3,8 @@
 // Teams are numbered by conference and then by seed. Each conference is a bracket of its own, and
 // so are the finals, whose seeds are the ranks. With no conferences, every team starts in the
 // finals.
+part proofs/league
+
 import ./odds
 import ./outcomes { Rounds, Schedule, Stage, Start, WinChances }
 import ./pairing { Shape, Team }
@@ -21,6 +23,46 @@ pub type League {
   pub readonly conference_names: List<Text> = [],
   pub readonly conferences: List<Pool> = [],
   pub readonly finals: Pool,
+}
+  // The conferences all play the same rounds, each with teams of its own, and the finals follow.
+  claim @finals.round_count() <= @rounds.size
+  claim every team in @finals.members { team < @teams.size }
+  claim every conference in @conferences {
+    conference.round_count() + @finals.round_count() == @rounds.size
+      and conference.playoff.bracket.schedule == @conferences[0].playoff.bracket.schedule
+      and every team in conference.members { team < @teams.size }
+  }
+  claim are_apart(@conferences)
+  // The finals start with each lineup of champions that the conferences allow, and with no other.
+  claim @conferences.is_empty()
+    or are_all_lineups(@finals.playoff.bracket.schedule.starts, @conferences, @finals.members)
+  // Without conferences, they're the whole playoff.
+  claim if @conferences.is_empty() {
+    @finals.round_count() == @rounds.size
+      and @finals.members == rules.everyone(@finals.members.size)
+  }
+
+spec fn are_apart(conferences: [Pool]) -> Bool {
+  every a in 0..conferences.size, b in 0..a, team in conferences[a].members {
+    not conferences[b].members.has(team)
+  }
+}
+
+// Whether the team at this place in the standings can still win the conference.
+spec fn may_qualify(place: Team, conference: Pool, standings: Members) -> Bool {
+  place < standings.size and conference.champions().has([standings[place]])
+}
+
+// Whether each conference has its own line, with a team that can still win it.
+spec fn is_lineup(lineup: [Team], conferences: [Pool], standings: Members) -> Bool {
+  lineup.size == conferences.size
+    and every line, place in lineup { may_qualify(place, conferences[line], standings) }
+}
+
+spec fn are_all_lineups(lineups: [List<Team>], conferences: [Pool], standings: Members) -> Bool {
+  every lineup: List<Team> {
+    lineups.has(lineup) == is_lineup(lineup, conferences, standings)
+  }
 }
 
 pub fn League.new(
@@ -55,6 +97,12 @@ pub fn League.with_conferences(
   schedule = Schedule.by_seed(plan.inside)
   var conferences = List<Pool>()
   for at in 0..plan.names.size {
+    invariant conferences.size == at and are_apart(conferences)
+    invariant every conference in conferences {
+      conference.playoff.bracket.schedule == schedule
+        and every team in conference.members { team < at * schedule.teams }
+    }
+
     members: Members = List.filled_by(schedule.teams, seed => Team(at * schedule.teams + seed))
     bracket = Bracket { schedule, chances: pool.chances_among(members, chances) }
     conferences.push(Pool(members, bracket))
@@ -73,14 +121,26 @@ pub fn League.with_conferences(
 // Each way to take a possible champion from every conference in turn, and its chance. The champions
 // are numbered by their places in the standings.
 fn lineups_of_champions(conferences: [Pool], standings: Members) -> (List<Start>, List<F64>) {
+  claim are_all_lineups(result.0, conferences, standings)
+
   var lineups: List<List<Team>> = [[]], chances: List<F64> = [1.0]
-  for conference in conferences {
+  for done, conference in conferences {
+    invariant are_all_lineups(lineups, conferences[..done], standings)
+
     title = conference.stage(conference.round_count())
     places = title.seats[..title.chances.size].map(champion => {
       Team(standings.find(champion) else panic("every team is in the standings"))
     })
 
+    prove title.shape.entrants() == 1
+    prove every at, place in places { title.draws()[at] == [standings[place]] }
+    prove every place: Team {
+      places.has(place) == may_qualify(place, conference, standings)
+    }
+
+    spec shorter = lineups
     lineups = lineups.flat_map(lineup => places.map(place => lineup + [place]))
+    proof one_more_champion(shorter, places, lineups, conferences[..done], conference, standings)
     chances = chances.flat_map(so_far => title.chances.map(chance => so_far * chance))
   }
 
@@ -92,6 +152,8 @@ pub inline fn League.first_of_finals(self) -> Size { @rounds.size - @finals.roun
 
 // The shape that a round has in each bracket that plays it.
 pub spec fn League.shape(self, round: Int) -> Shape {
+  opaque
+
   first = @first_of_finals()
   if round < first and @conferences.first() is some(any_one) { return any_one.shape(round) }
   @finals.shape(round - first)
@@ -99,6 +161,8 @@ pub spec fn League.shape(self, round: Int) -> Shape {
 
 // For each of those brackets, every draw that the rules and the results allow.
 pub spec fn League.draws(self, round: Int) -> List<List<Draw>> {
+  opaque
+
   first = @first_of_finals()
   if round >= first { return [@finals.draws(round - first)] }
   @conferences.map(conference => conference.draws(round))
@@ -107,11 +171,7 @@ pub spec fn League.draws(self, round: Int) -> List<List<Draw>> {
 pub spec fn League.is_staged_by(self, round: Int, stages: [Stage]) -> Bool {
   stages.size > 0
     and rules.are_all_same(odds.draws_of(stages), @draws(round))
-    and every stage in stages {
-      stage.shape == @shape(round) and every draw in stage.draws() {
-        rules.has_no_repeats(draw) and every team in draw { team < @teams.size }
-      }
-    }
+    and every stage in stages { stage.shape == @shape(round) }
 }
 
 // A round's stage in each bracket that plays it. The title is the round after the last.
@@ -128,6 +188,7 @@ pub inline fn League.only_stage_in(self, round: Size) -> [Stage] {
   require @conferences.is_empty(), round <= @rounds.size
   claim @is_staged_by(round, result)
 
+  proof pool.seeds_in_order_need_no_renumbering(@finals, round)
   @finals.playoff.stages[round..][..1]
 }
 
@@ -202,9 +263,18 @@ pub fn League.enter(edit self, win: Win) {
   claim if fails refusal { refusal == @refusal_of(win) }
   claim if succeeds { @has_moved_on(old self, win) }
 
+  // A conference is only ever changed by a result between two of its own teams.
+  claim every at, conference in old @conferences {
+    (old self).conference_of(win.winner, win.loser) == at or identical(@conferences[at], conference)
+  }
+
   at = @conference_of(win.winner, win.loser) else return @finals.enter(win)
+  spec before = @conferences
   @conferences[at].enter(win)
   (starts, start_chances) = lineups_of_champions(@conferences, @finals.members)
+  proof fewer_champions_give_fewer_lineups(
+    starts, @conferences, @finals.playoff.bracket.schedule.starts, before, @finals.members,
+  )
   @finals.narrow(starts, start_chances)
 }
 

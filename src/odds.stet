@@ -4,6 +4,7 @@ part proofs/odds
 import masks
 import ./outcomes { Stage }
 import ./pairing { GameCount, Shape, Team, TeamCount, max_teams }
+import ./proofs/across
 import ./rows { Lane, Row, lanes }
 import ./rules { Draw, games_in, verdict_across, verdict_on }
 
@@ -81,6 +82,7 @@ pub spec fn GameOdds.are_of(self, stage: Stage, venues: [Venue; max_teams]) -> B
 // `venues` says where each team would host.
 pub simd fn of_games(stage: Stage, venues: [Venue; max_teams]) -> GameOdds {
   claim result.are_of(stage, venues)
+  claim are_extremes(result.fewest, result.most, venues, stage, stage.chances.size)
 
   // The usual shapes are written out, so that their loops are unrolled.
   var found = GameOdds {}
@@ -249,11 +251,17 @@ pub spec fn GameOdds.are_across(
     @matchup(u8(a), u8(b)).verdict == verdict_across(:matchup(a, b), shape, brackets)
   })
     and every venue in 0..lanes {
-      totals = rules.city_totals(venue, venues, shape, brackets)
-      totals.has(@fewest[venue])
-        and totals.has(@most[venue])
-        and every total in totals { @fewest[venue] <= total <= @most[venue] <= max_games }
+      @spans(venue, rules.city_totals(venue, venues, shape, brackets))
     }
+}
+
+// Whether a venue's fewest and most games are the least and the greatest of these.
+pub spec fn GameOdds.spans(self, venue: Int, totals: [Int]) -> Bool {
+  0 <= venue < lanes
+    and totals.has(@fewest[venue])
+    and totals.has(@most[venue])
+    and @most[venue] <= max_games
+    and every total in totals { @fewest[venue] <= total <= @most[venue] }
 }
 
 pub inline fn of_games_across(stages: [Stage], venues: [Venue; max_teams]) -> GameOdds {
@@ -261,11 +269,31 @@ pub inline fn of_games_across(stages: [Stage], venues: [Venue; max_teams]) -> Ga
   claim result.are_across(stages[0].shape, draws_of(stages), venues)
 
   var found = of_games(stages[0], venues)
-  for at in 1..stages.size { found.add(of_games(stages[at], venues)) }
+  proof one_bracket_is_added_up(found, stages[0], venues)
+  prove draws_of(stages)[..1] == [stages[0].draws()]
+  for at in 1..stages.size {
+    invariant found.are_across(stages[0].shape, draws_of(stages)[..at], venues)
+
+    spec before = found
+    own = of_games(stages[at], venues)
+    found.add(own)
+    proof one_more_bracket_is_added_up(
+      before,
+      own,
+      found,
+      draws_of(stages)[..at],
+      stages[at],
+      venues,
+    )
+    prove draws_of(stages)[..at] + [stages[at].draws()] == draws_of(stages)[..at + 1]
+  }
+
   found
 }
 
 fn GameOdds.add(edit self, other: GameOdds) {
+  claim @are_the_sum_of(old self, other)
+
   for pair in 0..pairs {
     @is_certain[pair] = (@is_possible[pair] and @is_certain[pair])
       or (other.is_possible[pair] and other.is_certain[pair])
@@ -304,7 +332,22 @@ pub inline fn of_byes_across(stages: [Stage]) -> [Odds; max_teams] {
 
   var found = of_byes(stages[0])
   for at in 1..stages.size {
-    for team, own in of_byes(stages[at]) {
+    invariant every team, so_far in found {
+      so_far.verdict == verdict_across(:bye(team), stages[0].shape, draws_of(stages)[..at])
+    }
+
+    spec before = found
+    row = of_byes(stages[at])
+    for team, own in row {
+      invariant every other in 0..max_teams {
+        found[other].verdict
+          == if other < team {
+            surer(before[other].verdict, row[other].verdict)
+          } else {
+            before[other].verdict
+          }
+      }
+
       if Int(own.verdict) > Int(found[team].verdict) { found[team].verdict = own.verdict }
       found[team].chance += own.chance
     }

@@ -222,8 +222,16 @@ fn opening(schedule: Schedule, start_chances: [F64]) -> Stage {
   pairer = Pairer(shape)
   var seats = List<Team>()
   seats.reserve_exact((schedule.starts.size + 1) * lanes)
-  for start in schedule.starts {
-    add_draw(edit seats, pairer.draw(pairing.lineup_of(start)), shape.entrants())
+  for done, start in schedule.starts {
+    invariant seats.size == done * shape.entrants()
+    invariant draws_in(seats, shape.entrants(), done) == rules.first_draws(schedule)[..done]
+
+    lineup = pairing.lineup_of(start)
+    spec (shorter, by_hand) = (seats, rules.drawn(shape, start))
+    proof pairing.pairing_follows_the_rules(shape, lineup, start)
+    add_draw(edit seats, pairer.draw(lineup), shape.entrants())
+    prove seats == shorter + by_hand
+    proof seats_make_a_draw(shorter, by_hand, done)
   }
 
   Stage(shape, copy start_chances, seats)

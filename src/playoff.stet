@@ -94,6 +94,11 @@ pub spec fn Playoff.has_moved_on(self, before: Playoff, win: Win) -> Bool {
     }
 }
 
+// The title's draws, each of which has just a team that can still win.
+pub spec fn Playoff.champions(self) -> List<rules.Draw> {
+  rules.possible_draws(@bracket.schedule, @results, @bracket.schedule.rounds.size)
+}
+
 // Entering a result again does nothing.
 pub fn Playoff.enter(edit self, win: Win) {
   // A result that's refused changes nothing, and one that's taken is recorded with no other.
@@ -107,6 +112,7 @@ pub fn Playoff.enter(edit self, win: Win) {
   claim every team, winner in old @results { winner is none or @results[team] == winner }
   claim identical(@bracket, old @bracket)
   claim if succeeds { @has_moved_on(old self, win) }
+  claim rules.is_within(@champions(), (old self).champions())
 
   if @has(win) { return }
   round = @round_of(win)
@@ -144,7 +150,9 @@ pub fn Playoff.narrow(edit self, take starts: List<Start>, take start_chances: L
   claim @bracket.schedule.teams == old @bracket.schedule.teams
   claim identical(@bracket.chances, old @bracket.chances)
 
+  // allow(slow-guard): there are at most 256 starts, and each is about to be drawn anyway.
   schedule = Schedule { ..@bracket.schedule, starts }
+  proof entered.fewer_starts_keep_results_settled(schedule, @bracket.schedule, @results)
   @stages = outcomes.enumerate(schedule, start_chances, @bracket.chances, @results)
   @bracket = Bracket { ..@bracket, schedule, start_chances }
 }

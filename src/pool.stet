@@ -1,9 +1,13 @@
 // Some of a league's teams, and the bracket that they play among themselves. The bracket has its
 // own seeds for them, so it's just what a file of their own would give. Everything here takes and
 // returns the league's numbers for teams.
+part proofs/pool
+
 import ./outcomes { Schedule, Stage, Start, WinChances }
 import ./pairing { Shape, Team, max_teams }
 import ./playoff { Bracket, Playoff, Refusal, Win }
+import ./proofs/entered
+import ./proofs/seating
 import ./rules { Draw }
 
 // The team that has each seed.
@@ -53,19 +57,26 @@ pub spec fn Pool.shape(self, round: Int) -> Shape {
 }
 
 // Every draw that a round can have, by the rules and the results.
+pub spec fn Pool.draws_by_seeds(self, round: Int) -> List<Draw> {
+  rules.possible_draws(@playoff.bracket.schedule, @playoff.results, round)
+}
+
 pub spec fn Pool.draws(self, round: Int) -> List<Draw> {
   opaque
 
-  rules.renumbered(
-    rules.possible_draws(@playoff.bracket.schedule, @playoff.results, round),
-    @members,
-  )
+  rules.renumbered(@draws_by_seeds(round), @members)
 }
+
+// The title's draws, each of which has just a team that can still win.
+pub spec fn Pool.champions(self) -> List<Draw> { @draws(@round_count()) }
 
 pub fn Pool.stage(self, round: Size) -> Stage {
   require round <= @round_count()
   claim result.shape == @shape(round) and rules.are_same(result.draws(), @draws(round))
 
+  spec listed = @playoff.stages[round].draws()
+  proof renumbering_keeps_draws_within(listed, @draws_by_seeds(round), @members)
+  proof renumbering_keeps_draws_within(@draws_by_seeds(round), listed, @members)
   @playoff.stages[round].renumbered(@members)
 }
 
@@ -110,12 +121,39 @@ pub spec fn Pool.has_the_rules_of(self, before: Pool) -> Bool {
 }
 
 pub fn Pool.enter(edit self, win: Win) {
-  @playoff.enter(@by_seeds(win) else fail Refusal.impossible)
+  claim if fails { identical(self, old self) }
+  claim if succeeds {
+    every other: Win { @has(other) == (other == win or (old self).has(other)) }
+  }
+
+  claim succeeds == (old self).can_take(win)
+  claim if fails refusal { refusal == @refusal_of(win) }
+  claim @members == old @members and identical(@playoff.bracket, old @playoff.bracket)
+  claim every team: Team { @seed_of(team) == (old self).seed_of(team) }
+  claim rules.is_within(@champions(), (old self).champions())
+  claim if succeeds {
+    every round in 0..@round_count(), earlier in 0..round + 1 {
+      if @is_sure_in(round, win) { rules.are_same((old self).draws(earlier), @draws(earlier)) }
+    }
+  }
+
+  own = @by_seeds(win) else fail Refusal.impossible
+  spec before = self
+  @playoff.enter(own)
+  proof the_same_draws_stay_within(before, self, @round_count())
+  prove every round in 0..@round_count(), earlier in 0..round + 1 {
+    if @is_sure_in(round, win) { rules.are_same(before.draws(earlier), @draws(earlier)) }
+  } by {
+    the_same_draws_stay_within(before, self, earlier)
+    the_same_draws_stay_within(self, before, earlier)
+  }
 }
 
 // The starts are by seeds.
 pub fn Pool.narrow(edit self, take starts: List<Start>, take start_chances: List<F64>) {
   proved require every start in starts { @playoff.bracket.schedule.starts.has(start) }
+  claim @has_the_rules_of(old self) and @playoff.bracket.schedule.starts == old starts
+  claim every win: Win { @has(win) == (old self).has(win) }
 
   @playoff.narrow(starts, start_chances)
 }

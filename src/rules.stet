@@ -256,6 +256,8 @@ pub spec fn city_totals(
   shape: Shape,
   brackets: [List<Draw>],
 ) -> List<Int> {
+  opaque
+
   decreases brackets.size
 
   draws = brackets.last() else return [0]

@@ -16,15 +16,17 @@ pub spec fn findings_in(entries: [Entry]) -> List<Finding> {
 // where each team would host.
 pub spec data Topic { kind: Kind, shape: Shape, brackets: List<List<Draw>>, homes: [u8; max_teams] }
 
-// What the rules say of an entry with these numbers.
-pub spec fn Topic.verdict(self, subject: Int, detail: Int) -> Verdict {
-  event: rules.Event = match @kind {
+pub spec fn Topic.event(self, subject: Int, detail: Int) -> rules.Event {
+  match @kind {
     :matchups => :matchup(subject, detail)
     :byes | :conference_champions(_) | :champions => :bye(subject)
     :cities => :hosting(subject, detail, @homes)
   }
+}
 
-  verdict_across(event, @shape, @brackets)
+// What the rules say of an entry with these numbers.
+pub spec fn Topic.verdict(self, subject: Int, detail: Int) -> Verdict {
+  verdict_across(@event(subject, detail), @shape, @brackets)
 }
 
 pub spec fn Topic.agrees_with(self, findings: [Finding]) -> Bool {
@@ -59,7 +61,9 @@ pub spec fn Forecast.findings_of(self, section: Section) -> List<Finding> {
 
 pub spec fn topic_by_rules(kind: Kind, round: Int, under_way: League, map: CityMap) -> Topic {
   homes = map.homes_in(round)
-  if kind is :conference_champions(at) and under_way.conferences.get(at) is some(conference) {
+  if kind is :conference_champions(at)
+      and round == under_way.rounds.size
+      and under_way.conferences.get(at) is some(conference) {
     title = conference.round_count()
     return Topic {
       kind,

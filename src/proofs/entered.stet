@@ -441,6 +441,11 @@ pub proof fn a_result_changes_only_later_rounds(
     are_same(possible_draws(schedule, before, earlier), possible_draws(schedule, after, earlier))
   }
 
+  claim is_within(
+    possible_draws(schedule, after, schedule.rounds.size),
+    possible_draws(schedule, before, schedule.rounds.size),
+  )
+
   if before[loser] is some(other) {
     prove every other_round in 0..schedule.rounds.size {
       not always_meet(schedule, before, other_round, other, loser)
@@ -452,6 +457,7 @@ pub proof fn a_result_changes_only_later_rounds(
   }
 
   those_who_meet_have_seats(schedule, before, round, winner, loser)
+  a_result_only_removes_draws(schedule, before, after, winner, loser, schedule.rounds.size)
   prove every earlier in 0..round { not may_meet(schedule, before, earlier, winner, loser) } by {
     a_sure_game_has_one_round(schedule, before, round, earlier, winner, loser)
   }
@@ -466,5 +472,43 @@ pub proof fn a_result_changes_only_later_rounds(
     if always_meet(schedule, before, sure, a, b) { always_meet(schedule, after, sure, a, b) }
   } by {
     a_result_only_removes_draws(schedule, before, after, winner, loser, sure)
+  }
+}
+
+proof fn fewer_starts_give_fewer_draws(
+  few: Schedule,
+  many: Schedule,
+  results: Results,
+  round: Int,
+) {
+  require few.rounds == many.rounds, every start in few.starts { many.starts.has(start) }
+  require round >= 0
+  decreases round
+  claim is_within(possible_draws(few, results, round), possible_draws(many, results, round))
+
+  unfold possible_draws(few, results, round)
+  unfold possible_draws(many, results, round)
+  if round > 0 {
+    fewer_starts_give_fewer_draws(few, many, results, round - 1)
+    fewer_endings_give_fewer_draws(
+      shape_of(few, round - 1),
+      possible_draws(few, results, round - 1),
+      results,
+      possible_draws(many, results, round - 1),
+      results,
+      shape_of(few, round),
+    )
+  }
+}
+
+pub proof fn fewer_starts_keep_results_settled(few: Schedule, many: Schedule, results: Results) {
+  require few.rounds == many.rounds, every start in few.starts { many.starts.has(start) }
+  require are_settled(many, results)
+  claim are_settled(few, results)
+
+  prove every sure in 0..few.rounds.size, a: Team, b: Team {
+    if always_meet(many, results, sure, a, b) { always_meet(few, results, sure, a, b) }
+  } by {
+    fewer_starts_give_fewer_draws(few, many, results, sure)
   }
 }

@@ -36,6 +36,16 @@ proof fn the_matchups_are_told(
 
   spec topic = topic_of(:matchups, stages, [0; max_teams])
   claim topic.is_told_by(draft.findings())
+
+  prove every a in 0..256, b in 0..256 {
+    topic.verdict(a, b) == :impossible or topic.mentions(draft.findings(), a, b)
+  } by {
+    if a < max_teams and b < max_teams {
+      prove draft.has_pair(games, a * max_teams + b)
+    } else {
+      prove topic.verdict(a, b) == :impossible
+    }
+  }
 }
 
 spec fn is_hosting_of(games: GameOdds, found: Finding) -> Bool {
@@ -45,7 +55,7 @@ spec fn is_hosting_of(games: GameOdds, found: Finding) -> Bool {
 }
 
 spec fn is_idle_site(map: CityMap, found: Finding) -> Bool {
-  found.subject >= map.home_count and found.detail == 1 and found.verdict == :impossible
+  map.home_count <= found.subject < 256 and found.detail == 1 and found.verdict == :impossible
 }
 
 // Whether each number of games that a city may have is listed, from its fewest up to `end`.
@@ -72,12 +82,77 @@ proof fn the_cities_are_told(draft: Draft, games: GameOdds, stages: [Stage], map
   spec topic = topic_of(:cities, stages, map.homes)
   claim topic.is_told_by(draft.findings())
 
+  prove every city in map.home_count..256, count in 1..256 {
+    topic.verdict(city, count) == :impossible
+  } by {
+    across.a_city_has_none_or_all(city, topic.homes, topic.shape, topic.brackets)
+  }
+
+  prove every city in 0..max_teams, count in 1..256 {
+    topic.verdict(city, count)
+      == if count > 8 { :impossible } else { games.hosting(u8(city), count).verdict }
+  } by {
+    prove games.spans(city, rules.city_totals(city, topic.homes, topic.shape, topic.brackets))
+  }
+
   prove topic.agrees_with(draft.findings())
   prove every city in 0..256, count in 1..256 {
     topic.verdict(city, count) == :impossible or topic.mentions(draft.findings(), city, count)
   } by {
-    prove draft.has_city(games, city, 256)
+    if city < map.home_count {
+      prove draft.has_city(games, city, 256)
+      prove games.spans(city, rules.city_totals(city, topic.homes, topic.shape, topic.brackets))
+    }
   }
+}
+
+proof fn a_site_has_every_game(topic: Topic, site: u8, games: Int) {
+  require topic.kind == :cities, topic.homes == [site; max_teams]
+  require games == topic.brackets.size * topic.shape.games
+  require every draws in topic.brackets { draws.size > 0 }
+  claim every city in 0..256, count in 1..256 {
+    topic.verdict(city, count)
+      == if city == site and count <= games { :certain } else { :impossible }
+  }
+
+  claim topic.verdict(site, games) == :certain
+
+  across.a_city_has_none_or_all(site, topic.homes, topic.shape, topic.brackets)
+  prove every city in 0..256, count in 1..256 {
+    topic.verdict(city, count)
+      == if city == site and count <= games { :certain } else { :impossible }
+  } by {
+    across.a_city_has_none_or_all(city, topic.homes, topic.shape, topic.brackets)
+  }
+}
+
+proof fn the_stages_have_only_teams(under_way: League, round: Int, stages: [Stage], teams: [Team]) {
+  require 0 <= round <= under_way.rounds.size, under_way.is_staged_by(round, stages)
+  require teams.size == under_way.teams.size, every at, team in teams { team == at }
+  claim every stage in stages, draw in stage.draws() {
+    rules.has_no_repeats(draw) and every team in draw { teams.has(team) }
+  }
+
+  league.every_draw_has_only_teams(under_way, round)
+  prove every at in 0..stages.size, draw in stages[at].draws(), team in draw {
+    teams.has(team)
+  } by {
+    prove under_way.draws(round)[at].has(draw)
+    prove team < teams.size and teams[team] == team
+  }
+}
+
+// Whether all is right up to the title, and then for the first few conferences' champions.
+spec fn Forecast.has_champions_of(self, count: Int, under_way: League, map: CityMap) -> Bool {
+  title = under_way.rounds.size
+  @is_right_before(title, under_way, map)
+    and (every section in @sections {
+      section.round <= title
+        and is_true(@findings_of(section), section.kind, section.round, under_way, map)
+    })
+    and every at in 0..under_way.conferences.size {
+      at >= count or @has_section(:conference_champions(at), title)
+    }
 }
 
 spec fn are_the_same(a: [Finding], b: [Finding]) -> Bool {
@@ -136,11 +211,24 @@ proof fn placing_puts_the_likeliest_first(entries: [Entry], keys: [Int], all: [E
   }
 }
 
+spec fn is_about_teams(kind: Kind) -> Bool { kind is :byes | :conference_champions(_) | :champions }
+
 proof fn the_same_draws_have_the_same_verdicts(a: Topic, b: Topic, findings: [Finding]) {
   require a.shape == b.shape, rules.are_all_same(a.brackets, b.brackets), a.is_told_by(findings)
-  require a.kind == b.kind or (a.kind == :byes and b.kind == :champions)
+  require a.kind == b.kind or (a.kind == :byes and is_about_teams(b.kind))
   require a.kind != :cities or a.homes == b.homes
   claim b.is_told_by(findings)
+
+  prove every subject: Int, detail: Int {
+    a.verdict(subject, detail) == b.verdict(subject, detail)
+  } by {
+    across.the_same_draws_have_the_same_verdict(
+      a.event(subject, detail),
+      a.shape,
+      a.brackets,
+      b.brackets,
+    )
+  }
 }
 
 proof fn the_last_section_is_true(
@@ -154,10 +242,13 @@ proof fn the_last_section_is_true(
 
   spec section = found.sections[found.sections.size - 1]
 
-  require under_way.is_staged_by(section.round, stages)
+  spec by_rules = topic_by_rules(section.kind, section.round, under_way, map)
+
+  require stages.size > 0, stages[0].shape == by_rules.shape
+  require rules.are_all_same(odds.draws_of(stages), by_rules.brackets)
 
   spec topic = topic_of(
-    if section.kind == :champions { :byes } else { section.kind },
+    if is_about_teams(section.kind) { :byes } else { section.kind },
     stages,
     if section.kind == :cities { map.homes_in(section.round) } else { [0; max_teams] },
   )
@@ -167,7 +258,6 @@ proof fn the_last_section_is_true(
 
   claim is_true(found.findings_of(section), section.kind, section.round, under_way, map)
 
-  spec by_rules = topic_by_rules(section.kind, section.round, under_way, map)
   the_same_draws_have_the_same_verdicts(topic, by_rules, found.findings_of(section))
 }
 
@@ -180,12 +270,18 @@ proof fn a_section_stays_true(
   map: CityMap,
 ) {
   require is_true(findings, kind, round, before, map), after.has_the_rules_of(before)
-  require rules.are_all_same(before.draws(round), after.draws(round))
+  require rules.are_all_same(before.draws(round), after.draws(round)), round < after.rounds.size
 
   claim is_true(findings, kind, round, after, map)
 
   unfold is_true(findings, kind, round, before, map)
   unfold is_true(findings, kind, round, after, map)
+  league.the_same_rules_give_the_same_shape(before, after, round)
+  the_same_draws_have_the_same_verdicts(
+    topic_by_rules(kind, round, before, map),
+    topic_by_rules(kind, round, after, map),
+    findings,
+  )
 }
 
 // A result leaves the sections of its own round and the earlier ones as right as they were.
@@ -198,6 +294,10 @@ pub proof fn earlier_rounds_stay_right(
 ) {
   require found.is_right(before, map), after.has_moved_on(before, win)
   claim found.is_right_up_to(win, after, map)
+
+  prove every round in 0..after.rounds.size { before.shape(round) == after.shape(round) } by {
+    league.the_same_rules_give_the_same_shape(before, after, round)
+  }
 
   prove every round in 0..after.rounds.size, section in found.sections {
     if section.round <= round and after.is_sure_in(round, win) {

@@ -44,3 +44,102 @@ spec fn byes_of(team: Int, stage: Stage, count: Int) -> Int {
 spec fn verdict_by_count(count: Int, draws: Int) -> Verdict {
   if count == 0 { :impossible } else if count == draws { :certain } else { :possible }
 }
+
+spec fn surer(a: Verdict, b: Verdict) -> Verdict {
+  if Int(b) > Int(a) { b } else { a }
+}
+
+spec fn GameOdds.are_the_sum_of(self, first: GameOdds, second: GameOdds) -> Bool {
+  (every pair in 0..pairs {
+    @of_pair(u8(pair)).verdict
+      == surer(first.of_pair(u8(pair)).verdict, second.of_pair(u8(pair)).verdict)
+  })
+    and every venue in 0..lanes {
+      @fewest[venue] == first.fewest[venue] + second.fewest[venue]
+        and @most[venue] == first.most[venue] + second.most[venue]
+        and @most[venue] <= max_games
+    }
+}
+
+// A stage's extremes are those of some of its draws, and all the others are between them.
+proof fn extremes_are_drawn(games: GameOdds, stage: Stage, venues: [Venue; max_teams], venue: Int) {
+  require are_extremes(games.fewest, games.most, venues, stage, stage.chances.size)
+  require 0 <= venue < lanes
+
+  spec shape = stage.shape
+  claim any draw in stage.draws() {
+    games_in(venue, venues, shape, draw, shape.games) == games.fewest[venue]
+  }
+
+  claim any draw in stage.draws() {
+    games_in(venue, venues, shape, draw, shape.games) == games.most[venue]
+  }
+
+  claim every draw in stage.draws() {
+    games.fewest[venue] <= games_in(venue, venues, shape, draw, shape.games) <= games.most[venue]
+  }
+
+  prove every n, draw in stage.draws() {
+    games_at(venue, venues, stage, n) == games_in(venue, venues, shape, draw, shape.games)
+  }
+}
+
+proof fn one_bracket_is_added_up(games: GameOdds, stage: Stage, venues: [Venue; max_teams]) {
+  require games.are_of(stage, venues)
+  require are_extremes(games.fewest, games.most, venues, stage, stage.chances.size)
+  claim games.are_across(stage.shape, [stage.draws()], venues)
+
+  prove every venue in 0..lanes {
+    games.spans(venue, rules.city_totals(venue, venues, stage.shape, [stage.draws()]))
+  } by {
+    extremes_are_drawn(games, stage, venues, venue)
+    across.one_more_bracket_adds_its_games(venue, venues, stage.shape, [], stage.draws())
+    prove rules.city_totals(venue, venues, stage.shape, []) == [0]
+  }
+}
+
+proof fn one_more_bracket_is_added_up(
+  before: GameOdds,
+  own: GameOdds,
+  after: GameOdds,
+  earlier: [List<Draw>],
+  stage: Stage,
+  venues: [Venue; max_teams],
+) {
+  require before.are_across(stage.shape, earlier, venues), after.are_the_sum_of(before, own)
+  require own.are_of(stage, venues)
+  require are_extremes(own.fewest, own.most, venues, stage, stage.chances.size)
+
+  spec brackets = earlier + [stage.draws()]
+  claim after.are_across(stage.shape, brackets, venues)
+
+  prove every a in 0..max_teams, b in 0..max_teams {
+    after.matchup(u8(a), u8(b)).verdict == verdict_across(:matchup(a, b), stage.shape, brackets)
+  } by {
+    prove after.of_pair(u8(a * max_teams + b)).verdict
+      == surer(before.matchup(u8(a), u8(b)).verdict, own.matchup(u8(a), u8(b)).verdict)
+    the_surer_bracket_decides(:matchup(a, b), stage.shape, earlier, stage.draws())
+  }
+
+  prove every venue in 0..lanes {
+    after.spans(venue, rules.city_totals(venue, venues, stage.shape, brackets))
+  } by {
+    extremes_are_drawn(own, stage, venues, venue)
+    prove before.spans(venue, rules.city_totals(venue, venues, stage.shape, earlier))
+    across.one_more_bracket_adds_its_games(venue, venues, stage.shape, earlier, stage.draws())
+  }
+}
+
+proof fn the_surer_bracket_decides(
+  event: rules.Event,
+  shape: Shape,
+  earlier: [List<Draw>],
+  draws: List<Draw>,
+) {
+  require event is not :hosting(_, _, _)
+  claim verdict_across(event, shape, earlier + [draws])
+    == surer(verdict_across(event, shape, earlier), verdict_on(event, shape, draws))
+
+  prove (earlier + [draws]).has(draws)
+  prove every other in earlier { (earlier + [draws]).has(other) }
+}

@@ -86,6 +86,38 @@ pub proof fn every_draw_is_seated(schedule: Schedule, results: Results, round: I
   }
 }
 
+// A draw's teams all come from one start.
+pub proof fn every_draw_has_a_start(schedule: Schedule, results: Results, round: Int) {
+  require 0 <= round <= schedule.rounds.size
+  decreases round
+  claim every draw in possible_draws(schedule, results, round) {
+    any start in schedule.starts {
+      every team in draw { start.has(team) }
+    }
+  }
+
+  if round == 0 {
+    prove every draw in possible_draws(schedule, results, 0) {
+      any start in schedule.starts {
+        every team in draw { start.has(team) }
+      }
+    } by {
+      everyone_starts(schedule, results, draw)
+    }
+  } else {
+    every_draw_has_a_start(schedule, results, round - 1)
+    every_draw_is_seated(schedule, results, round - 1)
+    unfold possible_draws(schedule, results, round)
+    spec (shape, next) = (shape_of(schedule, round - 1), shape_of(schedule, round))
+    prove next.entrants() == shape.survivors()
+    prove every draw in possible_draws(schedule, results, round - 1), ending in 0..256 {
+      every team in draw_after(shape, draw, ending, next) { draw.has(team) }
+    } by {
+      each_survivor_has_one_seat(shape, draw, ending, next)
+    }
+  }
+}
+
 // Whether each draw is seated, with none but the playoff's own teams.
 pub spec fn are_seated(shape: Shape, draws: [Draw], teams: Int) -> Bool {
   every draw in draws {
@@ -184,8 +216,13 @@ proof fn a_fixed_bracket_keeps_lines(schedule: Schedule, results: Results, round
 
   if round == 0 {
     spec teams = first_lines(schedule)
+    prove has_no_repeats(schedule.starts[0]) and has_no_repeats(teams)
+    prove has_fixed_lines(schedule, 0, teams)
+    prove possible_draws(schedule, results, 0) == [paired(shape, teams)]
     prove every ending in 0..256 {
       has_fixed_lines(schedule, 1, survivors(shape, paired(shape, teams), ending))
+    } by {
+      a_round_keeps_lines(schedule, 0, teams, ending)
     }
   } else {
     a_fixed_bracket_keeps_lines(schedule, results, round - 1)

@@ -1,0 +1,83 @@
+// Lemmas for the lineups of champions.
+part of league
+
+proof fn one_more_champion(
+  before: [List<Team>],
+  places: [Team],
+  after: [List<Team>],
+  earlier: [Pool],
+  conference: Pool,
+  standings: Members,
+) {
+  require are_all_lineups(before, earlier, standings)
+  require every place: Team {
+    places.has(place) == may_qualify(place, conference, standings)
+  }
+
+  require after == before.flat_map(lineup => places.map(place => lineup + [place]))
+  claim are_all_lineups(after, earlier + [conference], standings)
+
+  spec conferences = earlier + [conference]
+  prove every lineup in before, place in places { after.has(lineup + [place]) }
+  prove every lineup in before, place in places {
+    is_lineup(lineup + [place], conferences, standings)
+  } by {
+    prove is_lineup(lineup, earlier, standings)
+  }
+
+  prove every lineup in after { is_lineup(lineup, conferences, standings) }
+  prove every lineup: List<Team> {
+    if is_lineup(lineup, conferences, standings) { after.has(lineup) }
+  } by {
+    spec (start, last) = (lineup[..earlier.size], lineup[earlier.size])
+    prove is_lineup(start, earlier, standings)
+    prove before.has(start) and places.has(last)
+    prove start + [last] == lineup
+  }
+}
+
+proof fn fewer_champions_give_fewer_lineups(
+  few: [Start],
+  after: [Pool],
+  many: [Start],
+  before: [Pool],
+  standings: Members,
+) {
+  require are_all_lineups(few, after, standings), are_all_lineups(many, before, standings)
+  require after.size == before.size
+  require every at in 0..after.size {
+    rules.is_within(after[at].champions(), before[at].champions())
+  }
+
+  claim every start in few { many.has(start) }
+
+  prove every start in few { is_lineup(start, before, standings) } by {
+    prove is_lineup(start, after, standings)
+  }
+}
+
+pub proof fn every_draw_has_only_teams(under_way: League, round: Int) {
+  require 0 <= round <= under_way.rounds.size
+  claim every draws in under_way.draws(round), draw in draws {
+    rules.has_no_repeats(draw) and every team in draw { team < under_way.teams.size }
+  }
+
+  unfold under_way.draws(round)
+  if round >= under_way.first_of_finals() {
+    pool.draws_have_only_members(under_way.finals, round - under_way.first_of_finals())
+  } else {
+    prove every conference in under_way.conferences, draw in conference.draws(round) {
+      rules.has_no_repeats(draw) and every team in draw { team < under_way.teams.size }
+    } by {
+      pool.draws_have_only_members(conference, round)
+    }
+  }
+}
+
+pub proof fn the_same_rules_give_the_same_shape(before: League, after: League, round: Int) {
+  require after.has_the_rules_of(before)
+  claim before.shape(round) == after.shape(round)
+
+  unfold before.shape(round)
+  unfold after.shape(round)
+}
