@@ -3,14 +3,14 @@
 // Teams are numbered by conference and then by seed. Each conference is a bracket of its own, and
 // so are the finals, whose seeds are the ranks. With no conferences, every team starts in the
 // finals.
-part proofs/league
+part conference_rules, proofs/league
 
 import ./odds
 import ./outcomes { Rounds, Schedule, Stage, Start, WinChances }
 import ./pairing { Shape, Team }
 import ./playoff { Bracket, Refusal, Win }
 import ./pool { Members, Pool }
-import ./rules { Draw }
+import ./rules { Draw, verdict_across, verdict_on }
 
 pub data Entrant { name: Text, city: Text }
 
@@ -73,6 +73,10 @@ pub fn League.new(
 ) -> League {
   require rounds.size == shapes.size, teams.size == shapes[0].entrants()
 
+  // Every team starts on the line of its seed, and plays the rounds that were given.
+  claim result.conferences.is_empty() and result.finals.is_seeded_for(old shapes)
+  claim result.finals.members.size == result.teams.size
+
   everyone = List.filled_by(teams.size, team => Team(team))
   finals = Pool(everyone, Bracket { schedule: Schedule.by_seed(shapes), chances })
   League { teams, rounds, finals }
@@ -94,6 +98,18 @@ pub fn League.with_conferences(
   require teams.size == plan.standings.size, every team in plan.standings { team < teams.size }
   require rounds.size == plan.inside.size + plan.between.size
 
+  // Each conference has the next teams in turn, and is set up as a file of its own would be.
+  spec size = plan.inside[0].entrants()
+  claim result.conferences.size == plan.names.size
+  claim every at, conference in result.conferences {
+    conference.is_seeded_for(plan.inside)
+      and every seed, team in conference.members { team == at * size + seed }
+  }
+
+  // The champions play the other rounds, with their ranks for seeds.
+  claim result.finals.members == plan.standings
+  claim result.finals.playoff.bracket.schedule.rounds == plan.between
+
   schedule = Schedule.by_seed(plan.inside)
   var conferences = List<Pool>()
   for at in 0..plan.names.size {
@@ -101,6 +117,10 @@ pub fn League.with_conferences(
     invariant every conference in conferences {
       conference.playoff.bracket.schedule == schedule
         and every team in conference.members { team < at * schedule.teams }
+    }
+
+    invariant every done, conference in conferences {
+      every seed, team in conference.members { team == done * size + seed }
     }
 
     members: Members = List.filled_by(schedule.teams, seed => Team(at * schedule.teams + seed))

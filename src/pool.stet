@@ -8,7 +8,7 @@ import ./pairing { Shape, Team, max_teams }
 import ./playoff { Bracket, Playoff, Refusal, Win }
 import ./proofs/entered
 import ./proofs/seating
-import ./rules { Draw }
+import ./rules { Draw, verdict_on }
 
 // The team that has each seed.
 pub type Members = List<Team> where every a in 0..it.size, b in 0..a { it[a] != it[b] }
@@ -51,6 +51,12 @@ pub inline fn Pool.by_seeds(self, win: Win) -> Win? {
 }
 
 pub fn Pool.round_count(self) -> Size { @playoff.bracket.schedule.rounds.size }
+
+// Whether all the members start, each on the line of its seed, and these are the rounds.
+pub spec fn Pool.is_seeded_for(self, rounds: [Shape]) -> Bool {
+  schedule = @playoff.bracket.schedule
+  schedule.starts == [rules.everyone(schedule.teams)] and schedule.rounds == rounds
+}
 
 pub spec fn Pool.shape(self, round: Int) -> Shape {
   rules.shape_of(@playoff.bracket.schedule, round)

@@ -81,3 +81,27 @@ pub proof fn the_same_rules_give_the_same_shape(before: League, after: League, r
   unfold before.shape(round)
   unfold after.shape(round)
 }
+
+proof fn finalists_are_from_two_conferences(
+  under_way: League,
+  round: Int,
+  draw: Draw,
+  a: Team,
+  b: Team,
+) {
+  spec (conferences, finals) = (under_way.conferences, under_way.finals)
+
+  require not conferences.is_empty(), 0 <= round <= finals.round_count()
+  require finals.draws(round).has(draw), draw.has(a), draw.has(b), a != b
+
+  claim any x in 0..conferences.size, y in 0..conferences.size {
+    x != y and conferences[x].champions().has([a]) and conferences[y].champions().has([b])
+  }
+
+  pool.a_draw_has_a_start(finals, round, draw)
+  prove every start in finals.playoff.bracket.schedule.starts, x in 0..start.size {
+    start.size == conferences.size and may_qualify(start[x], conferences[x], finals.members)
+  } by {
+    prove is_lineup(start, conferences, finals.members)
+  }
+}

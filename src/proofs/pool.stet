@@ -62,3 +62,57 @@ pub proof fn seeds_in_order_need_no_renumbering(own: Pool, round: Int) {
   unfold own.draws(round)
   prove every at, draw in own.draws_by_seeds(round) { own.draws(round)[at] == draw }
 }
+
+pub proof fn a_draw_has_a_start(own: Pool, round: Int, draw: Draw) {
+  require 0 <= round <= own.round_count(), own.draws(round).has(draw)
+
+  spec schedule = own.playoff.bracket.schedule
+  claim any start in schedule.starts {
+    every team in draw {
+      any line in 0..start.size { own.members[start[line]] == team }
+    }
+  }
+
+  seating.every_draw_has_a_start(schedule, own.playoff.results, round)
+  unfold own.draws(round)
+  if own.draws(round).find(draw) is some(at) {
+    spec by_seeds = own.draws_by_seeds(round)[at]
+    prove own.draws_by_seeds(round).has(by_seeds)
+    prove every start in schedule.starts {
+      if every seed in by_seeds { start.has(seed) } {
+        every team in draw {
+          any line in 0..start.size { own.members[start[line]] == team }
+        }
+      }
+    } by {
+      prove every seat, team in draw {
+        start.has(by_seeds[seat]) and team == own.members[by_seeds[seat]]
+      }
+    }
+  }
+}
+
+pub proof fn renumbering_keeps_verdicts(own: Pool, round: Int, a: Int, b: Int) {
+  require 0 <= round <= own.round_count(), 0 <= a < own.members.size, 0 <= b < own.members.size
+
+  spec (shape, members) = (own.shape(round), own.members)
+  spec (draws, by_seeds) = (own.draws(round), own.draws_by_seeds(round))
+  claim verdict_on(:matchup(members[a], members[b]), shape, draws)
+    == verdict_on(:matchup(a, b), shape, by_seeds)
+  claim verdict_on(:bye(members[a]), shape, draws) == verdict_on(:bye(a), shape, by_seeds)
+
+  seating.every_draw_is_seated(own.playoff.bracket.schedule, own.playoff.results, round)
+  unfold own.draws(round)
+  prove every at in 0..draws.size {
+    rules.happens(:matchup(members[a], members[b]), shape, draws[at])
+        == rules.happens(:matchup(a, b), shape, by_seeds[at])
+      and rules.happens(:bye(members[a]), shape, draws[at])
+        == rules.happens(:bye(a), shape, by_seeds[at])
+  } by {
+    prove by_seeds.has(by_seeds[at]) and draws[at].size == shape.entrants()
+    prove every seat in 0..shape.entrants() {
+      (draws[at][seat] == members[a]) == (by_seeds[at][seat] == a)
+        and (draws[at][seat] == members[b]) == (by_seeds[at][seat] == b)
+    }
+  }
+}
