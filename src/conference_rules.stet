@@ -17,8 +17,6 @@ pub proof fn conferences_meet_only_as_champions(under_way: League, round: Int, a
     }
   }
 
-  unfold under_way.draws(round)
-  unfold under_way.shape(round)
   spec shape = under_way.shape(round)
   if round < under_way.first_of_finals() {
     prove every conference in conferences, draw in conference.draws(round) {
@@ -27,7 +25,6 @@ pub proof fn conferences_meet_only_as_champions(under_way: League, round: Int, a
       }
     } by {
       pool.draws_have_only_members(conference, round)
-      prove conference.shape(round) == shape
     }
   } else {
     spec own_round = round - under_way.first_of_finals()
@@ -39,7 +36,6 @@ pub proof fn conferences_meet_only_as_champions(under_way: League, round: Int, a
         }
       }
     } by {
-      prove a != b and draw.has(a) and draw.has(b)
       finalists_are_from_two_conferences(under_way, own_round, draw, a, b)
     }
   }
@@ -68,7 +64,6 @@ pub proof fn a_conference_has_its_own_verdicts(
   claim verdict_across(:bye(members[a]), shape, brackets) == verdict_on(:bye(a), shape, own)
 
   unfold under_way.draws(round)
-  unfold under_way.shape(round)
   pool.renumbering_keeps_verdicts(conference, round, a, b)
   prove every other in 0..brackets.size {
     other == at
@@ -76,9 +71,6 @@ pub proof fn a_conference_has_its_own_verdicts(
         and verdict_on(:bye(members[a]), shape, brackets[other]) == :impossible)
   } by {
     pool.draws_have_only_members(under_way.conferences[other], round)
-    prove under_way.conferences[other].shape(round) == shape
     prove other == at or not under_way.conferences[other].members.has(members[a])
   }
-
-  prove brackets[at] == conference.draws(round)
 }

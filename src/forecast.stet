@@ -78,7 +78,6 @@ pub fn Forecast.update(edit self, under_way: League, map: CityMap, first_round: 
   var draft = Draft { lists_impossible: @lists_impossible }
   for round in first_round..under_way.rounds.size + 1 {
     invariant draft.size == 0 and @is_right_before(round, under_way, map)
-    invariant every section in @sections { section.round < round }
 
     if under_way.conferences.is_empty() {
       @add_round(under_way, map, round, under_way.only_stage_in(round), edit draft)
@@ -263,9 +262,6 @@ fn Draft.add_site(edit self, stages: [Stage], site: cities.City, map: CityMap) {
   proof a_site_has_every_game(topic, site, games)
   @add(site, games, odds.of_every_draw(stages))
   for city in 0..map.names.size {
-    invariant topic.agrees_with(@findings())
-    invariant @findings().has(Finding { verdict: :certain, subject: site, detail: games })
-
     if site != city { @add(city, 1, odds.never_happens) }
   }
 }

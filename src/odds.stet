@@ -270,7 +270,6 @@ pub inline fn of_games_across(stages: [Stage], venues: [Venue; max_teams]) -> Ga
 
   var found = of_games(stages[0], venues)
   proof one_bracket_is_added_up(found, stages[0], venues)
-  prove draws_of(stages)[..1] == [stages[0].draws()]
   for at in 1..stages.size {
     invariant found.are_across(stages[0].shape, draws_of(stages)[..at], venues)
 
@@ -285,7 +284,6 @@ pub inline fn of_games_across(stages: [Stage], venues: [Venue; max_teams]) -> Ga
       stages[at],
       venues,
     )
-    prove draws_of(stages)[..at] + [stages[at].draws()] == draws_of(stages)[..at + 1]
   }
 
   found
@@ -336,18 +334,8 @@ pub inline fn of_byes_across(stages: [Stage]) -> [Odds; max_teams] {
       so_far.verdict == verdict_across(:bye(team), stages[0].shape, draws_of(stages)[..at])
     }
 
-    spec before = found
     row = of_byes(stages[at])
     for team, own in row {
-      invariant every other in 0..max_teams {
-        found[other].verdict
-          == if other < team {
-            surer(before[other].verdict, row[other].verdict)
-          } else {
-            before[other].verdict
-          }
-      }
-
       if Int(own.verdict) > Int(found[team].verdict) { found[team].verdict = own.verdict }
       found[team].chance += own.chance
     }

@@ -227,11 +227,8 @@ fn opening(schedule: Schedule, start_chances: [F64]) -> Stage {
     invariant draws_in(seats, shape.entrants(), done) == rules.first_draws(schedule)[..done]
 
     lineup = pairing.lineup_of(start)
-    spec (shorter, by_hand) = (seats, rules.drawn(shape, start))
     proof pairing.pairing_follows_the_rules(shape, lineup, start)
     add_draw(edit seats, pairer.draw(lineup), shape.entrants())
-    prove seats == shorter + by_hand
-    proof seats_make_a_draw(shorter, by_hand, done)
   }
 
   Stage(shape, copy start_chances, seats)

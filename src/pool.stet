@@ -82,7 +82,6 @@ pub fn Pool.stage(self, round: Size) -> Stage {
 
   spec listed = @playoff.stages[round].draws()
   proof renumbering_keeps_draws_within(listed, @draws_by_seeds(round), @members)
-  proof renumbering_keeps_draws_within(@draws_by_seeds(round), listed, @members)
   @playoff.stages[round].renumbered(@members)
 }
 

@@ -22,7 +22,6 @@ pub proof fn one_more_bracket_adds_its_games(
   }
 
   prove (earlier + [draws])[..earlier.size] == earlier
-  unfold city_totals(city, homes, shape, earlier + [draws])
 }
 
 // A city that's nobody's home has no games, and a round's site has them all.
@@ -49,7 +48,6 @@ pub proof fn a_city_has_none_or_all(
     spec earlier = brackets[..brackets.size - 1]
     a_city_has_none_or_all(city, homes, shape, earlier)
     one_more_bracket_adds_its_games(city, homes, shape, earlier, draws)
-    prove earlier + [draws] == brackets
     prove draws.has(draws[0])
   }
 }
@@ -73,7 +71,6 @@ proof fn the_same_draws_have_the_same_totals(
     one_more_bracket_adds_its_games(city, homes, shape, a[..last], a[last])
     one_more_bracket_adds_its_games(city, homes, shape, b[..last], b[last])
     prove a[..last] + [a[last]] == a and b[..last] + [b[last]] == b
-    prove rules.is_within(a[last], b[last])
   }
 }
 
@@ -89,21 +86,11 @@ pub proof fn the_same_draws_have_the_same_verdict(
   if event is :hosting(city, _, homes) {
     the_same_draws_have_the_same_totals(city, homes, shape, a, b)
     the_same_draws_have_the_same_totals(city, homes, shape, b, a)
-  } else {
-    prove every at in 0..a.size {
-      verdict_on(event, shape, a[at]) == verdict_on(event, shape, b[at])
-    } by {
-      prove rules.are_same(a[at], b[at])
-    }
   }
 }
 
-// A bracket by itself has its own verdicts.
+// Where just one bracket plays a round, something is certain if it's in every draw, and impossible
+// if it's in none.
 pub proof fn one_bracket_has_its_own_verdict(event: Event, shape: Shape, draws: List<Draw>) {
   claim verdict_across(event, shape, [draws]) == verdict_on(event, shape, draws)
-
-  if event is :hosting(city, _, homes) {
-    one_more_bracket_adds_its_games(city, homes, shape, [], draws)
-    prove city_totals(city, homes, shape, []) == [0]
-  }
 }

@@ -316,7 +316,6 @@ pub proof fn any_draw_shows_a_result(schedule: Schedule, results: Results, round
   } by {
     spec (home, away) = (host(shape, a, game), visitor(shape, a, game))
     prove home < away and has_game(shape, a, home, away)
-    prove may_meet(schedule, results, round, home, away)
     prove if results[home] == away or results[away] == home {
       rules.is_sure_game(schedule, results, home, away)
     }
@@ -386,7 +385,6 @@ proof fn a_result_only_removes_draws(
     is_within(possible_draws(schedule, before, round), possible_draws(schedule, after, round))
   }
 
-  unfold possible_draws(schedule, before, round)
   if round > 0 {
     a_result_only_removes_draws(schedule, before, after, winner, loser, round - 1)
     spec (shape, next) = (shape_of(schedule, round - 1), shape_of(schedule, round))
@@ -486,19 +484,7 @@ proof fn fewer_starts_give_fewer_draws(
   decreases round
   claim is_within(possible_draws(few, results, round), possible_draws(many, results, round))
 
-  unfold possible_draws(few, results, round)
-  unfold possible_draws(many, results, round)
-  if round > 0 {
-    fewer_starts_give_fewer_draws(few, many, results, round - 1)
-    fewer_endings_give_fewer_draws(
-      shape_of(few, round - 1),
-      possible_draws(few, results, round - 1),
-      results,
-      possible_draws(many, results, round - 1),
-      results,
-      shape_of(few, round),
-    )
-  }
+  if round > 0 { fewer_starts_give_fewer_draws(few, many, results, round - 1) }
 }
 
 pub proof fn fewer_starts_keep_results_settled(few: Schedule, many: Schedule, results: Results) {

@@ -40,11 +40,7 @@ proof fn the_matchups_are_told(
   prove every a in 0..256, b in 0..256 {
     topic.verdict(a, b) == :impossible or topic.mentions(draft.findings(), a, b)
   } by {
-    if a < max_teams and b < max_teams {
-      prove draft.has_pair(games, a * max_teams + b)
-    } else {
-      prove topic.verdict(a, b) == :impossible
-    }
+    if a < max_teams and b < max_teams { prove draft.has_pair(games, a * max_teams + b) }
   }
 }
 
@@ -88,21 +84,10 @@ proof fn the_cities_are_told(draft: Draft, games: GameOdds, stages: [Stage], map
     across.a_city_has_none_or_all(city, topic.homes, topic.shape, topic.brackets)
   }
 
-  prove every city in 0..max_teams, count in 1..256 {
-    topic.verdict(city, count)
-      == if count > 8 { :impossible } else { games.hosting(u8(city), count).verdict }
-  } by {
-    prove games.spans(city, rules.city_totals(city, topic.homes, topic.shape, topic.brackets))
-  }
-
-  prove topic.agrees_with(draft.findings())
   prove every city in 0..256, count in 1..256 {
     topic.verdict(city, count) == :impossible or topic.mentions(draft.findings(), city, count)
   } by {
-    if city < map.home_count {
-      prove draft.has_city(games, city, 256)
-      prove games.spans(city, rules.city_totals(city, topic.homes, topic.shape, topic.brackets))
-    }
+    if city < map.home_count { prove draft.has_city(games, city, 256) }
   }
 }
 
@@ -274,9 +259,6 @@ proof fn a_section_stays_true(
 
   claim is_true(findings, kind, round, after, map)
 
-  unfold is_true(findings, kind, round, before, map)
-  unfold is_true(findings, kind, round, after, map)
-  league.the_same_rules_give_the_same_shape(before, after, round)
   the_same_draws_have_the_same_verdicts(
     topic_by_rules(kind, round, before, map),
     topic_by_rules(kind, round, after, map),
@@ -294,10 +276,6 @@ pub proof fn earlier_rounds_stay_right(
 ) {
   require found.is_right(before, map), after.has_moved_on(before, win)
   claim found.is_right_up_to(win, after, map)
-
-  prove every round in 0..after.rounds.size { before.shape(round) == after.shape(round) } by {
-    league.the_same_rules_give_the_same_shape(before, after, round)
-  }
 
   prove every round in 0..after.rounds.size, section in found.sections {
     if section.round <= round and after.is_sure_in(round, win) {

@@ -1,4 +1,4 @@
-// Lemmas for the lineups of champions.
+// Lemmas for the lineups of champions, and for who's in a league's draws.
 part of league
 
 proof fn one_more_champion(
@@ -21,18 +21,13 @@ proof fn one_more_champion(
   prove every lineup in before, place in places { after.has(lineup + [place]) }
   prove every lineup in before, place in places {
     is_lineup(lineup + [place], conferences, standings)
-  } by {
-    prove is_lineup(lineup, earlier, standings)
   }
 
-  prove every lineup in after { is_lineup(lineup, conferences, standings) }
   prove every lineup: List<Team> {
     if is_lineup(lineup, conferences, standings) { after.has(lineup) }
   } by {
     spec (start, last) = (lineup[..earlier.size], lineup[earlier.size])
     prove is_lineup(start, earlier, standings)
-    prove before.has(start) and places.has(last)
-    prove start + [last] == lineup
   }
 }
 
@@ -50,10 +45,6 @@ proof fn fewer_champions_give_fewer_lineups(
   }
 
   claim every start in few { many.has(start) }
-
-  prove every start in few { is_lineup(start, before, standings) } by {
-    prove is_lineup(start, after, standings)
-  }
 }
 
 pub proof fn every_draw_has_only_teams(under_way: League, round: Int) {
@@ -62,7 +53,6 @@ pub proof fn every_draw_has_only_teams(under_way: League, round: Int) {
     rules.has_no_repeats(draw) and every team in draw { team < under_way.teams.size }
   }
 
-  unfold under_way.draws(round)
   if round >= under_way.first_of_finals() {
     pool.draws_have_only_members(under_way.finals, round - under_way.first_of_finals())
   } else {
@@ -72,14 +62,6 @@ pub proof fn every_draw_has_only_teams(under_way: League, round: Int) {
       pool.draws_have_only_members(conference, round)
     }
   }
-}
-
-pub proof fn the_same_rules_give_the_same_shape(before: League, after: League, round: Int) {
-  require after.has_the_rules_of(before)
-  claim before.shape(round) == after.shape(round)
-
-  unfold before.shape(round)
-  unfold after.shape(round)
 }
 
 proof fn finalists_are_from_two_conferences(
@@ -99,9 +81,4 @@ proof fn finalists_are_from_two_conferences(
   }
 
   pool.a_draw_has_a_start(finals, round, draw)
-  prove every start in finals.playoff.bracket.schedule.starts, x in 0..start.size {
-    start.size == conferences.size and may_qualify(start[x], conferences[x], finals.members)
-  } by {
-    prove is_lineup(start, conferences, finals.members)
-  }
 }

@@ -78,24 +78,12 @@ proof fn extremes_are_drawn(games: GameOdds, stage: Stage, venues: [Venue; max_t
   claim every draw in stage.draws() {
     games.fewest[venue] <= games_in(venue, venues, shape, draw, shape.games) <= games.most[venue]
   }
-
-  prove every n, draw in stage.draws() {
-    games_at(venue, venues, stage, n) == games_in(venue, venues, shape, draw, shape.games)
-  }
 }
 
 proof fn one_bracket_is_added_up(games: GameOdds, stage: Stage, venues: [Venue; max_teams]) {
   require games.are_of(stage, venues)
   require are_extremes(games.fewest, games.most, venues, stage, stage.chances.size)
   claim games.are_across(stage.shape, [stage.draws()], venues)
-
-  prove every venue in 0..lanes {
-    games.spans(venue, rules.city_totals(venue, venues, stage.shape, [stage.draws()]))
-  } by {
-    extremes_are_drawn(games, stage, venues, venue)
-    across.one_more_bracket_adds_its_games(venue, venues, stage.shape, [], stage.draws())
-    prove rules.city_totals(venue, venues, stage.shape, []) == [0]
-  }
 }
 
 proof fn one_more_bracket_is_added_up(
@@ -115,31 +103,12 @@ proof fn one_more_bracket_is_added_up(
 
   prove every a in 0..max_teams, b in 0..max_teams {
     after.matchup(u8(a), u8(b)).verdict == verdict_across(:matchup(a, b), stage.shape, brackets)
-  } by {
-    prove after.of_pair(u8(a * max_teams + b)).verdict
-      == surer(before.matchup(u8(a), u8(b)).verdict, own.matchup(u8(a), u8(b)).verdict)
-    the_surer_bracket_decides(:matchup(a, b), stage.shape, earlier, stage.draws())
   }
 
   prove every venue in 0..lanes {
     after.spans(venue, rules.city_totals(venue, venues, stage.shape, brackets))
   } by {
     extremes_are_drawn(own, stage, venues, venue)
-    prove before.spans(venue, rules.city_totals(venue, venues, stage.shape, earlier))
     across.one_more_bracket_adds_its_games(venue, venues, stage.shape, earlier, stage.draws())
   }
-}
-
-proof fn the_surer_bracket_decides(
-  event: rules.Event,
-  shape: Shape,
-  earlier: [List<Draw>],
-  draws: List<Draw>,
-) {
-  require event is not :hosting(_, _, _)
-  claim verdict_across(event, shape, earlier + [draws])
-    == surer(verdict_across(event, shape, earlier), verdict_on(event, shape, draws))
-
-  prove (earlier + [draws]).has(draws)
-  prove every other in earlier { (earlier + [draws]).has(other) }
 }

@@ -171,11 +171,6 @@ proof fn one_more_game(
   }
 }
 
-proof fn the_same_draws_are_decided(a: [Draw], b: [Draw]) {
-  require are_same(a, b)
-  claim rules.are_decided_by_teams(a) == rules.are_decided_by_teams(b)
-}
-
 proof fn no_result_matters(shape: Shape, draws: [Draw], next: Shape, results: Results) {
   require every draw in draws { not rules.has_a_result(shape, draw, results) }
 
@@ -195,7 +190,5 @@ proof fn the_rules_go_on_from(draws: [Draw], schedule: Schedule, results: Result
   claim are_same(later, expected) and entered.agree_on_results(shape, draws, results)
   claim rules.are_decided_by_teams(later) == rules.are_decided_by_teams(expected)
 
-  unfold rules.possible_draws(schedule, results, round)
   entered.any_draw_shows_a_result(schedule, results, round - 1)
-  the_same_draws_are_decided(later, expected)
 }

@@ -74,9 +74,7 @@ pub proof fn every_draw_is_seated(schedule: Schedule, results: Results, round: I
     }
   } else {
     every_draw_is_seated(schedule, results, round - 1)
-    unfold possible_draws(schedule, results, round)
     spec (shape, next) = (shape_of(schedule, round - 1), shape_of(schedule, round))
-    prove next.entrants() == shape.survivors()
     prove every draw in possible_draws(schedule, results, round - 1), ending in 0..256 {
       is_seated(next, draw_after(shape, draw, ending, next))
         and every team in draw_after(shape, draw, ending, next) { draw.has(team) }
@@ -107,7 +105,6 @@ pub proof fn every_draw_has_a_start(schedule: Schedule, results: Results, round:
   } else {
     every_draw_has_a_start(schedule, results, round - 1)
     every_draw_is_seated(schedule, results, round - 1)
-    unfold possible_draws(schedule, results, round)
     spec (shape, next) = (shape_of(schedule, round - 1), shape_of(schedule, round))
     prove next.entrants() == shape.survivors()
     prove every draw in possible_draws(schedule, results, round - 1), ending in 0..256 {
@@ -216,9 +213,6 @@ proof fn a_fixed_bracket_keeps_lines(schedule: Schedule, results: Results, round
 
   if round == 0 {
     spec teams = first_lines(schedule)
-    prove has_no_repeats(schedule.starts[0]) and has_no_repeats(teams)
-    prove has_fixed_lines(schedule, 0, teams)
-    prove possible_draws(schedule, results, 0) == [paired(shape, teams)]
     prove every ending in 0..256 {
       has_fixed_lines(schedule, 1, survivors(shape, paired(shape, teams), ending))
     } by {
@@ -282,7 +276,6 @@ pub proof fn the_teams_decide_the_draw(schedule: Schedule, results: Results, rou
   spec (before, shape) = (shape_of(schedule, round - 1), shape_of(schedule, round))
   spec earlier = possible_draws(schedule, results, round - 1)
   every_draw_is_seated(schedule, results, round - 1)
-  every_draw_is_seated(schedule, results, round)
   if not shape.is_reseeded { a_fixed_bracket_keeps_lines(schedule, results, round - 1) }
   prove every a in earlier, i in 0..256, b in earlier, j in 0..256 {
     if is_permutation(draw_after(before, a, i, shape), draw_after(before, b, j, shape)) {
