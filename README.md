@@ -1,6 +1,6 @@
 # Reseeded Playoff Odds
 
-`odds` works out who may play whom, and where, in a knockout playoff of up to sixteen seeded teams. It lists every draw that each round can have, so its chances aren't estimates, and it updates them as results arrive. Following a sixteen-team bracket through all of its results takes under a millisecond.
+`odds` works out who may play whom, and where, in a knockout playoff of up to sixteen seeded teams, in one bracket or in conferences. It lists every draw that each round can have, so its chances aren't estimates, and it updates them as results arrive. Following a sixteen-team bracket through all of its results takes under a millisecond.
 
     stet build -o tmp/odds
     tmp/odds examples/six.txt
@@ -29,31 +29,43 @@ To update the odds, add `result` lines to the file and run it again, or send the
 |-|-|
 | `--follow` | Goes on to read `result` lines from standard input, and prints a new report after each. A bad line is reported and skipped. The file isn't changed. |
 | `--all` | Also lists what's impossible. |
-| `--csv` | Prints `kind,round,team,opponent,city,games,winner,verdict,chance`, where the kind is `matchup`, `bye`, `city` or `champion`. |
+| `--csv` | Prints `kind,round,team,opponent,city,games,winner,verdict,chance`, where the kind is `matchup`, `bye`, `city`, `conference_champion` or `champion`. A file with conferences gets a last column, `conference`, which is empty for a city or a matchup across conferences. |
 
 A file of `-` means standard input. The exit code is 1 for a mistake in the bracket or in any result, 2 for a wrong option or unreadable input, and 3 if output was lost.
 
 ## The bracket file
-Put quotes around a name that has spaces, even no-break ones. A word that begins with `#` starts a comment. A line is refused if its comment has more text after a CR or another line break (U+2028, U+2029, U+0085, a vertical tab or a form feed), since an editor may show that as another line. Rounds are played in the order that they're listed, and other lines may be in any order.
+Put quotes around a name that has spaces, even no-break ones. A word that begins with `#` starts a comment. A line is refused if its comment has more text after a CR or another line break (U+2028, U+2029, U+0085, a vertical tab or a form feed), since an editor may show that as another line. The order of the rounds counts, and so does that of the conferences. Other lines may be in any order.
 
 | Line | Meaning |
 |-|-|
-| `team SEED NAME city CITY [strength NUMBER]` | Seeds run from 1, the best. A team of strength 3 beats one of strength 1 three times in four. |
+| `conference NAME` | Declares a conference, as described below. |
+| `team SEED NAME city CITY [strength NUMBER] [conference NAME] [rank NUMBER]` | Seeds run from 1, the best. A team of strength 3 beats one of strength 1 three times in four. The options may be in any order. |
 | `round NAME [byes COUNT] [reseed] [at CITY]` | The top COUNT teams sit out, and the rest meet top against bottom. With `reseed`, teams are ranked by seed. Without it, each winner keeps its place in the bracket. The better seed hosts, unless `at` gives a site. The name comes first, and can't be `reseed`. |
 | `chance TEAM beats TEAM 64%` | Overrides the strengths for that pair. `0.64` works too. Each pair needs this, or two strengths. |
 | `result TEAM beats TEAM` | A game that has been played. The bracket and the other results have to make that game certain. |
 
-Names of teams, rounds and cities are all matched by one rule, and printed as they're written:
+Names of teams, rounds, conferences and cities are all matched by one rule, and printed as they're written:
 - Soft hyphens, zero-width spaces, word joiners and byte order marks (U+00AD, U+200B, U+2060 and U+FEFF) are left out.
 - Any run of spaces, of any kind, then counts as one plain space, and those at either end are ignored. A name with nothing left is blank, and is refused.
 - Case doesn't matter, and nor does whether an accented letter is typed as one character or two.
 
 Nothing else is merged. `LosAngeles` and `Los Angeles` are two cities, whose games aren't added up. So are `Montreal` and `Montréal`, and `İzmir` and `İZMİR`.
 
+### Conferences
+examples/conferences.txt has two conferences of three. A file that declares any needs two or more, with equally many teams: at least two each, and sixteen at most in all. Every team names its conference, and seeds run from 1 within each. No two teams in the file may share a name.
+
+Each round is played inside every conference, with `byes` for each, until they have one team left apiece. Those champions play the remaining rounds as one bracket. They start on lines in the order of the conferences, `reseed` orders them by rank, and the better rank hosts unless the round has a site.
+
+A rank is a place in the whole league's standings, from 1, the best, to 999. Ranks may have gaps but no ties, and have no say inside a conference. Either every team has one or none does, and they're required if any of the champions' rounds is reseeded or has no site. Without them, the earlier conference's team is shown as the host.
+
+In the report a team reads `(East 1) Comets`, a city's games add up across conferences, and each conference has a section such as `East champion`. One conference's results may run rounds ahead of another's.
+
 ## How it works
 A round's teams are the sixteen bytes of one vector. For each way that its games can go, one shuffle squeezes out the losers, a bitonic sorting network reseeds the rest, and a fixed shuffle seats them for the next round (src/rows.stet and src/pairing.stet). Outcomes that reach the same draw are merged (src/outcomes.stet), and then added up (src/odds.stet). A result only changes the rounds after its own, so only those are listed again.
 
 Most of the work is in the last three rounds, which have code of their own while they have no byes or results. The sixteen endings of a quarterfinal are squeezed, sorted and paired at once, one in each lane (src/quarterfinals.stet). The semifinals and the final leave too few teams to need a vector.
+
+Each conference is such a bracket by itself (src/pool.stet), so nothing outside it can change its odds, even in the last digit. The champions' bracket is one more, whose seeds are the ranks. It starts from every lineup of champions that's still possible (src/league.stet). A city's games in a round are then added up across the conferences (src/odds.stet).
 
 To time it on 2,000 playoffs, each followed to its champion:
 
@@ -61,23 +73,25 @@ To time it on 2,000 playoffs, each followed to its champion:
     time PROGRAM=$PWD/tmp/odds sh tmp/load/run.sh > /dev/null
 
 ## What's proved, and what's tested
-The proofs start from a bracket that has been read and from result lines that have been split into words. They end at the entries that are handed over for printing. They're stated in terms of src/rules.stet, which says in plain steps how a round is played by hand, and takes no account of chances. To check what they mean, read that file, src/verdicts.stet and the claims in src/playoff.stet.
+The proofs start from a bracket that has been read and from result lines that have been split into words. They end at the entries that are handed over for printing. They're stated in terms of src/rules.stet, which says in plain steps how a round is played by hand, and takes no account of chances. To check what they mean, read that file, src/verdicts.stet, src/conference_rules.stet and the claims in src/playoff.stet and src/league.stet. A *bracket* here is a file with no conferences, one conference, or the champions' rounds, where ranks stand for seeds.
 
 Proved, for every bracket and any results, in any run that doesn't crash:
 - **Draws.** Each round lists every draw that the rules and the results allow, whatever its chance, and no other. That holds for the general code and for the quarterfinals', the semifinals' and the final's own, and again after each result. A round always has a draw, and a full set of seats for each chance.
-- **Seats.** Every team starts with one seat. After that, each team that hasn't lost has exactly one, as a bye or in a game, and nobody else has any. The better seed is the host.
+- **Seats.** Every team starts with one seat, in its conference if it has one. After that, each team that hasn't lost has exactly one, as a bye or in a game, and nobody else has any. The better seed is the host.
 - **Results.** A result is taken just when its game is in every draw of some round and doesn't have the opposite result. Otherwise it's refused for the right reason, and changes nothing. One that's taken replaces no other. Its winner is in every draw of the next round, and its loser is in no later draw. Of several results that are entered together, each is either taken or handed back as refused, with the right reason. Each result that the reading code hands over is entered for the teams that it names, or else its line or its file is refused.
-- **Verdicts.** A matchup, a bye, a champion or a city's number of games is certain just when it's in every draw of its round, and impossible just when it's in none.
-- **What's listed.** Every report, including those of `--follow`, has each round's sections, and each entry in them has that verdict. Whatever they leave out is impossible, apart from the smaller numbers of games for a city that's certain of more. The label that's made for an entry reads `certain` or `impossible` just when that's its verdict, however its chance rounds.
+- **Verdicts.** A matchup, a bye, a champion or a city's number of games is certain just when it's in every draw of its round, and impossible just when it's in none. While conferences play apart, a city's games are counted over every way to take one draw from each.
+- **What's listed.** Every report, including those of `--follow`, has each round's sections and each conference's champions, and each entry in them has that verdict. Whatever they leave out is impossible, apart from the smaller numbers of games for a city that's certain of more. The label that's made for an entry reads `certain` or `impossible` just when that's its verdict, however its chance rounds.
+- **Conferences.** No matchup across conferences is possible in their own rounds. In the later ones, two teams can meet only if each may have won a different conference. Those rounds start with just the lineups that have a possible champion of each conference, in order.
+- **A conference's own verdicts,** for its matchups, byes and champion, are those of its bracket by itself. No result changes a conference unless it's between two of its teams.
 - **Order.** In each section, what's certain is first and what's impossible is last. Otherwise no entry has a greater chance than the one before it.
 - **Rounds.** A round's byes pass their check just when they leave at least one game and no odd team over. Each round gets the byes and the reseeding that were read from its line.
 
 Only tested:
-- **The chances.** Each round's add up to one within 10⁻¹², from `chance` lines or from strengths. They, the order of the draws, and that no draw is listed twice, are compared with a plain version (src/plain.tests), on 2 to 16 teams. So are the refusals.
-- **Reading** the file and the result lines, by examples. That includes handing every line to the proved code, and finding a team whenever its name is right. The shortcuts are compared with the plain way on generated lines.
+- **The chances.** Each round's add up to one within 10⁻¹², from `chance` lines or from strengths. They, the order of the draws, and that no draw is listed twice, are compared with a plain version (src/plain.tests), on 2 to 16 teams. So are the refusals. With conferences, the chances are compared with a plain version that plays them all in one draw, and each conference's CSV rows with those of a file of its own, to the last digit.
+- **Reading** the file and the result lines, by examples. That includes handing every line to the proved code, the rules about conferences and ranks, putting teams in the order of either, and finding a team whenever its name is right. The shortcuts are compared with the plain way on generated lines.
 - **Which teams and sites share a city,** and how it's spelled. The proofs about cities take that as given.
 - **Which names match.** Generated brackets give the same chances and verdicts with every name respelled.
-- **Printing:** that each entry gets its line in turn, the order of ties, names, numbers and winners, all of the CSV's text, and that what's impossible is listed with `--all` and not without. Both reports are compared byte for byte with a plain version's after every result (src/plain_report.tests).
-- **The built program,** which test/exact.py compares with a second model, in exact fractions, on brackets of 2 to 16 teams after every result. That covers the percentages and their order, and results from a file as well as from `--follow`.
+- **Printing:** that each entry gets its line in turn, the order of ties and of sections, names, numbers and winners, who's shown as the host of an impossible matchup, all of the CSV's text, and that what's impossible is listed with `--all` and not without. Both reports are compared byte for byte with a plain version's after every result (src/plain_report.tests).
+- **The built program,** which test/exact.py compares with a second model, in exact fractions, on brackets of 2 to 16 teams and on every number and size of conferences, after every result. That covers the percentages and their order, and results from a file as well as from `--follow`.
 
-Checked on every run: each round is played by the survivors of the one before, and the last leaves one team. So are the indexes and counts that the compiler can't prove safe. Only tests show that none of those checks fails.
+Checked on every run: each round is played by the survivors of the one before, the last leaves one team, and no starting lineup has a team twice. So are the indexes and counts that the compiler can't prove safe. Only tests show that none of those checks fails.

@@ -1,9 +1,9 @@
 // Puts a file's lines together into a playoff, and checks that they agree with each other.
+import ./league { Conferences, Entrant, League, Round }
+import ./membership
 import ./names { Spellings }
 import ./outcomes { Chance, Rounds, WinChances }
 import ./pairing { Shape, Team, TeamCount, TeamSet, max_teams }
-import ./membership
-import ./league { Conferences, Entrant, League, Round }
 import ./playoff { Win }
 import ./statements { Beats, Mistake, RoundLine, TeamLine, mistake }
 
