@@ -148,9 +148,11 @@ test "a bracket may have many starts, and keeps its results as they go" (lines: 
     playoff.narrow(lineups_of(starts), starts.map(start => start.1))
 
     // Any game that has become certain is played.
-    for other in 0..16 {
-      playoff.enter(win_of(other, qualifier)) catch _ { continue }
-      sample.results.push((other, qualifier))
+    for winner in 0..16 {
+      for loser in 0..16 {
+        playoff.enter(win_of(winner, loser)) catch _ { continue }
+        sample.results.push_unique((winner, loser))
+      }
     }
   }
 
