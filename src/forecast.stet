@@ -3,10 +3,10 @@ part verdicts, proofs/forecast
 
 import masks
 import ./cities { CityMap }
+import ./league { League }
 import ./odds { GameOdds, Odds, Verdict }
 import ./outcomes { Stage }
 import ./pairing { Shape, Team, max_teams }
-import ./league { League }
 import ./playoff { Win }
 import ./pool
 import ./proofs/across

@@ -5,8 +5,8 @@ import system
 import ./bracket_file { Problem }
 import ./cities { CityMap }
 import ./forecast { Forecast }
-import ./output { Buffer }
 import ./league { League }
+import ./output { Buffer }
 import ./playoff { Win }
 import ./report { Report }
 import ./sheet { Sheet }

@@ -2,8 +2,8 @@
 import unicode
 import ./cities { CityMap }
 import ./forecast { Entry, Section }
-import ./output { Buffer, Snippet, put }
 import ./league { League }
+import ./output { Buffer, Snippet, put }
 import ./playoff { Win }
 
 // `width` is in a terminal's columns.

@@ -2,8 +2,8 @@
 // kind of entry is empty.
 import ./cities { CityMap }
 import ./forecast { Entry, Kind, Section }
-import ./output { Buffer, Snippet, longest, put }
 import ./league { League }
+import ./output { Buffer, Snippet, longest, put }
 
 const header = "kind,round,team,opponent,city,games,winner,verdict,chance"
 
