@@ -1,17 +1,19 @@
 # Notes
 
 ## Open questions about the spec
-None.
+- What should `undo` do when later results depend on the one that it names, as a final does on a semifinal? The ticket doesn't say, and a file with the results that remain would be refused. For now the `undo` is refused, and its message lists the results to take back first. The other choice is to take them all back at once, but the ticket asks for "just the one", and rule 5 says that the others hold.
 
 ## Rules that must always hold
 1. In each round, every team that's still in plays exactly once or has a bye, and no team that's out comes back.
 2. The pairings are the ones that I'd get by hand, which is what the plain version does.
 3. The chances of the ways that a round can turn out add up to one, within rounding.
 4. A matchup or a city is called certain or impossible only because of the bracket's rules and the results that I entered. A win chance never does it, not even 0% or 100%, and nor does rounding.
-5. A result that I entered holds in every outcome, and one that's refused changes nothing.
+5. A result that I entered holds in every outcome until I take that very one back. A result or an `undo` that's refused changes nothing.
 6. Respelling a name in any of the ways that match changes no chance and no verdict.
 7. Teams from different conferences never meet until both have won their conferences.
 8. A conference's own matchups, byes and champion have the chances and verdicts that a file of its own would give, to the last digit, whatever the ranks and the other conferences' chances or results.
+9. After a result is taken back, the report is just what a fresh run would print for a file with the results that remain.
+10. Entering a result or taking one back leaves the bracket as it was: its teams, their starting lines, its rounds and its win chances.
 
 ## Other rules
 - A bracket has at least two teams, its seeds have no gaps or ties, every round has a game, and the last round leaves one champion.
@@ -28,7 +30,9 @@ None.
 - A `#` inside a word starts no comment.
 - A pair of teams has one chance, wherever and whenever they meet, and at most one `chance` line, in either direction. A pair needs a chance even after one of them is out, and so does one from two conferences.
 - A result is refused until the other results make its game certain, since a mistyped name would otherwise knock out teams that never lost.
-- A result that's repeated is ignored, and `--follow` prints nothing for it. The opposite result is refused, so a wrong one is mended by editing the file and starting again.
+- A result that's repeated is ignored, and `--follow` prints nothing for it. The opposite result is refused, so a wrong one has to be taken back first, by `undo` or by editing the file.
+- An `undo` is refused if another result's game would no longer be certain without it. The message lists every such result, with the latest round first, which is an order that they can be taken back in. A later result whose game stays certain is kept.
+- An `undo` that names one team twice gets `no such result`. In the file, `undo` gets the message for any unknown first word.
 - `--follow` doesn't hold on to a result that came too early. It has to be sent again.
 - `--follow` may print several reports together if their results arrived together, but prints them all before it waits for input or reports a bad line.
 - Any mistake in the file stops the run before anything is printed, and only one is reported.
