@@ -339,6 +339,9 @@ fn enter_results(edit under_way: League, lines: [(Int, Beats)]) {
     }
   }
 
+  // The bracket is left as it was read.
+  claim under_way.has_the_rules_of(old under_way)
+
   var first_lines = Map<Win, Int>()
   for done, (line, beats) in lines {
     invariant every at in 0..done {

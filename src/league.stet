@@ -253,14 +253,18 @@ pub fn League.round_of(self, win: Win) -> Size {
   @first_of_finals() + @finals.round_of(win)
 }
 
-// Whether nothing has changed but the results, and so who may start in the finals.
+// Whether nothing has changed but the results, and so which champions may start in the finals.
+// Every other bracket is just as it was, down to each seed's starting line.
 pub spec fn League.has_the_rules_of(self, before: League) -> Bool {
   @teams == before.teams
     and @rounds == before.rounds
     and @conference_names == before.conference_names
     and @finals.has_the_rules_of(before.finals)
+    and (not @conferences.is_empty() or @finals.has_the_bracket_of(before.finals))
     and @conferences.size == before.conferences.size
-    and every at, conference in @conferences { conference.has_the_rules_of(before.conferences[at]) }
+    and every at, conference in @conferences {
+      conference.has_the_bracket_of(before.conferences[at])
+    }
 }
 
 // Whether only the rounds after this game's have changed.
@@ -320,7 +324,7 @@ pub fn League.enter_all(edit self, wins: [Win]) -> List<Refused> {
 
   claim every each in result { wins.has(each.win) and @refuses(each) }
 
-  // Nothing else is entered, no earlier result is lost, and the rules are as they were.
+  // Nothing else is entered, no earlier result is lost, and the bracket is as it was.
   claim @has_only_added(old self, wins)
   claim @has_the_rules_of(old self)
 

@@ -125,6 +125,11 @@ pub spec fn Pool.has_the_rules_of(self, before: Pool) -> Bool {
     and identical(@playoff.bracket.chances, before.playoff.bracket.chances)
 }
 
+// Whether nothing has changed but the results.
+pub spec fn Pool.has_the_bracket_of(self, before: Pool) -> Bool {
+  @members == before.members and identical(@playoff.bracket, before.playoff.bracket)
+}
+
 pub fn Pool.enter(edit self, win: Win) {
   claim if fails { identical(self, old self) }
   claim if succeeds {
@@ -133,7 +138,7 @@ pub fn Pool.enter(edit self, win: Win) {
 
   claim succeeds == (old self).can_take(win)
   claim if fails refusal { refusal == @refusal_of(win) }
-  claim @members == old @members and identical(@playoff.bracket, old @playoff.bracket)
+  claim @has_the_bracket_of(old self)
   claim every team: Team { @seed_of(team) == (old self).seed_of(team) }
   claim rules.is_within(@champions(), (old self).champions())
   claim if succeeds {
