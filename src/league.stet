@@ -7,7 +7,7 @@ part conference_rules, proofs/league
 
 import ./odds
 import ./outcomes { Rounds, Schedule, Stage, Start, WinChances }
-import ./pairing { Shape, Team }
+import ./pairing { Shape, Team, max_teams }
 import ./playoff { Bracket, Refusal, Win }
 import ./pool { Members, Pool }
 import ./rules { Draw, verdict_across, verdict_on }
@@ -349,4 +349,63 @@ pub fn League.enter_all(edit self, wins: [Win]) -> List<Refused> {
     if refused.size == waiting.size { return refused }
     waiting = refused.map(each => each.win)
   }
+}
+
+// The results so far, with the earliest round first.
+fn League.results(self) -> List<Win> {
+  claim every win: Win { result.has(win) == @has(win) }
+
+  var wins = List<Win>()
+  for winner in 0..max_teams {
+    for loser in 0..max_teams {
+      win = Win { winner: Team(winner), loser: Team(loser) }
+      if @has(win) { wins.push(win) }
+    }
+  }
+
+  wins.sorted_by(win => @round_of(win) catch _ { panic("a game that has a result is certain") })
+}
+
+// The same playoff, before any result.
+fn League.restarted(self) -> League {
+  claim result.has_the_rules_of(self) and every win: Win { not result.has(win) }
+
+  conferences = @conferences.map(each => Pool(each.members, each.playoff.bracket))
+  var bracket = @finals.playoff.bracket
+  if not conferences.is_empty() {
+    (starts, start_chances) = lineups_of_champions(conferences, @finals.members)
+    bracket = Bracket {
+      ..bracket,
+      schedule: Schedule { ..bracket.schedule, starts },
+      start_chances,
+    }
+  }
+
+  League { ..self, conferences, finals: Pool(@finals.members, bracket) }
+}
+
+// `needed_by` has the results whose games would no longer be certain, with the latest round first.
+pub type UndoRefusal = no_such_result | needed_by(List<Win>)
+
+// Takes back one result. The others are entered again from the start, as a file's would be, so that
+// nothing is left of it, even in the last digit of a chance.
+pub fn League.undo(edit self, win: Win) {
+  // An undo that's refused changes nothing. Otherwise that result goes, and no other comes or goes.
+  claim if fails { identical(self, old self) }
+  claim if succeeds {
+    every other: Win { @has(other) == (other != win and (old self).has(other)) }
+  }
+
+  claim @has_the_rules_of(old self)
+  claim (fails :no_such_result) == not (old self).has(win)
+
+  if not @has(win) { fail UndoRefusal.no_such_result }
+
+  var fresh = @restarted()
+  refused = fresh.enter_all(@results().filter(other => other != win))
+  if not refused.is_empty() {
+    fail UndoRefusal.needed_by(refused.map(each => each.win).reversed())
+  }
+
+  self = fresh
 }

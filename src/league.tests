@@ -115,3 +115,66 @@ test "two champions may play while other conferences are undecided" {
   expect league.enter(win_of(1, 6)) fails :reversed
   expect league.enter(win_of(1, 2)) fails :impossible
 }
+
+test "a result can be taken back, unless another's game would no longer be certain" {
+  var league = eight_teams(false)
+  wins = [win_of(0, 7), win_of(3, 4), win_of(3, 0), win_of(1, 6)]
+  expect league.enter_all(wins).is_empty()
+  expect league.undo(win_of(7, 0)) fails :no_such_result
+  expect league.undo(win_of(0, 7)) fails :needed_by([Win { winner: 3, loser: 0 }])
+  league.undo(win_of(1, 6))
+  expect league.undo(win_of(1, 6)) fails :no_such_result
+  league.enter(win_of(6, 1))
+  expect league.has(win_of(3, 0))
+}
+
+test "with reseeding, a result may be needed by a game that neither of its teams is in" {
+  var league = eight_teams(true)
+  wins = [win_of(0, 7), win_of(1, 6), win_of(2, 5), win_of(3, 4), win_of(1, 2)]
+  expect league.enter_all(wins).is_empty()
+  expect league.undo(win_of(0, 7)) fails :needed_by([Win { winner: 1, loser: 2 }])
+
+  // Seeds 2 and 3 meet whoever wins this one.
+  league.undo(win_of(3, 4))
+  expect league.has(win_of(1, 2))
+}
+
+fn league_with(sample: plain.Playoff) -> League {
+  var league = samples.league(sample)
+  for (winner, loser) in sample.results { league.enter(win_of(winner, loser)) }
+  league
+}
+
+// Tries to take back each result. Where that's refused, it takes back those that were named, in
+// their order, and then has to succeed. What's left is compared in every bit.
+fn expect_undone_as_if_never_entered(sample: plain.Playoff) {
+  before = league_with(sample)
+  for game in sample.results {
+    win = win_of(game.0, game.1)
+    var rest = plain.Playoff { ..sample, results: sample.results.filter(other => other != game) }
+    stranded = rest.unsettled_results()
+    rest.results.retain(other => not stranded.has(other))
+
+    var league = copy before, named = List<Win>()
+    league.undo(win) catch :needed_by(later) { named = later }
+    expect Set.of(named) == Set.of(stranded.map(((winner, loser)) => win_of(winner, loser)))
+    if not named.is_empty() {
+      expect league == before
+      for each in named + [win] { league.undo(each) }
+    }
+
+    expect league == league_with(rest)
+  }
+}
+
+test "a result that's taken back leaves no trace" (teams: FewTeams, seed: u64) {
+  expect_undone_as_if_never_entered(samples.playoff_under_way(teams, seed))
+}
+
+test "nor does one in a conference, or between champions" (seed: u64) {
+  set_time_limit(120s)
+  var rng = random.new(seed)
+  var sample = samples.any_conferences(edit rng)
+  sample.results = samples.any_history(sample, edit rng).first_items(rng.below(20))
+  expect_undone_as_if_never_entered(sample)
+}

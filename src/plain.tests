@@ -156,6 +156,22 @@ pub fn Playoff.stages_from(self, starts: [(List<Int>, F64)]) -> List<Stage> {
   stages
 }
 
+// The results that a file couldn't have, since the others don't make their games certain.
+pub fn Playoff.unsettled_results(self) -> List<(Int, Int)> {
+  var settled = self
+  loop {
+    stages = settled.stages()
+    sure = settled.results.filter(((a, b)) => {
+      stages.any(
+        stage => stage.all((drawn, _) => drawn.games.has((a, b)) or drawn.games.has((b, a)))
+      )
+    })
+
+    if sure.size == settled.results.size { return @results.filter(game => not sure.has(game)) }
+    settled.results = sure
+  }
+}
+
 // Returns none if these upsets go against a result.
 fn Playoff.chance_after(self, drawn: Draw, upsets: Int, so_far: F64) -> F64? {
   var chance = so_far
