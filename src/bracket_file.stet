@@ -72,25 +72,56 @@ fn entrants(seeded: [read TeamLine]) -> List<Entrant> {
   seeded.map(team => Entrant { name: team.name, city: team.city })
 }
 
-// Enters a line that arrives after the file was read. Returns its result, if that's news.
-pub fn enter_line(edit under_way: League, line: Int, text: [u8]) -> Win? {
+pub type News = entered(Win) | undone(Win)
+
+// Enters a line that arrives after the file was read. Returns what it changed, if anything.
+pub fn enter_line(edit under_way: League, line: Int, text: [u8]) -> News? {
   // A line that's refused or isn't news changes nothing.
   claim if fails or result is none { identical(under_way, old under_way) }
-  claim if succeeds and result is some(win) {
+  claim if succeeds and result is some(:entered(win)) {
     under_way.has(win) and under_way.has_moved_on(old under_way, win)
   }
 
-  // A result's line is refused or entered, and never passed over. If it's new, it's returned.
-  claim if succeeds and statements.parse(text) returns some(:result(beats)) {
-    win = find_teams(under_way.teams, beats)
-    under_way.has(win) and result == if (old under_way).has(win) { none } else { win }
+  claim if succeeds and result is some(:undone(win)) {
+    under_way.has_taken_back(old under_way, win)
   }
 
-  statement = try on_line(line, () => statements.parse(text))
+  // A result's line is refused or entered, and never passed over. If it's new, it's returned.
+  claim if succeeds and statements.parse(text, can_undo: true) returns some(:result(beats)) {
+    win = find_teams(under_way.teams, beats)
+    under_way.has(win) and result == if (old under_way).has(win) { none } else { News.entered(win) }
+  }
+
+  // An undo's line is refused, or else it takes back the result that it names.
+  claim if succeeds and statements.parse(text, can_undo: true) returns some(:undo(beats)) {
+    result is some(:undone(win)) and is_named_by(beats, under_way.teams, win)
+  }
+
+  statement = try on_line(line, () => statements.parse(text, can_undo: true))
+  if statement is :undo(beats) {
+    return :undone(on_line(line, () => undo(edit under_way, beats)))
+  }
+
   :result(beats) = statement else fail Problem { line, message: "expected result TEAM beats TEAM" }
   win = on_line(line, () => find_teams(under_way.teams, beats))
   if under_way.has(win) { return none }
   under_way.enter(win) catch refusal { fail Problem { line, message: refusal.reason } }
+  :entered(win)
+}
+
+fn undo(edit under_way: League, beats: Beats) -> Win {
+  win = Win {
+    winner: find_team(under_way.teams, beats.winner),
+    loser: find_team(under_way.teams, beats.loser),
+  }
+
+  under_way.undo(win) catch refusal {
+    :needed_by(later) = refusal else fail mistake("no such result")
+    teams = under_way.teams
+    games = later.map(each => "{teams[each.winner].name} beats {teams[each.loser].name}")
+    fail mistake("later results depend on that one, so first undo {games.join(", then ")}")
+  }
+
   win
 }
 
@@ -124,6 +155,7 @@ simd fn read_lines(file: [u8], edit given: GivenChances) -> Contents {
       :round(round) => contents.rounds.push((line, round))
       :chance(beats, chance) => contents.add_chance(line, beats, chance, edit given)
       :result(beats) => contents.results.push((line, beats))
+      :undo(_) => panic("a file's lines are parsed without can_undo")
     }
   }
 

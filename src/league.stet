@@ -253,6 +253,11 @@ pub fn League.round_of(self, win: Win) -> Size {
   @first_of_finals() + @finals.round_of(win)
 }
 
+// The same, for a result that has been entered.
+pub inline fn League.round_of_result(self, win: Win) -> Size {
+  @round_of(win) catch _ { panic("a game that has a result is certain") }
+}
+
 // Whether nothing has changed but the results, and so which champions may start in the finals.
 // Every other bracket is just as it was, down to each seed's starting line.
 pub spec fn League.has_the_rules_of(self, before: League) -> Bool {
@@ -363,7 +368,7 @@ fn League.results(self) -> List<Win> {
     }
   }
 
-  wins.sorted_by(win => @round_of(win) catch _ { panic("a game that has a result is certain") })
+  wins.sorted_by(win => @round_of_result(win))
 }
 
 // The same playoff, before any result.
@@ -387,16 +392,18 @@ fn League.restarted(self) -> League {
 // `needed_by` has the results whose games would no longer be certain, with the latest round first.
 pub type UndoRefusal = no_such_result | needed_by(List<Win>)
 
+// Whether this result has gone, no other has come or gone, and the bracket is as it was.
+pub spec fn League.has_taken_back(self, before: League, win: Win) -> Bool {
+  @has_the_rules_of(before)
+    and before.has(win)
+    and every other: Win { @has(other) == (other != win and before.has(other)) }
+}
+
 // Takes back one result. The others are entered again from the start, as a file's would be, so that
 // nothing is left of it, even in the last digit of a chance.
 pub fn League.undo(edit self, win: Win) {
-  // An undo that's refused changes nothing. Otherwise that result goes, and no other comes or goes.
   claim if fails { identical(self, old self) }
-  claim if succeeds {
-    every other: Win { @has(other) == (other != win and (old self).has(other)) }
-  }
-
-  claim @has_the_rules_of(old self)
+  claim if succeeds { @has_taken_back(old self, win) }
   claim (fails :no_such_result) == not (old self).has(win)
 
   if not @has(win) { fail UndoRefusal.no_such_result }

@@ -2,12 +2,11 @@
 import cli
 import io
 import system
-import ./bracket_file { Problem }
+import ./bracket_file { News, Problem }
 import ./cities { CityMap }
 import ./forecast { Forecast }
 import ./league { League }
 import ./output { Buffer }
-import ./playoff { Win }
 import ./report { Report }
 import ./sheet { Sheet }
 
@@ -18,11 +17,15 @@ import ./sheet { Sheet }
 //   round NAME [byes COUNT] [reseed] [at CITY]
 //   chance TEAM beats TEAM 64%
 //   result TEAM beats TEAM
+//
+// With --follow, standard input has result lines, and this one, which takes a result back:
+//
+//   undo TEAM beats TEAM
 data Options {
   file: cli.FileOrDash,
   all: Bool,     // also list what's impossible
   csv: Bool,     // print CSV, with chances to 12 places
-  follow: Bool,  // then read result lines from standard input, and report again after each
+  follow: Bool,  // then read result and undo lines from standard input, and report after each
 }
 
 Options is cli.Cli { file as "FILE" }
@@ -123,14 +126,18 @@ fn Printer.add_report(edit self, under_way: League) {
   }
 }
 
-fn Printer.add_update(edit self, under_way: League, win: Win) {
-  proved require @found.is_right_up_to(win, under_way, @map)
+fn Printer.add_update(edit self, under_way: League, news: News) {
+  proved require if news is :entered(win) { @found.is_right_up_to(win, under_way, @map) }
   claim if succeeds { @is_right(under_way) }
 
-  round = under_way.round_of(win) catch _ { panic("a game that has a result is certain") }
-  @found.update(under_way, @map, round + 1)
+  (win, first_round) = match news {
+    :entered(win) => (win, under_way.round_of_result(win) + 1)
+    :undone(win) => (win, 0)
+  }
+
+  @found.update(under_way, @map, first_round)
   match @format {
-    :text(_) => report.add_update_heading(edit @out, under_way, win)
+    :text(_) => report.add_update_heading(edit @out, under_way, win, is_undone: news is :undone(_))
     :csv(_) => @out.add("\n")
   }
 
@@ -160,7 +167,7 @@ fn follow(edit under_way: League, edit printer: Printer) -> u8 {
 
   var input = io.stdin(), line = 0, exit_code: u8 = 0
   loop {
-    // A line that's skipped leaves the forecast right, and a result has it brought up to date.
+    // A line that's skipped leaves the forecast right, and any other has it brought up to date.
     invariant printer.is_right(under_way)
 
     spec before = under_way
@@ -171,16 +178,18 @@ fn follow(edit under_way: League, edit printer: Printer) -> u8 {
 
     text = next else return exit_code
     line += 1
-    news = bracket_file.enter_line(edit under_way, line, text) catch problem {
+    change = bracket_file.enter_line(edit under_way, line, text) catch problem {
       printer.flush()
       exit_code = complain(invalid_input, describe("-", problem))
       continue
     }
 
-    if news is some(win) {
-      proof forecast.earlier_rounds_stay_right(printer.found, before, under_way, printer.map, win)
-      printer.add_update(under_way, win)
+    news = change else continue
+    proof if news is :entered(win) {
+      forecast.earlier_rounds_stay_right(printer.found, before, under_way, printer.map, win)
     }
+
+    printer.add_update(under_way, news)
   }
 }
 

@@ -1091,3 +1091,59 @@ test "teams from two conferences meet only after those are over, and if both may
     }
   })
 }
+
+test "--follow reports as soon as a result is taken back" with scenarios {
+  undone = both_reports + "\n=== Undone: Cats beats Bees ===\n\n" + before_any_result
+  with_tool(() => {
+    process = start_command("three --follow")
+    process.type_text("result Cats beats Bees\nresult Cats beats Bees\nundo cats beats BEES\n")
+    expect becomes_true(1s, () => process.stdout() == undone)
+    process.close_input()
+    expect process.wait_for_exit(1s) == 0
+    expect scenarios.read_file("three") == three_teams
+  })
+}
+
+test "a bad undo is reported and skipped" with scenarios {
+  (line, message) = each(
+    ("undo Bees beats Cats", "no such result"),
+    ("undo Ants beats Cats", "no such result"),
+    ("undo Cats beats Cats", "no such result"),
+    ("undo Cats beats Dogs", "there's no team called Dogs"),
+    ("undo", "expected undo TEAM beats TEAM, with quotes around a name that has spaces"),
+    ("undo Cats beats Bees # a\rb", after_a_cr),
+  )
+  with_tool(() => {
+    expect run_command("three --follow", "result Cats beats Bees\n{line}\nresult Cats beats Bees")
+      == CommandResult { ..refusal(2, message), stdout: both_reports }
+  })
+}
+
+test "an undo that later results depend on is refused, and says which to take back" with scenarios {
+  file = """
+    team 1 Ants city Austin strength 1
+    team 2 Bees city Boston strength 1
+    team 3 Cats city Camden strength 1
+    team 4 Dogs city Dallas strength 1
+    round First byes 2
+    round Second byes 1
+    round Final
+    result Bees beats Ants
+    result Dogs beats Cats
+    result Bees beats Dogs
+    """
+  message = "later results depend on that one, so first undo Bees beats Ants, then Bees beats Dogs"
+  with_tool(() => {
+    write_file("bracket", file)
+    expect run_command("bracket --follow", "undo Dogs beats Cats")
+      == CommandResult { ..refusal(1, message), stdout: run_command("bracket").stdout }
+  })
+}
+
+test "in the file, undo is an unknown word" with scenarios {
+  line = each("undo Cats beats Bees", "undo")
+  with_tool(() => {
+    expect run_command("-", input: three_teams + "result Cats beats Bees\n{line}")
+      == refusal(8, "expected conference, team, round, chance or result, not undo")
+  })
+}

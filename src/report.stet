@@ -62,8 +62,9 @@ fn longest_padded(cells: [Cell]) -> Size {
 }
 
 // Goes between one report and the next.
-pub fn add_update_heading(edit buffer: Buffer, under_way: League, win: Win) {
+pub fn add_update_heading(edit buffer: Buffer, under_way: League, win: Win, is_undone: Bool) {
   buffer.add("\n=== ")
+  if is_undone { buffer.add("Undone: ") }
   buffer.add(under_way.teams[win.winner].name)
   buffer.add(" beats ")
   buffer.add(under_way.teams[win.loser].name)

@@ -33,11 +33,13 @@ pub type Statement =
   | round(RoundLine)
   | chance(Beats, Chance)
   | result(Beats)
+  | undo(Beats)
 
 pub fn mistake(message: Str) -> Mistake { Mistake { message } }
 
-// Returns none for a line that's blank or only has a comment.
-pub fn parse(line: [u8]) -> Statement? {
+// Returns none for a line that's blank or only has a comment. Unless `can_undo`, `undo` is an
+// unknown word like any other.
+pub fn parse(line: [u8], can_undo: Bool = false) -> Statement? {
   found = split(line.utf8() else fail mistake("the line isn't UTF-8"))
   words = found.list[..found.size]
   match words {
@@ -49,6 +51,8 @@ pub fn parse(line: [u8]) -> Statement? {
     }
     ["result", winner, "beats", loser] => :result(Beats { winner, loser })
     ["conference", name] => :conference(name)
+    ["undo", winner, "beats", loser] if can_undo => :undo(Beats { winner, loser })
+    ["undo", ..] if can_undo => fail expected_form("undo TEAM beats TEAM")
     else => fail expected(words[0])
   }
 }
@@ -114,6 +118,10 @@ fn expected(keyword: Str) -> Mistake {
     return mistake("expected conference, team, round, chance or result, not {keyword}")
   }
 
+  expected_form(form)
+}
+
+fn expected_form(form: Str) -> Mistake {
   mistake("expected {form}, with quotes around a name that has spaces")
 }
 

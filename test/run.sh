@@ -42,6 +42,7 @@ expect_text err 'no such file or folder'
 
 expect_exit 0 "$PROGRAM" --help
 expect_text out usage
+expect_text out 'undo TEAM beats TEAM'
 
 # Where there's a device that's always full, lost help is reported as a lost report is.
 if [ -w /dev/full ]; then
