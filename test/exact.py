@@ -4,7 +4,8 @@
 The model plays out every history, and keeps a team's line in the bracket as a number. Brackets
 have from 2 to 16 teams, with conferences or without, and each is checked before any result and
 again after every one: the CSV's entries and their order, and the labels that the other report gives
-them. Results have to give the same table from the file as from --follow.
+them. Results have to give the same table from the file as from --follow, and so do those that
+remain after an undo.
 """
 import csv
 import io
@@ -224,6 +225,37 @@ def check(bracket, results):
             assert a[:2] != b[:2] or rank(a, bracket[0]) < rank(b, bracket[0]), (a, b, context)
 
 
+def check_undo(bracket, history, rng):
+    """Enters and takes back results at random, starting with some in the file. A line has to be
+    taken just when a file with the results that it would leave is, and give that file's report."""
+    flags = rng.choice([[], ["--csv"]]) + rng.choice([[], ["--all"]])
+
+    def run(results, *more, feed=""):
+        lines = [f"result T{winner} beats T{loser}" for winner, loser in results]
+        with open("night", "w") as file:
+            file.write("\n".join([file_text(bracket), *rng.sample(lines, len(lines))]))
+        command = [os.environ["PROGRAM"], "night", *flags, *more]
+        return subprocess.run(command, input=feed, capture_output=True, text=True)
+
+    start = results = history[: rng.randint(0, len(history))]
+    feed, expected, bad_lines = "", run(start).stdout, []
+    for line in range(1, 31):
+        game = rng.choice(history)
+        game = game[::-1] if rng.random() < 0.1 else game
+        is_undo, names = game in results, f"T{game[0]} beats T{game[1]}"
+        feed += f"{'undo' if is_undo else 'result'} {names}\n"
+        after = [other for other in results if other != game] if is_undo else results + [game]
+        fresh = run(after)
+        if fresh.returncode == 1:
+            bad_lines.append(line)
+            continue
+        heading = "" if "--csv" in flags else f"=== {'Undone: ' * is_undo}{names} ===\n\n"
+        results, expected = after, f"{expected}\n{heading}{fresh.stdout}"
+    night, context = run(start, "--follow", feed=feed), (file_text(bracket), start, feed, flags)
+    assert night.stdout == expected and night.returncode == bool(bad_lines), context
+    assert [int(error.split(":")[2]) for error in night.stderr.splitlines()] == bad_lines, context
+
+
 rng = random.Random(1)
 brackets = [any_bracket(teams, rng) for teams in [*range(2, 17), *list(range(4, 13)) * 4]]
 brackets += [any_bracket(16, rng, [False, second, True, False]) for second in (False, True)]
@@ -242,3 +274,10 @@ for count in range(2, 9):
     for size in range(2, 16 // count + 1):
         each = any_conferences(count, size, rng, is_ranked=(count + size) % 3 != 1)
         check(each, any_history(each, rng))
+
+# A night of mistakes, in those brackets and in every number and size of conferences.
+for count in range(2, 9):
+    for size in range(2, 16 // count + 1):
+        brackets += [any_conferences(count, size, rng, is_ranked) for is_ranked in (False, True)]
+for each in brackets:
+    check_undo(each, any_history(each, rng), rng)
