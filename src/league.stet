@@ -362,7 +362,15 @@ fn League.results(self) -> List<Win> {
 
   var wins = List<Win>()
   for winner in 0..max_teams {
+    invariant every each: Win { wins.has(each) == (@has(each) and each.winner < winner) }
+
     for loser in 0..max_teams {
+      invariant every each: Win {
+        wins.has(each)
+          == (@has(each)
+            and (each.winner < winner or (each.winner == winner and each.loser < loser)))
+      }
+
       win = Win { winner: Team(winner), loser: Team(loser) }
       if @has(win) { wins.push(win) }
     }
@@ -399,6 +407,14 @@ pub spec fn League.has_taken_back(self, before: League, win: Win) -> Bool {
     and every other: Win { @has(other) == (other != win and before.has(other)) }
 }
 
+spec fn League.is_stuck_without(self, whole: League, win: Win, later: [Win]) -> Bool {
+  @has_the_rules_of(whole)
+    and (every other: Win {
+      @has(other) == (whole.has(other) and other != win and not later.has(other))
+    })
+    and every each in later { not @can_take(each) }
+}
+
 // Takes back one result. The others are entered again from the start, as a file's would be, so that
 // nothing is left of it, even in the last digit of a chance.
 pub fn League.undo(edit self, win: Win) {
@@ -406,12 +422,28 @@ pub fn League.undo(edit self, win: Win) {
   claim if succeeds { @has_taken_back(old self, win) }
   claim (fails :no_such_result) == not (old self).has(win)
 
+  // A result that was entered is only kept for the sake of others. The same bracket, with all the
+  // results but this one and those, can't take any of them.
+  claim if fails :needed_by(later) {
+    not later.is_empty()
+      and (every each in later { each != win and @has(each) })
+      and any rest: League { rest.is_stuck_without(self, win, later) }
+  }
+
   if not @has(win) { fail UndoRefusal.no_such_result }
 
   var fresh = @restarted()
-  refused = fresh.enter_all(@results().filter(other => other != win))
+  others = @results().filter(other => other != win)
+  refused = fresh.enter_all(others)
   if not refused.is_empty() {
-    fail UndoRefusal.needed_by(refused.map(each => each.win).reversed())
+    later = refused.map(each => each.win).reversed()
+    prove every each in refused { later.has(each.win) }
+    prove every other in later {
+      any each in refused { each.win == other }
+    }
+
+    prove fresh.is_stuck_without(self, win, later)
+    fail UndoRefusal.needed_by(later)
   }
 
   self = fresh
