@@ -362,8 +362,6 @@ fn League.results(self) -> List<Win> {
 
   var wins = List<Win>()
   for winner in 0..max_teams {
-    invariant every each: Win { wins.has(each) == (@has(each) and each.winner < winner) }
-
     for loser in 0..max_teams {
       invariant every each: Win {
         wins.has(each)

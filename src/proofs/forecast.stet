@@ -86,8 +86,6 @@ proof fn the_cities_are_told(draft: Draft, games: GameOdds, stages: [Stage], map
 
   prove every city in 0..256, count in 1..256 {
     topic.verdict(city, count) == :impossible or topic.mentions(draft.findings(), city, count)
-  } by {
-    if city < map.home_count { prove draft.has_city(games, city, 256) }
   }
 }
 

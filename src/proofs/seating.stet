@@ -106,7 +106,6 @@ pub proof fn every_draw_has_a_start(schedule: Schedule, results: Results, round:
     every_draw_has_a_start(schedule, results, round - 1)
     every_draw_is_seated(schedule, results, round - 1)
     spec (shape, next) = (shape_of(schedule, round - 1), shape_of(schedule, round))
-    prove next.entrants() == shape.survivors()
     prove every draw in possible_draws(schedule, results, round - 1), ending in 0..256 {
       every team in draw_after(shape, draw, ending, next) { draw.has(team) }
     } by {
