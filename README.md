@@ -25,13 +25,17 @@ To update the odds, add `result` lines to the file and run it again, or send the
 
     echo 'result Pilots beats Nomads' | tmp/odds examples/six.txt --follow
 
+With `--follow`, the line `undo TEAM beats TEAM` takes back that result, so that either team may be given the win. It needn't be the latest, and may have come from the file, which isn't changed. Names, quotes and comments work as on a `result` line. A new report follows, headed `=== Undone: Pilots beats Nomads ===` in text, and it's just what a file with the remaining results would give.
+
+An `undo` is a bad line if that result isn't among those entered, and the message is `no such result`. It's also one if a later result's game would no longer be certain without it, as a final wouldn't be without its semifinals. The message then lists the results to take back first, in order. In the file, `undo` is a mistake.
+
 | Option | What it does |
 |-|-|
-| `--follow` | Goes on to read `result` lines from standard input, and prints a new report after each. A bad line is reported and skipped. The file isn't changed. |
+| `--follow` | Goes on to read `result` and `undo` lines from standard input, and prints a new report after each. A bad line is reported and skipped. The file isn't changed. |
 | `--all` | Also lists what's impossible. |
 | `--csv` | Prints `kind,round,team,opponent,city,games,winner,verdict,chance`, where the kind is `matchup`, `bye`, `city`, `conference_champion` or `champion`. A file with conferences gets a last column, `conference`, which is empty for a city or a matchup across conferences. |
 
-A file of `-` means standard input. The exit code is 1 for a mistake in the bracket or in any result, 2 for a wrong option or unreadable input, and 3 if output was lost.
+A file of `-` means standard input. The exit code is 1 for a mistake in the bracket or in any result or `undo`, 2 for a wrong option or unreadable input, and 3 if output was lost.
 
 ## The bracket file
 Put quotes around a name that has spaces, even no-break ones. A word that begins with `#` starts a comment. A line is refused if its comment has more text after a CR or another line break (U+2028, U+2029, U+0085, a vertical tab or a form feed), since an editor may show that as another line. The order of the rounds counts, and so does that of the conferences. Other lines may be in any order.
@@ -61,7 +65,7 @@ A rank is a place in the whole league's standings, from 1, the best, to 999. Ran
 In the report a team reads `(East 1) Comets`, a city's games add up across conferences, and each conference has a section such as `East champion`. One conference's results may run rounds ahead of another's.
 
 ## How it works
-A round's teams are the sixteen bytes of one vector. For each way that its games can go, one shuffle squeezes out the losers, a bitonic sorting network reseeds the rest, and a fixed shuffle seats them for the next round (src/rows.stet and src/pairing.stet). Outcomes that reach the same draw are merged (src/outcomes.stet), and then added up (src/odds.stet). A result only changes the rounds after its own, so only those are listed again.
+A round's teams are the sixteen bytes of one vector. For each way that its games can go, one shuffle squeezes out the losers, a bitonic sorting network reseeds the rest, and a fixed shuffle seats them for the next round (src/rows.stet and src/pairing.stet). Outcomes that reach the same draw are merged (src/outcomes.stet), and then added up (src/odds.stet). A result only changes the rounds after its own, so only those are listed again. An `undo` starts from the bracket with no results, and enters the others as it would a file's.
 
 Most of the work is in the last three rounds, which have code of their own while they have no byes or results. The sixteen endings of a quarterfinal are squeezed, sorted and paired at once, one in each lane (src/quarterfinals.stet). The semifinals and the final leave too few teams to need a vector.
 
@@ -73,12 +77,14 @@ To time it on 2,000 playoffs, each followed to its champion:
     time PROGRAM=$PWD/tmp/odds sh tmp/load/run.sh > /dev/null
 
 ## What's proved, and what's tested
-The proofs start from a bracket that has been read and from result lines that have been split into words. They end at the entries that are handed over for printing. They're stated in terms of src/rules.stet, which says in plain steps how a round is played by hand, and takes no account of chances. To check what they mean, read that file, src/verdicts.stet, src/conference_rules.stet and the claims in src/playoff.stet and src/league.stet. A *bracket* here is a file with no conferences, one conference, or the champions' rounds, where ranks stand for seeds.
+The proofs start from a bracket that has been read and from `result` and `undo` lines that have been split into words. They end at the entries that are handed over for printing. They're stated in terms of src/rules.stet, which says in plain steps how a round is played by hand, and takes no account of chances. To check what they mean, read that file, src/verdicts.stet, src/conference_rules.stet and the claims in src/playoff.stet and src/league.stet. A *bracket* here is a file with no conferences, one conference, or the champions' rounds, where ranks stand for seeds.
 
 Proved, for every bracket and any results, in any run that doesn't crash:
 - **Draws.** Each round lists every draw that the rules and the results allow, whatever its chance, and no other. That holds for the general code and for the quarterfinals', the semifinals' and the final's own, and again after each result. A round always has a draw, and a full set of seats for each chance.
 - **Seats.** Every team starts with one seat, in its conference if it has one. After that, each team that hasn't lost has exactly one, as a bye or in a game, and nobody else has any. The better seed is the host.
 - **Results.** A result is taken just when its game is in every draw of some round and doesn't have the opposite result. Otherwise it's refused for the right reason, and changes nothing. One that's taken replaces no other. Its winner is in every draw of the next round, and its loser is in no later draw. Of several results that are entered together, each is either taken or handed back as refused, with the right reason. Each result that the reading code hands over is entered for the teams that it names, or else its line or its file is refused.
+- **Undo.** An `undo` line that isn't refused takes back the result that it names, and no other result comes or goes. One that's refused changes nothing. Once its teams are found, there's no such result just when that result isn't among those entered. Otherwise it's only refused for the sake of other entered results, none of which the bracket can take with just the rest.
+- **The bracket stays as it was** when results are entered, from the file or with `--follow`, and when one is taken back. That covers the teams, each seed's starting line, the rounds and the win chances. Only the champions' starting lineups change, as described under Conferences below.
 - **Verdicts.** A matchup, a bye, a champion or a city's number of games is certain just when it's in every draw of its round, and impossible just when it's in none. While conferences play apart, a city's games are counted over every way to take one draw from each.
 - **What's listed.** Every report, including those of `--follow`, has each round's sections and each conference's champions, and each entry in them has that verdict. Whatever they leave out is impossible, apart from the smaller numbers of games for a city that's certain of more. The label that's made for an entry reads `certain` or `impossible` just when that's its verdict, however its chance rounds.
 - **Conferences.** No matchup across conferences is possible in their own rounds. In the later ones, two teams can meet only if each may have won a different conference. Those rounds start with just the lineups that have a possible champion of each conference, in order.
@@ -88,7 +94,8 @@ Proved, for every bracket and any results, in any run that doesn't crash:
 
 Only tested:
 - **The chances.** Each round's add up to one within 10⁻¹², from `chance` lines or from strengths. They, the order of the draws, and that no draw is listed twice, are compared with a plain version (src/plain.tests), on 2 to 16 teams. So are the refusals. With conferences, the chances are compared with a plain version that plays them all in one draw, and each conference's CSV rows with those of a file of its own, to the last digit.
-- **Reading** the file and the result lines, by examples. That includes handing every line to the proved code, the rules about conferences and ranks, putting teams in the order of either, and finding a team whenever its name is right. The shortcuts are compared with the plain way on generated lines.
+- **That the report after an `undo` is a fresh run's,** byte for byte, and that the `undo` is refused just when that run would be. The built program is compared with fresh runs on random nights of results and undos. The results that a refusal lists are compared with the plain version's, and taken back in that order.
+- **Reading** the file and the `result` and `undo` lines, by examples. That includes handing every line to the proved code, the rules about conferences and ranks, putting teams in the order of either, and finding a team whenever its name is right. The shortcuts are compared with the plain way on generated lines.
 - **Which teams and sites share a city,** and how it's spelled. The proofs about cities take that as given.
 - **Which names match.** Generated brackets give the same chances and verdicts with every name respelled.
 - **Printing:** that each entry gets its line in turn, the order of ties and of sections, names, numbers and winners, who's shown as the host of an impossible matchup, all of the CSV's text, and that what's impossible is listed with `--all` and not without. Both reports are compared byte for byte with a plain version's after every result (src/plain_report.tests).
