@@ -77,28 +77,35 @@ To time it on 2,000 playoffs, each followed to its champion:
     time PROGRAM=$PWD/tmp/odds sh tmp/load/run.sh > /dev/null
 
 ## What's proved, and what's tested
-The proofs start from a bracket that has been read and from `result` and `undo` lines that have been split into words. They end at the entries that are handed over for printing. They're stated in terms of src/rules.stet, which says in plain steps how a round is played by hand, and takes no account of chances. To check what they mean, read that file, src/verdicts.stet, src/conference_rules.stet and the claims in src/playoff.stet and src/league.stet. A *bracket* here is a file with no conferences, one conference, or the champions' rounds, where ranks stand for seeds.
+The proofs cover who may meet whom, and what's called certain or impossible. **The chances are only tested, and so are reading the input and printing the report.**
 
-Proved, for every bracket and any results, in any run that doesn't crash:
-- **Draws.** Each round lists every draw that the rules and the results allow, whatever its chance, and no other. That holds for the general code and for the quarterfinals', the semifinals' and the final's own, and again after each result. A round always has a draw, and a full set of seats for each chance.
-- **Seats.** Every team starts with one seat, in its conference if it has one. After that, each team that hasn't lost has exactly one, as a bye or in a game, and nobody else has any. The better seed is the host.
-- **Results.** A result is taken just when its game is in every draw of some round and doesn't have the opposite result. Otherwise it's refused for the right reason, and changes nothing. One that's taken replaces no other. Its winner is in every draw of the next round, and its loser is in no later draw. Of several results that are entered together, each is either taken or handed back as refused, with the right reason. Each result that the reading code hands over is entered for the teams that it names, or else its line or its file is refused.
-- **Undo.** An `undo` line that isn't refused takes back the result that it names, and no other result comes or goes. One that's refused changes nothing. Once its teams are found, there's no such result just when that result isn't among those entered. Otherwise it's only refused for the sake of other entered results, none of which the bracket can take with just the rest.
-- **The bracket stays as it was** when results are entered, from the file or with `--follow`, and when one is taken back. That covers the teams, each seed's starting line, the rounds and the win chances. Only the champions' starting lineups change, as described under Conferences below.
-- **Verdicts.** A matchup, a bye, a champion or a city's number of games is certain just when it's in every draw of its round, and impossible just when it's in none. While conferences play apart, a city's games are counted over every way to take one draw from each.
-- **What's listed.** Every report, including those of `--follow`, has each round's sections and each conference's champions, and each entry in them has that verdict. Whatever they leave out is impossible, apart from the smaller numbers of games for a city that's certain of more. The label that's made for an entry reads `certain` or `impossible` just when that's its verdict, however its chance rounds.
-- **Conferences.** No matchup across conferences is possible in their own rounds. In the later ones, two teams can meet only if each may have won a different conference. Those rounds start with just the lineups that have a possible champion of each conference, in order.
-- **A conference's own verdicts,** for its matchups, byes and champion, are those of its bracket by itself. No result changes a conference unless it's between two of its teams.
-- **Order.** In each section, what's certain is first and what's impossible is last. Otherwise no entry has a greater chance than the one before it.
-- **Rounds.** A round's byes pass their check just when they leave at least one game and no odd team over. Each round gets the byes and the reseeding that were read from its line.
+A *draw* is one way that a round's games and byes can be set. A *bracket* is a file with no conferences, one conference, or the champions' rounds, where ranks stand for seeds. A *verdict* is certain, possible or impossible.
+
+Proved, for every bracket that has been read and any results, in any run that doesn't crash:
+- **Draws.** Each round has every draw that the rules and the results allow, whatever its chance, and no other. It always has at least one.
+- **Everyone plays once.** In each round of a bracket, each team that's still in has exactly one game or bye, and nobody else has any. The better seed is the host.
+- **Byes.** A round's number of byes is accepted just when it leaves at least one game and no odd team over.
+- **Results.** A bracket takes a result just when its game is in every draw of some round and doesn't have the opposite result. It replaces no other result. The winner is in every draw of the next round, and the loser is in no later draw.
+- **No result is skipped silently.** Each `result` line that's read is entered for the teams that it names, or else the line or its file is refused.
+- **Undo.** An `undo` line that isn't refused takes back the result that it names, and no other result comes or goes. A bracket only refuses an undo if that result wasn't entered, or if other results depend on it.
+- **A line that `--follow` refuses changes nothing.**
+- **The bracket stays as it was** when results are entered, from the file or with `--follow`, and when one is taken back. That covers the teams, each seed's starting line, the rounds and the win chances. With conferences, all that changes is who may reach the champions' rounds.
+- **Verdicts.** A matchup, a bye, a champion or a city's number of games is certain just when it's in every draw of its round, and impossible just when it's in none. A city's games are added up across conferences.
+- **What's listed.** Every report, including those of `--follow`, covers each round and each champion, with those verdicts. Whatever it leaves out is impossible, apart from the smaller numbers of games for a city that's certain of more. In text, a label reads `certain` or `impossible` just when that's the verdict, however the chance rounds.
+- **Order.** In each section, what's certain is first and what's impossible is last. In between, the likeliest is first.
+- **Conferences.** Teams from different conferences can only meet in the champions' rounds, and only if each may have won its own. Those rounds start with every combination of possible champions, in the order of the conferences, and with no other.
+- **A conference's own verdicts,** for its matchups, byes and champion, are those of its bracket by itself. Only results between its own teams affect them.
+
+To check what these mean, read src/rules.stet, which says in plain steps how a round is played by hand. Then read src/verdicts.stet, src/conference_rules.stet and the claims in src/playoff.stet, src/league.stet and src/bracket_file.stet.
 
 Only tested:
-- **The chances.** Each round's add up to one within 10⁻¹², from `chance` lines or from strengths. They, the order of the draws, and that no draw is listed twice, are compared with a plain version (src/plain.tests), on 2 to 16 teams. So are the refusals. With conferences, the chances are compared with a plain version that plays them all in one draw, and each conference's CSV rows with those of a file of its own, to the last digit.
+- **The chances.** Each round's add up to one within 10⁻¹², from `chance` lines or from strengths. A plain version (src/plain.tests) has to give the same draws, once each and in the same order, and the same chances and refusals, on 2 to 16 teams. With conferences, the chances are compared with a plain version that plays them all in one draw, and each conference's CSV rows with those of a file of its own, to the last digit.
 - **That the report after an `undo` is a fresh run's,** byte for byte, and that the `undo` is refused just when that run would be. The built program is compared with fresh runs on random nights of results and undos. The results that a refusal lists are compared with the plain version's, and taken back in that order.
-- **Reading** the file and the `result` and `undo` lines, by examples. That includes handing every line to the proved code, the rules about conferences and ranks, putting teams in the order of either, and finding a team whenever its name is right. The shortcuts are compared with the plain way on generated lines.
-- **Which teams and sites share a city,** and how it's spelled. The proofs about cities take that as given.
+- **That the bracket is the one that the file describes.** That includes each round's byes and reseeding, the seeds, the conferences and the ranks. It's tested by examples, and the shortcuts for reading are compared with the plain way on generated lines.
+- **Passing `result` and `undo` lines to the bracket:** that every line is read, that a good one is never refused, that a bad one gets the right message, and that a `result` line adds or drops no other result.
+- **Where games are played:** each team's city, each round's site, which of them are the same city, and how it's spelled. The proofs about cities take those as given.
 - **Which names match.** Generated brackets give the same chances and verdicts with every name respelled.
 - **Printing:** that each entry gets its line in turn, the order of ties and of sections, names, numbers and winners, who's shown as the host of an impossible matchup, all of the CSV's text, and that what's impossible is listed with `--all` and not without. Both reports are compared byte for byte with a plain version's after every result (src/plain_report.tests).
 - **The built program,** which test/exact.py compares with a second model, in exact fractions, on brackets of 2 to 16 teams and on every number and size of conferences, after every result. That covers the percentages and their order, and results from a file as well as from `--follow`.
 
-Checked on every run: each round is played by the survivors of the one before, the last leaves one team, and no starting lineup has a team twice. So are the indexes and counts that the compiler can't prove safe. Only tests show that none of those checks fails.
+Checked on every run: each round is played by the survivors of the one before, the last leaves one team, and no bracket starts with a team twice. So are the indexes and counts that the compiler can't prove safe. Only tests show that none of those checks fails.
