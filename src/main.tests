@@ -1576,3 +1576,26 @@ test "a file can't take back its own result" with scenarios {
   stderr = "odds: bracket:8: expected conference, team, round, chance or result, not undo\n"
   expect_run(file, "--follow", CommandResult { exit_code: 1, stderr })
 }
+
+// The playoff in README.md.
+const six_teams = """
+  team 1 Comets  city Chicago    strength 3
+  team 2 Herons  city Houston    strength 2
+  team 3 Nomads  city "New York" strength 2
+  team 4 Yetis   city "New York" strength 1.5
+  team 5 Otters  city Omaha      strength 1
+  team 6 Pilots  city Portland   strength 1
+
+  round "Wild Card" byes 2
+  round Semifinals  reseed
+  round Final       at "Las Vegas"
+
+  chance Nomads beats Pilots 60%  # This overrides their strengths.
+
+  """
+
+test "a round whose name would be cut short at # and a digit is refused" with scenarios {
+  input = six_teams.replace("Semifinals ", "Round #2")
+  message = "a # and a digit would start a comment, so put quotes around a name that has them"
+  with_tool(() => { expect run_command("-", input) == refusal(9, message) })
+}
