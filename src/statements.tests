@@ -145,6 +145,54 @@ test "a round's line that says reseed is reseeded or refused, unless that's its 
   }
 }
 
+// A name such as `Round #2`, `#10` or `Game#3`.
+fn any_numbered_name() -> Text {
+  words = List.filled_by(1 + Sim.below(3), _ => {
+    sim.one_of(["", "", "Game"]) + sim.one_of(["", "#"]) + "{Sim.below(12)}"
+  })
+
+  words.join(sim.one_of([" ", "\u{a0}"]))
+}
+
+test "a round with numbers in its names is read whole, or else asks for quotes" (
+  byes: u8,
+  is_reseeded: Bool,
+  seed: u64,
+) {
+  var rng = random.new(seed)
+  for _ in 0..20 {
+    (name, site) = (any_numbered_name(), any_numbered_name())
+    meant = RoundLine { name, byes: byes % 15, is_reseeded, site }
+    (a, b) = (sim.one_of(["", "\""]), sim.one_of(["", "\""]))
+    var options: List<Text> = [
+      "byes {meant.byes}",
+      "at {b}{site}{b}",
+      if is_reseeded { "reseed" } else { "" },
+    ]
+    rng.shuffle(edit options)
+    line = "round {a}{name}{a} {options.join(" ")}"
+    found = parse(line) catch e {
+      expect e.message.contains("quotes") and (a.is_empty() or b.is_empty())
+      continue
+    }
+
+    expect found == :round(meant)
+  }
+}
+
+test "a comment changes nothing, unless it's a round's and begins with # and a digit" {
+  line =
+    each("round R ", "round \"R\"", "team 1 A city B ", "conference E ", "result A beats B ", "")
+  for char in "0123456789/: #a²٢２".chars {
+    commented = "{line}#{char} games"
+    if line.starts_with("round") and char is '0'..='9' {
+      expect message(commented).contains("put quotes around")
+    } else {
+      expect parse(commented) == parse(line)
+    }
+  }
+}
+
 test "a missing name is what's reported, whatever follows it" {
   name = each("reseed", "\"reseed\"", "RESEED", "\" Re\u{ad}seed\u{200b}\"", "re\u{17f}eed")
   options = each("", "reseed", "byes 2", "at Denver", "Semis")
