@@ -45,6 +45,11 @@ pub fn parse(line: [u8], can_undo: Bool = false) -> Statement? {
   match words {
     [] => none
     ["team", seed, name, "city", city, ..] => :team(parse_team(seed, name, city, words[5..]))
+    ["round", ..] if may_be_a_number(found.comment) => {
+      fail mistake(
+        "a # and a digit would start a comment, so put quotes around a name that has them"
+      )
+    }
     ["round", name, ..] => :round(parse_round(name, words[2..]))
     ["chance", winner, "beats", loser, chance] => {
       :chance(Beats { winner, loser }, parse_chance(chance))
@@ -56,6 +61,9 @@ pub fn parse(line: [u8], can_undo: Bool = false) -> Statement? {
     else => fail expected(words[0])
   }
 }
+
+// A round's options follow its name, so in `round Round #2 reseed` the comment would hide them.
+fn may_be_a_number(comment: Str) -> Bool { comment.get(1) is some(byte) and byte.is_digit() }
 
 const window_size = 64
 
@@ -128,7 +136,8 @@ fn expected_form(form: Str) -> Mistake {
 // No statement has more than eleven words, so a twelfth is enough to show that a line has too many.
 const kept_words = 12
 
-data Words { list: [Str; kept_words] = [""; kept_words], size: Size = 0 }
+// `comment` begins with its #, or is empty.
+data Words { list: [Str; kept_words] = [""; kept_words], size: Size = 0, comment: Str = "" }
 
 inline fn Words.add(edit self, word: Str) {
   from word
@@ -167,6 +176,7 @@ inline fn split(line: Str) -> Words {
     (_, rest) = unicode.split_prefix_where(line[at..], char => is_gap(char) or char == form_feed)
     if rest.is_empty() or rest.starts_with("#") {
       check_comment(rest)
+      words.comment = rest
       break
     }
 
