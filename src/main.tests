@@ -1465,6 +1465,7 @@ test "a conference's result is taken back while another's runs ahead" with scena
     matchup,Wild Card,Yetis,Pilots,New York,,Yetis,certain,1.000000000000,West
     bye,Wild Card,Comets,,,,,certain,1.000000000000,East
     bye,Wild Card,Herons,,,,,certain,1.000000000000,West
+    city,Wild Card,,,New York,1,,certain,1.000000000000,
     city,Wild Card,,,New York,2,,certain,1.000000000000,
     matchup,Conference Finals,Comets,Otters,Chicago,,,certain,1.000000000000,East
     matchup,Conference Finals,Herons,Yetis,Houston,,Yetis,certain,1.000000000000,West
@@ -1486,6 +1487,7 @@ test "a conference's result is taken back while another's runs ahead" with scena
     matchup,Wild Card,Yetis,Pilots,New York,,Yetis,certain,1.000000000000,West
     bye,Wild Card,Comets,,,,,certain,1.000000000000,East
     bye,Wild Card,Herons,,,,,certain,1.000000000000,West
+    city,Wild Card,,,New York,1,,certain,1.000000000000,
     city,Wild Card,,,New York,2,,certain,1.000000000000,
     matchup,Conference Finals,Herons,Yetis,Houston,,Yetis,certain,1.000000000000,West
     matchup,Conference Finals,Comets,Nomads,Chicago,,,possible,0.500000000000,East
@@ -1598,4 +1600,121 @@ test "a round whose name would be cut short at # and a digit is refused" with sc
   input = six_teams.replace("Semifinals ", "Round #2")
   message = "a # and a digit would start a comment, so put quotes around a name that has them"
   with_tool(() => { expect run_command("-", input) == refusal(9, message) })
+}
+
+test "in CSV, a city or a site that's certain of several games has a row for each" with scenarios {
+  file = """
+    team 1 A city Boston strength 1
+    team 2 B city "New York" strength 1
+    team 3 C city "New York" strength 1
+    team 4 D city "New York" strength 1
+    team 5 E city Omaha strength 1
+    team 6 F city Omaha strength 1
+    team 7 G city Omaha strength 1
+    team 8 H city Omaha strength 1
+    round Quarterfinals
+    round Semifinals reseed at "Las Vegas"
+    round Final
+    result A beats H
+    result B beats G
+    result C beats F
+
+    """
+  stdout = """
+    kind,round,team,opponent,city,games,winner,verdict,chance
+    matchup,Quarterfinals,A,H,Boston,,A,certain,1.000000000000
+    matchup,Quarterfinals,B,G,New York,,B,certain,1.000000000000
+    matchup,Quarterfinals,C,F,New York,,C,certain,1.000000000000
+    matchup,Quarterfinals,D,E,New York,,,certain,1.000000000000
+    city,Quarterfinals,,,Boston,1,,certain,1.000000000000
+    city,Quarterfinals,,,New York,1,,certain,1.000000000000
+    city,Quarterfinals,,,New York,2,,certain,1.000000000000
+    city,Quarterfinals,,,New York,3,,certain,1.000000000000
+    matchup,Semifinals,B,C,Las Vegas,,,certain,1.000000000000
+    matchup,Semifinals,A,D,Las Vegas,,,possible,0.500000000000
+    matchup,Semifinals,A,E,Las Vegas,,,possible,0.500000000000
+    city,Semifinals,,,Las Vegas,1,,certain,1.000000000000
+    city,Semifinals,,,Las Vegas,2,,certain,1.000000000000
+    matchup,Final,A,B,Boston,,,possible,0.250000000000
+    matchup,Final,A,C,Boston,,,possible,0.250000000000
+    matchup,Final,B,D,New York,,,possible,0.125000000000
+    matchup,Final,B,E,New York,,,possible,0.125000000000
+    matchup,Final,C,D,New York,,,possible,0.125000000000
+    matchup,Final,C,E,New York,,,possible,0.125000000000
+    city,Final,,,Boston,1,,possible,0.500000000000
+    city,Final,,,New York,1,,possible,0.500000000000
+    champion,,A,,,,,possible,0.250000000000
+    champion,,B,,,,,possible,0.250000000000
+    champion,,C,,,,,possible,0.250000000000
+    champion,,D,,,,,possible,0.125000000000
+    champion,,E,,,,,possible,0.125000000000
+
+    """
+  expect_run(file, "--csv", CommandResult { stdout })
+}
+
+test "so it has with --all" with scenarios {
+  file = """
+    team 1 A city Boston strength 1
+    team 2 B city Boston strength 1
+    team 3 C city Omaha strength 1
+    team 4 D city Omaha strength 1
+    team 5 E city Omaha strength 1
+    round Play-in byes 3
+    round Semifinals reseed
+    round Final
+
+    """
+  stdout = """
+    kind,round,team,opponent,city,games,winner,verdict,chance
+    matchup,Play-in,D,E,Omaha,,,certain,1.000000000000
+    matchup,Play-in,A,B,Boston,,,impossible,0.000000000000
+    matchup,Play-in,A,C,Boston,,,impossible,0.000000000000
+    matchup,Play-in,A,D,Boston,,,impossible,0.000000000000
+    matchup,Play-in,A,E,Boston,,,impossible,0.000000000000
+    matchup,Play-in,B,C,Boston,,,impossible,0.000000000000
+    matchup,Play-in,B,D,Boston,,,impossible,0.000000000000
+    matchup,Play-in,B,E,Boston,,,impossible,0.000000000000
+    matchup,Play-in,C,D,Omaha,,,impossible,0.000000000000
+    matchup,Play-in,C,E,Omaha,,,impossible,0.000000000000
+    bye,Play-in,A,,,,,certain,1.000000000000
+    bye,Play-in,B,,,,,certain,1.000000000000
+    bye,Play-in,C,,,,,certain,1.000000000000
+    bye,Play-in,D,,,,,impossible,0.000000000000
+    bye,Play-in,E,,,,,impossible,0.000000000000
+    city,Play-in,,,Omaha,1,,certain,1.000000000000
+    city,Play-in,,,Boston,1,,impossible,0.000000000000
+    matchup,Semifinals,B,C,Boston,,,certain,1.000000000000
+    matchup,Semifinals,A,D,Boston,,,possible,0.500000000000
+    matchup,Semifinals,A,E,Boston,,,possible,0.500000000000
+    matchup,Semifinals,A,B,Boston,,,impossible,0.000000000000
+    matchup,Semifinals,A,C,Boston,,,impossible,0.000000000000
+    matchup,Semifinals,B,D,Boston,,,impossible,0.000000000000
+    matchup,Semifinals,B,E,Boston,,,impossible,0.000000000000
+    matchup,Semifinals,C,D,Omaha,,,impossible,0.000000000000
+    matchup,Semifinals,C,E,Omaha,,,impossible,0.000000000000
+    matchup,Semifinals,D,E,Omaha,,,impossible,0.000000000000
+    city,Semifinals,,,Boston,1,,certain,1.000000000000
+    city,Semifinals,,,Boston,2,,certain,1.000000000000
+    city,Semifinals,,,Omaha,1,,impossible,0.000000000000
+    matchup,Final,A,B,Boston,,,possible,0.250000000000
+    matchup,Final,A,C,Boston,,,possible,0.250000000000
+    matchup,Final,B,D,Boston,,,possible,0.125000000000
+    matchup,Final,B,E,Boston,,,possible,0.125000000000
+    matchup,Final,C,D,Omaha,,,possible,0.125000000000
+    matchup,Final,C,E,Omaha,,,possible,0.125000000000
+    matchup,Final,A,D,Boston,,,impossible,0.000000000000
+    matchup,Final,A,E,Boston,,,impossible,0.000000000000
+    matchup,Final,B,C,Boston,,,impossible,0.000000000000
+    matchup,Final,D,E,Omaha,,,impossible,0.000000000000
+    city,Final,,,Boston,1,,possible,0.750000000000
+    city,Final,,,Omaha,1,,possible,0.250000000000
+    champion,,A,,,,,possible,0.250000000000
+    champion,,B,,,,,possible,0.250000000000
+    champion,,C,,,,,possible,0.250000000000
+    champion,,D,,,,,possible,0.125000000000
+    champion,,E,,,,,possible,0.125000000000
+
+    """
+  expect_run(file, "--csv --all", CommandResult { stdout })
 }
