@@ -1092,6 +1092,57 @@ test "teams from two conferences meet only after those are over, and if both may
   })
 }
 
+// A city can expect as many games as its matchups' chances add up to.
+fn expect_cities_to_add_up(sample: plain.Playoff, edit rng: random.Rng) {
+  names = Names {
+    ..short_names(sample, 0),
+    cities: sample.chances.map(_ => "C{rng.below(3)}"),
+    sites: sample.rounds.map(_ => {
+      if rng.below(3) == 0 or (sample.conferences > 0 and sample.ranks.is_empty()) {
+        "C0"
+      } else {
+        none
+      }
+    }),
+  }
+
+  with_tool(() => {
+    rows = table_of(sample, names)
+    for round in names.rounds {
+      for city in Set.of(names.cities + ["C0"]) {
+        own = rows.filter(row => row[1] == round and row[4] == city)
+        games = own.filter(row => row[0] == "matchup")
+        counts = own.filter(row => row[0] == "city")
+        expect (total_chance(counts) - total_chance(games)).abs() < 1e-10
+        expect counts.count(row => row[5] == "1") == Int(not games.is_empty())
+      }
+    }
+  })
+}
+
+fn total_chance(rows: [List<Text>]) -> F64 {
+  var total = 0.0
+  for row in rows {
+    total += row[8].to_float() else panic("a chance is a number")
+  }
+
+  total
+}
+
+test "in CSV, every host has a row for one game, and its chances add up to its expected games" (
+  teams: FewTeams,
+  seed: u64,
+) with scenarios {
+  var rng = random.new(seed)
+  expect_cities_to_add_up(samples.playoff_under_way(teams, seed), edit rng)
+}
+
+test "so it is across conferences" (seed: u64) with scenarios {
+  var rng = random.new(seed)
+  sample = conferences_under_way(edit rng)
+  expect_cities_to_add_up(sample, edit rng)
+}
+
 test "--follow reports as soon as a result is taken back" with scenarios {
   undone = both_reports + "\n=== Undone: Cats beats Bees ===\n\n" + before_any_result
   with_tool(() => {

@@ -15,7 +15,8 @@ pub data Names {
 type Verdict = impossible | possible | certain
 data Odds { verdict: Verdict, chance: F64 }
 
-// `cells` are for people to read, and `fields` are the first seven of the CSV.
+// `cells` are for people to read, and `fields` are the first seven of the CSV. An entry with no
+// cells is only in the CSV.
 data Entry { odds: Odds, cells: List<Text>, fields: List<Text>, conference: Text = "" }
 pub type Section { title: Text, entries: List<Entry> }
 
@@ -186,12 +187,13 @@ fn cities(stage: Stage, round: Str, map: CityMap) -> List<Entry> {
   var entries = List<Entry>()
   for venue, city in map.cities {
     verdicts = List.filled_by(8, games => tallies.odds(venue, games + 1).verdict)
-    fewest = max(verdicts.count(verdict => verdict == :certain), 1)
+    fewest = verdicts.count(verdict => verdict == :certain)
     most = max(verdicts.count(verdict => verdict != :impossible), 1)
-    for games in fewest..=most {
+    for games in 1..=most {
+      shown = if games > 1 { "{city}, at least {games} games" } else { city }
       entries.push(Entry {
         odds: tallies.odds(venue, games),
-        cells: [if games > 1 { "{city}, at least {games} games" } else { city }],
+        cells: if games < fewest { [] } else { [shown] },
         fields: ["city", round, "", "", city, "{games}", ""],
       })
     }
@@ -213,7 +215,8 @@ fn label(odds: Odds) -> Text {
 
 pub fn as_text(found: [Section]) -> Text {
   tables = found.map(section => {
-    rows = section.entries.map(entry => [label(entry.odds).pad_start(10)].list() + entry.cells)
+    shown = section.entries.filter(entry => not entry.cells.is_empty())
+    rows = shown.map(entry => [label(entry.odds).pad_start(10)].list() + entry.cells)
     "{section.title}\n{unicode.format_table(rows, [:left])}"
   })
 

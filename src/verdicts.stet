@@ -33,13 +33,11 @@ pub spec fn Topic.agrees_with(self, findings: [Finding]) -> Bool {
   every found in findings { found.verdict == @verdict(found.subject, found.detail) }
 }
 
-// A city that's certain of several games needs no entries for fewer.
 pub spec fn Topic.mentions(self, findings: [Finding], subject: Int, detail: Int) -> Bool {
   any found in findings {
     found.subject == subject and match @kind {
-      :matchups => found.detail == detail
+      :matchups | :cities => found.detail == detail
       :byes | :conference_champions(_) | :champions => true
-      :cities => found.detail == detail or (found.detail > detail and found.verdict == :certain)
     }
   }
 }

@@ -93,16 +93,15 @@ def model(bracket, results):
 
     play(0, {team: team for team in range(len(cities))}, Fraction(1))
     certain = {key for key in ways if ways[key] == visits[key[1] or key[0]]}
+    return {key: ("certain" if key in certain else "possible", totals[key]) for key in ways}
 
-    # A city that's certain of three games has no entries for one or two.
-    def is_implied(key):
-        return key[0] == "city" and (*key[:5], str(int(key[5]) + 1), "") in certain
 
-    return {
-        key: ("certain" if key in certain else "possible", totals[key])
-        for key in ways
-        if not is_implied(key)
-    }
+def is_in_text(row, expected):
+    """In text, a city that's certain of three games has no lines for one or two."""
+    if row[0] != "city":
+        return True
+    verdict, _ = expected.get((*row[:5], str(int(row[5]) + 1), ""), ("impossible", 0))
+    return verdict != "certain"
 
 
 def label(verdict, chance):
@@ -212,11 +211,12 @@ def check(bracket, results):
         rows = list(csv.reader(io.StringIO(table)))[1:]
         assert sorted(tuple(row[:7]) for row in rows) == sorted(expected), context
         labels = [line.split()[0] for line in report.splitlines()[1:] if line.startswith(" ")]
-        assert len(labels) == len(rows), context
-        for row, shown in zip(rows, labels):
+        assert labels == [
+            label(*expected[tuple(row[:7])]) for row in rows if is_in_text(row, expected)
+        ], context
+        for row in rows:
             verdict, chance = expected[tuple(row[:7])]
             assert row[7] == verdict and abs(float(row[8]) - chance) < 1e-12, (row, context)
-            assert shown == label(verdict, chance), (shown, row, context)
             assert row[9:] == ([conference_of(row, bracket)] if bracket.homes else []), context
         for a, b in zip(rows, rows[1:]):
             if a[0] == b[0] == "conference_champion" and a[9] != b[9]:
