@@ -14,6 +14,7 @@
 8. A conference's own matchups, byes and champion have the chances and verdicts that a file of its own would give, to the last digit, whatever the ranks and the other conferences' chances or results.
 9. After a result is taken back, the report is just what a fresh run would print for a file with the results that remain.
 10. Entering a result or taking one back leaves the bracket as it was: its teams, their starting lines, its rounds and its win chances.
+11. In CSV, a city's chances for a round add up to the number of games that it can expect, within rounding.
 
 ## Other rules
 - A bracket has at least two teams, its seeds have no gaps or ties, every round has a game, and the last round leaves one champion.
@@ -38,5 +39,5 @@
 - Any mistake in the file stops the run before anything is printed, and only one is reported.
 - A chance is rounded to twelve places, as the CSV shows it, and its percentage is made from that, with halves going up.
 - Entries are listed with the likeliest first, and those that tie to twelve places are in the order of seeds. Games that have been played stay in the report, with their winners.
-- A city that's certain of several games has no lines for fewer. `--all` lists every city in the file for every round, but not the numbers of games that a possible host can't reach.
+- A city or a site that's certain of several games has no lines for fewer in text. In CSV it has a row for each number from 1, and they stand together, with the fewest games first. `--all` lists every city in the file for every round, but not the numbers of games that a possible host can't reach.
 - In CSV, a matchup's `team` is the one that would host if the round had no site, and a city's `games` means at least that many. A `possible` entry may have a chance of 0 or 1, so only the verdict says what's settled. Names are written as they are, even one that a spreadsheet would take for a formula. With `--follow`, a blank line comes between tables.

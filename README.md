@@ -33,7 +33,7 @@ An `undo` is a bad line if that result isn't among those entered, and the messag
 |-|-|
 | `--follow` | Goes on to read `result` and `undo` lines from standard input, and prints a new report after each. A bad line is reported and skipped. The file isn't changed. |
 | `--all` | Also lists what's impossible. |
-| `--csv` | Prints `kind,round,team,opponent,city,games,winner,verdict,chance`, where the kind is `matchup`, `bye`, `city`, `conference_champion` or `champion`. A file with conferences gets a last column, `conference`, which is empty for a city or a matchup across conferences. |
+| `--csv` | Prints `kind,round,team,opponent,city,games,winner,verdict,chance`, where the kind is `matchup`, `bye`, `city`, `conference_champion` or `champion`. A city has a row for each number of `games` from 1 to the most that it may have, with the chance of at least that many. A file with conferences gets a last column, `conference`, which is empty for a city or a matchup across conferences. |
 
 A file of `-` means standard input. The exit code is 1 for a mistake in the bracket or in any result or `undo`, 2 for a wrong option or unreadable input, and 3 if output was lost.
 
@@ -91,7 +91,7 @@ Proved, for every bracket that has been read and any results, in any run that do
 - **A line that `--follow` refuses changes nothing.**
 - **The bracket stays as it was** when results are entered, from the file or with `--follow`, and when one is taken back. That covers the teams, each seed's starting line, the rounds and the win chances. With conferences, all that changes is who may reach the champions' rounds.
 - **Verdicts.** A matchup, a bye, a champion or a city's number of games is certain just when it's in every draw of its round, and impossible just when it's in none. A city's games are added up across conferences.
-- **What's listed.** Every report, including those of `--follow`, covers each round and each champion, with those verdicts. Whatever it leaves out is impossible, apart from the smaller numbers of games for a city that's certain of more. In text, a label reads `certain` or `impossible` just when that's the verdict, however the chance rounds.
+- **What's listed.** Every report, including those of `--follow`, covers each round and each champion, with those verdicts. Whatever it leaves out is impossible, except that the text report skips the smaller numbers of games for a city that's certain of more, which is only tested. In text, a label reads `certain` or `impossible` just when that's the verdict, however the chance rounds.
 - **Order.** In each section, what's certain is first and what's impossible is last. In between, the likeliest is first.
 - **Conferences.** Teams from different conferences can only meet in the champions' rounds, and only if each may have won its own. Those rounds start with every combination of possible champions, in the order of the conferences, and with no other.
 - **A conference's own verdicts,** for its matchups, byes and champion, are those of its bracket by itself. Only results between its own teams affect them.
@@ -99,7 +99,7 @@ Proved, for every bracket that has been read and any results, in any run that do
 To check what these mean, read src/rules.stet, which says in plain steps how a round is played by hand. Then read src/verdicts.stet, src/conference_rules.stet and the claims in src/playoff.stet, src/league.stet and src/bracket_file.stet.
 
 Only tested:
-- **The chances.** Each round's add up to one within 10⁻¹², from `chance` lines or from strengths. A plain version (src/plain.tests) has to give the same draws, once each and in the same order, and the same chances and refusals, on 2 to 16 teams. With conferences, the chances are compared with a plain version that plays them all in one draw, and each conference's CSV rows with those of a file of its own, to the last digit.
+- **The chances.** Each round's add up to one within 10⁻¹², from `chance` lines or from strengths. In CSV, a city's add up to the games that it can expect. A plain version (src/plain.tests) has to give the same draws, once each and in the same order, and the same chances and refusals, on 2 to 16 teams. With conferences, the chances are compared with a plain version that plays them all in one draw, and each conference's CSV rows with those of a file of its own, to the last digit.
 - **That the report after an `undo` is a fresh run's,** byte for byte, and that the `undo` is refused just when that run would be. The built program is compared with fresh runs on random nights of results and undos. The results that a refusal lists are compared with the plain version's, and taken back in that order.
 - **That the bracket is the one that the file describes.** That includes each round's byes and reseeding, the seeds, the conferences and the ranks. It's tested by examples, and the shortcuts for reading are compared with the plain way on generated lines.
 - **Passing `result` and `undo` lines to the bracket:** that every line is read, that a good one is never refused, that a bad one gets the right message, and that a `result` line adds or drops no other result.

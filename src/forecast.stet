@@ -235,15 +235,15 @@ fn Draft.add_byes(edit self, stages: [Stage], teams: [Team]) {
   }
 }
 
-// A city's entries start at the most games that it's certain of, or at one game, and go on for as
-// long as more are possible. One that's only another round's site can have none.
+// A city's entries start at one game, and go on for as long as more are possible. One that's only
+// another round's site can have none.
 fn Draft.add_cities(edit self, games: GameOdds, map: CityMap) {
   proved require @size == 0
   claim every found in @findings() { is_hosting_of(games, found) or is_idle_site(map, found) }
   claim every city in 0..map.home_count { @has_city(games, city, 256) }
 
   for city in 0..map.home_count {
-    for count in max(Int(games.fewest[city]), 1)..max(Int(games.most[city]), 1) + 1 {
+    for count in 1..max(Int(games.most[city]), 1) + 1 {
       invariant @has_city(games, city, count)
 
       @add(city, count, games.hosting(u8(city), count))
@@ -260,7 +260,14 @@ fn Draft.add_site(edit self, stages: [Stage], site: cities.City, map: CityMap) {
 
   games = stages.size * stages[0].shape.games
   proof a_site_has_every_game(topic, site, games)
-  @add(site, games, odds.of_every_draw(stages))
+  certain = odds.of_every_draw(stages)
+  for count in 1..games + 1 {
+    invariant topic.agrees_with(@findings())
+    invariant every fewer in 1..count { topic.mentions(@findings(), site, fewer) }
+
+    @add(site, count, certain)
+  }
+
   for city in 0..map.names.size {
     if site != city { @add(city, 1, odds.never_happens) }
   }

@@ -53,7 +53,7 @@ test "a result changes the later rounds, and is shown only with its own game" {
 }
 
 test "teams share a city however it's capitalized, and a site has all of its round's games" {
-  expect hosts(six_teams, 0) == "New York 2 certain"
+  expect hosts(six_teams, 0) == "New York 1 certain, New York 2 certain"
   expect hosts(six_teams, 2) == "Denver 1 certain"
   map = map_of(six_teams)
   expect listed(six_teams, 2, :matchups)
@@ -62,8 +62,8 @@ test "teams share a city however it's capitalized, and a site has all of its rou
 
 test "a site keeps the first spelling of its city, whether that's a team's or a round's" {
   file = six_teams.replace("byes 2", "byes 2 at BOSTON").replace("reseed", "reseed at denver")
-  expect hosts(file, 0) == "Boston 2 certain"
-  expect hosts(file, 1) == "denver 2 certain"
+  expect hosts(file, 0) == "Boston 1 certain, Boston 2 certain"
+  expect hosts(file, 1) == "denver 1 certain, denver 2 certain"
   expect hosts(file, 2) == "denver 1 certain"
 }
 
@@ -91,7 +91,7 @@ test "what's impossible is listed last, if it's wanted" {
   matchups = listed(six_teams, 0, :matchups, true)
   expect matchups.size == 15 and matchups[2].verdict == :impossible
   expect listed(six_teams, 0, :byes, true).size == 6
-  expect listed(six_teams, 0, :cities, true).size == 6
+  expect listed(six_teams, 0, :cities, true).size == 7  // New York has two.
   expect listed(six_teams, 0, :byes).map(each => each.subject + 1) == [1, 2]
 }
 

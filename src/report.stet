@@ -187,8 +187,12 @@ fn Report.add_teams(self, edit buffer: Buffer, entries: [Entry]) {
   }
 }
 
+// A city's certain entries stand together, with the most games last, and only that one gets a line.
 fn Report.add_cities(self, edit buffer: Buffer, map: CityMap, entries: [Entry]) {
-  for entry in entries {
+  for position, entry in entries {
+    next = entries.get(position + 1)
+    if next?.subject == entry.subject and next?.verdict == :certain { continue }
+
     buffer.add_line(@longest_line, (edit out, start) => {
       var at = put_label(edit out, start, entry)
       at = put(edit out, at, map.names[entry.subject])

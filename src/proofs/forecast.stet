@@ -54,10 +54,10 @@ spec fn is_idle_site(map: CityMap, found: Finding) -> Bool {
   map.home_count <= found.subject < 256 and found.detail == 1 and found.verdict == :impossible
 }
 
-// Whether each number of games that a city may have is listed, from its fewest up to `end`.
+// Whether each number of games that a city may have is listed, up to `end`.
 spec fn Draft.has_city(self, games: GameOdds, city: Int, end: Int) -> Bool {
   0 <= city < max_teams and every count in 1..9 {
-    if games.fewest[city] <= count <= games.most[city] and count < end {
+    if count <= games.most[city] and count < end {
       @findings().has(Finding {
         verdict: games.hosting(u8(city), count).verdict,
         subject: city,
