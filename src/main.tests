@@ -1769,3 +1769,11 @@ test "so it has with --all" with scenarios {
     """
   expect_run(file, "--csv --all", CommandResult { stdout })
 }
+
+test "a city in curly quotes is refused" with scenarios {
+  input = six_teams
+    .replace("Nomads  city \"New York\"", "Nomads  city LA")
+    .replace("\"New York\"", each("“LA”", "“New York”"))
+  message = "a word can't begin with a curly quote, so use straight quotes"
+  with_tool(() => { expect run_command("-", input) == refusal(4, message) })
+}
