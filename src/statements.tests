@@ -103,6 +103,43 @@ test "a line means the same whichever kind of space is between its words" {
   }
 }
 
+const curly_quotes: List<Text> = ["“", "”", "„"]
+const use_straight_quotes = "a word can't begin with a curly quote, so use straight quotes"
+
+test "curly quotes in place of straight ones are refused, around any name on any line" {
+  line = each(
+    "conference |",
+    "team 1 | city B",
+    "team 1 A city |",
+    "team 1 A city B conference |",
+    "round | reseed",
+    "round R at |",
+    "chance | beats B 1",
+    "chance A beats | 1",
+    "result | beats B",
+    "result A beats |",
+  )
+  for name in ["LA", "New York", "Québec"] {
+    expect message(line.replace("|", "\"{name}\"")) == "accepted"
+    for open in curly_quotes {
+      for close in curly_quotes + ["\"", ""] {
+        expect message(line.replace("|", "{open}{name}{close}")) == use_straight_quotes
+      }
+    }
+  }
+}
+
+test "they're kept later in a word and inside straight quotes, as single quotes are anywhere" {
+  for quote in curly_quotes {
+    expect parse("conference A{quote} # {quote}B") == :conference("A{quote}")
+    expect parse("conference \"{quote}A {quote}B\"") == :conference("{quote}A {quote}B")
+  }
+
+  for name in ["'A'", "‘A’", "’A’", "‚A‘", "\u{201f}A”", "«A»"] {
+    expect parse("conference {name}") == :conference(name)
+  }
+}
+
 test "numbers are checked" {
   seed = each("0", "17", "-1", "1.0", "99999999999999999999")
   expect message("team {seed} A city B") == "a seed is a whole number from 1 to 16, not {seed}"
@@ -267,6 +304,7 @@ test "no other character breaks a comment" {
 fn plain_split(line: Str) -> List<Text> {
   var words = List<Text>(), rest = after_spaces(line)
   while not rest.is_empty() and not rest.starts_with("#") {
+    if curly_quotes.any(quote => rest.starts_with(quote)) { fail mistake(use_straight_quotes) }
     (word, after) = plain_first_word(rest)
     if plain_report.name_key(word).is_empty() { fail mistake("a name can't be blank") }
     if word.char_list().any(char => char.is_unsafe_to_print()) {
@@ -322,6 +360,9 @@ const odd_pieces: List<Text> = [
   "é",
   "\u{202e}",
   "\"\"",
+  "“",
+  "”",
+  "„",
   "!",
   "~",
 ]
