@@ -241,7 +241,16 @@ fn first_word(text: Str) -> (Str, Str) {
     return (word, after)
   }
 
+  if starts_with_a_curly_quote(text) {
+    fail mistake("a word can't begin with a curly quote, so use straight quotes")
+  }
+
   unicode.split_prefix_where(text, char => not is_gap(char))
+}
+
+// A mail or a word processor may put one of these in place of a straight quote.
+fn starts_with_a_curly_quote(text: Str) -> Bool {
+  text.starts_with("“") or text.starts_with("”") or text.starts_with("„")
 }
 
 fn checked(word: Str) -> Str {
