@@ -1777,3 +1777,10 @@ test "a city in curly quotes is refused" with scenarios {
   message = "a word can't begin with a curly quote, so use straight quotes"
   with_tool(() => { expect run_command("-", input) == refusal(4, message) })
 }
+
+test "a round that has reseed in place of its site is refused" with scenarios {
+  input = six_teams.replace("Semifinals  reseed", "Semifinals at reseed")
+  with_tool(() => {
+    expect run_command("-", input) == refusal(9, "the round needs a site after at, before reseed")
+  })
+}
