@@ -161,7 +161,7 @@ test "a round's options are known, whole and given once" {
   expect message("round R {options}").starts_with("expected round NAME [byes COUNT]")
 }
 
-test "a round's line that says reseed is reseeded or refused, unless that's its site" (seed: u64) {
+test "a round's line that says reseed is reseeded or refused" (seed: u64) {
   var rng = random.new(seed)
   for _ in 0..50 {
     var line = "round", reseeds = 0
@@ -177,8 +177,7 @@ test "a round's line that says reseed is reseeded or refused, unless that's its 
 
     statement = parse(line) catch _ { continue }
     some(:round(round)) = statement else panic("the line begins with round")
-    is_site = round.site is some(city) and plain_report.name_key(city) == "reseed"
-    expect reseeds == Int(round.is_reseeded) + Int(is_site)
+    expect reseeds == Int(round.is_reseeded)
   }
 }
 
@@ -236,12 +235,19 @@ test "a missing name is what's reported, whatever follows it" {
   expect message("round {name} {options}") == "the round needs a name first, before reseed"
 }
 
-test "a team or a city may be called reseed, and a round nearly so" {
+test "so is a missing site" {
+  site = each("reseed", "\"reseed\"", "RESEED", "\" Re\u{ad}seed\u{200b}\"", "re\u{17f}eed")
+  options = each("at |", "at | reseed", "reseed at |", "at | byes 2", "at | Denver")
+  expect message("round R {options.replace("|", site)}")
+    == "the round needs a site after at, before reseed"
+}
+
+test "a team or its city may be called reseed, and a round or its site nearly so" {
   expect parse("team 1 reseed city reseed")
     == :team(TeamLine { team: 0, name: "reseed", city: "reseed", strength: none })
   name = each("Reseeded", "re seed", "reseed 2")
-  expect parse("round \"{name}\" at reseed")
-    == :round(RoundLine { name, byes: 0, is_reseeded: false, site: "reseed" })
+  expect parse("round \"{name}\" at \"{name}\"")
+    == :round(RoundLine { name, byes: 0, is_reseeded: false, site: name })
 }
 
 expect message("round R byes 15") == "byes is a whole number from 0 to 14, not 15"
