@@ -25,7 +25,7 @@
 - A round that isn't reseeded is the usual fixed bracket: a winner takes the better of its game's two lines, and the top line meets the bottom one.
 - The better seed hosts, even in a fixed bracket, unless the round has a site of its own.
 - No two teams, rounds or conferences have names that match, and a city keeps its first spelling, going by the teams' seeds and then by the rounds.
-- A round's name can't match `reseed`, in quotes or not, since that's a round whose name was left out. A team or a city may be called that.
+- A round's name or site can't match `reseed`, in quotes or not, since that's a round whose name or site was left out. A team, or a team's city, may be called that.
 - A name can't hold a control character, not even a tab or a CR in quotes, and one in quotes can't hold a quote.
 - A line ends with LF or CR LF. Outside a comment, a CR alone counts as a space. In a comment, a CR, U+2028, U+2029, U+0085, a vertical tab and a form feed are line breaks. Only spaces of any kind, tabs and more of them may follow one, or else the whole line is refused.
 - A `#` inside a word starts no comment.

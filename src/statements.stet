@@ -330,6 +330,10 @@ fn parse_round(name: Str, options: [Str]) -> RoundLine {
         at += 1
       }
       ["at", city, ..] if site is none => {
+        if names.key(city) == "reseed" {
+          fail mistake("the round needs a site after at, before reseed")
+        }
+
         site = city
         at += 2
       }
