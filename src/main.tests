@@ -1784,3 +1784,12 @@ test "a round that has reseed in place of its site is refused" with scenarios {
     expect run_command("-", input) == refusal(9, "the round needs a site after at, before reseed")
   })
 }
+
+test "--follow says which first words it takes" with scenarios {
+  with_tool(() => {
+    expect run_command("three --follow", "Undo Cats beats Bees") == CommandResult {
+      ..refusal(1, "expected result or undo, not Undo"),
+      stdout: before_any_result,
+    }
+  })
+}
