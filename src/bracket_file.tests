@@ -176,6 +176,28 @@ test "mistakes in the results" {
     == "6: those teams can't meet, given the other results"
 }
 
+test "after the file, any first word but result and undo is what's reported" {
+  first = each("conference", "team", "round", "chance", "Result", "UNDO", "results", "é", "4")
+  rests = [
+    "",
+    "East",
+    "4 Dogs city Dallas",
+    "17 Dogs city Dallas",
+    "Round #2 reseed",
+    "Extra at reseed",
+    "Bees beats Cats",
+    "Bees beats Cats 50%",
+    "Bees beats Cats 200%",
+  ]
+  var under_way = read(three_teams)
+  for rest in rests {
+    expect enter_line(edit under_way, 7, "{first} {rest}") fails Problem {
+      line: 7,
+      message: "expected result or undo, not {first}",
+    }
+  }
+}
+
 test "a damaged file is read or refused" (position: u16, new_byte: u8?) {
   var file = concat([three_teams, "chance Ants beats Bees 50%\nresult Bees beats Cats\n"])
   at = Int(position) % file.size

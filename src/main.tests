@@ -211,7 +211,7 @@ test "--follow goes on past bad lines and repeats, which change nothing" with sc
     """
   stderr = """
     odds: -:1: that game isn't certain yet, so an earlier result is missing
-    odds: -:2: expected result TEAM beats TEAM
+    odds: -:2: expected result or undo, not round
     odds: -:7: that game already has the opposite result
 
     """

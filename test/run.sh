@@ -31,7 +31,7 @@ expect_text out '75.0%  (1) Ants'
 printf 'result Ants beats Bees\nmistake\n' | "$PROGRAM" bracket --follow > both 2>&1 || true
 expect_text both 'won by Ants'
 tail -n 1 both > last
-expect_text last 'odds: -:2: expected conference, team, round, chance or result, not mistake'
+expect_text last 'odds: -:2: expected result or undo, not mistake'
 
 echo 'result Ants beats Cats' >> bracket
 expect_exit 1 "$PROGRAM" bracket
