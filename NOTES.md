@@ -34,6 +34,7 @@
 - A result that's repeated is ignored, and `--follow` prints nothing for it. The opposite result is refused, so a wrong one has to be taken back first, by `undo` or by editing the file.
 - An `undo` is refused if another result's game would no longer be certain without it. The message lists every such result, with the latest round first, which is an order that they can be taken back in. A later result whose game stays certain is kept.
 - An `undo` that names one team twice gets `no such result`. In the file, `undo` gets the message for any unknown first word.
+- With `--follow`, any first word but `result` or `undo` gets `expected result or undo`, whatever the other words are. A line that can't be split into words, as with a curly or unclosed quote, is refused for that first.
 - `--follow` doesn't hold on to a result that came too early. It has to be sent again.
 - `--follow` may print several reports together if their results arrived together, but prints them all before it waits for input or reports a bad line.
 - Any mistake in the file stops the run before anything is printed, and only one is reported.

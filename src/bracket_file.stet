@@ -87,22 +87,21 @@ pub fn enter_line(edit under_way: League, line: Int, text: [u8]) -> News? {
   }
 
   // A result's line is refused or entered, and never passed over. If it's new, it's returned.
-  claim if succeeds and statements.parse(text, can_undo: true) returns some(:result(beats)) {
+  claim if succeeds and statements.parse_update(text) returns some(:result(beats)) {
     win = find_teams(under_way.teams, beats)
     under_way.has(win) and result == if (old under_way).has(win) { none } else { News.entered(win) }
   }
 
   // An undo's line is refused, or else it takes back the result that it names.
-  claim if succeeds and statements.parse(text, can_undo: true) returns some(:undo(beats)) {
+  claim if succeeds and statements.parse_update(text) returns some(:undo(beats)) {
     result is some(:undone(win)) and is_named_by(beats, under_way.teams, win)
   }
 
-  statement = try on_line(line, () => statements.parse(text, can_undo: true))
-  if statement is :undo(beats) {
-    return :undone(on_line(line, () => undo(edit under_way, beats)))
+  beats = match try on_line(line, () => statements.parse_update(text)) {
+    :result(beats) => beats
+    :undo(beats) => return :undone(on_line(line, () => undo(edit under_way, beats)))
   }
 
-  :result(beats) = statement else fail Problem { line, message: "expected result TEAM beats TEAM" }
   win = on_line(line, () => find_teams(under_way.teams, beats))
   if under_way.has(win) { return none }
   under_way.enter(win) catch refusal { fail Problem { line, message: refusal.reason } }
@@ -155,7 +154,6 @@ simd fn read_lines(file: [u8], edit given: GivenChances) -> Contents {
       :round(round) => contents.rounds.push((line, round))
       :chance(beats, chance) => contents.add_chance(line, beats, chance, edit given)
       :result(beats) => contents.results.push((line, beats))
-      :undo(_) => panic("a file's lines are parsed without can_undo")
     }
   }
 

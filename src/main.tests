@@ -1155,12 +1155,13 @@ test "--follow reports as soon as a result is taken back" with scenarios {
   })
 }
 
-test "a bad undo is reported and skipped" with scenarios {
+test "a bad undo or result is reported and skipped" with scenarios {
   (line, message) = each(
     ("undo Bees beats Cats", "no such result"),
     ("undo Ants beats Cats", "no such result"),
     ("undo Cats beats Cats", "no such result"),
     ("undo Cats beats Dogs", "there's no team called Dogs"),
+    ("result Cats", "expected result TEAM beats TEAM, with quotes around a name that has spaces"),
     ("undo", "expected undo TEAM beats TEAM, with quotes around a name that has spaces"),
     ("undo Cats beats Bees # a\rb", after_a_cr),
   )

@@ -1,4 +1,4 @@
-// Reads one line of a bracket file. README.md describes the format.
+// Reads one line of a bracket file, or of --follow's input. README.md describes the format.
 import masks
 import unicode
 import ./names
@@ -33,14 +33,15 @@ pub type Statement =
   | round(RoundLine)
   | chance(Beats, Chance)
   | result(Beats)
-  | undo(Beats)
+
+// A line that arrives after the file was read.
+pub type Update = result(Beats) | undo(Beats)
 
 pub fn mistake(message: Str) -> Mistake { Mistake { message } }
 
-// Returns none for a line that's blank or only has a comment. Unless `can_undo`, `undo` is an
-// unknown word like any other.
-pub fn parse(line: [u8], can_undo: Bool = false) -> Statement? {
-  found = split(line.utf8() else fail mistake("the line isn't UTF-8"))
+// Returns none for a line that's blank or only has a comment.
+pub fn parse(line: [u8]) -> Statement? {
+  found = words_of(line)
   words = found.list[..found.size]
   match words {
     [] => none
@@ -56,14 +57,25 @@ pub fn parse(line: [u8], can_undo: Bool = false) -> Statement? {
     }
     ["result", winner, "beats", loser] => :result(Beats { winner, loser })
     ["conference", name] => :conference(name)
-    ["undo", winner, "beats", loser] if can_undo => :undo(Beats { winner, loser })
-    ["undo", ..] if can_undo => fail expected_form("undo TEAM beats TEAM")
     else => fail expected(words[0])
   }
 }
 
 // A round's options follow its name, so in `round Round #2 reseed` the comment would hide them.
 fn may_be_a_number(comment: Str) -> Bool { comment.get(1) is some(byte) and byte.is_digit() }
+
+// Returns none for a line that's blank or only has a comment.
+pub fn parse_update(line: [u8]) -> Update? {
+  found = words_of(line)
+  words = found.list[..found.size]
+  match words {
+    [] => none
+    ["result", winner, "beats", loser] => :result(Beats { winner, loser })
+    ["undo", winner, "beats", loser] => :undo(Beats { winner, loser })
+    ["result" | "undo", ..] => fail expected_form("{words[0]} TEAM beats TEAM")
+    else => fail mistake("expected result or undo, not {words[0]}")
+  }
+}
 
 const window_size = 64
 
@@ -146,6 +158,8 @@ inline fn Words.add(edit self, word: Str) {
   @list[@size] = word
   @size += 1
 }
+
+fn words_of(line: [u8]) -> Words { split(line.utf8() else fail mistake("the line isn't UTF-8")) }
 
 // Splits a line at spaces that aren't in quotes. A word that begins with # starts a comment.
 inline fn split(line: Str) -> Words {

@@ -256,7 +256,7 @@ expect message("team 1 Rams city Los Angeles")
   == "expected team SEED NAME city CITY [strength NUMBER] [conference NAME] [rank NUMBER], "
     + "with quotes around a name that has spaces"
 
-expect parse("undo Lions beats \"Rams\"  # too early", can_undo: true) == :undo(lions_beat_rams)
+expect parse_update("undo Lions beats \"Rams\"  # too early") == :undo(lions_beat_rams)
 expect message("score 3") == "expected conference, team, round, chance or result, not score"
 expect message("round \"Wild Card") == "a quote isn't closed"
 expect message("round \" \"") == "a name can't be blank"
