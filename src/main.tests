@@ -1794,3 +1794,64 @@ test "--follow says which first words it takes" with scenarios {
     }
   })
 }
+
+const with_red_sox = """
+  team 1 Comets city Chicago strength 3
+  team 2 Herons city Houston strength 1
+  team 3 Nomads city Omaha strength 1
+  team 4 "Red Sox" city Boston strength 1
+  round Semifinals
+  round Final
+
+  """
+
+test "a refused undo lists a name with the quotes that it needs" with scenarios {
+  file = with_red_sox + """
+    result "Red Sox" beats Comets
+    result Herons beats Nomads
+    result Herons beats "Red Sox"
+
+    """
+  input = """
+    undo "Red Sox" beats Comets
+    undo Herons beats "Red Sox"
+    undo "Red Sox" beats Comets
+
+    """
+  stdout = """
+    kind,round,team,opponent,city,games,winner,verdict,chance
+    matchup,Semifinals,Comets,Red Sox,Chicago,,Red Sox,certain,1.000000000000
+    matchup,Semifinals,Herons,Nomads,Houston,,Herons,certain,1.000000000000
+    city,Semifinals,,,Chicago,1,,certain,1.000000000000
+    city,Semifinals,,,Houston,1,,certain,1.000000000000
+    matchup,Final,Herons,Red Sox,Houston,,Herons,certain,1.000000000000
+    city,Final,,,Houston,1,,certain,1.000000000000
+    champion,,Herons,,,,,certain,1.000000000000
+
+    kind,round,team,opponent,city,games,winner,verdict,chance
+    matchup,Semifinals,Comets,Red Sox,Chicago,,Red Sox,certain,1.000000000000
+    matchup,Semifinals,Herons,Nomads,Houston,,Herons,certain,1.000000000000
+    city,Semifinals,,,Chicago,1,,certain,1.000000000000
+    city,Semifinals,,,Houston,1,,certain,1.000000000000
+    matchup,Final,Herons,Red Sox,Houston,,,certain,1.000000000000
+    city,Final,,,Houston,1,,certain,1.000000000000
+    champion,,Herons,,,,,possible,0.500000000000
+    champion,,Red Sox,,,,,possible,0.500000000000
+
+    kind,round,team,opponent,city,games,winner,verdict,chance
+    matchup,Semifinals,Comets,Red Sox,Chicago,,,certain,1.000000000000
+    matchup,Semifinals,Herons,Nomads,Houston,,Herons,certain,1.000000000000
+    city,Semifinals,,,Chicago,1,,certain,1.000000000000
+    city,Semifinals,,,Houston,1,,certain,1.000000000000
+    matchup,Final,Comets,Herons,Chicago,,,possible,0.750000000000
+    matchup,Final,Herons,Red Sox,Houston,,,possible,0.250000000000
+    city,Final,,,Chicago,1,,possible,0.750000000000
+    city,Final,,,Houston,1,,possible,0.250000000000
+    champion,,Comets,,,,,possible,0.562500000000
+    champion,,Herons,,,,,possible,0.312500000000
+    champion,,Red Sox,,,,,possible,0.125000000000
+
+    """
+  message = "later results depend on that one, so first undo Herons beats \"Red Sox\""
+  expect_run(file, "--follow --csv", CommandResult { ..refusal(1, message), stdout }, input)
+}
