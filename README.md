@@ -27,7 +27,7 @@ To update the odds, add `result` lines to the file and run it again, or send the
 
 With `--follow`, the line `undo TEAM beats TEAM` takes back that result, so that either team may be given the win. It needn't be the latest, and may have come from the file, which isn't changed. Names, quotes and comments work as on a `result` line. A new report follows, headed `=== Undone: Pilots beats Nomads ===` in text, and it's just what a file with the remaining results would give.
 
-An `undo` is a bad line if that result isn't among those entered, and the message is `no such result`. It's also one if a later result's game would no longer be certain without it, as a final wouldn't be without its semifinals. The message then lists the results to take back first, in order. In the file, `undo` is a mistake.
+An `undo` is a bad line if that result isn't among those entered, and the message is `no such result`. It's also one if a later result's game would no longer be certain without it, as a final wouldn't be without its semifinals. The message then lists the results to take back first, in order, with quotes around the names that need them. In the file, `undo` is a mistake.
 
 | Option | What it does |
 |-|-|
@@ -102,7 +102,7 @@ To check what these mean, read src/rules.stet, which says in plain steps how a r
 
 Only tested:
 - **The chances.** Each round's add up to one within 10⁻¹², from `chance` lines or from strengths. In CSV, a city's add up to the games that it can expect. A plain version (src/plain.tests) has to give the same draws, once each and in the same order, and the same chances and refusals, on 2 to 16 teams. With conferences, the chances are compared with a plain version that plays them all in one draw, and each conference's CSV rows with those of a file of its own, to the last digit.
-- **That the report after an `undo` is a fresh run's,** byte for byte, and that the `undo` is refused just when that run would be. The built program is compared with fresh runs on random nights of results and undos. The results that a refusal lists are compared with the plain version's, and taken back in that order.
+- **That the report after an `undo` is a fresh run's,** byte for byte, and that the `undo` is refused just when that run would be. The built program is compared with fresh runs on random nights of results and undos. The results that a refusal lists are compared with the plain version's, and taken back in that order. With odd names, they're typed back as they're shown.
 - **That the bracket is the one that the file describes.** That includes each round's byes and reseeding, the seeds, the conferences and the ranks. It's tested by examples, and the shortcuts for reading are compared with the plain way on generated lines.
 - **Passing `result` and `undo` lines to the bracket:** that every line is read, that a good one is never refused, that a bad one gets the right message, and that a `result` line adds or drops no other result.
 - **Where games are played:** each team's city, each round's site, which of them are the same city, and how it's spelled. The proofs about cities take those as given.

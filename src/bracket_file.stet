@@ -116,8 +116,8 @@ fn undo(edit under_way: League, beats: Beats) -> Win {
 
   under_way.undo(win) catch refusal {
     :needed_by(later) = refusal else fail mistake("no such result")
-    teams = under_way.teams
-    games = later.map(each => "{teams[each.winner].name} beats {teams[each.loser].name}")
+    words = under_way.teams.map(team => statements.as_word(team.name))
+    games = later.map(each => "{words[each.winner]} beats {words[each.loser]}")
     fail mistake("later results depend on that one, so first undo {games.join(", then ")}")
   }
 

@@ -267,6 +267,13 @@ fn starts_with_a_curly_quote(text: Str) -> Bool {
   text.starts_with("“") or text.starts_with("”") or text.starts_with("„")
 }
 
+// Writes a name that was read from a line, so that it's read the same way again. One that holds a
+// quote was written without any around it, so it needs none.
+pub fn as_word(name: Str) -> Text {
+  needs_quotes = name.starts_with("#") or starts_with_a_curly_quote(name) or name.chars.any(is_gap)
+  if needs_quotes { "\"{name}\"" } else { name }
+}
+
 fn checked(word: Str) -> Str {
   if names.is_blank(word) { fail mistake("a name can't be blank") }
   for char in word.chars {
