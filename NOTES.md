@@ -1,7 +1,7 @@
 # Notes
 
 ## Open questions about the spec
-- What should `undo` do when later results depend on the one that it names, as a final does on a semifinal? The ticket doesn't say, and a file with the results that remain would be refused. For now the `undo` is refused, and its message lists the results to take back first. The other choice is to take them all back at once, but the ticket asks for "just the one", and rule 5 says that the others hold.
+None.
 
 ## Rules that must always hold
 1. In each round, every team that's still in plays exactly once or has a bye, and no team that's out comes back.

@@ -47,7 +47,7 @@ A word that begins with `#` starts a comment. A `round` line is refused if its c
 | `conference NAME` | Declares a conference, as described below. |
 | `team SEED NAME city CITY [strength NUMBER] [conference NAME] [rank NUMBER]` | Seeds run from 1, the best. A team of strength 3 beats one of strength 1 three times in four. The options may be in any order. |
 | `round NAME [byes COUNT] [reseed] [at CITY]` | The top COUNT teams sit out, and the rest meet top against bottom. With `reseed`, teams are ranked by seed. Without it, each winner keeps its place in the bracket. The better seed hosts, unless `at` gives a site. The name comes first, and neither it nor the site can be `reseed`. |
-| `chance TEAM beats TEAM 64%` | Overrides the strengths for that pair. `0.64` works too. Each pair needs this, or two strengths. |
+| `chance TEAM beats TEAM 64%` | Overrides the strengths for that pair. `0.64` works too, so `1` is 100%. Each pair needs this, or two strengths. |
 | `result TEAM beats TEAM` | A game that has been played. The bracket and the other results have to make that game certain. |
 
 Names of teams, rounds, conferences and cities are all matched by one rule, and printed as they're written:
