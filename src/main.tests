@@ -1977,3 +1977,41 @@ test "--follow takes a line with a byte order mark, after one that's mistyped" w
   mistyped = refusal(1, "expected result or undo, not Undo")
   expect_run(with_red_sox, "--follow", CommandResult { ..mistyped, stdout }, input)
 }
+
+// Each line has a byte order mark or not, at random.
+fn with_marks(text: Str, edit rng: random.Rng) -> Text {
+  text.split('\n').map(line => "\u{feff}".repeat(rng.below(2)) + line).join("\n")
+}
+
+test "a byte order mark at the start of a line changes nothing" (teams: FewTeams, seed: u64)
+    with scenarios {
+  var rng = random.new(seed)
+  sample = samples.playoff_under_way(teams, seed)
+  names = samples.any_names(sample, edit rng)
+  file = "# notes\r\n\n" + samples.file_text(sample, names, word)
+  var input = ""
+  for (winner, loser) in sample.results {
+    game = "{word(names.teams[winner])} beats {word(names.teams[loser])}"
+    input.add("result {game}\r\n undo {game}\n# notes\n\nUndo {game}\nresult {game}\n")
+  }
+
+  with_tool(() => {
+    write_file("bracket", file)
+    expected = run_command("bracket --follow", input)
+    write_file("bracket", with_marks(file, edit rng))
+    expect run_command("bracket --follow", with_marks(input, edit rng)) == expected
+  })
+}
+
+test "just one is ignored, on the first line as on any other" with scenarios {
+  line = each(1, 2)
+  input = "\n".repeat(line - 1) + "\u{feff}\u{feff}result Cats beats Bees\n"
+  with_tool(() => {
+    expect run_command("-", input: input + three_teams)
+      == refusal(line, "expected conference, team, round, chance or result, not \u{feff}result")
+    expect run_command("three --follow", input) == CommandResult {
+      ..refusal(line, "expected result or undo, not \u{feff}result"),
+      stdout: before_any_result,
+    }
+  })
+}
