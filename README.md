@@ -40,7 +40,7 @@ A file of `-` means standard input. The exit code is 1 for a mistake in the brac
 ## The bracket file
 Put straight quotes (`"`) around a name that has spaces, even no-break ones. A line is refused if a word begins with `“`, `”` or `„` (U+201C, U+201D or U+201E), though they're allowed later in a word, inside straight quotes and in comments. Single quotes are part of a name, so `'LA'` and `LA` are two cities.
 
-A word that begins with `#` starts a comment. A `round` line is refused if its comment begins with `#` and then straight away a digit from 0 to 9, so write `"Round #2"` for a name and `# 2 games` for a comment. Any line is refused if its comment has more text after a CR or another line break (U+2028, U+2029, U+0085, a vertical tab or a form feed), since an editor may show that as another line. The order of the rounds counts, and so does that of the conferences. Other lines may be in any order.
+A word that begins with `#` starts a comment. A `round` line is refused if its comment begins with `#` and then straight away a digit from 0 to 9, so write `"Round #2"` for a name and `# 2 games` for a comment. Any line is refused if its comment has more text after a CR or another line break (U+2028, U+2029, U+0085, a vertical tab or a form feed), since an editor may show that as another line. One byte order mark at the start of any line is ignored, here and with `--follow`, so files may be joined. The order of the rounds counts, and so does that of the conferences. Other lines may be in any order.
 
 | Line | Meaning |
 |-|-|

@@ -22,7 +22,7 @@ data Contents {
 
 pub fn read(file: [u8]) -> League {
   var given = GivenChances {}
-  contents = read_lines(file.strip_prefix("\u{feff}") else file, edit given)
+  contents = read_lines(file, edit given)
   var under_way = if contents.conferences.is_empty() {
     one_bracket(contents, edit given)
   } else {

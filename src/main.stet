@@ -172,7 +172,9 @@ fn follow(edit under_way: League, edit printer: Printer) -> u8 {
 
     spec before = under_way
     if not input.buffered().has('\n') { printer.flush() }
-    next = input.read_line() catch e {
+
+    // The parser ignores one byte order mark, and read_line would drop another from the first line.
+    next = input.read_until('\n') catch e {
       fail Failure { exit_code: unreadable_input, message: "{e}" }
     }
 

@@ -159,7 +159,11 @@ inline fn Words.add(edit self, word: Str) {
   @size += 1
 }
 
-fn words_of(line: [u8]) -> Words { split(line.utf8() else fail mistake("the line isn't UTF-8")) }
+// Where files were joined, any line may begin with a byte order mark.
+fn words_of(line: [u8]) -> Words {
+  text = line.utf8() else fail mistake("the line isn't UTF-8")
+  split(text.trim_prefix("\u{feff}"))
+}
 
 // Splits a line at spaces that aren't in quotes. A word that begins with # starts a comment.
 inline fn split(line: Str) -> Words {
