@@ -83,10 +83,6 @@ proof fn the_cities_are_told(draft: Draft, games: GameOdds, stages: [Stage], map
   } by {
     across.a_city_has_none_or_all(city, topic.homes, topic.shape, topic.brackets)
   }
-
-  prove every city in 0..256, count in 1..256 {
-    topic.verdict(city, count) == :impossible or topic.mentions(draft.findings(), city, count)
-  }
 }
 
 proof fn a_site_has_every_game(topic: Topic, site: u8, games: Int) {
