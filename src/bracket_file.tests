@@ -1,7 +1,7 @@
 import random
-import ./samples { is_close, respelled, word }
+import ./samples { AnyTeams, respelled, word }
 
-const three_teams = """
+const no_conferences = """
   team 1 Ants city Austin strength 3
   team 2 Bees city Boston strength 1
   team 3 Cats city Camden strength 1
@@ -18,10 +18,10 @@ fn problem(file: Str) -> Text {
   "accepted"
 }
 
-fn changed(from: Str, to: Str) -> Text { problem(three_teams.replace(from, to)) }
+fn changed(from: Str, to: Str) -> Text { problem(no_conferences.replace(from, to)) }
 
 test "a file gives the teams, the rounds and the chances" {
-  found = read(three_teams)
+  found = read(no_conferences)
   bracket = found.finals.playoff.bracket
   expect found.teams[1] == Entrant { name: "Bees", city: "Boston" }
   expect found.rounds[1] == Round { name: "Final", site: "Denver" }
@@ -31,22 +31,20 @@ test "a file gives the teams, the rounds and the chances" {
 }
 
 test "a chance line overrides the strengths of just its pair" {
-  chances = read("chance CATS beats ants 87.5%\n" + three_teams).finals.playoff.bracket.chances
+  chances = read("chance CATS beats ants 87.5%\n" + no_conferences).finals.playoff.bracket.chances
   expect (chances[2][0], chances[0][2], chances[0][1]) == (0.875, 0.125, 0.75)
 }
 
 test "extreme strengths still give chances" {
   chances = read(
-    three_teams.replace("h 3", "h 1e-308").replace("h 1\n", "h 1e308\n")
+    no_conferences.replace("h 3", "h 1e-308").replace("h 1\n", "h 1e308\n")
   ).finals.playoff.bracket.chances
   expect (chances[0][1], chances[1][0], chances[1][2]) == (0.0, 1.0, 0.5)
 }
 
 const strengths: List<Text> = ["1e-308", "1e-17", "0.1", "1", "3", "1500", "1e17", "1e308"]
 
-type Teams = Int where 2 <= it <= 16
-
-test "with any strengths and chance lines, each round adds up to one" (teams: Teams, seed: u64) {
+test "with any strengths and chance lines, each round adds up to one" (teams: AnyTeams, seed: u64) {
   var rng = random.new(seed), file = ""
   sample = samples.any_playoff(teams, edit rng)
   for team in 0..teams {
@@ -63,19 +61,14 @@ test "with any strengths and chance lines, each round adds up to one" (teams: Te
 
   var under_way = read(file)
   for (winner, loser) in samples.any_history(sample, edit rng) {
-    for stage in under_way.finals.playoff.stages {
-      var total = 0.0
-      for chance in stage.chances { total += chance }
-      expect is_close(total, 1.0)
-    }
-
+    samples.expect_each_to_add_up_to_one(under_way.finals.playoff.stages)
     expect enter_line(edit under_way, 1, "result T{winner} beats T{loser}") is not none
   }
 }
 
 test "teams and results may be in any order, in a file from Windows" {
   file = "\u{feff}result Cats beats Ants\nresult Cats beats Bees\nresult Cats beats Bees\n"
-    + three_teams.replace("team 1", "team X").replace("team 2", "team 1").replace("X", "2")
+    + no_conferences.replace("team 1", "team X").replace("team 2", "team 1").replace("X", "2")
   under_way = read(file.replace("\n", "\r\n"))
   expect under_way.teams.map(team => team.name).join(" ") == "Bees Ants Cats"
   expect under_way.finals.playoff.results[..3] == [u8(2), u8(2), none]
@@ -87,7 +80,7 @@ const rare_line_ends: List<Text> = ["\u{2028}", "\u{2029}", "\u{85}", "\u{b}", "
 const comments: List<Text> = ["", " ", " #", " # note", "\n# note", "\r# note", " # \"é\" # 2"]
 
 test "no line is lost, whatever comment and line end come before it" {
-  lines = (three_teams + "chance Ants beats Bees 10%\nresult Bees beats Cats").lines()
+  lines = (no_conferences + "chance Ants beats Bees 10%\nresult Bees beats Cats").lines()
   usual = read(lines.join("\n"))
   for at in 1..lines.size {
     for comment in comments {
@@ -105,7 +98,7 @@ test "no line is lost, whatever comment and line end come before it" {
 }
 
 test "a round is reseeded even if the space before the word is a no-break one" {
-  found = read(three_teams.replace("Final reseed", "Final\u{a0}reseed"))
+  found = read(no_conferences.replace("Final reseed", "Final\u{a0}reseed"))
   expect found.finals.playoff.bracket.schedule.rounds[1].is_reseeded
   expect found.rounds[1].name == "Final"
 }
@@ -126,16 +119,16 @@ test "mistakes in the rounds" {
   expect changed("Final", "semi") == "5: there's already a round called semi"
   expect changed("round Final", "#") == "the rounds leave 2 teams, so another is needed"
   expect changed("round", "#") == "the rounds leave 3 teams, so another is needed"
-  expect problem(three_teams + "round More") == "6: the champion is decided before this round"
+  expect problem(no_conferences + "round More") == "6: the champion is decided before this round"
 }
 
 test "two teams or two rounds can't share a name, however it's spelled" (seed: u64) {
   var rng = random.new(seed)
   first = word(respelled("Côte Nord", edit rng))
   second = word(respelled("Côte Nord", edit rng))
-  expect problem(three_teams.replace("Ants", first).replace("Cats", second))
+  expect problem(no_conferences.replace("Ants", first).replace("Cats", second))
     .starts_with("3: there's already a team called")
-  expect problem(three_teams.replace("Semi", first).replace("Final", second))
+  expect problem(no_conferences.replace("Semi", first).replace("Final", second))
     .starts_with("5: there's already a round called")
 }
 
@@ -149,9 +142,9 @@ test "no name can be blank, however it's spelled" (seed: u64) {
 
 test "mistakes in the chances" {
   expect changed(" strength 3", "") == "Ants and Bees need a chance line, or a strength each"
-  expect problem(three_teams + "chance Ants beats Dogs 1") == "6: there's no team called Dogs"
-  expect problem(three_teams + "chance Ants beats ants 1") == "6: a team can't play itself"
-  expect problem(three_teams + "chance Ants beats Bees 1\nchance Bees beats Ants 0")
+  expect problem(no_conferences + "chance Ants beats Dogs 1") == "6: there's no team called Dogs"
+  expect problem(no_conferences + "chance Ants beats ants 1") == "6: a team can't play itself"
+  expect problem(no_conferences + "chance Ants beats Bees 1\nchance Bees beats Ants 0")
     == "7: Bees and Ants already have a chance"
 }
 
@@ -159,20 +152,20 @@ test "the first mistake in the chances is reported, however their names are spel
   first = each("Ants", "ANTS")
   second = each("Bees", "BEES")
   pair = "chance {first} beats Bees 1\nchance {second} beats Ants 0\n"
-  expect problem(three_teams + pair + "chance Dogs beats Ants 1")
+  expect problem(no_conferences + pair + "chance Dogs beats Ants 1")
     == "7: {second} and Ants already have a chance"
-  expect problem(pair + three_teams) == "2: {second} and Ants already have a chance"
-  expect problem(three_teams + "chance {first} beats Ants 1\n" + pair)
+  expect problem(pair + no_conferences) == "2: {second} and Ants already have a chance"
+  expect problem(no_conferences + "chance {first} beats Ants 1\n" + pair)
     == "6: a team can't play itself"
-  expect problem(three_teams + pair + "team 1 Dogs city Dallas") == "8: seed 1 is already taken"
+  expect problem(no_conferences + pair + "team 1 Dogs city Dallas") == "8: seed 1 is already taken"
 }
 
 test "mistakes in the results" {
-  expect problem(three_teams + "result Ants beats Bees")
+  expect problem(no_conferences + "result Ants beats Bees")
     == "6: that game isn't certain yet, so an earlier result is missing"
-  expect problem(three_teams + "result Bees beats Cats\nresult Cats beats Bees")
+  expect problem(no_conferences + "result Bees beats Cats\nresult Cats beats Bees")
     == "7: that game already has the opposite result"
-  expect problem(three_teams + "result Ants beats Cats\nresult Bees beats Cats")
+  expect problem(no_conferences + "result Ants beats Cats\nresult Bees beats Cats")
     == "6: those teams can't meet, given the other results"
 }
 
@@ -189,7 +182,7 @@ test "after the file, any first word but result and undo is what's reported" {
     "Bees beats Cats 50%",
     "Bees beats Cats 200%",
   ]
-  var under_way = read(three_teams)
+  var under_way = read(no_conferences)
   for rest in rests {
     expect enter_line(edit under_way, 7, "{first} {rest}") fails Problem {
       line: 7,
@@ -255,7 +248,7 @@ test "a refused undo lists results that work as shown, with just the quotes that
 }
 
 test "a damaged file is read or refused" (position: u16, new_byte: u8?) {
-  var file = concat([three_teams, "chance Ants beats Bees 50%\nresult Bees beats Cats\n"])
+  var file = concat([no_conferences, "chance Ants beats Bees 50%\nresult Bees beats Cats\n"])
   at = Int(position) % file.size
   if new_byte is some(byte) { file[at] = byte } else { file.truncate(at) }
   _ = read(file) catch _ { return }

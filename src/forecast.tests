@@ -1,9 +1,9 @@
 import random
 import ./bracket_file
 import ./plain_report
-import ./samples
+import ./samples { AnyTeams }
 
-const six_teams = """
+const six_equals = """
   team 1 Ants city Austin strength 1
   team 2 Bees city Boston strength 1
   team 3 Cats city "New York" strength 1
@@ -39,11 +39,11 @@ fn hosts(file: Str, round: Size) -> Text {
 }
 
 test "the likeliest matchups are first, and ties are in the order of seeds" {
-  expect games(six_teams, 1) == "1v6 0.5, 2v3 0.5, 1v4 0.25, 1v5 0.25, 2v4 0.25, 2v5 0.25"
+  expect games(six_equals, 1) == "1v6 0.5, 2v3 0.5, 1v4 0.25, 1v5 0.25, 2v4 0.25, 2v5 0.25"
 }
 
 test "a result changes the later rounds, and is shown only with its own game" {
-  file = six_teams + "result Foxes beats Cats"
+  file = six_equals + "result Foxes beats Cats"
   expect games(file, 1) == "1v6 1, 2v4 0.5, 2v5 0.5"
   under_way = bracket_file.read(file)
   for round in 0..3 {
@@ -53,15 +53,15 @@ test "a result changes the later rounds, and is shown only with its own game" {
 }
 
 test "teams share a city however it's capitalized, and a site has all of its round's games" {
-  expect hosts(six_teams, 0) == "New York 1 certain, New York 2 certain"
-  expect hosts(six_teams, 2) == "Denver 1 certain"
-  map = map_of(six_teams)
-  expect listed(six_teams, 2, :matchups)
+  expect hosts(six_equals, 0) == "New York 1 certain, New York 2 certain"
+  expect hosts(six_equals, 2) == "Denver 1 certain"
+  map = map_of(six_equals)
+  expect listed(six_equals, 2, :matchups)
     .all(each => map.names[map.hosts(2)[each.subject]] == "Denver")
 }
 
 test "a site keeps the first spelling of its city, whether that's a team's or a round's" {
-  file = six_teams.replace("byes 2", "byes 2 at BOSTON").replace("reseed", "reseed at denver")
+  file = six_equals.replace("byes 2", "byes 2 at BOSTON").replace("reseed", "reseed at denver")
   expect hosts(file, 0) == "Boston 1 certain, Boston 2 certain"
   expect hosts(file, 1) == "denver 1 certain, denver 2 certain"
   expect hosts(file, 2) == "denver 1 certain"
@@ -88,16 +88,17 @@ test "a city that may have two games has a chance for each number" {
 }
 
 test "what's impossible is listed last, if it's wanted" {
-  matchups = listed(six_teams, 0, :matchups, true)
+  matchups = listed(six_equals, 0, :matchups, true)
   expect matchups.size == 15 and matchups[2].verdict == :impossible
-  expect listed(six_teams, 0, :byes, true).size == 6
-  expect listed(six_teams, 0, :cities, true).size == 7  // New York has two.
-  expect listed(six_teams, 0, :byes).map(each => each.subject + 1) == [1, 2]
+  expect listed(six_equals, 0, :byes, true).size == 6
+  expect listed(six_equals, 0, :cities, true).size == 7  // New York has two.
+  expect listed(six_equals, 0, :byes).map(each => each.subject + 1) == [1, 2]
 }
 
-type Teams = Int where 2 <= it <= 16
-
-test "with what's impossible, each round has every pair, team and city" (teams: Teams, seed: u64) {
+test "with what's impossible, each round has every pair, team and city" (
+  teams: AnyTeams,
+  seed: u64,
+) {
   var rng = random.new(seed)
   sample = samples.any_playoff(teams, edit rng)
   names = samples.any_names(sample, edit rng)

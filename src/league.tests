@@ -1,8 +1,6 @@
 import random
 import ./plain
-import ./samples { FewTeams, is_close }
-
-fn win_of(winner: Int, loser: Int) -> Win { Win { winner: u8(winner), loser: u8(loser) } }
+import ./samples { FewTeams, is_close, win_of }
 
 fn eight_teams(is_reseeded: Bool) -> League {
   rounds = List.filled(3, plain.Round { byes: 0, is_reseeded })

@@ -1121,12 +1121,7 @@ fn expect_cities_to_add_up(sample: plain.Playoff, edit rng: random.Rng) {
 }
 
 fn total_chance(rows: [List<Text>]) -> F64 {
-  var total = 0.0
-  for row in rows {
-    total += row[8].to_float() else panic("a chance is a number")
-  }
-
-  total
+  rows.sum(row => row[8].to_float() else panic("a chance is a number"))
 }
 
 test "in CSV, every host has a row for one game, and its chances add up to its expected games" (

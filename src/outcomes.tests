@@ -1,6 +1,6 @@
 import random
 import ./plain
-import ./samples { FewTeams, draws_of, is_close, stages_of }
+import ./samples { AnyTeams, FewTeams, draws_of, is_close, stages_of }
 
 fn expect_plain_outcomes(playoff: plain.Playoff) {
   histories = playoff.histories()
@@ -31,13 +31,14 @@ test "so are those of sixteen teams, with no results" {
   expect_plain_outcomes(plain.Playoff { rounds, chances, results: [] })
 }
 
-type Teams = Int where 2 <= it <= 16
-
 fn expect_plain_stages(playoff: plain.Playoff) {
   samples.expect_plain_stages(stages_of(playoff), playoff)
 }
 
-test "the order of the draws, and every bit of their chances, are too" (teams: Teams, seed: u64) {
+test "the order of the draws, and every bit of their chances, are too" (
+  teams: AnyTeams,
+  seed: u64,
+) {
   expect_plain_stages(samples.playoff_under_way(teams, seed))
 }
 
@@ -55,15 +56,14 @@ test "that holds whichever of four rounds are reseeded" {
   expect_plain_stages(plain.Playoff { rounds, chances, results: [] })
 }
 
-test "each round's chances add up to one" (teams: Teams, seed: u64) {
-  for stage in stages_of(samples.playoff_under_way(teams, seed)) {
-    var total = 0.0
-    for chance in stage.chances { total += chance }
-    expect is_close(total, 1.0)
-  }
+test "each round's chances add up to one" (teams: AnyTeams, seed: u64) {
+  samples.expect_each_to_add_up_to_one(stages_of(samples.playoff_under_way(teams, seed)))
 }
 
-test "every survivor has exactly one seat, and nobody who's out has one" (teams: Teams, seed: u64) {
+test "every survivor has exactly one seat, and nobody who's out has one" (
+  teams: AnyTeams,
+  seed: u64,
+) {
   playoff = samples.playoff_under_way(teams, seed)
   var out = List<Int>()
   for stage in stages_of(playoff) {
@@ -83,7 +83,7 @@ test "every survivor has exactly one seat, and nobody who's out has one" (teams:
   expect out.size == playoff.results.size
 }
 
-test "win chances don't change which draws are listed" (teams: Teams, seed: u64) {
+test "win chances don't change which draws are listed" (teams: AnyTeams, seed: u64) {
   playoff = samples.playoff_under_way(teams, seed)
   tossups = plain.Playoff { ..playoff, chances: List.filled(teams, List.filled(teams, 0.5)) }
   expect stages_of(playoff).map(stage => draws_of(stage))

@@ -1,8 +1,6 @@
 import random
 import ./plain
-import ./samples { FewTeams }
-
-fn win_of(winner: Int, loser: Int) -> Win { Win { winner: u8(winner), loser: u8(loser) } }
+import ./samples { win_of }
 
 fn bracket_of(teams: Int, rounds: List<plain.Round>) -> Bracket {
   chances = List.filled(teams, List.filled(teams, 0.5))

@@ -6,7 +6,9 @@ import ./outcomes { Results, Rounds, Schedule, Stage, WinChances }
 import ./pairing { Shape, Team }
 import ./plain
 import ./plain_report { Names }
-import ./playoff { Bracket, Refusal }
+import ./playoff { Bracket, Refusal, Win }
+
+pub type AnyTeams = Int where 2 <= it <= 16
 
 // Few enough teams for the plain version to play out quickly.
 pub type FewTeams = Int where 2 <= it <= 9
@@ -114,6 +116,8 @@ pub fn chances(sample: plain.Playoff) -> WinChances {
   grid
 }
 
+pub fn win_of(winner: Int, loser: Int) -> Win { Win { winner: u8(winner), loser: u8(loser) } }
+
 pub fn results(sample: plain.Playoff) -> Results {
   var lost_to = outcomes.no_results
   for (winner, loser) in sample.results { lost_to[loser] = u8(winner) }
@@ -185,6 +189,10 @@ pub fn plain_refusals(sample: plain.Playoff) -> List<List<Refusal?>> {
 }
 
 pub fn is_close(a: F64, b: F64) -> Bool { (a - b).abs() <= 1e-12 }
+
+pub fn expect_each_to_add_up_to_one(stages: [Stage]) {
+  for stage in stages { expect is_close(stage.chances.sum(), 1.0) }
+}
 
 // Names that are long, wide, joined, in need of quotes, or the same or nearly so as another.
 const odd_names: List<Text> = [
