@@ -15,8 +15,9 @@ const three_teams = """
 
   """
 
-fn with_tool(scene: fn()) {
-  scenarios.run(main, autostart: false, files: [("three", three_teams)], scene)
+// Runs a scene on a machine that has the command, and this text in a file called `bracket`.
+fn with_tool(file: Str = "", scene: fn()) {
+  scenarios.run(main, autostart: false, files: [("bracket", file)], scene)
 }
 
 const before_any_result = """
@@ -66,16 +67,16 @@ const after_an_upset = """
   """
 
 test "the report, before and after a result" with scenarios {
-  with_tool(() => {
-    expect run_command("three") == CommandResult { stdout: before_any_result }
+  with_tool(three_teams, () => {
+    expect run_command("bracket") == CommandResult { stdout: before_any_result }
     expect run_command("-", input: three_teams + "result Cats beats Bees")
       == CommandResult { stdout: after_an_upset }
   })
 }
 
 test "--all also lists what's impossible" with scenarios {
-  with_tool(() => {
-    expect run_command("three --all").stdout.contains("""
+  with_tool(three_teams, () => {
+    expect run_command("bracket --all").stdout.contains("""
       Final: host cities
          certain  Austin
       impossible  Boston
@@ -140,7 +141,7 @@ test "equal chances are shown as equal" with scenarios {
 }
 
 test "each way to fail has its message and exit code" with scenarios {
-  with_tool(() => {
+  with_tool(three_teams, () => {
     expect run_command("-", input: three_teams + "result Ants beats Dogs")
       == CommandResult { exit_code: 1, stderr: "odds: -:7: there's no team called Dogs\n" }
     expect run_command("-")
@@ -149,7 +150,7 @@ test "each way to fail has its message and exit code" with scenarios {
       == CommandResult { exit_code: 2, stderr: "odds: \"x\": no such file or folder\n" }
     expect run_command("").exit_code == 2
 
-    process = start_command("three")
+    process = start_command("bracket")
     process.close_output()
     expect process.wait_for_exit(1m) == 3
   })
@@ -158,8 +159,8 @@ test "each way to fail has its message and exit code" with scenarios {
 // After `--`, a command line is left to the full parser.
 test "the shortcut for usual command lines reads them as the full parser does" with scenarios {
   flags = each("", "--all", "--csv --follow", "--follow --all --csv", "--csv --csv")
-  file = each("three", "missing")
-  with_tool(() => {
+  file = each("bracket", "missing")
+  with_tool(three_teams, () => {
     expected = run_command("{flags} -- {file}", "result Cats beats Bees")
     expect run_command("{flags} {file}", "result Cats beats Bees") == expected
     expect run_command("{file} {flags}", "result Cats beats Bees") == expected
@@ -167,8 +168,8 @@ test "the shortcut for usual command lines reads them as the full parser does" w
 }
 
 test "it leaves mistakes to the full parser" with scenarios {
-  command = each("three three", "three --cvs", "--csv")
-  with_tool(() => {
+  command = each("bracket bracket", "bracket --cvs", "--csv")
+  with_tool(three_teams, () => {
     refused = run_command(command)
     expect refused.exit_code == 2 and refused.stdout.is_empty()
   })
@@ -177,8 +178,8 @@ test "it leaves mistakes to the full parser" with scenarios {
 const both_reports = before_any_result + "\n=== Cats beats Bees ===\n\n" + after_an_upset
 
 test "--follow reports each result as it arrives" with scenarios {
-  with_tool(() => {
-    process = start_command("three --follow")
+  with_tool(three_teams, () => {
+    process = start_command("bracket --follow")
     expect becomes_true(1s, () => process.stdout() == before_any_result)
     process.type_text("result cats beats bees\n")
     expect becomes_true(1s, () => process.stdout() == both_reports)
@@ -190,8 +191,8 @@ test "--follow reports each result as it arrives" with scenarios {
 }
 
 test "--follow doesn't hold a report back while a line is unfinished" with scenarios {
-  with_tool(() => {
-    process = start_command("three --follow")
+  with_tool(three_teams, () => {
+    process = start_command("bracket --follow")
     process.type_text("result Cats beats Bees\n# a comment\nresult Cats be")
     expect becomes_true(1s, () => process.stdout() == both_reports)
     process.close_input()
@@ -215,8 +216,8 @@ test "--follow goes on past bad lines and repeats, which change nothing" with sc
     odds: -:7: that game already has the opposite result
 
     """
-  with_tool(() => {
-    expect run_command("three --follow", input)
+  with_tool(three_teams, () => {
+    expect run_command("bracket --follow", input)
       == CommandResult { exit_code: 1, stdout: both_reports, stderr }
     expect run_command("- --follow", three_teams).exit_code == 2
   })
@@ -235,9 +236,9 @@ test "--csv prints the same entries as a table" with scenarios {
 
     """
   input = three_teams.replace("Boston", "\"Boston, MA\"") + "result Cats beats Bees"
-  with_tool(() => {
+  with_tool(three_teams, () => {
     expect run_command("- --csv", input) == CommandResult { stdout }
-    expect run_command("three --csv --follow", "result Cats beats Bees").stdout
+    expect run_command("bracket --csv --follow", "result Cats beats Bees").stdout
       .ends_with("0\n\n" + stdout.replace("\"Boston, MA\"", "Boston"))
   })
 }
@@ -245,14 +246,12 @@ test "--csv prints the same entries as a table" with scenarios {
 // Follows a playoff's results, and compares all that's printed with the plain version's reports.
 fn expect_plain_reports(sample: plain.Playoff, as_csv: Bool, all: Bool, edit rng: random.Rng) {
   names = samples.any_names(sample, edit rng)
-  var so_far = plain.Playoff { ..sample, results: [] }, input = "", stdout = ""
+  headings = samples.games_played(sample, names, name => Text(name))
+  var so_far = plain.Playoff { ..sample, results: [] }, stdout = ""
   for count in 0..=sample.results.size {
     if count > 0 {
       so_far.results.push(sample.results[count - 1])
-      winner = names.teams[sample.results[count - 1].0]
-      loser = names.teams[sample.results[count - 1].1]
-      input.add("result {word(winner)} beats {word(loser)}\n")
-      stdout.add(if as_csv { "\n" } else { "\n=== {winner} beats {loser} ===\n\n" })
+      stdout.add(if as_csv { "\n" } else { "\n=== {headings[count - 1]} ===\n\n" })
     }
 
     sections = plain_report.sections(so_far, names, all)
@@ -261,8 +260,8 @@ fn expect_plain_reports(sample: plain.Playoff, as_csv: Bool, all: Bool, edit rng
   }
 
   flags = (if as_csv { " --csv" } else { "" }) + (if all { " --all" } else { "" })
-  file = samples.file_text(sample, names, word)
-  scenarios.run(main, autostart: false, files: [("bracket", file)], () => {
+  input = samples.result_lines(sample, names, word)
+  with_tool(samples.file_text(sample, names, word), () => {
     expect run_command("bracket --follow{flags}", input) == CommandResult { stdout }
   })
 }
@@ -390,7 +389,7 @@ test "a chance and a result find a team by any spelling that matches" with scena
 
     """
   input = "result Mari\u{ad}ners beats \"red\u{202f}sox\"\n"
-  scenarios.run(main, autostart: false, files: [("bracket", file)], () => {
+  with_tool(file, () => {
     expect run_command("bracket --csv --follow", input) == CommandResult { stdout }
   })
 }
@@ -423,14 +422,11 @@ test "a name with nothing to see is refused" with scenarios {
 
 // The kind, the verdict and the chance of every entry, before and after each result.
 fn odds_as_spelled(sample: plain.Playoff, names: Names, spell: fn(Str) -> Text) -> List<Text> {
-  var input = "", found = List<Text>()
-  for (winner, loser) in sample.results {
-    input.add("result {spell(names.teams[winner])} beats {spell(names.teams[loser])}\n")
-  }
-
+  input = samples.result_lines(sample, names, spell)
   write_file("bracket", samples.file_text(sample, names, spell))
   run = run_command("bracket --csv --all --follow", input)
   expect run.exit_code == 0
+  var found = List<Text>()
   for line in run.stdout.lines() {
     cells = line.split(',').list()
     verdict = cells.find_last_where(cell => cell is "certain" | "possible" | "impossible") else 0
@@ -508,7 +504,7 @@ test "--follow skips the whole of such a line, and takes any other CR as a space
     champion,,B,,,,,certain,1.000000000000
 
     """
-  scenarios.run(main, autostart: false, files: [("bracket", one_game)], () => {
+  with_tool(one_game, () => {
     expect run_command("bracket --csv --follow", input)
       == CommandResult { ..refusal(1, after_a_cr), stdout }
   })
@@ -517,16 +513,10 @@ test "--follow skips the whole of such a line, and takes any other CR as a space
 test "any other line break in a comment is treated as a CR is" with scenarios {
   line = "# played{each("\u{2028}", "\u{2029}", "\u{85}", "\u{b}", "\u{c}")}result B beats A\n"
   message = "the comment has more text after a line break, so end the line with LF or CR LF"
-  scenarios.run(main, autostart: false, files: [("bracket", one_game)], () => {
+  with_tool(one_game, () => {
     expect run_command("-", input: one_game + line) == refusal(4, message)
     expect run_command("bracket --follow", input: line)
       == CommandResult { ..refusal(1, message), stdout: run_command("bracket").stdout }
-  })
-}
-
-fn expect_run(file: Str, flags: Str, expected: CommandResult, input: Str = "") {
-  scenarios.run(main, autostart: false, files: [("bracket", file)], () => {
-    expect run_command("bracket {flags}", input) == expected
   })
 }
 
@@ -600,7 +590,7 @@ test "two conferences need crews in one city" with scenarios {
           3.9%  (West 3) Pilots
 
     """
-  expect_run(file, "", CommandResult { stdout })
+  with_tool(file, () => { expect run_command("bracket") == CommandResult { stdout } })
 }
 
 test "one conference's results may run rounds ahead of the other's" with scenarios {
@@ -700,7 +690,9 @@ test "one conference's results may run rounds ahead of the other's" with scenari
     champion,,Commanders,,,,,possible,0.031250000000,NFC
 
     """
-  expect_run(file, "--csv", CommandResult { stdout })
+  with_tool(file, () => {
+    expect run_command("bracket --csv") == CommandResult { stdout }
+  })
 }
 
 test "--follow takes a game between champions once it's certain" with scenarios {
@@ -842,7 +834,9 @@ test "--follow takes a game between champions once it's certain" with scenarios 
 
     """
   early = refusal(2, "that game isn't certain yet, so an earlier result is missing")
-  expect_run(file, "--follow", CommandResult { ..early, stdout }, input)
+  with_tool(file, () => {
+    expect run_command("bracket --follow", input) == CommandResult { ..early, stdout }
+  })
 }
 
 test "five champions start in the order of conferences, and are reseeded by rank" with scenarios {
@@ -929,7 +923,9 @@ test "five champions start in the order of conferences, and are reseeded by rank
     champion,,J,,,,,possible,0.062500000000,Central
 
     """
-  expect_run(file, "--csv", CommandResult { stdout })
+  with_tool(file, () => {
+    expect run_command("bracket --csv") == CommandResult { stdout }
+  })
 }
 
 test "without ranks, --all shows the earlier conference's team as host" with scenarios {
@@ -979,7 +975,9 @@ test "without ranks, --all shows the earlier conference's team as host" with sce
     champion,,B,,,,,possible,0.000000000000,West
 
     """
-  expect_run(file, "--csv --all", CommandResult { stdout })
+  with_tool(file, () => {
+    expect run_command("bracket --csv --all") == CommandResult { stdout }
+  })
 }
 
 test "a final with no site needs ranks, and conferences need equally many teams" with scenarios {
@@ -1007,11 +1005,7 @@ test "a final with no site needs ranks, and conferences need equally many teams"
 }
 
 fn table_of(sample: plain.Playoff, names: Names) -> List<List<Text>> {
-  var input = samples.file_text(sample, names, word)
-  for (winner, loser) in sample.results {
-    input.add("result {names.teams[winner]} beats {names.teams[loser]}\n")
-  }
-
+  input = samples.file_text(sample, names, word) + samples.result_lines(sample, names, word)
   run = run_command("- --csv", input)
   expect run.exit_code == 0
   run.stdout.lines().map(line => line.split(',').map(cell => Text(cell)))
@@ -1140,13 +1134,13 @@ test "so it is across conferences" (seed: u64) with scenarios {
 
 test "--follow reports as soon as a result is taken back" with scenarios {
   undone = both_reports + "\n=== Undone: Cats beats Bees ===\n\n" + before_any_result
-  with_tool(() => {
-    process = start_command("three --follow")
+  with_tool(three_teams, () => {
+    process = start_command("bracket --follow")
     process.type_text("result Cats beats Bees\nresult Cats beats Bees\nundo cats beats BEES\n")
     expect becomes_true(1s, () => process.stdout() == undone)
     process.close_input()
     expect process.wait_for_exit(1s) == 0
-    expect scenarios.read_file("three") == three_teams
+    expect scenarios.read_file("bracket") == three_teams
   })
 }
 
@@ -1160,8 +1154,8 @@ test "a bad undo or result is reported and skipped" with scenarios {
     ("undo", "expected undo TEAM beats TEAM, with quotes around a name that has spaces"),
     ("undo Cats beats Bees # a\rb", after_a_cr),
   )
-  with_tool(() => {
-    expect run_command("three --follow", "result Cats beats Bees\n{line}\nresult Cats beats Bees")
+  with_tool(three_teams, () => {
+    expect run_command("bracket --follow", "result Cats beats Bees\n{line}\nresult Cats beats Bees")
       == CommandResult { ..refusal(2, message), stdout: both_reports }
   })
 }
@@ -1180,8 +1174,7 @@ test "an undo that later results depend on is refused, and says which to take ba
     result Bees beats Dogs
     """
   message = "later results depend on that one, so first undo Bees beats Ants, then Bees beats Dogs"
-  with_tool(() => {
-    write_file("bracket", file)
+  with_tool(file, () => {
     expect run_command("bracket --follow", "undo Dogs beats Cats")
       == CommandResult { ..refusal(1, message), stdout: run_command("bracket").stdout }
   })
@@ -1288,7 +1281,9 @@ test "a result that was the wrong way round is taken back and mended" with scena
     + "\n=== Pilots beats Comets ===\n\n{wrong}"
     + "\n=== Undone: Pilots beats Comets ===\n\n{unplayed}"
     + "\n=== Comets beats Pilots ===\n\n{right}"
-  expect_run(four_teams, "--follow", CommandResult { stdout }, input)
+  with_tool(four_teams, () => {
+    expect run_command("bracket --follow", input) == CommandResult { stdout }
+  })
 }
 
 test "one undo takes back a result that the file has twice, though it isn't the latest"
@@ -1385,7 +1380,9 @@ test "one undo takes back a result that the file has twice, though it isn't the 
           3.9%  (5) Otters
 
     """
-  expect_run(file, "--follow", CommandResult { stdout }, input)
+  with_tool(file, () => {
+    expect run_command("bracket --follow", input) == CommandResult { stdout }
+  })
 }
 
 test "the other winner, an unplayed game and a second undo are no such result" with scenarios {
@@ -1433,7 +1430,10 @@ test "the other winner, an unplayed game and a second undo are no such result" w
     """
   stdout = "{played}\n{unplayed}\n{played}"
   stderr = "odds: -:1: no such result\nodds: -:2: no such result\nodds: -:4: no such result\n"
-  expect_run(file, "--follow --csv", CommandResult { exit_code: 1, stdout, stderr }, input)
+  with_tool(file, () => {
+    expect run_command("bracket --follow --csv", input)
+      == CommandResult { exit_code: 1, stdout, stderr }
+  })
 }
 
 test "results are taken back from the final down, and then the final isn't certain" with scenarios {
@@ -1484,7 +1484,10 @@ test "results are taken back from the final down, and then the final isn't certa
 
     """
   stderr = "odds: -:3: that game isn't certain yet, so an earlier result is missing\n"
-  expect_run(file, "--follow --csv", CommandResult { exit_code: 1, stdout, stderr }, input)
+  with_tool(file, () => {
+    expect run_command("bracket --follow --csv", input)
+      == CommandResult { exit_code: 1, stdout, stderr }
+  })
 }
 
 test "a conference's result is taken back while another's runs ahead" with scenarios {
@@ -1556,7 +1559,9 @@ test "a conference's result is taken back while another's runs ahead" with scena
     champion,,Otters,,,,,possible,0.031250000000,East
 
     """
-  expect_run(file, "--follow --csv", CommandResult { stdout }, input)
+  with_tool(file, () => {
+    expect run_command("bracket --follow --csv", input) == CommandResult { stdout }
+  })
 }
 
 test "with --all, what an undo makes possible again is no longer listed as impossible"
@@ -1617,13 +1622,17 @@ test "with --all, what an undo makes possible again is no longer listed as impos
     champion,,Herons,,,,,impossible,0.000000000000
 
     """
-  expect_run(file, "--follow --csv --all", CommandResult { stdout }, input)
+  with_tool(file, () => {
+    expect run_command("bracket --follow --csv --all", input) == CommandResult { stdout }
+  })
 }
 
 test "a file can't take back its own result" with scenarios {
   file = four_teams + "result Comets beats Pilots\nundo Comets beats Pilots\n"
   stderr = "odds: bracket:8: expected conference, team, round, chance or result, not undo\n"
-  expect_run(file, "--follow", CommandResult { exit_code: 1, stderr })
+  with_tool(file, () => {
+    expect run_command("bracket --follow") == CommandResult { exit_code: 1, stderr }
+  })
 }
 
 // The playoff in README.md.
@@ -1697,7 +1706,9 @@ test "in CSV, a city or a site that's certain of several games has a row for eac
     champion,,E,,,,,possible,0.125000000000
 
     """
-  expect_run(file, "--csv", CommandResult { stdout })
+  with_tool(file, () => {
+    expect run_command("bracket --csv") == CommandResult { stdout }
+  })
 }
 
 test "so it has with --all" with scenarios {
@@ -1763,7 +1774,9 @@ test "so it has with --all" with scenarios {
     champion,,E,,,,,possible,0.125000000000
 
     """
-  expect_run(file, "--csv --all", CommandResult { stdout })
+  with_tool(file, () => {
+    expect run_command("bracket --csv --all") == CommandResult { stdout }
+  })
 }
 
 test "a city in curly quotes is refused" with scenarios {
@@ -1782,8 +1795,8 @@ test "a round that has reseed in place of its site is refused" with scenarios {
 }
 
 test "--follow says which first words it takes" with scenarios {
-  with_tool(() => {
-    expect run_command("three --follow", "Undo Cats beats Bees") == CommandResult {
+  with_tool(three_teams, () => {
+    expect run_command("bracket --follow", "Undo Cats beats Bees") == CommandResult {
       ..refusal(1, "expected result or undo, not Undo"),
       stdout: before_any_result,
     }
@@ -1848,7 +1861,10 @@ test "a refused undo lists a name with the quotes that it needs" with scenarios 
 
     """
   message = "later results depend on that one, so first undo Herons beats \"Red Sox\""
-  expect_run(file, "--follow --csv", CommandResult { ..refusal(1, message), stdout }, input)
+  with_tool(file, () => {
+    expect run_command("bracket --follow --csv", input)
+      == CommandResult { ..refusal(1, message), stdout }
+  })
 }
 
 test "joined files may have byte order marks, and what's like a refused line is still taken"
@@ -1910,7 +1926,7 @@ test "joined files may have byte order marks, and what's like a refused line is 
           4.2%  (5) Otters
 
     """
-  expect_run(file, "", CommandResult { stdout })
+  with_tool(file, () => { expect run_command("bracket") == CommandResult { stdout } })
 }
 
 test "--follow takes a line with a byte order mark, after one that's mistyped" with scenarios {
@@ -1970,7 +1986,9 @@ test "--follow takes a line with a byte order mark, after one that's mistyped" w
 
     """
   mistyped = refusal(1, "expected result or undo, not Undo")
-  expect_run(with_red_sox, "--follow", CommandResult { ..mistyped, stdout }, input)
+  with_tool(with_red_sox, () => {
+    expect run_command("bracket --follow", input) == CommandResult { ..mistyped, stdout }
+  })
 }
 
 // Each line has a byte order mark or not, at random.
@@ -1985,13 +2003,11 @@ test "a byte order mark at the start of a line changes nothing" (teams: FewTeams
   names = samples.any_names(sample, edit rng)
   file = "# notes\r\n\n" + samples.file_text(sample, names, word)
   var input = ""
-  for (winner, loser) in sample.results {
-    game = "{word(names.teams[winner])} beats {word(names.teams[loser])}"
+  for game in samples.games_played(sample, names, word) {
     input.add("result {game}\r\n undo {game}\n# notes\n\nUndo {game}\nresult {game}\n")
   }
 
-  with_tool(() => {
-    write_file("bracket", file)
+  with_tool(file, () => {
     expected = run_command("bracket --follow", input)
     write_file("bracket", with_marks(file, edit rng))
     expect run_command("bracket --follow", with_marks(input, edit rng)) == expected
@@ -2001,10 +2017,10 @@ test "a byte order mark at the start of a line changes nothing" (teams: FewTeams
 test "just one is ignored, on the first line as on any other" with scenarios {
   line = each(1, 2)
   input = "\n".repeat(line - 1) + "\u{feff}\u{feff}result Cats beats Bees\n"
-  with_tool(() => {
+  with_tool(three_teams, () => {
     expect run_command("-", input: input + three_teams)
       == refusal(line, "expected conference, team, round, chance or result, not \u{feff}result")
-    expect run_command("three --follow", input) == CommandResult {
+    expect run_command("bracket --follow", input) == CommandResult {
       ..refusal(line, "expected result or undo, not \u{feff}result"),
       stdout: before_any_result,
     }

@@ -272,6 +272,17 @@ pub fn word(name: Str) -> Text {
   if name.char_list().any(char => char.is_space()) { "\"{name}\"" } else { name }
 }
 
+// Each result as a line has it after its first word, such as `Ants beats Bees`.
+pub fn games_played(sample: plain.Playoff, names: Names, spell: fn(Str) -> Text) -> List<Text> {
+  sample.results.map(((winner, loser)) => {
+    "{spell(names.teams[winner])} beats {spell(names.teams[loser])}"
+  })
+}
+
+pub fn result_lines(sample: plain.Playoff, names: Names, spell: fn(Str) -> Text) -> Text {
+  games_played(sample, names, spell).map(game => "result {game}\n").join("")
+}
+
 // The bracket file, without the results. `spell` writes a name, each time that it's used.
 pub fn file_text(sample: plain.Playoff, names: Names, spell: fn(Str) -> Text) -> Text {
   var file = ""
