@@ -299,7 +299,7 @@ test "mistakes in the conferences" {
   expect changed("Boston", "Boston conference East") == "2: there's no conference called East"
 }
 
-test "mistakes in their teams" {
+test "mistakes in the conferences' teams" {
   expect with_change("2 Dogs", "1 Dogs") == "6: seed 1 is already taken in conference West"
   expect with_change("2 Dogs", "4 Dogs") == "no team has seed 2 in conference West"
   expect with_change("2 Dogs", "0 Dogs")
@@ -310,7 +310,7 @@ test "mistakes in their teams" {
     == "Ants and Cats need a chance line, or a strength each"
 }
 
-test "mistakes in their rounds" {
+test "mistakes in the rounds of a file with conferences" {
   expect with_change("Semis", "Semis byes 2")
     == "7: 2 teams in each conference with 2 byes leave no game to play"
   expect with_change("Final", "Final byes 1")

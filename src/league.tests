@@ -89,7 +89,7 @@ test "conferences have the plain version's draws, chances and refusals" (seed: u
   expect sample.results.size == sample.chances.size - 1
 }
 
-test "their results may be in any order too" (seed: u64) {
+test "results in conferences may be in any order" (seed: u64) {
   var rng = random.new(seed)
   var sample = samples.any_conferences(edit rng)
   sample.results = samples.any_history(sample, edit rng).first_items(rng.below(16))
@@ -169,7 +169,9 @@ test "a result that's taken back leaves no trace" (teams: FewTeams, seed: u64) {
   expect_undone_as_if_never_entered(samples.playoff_under_way(teams, seed))
 }
 
-test "nor does one in a conference, or between champions" (seed: u64) {
+test "a result that's taken back in a conference, or between champions, leaves no trace" (
+  seed: u64,
+) {
   set_time_limit(120s)
   var rng = random.new(seed)
   var sample = samples.any_conferences(edit rng)

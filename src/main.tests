@@ -167,7 +167,7 @@ test "the shortcut for usual command lines reads them as the full parser does" w
   })
 }
 
-test "it leaves mistakes to the full parser" with scenarios {
+test "the shortcut for usual command lines leaves mistakes to the full parser" with scenarios {
   command = each("bracket bracket", "bracket --cvs", "--csv")
   with_tool(three_teams, () => {
     refused = run_command(command)
@@ -223,7 +223,7 @@ test "--follow goes on past bad lines and repeats, which change nothing" with sc
   })
 }
 
-test "--csv prints the same entries as a table" with scenarios {
+test "--csv prints the report's entries as a table" with scenarios {
   stdout = """
     kind,round,team,opponent,city,games,winner,verdict,chance
     matchup,Semi,Bees,Cats,"Boston, MA",,Cats,certain,1.000000000000
@@ -272,7 +272,8 @@ test "every report is the plain version's" (teams: FewTeams, seed: u64, as_csv: 
   expect_plain_reports(samples.playoff_under_way(teams, seed), as_csv, all, edit rng)
 }
 
-test "so are those of a large playoff, from its first game to its last" with scenarios {
+test "a large playoff's reports are the plain version's, from its first game to its last"
+    with scenarios {
   set_time_limit(120s)
   (teams, is_reseeded, as_csv) =
     each((16, true, true), (16, false, false), (14, true, false), (12, false, true))
@@ -285,7 +286,8 @@ test "so are those of a large playoff, from its first game to its last" with sce
 
 // The plain version adds up all the conferences' draws together, so the chances here are in
 // eighths, which nothing rounds. test/exact.py tries others.
-test "so are those of conferences" (seed: u64, as_csv: Bool, all: Bool) with scenarios {
+test "every report with conferences is the plain version's" (seed: u64, as_csv: Bool, all: Bool)
+    with scenarios {
   set_time_limit(120s)
   var rng = random.new(seed)
   var sample = samples.any_conferences(edit rng)
@@ -442,7 +444,8 @@ test "respelling names changes no chance and no verdict" (teams: FewTeams, seed:
   expect_spelling_is_ignored(samples.playoff_under_way(teams, seed), edit rng)
 }
 
-test "nor does respelling conferences" (seed: u64) with scenarios {
+test "respelling names in a file with conferences changes no chance and no verdict" (seed: u64)
+    with scenarios {
   var rng = random.new(seed)
   sample = conferences_under_way(edit rng)
   expect_spelling_is_ignored(sample, edit rng)
@@ -489,7 +492,8 @@ test "a result after a comment and a CR stops the run" with scenarios {
   })
 }
 
-test "--follow skips the whole of such a line, and takes any other CR as a space" with scenarios {
+test "--follow skips a line whose comment goes on after a CR, and takes other CRs as spaces"
+    with scenarios {
   input = "result A beats B # first\rresult B beats A\nresult B\rbeats A # mended\r\n"
   stdout = """
     kind,round,team,opponent,city,games,winner,verdict,chance
@@ -510,7 +514,7 @@ test "--follow skips the whole of such a line, and takes any other CR as a space
   })
 }
 
-test "any other line break in a comment is treated as a CR is" with scenarios {
+test "a line whose comment goes on after a line break other than CR is refused" with scenarios {
   line = "# played{each("\u{2028}", "\u{2029}", "\u{85}", "\u{b}", "\u{c}")}result B beats A\n"
   message = "the comment has more text after a line break, so end the line with LF or CR LF"
   with_tool(one_game, () => {
@@ -1126,7 +1130,8 @@ test "in CSV, every host has a row for one game, and its chances add up to its e
   expect_cities_to_add_up(samples.playoff_under_way(teams, seed), edit rng)
 }
 
-test "so it is across conferences" (seed: u64) with scenarios {
+test "in CSV, a host's chances add up to its expected games across conferences" (seed: u64)
+    with scenarios {
   var rng = random.new(seed)
   sample = conferences_under_way(edit rng)
   expect_cities_to_add_up(sample, edit rng)
@@ -1385,7 +1390,8 @@ test "one undo takes back a result that the file has twice, though it isn't the 
   })
 }
 
-test "the other winner, an unplayed game and a second undo are no such result" with scenarios {
+test "an undo of the other winner, of an unplayed game or a second time is no such result"
+    with scenarios {
   file = four_teams + "result Comets beats Pilots\n"
   input = """
     undo Pilots beats Comets
@@ -1711,7 +1717,7 @@ test "in CSV, a city or a site that's certain of several games has a row for eac
   })
 }
 
-test "so it has with --all" with scenarios {
+test "in CSV with --all, a city that's certain of several games has a row for each" with scenarios {
   file = """
     team 1 A city Boston strength 1
     team 2 B city Boston strength 1
@@ -2014,7 +2020,7 @@ test "a byte order mark at the start of a line changes nothing" (teams: FewTeams
   })
 }
 
-test "just one is ignored, on the first line as on any other" with scenarios {
+test "just one byte order mark is ignored, on the first line as on any other" with scenarios {
   line = each(1, 2)
   input = "\n".repeat(line - 1) + "\u{feff}\u{feff}result Cats beats Bees\n"
   with_tool(three_teams, () => {

@@ -16,7 +16,7 @@ test "just four characters are left out, and just spaces count as a space" {
 expect key("İzmir") != key("İZMİR")
 expect key("Montréal") != key("Montreal")
 
-test "so it is with each printable character of ASCII" {
+test "a key is the library's, with each printable character of ASCII" {
   for byte in u8(' ')..=u8('~') {
     expect key("A{Char(byte)}z") == unicode.name_key("A{Char(byte)}z")
   }

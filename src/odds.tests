@@ -29,7 +29,11 @@ test "matchups and byes have the plain version's odds" (teams: FewTeams, seed: u
 
 type FewVenues = Int where 0 <= it < 3
 
-test "so do venues that teams share" (teams: FewTeams, seed: u64, homes: [FewVenues; 16]) {
+test "venues that teams share have the plain version's odds" (
+  teams: FewTeams,
+  seed: u64,
+  homes: [FewVenues; 16],
+) {
   var venues: [Venue; 16] = [0; 16]
   for team, home in homes { venues[team] = u8(home) }
 

@@ -23,7 +23,7 @@ test "the draws and their chances are the plain version's" (teams: FewTeams, see
   expect_plain_outcomes(samples.playoff_under_way(teams, seed))
 }
 
-test "so are those of sixteen teams, with no results" {
+test "sixteen teams with no results have the plain version's draws and chances" {
   set_time_limit(120s)
   var rng = random.new(16)
   rounds = [false, true, false, true].map(is_reseeded => plain.Round { byes: 0, is_reseeded })
@@ -35,14 +35,14 @@ fn expect_plain_stages(playoff: plain.Playoff) {
   samples.expect_plain_stages(stages_of(playoff), playoff)
 }
 
-test "the order of the draws, and every bit of their chances, are too" (
+test "the order of the draws, and every bit of their chances, are the plain version's" (
   teams: AnyTeams,
   seed: u64,
 ) {
   expect_plain_stages(samples.playoff_under_way(teams, seed))
 }
 
-test "that holds whichever of four rounds are reseeded" {
+test "the draws are the plain version's in every bit, whichever of four rounds are reseeded" {
   set_time_limit(120s)
   teams = each(13, 16)
   reseeds = each(0..8)

@@ -23,7 +23,7 @@ fn expect_twelve_places(chance: F64) {
   expect out.utf8_lossy() == "{chance.to_fixed(12)}\n"
 }
 
-test "the ends of the range, and an exact half" {
+test "a chance is written right at the ends of its range, and at an exact half" {
   expect_twelve_places(each(0.0, 5e-324, 5e-13, 0.9999999999999998, 1.0, 1.0000000000000002))
   expect_twelve_places(1.0 / 8192.0)
 }

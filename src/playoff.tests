@@ -86,13 +86,16 @@ fn expect_plain_refusals(take start: plain.Playoff, edit rng: random.Rng) {
 
 type LargeField = Int where 7 <= it <= 16
 
-test "so is every result, at each step of a larger playoff" (teams: LargeField, seed: u64) {
+test "at each step of a large bracket, every result is taken or refused as in the plain version" (
+  teams: LargeField,
+  seed: u64,
+) {
   set_time_limit(120s)
   var rng = random.new(seed)
   expect_plain_refusals(samples.any_playoff(teams, edit rng), edit rng)
 }
 
-test "that holds where the quarterfinals have their own code, whichever rounds are reseeded" {
+test "the quarterfinals' own code gives the plain version's refusals, however it's reseeded" {
   set_time_limit(120s)
   teams = each(12, 16)
   reseeds = each(0..4)

@@ -11,7 +11,7 @@ fn message(line: [u8]) -> Text {
 
 const lions_beat_rams = Beats { winner: "Lions", loser: "Rams" }
 
-test "each kind of line" {
+test "each kind of line gives its statement" {
   expect parse("team 16 Rams city \"Los Angeles\"")
     == :team(TeamLine { team: 15, name: "Rams", city: "Los Angeles", strength: none })
   expect parse("team 1 Lions city Detroit strength 2.5")
@@ -41,7 +41,7 @@ test "a team's options may be in any order" {
   expect parse(b) == :conference("Big East")
 }
 
-test "they're known, whole and given once" {
+test "a team's options are known, whole and given once" {
   options = each(
     "rank",
     "conference",
@@ -129,7 +129,7 @@ test "curly quotes in place of straight ones are refused, around any name on any
   }
 }
 
-test "they're kept later in a word and inside straight quotes, as single quotes are anywhere" {
+test "curly quotes are kept later in a word and inside straight ones, and single quotes anywhere" {
   for quote in curly_quotes {
     expect parse("conference A{quote} # {quote}B") == :conference("A{quote}")
     expect parse("conference \"{quote}A {quote}B\"") == :conference("{quote}A {quote}B")
@@ -140,7 +140,7 @@ test "they're kept later in a word and inside straight quotes, as single quotes 
   }
 }
 
-test "numbers are checked" {
+test "a seed is from 1 to 16" {
   seed = each("0", "17", "-1", "1.0", "99999999999999999999")
   expect message("team {seed} A city B") == "a seed is a whole number from 1 to 16, not {seed}"
 }
@@ -229,13 +229,13 @@ test "a comment changes nothing, unless it's a round's and begins with # and a d
   }
 }
 
-test "a missing name is what's reported, whatever follows it" {
+test "a round's missing name is what's reported, whatever follows it" {
   name = each("reseed", "\"reseed\"", "RESEED", "\" Re\u{ad}seed\u{200b}\"", "re\u{17f}eed")
   options = each("", "reseed", "byes 2", "at Denver", "Semis")
   expect message("round {name} {options}") == "the round needs a name first, before reseed"
 }
 
-test "so is a missing site" {
+test "a round's missing site is what's reported, whatever follows it" {
   site = each("reseed", "\"reseed\"", "RESEED", "\" Re\u{ad}seed\u{200b}\"", "re\u{17f}eed")
   options = each("at |", "at | reseed", "reseed at |", "at | byes 2", "at | Denver")
   expect message("round R {options.replace("|", site)}")
@@ -399,14 +399,14 @@ test "a line with more words than are kept is still refused for its first mistak
 
 fn followed(line: Str) -> Text { line + "\n" + "chance \"A\" beats B 1\n".repeat(4) }
 
-test "the shortcut reads the usual chance lines" {
+test "the shortcut for chance lines reads the usual ones" {
   line = each("chance Lions beats Rams 62.5%", "chance \"Red Hawks\" beats \"Rams\" .5\r")
   text = followed(line)
   usual = try usual_chance(text)
   expect parse(line) == :chance(usual.beats, usual.chance) and usual.size == line.size + 1
 }
 
-test "whatever it reads, it reads as parse does" (size: u8) {
+test "whatever the shortcut for chance lines reads, it reads as parse does" (size: u8) {
   for _ in 0..100 {
     names: List<Text> = ["A", "\"B C\"", "beats", "\"\"", "x".repeat(size % 56)]
     var line = "chance {sim.one_of(names)} beats {sim.one_of(names)} {sim.one_of(["1", "5%", "2"])}"
