@@ -1,143 +1,22 @@
-// These tests run the real main on a simulated machine.
+// These tests run the real main on a simulated machine. Those of its command line and exit codes
+// are here, and command/ has a file for each other subject.
 import random
 import server/scenarios { CommandResult, becomes_true, run_command, start_command, write_file }
 import ./plain
 import ./plain_report { Names }
 import ./samples { FewTeams, word }
-
-const three_teams = """
-  team 1 Ants city Austin strength 3
-  team 2 Bees city Boston strength 1
-  team 3 Cats city "Cape May" strength 1
-  round Semi byes 1
-  round Final
-  chance Bees beats Cats 60%
-
-  """
+import ./command/fixtures {
+  after_a_cr, before_any_result, both_reports, four_teams, six_teams, three_teams, with_red_sox,
+}
 
 // Runs a scene on a machine that has the command, and this text in a file called `bracket`.
-fn with_tool(file: Str = "", scene: fn()) {
+pub fn with_tool(file: Str = "", scene: fn()) {
   scenarios.run(main, autostart: false, files: [("bracket", file)], scene)
 }
 
-const before_any_result = """
-  Semi: matchups
-     certain  (3) Cats  at (2) Bees  in Boston
-
-  Semi: byes
-     certain  (1) Ants
-
-  Semi: host cities
-     certain  Boston
-
-  Final: matchups
-       60.0%  (2) Bees  at (1) Ants  in Austin
-       40.0%  (3) Cats  at (1) Ants  in Austin
-
-  Final: host cities
-     certain  Austin
-
-  Champion
-       75.0%  (1) Ants
-       15.0%  (2) Bees
-       10.0%  (3) Cats
-
-  """
-
-const after_an_upset = """
-  Semi: matchups
-     certain  (3) Cats  at (2) Bees  in Boston  won by Cats
-
-  Semi: byes
-     certain  (1) Ants
-
-  Semi: host cities
-     certain  Boston
-
-  Final: matchups
-     certain  (3) Cats  at (1) Ants  in Austin
-
-  Final: host cities
-     certain  Austin
-
-  Champion
-       75.0%  (1) Ants
-       25.0%  (3) Cats
-
-  """
-
-test "the report, before and after a result" with scenarios {
-  with_tool(three_teams, () => {
-    expect run_command("bracket") == CommandResult { stdout: before_any_result }
-    expect run_command("-", input: three_teams + "result Cats beats Bees")
-      == CommandResult { stdout: after_an_upset }
-  })
-}
-
-test "--all also lists what's impossible" with scenarios {
-  with_tool(three_teams, () => {
-    expect run_command("bracket --all").stdout.contains("""
-      Final: host cities
-         certain  Austin
-      impossible  Boston
-      impossible  Cape May
-      """)
-  })
-}
-
-test "--all lists a round's site as impossible for the other rounds" with scenarios {
-  input = three_teams.replace("round Final", "round Final at Denver")
-  with_tool(() => {
-    expect run_command("- --all", input).stdout.contains("""
-      Semi: host cities
-         certain  Boston
-      impossible  Austin
-      impossible  Cape May
-      impossible  Denver
-      """)
-  })
-}
-
-test "a game with a chance of 100% isn't called certain" with scenarios {
-  with_tool(() => {
-    expect run_command("-", input: three_teams.replace("60%", "100%")).stdout.contains("""
-      Final: matchups
-          >99.9%  (2) Bees  at (1) Ants  in Austin
-           <0.1%  (3) Cats  at (1) Ants  in Austin
-      """)
-  })
-}
-
-test "a chance of exactly 99.9% isn't shown as more, nor the rest as less than 0.1%"
-    with scenarios {
-  chance = each("99.9%", "0.999")
-  with_tool(() => {
-    expect run_command("-", input: three_teams.replace("60%", chance)).stdout.contains("""
-      Final: matchups
-           99.9%  (2) Bees  at (1) Ants  in Austin
-            0.1%  (3) Cats  at (1) Ants  in Austin
-      """)
-  })
-}
-
-// The Cats and the Dogs both have 21.25%, by sums that round differently.
-test "equal chances are shown as equal" with scenarios {
-  input = """
-    team 1 Ants city Austin strength 1
-    team 2 Bees city Boston strength 1
-    team 3 Cats city Camden strength 1
-    team 4 Dogs city Dallas strength 1
-    team 5 Eels city Eugene strength 1
-    round First byes 3
-    round Semis
-    round Final
-    chance Dogs beats Eels 85%
-    chance Bees beats Eels 35%
-    chance Ants beats Cats 65%
-    """
-  with_tool(() => {
-    expect run_command("-", input).stdout.contains("21.3%  (3) Cats\n     21.3%  (4) Dogs\n")
-  })
+// How a run ends if a line of standard input is refused.
+pub fn refusal(line: Int, message: Str) -> CommandResult {
+  CommandResult { exit_code: 1, stderr: "odds: -:{line}: {message}\n" }
 }
 
 test "each way to fail has its message and exit code" with scenarios {
@@ -175,54 +54,6 @@ test "the shortcut for usual command lines leaves mistakes to the full parser" w
   })
 }
 
-const both_reports = before_any_result + "\n=== Cats beats Bees ===\n\n" + after_an_upset
-
-test "--follow reports each result as it arrives" with scenarios {
-  with_tool(three_teams, () => {
-    process = start_command("bracket --follow")
-    expect becomes_true(1s, () => process.stdout() == before_any_result)
-    process.type_text("result cats beats bees\n")
-    expect becomes_true(1s, () => process.stdout() == both_reports)
-    process.type_text("result Cats beats Ants\n")
-    expect becomes_true(1s, () => process.stdout().ends_with("Champion\n   certain  (3) Cats\n"))
-    process.close_input()
-    expect process.wait_for_exit(1s) == 0
-  })
-}
-
-test "--follow doesn't hold a report back while a line is unfinished" with scenarios {
-  with_tool(three_teams, () => {
-    process = start_command("bracket --follow")
-    process.type_text("result Cats beats Bees\n# a comment\nresult Cats be")
-    expect becomes_true(1s, () => process.stdout() == both_reports)
-    process.close_input()
-    expect process.wait_for_exit(1s) == 1
-  })
-}
-
-test "--follow goes on past bad lines and repeats, which change nothing" with scenarios {
-  input = """
-    result Ants beats Cats
-    round Extra
-    # a comment
-
-    result Cats beats Bees
-    result Cats beats Bees
-    result Bees beats Cats
-    """
-  stderr = """
-    odds: -:1: that game isn't certain yet, so an earlier result is missing
-    odds: -:2: expected result or undo, not round
-    odds: -:7: that game already has the opposite result
-
-    """
-  with_tool(three_teams, () => {
-    expect run_command("bracket --follow", input)
-      == CommandResult { exit_code: 1, stdout: both_reports, stderr }
-    expect run_command("- --follow", three_teams).exit_code == 2
-  })
-}
-
 test "--csv prints the report's entries as a table" with scenarios {
   stdout = """
     kind,round,team,opponent,city,games,winner,verdict,chance
@@ -241,65 +72,6 @@ test "--csv prints the report's entries as a table" with scenarios {
     expect run_command("bracket --csv --follow", "result Cats beats Bees").stdout
       .ends_with("0\n\n" + stdout.replace("\"Boston, MA\"", "Boston"))
   })
-}
-
-// Follows a playoff's results, and compares all that's printed with the plain version's reports.
-fn expect_plain_reports(sample: plain.Playoff, as_csv: Bool, all: Bool, edit rng: random.Rng) {
-  names = samples.any_names(sample, edit rng)
-  headings = samples.games_played(sample, names, name => Text(name))
-  var so_far = plain.Playoff { ..sample, results: [] }, stdout = ""
-  for count in 0..=sample.results.size {
-    if count > 0 {
-      so_far.results.push(sample.results[count - 1])
-      stdout.add(if as_csv { "\n" } else { "\n=== {headings[count - 1]} ===\n\n" })
-    }
-
-    sections = plain_report.sections(so_far, names, all)
-    table = plain_report.as_csv(sections, sample.conferences > 0)
-    stdout.add(if as_csv { table } else { plain_report.as_text(sections) })
-  }
-
-  flags = (if as_csv { " --csv" } else { "" }) + (if all { " --all" } else { "" })
-  input = samples.result_lines(sample, names, word)
-  with_tool(samples.file_text(sample, names, word), () => {
-    expect run_command("bracket --follow{flags}", input) == CommandResult { stdout }
-  })
-}
-
-test "every report is the plain version's" (teams: FewTeams, seed: u64, as_csv: Bool, all: Bool)
-    with scenarios {
-  var rng = random.new(seed)
-  expect_plain_reports(samples.playoff_under_way(teams, seed), as_csv, all, edit rng)
-}
-
-test "a large playoff's reports are the plain version's, from its first game to its last"
-    with scenarios {
-  set_time_limit(120s)
-  (teams, is_reseeded, as_csv) =
-    each((16, true, true), (16, false, false), (14, true, false), (12, false, true))
-  var rng = random.new(u64(teams))
-  rounds = [16 - teams, 0, 0, 0].map(byes => plain.Round { byes, is_reseeded })
-  var sample = plain.Playoff { rounds, chances: samples.any_chances(teams, edit rng), results: [] }
-  sample.results = samples.any_history(sample, edit rng)
-  expect_plain_reports(sample, as_csv, false, edit rng)
-}
-
-// The plain version adds up all the conferences' draws together, so the chances here are in
-// eighths, which nothing rounds. test/exact.py tries others.
-test "every report with conferences is the plain version's" (seed: u64, as_csv: Bool, all: Bool)
-    with scenarios {
-  set_time_limit(120s)
-  var rng = random.new(seed)
-  var sample = samples.any_conferences(edit rng)
-  for a in 0..sample.chances.size {
-    for b in 0..a {
-      sample.chances[a][b] = F64(rng.below(9)) / 8.0
-      sample.chances[b][a] = 1.0 - sample.chances[a][b]
-    }
-  }
-
-  sample.results = samples.any_history(sample, edit rng)
-  expect_plain_reports(sample, as_csv, all, edit rng)
 }
 
 const two_in_los_angeles = """
@@ -396,10 +168,6 @@ test "a chance and a result find a team by any spelling that matches" with scena
   })
 }
 
-fn refusal(line: Int, message: Str) -> CommandResult {
-  CommandResult { exit_code: 1, stderr: "odds: -:{line}: {message}\n" }
-}
-
 test "two teams whose names match are refused" with scenarios {
   input = """
     team 1 "Red Sox" city Austin strength 1
@@ -482,8 +250,6 @@ const one_game = """
   round Final
 
   """
-
-const after_a_cr = "the comment has more text after a CR, so end the line with LF or CR LF"
 
 test "a result after a comment and a CR stops the run" with scenarios {
   with_tool(() => {
@@ -1193,16 +959,6 @@ test "in the file, undo is an unknown word" with scenarios {
   })
 }
 
-const four_teams = """
-  team 1 Comets city Chicago strength 3
-  team 2 Herons city Houston strength 1
-  team 3 Nomads city "New York" strength 1
-  team 4 Pilots city Portland strength 1
-  round Semifinals
-  round Final reseed
-
-  """
-
 test "a result that was the wrong way round is taken back and mended" with scenarios {
   input = """
     result Pilots beats Comets
@@ -1641,23 +1397,6 @@ test "a file can't take back its own result" with scenarios {
   })
 }
 
-// The playoff in README.md.
-const six_teams = """
-  team 1 Comets  city Chicago    strength 3
-  team 2 Herons  city Houston    strength 2
-  team 3 Nomads  city "New York" strength 2
-  team 4 Yetis   city "New York" strength 1.5
-  team 5 Otters  city Omaha      strength 1
-  team 6 Pilots  city Portland   strength 1
-
-  round "Wild Card" byes 2
-  round Semifinals  reseed
-  round Final       at "Las Vegas"
-
-  chance Nomads beats Pilots 60%  # This overrides their strengths.
-
-  """
-
 test "a round whose name would be cut short at # and a digit is refused" with scenarios {
   input = six_teams.replace("Semifinals ", "Round #2")
   message = "a # and a digit would start a comment, so put quotes around a name that has them"
@@ -1799,25 +1538,6 @@ test "a round that has reseed in place of its site is refused" with scenarios {
     expect run_command("-", input) == refusal(9, "the round needs a site after at, before reseed")
   })
 }
-
-test "--follow says which first words it takes" with scenarios {
-  with_tool(three_teams, () => {
-    expect run_command("bracket --follow", "Undo Cats beats Bees") == CommandResult {
-      ..refusal(1, "expected result or undo, not Undo"),
-      stdout: before_any_result,
-    }
-  })
-}
-
-const with_red_sox = """
-  team 1 Comets city Chicago strength 3
-  team 2 Herons city Houston strength 1
-  team 3 Nomads city Omaha strength 1
-  team 4 "Red Sox" city Boston strength 1
-  round Semifinals
-  round Final
-
-  """
 
 test "a refused undo lists a name with the quotes that it needs" with scenarios {
   file = with_red_sox + """
