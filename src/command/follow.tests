@@ -1,4 +1,4 @@
-// Results that arrive under --follow. Taking them back is in undo.tests.
+// Results that arrive under --follow. Taking them back is in undo.tests and refused_undo.tests.
 import server/scenarios { CommandResult, becomes_true, run_command, start_command }
 import ../main { refusal, with_tool }
 import ./fixtures { before_any_result, both_reports, three_teams }
