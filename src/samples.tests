@@ -90,6 +90,19 @@ pub fn playoff_under_way(teams: Int, seed: u64) -> plain.Playoff {
   sample
 }
 
+// Each conference's results are cut off at a point of its own, and the finals have none.
+pub fn conferences_under_way(edit rng: random.Rng) -> plain.Playoff {
+  var sample = any_conferences(edit rng)
+  size = sample.chances.size / sample.conferences
+  history = any_history(sample, edit rng)
+  for at in 0..sample.conferences {
+    own = history.filter(((winner, loser)) => winner / size == at and loser / size == at)
+    sample.results.extend(own.first_items(rng.below(size)))
+  }
+
+  sample
+}
+
 // The shapes of as many of the rounds as these teams need.
 fn shapes_of(teams: Int, rounds: [plain.Round]) -> Rounds {
   var shapes = List<Shape>(), left = teams
