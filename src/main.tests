@@ -47,3 +47,16 @@ test "the shortcut for usual command lines leaves mistakes to the full parser" w
     expect refused.exit_code == 2 and refused.stdout.is_empty()
   })
 }
+
+test "--follow is refused if the bracket is on standard input too" with scenarios {
+  input = """
+    team 1 Comets city Chicago strength 3
+    team 2 Herons city Houston strength 1
+    round Final
+
+    """
+  stderr = "odds: --follow reads standard input, so FILE can't be - (see --help)\n"
+  with_tool(() => {
+    expect run_command("- --follow", input) == CommandResult { exit_code: 2, stderr }
+  })
+}

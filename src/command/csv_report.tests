@@ -148,6 +148,42 @@ test "in CSV with --all, a city that's certain of several games has a row for ea
   })
 }
 
+test "in CSV, a conference's name is quoted like any other" with scenarios {
+  file = """
+    conference "East, Upper"
+    conference West
+    team 1 Comets city "Portland, ME" strength 3 conference "East, Upper" rank 2
+    team 2 O"Neil city Boston strength 1 conference "East, Upper" rank 3
+    team 1 Herons city Houston strength 1 conference West rank 4
+    team 2 Pilots city "Portland, ME" strength 1 conference West rank 1
+    round "Semis, first"
+    round Final
+    result Pilots beats Herons
+
+    """
+  stdout = """
+    kind,round,team,opponent,city,games,winner,verdict,chance,conference
+    matchup,"Semis, first",Comets,"O""Neil","Portland, ME",,,certain,1.000000000000,"East, Upper"
+    matchup,"Semis, first",Herons,Pilots,Houston,,Pilots,certain,1.000000000000,West
+    city,"Semis, first",,,"Portland, ME",1,,certain,1.000000000000,
+    city,"Semis, first",,,Houston,1,,certain,1.000000000000,
+    matchup,Final,Pilots,Comets,"Portland, ME",,,possible,0.750000000000,
+    matchup,Final,Pilots,"O""Neil","Portland, ME",,,possible,0.250000000000,
+    city,Final,,,"Portland, ME",1,,certain,1.000000000000,
+    conference_champion,,Comets,,,,,possible,0.750000000000,"East, Upper"
+    conference_champion,,"O""Neil",,,,,possible,0.250000000000,"East, Upper"
+    conference_champion,,Pilots,,,,,certain,1.000000000000,West
+    champion,,Comets,,,,,possible,0.562500000000,"East, Upper"
+    champion,,Pilots,,,,,possible,0.312500000000,West
+    champion,,"O""Neil",,,,,possible,0.125000000000,"East, Upper"
+
+    """
+  with_tool(file, () => {
+    expect run_command("bracket --csv") == CommandResult { stdout }
+  })
+}
+
+// The cells of each row. It has to be called in a scene, with names that need no quotes.
 pub fn table_of(sample: plain.Playoff, names: Names) -> List<List<Text>> {
   input = samples.file_text(sample, names, word) + samples.result_lines(sample, names, word)
   run = run_command("- --csv", input)

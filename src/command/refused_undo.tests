@@ -145,6 +145,90 @@ test "a refused undo lists a name with the quotes that it needs" with scenarios 
   })
 }
 
+test "an undo that names one team twice is refused, even once the playoff is over" with scenarios {
+  file = """
+    team 1 Comets city Chicago strength 3
+    team 2 Herons city Houston strength 1
+    round Final
+
+    """
+  input = """
+    result Herons beats Comets
+    result herons beats comets
+    result Comets beats Herons
+    undo Herons beats Herons
+
+    """
+  stdout = """
+    Final: matchups
+       certain  (2) Herons  at (1) Comets  in Chicago
+
+    Final: host cities
+       certain  Chicago
+
+    Champion
+         75.0%  (1) Comets
+         25.0%  (2) Herons
+
+    === Herons beats Comets ===
+
+    Final: matchups
+       certain  (2) Herons  at (1) Comets  in Chicago  won by Herons
+
+    Final: host cities
+       certain  Chicago
+
+    Champion
+       certain  (2) Herons
+
+    """
+  stderr = """
+    odds: -:3: that game already has the opposite result
+    odds: -:4: no such result
+
+    """
+  with_tool(file, () => {
+    expect run_command("bracket --follow", input) == CommandResult { exit_code: 1, stdout, stderr }
+  })
+}
+
+test "a refused undo lists the latest round first, with a reseeded round between" with scenarios {
+  file = """
+    team 1 Comets city Chicago strength 1
+    team 2 Herons city Houston strength 1
+    team 3 Nomads city Omaha strength 1
+    team 4 Pilots city Portland strength 1
+    round First byes 2
+    round Second byes 1 reseed
+    round Final
+    result Pilots beats Nomads
+    result Herons beats Pilots
+    result Herons beats Comets
+
+    """
+  input = "undo Pilots beats Nomads\n"
+  stdout = """
+    kind,round,team,opponent,city,games,winner,verdict,chance
+    matchup,First,Nomads,Pilots,Omaha,,Pilots,certain,1.000000000000
+    bye,First,Comets,,,,,certain,1.000000000000
+    bye,First,Herons,,,,,certain,1.000000000000
+    city,First,,,Omaha,1,,certain,1.000000000000
+    matchup,Second,Herons,Pilots,Houston,,Herons,certain,1.000000000000
+    bye,Second,Comets,,,,,certain,1.000000000000
+    city,Second,,,Houston,1,,certain,1.000000000000
+    matchup,Final,Comets,Herons,Chicago,,Herons,certain,1.000000000000
+    city,Final,,,Chicago,1,,certain,1.000000000000
+    champion,,Herons,,,,,certain,1.000000000000
+
+    """
+  message =
+    "later results depend on that one, so first undo Herons beats Comets, then Herons beats Pilots"
+  with_tool(file, () => {
+    expect run_command("bracket --follow --csv", input)
+      == CommandResult { ..refusal(1, message), stdout }
+  })
+}
+
 test "in the file, undo is an unknown word" with scenarios {
   line = each("undo Cats beats Bees", "undo")
   with_tool(() => {

@@ -111,6 +111,21 @@ test "two teams whose names match are refused" with scenarios {
   })
 }
 
+test "a second chance for a pair is refused, with the names as it spells them" with scenarios {
+  file = """
+    team 1 Comets city Chicago strength 3
+    team 2 Herons city Houston strength 1
+    round Final
+    chance Comets beats Herons 60%
+    chance HERONS beats Comets 40%
+
+    """
+  stderr = "odds: bracket:5: HERONS and Comets already have a chance\n"
+  with_tool(file, () => {
+    expect run_command("bracket") == CommandResult { exit_code: 1, stderr }
+  })
+}
+
 test "a name with nothing to see is refused" with scenarios {
   input = """
     team 1 A city Austin strength 1
