@@ -1,14 +1,12 @@
 // Puts a file's lines together into a playoff, and checks that they agree with each other.
 import ./league { Conferences, Entrant, League, Round }
 import ./membership
+import ./mistakes { Problem, mistake, on_line }
 import ./names { Spellings }
 import ./outcomes { Chance, Rounds, WinChances }
 import ./pairing { Shape, Team, TeamCount, TeamSet, max_teams }
 import ./playoff { Win }
-import ./statements { Beats, Mistake, RoundLine, TeamLine, mistake }
-
-// A problem with the file as a whole has no line.
-pub data Problem { line: Int?, message: Text }
+import ./statements { Beats, RoundLine, TeamLine }
 
 // Each statement is kept with the number of its line.
 data Contents {
@@ -122,10 +120,6 @@ fn undo(edit under_way: League, beats: Beats) -> Win {
   }
 
   win
-}
-
-fn on_line<T>(line: Int, work: fn() -> T fails Mistake) -> T {
-  work() catch e { fail Problem { line, message: e.message } }
 }
 
 simd fn read_lines(file: [u8], edit given: GivenChances) -> Contents {

@@ -2,10 +2,11 @@
 import cli
 import io
 import system
-import ./bracket_file { News, Problem }
+import ./bracket_file { News }
 import ./cities { CityMap }
 import ./forecast { Forecast }
 import ./league { League }
+import ./mistakes { Problem }
 import ./output { Buffer }
 import ./report { Report }
 import ./sheet { Sheet }

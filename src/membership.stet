@@ -1,5 +1,5 @@
 // Checks what a file's lines say about conferences and ranks.
-import ./bracket_file { Problem }
+import ./mistakes { Problem }
 import ./names
 import ./pairing { Team, max_teams }
 import ./pool { Members }

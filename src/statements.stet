@@ -1,11 +1,10 @@
 // Reads one line of a bracket file, or of --follow's input. README.md describes the format.
 import masks
 import unicode
+import ./mistakes { Mistake, mistake }
 import ./names
 import ./outcomes { Chance }
 import ./pairing { Team, TeamCount, max_teams }
-
-pub data Mistake { message: Text }
 
 // A team beats another in proportion to their strengths.
 pub type Strength = F64 where it > 0.0
@@ -36,8 +35,6 @@ pub type Statement =
 
 // A line that arrives after the file was read.
 pub type Update = result(Beats) | undo(Beats)
-
-pub fn mistake(message: Str) -> Mistake { Mistake { message } }
 
 // Returns none for a line that's blank or only has a comment.
 pub fn parse(line: [u8]) -> Statement? {
