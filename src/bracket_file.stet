@@ -6,6 +6,7 @@ import ./names { Spellings }
 import ./outcomes { Chance, Rounds, WinChances }
 import ./pairing { Shape, Team, TeamCount, TeamSet, max_teams }
 import ./playoff { Win }
+import ./roster { find_opponents, is_named_by }
 import ./statements { Beats, RoundLine, TeamLine }
 
 // Each statement is kept with the number of its line.
@@ -68,58 +69,6 @@ fn conferences_and_finals(contents: Contents, edit given: GivenChances) -> Leagu
 
 fn entrants(seeded: [read TeamLine]) -> List<Entrant> {
   seeded.map(team => Entrant { name: team.name, city: team.city })
-}
-
-pub type News = entered(Win) | undone(Win)
-
-// Enters a line that arrives after the file was read. Returns what it changed, if anything.
-pub fn enter_line(edit under_way: League, line: Int, text: [u8]) -> News? {
-  // A line that's refused or isn't news changes nothing.
-  claim if fails or result is none { identical(under_way, old under_way) }
-  claim if succeeds and result is some(:entered(win)) {
-    under_way.has(win) and under_way.has_moved_on(old under_way, win)
-  }
-
-  claim if succeeds and result is some(:undone(win)) {
-    under_way.has_taken_back(old under_way, win)
-  }
-
-  // A result's line is refused or entered, and never passed over. If it's new, it's returned.
-  claim if succeeds and statements.parse_update(text) returns some(:result(beats)) {
-    win = find_teams(under_way.teams, beats)
-    under_way.has(win) and result == if (old under_way).has(win) { none } else { News.entered(win) }
-  }
-
-  // An undo's line is refused, or else it takes back the result that it names.
-  claim if succeeds and statements.parse_update(text) returns some(:undo(beats)) {
-    result is some(:undone(win)) and is_named_by(beats, under_way.teams, win)
-  }
-
-  beats = match try on_line(line, () => statements.parse_update(text)) {
-    :result(beats) => beats
-    :undo(beats) => return :undone(on_line(line, () => undo(edit under_way, beats)))
-  }
-
-  win = on_line(line, () => find_teams(under_way.teams, beats))
-  if under_way.has(win) { return none }
-  under_way.enter(win) catch refusal { fail Problem { line, message: refusal.reason } }
-  :entered(win)
-}
-
-fn undo(edit under_way: League, beats: Beats) -> Win {
-  win = Win {
-    winner: find_team(under_way.teams, beats.winner),
-    loser: find_team(under_way.teams, beats.loser),
-  }
-
-  under_way.undo(win) catch refusal {
-    :needed_by(later) = refusal else fail mistake("no such result")
-    words = under_way.teams.map(team => statements.as_word(team.name))
-    games = later.map(each => "{words[each.winner]} beats {words[each.loser]}")
-    fail mistake("later results depend on that one, so first undo {games.join(", then ")}")
-  }
-
-  win
 }
 
 simd fn read_lines(file: [u8], edit given: GivenChances) -> Contents {
@@ -272,31 +221,6 @@ fn field(teams: TeamCount, who: Str, byes: TeamCount) -> Text {
   "{teams} {who} with {byes.with_noun("bye", "byes")}"
 }
 
-fn find_team(teams: [Entrant], name: Str) -> Team {
-  if teams.find_where(team => team.name == name) is some(at) { return u8(at) }
-
-  key = names.key(name)
-  at = teams.find_where(team => names.key(team.name) == key)
-    else fail mistake("there's no team called {name}")
-  u8(at)
-}
-
-spec fn is_called(teams: [Entrant], team: Team, name: Str) -> Bool {
-  team < teams.size and (teams[team].name == name or names.key(teams[team].name) == names.key(name))
-}
-
-spec fn is_named_by(beats: Beats, teams: [Entrant], win: Win) -> Bool {
-  is_called(teams, win.winner, beats.winner) and is_called(teams, win.loser, beats.loser)
-}
-
-fn find_teams(teams: [Entrant], beats: Beats) -> Win {
-  claim if succeeds { is_named_by(beats, teams, result) }
-
-  win = Win { winner: find_team(teams, beats.winner), loser: find_team(teams, beats.loser) }
-  if win.winner == win.loser { fail mistake("a team can't play itself") }
-  win
-}
-
 data GivenChances {
   chances: WinChances = [[0.0; max_teams]; max_teams],
   opponents: [TeamSet; max_teams] = [0; max_teams],  // Those that each team has a chance against.
@@ -326,7 +250,7 @@ inline fn GivenChances.enter_now(
 
 fn GivenChances.enter_lines(edit self, teams: [Entrant], lines: [(Int, Beats, Chance)]) {
   for (line, beats, chance) in lines {
-    Win { winner, loser } = on_line(line, () => find_teams(teams, beats))
+    Win { winner, loser } = on_line(line, () => find_opponents(teams, beats))
     if not @enter(winner, loser, chance) {
       fail Problem { line, message: "{beats.winner} and {beats.loser} already have a chance" }
     }
@@ -372,7 +296,7 @@ fn enter_results(edit under_way: League, lines: [(Int, Beats)]) {
       any win in first_lines.keys() { is_named_by(lines[at].1, under_way.teams, win) }
     }
 
-    win = on_line(line, () => find_teams(under_way.teams, beats))
+    win = on_line(line, () => find_opponents(under_way.teams, beats))
     if not first_lines.has(win) { first_lines[win] = line }
   }
 

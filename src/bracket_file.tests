@@ -1,7 +1,8 @@
 import random
 import ./samples { AnyTeams, respelled, word }
+import ./updates
 
-const no_conferences = """
+pub const no_conferences = """
   team 1 Ants city Austin strength 3
   team 2 Bees city Boston strength 1
   team 3 Cats city Camden strength 1
@@ -62,7 +63,7 @@ test "with any strengths and chance lines, each round adds up to one" (teams: An
   var under_way = read(file)
   for (winner, loser) in samples.any_history(sample, edit rng) {
     samples.expect_each_to_add_up_to_one(under_way.finals.playoff.stages)
-    expect enter_line(edit under_way, 1, "result T{winner} beats T{loser}") is not none
+    expect updates.enter_line(edit under_way, 1, "result T{winner} beats T{loser}") is not none
   }
 }
 
@@ -167,84 +168,6 @@ test "mistakes in the results" {
     == "7: that game already has the opposite result"
   expect problem(no_conferences + "result Ants beats Cats\nresult Bees beats Cats")
     == "6: those teams can't meet, given the other results"
-}
-
-test "after the file, any first word but result and undo is what's reported" {
-  first = each("conference", "team", "round", "chance", "Result", "UNDO", "results", "é", "4")
-  rests = [
-    "",
-    "East",
-    "4 Dogs city Dallas",
-    "17 Dogs city Dallas",
-    "Round #2 reseed",
-    "Extra at reseed",
-    "Bees beats Cats",
-    "Bees beats Cats 50%",
-    "Bees beats Cats 200%",
-  ]
-  var under_way = read(no_conferences)
-  for rest in rests {
-    expect enter_line(edit under_way, 7, "{first} {rest}") fails Problem {
-      line: 7,
-      message: "expected result or undo, not {first}",
-    }
-  }
-}
-
-const name_pieces: List<Text> = [
-  "",
-  "x",
-  "é",
-  " ",
-  "\u{a0}",
-  "\u{3000}",
-  "\u{feff}",
-  "#",
-  "“",
-  "”",
-  "„",
-  "'",
-  ",",
-  "\"",
-  "beats",
-]
-
-test "a refused undo lists results that work as shown, with just the quotes that they need" {
-  (first, second) = (each(name_pieces), each(name_pieces))
-  for name in ["{first}{second}Z", "Z{first}{second}"] {
-    written = if name.has('"') { name } else { "\"{name}\"" }
-    file = """
-      team 1 {written} city Austin strength 1
-      team 2 B city Boston strength 1
-      team 3 C city Camden strength 1
-      team 4 D city Dallas strength 1
-      round First byes 2
-      round Second byes 1
-      round Final
-      result C beats D
-      result C beats B
-      result C beats {written}
-      """
-
-    // A name that holds a quote can't be quoted, so some of those can't be written at all.
-    var under_way = read(file) catch _ {
-      expect name.has('"')
-      continue
-    }
-
-    var message = ""
-    _ = enter_line(edit under_way, 1, "undo C beats D") catch e { message = e.message }
-    listed = try message.cut_text("first undo ").1
-    for game in listed.split_text(", then ") {
-      if game.ends_with("\"") and not name.has('"') {
-        expect enter_line(edit under_way, 1, "undo {game.replace("\"", "")}") fails Problem { .. }
-      }
-
-      expect enter_line(edit under_way, 1, "undo {game}") is some(:undone(_))
-    }
-
-    expect enter_line(edit under_way, 1, "undo C beats D") is some(:undone(_))
-  }
 }
 
 test "a damaged file is read or refused" (position: u16, new_byte: u8?) {

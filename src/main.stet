@@ -2,7 +2,7 @@
 import cli
 import io
 import system
-import ./bracket_file { News }
+import ./bracket_file
 import ./cities { CityMap }
 import ./forecast { Forecast }
 import ./league { League }
@@ -10,6 +10,7 @@ import ./mistakes { Problem }
 import ./output { Buffer }
 import ./report { Report }
 import ./sheet { Sheet }
+import ./updates { News }
 
 // Works out the chance of every matchup and host city in a playoff. FILE has lines like these:
 //
@@ -181,7 +182,7 @@ fn follow(edit under_way: League, edit printer: Printer) -> u8 {
 
     text = next else return exit_code
     line += 1
-    change = bracket_file.enter_line(edit under_way, line, text) catch problem {
+    change = updates.enter_line(edit under_way, line, text) catch problem {
       printer.flush()
       exit_code = complain(invalid_input, describe("-", problem))
       continue
