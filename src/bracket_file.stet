@@ -1,10 +1,11 @@
 // Puts a file's lines together into a playoff, and checks that they agree with each other.
+import ./given_chances { GivenChances }
 import ./league { Conferences, Entrant, League, Round }
 import ./membership
 import ./mistakes { Problem, mistake, on_line }
 import ./names { Spellings }
-import ./outcomes { Chance, Rounds, WinChances }
-import ./pairing { Shape, Team, TeamCount, TeamSet, max_teams }
+import ./outcomes { Chance, Rounds }
+import ./pairing { Shape, TeamCount, max_teams }
 import ./playoff { Win }
 import ./roster { find_opponents, is_named_by }
 import ./statements { Beats, RoundLine, TeamLine }
@@ -20,7 +21,7 @@ data Contents {
 }
 
 pub fn read(file: [u8]) -> League {
-  var given = GivenChances {}
+  var given = GivenChances()
   contents = read_lines(file, edit given)
   var under_way = if contents.conferences.is_empty() {
     one_bracket(contents, edit given)
@@ -219,62 +220,6 @@ fn shape_of(teams: TeamCount, who: Str, byes: TeamCount, is_reseeded: Bool) -> S
 
 fn field(teams: TeamCount, who: Str, byes: TeamCount) -> Text {
   "{teams} {who} with {byes.with_noun("bye", "byes")}"
-}
-
-data GivenChances {
-  chances: WinChances = [[0.0; max_teams]; max_teams],
-  opponents: [TeamSet; max_teams] = [0; max_teams],  // Those that each team has a chance against.
-}
-
-// Returns false if the pair has a chance already.
-inline fn GivenChances.enter(edit self, winner: Team, loser: Team, chance: Chance) -> Bool {
-  if ((@opponents[winner] >> loser) & 1) == 1 { return false }
-  @opponents[winner] |= u16(1) << loser
-  @opponents[loser] |= u16(1) << winner
-  @chances[winner][loser] = chance
-  @chances[loser][winner] = 1.0 - chance
-  true
-}
-
-// Enters a chance if it names two of the teams so far, as their own lines do, and is their first.
-inline fn GivenChances.enter_now(
-  edit self,
-  known: Spellings,
-  beats: Beats,
-  chance: Chance,
-) -> Bool {
-  winner = known.find(beats.winner) else return false
-  loser = known.find(beats.loser) else return false
-  winner != loser and @enter(winner, loser, chance)
-}
-
-fn GivenChances.enter_lines(edit self, teams: [Entrant], lines: [(Int, Beats, Chance)]) {
-  for (line, beats, chance) in lines {
-    Win { winner, loser } = on_line(line, () => find_opponents(teams, beats))
-    if not @enter(winner, loser, chance) {
-      fail Problem { line, message: "{beats.winner} and {beats.loser} already have a chance" }
-    }
-  }
-}
-
-// Any two teams meet if they both keep winning, so every pair needs a chance.
-fn GivenChances.fill_from_strengths(edit self, teams: [read TeamLine]) {
-  for a, team in teams {
-    for b, opponent in teams {
-      if a == b or ((@opponents[a] >> b) & 1) == 1 { continue }
-      @chances[a][b] = chance_by_strength(team, opponent)
-    }
-  }
-}
-
-fn chance_by_strength(a: TeamLine, b: TeamLine) -> Chance {
-  (some(own), some(other)) = (a.strength, b.strength) else {
-    message = "{a.name} and {b.name} need a chance line, or a strength each"
-    fail Problem { line: none, message }
-  }
-
-  // This is own / (own + other), in a form that's still right if that sum would overflow.
-  1.0 / (1.0 + other / own)
 }
 
 fn enter_results(edit under_way: League, lines: [(Int, Beats)]) {
