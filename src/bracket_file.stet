@@ -23,49 +23,52 @@ data Contents {
 pub fn read(file: [u8]) -> League {
   var given = GivenChances()
   contents = read_lines(file, edit given)
-  var under_way = if contents.conferences.is_empty() {
-    one_bracket(contents, edit given)
-  } else {
-    conferences_and_finals(contents, edit given)
-  }
-
+  var under_way = set_up(contents, edit given)
   if not contents.results.is_empty() { enter_results(edit under_way, contents.results) }
   under_way
 }
 
-fn one_bracket(contents: Contents, edit given: GivenChances) -> League {
-  membership.check_none(contents.teams)
+// Returns the playoff with no results. The order of these steps decides which mistake is reported
+// for a file that has several.
+fn set_up(contents: Contents, edit given: GivenChances) -> League {
+  groups = membership.by_conference(contents.conferences, contents.teams)
   var keys = List<Text>()
-  seeded = in_seed_order(contents.teams, edit keys)
+  seeded = if groups.is_empty() {
+    in_seed_order(contents.teams, edit keys)
+  } else {
+    groups.flat_map(group => in_seed_order(group, edit keys))
+  }
+
   teams = entrants(seeded)
   rounds = named_rounds(contents.rounds)
-  shapes = last_shapes(teams.size, "teams", contents.rounds)
+  plan = plan_of(contents, seeded)
   given.enter_lines(teams, contents.chances)
   given.fill_from_strengths(seeded)
-  League(teams, rounds, shapes, given.chances)
+  match take plan {
+    :one_bracket(shapes) => League(teams, rounds, shapes, given.chances)
+    :conferences(conferences) => League.with_conferences(teams, rounds, conferences, given.chances)
+  }
 }
 
-fn conferences_and_finals(contents: Contents, edit given: GivenChances) -> League {
-  groups = membership.by_conference(contents.conferences, contents.teams)
-  var keys = List<Text>(), seeded = List<read TeamLine>()
-  for group in groups { seeded.append(in_seed_order(group, edit keys)) }
+// Which brackets there are, and the rounds that each plays.
+type Plan = one_bracket(Rounds) | conferences(Conferences)
 
-  teams = entrants(seeded)
-  rounds = named_rounds(contents.rounds)
-  inside = first_shapes(groups[0].size, "teams in each conference", contents.rounds)
+fn plan_of(contents: Contents, seeded: [read TeamLine]) -> Plan {
+  count = contents.conferences.size
+  if count == 0 {
+    return :one_bracket(last_shapes(seeded.size, "teams", contents.rounds))
+  }
+
+  inside = first_shapes(seeded.size / count, "teams in each conference", contents.rounds)
   finals = contents.rounds[inside.size..]
-  between = last_shapes(groups.size, "conference champions", finals)
+  between = last_shapes(count, "conference champions", finals)
   membership.check_ranks(contents.teams, finals)
-  given.enter_lines(teams, contents.chances)
-  given.fill_from_strengths(seeded)
-  plan = Conferences {
+  :conferences(Conferences {
     names: contents.conferences.map(((_, name)) => Text(name)),
     inside,
     between,
     standings: membership.standings(seeded),
-  }
-
-  League.with_conferences(teams, rounds, plan, given.chances)
+  })
 }
 
 fn entrants(seeded: [read TeamLine]) -> List<Entrant> {

@@ -6,7 +6,7 @@ import ./pool { Members }
 import ./statements { RoundLine, TeamLine }
 
 // For a file that declares no conference.
-pub fn check_none(teams: [(Int, TeamLine)]) {
+fn check_none(teams: [(Int, TeamLine)]) {
   for (line, team) in teams {
     if team.rank is not none {
       fail Problem { line, message: "a rank needs conference lines, and this file has none" }
@@ -21,10 +21,16 @@ fn undeclared(line: Int, name: Str) -> Problem {
 }
 
 // The lines of each conference's teams, with the conferences in the order that they're declared.
+// The list is empty if none is.
 pub fn by_conference(
   declared: [(Int, Str)],
   teams: [(Int, TeamLine)],
 ) -> List<List<(Int, TeamLine)>> {
+  if declared.is_empty() {
+    check_none(teams)
+    return []
+  }
+
   var positions = Map<Text, Size>()
   for at, (line, name) in declared {
     if positions.get_or_insert(names.key(name), at) != at {
