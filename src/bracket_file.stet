@@ -1,4 +1,5 @@
 // Puts a file's lines together into a playoff, and checks that they agree with each other.
+import ./chance_shortcut
 import ./given_chances { GivenChances }
 import ./league { Conferences, Entrant, League, Round }
 import ./membership
@@ -82,7 +83,7 @@ simd fn read_lines(file: [u8], edit given: GivenChances) -> Contents {
   contents.teams.reserve_exact(max_teams)
   while not rest.is_empty() {
     line += 1
-    if statements.usual_chance(rest) is some(usual) {
+    if chance_shortcut.usual_chance(rest) is some(usual) {
       contents.add_chance(line, usual.beats, usual.chance, edit given)
       rest = rest[usual.size..]
       continue

@@ -350,9 +350,9 @@ fn plain_first_word(text: Str) -> (Str, Str) {
   (text[..end], text[end..])
 }
 
-const usual_pieces: List<Text> = [" ", " ", "  ", "a", "Thunderbirds", "\"", "\"New York\""]
+pub const usual_pieces: List<Text> = [" ", " ", "  ", "a", "Thunderbirds", "\"", "\"New York\""]
 
-const odd_pieces: List<Text> = [
+pub const odd_pieces: List<Text> = [
   "#",
   "\t",
   "\r",
@@ -395,29 +395,4 @@ test "a line with more words than are kept is still refused for its first mistak
   expect message("round R reseed at A byes x y z") == "byes is a whole number from 0 to 14, not x"
   expect message("team 1 A city B strength 1 2 3").starts_with("expected team SEED")
   expect message("team 1 A city B strength 1 2 3 4 5 6 7 \"8") == "a quote isn't closed"
-}
-
-fn followed(line: Str) -> Text { line + "\n" + "chance \"A\" beats B 1\n".repeat(4) }
-
-test "the shortcut for chance lines reads the usual ones" {
-  line = each("chance Lions beats Rams 62.5%", "chance \"Red Hawks\" beats \"Rams\" .5\r")
-  text = followed(line)
-  usual = try usual_chance(text)
-  expect parse(line) == :chance(usual.beats, usual.chance) and usual.size == line.size + 1
-}
-
-test "whatever the shortcut for chance lines reads, it reads as parse does" (size: u8) {
-  for _ in 0..100 {
-    names: List<Text> = ["A", "\"B C\"", "beats", "\"\"", "x".repeat(size % 56)]
-    var line = "chance {sim.one_of(names)} beats {sim.one_of(names)} {sim.one_of(["1", "5%", "2"])}"
-    for _ in 0..Sim.below(3) {
-      at = Sim.below(line.size + 1)
-      piece = sim.one_of(if Sim.below(2) == 0 { odd_pieces } else { usual_pieces })
-      if line.is_boundary(at) { line.insert(at, piece) }
-    }
-
-    text = followed(line)
-    usual = usual_chance(text) else continue
-    expect parse(line) == :chance(usual.beats, usual.chance) and usual.size == line.size + 1
-  }
 }
