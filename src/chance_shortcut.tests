@@ -1,5 +1,6 @@
 import sim
-import ./statements { odd_pieces, parse, usual_pieces }
+import ./splitting { odd_pieces, usual_pieces }
+import ./statements { parse }
 
 fn followed(line: Str) -> Text { line + "\n" + "chance \"A\" beats B 1\n".repeat(4) }
 

@@ -3,6 +3,7 @@ import ./league { League }
 import ./mistakes { Problem, mistake, on_line }
 import ./playoff { Win }
 import ./roster { find_opponents, is_named_by }
+import ./splitting
 import ./statements { Beats }
 
 pub type News = entered(Win) | undone(Win)
@@ -47,7 +48,7 @@ fn undo(edit under_way: League, beats: Beats) -> Win {
   win = roster.find_teams(under_way.teams, beats)
   under_way.undo(win) catch refusal {
     :needed_by(later) = refusal else fail mistake("no such result")
-    words = under_way.teams.map(team => statements.as_word(team.name))
+    words = under_way.teams.map(team => splitting.as_word(team.name))
     games = later.map(each => "{words[each.winner]} beats {words[each.loser]}")
     fail mistake("later results depend on that one, so first undo {games.join(", then ")}")
   }
