@@ -50,7 +50,7 @@ inline fn split(line: Str) -> Words {
       }
     }
 
-    (_, rest) = unicode.split_prefix_where(line[at..], char => is_gap(char) or char == form_feed)
+    (_, rest) = unicode.split_prefix_where(line[at..], is_skipped_before_a_word)
     if rest.is_empty() or rest.starts_with("#") {
       check_comment(rest)
       words.comment = rest
@@ -65,18 +65,23 @@ inline fn split(line: Str) -> Words {
   words
 }
 
+const vertical_tab: u8 = 0xb
+const form_feed: u8 = 0xc
 const spaces = ascii_set(" \t\r")
 const visible = ascii_set_where(c => c is '!'..='~')
 const in_quotes = ascii_set_where(c => c is ' '..='~' and c != '"')
-
-const form_feed = '\u{c}'
 
 // A no-break space, like the other spaces outside ASCII, can't be told from a plain one by eye.
 fn is_gap(char: Char) -> Bool {
   char is '\t' | '\r' or (char.is_space() and not char.is_unsafe_to_print())
 }
 
-// The line breaks other than LF and CR.
+// A form feed is a page break, which may stand before a word and is harmless there. It isn't a gap,
+// so it doesn't end a word: inside one or at its end, it's refused as a control character.
+fn is_skipped_before_a_word(char: Char) -> Bool { is_gap(char) or char == Char(form_feed) }
+
+// The line breaks other than LF and CR: a vertical tab, a form feed, and Unicode's next line, line
+// separator and paragraph separator.
 const rare_breaks: List<Text> = ["\u{b}", "\u{c}", "\u{85}", "\u{2028}", "\u{2029}"]
 
 // An editor may show what follows a line break as a line of its own, which mustn't be skipped
@@ -107,9 +112,12 @@ simd fn may_have_a_break(comment: [u8]) -> Bool {
 }
 
 inline fn may_end_a_break(before: u8, byte: u8) -> Bool {
-  ((byte >= 0xb) & (byte <= '\r'))
-    | ((before == 0xc2) & (byte == 0x85))
-    | ((before == 0x80) & ((byte == 0xa8) | (byte == 0xa9)))
+  is_ascii_break = (byte >= vertical_tab) & (byte <= '\r')  // The form feed is between those two.
+  is_next_line = (before == 0xc2) & (byte == 0x85)          // U+0085 is C2 85 in UTF-8.
+
+  // The line separator, U+2028, is E2 80 A8, and the paragraph separator, U+2029, is E2 80 A9.
+  may_be_a_separator = (before == 0x80) & ((byte == 0xa8) | (byte == 0xa9))
+  is_ascii_break | is_next_line | may_be_a_separator
 }
 
 fn first_word(text: Str) -> (Str, Str) {

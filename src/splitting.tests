@@ -34,6 +34,11 @@ test "a line means the same whichever kind of space is between its words" {
   }
 }
 
+test "a form feed is skipped before a word, but doesn't end one" {
+  expect parse("\u{c}conference \u{c}East") == :conference("East")
+  expect message("conference\u{c}East") == "a word can't hold a control character"
+}
+
 const curly_quotes: List<Text> = ["“", "”", "„"]
 const use_straight_quotes = "a word can't begin with a curly quote, so use straight quotes"
 

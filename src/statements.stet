@@ -35,6 +35,20 @@ pub type Statement =
 // A line that arrives after the file was read.
 pub type Update = result(Beats) | undo(Beats)
 
+// A line's first word, and the form that the whole line has to have.
+table Keyword | form: Str {
+  conference  | "conference NAME"
+  team        | "team SEED NAME city CITY [strength NUMBER] [conference NAME] [rank NUMBER]"
+  round       | "round NAME [byes COUNT] [reseed] [at CITY]"
+  chance      | "chance TEAM beats TEAM CHANCE"
+  result      | "result TEAM beats TEAM"
+  undo        | "undo TEAM beats TEAM"
+}
+
+fn expected(keyword: Keyword) -> Mistake {
+  mistake("expected {keyword.form}, with quotes around a name that has spaces")
+}
+
 // Returns none for a line that's blank or only has a comment.
 pub fn parse(line: [u8]) -> Statement? {
   found = words_of(line)
@@ -42,7 +56,8 @@ pub fn parse(line: [u8]) -> Statement? {
   match words {
     [] => none
     ["team", seed, name, "city", city, ..] => :team(parse_team(seed, name, city, words[5..]))
-    ["round", ..] if may_be_a_number(found.comment) => {
+    ["round", ..] if starts_with_hash_and_digit(found.comment) => {
+      // A round's options follow its name, so in `round Round #2 reseed` the comment hides them.
       fail mistake(
         "a # and a digit would start a comment, so put quotes around a name that has them"
       )
@@ -53,12 +68,17 @@ pub fn parse(line: [u8]) -> Statement? {
     }
     ["result", winner, "beats", loser] => :result(Beats { winner, loser })
     ["conference", name] => :conference(name)
-    else => fail expected(words[0])
+    [first, ..] if Keyword.from_name(first) is some(keyword) and keyword != :undo => {
+      fail expected(keyword)
+    }
+    else => fail mistake("expected conference, team, round, chance or result, not {words[0]}")
   }
 }
 
-// A round's options follow its name, so in `round Round #2 reseed` the comment would hide them.
-fn may_be_a_number(comment: Str) -> Bool { comment.get(1) is some(byte) and byte.is_digit() }
+// Any comment's first byte is its #.
+fn starts_with_hash_and_digit(comment: Str) -> Bool {
+  comment.get(1) is some(byte) and byte.is_digit()
+}
 
 // Returns none for a line that's blank or only has a comment.
 pub fn parse_update(line: [u8]) -> Update? {
@@ -68,31 +88,10 @@ pub fn parse_update(line: [u8]) -> Update? {
     [] => none
     ["result", winner, "beats", loser] => :result(Beats { winner, loser })
     ["undo", winner, "beats", loser] => :undo(Beats { winner, loser })
-    ["result" | "undo", ..] => fail expected_form("{words[0]} TEAM beats TEAM")
+    ["result", ..] => fail expected(:result)
+    ["undo", ..] => fail expected(:undo)
     else => fail mistake("expected result or undo, not {words[0]}")
   }
-}
-
-table form_of(keyword: Str) -> Str {
-  "conference" => "conference NAME"
-  "team"       => "team SEED NAME city CITY [strength NUMBER] [conference NAME] [rank NUMBER]"
-  "round"      => "round NAME [byes COUNT] [reseed] [at CITY]"
-  "chance"     => "chance TEAM beats TEAM CHANCE"
-  "result"     => "result TEAM beats TEAM"
-  else         => ""
-}
-
-fn expected(keyword: Str) -> Mistake {
-  form = form_of(keyword)
-  if form.is_empty() {
-    return mistake("expected conference, team, round, chance or result, not {keyword}")
-  }
-
-  expected_form(form)
-}
-
-fn expected_form(form: Str) -> Mistake {
-  mistake("expected {form}, with quotes around a name that has spaces")
 }
 
 // Each option may be given once, in any order.
@@ -103,7 +102,7 @@ fn parse_team(seed: Str, name: Str, city: Str, options: [Str]) -> TeamLine {
       ["strength", word, ..] if strength is none => strength = word
       ["conference", word, ..] if conference is none => conference = word
       ["rank", word, ..] if rank is none => rank = word
-      else => fail expected("team")
+      else => fail expected(:team)
     }
   }
 
@@ -170,7 +169,7 @@ fn parse_round(name: Str, options: [Str]) -> RoundLine {
         site = city
         at += 2
       }
-      else => fail expected("round")
+      else => fail expected(:round)
     }
   }
 
