@@ -212,14 +212,19 @@ pub inline fn League.only_stage_in(self, round: Size) -> [Stage] {
   @finals.playoff.stages[round..][..1]
 }
 
+// There's none if the playoff has no conferences.
+pub inline fn League.conference_of(self, team: Team) -> Size? {
+  @conferences.find_where(each => each.seed_of(team) is not none)
+}
+
 // The conference that has both teams, if one has.
-pub inline fn League.conference_of(self, a: Team, b: Team) -> Size? {
+pub inline fn League.shared_conference(self, a: Team, b: Team) -> Size? {
   @conferences.find_where(each => each.seed_of(a) is not none and each.seed_of(b) is not none)
 }
 
 // The bracket in which two teams would meet.
 pub inline fn League.pool_of(self, a: Team, b: Team) -> read Pool {
-  if @conference_of(a, b) is some(at) { @conferences[at] } else { @finals }
+  if @shared_conference(a, b) is some(at) { @conferences[at] } else { @finals }
 }
 
 // Whether a is shown as the host, if it meets b.
@@ -240,7 +245,7 @@ pub spec fn League.refusal_of(self, win: Win) -> Refusal {
 
 // Whether the game is in every draw of this round.
 pub spec fn League.is_sure_in(self, round: Int, win: Win) -> Bool {
-  at = @conference_of(win.winner, win.loser)
+  at = @shared_conference(win.winner, win.loser)
     else return @finals.is_sure_in(round - @first_of_finals(), win)
   @conferences[at].is_sure_in(round, win)
 }
@@ -249,7 +254,7 @@ pub fn League.round_of(self, win: Win) -> Size {
   claim succeeds == @can_take(win)
   claim if succeeds { result < @rounds.size and @is_sure_in(result, win) }
 
-  if @conference_of(win.winner, win.loser) is some(at) { return @conferences[at].round_of(win) }
+  if @shared_conference(win.winner, win.loser) is some(at) { return @conferences[at].round_of(win) }
   @first_of_finals() + @finals.round_of(win)
 }
 
@@ -294,10 +299,11 @@ pub fn League.enter(edit self, win: Win) {
 
   // A conference is only ever changed by a result between two of its own teams.
   claim every at, conference in old @conferences {
-    (old self).conference_of(win.winner, win.loser) == at or identical(@conferences[at], conference)
+    (old self).shared_conference(win.winner, win.loser) == at
+      or identical(@conferences[at], conference)
   }
 
-  at = @conference_of(win.winner, win.loser) else return @finals.enter(win)
+  at = @shared_conference(win.winner, win.loser) else return @finals.enter(win)
   spec before = @conferences
   @conferences[at].enter(win)
   (starts, start_chances) = lineups_of_champions(@conferences, @finals.members)

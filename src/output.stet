@@ -78,11 +78,11 @@ fn Snippet.put_tail(self, edit out: [u8]) {
   out[@tail.size..].fill(' ')
 }
 
-// The digits of each number below 1,000, with the first in the lowest byte, and then a line break.
-const three_digits: List<u32> = List.filled_by(1000, n => "{n.zero_pad(3)}\n".bytes.load_le32(0))
+// The digits of each number below 1,000, with the first in the lowest byte, and then a spare.
+const three_digits: List<u32> = List.filled_by(1000, n => "{n.zero_pad(3)} ".bytes.load_le32(0))
 
-// Writes a chance to twelve places, and ends the line. Each group overwrites the last one's break.
-pub inline fn put_chance(edit out: [u8], at: Size, chance: Rounded) -> Size {
+// Writes a chance to twelve places, and then `end`. Each piece overwrites the last one's spare.
+pub inline fn put_chance(edit out: [u8], at: Size, chance: Rounded, end: u8) -> Size {
   millionths = chance / 1_000_000
   rest = chance % 1_000_000
   places = if millionths < 1_000_000 { millionths } else { millionths - 1_000_000 }
@@ -93,5 +93,6 @@ pub inline fn put_chance(edit out: [u8], at: Size, chance: Rounded) -> Size {
   digits.store_le32(5, three_digits[places % 1000])
   digits.store_le32(8, three_digits[rest / 1000])
   digits.store_le32(11, three_digits[rest % 1000])
+  digits[14] = end
   at + 15
 }

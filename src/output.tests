@@ -19,7 +19,7 @@ test "every group of three digits is written right, in each place" {
 
 fn expect_twelve_places(chance: F64) {
   var out = [u8(0); 15]
-  expect put_chance(edit out, 0, rounding.to_twelve_places(chance)) == out.size
+  expect put_chance(edit out, 0, rounding.to_twelve_places(chance), end: '\n') == out.size
   expect out.utf8_lossy() == "{chance.to_fixed(12)}\n"
 }
 

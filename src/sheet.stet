@@ -3,7 +3,7 @@
 import ./cities { CityMap }
 import ./forecast { Entry, Kind, Section }
 import ./league { League }
-import ./output { Buffer, Snippet, longest, put }
+import ./output { Buffer, Snippet, longest, put, put_chance }
 
 const header = "kind,round,team,opponent,city,games,winner,verdict,chance"
 
@@ -50,17 +50,14 @@ pub fn Sheet.add_section(
   }
 
   if @conferences.is_empty() {
-    return @add_entries(edit buffer, under_way, map, section, entries)
-  }
-
-  // Each line's break makes way for one more cell.
-  for at, entry in entries {
-    @add_entries(edit buffer, under_way, map, section, entries[at..][..1])
-    buffer.add_line(@longest_line, (edit out, start) => {
-      out[start - 1] = ','
-      conference =
-        conference_of(entry, section.kind, under_way) else return put(edit out, start, "\n")
-      @conferences[conference].put(edit out, start)
+    @add_entries(edit buffer, under_way, map, section, entries, (edit out, at, entry) => {
+      put_chance(edit out, at, entry.chance, end: '\n')
+    })
+  } else {
+    @add_entries(edit buffer, under_way, map, section, entries, (edit out, start, entry) => {
+      at = put_chance(edit out, start, entry.chance, end: ',')
+      conference = conference_of(entry, section.kind, under_way) else return put(edit out, at, "\n")
+      @conferences[conference].put(edit out, at)
     })
   }
 }
@@ -68,13 +65,13 @@ pub fn Sheet.add_section(
 // There's none for a city, or for a matchup across conferences.
 fn conference_of(entry: Entry, kind: Kind, under_way: League) -> Size? {
   match kind {
-    :matchups => under_way.conference_of(entry.subject, entry.detail)
+    :matchups => under_way.shared_conference(entry.subject, entry.detail)
     :cities => none
-    :byes | :conference_champions(_) | :champions =>
-      under_way.conference_of(entry.subject, entry.subject)
+    :byes | :conference_champions(_) | :champions => under_way.conference_of(entry.subject)
   }
 }
 
+// `put_end` writes the cells that come after the verdict, and the line break.
 simd fn Sheet.add_entries(
   self,
   edit buffer: Buffer,
@@ -82,12 +79,13 @@ simd fn Sheet.add_entries(
   map: CityMap,
   section: Section,
   entries: [Entry],
+  put_end: fn(edit [u8], Size, Entry) -> Size,
 ) {
   match section.kind {
     :matchups => {
       round = @rounds[section.round]
       hosts = map.hosts(section.round)
-      @add_lines(edit buffer, entries, (edit out, start, entry) => {
+      @add_lines(edit buffer, entries, put_end, (edit out, start, entry) => {
         var at = put(edit out, start, "matchup,")
         at = round.put(edit out, at)
         at = @teams[entry.subject].put(edit out, at)
@@ -98,13 +96,13 @@ simd fn Sheet.add_entries(
         @teams[winner].put(edit out, at)
       })
     }
-    :byes => @add_lines(edit buffer, entries, (edit out, start, entry) => {
+    :byes => @add_lines(edit buffer, entries, put_end, (edit out, start, entry) => {
       var at = put(edit out, start, "bye,")
       at = @rounds[section.round].put(edit out, at)
       at = @teams[entry.subject].put(edit out, at)
       put(edit out, at, ",,,,")
     })
-    :cities => @add_lines(edit buffer, entries, (edit out, start, entry) => {
+    :cities => @add_lines(edit buffer, entries, put_end, (edit out, start, entry) => {
       var at = put(edit out, start, "city,")
       at = @rounds[section.round].put(edit out, at)
       at = put(edit out, at, ",,")
@@ -114,6 +112,7 @@ simd fn Sheet.add_entries(
     :conference_champions(_) | :champions => @add_lines(
       edit buffer,
       entries,
+      put_end,
       (edit out, start, entry) => {
         var at = if section.kind == :champions {
           start
@@ -129,23 +128,24 @@ simd fn Sheet.add_entries(
   }
 }
 
-// `put_cells` writes the cells that come before the verdict.
+// `put_start` writes the cells that come before the verdict.
 inline fn Sheet.add_lines(
   self,
   edit buffer: Buffer,
   entries: [Entry],
-  put_cells: fn(edit [u8], Size, Entry) -> Size,
+  put_end: fn(edit [u8], Size, Entry) -> Size,
+  put_start: fn(edit [u8], Size, Entry) -> Size,
 ) {
   for entry in entries {
     buffer.add_line(@longest_line, (edit out, start) => {
-      var at = put_cells(edit out, start, entry)
+      var at = put_start(edit out, start, entry)
       at = match entry.verdict {
         :certain => put(edit out, at, "certain,")
         :possible => put(edit out, at, "possible,")
         :impossible => put(edit out, at, "impossible,")
       }
 
-      output.put_chance(edit out, at, entry.chance)
+      put_end(edit out, at, entry)
     })
   }
 }
