@@ -1,4 +1,5 @@
 // Puts a file's lines together into a playoff, and checks that they agree with each other.
+import ./bracket { Win }
 import ./chance_shortcut
 import ./given_chances { GivenChances }
 import ./league { Conferences, Entrant, League, Round }
@@ -7,7 +8,6 @@ import ./mistakes { Problem, mistake, on_line }
 import ./names { Spellings }
 import ./outcomes { Chance, Rounds }
 import ./pairing { Shape, TeamCount, max_teams }
-import ./playoff { Win }
 import ./roster { find_opponents, is_named_by }
 import ./statements { Beats, RoundLine, TeamLine }
 

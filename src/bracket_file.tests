@@ -23,23 +23,23 @@ fn changed(from: Str, to: Str) -> Text { problem(no_conferences.replace(from, to
 
 test "a file gives the teams, the rounds and the chances" {
   found = read(no_conferences)
-  bracket = found.finals.playoff.bracket
+  setup = found.finals.bracket.setup
   expect found.teams[1] == Entrant { name: "Bees", city: "Boston" }
   expect found.rounds[1] == Round { name: "Final", site: "Denver" }
-  expect bracket.schedule.rounds[0] == Shape { byes: 1, games: 1, is_reseeded: false }
-  expect bracket.schedule.rounds[1] == Shape { byes: 0, games: 1, is_reseeded: true }
-  expect (bracket.chances[0][1], bracket.chances[1][0]) == (0.75, 0.25)
+  expect setup.schedule.rounds[0] == Shape { byes: 1, games: 1, is_reseeded: false }
+  expect setup.schedule.rounds[1] == Shape { byes: 0, games: 1, is_reseeded: true }
+  expect (setup.chances[0][1], setup.chances[1][0]) == (0.75, 0.25)
 }
 
 test "a chance line overrides the strengths of just its pair" {
-  chances = read("chance CATS beats ants 87.5%\n" + no_conferences).finals.playoff.bracket.chances
+  chances = read("chance CATS beats ants 87.5%\n" + no_conferences).finals.bracket.setup.chances
   expect (chances[2][0], chances[0][2], chances[0][1]) == (0.875, 0.125, 0.75)
 }
 
 test "extreme strengths still give chances" {
   chances = read(
     no_conferences.replace("h 3", "h 1e-308").replace("h 1\n", "h 1e308\n")
-  ).finals.playoff.bracket.chances
+  ).finals.bracket.setup.chances
   expect (chances[0][1], chances[1][0], chances[1][2]) == (0.0, 1.0, 0.5)
 }
 
@@ -62,7 +62,7 @@ test "with any strengths and chance lines, each round adds up to one" (teams: An
 
   var under_way = read(file)
   for (winner, loser) in samples.any_history(sample, edit rng) {
-    samples.expect_each_to_add_up_to_one(under_way.finals.playoff.stages)
+    samples.expect_each_to_add_up_to_one(under_way.finals.bracket.stages)
     expect updates.enter_line(edit under_way, 1, "result T{winner} beats T{loser}") is not none
   }
 }
@@ -72,7 +72,7 @@ test "teams and results may be in any order, in a file from Windows" {
     + no_conferences.replace("team 1", "team X").replace("team 2", "team 1").replace("X", "2")
   under_way = read(file.replace("\n", "\r\n"))
   expect under_way.teams.map(team => team.name).join(" ") == "Bees Ants Cats"
-  expect under_way.finals.playoff.results[..3] == [u8(2), u8(2), none]
+  expect under_way.finals.bracket.results[..3] == [u8(2), u8(2), none]
 }
 
 // An editor may show any of these as the end of a line.
@@ -100,7 +100,7 @@ test "no line is lost, whatever comment and line end come before it" {
 
 test "a round is reseeded even if the space before the word is a no-break one" {
   found = read(no_conferences.replace("Final reseed", "Final\u{a0}reseed"))
-  expect found.finals.playoff.bracket.schedule.rounds[1].is_reseeded
+  expect found.finals.bracket.setup.schedule.rounds[1].is_reseeded
   expect found.rounds[1].name == "Final"
 }
 
@@ -202,7 +202,7 @@ test "conferences are in the order of their lines, which may stand anywhere" {
 
 test "a chance line finds its own teams, though other conferences have their seeds" {
   found = read(two_conferences + "chance Cats beats Dogs 12.5%\n" + "# padding\n".repeat(8))
-  expect found.conferences.map(each => each.playoff.bracket.chances[0][1]) == [0.75, 0.125]
+  expect found.conferences.map(each => each.bracket.setup.chances[0][1]) == [0.75, 0.125]
 }
 
 test "mistakes in the conferences" {

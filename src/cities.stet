@@ -1,8 +1,8 @@
 // Works out which teams and rounds share a city.
+import ./league { League }
 import ./names as naming
 import ./odds { Venue }
 import ./pairing { max_teams }
-import ./league { League }
 
 // A position among a map's names.
 pub type City = u8

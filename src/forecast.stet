@@ -2,12 +2,12 @@
 part verdicts, proofs/forecast
 
 import masks
+import ./bracket { Win }
 import ./cities { CityMap }
 import ./league { League }
 import ./odds { GameOdds, Odds, Verdict }
 import ./outcomes { Stage }
 import ./pairing { Shape, Team, max_teams }
-import ./playoff { Win }
 import ./pool
 import ./proofs/across
 import ./rounding { Rounded }

@@ -5,10 +5,10 @@
 // finals.
 part conference_rules, proofs/league
 
+import ./bracket { Refusal, Setup, Win }
 import ./odds
 import ./outcomes { Rounds, Schedule, Stage, Start, WinChances }
 import ./pairing { Shape, Team, max_teams }
-import ./playoff { Bracket, Refusal, Win }
 import ./pool { Members, Pool }
 import ./rules { Draw, verdict_across, verdict_on }
 
@@ -29,13 +29,13 @@ pub type League {
   claim every team in @finals.members { team < @teams.size }
   claim every conference in @conferences {
     conference.round_count() + @finals.round_count() == @rounds.size
-      and conference.playoff.bracket.schedule == @conferences[0].playoff.bracket.schedule
+      and conference.bracket.setup.schedule == @conferences[0].bracket.setup.schedule
       and every team in conference.members { team < @teams.size }
   }
   claim are_apart(@conferences)
   // The finals start with each lineup of champions that the conferences allow, and with no other.
   claim @conferences.is_empty()
-    or are_all_lineups(@finals.playoff.bracket.schedule.starts, @conferences, @finals.members)
+    or are_all_lineups(@finals.bracket.setup.schedule.starts, @conferences, @finals.members)
   // Without conferences, they're the whole playoff.
   claim if @conferences.is_empty() {
     @finals.round_count() == @rounds.size
@@ -78,7 +78,7 @@ pub fn League.new(
   claim result.finals.members.size == result.teams.size
 
   everyone = List.filled_by(teams.size, team => Team(team))
-  finals = Pool(everyone, Bracket { schedule: Schedule.by_seed(shapes), chances })
+  finals = Pool(everyone, Setup { schedule: Schedule.by_seed(shapes), chances })
   League { teams, rounds, finals }
 }
 
@@ -108,14 +108,14 @@ pub fn League.with_conferences(
 
   // The champions play the other rounds, with their ranks for seeds.
   claim result.finals.members == plan.standings
-  claim result.finals.playoff.bracket.schedule.rounds == plan.between
+  claim result.finals.bracket.setup.schedule.rounds == plan.between
 
   schedule = Schedule.by_seed(plan.inside)
   var conferences = List<Pool>()
   for at in 0..plan.names.size {
     invariant conferences.size == at and are_apart(conferences)
     invariant every conference in conferences {
-      conference.playoff.bracket.schedule == schedule
+      conference.bracket.setup.schedule == schedule
         and every team in conference.members { team < at * schedule.teams }
     }
 
@@ -124,12 +124,12 @@ pub fn League.with_conferences(
     }
 
     members: Members = List.filled_by(schedule.teams, seed => Team(at * schedule.teams + seed))
-    bracket = Bracket { schedule, chances: pool.chances_among(members, chances) }
-    conferences.push(Pool(members, bracket))
+    setup = Setup { schedule, chances: pool.chances_among(members, chances) }
+    conferences.push(Pool(members, setup))
   }
 
   (starts, start_chances) = lineups_of_champions(conferences, plan.standings)
-  finals = Pool(plan.standings, Bracket {
+  finals = Pool(plan.standings, Setup {
     schedule: Schedule { teams: teams.size, starts, rounds: plan.between },
     start_chances,
     chances: pool.chances_among(plan.standings, chances),
@@ -209,7 +209,7 @@ pub inline fn League.only_stage_in(self, round: Size) -> [Stage] {
   claim @is_staged_by(round, result)
 
   proof pool.seeds_in_order_need_no_renumbering(@finals, round)
-  @finals.playoff.stages[round..][..1]
+  @finals.bracket.stages[round..][..1]
 }
 
 // There's none if the playoff has no conferences.
@@ -270,11 +270,9 @@ pub spec fn League.has_the_rules_of(self, before: League) -> Bool {
     and @rounds == before.rounds
     and @conference_names == before.conference_names
     and @finals.has_the_rules_of(before.finals)
-    and (not @conferences.is_empty() or @finals.has_the_bracket_of(before.finals))
+    and (not @conferences.is_empty() or @finals.has_the_setup_of(before.finals))
     and @conferences.size == before.conferences.size
-    and every at, conference in @conferences {
-      conference.has_the_bracket_of(before.conferences[at])
-    }
+    and every at, conference in @conferences { conference.has_the_setup_of(before.conferences[at]) }
 }
 
 // Whether only the rounds after this game's have changed.
@@ -308,7 +306,7 @@ pub fn League.enter(edit self, win: Win) {
   @conferences[at].enter(win)
   (starts, start_chances) = lineups_of_champions(@conferences, @finals.members)
   proof fewer_champions_give_fewer_lineups(
-    starts, @conferences, @finals.playoff.bracket.schedule.starts, before, @finals.members,
+    starts, @conferences, @finals.bracket.setup.schedule.starts, before, @finals.members,
   )
   @finals.narrow(starts, start_chances)
 }
@@ -387,18 +385,14 @@ fn League.results(self) -> List<Win> {
 fn League.restarted(self) -> League {
   claim result.has_the_rules_of(self) and every win: Win { not result.has(win) }
 
-  conferences = @conferences.map(each => Pool(each.members, each.playoff.bracket))
-  var bracket = @finals.playoff.bracket
+  conferences = @conferences.map(each => Pool(each.members, each.bracket.setup))
+  var setup = @finals.bracket.setup
   if not conferences.is_empty() {
     (starts, start_chances) = lineups_of_champions(conferences, @finals.members)
-    bracket = Bracket {
-      ..bracket,
-      schedule: Schedule { ..bracket.schedule, starts },
-      start_chances,
-    }
+    setup = Setup { ..setup, schedule: Schedule { ..setup.schedule, starts }, start_chances }
   }
 
-  League { ..self, conferences, finals: Pool(@finals.members, bracket) }
+  League { ..self, conferences, finals: Pool(@finals.members, setup) }
 }
 
 // `needed_by` has the results whose games would no longer be certain, with the latest round first.

@@ -21,8 +21,8 @@ test "results may be in any order" (teams: FewTeams, seed: u64) {
   var rng = random.new(seed), league = samples.league(sample)
   rng.shuffle(edit wins)
   expect league.enter_all(wins).is_empty()
-  expect league.finals.playoff.results == samples.results(sample)
-  expect league.finals.playoff.stages == samples.stages_of(sample)
+  expect league.finals.bracket.results == samples.results(sample)
+  expect league.finals.bracket.stages == samples.stages_of(sample)
 }
 
 // Any draw of one bracket goes with any draw of the next.

@@ -24,7 +24,7 @@ pub type Results = [Team?; max_teams]
 
 pub const no_results: Results = [none; max_teams]
 
-// The rounds of a whole playoff. Each is played by the survivors of the last, until one is left.
+// The rounds of a bracket. Each is played by the survivors of the last, until one is left.
 pub type Rounds = List<Shape>
   where not it.is_empty(),
     it[it.size - 1].survivors() == 1,

@@ -3,9 +3,9 @@
 // returns the league's numbers for teams.
 part proofs/pool
 
+import ./bracket { Bracket, Refusal, Setup, Win }
 import ./outcomes { Schedule, Stage, Start, WinChances }
 import ./pairing { Shape, Team, max_teams }
-import ./playoff { Bracket, Playoff, Refusal, Win }
 import ./proofs/entered
 import ./proofs/seating
 import ./rules { Draw, verdict_on }
@@ -16,20 +16,20 @@ pub type Members = List<Team> where every a in 0..it.size, b in 0..a { it[a] != 
 pub type Pool {
   pub readonly members: Members,
   seeds: [Team?; max_teams],
-  pub readonly playoff: Playoff,
+  pub readonly bracket: Bracket,
 }
-  claim @members.size == @playoff.bracket.schedule.teams
+  claim @members.size == @bracket.setup.schedule.teams
   claim every seed, team in @members { @seeds[team] == seed }
   claim every team, seed in @seeds { seed is none or @members.has(u8(team)) }
 
-pub fn Pool.new(take members: Members, take bracket: Bracket) -> Pool {
-  require members.size == bracket.schedule.teams
-  claim result.members == old members and identical(result.playoff.bracket, old bracket)
-  claim every winner in result.playoff.results { winner is none }
+pub fn Pool.new(take members: Members, take setup: Setup) -> Pool {
+  require members.size == setup.schedule.teams
+  claim result.members == old members and identical(result.bracket.setup, old setup)
+  claim every winner in result.bracket.results { winner is none }
 
   var seeds: [Team?; max_teams] = [none; max_teams]
   for seed, team in members { seeds[team] = u8(seed) }
-  Pool { members, seeds, playoff: Playoff(bracket) }
+  Pool { members, seeds, bracket: Bracket(setup) }
 }
 
 // Picks the members' win chances out of the league's.
@@ -50,21 +50,19 @@ pub inline fn Pool.by_seeds(self, win: Win) -> Win? {
   Win { winner: try @seeds[win.winner], loser: try @seeds[win.loser] }
 }
 
-pub fn Pool.round_count(self) -> Size { @playoff.bracket.schedule.rounds.size }
+pub fn Pool.round_count(self) -> Size { @bracket.setup.schedule.rounds.size }
 
 // Whether all the members start, each on the line of its seed, and these are the rounds.
 pub spec fn Pool.is_seeded_for(self, rounds: [Shape]) -> Bool {
-  schedule = @playoff.bracket.schedule
+  schedule = @bracket.setup.schedule
   schedule.starts == [rules.everyone(schedule.teams)] and schedule.rounds == rounds
 }
 
-pub spec fn Pool.shape(self, round: Int) -> Shape {
-  rules.shape_of(@playoff.bracket.schedule, round)
-}
+pub spec fn Pool.shape(self, round: Int) -> Shape { rules.shape_of(@bracket.setup.schedule, round) }
 
 // Every draw that a round can have, by the rules and the results.
 pub spec fn Pool.draws_by_seeds(self, round: Int) -> List<Draw> {
-  rules.possible_draws(@playoff.bracket.schedule, @playoff.results, round)
+  rules.possible_draws(@bracket.setup.schedule, @bracket.results, round)
 }
 
 pub spec fn Pool.draws(self, round: Int) -> List<Draw> {
@@ -80,34 +78,34 @@ pub fn Pool.stage(self, round: Size) -> Stage {
   require round <= @round_count()
   claim result.shape == @shape(round) and rules.are_same(result.draws(), @draws(round))
 
-  spec listed = @playoff.stages[round].draws()
+  spec listed = @bracket.stages[round].draws()
   proof renumbering_keeps_draws_within(listed, @draws_by_seeds(round), @members)
-  @playoff.stages[round].renumbered(@members)
+  @bracket.stages[round].renumbered(@members)
 }
 
-pub inline fn Pool.has(self, win: Win) -> Bool { @by_seeds(win) is some(own) and @playoff.has(own) }
+pub inline fn Pool.has(self, win: Win) -> Bool { @by_seeds(win) is some(own) and @bracket.has(own) }
 
 // The winner, if these two have played.
 pub inline fn Pool.winner_of(self, a: Team, b: Team) -> Team? {
   own = try @by_seeds(Win { winner: a, loser: b })
-  if @playoff.has(own) { return a }
-  if @playoff.has(Win { winner: own.loser, loser: own.winner }) { b } else { none }
+  if @bracket.has(own) { return a }
+  if @bracket.has(Win { winner: own.loser, loser: own.winner }) { b } else { none }
 }
 
 pub spec fn Pool.can_take(self, win: Win) -> Bool {
-  @by_seeds(win) is some(own) and @playoff.can_take(own)
+  @by_seeds(win) is some(own) and @bracket.can_take(own)
 }
 
 pub spec fn Pool.refusal_of(self, win: Win) -> Refusal {
   own = @by_seeds(win) else return :impossible
-  @playoff.refusal_of(own)
+  @bracket.refusal_of(own)
 }
 
 // Whether the game is in every draw of this round.
 pub spec fn Pool.is_sure_in(self, round: Int, win: Win) -> Bool {
   own = @by_seeds(win) else return false
   0 <= round < @round_count()
-    and rules.always_meet(@playoff.bracket.schedule, @playoff.results, round, own.winner, own.loser)
+    and rules.always_meet(@bracket.setup.schedule, @bracket.results, round, own.winner, own.loser)
 }
 
 pub fn Pool.round_of(self, win: Win) -> Size {
@@ -115,19 +113,19 @@ pub fn Pool.round_of(self, win: Win) -> Size {
   claim if succeeds { @is_sure_in(result, win) }
   claim if fails refusal { refusal == @refusal_of(win) }
 
-  @playoff.round_of(@by_seeds(win) else fail Refusal.impossible)
+  @bracket.round_of(@by_seeds(win) else fail Refusal.impossible)
 }
 
 // Whether nothing has changed but the results and the starts.
 pub spec fn Pool.has_the_rules_of(self, before: Pool) -> Bool {
   @members == before.members
-    and @playoff.bracket.schedule.rounds == before.playoff.bracket.schedule.rounds
-    and identical(@playoff.bracket.chances, before.playoff.bracket.chances)
+    and @bracket.setup.schedule.rounds == before.bracket.setup.schedule.rounds
+    and identical(@bracket.setup.chances, before.bracket.setup.chances)
 }
 
 // Whether nothing has changed but the results.
-pub spec fn Pool.has_the_bracket_of(self, before: Pool) -> Bool {
-  @members == before.members and identical(@playoff.bracket, before.playoff.bracket)
+pub spec fn Pool.has_the_setup_of(self, before: Pool) -> Bool {
+  @members == before.members and identical(@bracket.setup, before.bracket.setup)
 }
 
 pub fn Pool.enter(edit self, win: Win) {
@@ -138,7 +136,7 @@ pub fn Pool.enter(edit self, win: Win) {
 
   claim succeeds == (old self).can_take(win)
   claim if fails refusal { refusal == @refusal_of(win) }
-  claim @has_the_bracket_of(old self)
+  claim @has_the_setup_of(old self)
   claim every team: Team { @seed_of(team) == (old self).seed_of(team) }
   claim rules.is_within(@champions(), (old self).champions())
   claim if succeeds {
@@ -149,7 +147,7 @@ pub fn Pool.enter(edit self, win: Win) {
 
   own = @by_seeds(win) else fail Refusal.impossible
   spec before = self
-  @playoff.enter(own)
+  @bracket.enter(own)
   proof the_same_draws_stay_within(before, self, @round_count())
   prove every round in 0..@round_count(), earlier in 0..round + 1 {
     if @is_sure_in(round, win) { rules.are_same(before.draws(earlier), @draws(earlier)) }
@@ -161,9 +159,9 @@ pub fn Pool.enter(edit self, win: Win) {
 
 // The starts are by seeds.
 pub fn Pool.narrow(edit self, take starts: List<Start>, take start_chances: List<F64>) {
-  proved require every start in starts { @playoff.bracket.schedule.starts.has(start) }
-  claim @has_the_rules_of(old self) and @playoff.bracket.schedule.starts == old starts
+  proved require every start in starts { @bracket.setup.schedule.starts.has(start) }
+  claim @has_the_rules_of(old self) and @bracket.setup.schedule.starts == old starts
   claim every win: Win { @has(win) == (old self).has(win) }
 
-  @playoff.narrow(starts, start_chances)
+  @bracket.narrow(starts, start_chances)
 }

@@ -1,10 +1,10 @@
 // Writes a forecast for people to read. Columns are lined up within a section, two spaces apart.
 import unicode
+import ./bracket { Win }
 import ./cities { CityMap }
 import ./forecast { Entry, Section }
 import ./league { League }
 import ./output { Buffer, Snippet, put }
-import ./playoff { Win }
 
 // `width` is in a terminal's columns.
 data Cell { snippet: Snippet, width: Size }

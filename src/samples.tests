@@ -1,12 +1,12 @@
 // Makes playoffs for the tests, and turns them into the program's types.
 import random
 import unicode
+import ./bracket { Refusal, Setup, Win }
 import ./league { Conferences, Entrant, League, Round }
 import ./outcomes { Results, Rounds, Schedule, Stage, WinChances }
 import ./pairing { Shape, Team }
 import ./plain
 import ./plain_report { Names }
-import ./playoff { Bracket, Refusal, Win }
 
 pub type AnyTeams = Int where 2 <= it <= 16
 
@@ -137,8 +137,8 @@ pub fn results(sample: plain.Playoff) -> Results {
   lost_to
 }
 
-pub fn bracket(sample: plain.Playoff) -> Bracket {
-  Bracket { schedule: schedule(sample), chances: chances(sample) }
+pub fn setup(sample: plain.Playoff) -> Setup {
+  Setup { schedule: schedule(sample), chances: chances(sample) }
 }
 
 // Has no results.

@@ -1,7 +1,7 @@
 // Applies the `result` and `undo` lines that --follow reads, once the file has been read.
+import ./bracket { Win }
 import ./league { League }
 import ./mistakes { Problem, mistake, on_line }
-import ./playoff { Win }
 import ./roster { find_opponents, is_named_by }
 import ./splitting
 import ./statements { Beats }

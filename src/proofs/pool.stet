@@ -16,7 +16,7 @@ pub proof fn draws_have_only_members(own: Pool, round: Int) {
       and every team in draw { own.members.has(team) }
   }
 
-  spec (schedule, results) = (own.playoff.bracket.schedule, own.playoff.results)
+  spec (schedule, results) = (own.bracket.setup.schedule, own.bracket.results)
   spec by_seeds = rules.possible_draws(schedule, results, round)
   seating.every_draw_is_seated(schedule, results, round)
   entered.every_round_has_a_draw(schedule, results, round)
@@ -40,21 +40,21 @@ pub proof fn seeds_in_order_need_no_renumbering(own: Pool, round: Int) {
   require 0 <= round <= own.round_count(), own.members == rules.everyone(own.members.size)
   claim own.draws(round) == own.draws_by_seeds(round)
 
-  seating.every_draw_is_seated(own.playoff.bracket.schedule, own.playoff.results, round)
+  seating.every_draw_is_seated(own.bracket.setup.schedule, own.bracket.results, round)
   unfold own.draws(round)
 }
 
 pub proof fn a_draw_has_a_start(own: Pool, round: Int, draw: Draw) {
   require 0 <= round <= own.round_count(), own.draws(round).has(draw)
 
-  spec schedule = own.playoff.bracket.schedule
+  spec schedule = own.bracket.setup.schedule
   claim any start in schedule.starts {
     every team in draw {
       any line in 0..start.size { own.members[start[line]] == team }
     }
   }
 
-  seating.every_draw_has_a_start(schedule, own.playoff.results, round)
+  seating.every_draw_has_a_start(schedule, own.bracket.results, round)
   unfold own.draws(round)
   if own.draws(round).find(draw) is some(at) {
     spec by_seeds = own.draws_by_seeds(round)[at]
@@ -77,7 +77,7 @@ pub proof fn renumbering_keeps_verdicts(own: Pool, round: Int, a: Int, b: Int) {
     == verdict_on(:matchup(a, b), shape, by_seeds)
   claim verdict_on(:bye(members[a]), shape, draws) == verdict_on(:bye(a), shape, by_seeds)
 
-  seating.every_draw_is_seated(own.playoff.bracket.schedule, own.playoff.results, round)
+  seating.every_draw_is_seated(own.bracket.setup.schedule, own.bracket.results, round)
   unfold own.draws(round)
   prove every at in 0..draws.size {
     rules.happens(:matchup(members[a], members[b]), shape, draws[at])

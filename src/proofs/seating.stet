@@ -114,7 +114,7 @@ pub proof fn every_draw_has_a_start(schedule: Schedule, results: Results, round:
   }
 }
 
-// Whether each draw is seated, with none but the playoff's own teams.
+// Whether each draw is seated, with none but the bracket's own teams.
 pub spec fn are_seated(shape: Shape, draws: [Draw], teams: Int) -> Bool {
   every draw in draws {
     is_seated(shape, draw) and every team in draw { team < teams }

@@ -2,24 +2,24 @@ import random
 import ./plain
 import ./samples { win_of }
 
-fn bracket_of(teams: Int, rounds: List<plain.Round>) -> Bracket {
+fn setup_of(teams: Int, rounds: List<plain.Round>) -> Setup {
   chances = List.filled(teams, List.filled(teams, 0.5))
-  samples.bracket(plain.Playoff { rounds, chances, results: [] })
+  samples.setup(plain.Playoff { rounds, chances, results: [] })
 }
 
-fn eight_teams(is_reseeded: Bool) -> Playoff {
-  Playoff(bracket_of(8, List.filled(3, plain.Round { byes: 0, is_reseeded })))
+fn eight_teams(is_reseeded: Bool) -> Bracket {
+  Bracket(setup_of(8, List.filled(3, plain.Round { byes: 0, is_reseeded })))
 }
 
 test "a result has to be for a game that's certain" {
-  var playoff = eight_teams(true)
-  expect playoff.enter(win_of(0, 1)) fails :unsettled
-  playoff.enter(win_of(7, 0))
-  playoff.enter(win_of(7, 0))
-  expect playoff.enter(win_of(0, 7)) fails :reversed
-  expect playoff.enter(win_of(0, 1)) fails :impossible
-  expect playoff.enter(win_of(1, 0)) fails :impossible
-  expect playoff.enter(win_of(2, 2)) fails :impossible
+  var under_way = eight_teams(true)
+  expect under_way.enter(win_of(0, 1)) fails :unsettled
+  under_way.enter(win_of(7, 0))
+  under_way.enter(win_of(7, 0))
+  expect under_way.enter(win_of(0, 7)) fails :reversed
+  expect under_way.enter(win_of(0, 1)) fails :impossible
+  expect under_way.enter(win_of(1, 0)) fails :impossible
+  expect under_way.enter(win_of(2, 2)) fails :impossible
 }
 
 fn plain_refusal(sample: plain.Playoff, winner: Int, loser: Int) -> Refusal? {
@@ -44,14 +44,14 @@ type TinyField = Int where 2 <= it <= 6
 test "any results are taken or refused as in the plain version" (teams: TinyField, seed: u64) {
   var rng = random.new(seed)
   var sample = samples.any_playoff(teams, edit rng)
-  var playoff = Playoff(samples.bracket(sample))
+  var under_way = Bracket(samples.setup(sample))
   for _ in 0..40 {
     (winner, loser) = (rng.below(teams), rng.below(teams))
     var found: Refusal? = none
-    playoff.enter(win_of(winner, loser)) catch refusal { found = refusal }
+    under_way.enter(win_of(winner, loser)) catch refusal { found = refusal }
     expect found == plain_refusal(sample, winner, loser)
     if found is none { sample.results.push((winner, loser)) }
-    expect playoff.stages == samples.stages_of(sample)
+    expect under_way.stages == samples.stages_of(sample)
   }
 }
 
@@ -59,26 +59,26 @@ test "any results are taken or refused as in the plain version" (teams: TinyFiel
 // be played as soon as it's certain, even if the round before has games left.
 fn expect_plain_refusals(take start: plain.Playoff, edit rng: random.Rng) {
   var sample = start
-  var playoff = Playoff(samples.bracket(sample))
+  var under_way = Bracket(samples.setup(sample))
   loop {
     var news = List<(Int, Int)>()
     for winner, row in samples.plain_refusals(sample) {
       for loser, expected in row {
-        var tried = copy playoff, found: Refusal? = none
+        var tried = copy under_way, found: Refusal? = none
         tried.enter(win_of(winner, loser)) catch refusal { found = refusal }
         expect found == expected
         if found is none and not sample.results.has((winner, loser)) {
           news.push((winner, loser))
         } else {
-          expect tried.results == playoff.results
+          expect tried.results == under_way.results
         }
       }
     }
 
     (winner, loser) = rng.choice(news) else break
     sample.results.push((winner, loser))
-    playoff.enter(win_of(winner, loser))
-    samples.expect_plain_stages(playoff.stages, sample)
+    under_way.enter(win_of(winner, loser))
+    samples.expect_plain_stages(under_way.stages, sample)
   }
 
   expect sample.results.size == sample.chances.size - 1
@@ -122,10 +122,10 @@ fn lineups_of(starts: [(List<Int>, F64)]) -> List<Start> {
   starts.map(((lineup, _)) => Start(lineup.map(team => Team(team))))
 }
 
-fn expect_stages_from(playoff: Playoff, sample: plain.Playoff, starts: [(List<Int>, F64)]) {
+fn expect_stages_from(under_way: Bracket, sample: plain.Playoff, starts: [(List<Int>, F64)]) {
   for round, expected in sample.stages_from(starts) {
-    expect samples.draws_of(playoff.stages[round]) == expected.map((draw, _) => draw.teams())
-    expect playoff.stages[round].chances == expected.values()
+    expect samples.draws_of(under_way.stages[round]) == expected.map((draw, _) => draw.teams())
+    expect under_way.stages[round].chances == expected.values()
   }
 }
 
@@ -136,27 +136,27 @@ test "a bracket may have many starts, and keeps its results as they go" (lines: 
   var sample = samples.any_playoff(lines, edit rng), starts = any_starts(lines, edit rng)
   rounds = samples.schedule(sample).rounds
   sample.chances = samples.any_chances(16, edit rng)
-  var playoff = Playoff(Bracket {
+  var under_way = Bracket(Setup {
     schedule: Schedule { teams: 16, starts: lineups_of(starts), rounds },
     start_chances: starts.map(start => start.1),
     chances: samples.chances(sample),
   })
 
   for line in 0..lines {
-    expect_stages_from(playoff, sample, starts)
+    expect_stages_from(under_way, sample, starts)
     qualifier = starts[rng.below(starts.size)].0[line]
     starts.retain(start => start.0[line] == qualifier)
-    playoff.narrow(lineups_of(starts), starts.map(start => start.1))
+    under_way.narrow(lineups_of(starts), starts.map(start => start.1))
 
     // Any game that has become certain is played.
     for winner in 0..16 {
       for loser in 0..16 {
-        playoff.enter(win_of(winner, loser)) catch _ { continue }
+        under_way.enter(win_of(winner, loser)) catch _ { continue }
         sample.results.push_unique((winner, loser))
       }
     }
   }
 
-  expect_stages_from(playoff, sample, starts)
+  expect_stages_from(under_way, sample, starts)
   expect not sample.results.is_empty()
 }
