@@ -2,12 +2,12 @@
 import ./bracket { Win }
 import ./chance_shortcut
 import ./given_chances { GivenChances }
-import ./league { Conferences, Entrant, League, Round }
 import ./membership
 import ./mistakes { Problem, mistake, on_line }
 import ./names { Spellings }
 import ./outcomes { Chance, Rounds }
 import ./pairing { Shape, TeamCount, max_teams }
+import ./playoff { Conferences, Entrant, Playoff, Round }
 import ./roster { find_opponents, is_named_by }
 import ./statements { Beats, RoundLine, TeamLine }
 
@@ -21,7 +21,7 @@ data Contents {
   spellings: Spellings = Spellings {},
 }
 
-pub fn read(file: [u8]) -> League {
+pub fn read(file: [u8]) -> Playoff {
   var given = GivenChances()
   contents = read_lines(file, edit given)
   var under_way = set_up(contents, edit given)
@@ -31,7 +31,7 @@ pub fn read(file: [u8]) -> League {
 
 // Returns the playoff with no results. The order of these steps decides which mistake is reported
 // for a file that has several.
-fn set_up(contents: Contents, edit given: GivenChances) -> League {
+fn set_up(contents: Contents, edit given: GivenChances) -> Playoff {
   groups = membership.by_conference(contents.conferences, contents.teams)
   var keys = List<Text>()
   seeded = if groups.is_empty() {
@@ -46,8 +46,8 @@ fn set_up(contents: Contents, edit given: GivenChances) -> League {
   given.enter_lines(teams, contents.chances)
   given.fill_from_strengths(seeded)
   match take plan {
-    :one_bracket(shapes) => League(teams, rounds, shapes, given.chances)
-    :conferences(conferences) => League.with_conferences(teams, rounds, conferences, given.chances)
+    :one_bracket(shapes) => Playoff(teams, rounds, shapes, given.chances)
+    :conferences(conferences) => Playoff.with_conferences(teams, rounds, conferences, given.chances)
   }
 }
 
@@ -226,7 +226,7 @@ fn field(teams: TeamCount, who: Str, byes: TeamCount) -> Text {
   "{teams} {who} with {byes.with_noun("bye", "byes")}"
 }
 
-fn enter_results(edit under_way: League, lines: [(Int, Beats)]) {
+fn enter_results(edit under_way: Playoff, lines: [(Int, Beats)]) {
   // Unless the file is refused, each of its results is entered.
   claim if succeeds {
     every (_, beats) in lines {
@@ -236,7 +236,7 @@ fn enter_results(edit under_way: League, lines: [(Int, Beats)]) {
     }
   }
 
-  // The bracket is left as it was read.
+  // Nothing else about the playoff changes.
   claim under_way.has_the_rules_of(old under_way)
 
   var first_lines = Map<Win, Int>()

@@ -1,8 +1,8 @@
 // Works out which teams and rounds share a city.
-import ./league { League }
 import ./names as naming
 import ./odds { Venue }
 import ./pairing { max_teams }
+import ./playoff { Playoff }
 
 // A position among a map's names.
 pub type City = u8
@@ -16,13 +16,13 @@ pub type CityMap {
 }
   claim every home in @homes { home < @home_count }
 
-pub fn CityMap.new(league: League) -> CityMap {
-  require not league.teams.is_empty()
+pub fn CityMap.new(under_way: Playoff) -> CityMap {
+  require not under_way.teams.is_empty()
 
   var known = Known {}, homes: [Venue; max_teams] = [0; max_teams]
-  known.names.reserve_exact(league.teams.size + league.rounds.size)
-  known.keys.reserve_exact(league.teams.size + league.rounds.size)
-  for at, team in league.teams {
+  known.names.reserve_exact(under_way.teams.size + under_way.rounds.size)
+  known.keys.reserve_exact(under_way.teams.size + under_way.rounds.size)
+  for at, team in under_way.teams {
     invariant known.names.size == known.keys.size and (at == 0 or known.names.size > 0)
 
     homes[at] = known.city(team.city)
@@ -30,7 +30,7 @@ pub fn CityMap.new(league: League) -> CityMap {
 
   home_count = known.names.size
   var sites = List<City?>()
-  for round in league.rounds {
+  for round in under_way.rounds {
     sites.push(if round.site is some(name) { known.city(name) } else { none })
   }
 

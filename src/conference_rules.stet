@@ -1,9 +1,9 @@
-// What a league's claims mean for its conferences. Nothing here runs.
-part of league
+// What a playoff's claims mean for its conferences. Nothing here runs.
+part of playoff
 
 // While the conferences are being played, no team can meet one from another conference. After that,
 // two teams can only meet if each may have won a conference of its own.
-pub proof fn conferences_meet_only_as_champions(under_way: League, round: Int, a: Team, b: Team) {
+pub proof fn conferences_meet_only_as_champions(under_way: Playoff, round: Int, a: Team, b: Team) {
   require not under_way.conferences.is_empty(), 0 <= round < under_way.rounds.size
   require verdict_across(:matchup(a, b), under_way.shape(round), under_way.draws(round))
     != :impossible
@@ -42,9 +42,9 @@ pub proof fn conferences_meet_only_as_champions(under_way: League, round: Int, a
 }
 
 // A conference's matchups and byes have the verdicts of its bracket by itself. Those go by its
-// seeds, its rounds and its results, and by nothing else in the league.
+// seeds, its rounds and its results, and by nothing else in the playoff.
 pub proof fn a_conference_has_its_own_verdicts(
-  under_way: League,
+  under_way: Playoff,
   at: Int,
   round: Int,
   a: Int,

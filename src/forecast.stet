@@ -4,10 +4,10 @@ part verdicts, proofs/forecast
 import masks
 import ./bracket { Win }
 import ./cities { CityMap }
-import ./league { League }
 import ./odds { GameOdds, Odds, Verdict }
 import ./outcomes { Stage }
 import ./pairing { Shape, Team, max_teams }
+import ./playoff { Playoff }
 import ./pool
 import ./proofs/across
 import ./rounding { Rounded }
@@ -28,7 +28,7 @@ pub data Section { kind: Kind, round: Size, start: Size, end: Size }
 // A bit for each host and visitor, in the order of seeds.
 type PairSet = [u64; odds.pairs / 64]
 
-fn every_pair(under_way: League) -> PairSet {
+fn every_pair(under_way: Playoff) -> PairSet {
   var found: PairSet = [0; odds.pairs / 64]
   for a in 0..u8(under_way.teams.size) {
     for b in 0..a {
@@ -53,7 +53,7 @@ pub type Forecast {
 
 const max_pairs = max_teams * (max_teams - 1) / 2
 
-pub fn Forecast.new(under_way: League, map: CityMap, lists_impossible: Bool) -> Forecast {
+pub fn Forecast.new(under_way: Playoff, map: CityMap, lists_impossible: Bool) -> Forecast {
   claim result.is_right(under_way, map)
 
   var found = Forecast { lists_impossible }
@@ -70,7 +70,7 @@ pub fn Forecast.entries_of(self, section: Section) -> [Entry] {
 }
 
 // Lists this round and the later ones again.
-pub fn Forecast.update(edit self, under_way: League, map: CityMap, first_round: Size) {
+pub fn Forecast.update(edit self, under_way: Playoff, map: CityMap, first_round: Size) {
   proved require first_round <= under_way.rounds.size, @is_right_before(first_round, under_way, map)
   claim @is_right(under_way, map)
 
@@ -92,7 +92,7 @@ const everyone: List<Team> = List.filled_by(max_teams, team => Team(team))
 // There's a stage for each bracket that plays the round.
 fn Forecast.add_round(
   edit self,
-  under_way: League,
+  under_way: Playoff,
   map: CityMap,
   round: Size,
   stages: [Stage],
@@ -142,7 +142,7 @@ fn Forecast.add_round(
 
 fn Forecast.add_conference_champions(
   edit self,
-  under_way: League,
+  under_way: Playoff,
   map: CityMap,
   edit draft: Draft,
 ) {
@@ -346,7 +346,7 @@ inline fn count_greater(keys: [Int; draft_room], size: Size, first: Size) -> [In
 }
 
 // The winner, if this is a matchup that has been played.
-pub inline fn Entry.winner(self, under_way: League) -> Team? {
+pub inline fn Entry.winner(self, under_way: Playoff) -> Team? {
   if @verdict != :certain { return none }
   under_way.pool_of(@subject, @detail).winner_of(@subject, @detail)
 }

@@ -1,10 +1,10 @@
 // Fills in the table of win chances, from a file's `chance` lines and then from its strengths.
 import ./bracket { Win }
-import ./league { Entrant }
 import ./mistakes { Problem, on_line }
 import ./names { Spellings }
 import ./outcomes { Chance, WinChances }
 import ./pairing { Team, TeamSet, max_teams }
+import ./playoff { Entrant }
 import ./roster { find_opponents }
 import ./statements { Beats, TeamLine }
 

@@ -5,9 +5,9 @@ import system
 import ./bracket_file
 import ./cities { CityMap }
 import ./forecast { Forecast }
-import ./league { League }
 import ./mistakes { Problem }
 import ./output { Buffer }
+import ./playoff { Playoff }
 import ./report { Report }
 import ./sheet { Sheet }
 import ./updates { News }
@@ -70,7 +70,7 @@ const lost_output: u8 = 3
 
 data Failure { exit_code: u8, message: Text }
 
-fn load(request: Request) -> League {
+fn load(request: Request) -> Playoff {
   contents = io.reader_or_stdin(request.path).read_all() catch e {
     fail Failure { exit_code: unreadable_input, message: "{e}" }
   }
@@ -94,9 +94,9 @@ const batch_size = 8 * 1024
 // Prints a playoff's reports.
 type Printer { map: CityMap, found: Forecast, format: Format, out: Buffer }
 
-spec fn Printer.is_right(self, under_way: League) -> Bool { @found.is_right(under_way, @map) }
+spec fn Printer.is_right(self, under_way: Playoff) -> Bool { @found.is_right(under_way, @map) }
 
-fn Printer.new(under_way: League, request: Request) -> Printer {
+fn Printer.new(under_way: Playoff, request: Request) -> Printer {
   claim result.is_right(under_way)
 
   map = CityMap(under_way)
@@ -110,7 +110,7 @@ fn Printer.new(under_way: League, request: Request) -> Printer {
   Printer { map, found, format, out: Buffer(3 * batch_size) }
 }
 
-fn Printer.add_report(edit self, under_way: League) {
+fn Printer.add_report(edit self, under_way: Playoff) {
   // Every report's verdicts are those of the rules and of all the results so far, and whatever it
   // leaves out is impossible. Turning its entries into text is only tested.
   proved require @is_right(under_way)
@@ -128,7 +128,7 @@ fn Printer.add_report(edit self, under_way: League) {
   }
 }
 
-fn Printer.add_update(edit self, under_way: League, news: News) {
+fn Printer.add_update(edit self, under_way: Playoff, news: News) {
   proved require if news is :entered(win) { @found.is_right_up_to(win, under_way, @map) }
   claim if succeeds { @is_right(under_way) }
 
@@ -164,7 +164,7 @@ fn complain(exit_code: u8, message: Str) -> u8 {
 
 // A bad line is reported and skipped, so that one typo doesn't end a night's updates. Returns the
 // exit code.
-fn follow(edit under_way: League, edit printer: Printer) -> u8 {
+fn follow(edit under_way: Playoff, edit printer: Printer) -> u8 {
   proved require printer.is_right(under_way)
 
   var input = io.stdin(), line = 0, exit_code: u8 = 0

@@ -48,7 +48,7 @@ test "the shortcut for usual command lines leaves mistakes to the full parser" w
   })
 }
 
-test "--follow is refused if the bracket is on standard input too" with scenarios {
+test "--follow is refused if the bracket file is on standard input too" with scenarios {
   input = """
     team 1 Comets city Chicago strength 3
     team 2 Herons city Houston strength 1

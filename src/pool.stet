@@ -1,6 +1,6 @@
-// Some of a league's teams, and the bracket that they play among themselves. The bracket has its
+// Some of a playoff's teams, and the bracket that they play among themselves. The bracket has its
 // own seeds for them, so it's just what a file of their own would give. Everything here takes and
-// returns the league's numbers for teams.
+// returns the playoff's numbers for teams.
 part proofs/pool
 
 import ./bracket { Bracket, Refusal, Setup, Win }
@@ -32,7 +32,7 @@ pub fn Pool.new(take members: Members, take setup: Setup) -> Pool {
   Pool { members, seeds, bracket: Bracket(setup) }
 }
 
-// Picks the members' win chances out of the league's.
+// Picks the members' win chances out of the playoff's.
 pub fn chances_among(members: Members, chances: WinChances) -> WinChances {
   var own: WinChances = [[0.0; max_teams]; max_teams]
   for a, winner in members {

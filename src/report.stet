@@ -3,8 +3,8 @@ import unicode
 import ./bracket { Win }
 import ./cities { CityMap }
 import ./forecast { Entry, Section }
-import ./league { League }
 import ./output { Buffer, Snippet, put }
+import ./playoff { Playoff }
 
 // `width` is in a terminal's columns.
 data Cell { snippet: Snippet, width: Size }
@@ -26,7 +26,7 @@ inline fn Cell.put_in_column(self, edit out: [u8], at: Size, column: Size) -> Si
 // Austin".
 pub type Report { teams: List<Cell>, places: List<Cell>, longest_line: Size }
 
-pub fn Report.new(under_way: League, map: CityMap) -> Report {
+pub fn Report.new(under_way: Playoff, map: CityMap) -> Report {
   teams = team_cells(under_way)
   places = map.names.map(name => Cell("in ", name))
 
@@ -35,7 +35,7 @@ pub fn Report.new(under_way: League, map: CityMap) -> Report {
   Report { teams, places, longest_line }
 }
 
-fn team_cells(under_way: League) -> List<Cell> {
+fn team_cells(under_way: Playoff) -> List<Cell> {
   entrants = under_way.teams
   if under_way.conferences.is_empty() {
     return List.filled_by(entrants.size, at => Cell("({at + 1}) ", entrants[at].name))
@@ -62,7 +62,7 @@ fn longest_padded(cells: [Cell]) -> Size {
 }
 
 // Goes between one report and the next.
-pub fn add_update_heading(edit buffer: Buffer, under_way: League, win: Win, is_undone: Bool) {
+pub fn add_update_heading(edit buffer: Buffer, under_way: Playoff, win: Win, is_undone: Bool) {
   buffer.add("\n=== ")
   if is_undone { buffer.add("Undone: ") }
   buffer.add(under_way.teams[win.winner].name)
@@ -74,7 +74,7 @@ pub fn add_update_heading(edit buffer: Buffer, under_way: League, win: Win, is_u
 pub fn Report.add_section(
   self,
   edit buffer: Buffer,
-  under_way: League,
+  under_way: Playoff,
   map: CityMap,
   section: Section,
   entries: [Entry],
@@ -136,7 +136,7 @@ const percentages: List<u32> =
 simd fn Report.add_matchups(
   self,
   edit buffer: Buffer,
-  under_way: League,
+  under_way: Playoff,
   map: CityMap,
   round: Size,
   entries: [Entry],

@@ -1,9 +1,9 @@
 // Finds the teams that a `chance`, `result` or `undo` line names.
 import ./bracket { Win }
-import ./league { Entrant }
 import ./mistakes { mistake }
 import ./names
 import ./pairing { Team }
+import ./playoff { Entrant }
 import ./statements { Beats }
 
 fn find_team(teams: [Entrant], name: Str) -> Team {

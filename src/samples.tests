@@ -2,11 +2,11 @@
 import random
 import unicode
 import ./bracket { Refusal, Setup, Win }
-import ./league { Conferences, Entrant, League, Round }
 import ./outcomes { Results, Rounds, Schedule, Stage, WinChances }
 import ./pairing { Shape, Team }
 import ./plain
 import ./plain_report { Names }
+import ./playoff { Conferences, Entrant, Playoff, Round }
 
 pub type AnyTeams = Int where 2 <= it <= 16
 
@@ -141,12 +141,12 @@ pub fn setup(sample: plain.Playoff) -> Setup {
   Setup { schedule: schedule(sample), chances: chances(sample) }
 }
 
-// Has no results.
-pub fn league(sample: plain.Playoff) -> League {
+// The program's playoff, without the sample's results.
+pub fn unplayed(sample: plain.Playoff) -> Playoff {
   teams = List.filled_by(sample.chances.size, at => Entrant { name: "T{at}", city: "C{at}" })
   rounds = List.filled_by(sample.rounds.size, at => Round { name: "R{at}", site: none })
   if sample.conferences == 0 {
-    return League(teams, rounds, schedule(sample).rounds, chances(sample))
+    return Playoff(teams, rounds, schedule(sample).rounds, chances(sample))
   }
 
   inside = shapes_of(teams.size / sample.conferences, sample.rounds)
@@ -158,7 +158,7 @@ pub fn league(sample: plain.Playoff) -> League {
     standings: everyone.sorted_by(team => sample.ranks.get(team) else 0),
   }
 
-  League.with_conferences(teams, rounds, plan, chances(sample))
+  Playoff.with_conferences(teams, rounds, plan, chances(sample))
 }
 
 pub fn stages_of(sample: plain.Playoff) -> List<Stage> {

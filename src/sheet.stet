@@ -2,8 +2,8 @@
 // kind of entry is empty.
 import ./cities { CityMap }
 import ./forecast { Entry, Kind, Section }
-import ./league { League }
 import ./output { Buffer, Snippet, longest, put, put_chance }
+import ./playoff { Playoff }
 
 const header = "kind,round,team,opponent,city,games,winner,verdict,chance"
 
@@ -25,7 +25,7 @@ pub type Sheet {
   longest_line: Size,
 }
 
-pub fn Sheet.new(under_way: League, map: CityMap) -> Sheet {
+pub fn Sheet.new(under_way: Playoff, map: CityMap) -> Sheet {
   rounds = under_way.rounds.map(round => cell(round.name))
   teams = under_way.teams.map(team => cell(team.name))
   cities = map.names.map(name => cell(name))
@@ -39,7 +39,7 @@ pub fn Sheet.new(under_way: League, map: CityMap) -> Sheet {
 pub fn Sheet.add_section(
   self,
   edit buffer: Buffer,
-  under_way: League,
+  under_way: Playoff,
   map: CityMap,
   section: Section,
   entries: [Entry],
@@ -63,7 +63,7 @@ pub fn Sheet.add_section(
 }
 
 // There's none for a city, or for a matchup across conferences.
-fn conference_of(entry: Entry, kind: Kind, under_way: League) -> Size? {
+fn conference_of(entry: Entry, kind: Kind, under_way: Playoff) -> Size? {
   match kind {
     :matchups => under_way.shared_conference(entry.subject, entry.detail)
     :cities => none
@@ -75,7 +75,7 @@ fn conference_of(entry: Entry, kind: Kind, under_way: League) -> Size? {
 simd fn Sheet.add_entries(
   self,
   edit buffer: Buffer,
-  under_way: League,
+  under_way: Playoff,
   map: CityMap,
   section: Section,
   entries: [Entry],

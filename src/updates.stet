@@ -1,7 +1,7 @@
 // Applies the `result` and `undo` lines that --follow reads, once the file has been read.
 import ./bracket { Win }
-import ./league { League }
 import ./mistakes { Problem, mistake, on_line }
+import ./playoff { Playoff }
 import ./roster { find_opponents, is_named_by }
 import ./splitting
 import ./statements { Beats }
@@ -9,7 +9,7 @@ import ./statements { Beats }
 pub type News = entered(Win) | undone(Win)
 
 // Returns what the line changed, if anything.
-pub fn enter_line(edit under_way: League, line: Int, text: [u8]) -> News? {
+pub fn enter_line(edit under_way: Playoff, line: Int, text: [u8]) -> News? {
   // A line that's refused or isn't news changes nothing.
   claim if fails or result is none { identical(under_way, old under_way) }
   claim if succeeds and result is some(:entered(win)) {
@@ -42,7 +42,7 @@ pub fn enter_line(edit under_way: League, line: Int, text: [u8]) -> News? {
   :entered(win)
 }
 
-fn undo(edit under_way: League, beats: Beats) -> Win {
+fn undo(edit under_way: Playoff, beats: Beats) -> Win {
   // An undo only names a result, so with one team twice it gets "no such result" like any other
   // that wasn't entered. `find_opponents` would give it another message.
   win = roster.find_teams(under_way.teams, beats)

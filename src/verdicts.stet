@@ -57,7 +57,7 @@ pub spec fn Forecast.findings_of(self, section: Section) -> List<Finding> {
   }
 }
 
-pub spec fn topic_by_rules(kind: Kind, round: Int, under_way: League, map: CityMap) -> Topic {
+pub spec fn topic_by_rules(kind: Kind, round: Int, under_way: Playoff, map: CityMap) -> Topic {
   homes = map.homes_in(round)
   if kind is :conference_champions(at)
       and round == under_way.rounds.size
@@ -79,7 +79,7 @@ pub spec fn is_true(
   findings: [Finding],
   kind: Kind,
   round: Int,
-  under_way: League,
+  under_way: Playoff,
   map: CityMap,
 ) -> Bool {
   opaque
@@ -87,7 +87,7 @@ pub spec fn is_true(
   topic_by_rules(kind, round, under_way, map).is_told_by(findings)
 }
 
-pub spec fn is_needed(kind: Kind, round: Int, under_way: League) -> Bool {
+pub spec fn is_needed(kind: Kind, round: Int, under_way: Playoff) -> Bool {
   match kind {
     :matchups | :cities => round < under_way.rounds.size
     :byes => round < under_way.rounds.size and under_way.shape(round).byes > 0
@@ -101,7 +101,7 @@ pub spec fn Forecast.has_section(self, kind: Kind, round: Int) -> Bool {
 }
 
 // Whether the rounds before `end` have all of their sections, and each of those is true.
-pub spec fn Forecast.is_right_before(self, end: Int, under_way: League, map: CityMap) -> Bool {
+pub spec fn Forecast.is_right_before(self, end: Int, under_way: Playoff, map: CityMap) -> Bool {
   (every section in @sections {
     section.round >= end
       or is_true(@findings_of(section), section.kind, section.round, under_way, map)
@@ -111,7 +111,7 @@ pub spec fn Forecast.is_right_before(self, end: Int, under_way: League, map: Cit
     }
 }
 
-pub spec fn Forecast.is_right(self, under_way: League, map: CityMap) -> Bool {
+pub spec fn Forecast.is_right(self, under_way: Playoff, map: CityMap) -> Bool {
   end = under_way.rounds.size + 1
   @is_right_before(end, under_way, map) and every section in @sections { section.round < end }
 }

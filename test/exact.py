@@ -1,7 +1,7 @@
 #!/usr/bin/env python3
 """Compares the built program, with its real vector code, with a model that uses exact fractions.
 
-The model plays out every history, and keeps a team's line in the bracket as a number. Brackets
+The model plays out every history, and keeps a team's line in the bracket as a number. Playoffs
 have from 2 to 16 teams, with conferences or without, and each is checked before any result and
 again after every one: the CSV's entries and their order, and the labels that the other report gives
 them. Results have to give the same table from the file as from --follow, and so do those that
@@ -17,7 +17,7 @@ from collections import Counter, defaultdict, namedtuple
 from fractions import Fraction
 
 # `homes` has each team's conference, and `ranks` its rank. Either may be empty.
-Bracket = namedtuple("Bracket", "cities rounds chances homes ranks", defaults=([], []))
+Playoff = namedtuple("Playoff", "cities rounds chances homes ranks", defaults=([], []))
 
 
 def draw_one(lines, byes, reseed, seed_of):
@@ -30,15 +30,15 @@ def draw_one(lines, byes, reseed, seed_of):
     return lines, order[:byes], games
 
 
-def draw(bracket, lines, byes, reseed):
+def draw(playoff, lines, byes, reseed):
     """The same, for each conference while it has several teams, and then for their champions."""
-    homes, count = bracket.homes, len(set(bracket.homes))
+    homes, count = playoff.homes, len(set(playoff.homes))
     if not homes:
         return draw_one(lines, byes, reseed, int)
     if len(lines) <= count:
         if len(lines) == count:
             lines = {team: homes[team] for team in lines}
-        return draw_one(lines, byes, reseed, bracket.ranks.__getitem__ if bracket.ranks else int)
+        return draw_one(lines, byes, reseed, playoff.ranks.__getitem__ if playoff.ranks else int)
     after, resting, games = {}, [], []
     for home in range(count):
         own = draw_one({t: line for t, line in lines.items() if homes[t] == home}, byes, reseed, int)
@@ -52,9 +52,9 @@ def advance(lines, byes, games, winners):
     return after
 
 
-def model(bracket, results):
+def model(playoff, results):
     """Returns the verdict and chance of each event that can happen, by its CSV cells."""
-    cities, rounds, chances, homes, _ = bracket
+    cities, rounds, chances, homes, _ = playoff
     visits, ways, totals = Counter(), Counter(), defaultdict(Fraction)
 
     def note(chance, kind, name="", team="", opponent="", city="", games="", winner=""):
@@ -73,7 +73,7 @@ def model(bracket, results):
             return
         name, (bye_count, reseed, site) = f"R{index}", rounds[index]
         visits[name] += 1
-        lines, byes, games = draw(bracket, lines, bye_count, reseed)
+        lines, byes, games = draw(playoff, lines, bye_count, reseed)
         for team in byes:
             note(chance, "bye", name, f"T{team}")
         hosted, choices = Counter(), []
@@ -127,7 +127,7 @@ def rank(row, cities):
     return verdict != "certain", -Fraction(chance), seeds
 
 
-def any_bracket(teams, rng, reseeds=None, percents=None):
+def any_playoff(teams, rng, reseeds=None, percents=None):
     rounds, left = [], teams
     while left > 1:
         games = left // 2 if reseeds or rng.random() < 0.6 else rng.randint(1, left // 2)
@@ -139,36 +139,36 @@ def any_bracket(teams, rng, reseeds=None, percents=None):
         chances[a, b] = Fraction(rng.choice(percents or [0, 100, *rng.sample(range(100), 8)])) / 100
         chances[b, a] = 1 - chances[a, b]
     spread = rng.choice([3, 1000])
-    return Bracket([f"C{rng.randrange(spread)}" for _ in range(teams)], rounds, chances)
+    return Playoff([f"C{rng.randrange(spread)}" for _ in range(teams)], rounds, chances)
 
 
 def any_conferences(count, size, rng, is_ranked):
-    cities, _, chances, _, _ = any_bracket(count * size, rng)
-    finals = any_bracket(count, rng).rounds
+    cities, _, chances, _, _ = any_playoff(count * size, rng)
+    finals = any_playoff(count, rng).rounds
     if not is_ranked:
         finals = [(byes, False, site or "C1") for byes, _, site in finals]
     homes = [team // size for team in range(count * size)]
     ranks = rng.sample(range(1, 1000), count * size) if is_ranked else []
-    return Bracket(cities, any_bracket(size, rng).rounds + finals, chances, homes, ranks)
+    return Playoff(cities, any_playoff(size, rng).rounds + finals, chances, homes, ranks)
 
 
-def conference_of(row, bracket):
-    homes = {bracket.homes[int(name[1:])] for name in row[2:4] if name}
+def conference_of(row, playoff):
+    homes = {playoff.homes[int(name[1:])] for name in row[2:4] if name}
     return f"K{homes.pop()}" if len(homes) == 1 else ""
 
 
-def any_history(bracket, rng):
-    results, lines = [], {team: team for team in range(len(bracket[0]))}
-    for bye_count, reseed, _ in bracket[1]:
-        lines, byes, games = draw(bracket, lines, bye_count, reseed)
+def any_history(playoff, rng):
+    results, lines = [], {team: team for team in range(len(playoff[0]))}
+    for bye_count, reseed, _ in playoff[1]:
+        lines, byes, games = draw(playoff, lines, bye_count, reseed)
         played = [tuple(rng.sample(game, 2)) for game in games]
         lines = advance(lines, byes, games, [winner for winner, _ in played])
         results += rng.sample(played, len(played))
     return results
 
 
-def file_text(bracket):
-    cities, rounds, chances, homes, ranks = bracket
+def file_text(playoff):
+    cities, rounds, chances, homes, ranks = playoff
     lines = [f"conference K{home}" for home in sorted(set(homes))]
     for team, city in enumerate(cities):
         seed = homes[: team + 1].count(homes[team]) if homes else team + 1
@@ -190,24 +190,24 @@ def follow(results, *flags):
     return subprocess.run(command, input=feed, stdout=subprocess.PIPE, text=True, check=True).stdout
 
 
-def from_file(bracket, results):
+def from_file(playoff, results):
     """Returns the CSV for a file that has the results in it, in any order."""
     lines = [f"result T{winner} beats T{loser}" for winner, loser in results]
     random.Random(len(lines)).shuffle(lines)
-    text = "\n".join([file_text(bracket), *lines])
+    text = "\n".join([file_text(playoff), *lines])
     command = [os.environ["PROGRAM"], "-", "--csv"]
     return subprocess.run(command, input=text, stdout=subprocess.PIPE, text=True, check=True).stdout
 
 
-def check(bracket, results):
+def check(playoff, results):
     with open("bracket", "w") as file:
-        file.write(file_text(bracket))
+        file.write(file_text(playoff))
     tables, reports = follow(results, "--csv").split("\n\n"), follow(results).split("\n===")
     assert len(tables) == len(reports) == len(results) + 1
     for count, (table, report) in enumerate(zip(tables, reports)):
-        context = (file_text(bracket), results[:count])
-        assert from_file(bracket, results[:count]).splitlines() == table.splitlines(), context
-        expected = model(bracket, results[:count])
+        context = (file_text(playoff), results[:count])
+        assert from_file(playoff, results[:count]).splitlines() == table.splitlines(), context
+        expected = model(playoff, results[:count])
         rows = list(csv.reader(io.StringIO(table)))[1:]
         assert sorted(tuple(row[:7]) for row in rows) == sorted(expected), context
         labels = [line.split()[0] for line in report.splitlines()[1:] if line.startswith(" ")]
@@ -217,15 +217,15 @@ def check(bracket, results):
         for row in rows:
             verdict, chance = expected[tuple(row[:7])]
             assert row[7] == verdict and abs(float(row[8]) - chance) < 1e-12, (row, context)
-            assert row[9:] == ([conference_of(row, bracket)] if bracket.homes else []), context
+            assert row[9:] == ([conference_of(row, playoff)] if playoff.homes else []), context
         for a, b in zip(rows, rows[1:]):
             if a[0] == b[0] == "conference_champion" and a[9] != b[9]:
                 assert a[9] < b[9], (a, b, context)
                 continue
-            assert a[:2] != b[:2] or rank(a, bracket[0]) < rank(b, bracket[0]), (a, b, context)
+            assert a[:2] != b[:2] or rank(a, playoff[0]) < rank(b, playoff[0]), (a, b, context)
 
 
-def check_undo(bracket, history, rng):
+def check_undo(playoff, history, rng):
     """Enters and takes back results at random, starting with some in the file. A line has to be
     taken just when a file with the results that it would leave is, and give that file's report."""
     flags = rng.choice([[], ["--csv"]]) + rng.choice([[], ["--all"]])
@@ -233,7 +233,7 @@ def check_undo(bracket, history, rng):
     def run(results, *more, feed=""):
         lines = [f"result T{winner} beats T{loser}" for winner, loser in results]
         with open("night", "w") as file:
-            file.write("\n".join([file_text(bracket), *rng.sample(lines, len(lines))]))
+            file.write("\n".join([file_text(playoff), *rng.sample(lines, len(lines))]))
         command = [os.environ["PROGRAM"], "night", *flags, *more]
         return subprocess.run(command, input=feed, capture_output=True, text=True)
 
@@ -251,22 +251,22 @@ def check_undo(bracket, history, rng):
             continue
         heading = "" if "--csv" in flags else f"=== {'Undone: ' * is_undo}{names} ===\n\n"
         results, expected = after, f"{expected}\n{heading}{fresh.stdout}"
-    night, context = run(start, "--follow", feed=feed), (file_text(bracket), start, feed, flags)
+    night, context = run(start, "--follow", feed=feed), (file_text(playoff), start, feed, flags)
     assert night.stdout == expected and night.returncode == bool(bad_lines), context
     assert [int(error.split(":")[2]) for error in night.stderr.splitlines()] == bad_lines, context
 
 
 rng = random.Random(1)
-brackets = [any_bracket(teams, rng) for teams in [*range(2, 17), *list(range(4, 13)) * 4]]
-brackets += [any_bracket(16, rng, [False, second, True, False]) for second in (False, True)]
-brackets.append(any_bracket(16, rng, [False] * 4))
-for each in brackets:
+playoffs = [any_playoff(teams, rng) for teams in [*range(2, 17), *list(range(4, 13)) * 4]]
+playoffs += [any_playoff(16, rng, [False, second, True, False]) for second in (False, True)]
+playoffs.append(any_playoff(16, rng, [False] * 4))
+for each in playoffs:
     check(each, any_history(each, rng))
 
 # With few different chances, entries often tie, or fall just where the printed number changes.
 for percents in (["65"], ["35", "50", "90"], ["0.1", "50", "99.9", "100"]):
     for teams in list(range(2, 11)) * 2:
-        each = any_bracket(teams, rng, percents=percents)
+        each = any_playoff(teams, rng, percents=percents)
         check(each, any_history(each, rng))
 
 # Every number and size of conferences that's allowed.
@@ -275,9 +275,9 @@ for count in range(2, 9):
         each = any_conferences(count, size, rng, is_ranked=(count + size) % 3 != 1)
         check(each, any_history(each, rng))
 
-# A night of mistakes, in those brackets and in every number and size of conferences.
+# A night of mistakes, in those playoffs and in every number and size of conferences.
 for count in range(2, 9):
     for size in range(2, 16 // count + 1):
-        brackets += [any_conferences(count, size, rng, is_ranked) for is_ranked in (False, True)]
-for each in brackets:
+        playoffs += [any_conferences(count, size, rng, is_ranked) for is_ranked in (False, True)]
+for each in playoffs:
     check_undo(each, any_history(each, rng), rng)

@@ -495,7 +495,7 @@ test "a conference's rows are those of a file of its own, to the last digit" (se
   var rng = random.new(seed)
   sample = samples.conferences_under_way(edit rng)
   size = sample.chances.size / sample.conferences
-  inside = samples.league(sample).first_of_finals()
+  inside = samples.unplayed(sample).first_of_finals()
   with_tool(() => {
     whole = table_of(sample, short_names(sample, 0))
     for at in 0..sample.conferences {
@@ -525,7 +525,7 @@ test "teams from two conferences meet only after those are over, and if both may
 ) with scenarios {
   var rng = random.new(seed)
   sample = samples.conferences_under_way(edit rng)
-  inside = samples.league(sample).first_of_finals()
+  inside = samples.unplayed(sample).first_of_finals()
   with_tool(() => {
     rows = table_of(sample, short_names(sample, 0))
     for game in rows.filter(row => row[0] == "matchup") {

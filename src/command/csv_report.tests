@@ -191,7 +191,7 @@ pub fn table_of(sample: plain.Playoff, names: Names) -> List<List<Text>> {
   run.stdout.lines().map(line => line.split(',').map(cell => Text(cell)))
 }
 
-// Names that need no quotes. A team is T and its number in the league.
+// Names that need no quotes. A team is T and its number in the playoff.
 pub fn short_names(sample: plain.Playoff, first_team: Int) -> Names {
   Names {
     teams: List.filled_by(sample.chances.size, team => "T{first_team + team}"),

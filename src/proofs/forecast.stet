@@ -105,14 +105,19 @@ proof fn a_site_has_every_game(topic: Topic, site: u8, games: Int) {
   }
 }
 
-proof fn the_stages_have_only_teams(under_way: League, round: Int, stages: [Stage], teams: [Team]) {
+proof fn the_stages_have_only_teams(
+  under_way: Playoff,
+  round: Int,
+  stages: [Stage],
+  teams: [Team],
+) {
   require 0 <= round <= under_way.rounds.size, under_way.is_staged_by(round, stages)
   require teams.size == under_way.teams.size, every at, team in teams { team == at }
   claim every stage in stages, draw in stage.draws() {
     rules.has_no_repeats(draw) and every team in draw { teams.has(team) }
   }
 
-  league.every_draw_has_only_teams(under_way, round)
+  playoff.every_draw_has_only_teams(under_way, round)
   prove every at in 0..stages.size, draw in stages[at].draws(), team in draw {
     teams.has(team)
   } by {
@@ -122,7 +127,7 @@ proof fn the_stages_have_only_teams(under_way: League, round: Int, stages: [Stag
 }
 
 // Whether all is right up to the title, and then for the first few conferences' champions.
-spec fn Forecast.has_champions_of(self, count: Int, under_way: League, map: CityMap) -> Bool {
+spec fn Forecast.has_champions_of(self, count: Int, under_way: Playoff, map: CityMap) -> Bool {
   title = under_way.rounds.size
   @is_right_before(title, under_way, map)
     and (every section in @sections {
@@ -214,7 +219,7 @@ proof fn the_last_section_is_true(
   found: Forecast,
   drafted: [Finding],
   stages: [Stage],
-  under_way: League,
+  under_way: Playoff,
   map: CityMap,
 ) {
   require found.sections.size > 0
@@ -244,8 +249,8 @@ proof fn a_section_stays_true(
   findings: [Finding],
   kind: Kind,
   round: Int,
-  before: League,
-  after: League,
+  before: Playoff,
+  after: Playoff,
   map: CityMap,
 ) {
   require is_true(findings, kind, round, before, map), after.has_the_rules_of(before)
@@ -263,8 +268,8 @@ proof fn a_section_stays_true(
 // A result leaves the sections of its own round and the earlier ones as right as they were.
 pub proof fn earlier_rounds_stay_right(
   found: Forecast,
-  before: League,
-  after: League,
+  before: Playoff,
+  after: Playoff,
   map: CityMap,
   win: Win,
 ) {
@@ -288,7 +293,7 @@ pub proof fn earlier_rounds_stay_right(
 }
 
 // Whether a forecast is right as far as the round that has this game.
-pub spec fn Forecast.is_right_up_to(self, win: Win, under_way: League, map: CityMap) -> Bool {
+pub spec fn Forecast.is_right_up_to(self, win: Win, under_way: Playoff, map: CityMap) -> Bool {
   every round in 0..under_way.rounds.size {
     if under_way.is_sure_in(round, win) { @is_right_before(round + 1, under_way, map) }
   }

@@ -1,4 +1,4 @@
-// Lemmas that carry a bracket's draws over to the league's numbers for its teams.
+// Lemmas that carry a bracket's draws over to the playoff's numbers for its teams.
 part of pool
 
 proof fn renumbering_keeps_draws_within(few: [Draw], many: [Draw], members: Members) {

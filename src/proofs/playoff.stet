@@ -1,5 +1,5 @@
-// Lemmas for the lineups of champions, and for who's in a league's draws.
-part of league
+// Lemmas for the lineups of champions, and for who's in a playoff's draws.
+part of playoff
 
 proof fn one_more_champion(
   before: [List<Team>],
@@ -47,7 +47,7 @@ proof fn fewer_champions_give_fewer_lineups(
   claim every start in few { many.has(start) }
 }
 
-pub proof fn every_draw_has_only_teams(under_way: League, round: Int) {
+pub proof fn every_draw_has_only_teams(under_way: Playoff, round: Int) {
   require 0 <= round <= under_way.rounds.size
   claim every draws in under_way.draws(round), draw in draws {
     rules.has_no_repeats(draw) and every team in draw { team < under_way.teams.size }
@@ -65,7 +65,7 @@ pub proof fn every_draw_has_only_teams(under_way: League, round: Int) {
 }
 
 proof fn finalists_are_from_two_conferences(
-  under_way: League,
+  under_way: Playoff,
   round: Int,
   draw: Draw,
   a: Team,

@@ -3,7 +3,7 @@
 // Teams are numbered by conference and then by seed. Each conference is a bracket of its own, and
 // so are the finals, whose seeds are the ranks. With no conferences, every team starts in the
 // finals.
-part conference_rules, proofs/league
+part conference_rules, proofs/playoff
 
 import ./bracket { Refusal, Setup, Win }
 import ./odds
@@ -17,7 +17,7 @@ pub data Entrant { name: Text, city: Text }
 // With no site, each game is in its host's city.
 pub data Round { name: Text, site: Text? }
 
-pub type League {
+pub type Playoff {
   pub readonly teams: List<Entrant>,
   pub readonly rounds: List<Round>,
   pub readonly conference_names: List<Text> = [],
@@ -65,12 +65,12 @@ spec fn are_all_lineups(lineups: [List<Team>], conferences: [Pool], standings: M
   }
 }
 
-pub fn League.new(
+pub fn Playoff.new(
   take teams: List<Entrant>,
   take rounds: List<Round>,
   take shapes: Rounds,
   chances: WinChances,
-) -> League {
+) -> Playoff {
   require rounds.size == shapes.size, teams.size == shapes[0].entrants()
 
   // Every team starts on the line of its seed, and plays the rounds that were given.
@@ -79,7 +79,7 @@ pub fn League.new(
 
   everyone = List.filled_by(teams.size, team => Team(team))
   finals = Pool(everyone, Setup { schedule: Schedule.by_seed(shapes), chances })
-  League { teams, rounds, finals }
+  Playoff { teams, rounds, finals }
 }
 
 pub data Conferences {
@@ -89,12 +89,12 @@ pub data Conferences {
   standings: Members,  // Every team, from the best rank down.
 } where between[0].entrants() == names.size, standings.size == names.size * inside[0].entrants()
 
-pub fn League.with_conferences(
+pub fn Playoff.with_conferences(
   take teams: List<Entrant>,
   take rounds: List<Round>,
   plan: Conferences,
   chances: WinChances,
-) -> League {
+) -> Playoff {
   require teams.size == plan.standings.size, every team in plan.standings { team < teams.size }
   require rounds.size == plan.inside.size + plan.between.size
 
@@ -135,7 +135,7 @@ pub fn League.with_conferences(
     chances: pool.chances_among(plan.standings, chances),
   })
 
-  League { teams, rounds, conference_names: plan.names, conferences, finals }
+  Playoff { teams, rounds, conference_names: plan.names, conferences, finals }
 }
 
 // Each way to take a possible champion from every conference in turn, and its chance. The champions
@@ -168,10 +168,10 @@ fn lineups_of_champions(conferences: [Pool], standings: Members) -> (List<Start>
 }
 
 // How many rounds are played inside the conferences.
-pub inline fn League.first_of_finals(self) -> Size { @rounds.size - @finals.round_count() }
+pub inline fn Playoff.first_of_finals(self) -> Size { @rounds.size - @finals.round_count() }
 
 // The shape that a round has in each bracket that plays it.
-pub spec fn League.shape(self, round: Int) -> Shape {
+pub spec fn Playoff.shape(self, round: Int) -> Shape {
   opaque
 
   first = @first_of_finals()
@@ -180,7 +180,7 @@ pub spec fn League.shape(self, round: Int) -> Shape {
 }
 
 // For each of those brackets, every draw that the rules and the results allow.
-pub spec fn League.draws(self, round: Int) -> List<List<Draw>> {
+pub spec fn Playoff.draws(self, round: Int) -> List<List<Draw>> {
   opaque
 
   first = @first_of_finals()
@@ -188,14 +188,14 @@ pub spec fn League.draws(self, round: Int) -> List<List<Draw>> {
   @conferences.map(conference => conference.draws(round))
 }
 
-pub spec fn League.is_staged_by(self, round: Int, stages: [Stage]) -> Bool {
+pub spec fn Playoff.is_staged_by(self, round: Int, stages: [Stage]) -> Bool {
   stages.size > 0
     and rules.are_all_same(odds.draws_of(stages), @draws(round))
     and every stage in stages { stage.shape == @shape(round) }
 }
 
 // A round's stage in each bracket that plays it. The title is the round after the last.
-pub fn League.stages_in(self, round: Size) -> List<Stage> {
+pub fn Playoff.stages_in(self, round: Size) -> List<Stage> {
   require round <= @rounds.size
   claim @is_staged_by(round, result)
 
@@ -204,7 +204,7 @@ pub fn League.stages_in(self, round: Size) -> List<Stage> {
 }
 
 // The same, with no copy, since a bracket of everyone by seed needs no renumbering.
-pub inline fn League.only_stage_in(self, round: Size) -> [Stage] {
+pub inline fn Playoff.only_stage_in(self, round: Size) -> [Stage] {
   require @conferences.is_empty(), round <= @rounds.size
   claim @is_staged_by(round, result)
 
@@ -213,44 +213,44 @@ pub inline fn League.only_stage_in(self, round: Size) -> [Stage] {
 }
 
 // There's none if the playoff has no conferences.
-pub inline fn League.conference_of(self, team: Team) -> Size? {
+pub inline fn Playoff.conference_of(self, team: Team) -> Size? {
   @conferences.find_where(each => each.seed_of(team) is not none)
 }
 
 // The conference that has both teams, if one has.
-pub inline fn League.shared_conference(self, a: Team, b: Team) -> Size? {
+pub inline fn Playoff.shared_conference(self, a: Team, b: Team) -> Size? {
   @conferences.find_where(each => each.seed_of(a) is not none and each.seed_of(b) is not none)
 }
 
 // The bracket in which two teams would meet.
-pub inline fn League.pool_of(self, a: Team, b: Team) -> read Pool {
+pub inline fn Playoff.pool_of(self, a: Team, b: Team) -> read Pool {
   if @shared_conference(a, b) is some(at) { @conferences[at] } else { @finals }
 }
 
 // Whether a is shown as the host, if it meets b.
-pub fn League.would_host(self, a: Team, b: Team) -> Bool {
+pub fn Playoff.would_host(self, a: Team, b: Team) -> Bool {
   seeds = @pool_of(a, b).by_seeds(Win { winner: a, loser: b }) else return false
   seeds.winner < seeds.loser
 }
 
-pub inline fn League.has(self, win: Win) -> Bool { @pool_of(win.winner, win.loser).has(win) }
+pub inline fn Playoff.has(self, win: Win) -> Bool { @pool_of(win.winner, win.loser).has(win) }
 
-pub spec fn League.can_take(self, win: Win) -> Bool {
+pub spec fn Playoff.can_take(self, win: Win) -> Bool {
   @pool_of(win.winner, win.loser).can_take(win)
 }
 
-pub spec fn League.refusal_of(self, win: Win) -> Refusal {
+pub spec fn Playoff.refusal_of(self, win: Win) -> Refusal {
   @pool_of(win.winner, win.loser).refusal_of(win)
 }
 
 // Whether the game is in every draw of this round.
-pub spec fn League.is_sure_in(self, round: Int, win: Win) -> Bool {
+pub spec fn Playoff.is_sure_in(self, round: Int, win: Win) -> Bool {
   at = @shared_conference(win.winner, win.loser)
     else return @finals.is_sure_in(round - @first_of_finals(), win)
   @conferences[at].is_sure_in(round, win)
 }
 
-pub fn League.round_of(self, win: Win) -> Size {
+pub fn Playoff.round_of(self, win: Win) -> Size {
   claim succeeds == @can_take(win)
   claim if succeeds { result < @rounds.size and @is_sure_in(result, win) }
 
@@ -259,13 +259,13 @@ pub fn League.round_of(self, win: Win) -> Size {
 }
 
 // The same, for a result that has been entered.
-pub inline fn League.round_of_result(self, win: Win) -> Size {
+pub inline fn Playoff.round_of_result(self, win: Win) -> Size {
   @round_of(win) catch _ { panic("a game that has a result is certain") }
 }
 
 // Whether nothing has changed but the results, and so which champions may start in the finals.
 // Every other bracket is just as it was, down to each seed's starting line.
-pub spec fn League.has_the_rules_of(self, before: League) -> Bool {
+pub spec fn Playoff.has_the_rules_of(self, before: Playoff) -> Bool {
   @teams == before.teams
     and @rounds == before.rounds
     and @conference_names == before.conference_names
@@ -276,14 +276,14 @@ pub spec fn League.has_the_rules_of(self, before: League) -> Bool {
 }
 
 // Whether only the rounds after this game's have changed.
-pub spec fn League.has_moved_on(self, before: League, win: Win) -> Bool {
+pub spec fn Playoff.has_moved_on(self, before: Playoff, win: Win) -> Bool {
   @has_the_rules_of(before) and every round in 0..@rounds.size, earlier in 0..round + 1 {
     if @is_sure_in(round, win) { rules.are_all_same(before.draws(earlier), @draws(earlier)) }
   }
 }
 
 // Entering a result again does nothing.
-pub fn League.enter(edit self, win: Win) {
+pub fn Playoff.enter(edit self, win: Win) {
   // A result that's refused changes nothing. One that's taken is added, and no other comes or goes.
   claim if fails { identical(self, old self) }
   claim if succeeds {
@@ -313,18 +313,18 @@ pub fn League.enter(edit self, win: Win) {
 
 pub data Refused { win: Win, refusal: Refusal }
 
-pub spec fn League.refuses(self, refused: Refused) -> Bool {
+pub spec fn Playoff.refuses(self, refused: Refused) -> Bool {
   not @can_take(refused.win) and refused.refusal == @refusal_of(refused.win)
 }
 
-pub spec fn League.has_only_added(self, before: League, wins: [Win]) -> Bool {
+pub spec fn Playoff.has_only_added(self, before: Playoff, wins: [Win]) -> Bool {
   every win: Win {
     @has(win) == before.has(win) or (@has(win) and wins.has(win))
   }
 }
 
 // Enters results that may be in any order. If some never fit, the rest are still entered.
-pub fn League.enter_all(edit self, wins: [Win]) -> List<Refused> {
+pub fn Playoff.enter_all(edit self, wins: [Win]) -> List<Refused> {
   // No result is dropped silently, and those that come back still can't be taken, for the reason
   // given.
   claim every win in wins {
@@ -333,7 +333,7 @@ pub fn League.enter_all(edit self, wins: [Win]) -> List<Refused> {
 
   claim every each in result { wins.has(each.win) and @refuses(each) }
 
-  // Nothing else is entered, no earlier result is lost, and the bracket is as it was.
+  // Nothing else is entered, no earlier result is lost, and the rules are as they were.
   claim @has_only_added(old self, wins)
   claim @has_the_rules_of(old self)
 
@@ -361,7 +361,7 @@ pub fn League.enter_all(edit self, wins: [Win]) -> List<Refused> {
 }
 
 // The results so far, with the earliest round first.
-fn League.results(self) -> List<Win> {
+fn Playoff.results(self) -> List<Win> {
   claim every win: Win { result.has(win) == @has(win) }
 
   var wins = List<Win>()
@@ -382,7 +382,7 @@ fn League.results(self) -> List<Win> {
 }
 
 // The same playoff, before any result.
-fn League.restarted(self) -> League {
+fn Playoff.restarted(self) -> Playoff {
   claim result.has_the_rules_of(self) and every win: Win { not result.has(win) }
 
   conferences = @conferences.map(each => Pool(each.members, each.bracket.setup))
@@ -392,20 +392,20 @@ fn League.restarted(self) -> League {
     setup = Setup { ..setup, schedule: Schedule { ..setup.schedule, starts }, start_chances }
   }
 
-  League { ..self, conferences, finals: Pool(@finals.members, setup) }
+  Playoff { ..self, conferences, finals: Pool(@finals.members, setup) }
 }
 
 // `needed_by` has the results whose games would no longer be certain, with the latest round first.
 pub type UndoRefusal = no_such_result | needed_by(List<Win>)
 
-// Whether this result has gone, no other has come or gone, and the bracket is as it was.
-pub spec fn League.has_taken_back(self, before: League, win: Win) -> Bool {
+// Whether this result has gone, no other has come or gone, and the rules are as they were.
+pub spec fn Playoff.has_taken_back(self, before: Playoff, win: Win) -> Bool {
   @has_the_rules_of(before)
     and before.has(win)
     and every other: Win { @has(other) == (other != win and before.has(other)) }
 }
 
-spec fn League.is_stuck_without(self, whole: League, win: Win, later: [Win]) -> Bool {
+spec fn Playoff.is_stuck_without(self, whole: Playoff, win: Win, later: [Win]) -> Bool {
   @has_the_rules_of(whole)
     and (every other: Win {
       @has(other) == (whole.has(other) and other != win and not later.has(other))
@@ -415,17 +415,17 @@ spec fn League.is_stuck_without(self, whole: League, win: Win, later: [Win]) -> 
 
 // Takes back one result. The others are entered again from the start, as a file's would be, so that
 // nothing is left of it, even in the last digit of a chance.
-pub fn League.undo(edit self, win: Win) {
+pub fn Playoff.undo(edit self, win: Win) {
   claim if fails { identical(self, old self) }
   claim if succeeds { @has_taken_back(old self, win) }
   claim (fails :no_such_result) == not (old self).has(win)
 
-  // A result that was entered is only kept for the sake of others. The same bracket, with all the
+  // A result that was entered is only kept for the sake of others. The same playoff, with all the
   // results but this one and those, can't take any of them.
   claim if fails :needed_by(later) {
     not later.is_empty()
       and (every each in later { each != win and @has(each) })
-      and any rest: League { rest.is_stuck_without(self, win, later) }
+      and any rest: Playoff { rest.is_stuck_without(self, win, later) }
   }
 
   if not @has(win) { fail UndoRefusal.no_such_result }
