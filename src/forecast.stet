@@ -69,14 +69,14 @@ pub fn Forecast.entries_of(self, section: Section) -> [Entry] {
   @entries[section.start..section.end]
 }
 
-// Lists this round and the later ones again.
+// Lists this round and the later ones again, and then the champions.
 pub fn Forecast.update(edit self, under_way: Playoff, map: CityMap, first_round: Size) {
   proved require first_round <= under_way.rounds.size, @is_right_before(first_round, under_way, map)
   claim @is_right(under_way, map)
 
   @forget_from(first_round)
   var draft = Draft { lists_impossible: @lists_impossible }
-  for round in first_round..under_way.rounds.size + 1 {
+  for round in first_round..under_way.rounds.size {
     invariant draft.size == 0 and @is_right_before(round, under_way, map)
 
     if under_way.conferences.is_empty() {
@@ -84,6 +84,14 @@ pub fn Forecast.update(edit self, under_way: Playoff, map: CityMap, first_round:
     } else {
       @add_round(under_way, map, round, under_way.stages_in(round), edit draft)
     }
+  }
+
+  title = under_way.rounds.size
+  if under_way.conferences.is_empty() {
+    @add_champions(under_way, map, under_way.only_stage_in(title), edit draft)
+  } else {
+    @add_conference_champions(under_way, map, edit draft)
+    @add_champions(under_way, map, under_way.stages_in(title), edit draft)
   }
 }
 
@@ -98,7 +106,7 @@ fn Forecast.add_round(
   stages: [Stage],
   edit draft: Draft,
 ) {
-  proved require round <= under_way.rounds.size, under_way.is_staged_by(round, stages)
+  proved require round < under_way.rounds.size, under_way.is_staged_by(round, stages)
   proved require draft.size == 0, @is_right_before(round, under_way, map)
   proved require every section in @sections { section.round < round }
   claim draft.size == 0 and @is_right_before(round + 1, under_way, map)
@@ -106,15 +114,6 @@ fn Forecast.add_round(
 
   teams = everyone[..under_way.teams.size]
   proof the_stages_have_only_teams(under_way, round, stages, teams)
-  if round == under_way.rounds.size {
-    @add_conference_champions(under_way, map, edit draft)
-    draft.add_byes(stages, teams)
-    spec drafted_champions = draft.findings()
-    @add_section(:champions, round, edit draft)
-    proof the_last_section_is_true(self, drafted_champions, stages, under_way, map)
-    return
-  }
-
   games = odds.of_games_across(stages, map.homes)
   draft.add_matchups(games, @always_listed)
   proof the_matchups_are_told(draft, games, stages, map.homes)
@@ -122,7 +121,7 @@ fn Forecast.add_round(
   @add_section(:matchups, round, edit draft)
   proof the_last_section_is_true(self, drafted_matchups, stages, under_way, map)
   if stages[0].shape.byes > 0 {
-    draft.add_byes(stages, teams)
+    draft.add_byes_or_champions(stages, teams)
     spec drafted_byes = draft.findings()
     @add_section(:byes, round, edit draft)
     proof the_last_section_is_true(self, drafted_byes, stages, under_way, map)
@@ -155,11 +154,32 @@ fn Forecast.add_conference_champions(
 
     stages = [conference.stage(conference.round_count())]
     proof pool.draws_have_only_members(conference, conference.round_count())
-    draft.add_byes(stages, conference.members)
+    draft.add_byes_or_champions(stages, conference.members)
     spec drafted = draft.findings()
     @add_section(:conference_champions(at), title, edit draft)
     proof the_last_section_is_true(self, drafted, stages, under_way, map)
   }
+}
+
+// This is the last section. The stages are those of the title.
+fn Forecast.add_champions(
+  edit self,
+  under_way: Playoff,
+  map: CityMap,
+  stages: [Stage],
+  edit draft: Draft,
+) {
+  proved require under_way.is_staged_by(under_way.rounds.size, stages)
+  proved require draft.size == 0, @has_champions_of(under_way.conferences.size, under_way, map)
+  claim @is_right(under_way, map)
+
+  title = under_way.rounds.size
+  teams = everyone[..under_way.teams.size]
+  proof the_stages_have_only_teams(under_way, title, stages, teams)
+  draft.add_byes_or_champions(stages, teams)
+  spec drafted = draft.findings()
+  @add_section(:champions, title, edit draft)
+  proof the_last_section_is_true(self, drafted, stages, under_way, map)
 }
 
 inline fn Forecast.forget_from(edit self, round: Size) {
@@ -216,7 +236,8 @@ simd fn Draft.add_matchups(edit self, games: GameOdds, always_listed: PairSet) {
   }
 }
 
-fn Draft.add_byes(edit self, stages: [Stage], teams: [Team]) {
+// The title is treated as one more round, in which the champion has a bye, so this lists both.
+fn Draft.add_byes_or_champions(edit self, stages: [Stage], teams: [Team]) {
   proved require @size == 0, odds.are_alike(stages)
   proved require every stage in stages, draw in stage.draws() {
     rules.has_no_repeats(draw) and every team in draw { teams.has(team) }
