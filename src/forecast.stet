@@ -56,11 +56,11 @@ const max_pairs = max_teams * (max_teams - 1) / 2
 pub fn Forecast.new(under_way: Playoff, map: CityMap, lists_impossible: Bool) -> Forecast {
   claim result.is_right(under_way, map)
 
-  var found = Forecast { lists_impossible }
-  if lists_impossible { found.always_listed = every_pair(under_way) }
-  found.entries.reserve((under_way.rounds.size + 1) * max_pairs)
-  found.update(under_way, map, 0)
-  found
+  var forecast = Forecast { lists_impossible }
+  if lists_impossible { forecast.always_listed = every_pair(under_way) }
+  forecast.entries.reserve((under_way.rounds.size + 1) * max_pairs)
+  forecast.update(under_way, map, 0)
+  forecast
 }
 
 pub fn Forecast.entries_of(self, section: Section) -> [Entry] {

@@ -18,9 +18,9 @@ const six_equals = """
 
 fn listed(file: Str, round: Size, kind: Kind, lists_impossible: Bool = false) -> List<Entry> {
   under_way = bracket_file.read(file)
-  found = Forecast(under_way, CityMap(under_way), lists_impossible)
-  section = found.sections.first_where(each => each.round == round and each.kind == kind)
-  copy found.entries_of(section else panic("the report has this section"))
+  forecast = Forecast(under_way, CityMap(under_way), lists_impossible)
+  section = forecast.sections.first_where(each => each.round == round and each.kind == kind)
+  copy forecast.entries_of(section else panic("the report has this section"))
 }
 
 fn map_of(file: Str) -> CityMap { CityMap(bracket_file.read(file)) }
@@ -105,9 +105,9 @@ test "with what's impossible, each round has every pair, team and city" (
   under_way = bracket_file.read(samples.file_text(sample, names, samples.word))
   map = CityMap(under_way)
   places = names.cities + names.sites.filter_map(site => site)
-  found = Forecast(under_way, map, true)
-  for section in found.sections {
-    entries = found.entries_of(section)
+  forecast = Forecast(under_way, map, true)
+  for section in forecast.sections {
+    entries = forecast.entries_of(section)
     match section.kind {
       :matchups => {
         expect entries.all(each => each.subject < each.detail < teams)

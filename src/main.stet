@@ -92,22 +92,22 @@ type Format = text(Report) | csv(Sheet)
 const batch_size = 8 * 1024
 
 // Prints a playoff's reports.
-type Printer { map: CityMap, found: Forecast, format: Format, out: Buffer }
+type Printer { map: CityMap, forecast: Forecast, format: Format, out: Buffer }
 
-spec fn Printer.is_right(self, under_way: Playoff) -> Bool { @found.is_right(under_way, @map) }
+spec fn Printer.is_right(self, under_way: Playoff) -> Bool { @forecast.is_right(under_way, @map) }
 
 fn Printer.new(under_way: Playoff, request: Request) -> Printer {
   claim result.is_right(under_way)
 
   map = CityMap(under_way)
-  found = Forecast(under_way, map, request.all)
+  forecast = Forecast(under_way, map, request.all)
   format: Format = if request.csv {
     :csv(Sheet(under_way, map))
   } else {
     :text(Report(under_way, map))
   }
 
-  Printer { map, found, format, out: Buffer(3 * batch_size) }
+  Printer { map, forecast, format, out: Buffer(3 * batch_size) }
 }
 
 fn Printer.add_report(edit self, under_way: Playoff) {
@@ -116,12 +116,12 @@ fn Printer.add_report(edit self, under_way: Playoff) {
   proved require @is_right(under_way)
   claim @is_right(under_way)
 
-  for at in 0..@found.sections.size {
-    section = @found.sections[at]
-    entries = @found.entries_of(section)
+  for at in 0..@forecast.sections.size {
+    section = @forecast.sections[at]
+    entries = @forecast.entries_of(section)
     match @format {
-      :text(cells) => cells.add_section(edit @out, under_way, @map, section, entries)
-      :csv(cells) => cells.add_section(edit @out, under_way, @map, section, entries)
+      :text(report) => report.add_section(edit @out, under_way, @map, section, entries)
+      :csv(sheet) => sheet.add_section(edit @out, under_way, @map, section, entries)
     }
 
     if @out.size >= batch_size { @flush() }
@@ -129,7 +129,7 @@ fn Printer.add_report(edit self, under_way: Playoff) {
 }
 
 fn Printer.add_update(edit self, under_way: Playoff, news: News) {
-  proved require if news is :entered(win) { @found.is_right_up_to(win, under_way, @map) }
+  proved require if news is :entered(win) { @forecast.is_right_up_to(win, under_way, @map) }
   claim if succeeds { @is_right(under_way) }
 
   (win, first_round) = match news {
@@ -137,7 +137,7 @@ fn Printer.add_update(edit self, under_way: Playoff, news: News) {
     :undone(win) => (win, 0)
   }
 
-  @found.update(under_way, @map, first_round)
+  @forecast.update(under_way, @map, first_round)
   match @format {
     :text(_) => report.add_update_heading(edit @out, under_way, win, is_undone: news is :undone(_))
     :csv(_) => @out.add("\n")
@@ -190,7 +190,7 @@ fn follow(edit under_way: Playoff, edit printer: Printer) -> u8 {
 
     news = change else continue
     proof if news is :entered(win) {
-      forecast.earlier_rounds_stay_right(printer.found, before, under_way, printer.map, win)
+      forecast.earlier_rounds_stay_right(printer.forecast, before, under_way, printer.map, win)
     }
 
     printer.add_update(under_way, news)

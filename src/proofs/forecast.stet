@@ -216,15 +216,15 @@ proof fn the_same_draws_have_the_same_verdicts(a: Topic, b: Topic, findings: [Fi
 }
 
 proof fn the_last_section_is_true(
-  found: Forecast,
+  forecast: Forecast,
   drafted: [Finding],
   stages: [Stage],
   under_way: Playoff,
   map: CityMap,
 ) {
-  require found.sections.size > 0
+  require forecast.sections.size > 0
 
-  spec section = found.sections[found.sections.size - 1]
+  spec section = forecast.sections[forecast.sections.size - 1]
 
   spec by_rules = topic_by_rules(section.kind, section.round, under_way, map)
 
@@ -238,11 +238,11 @@ proof fn the_last_section_is_true(
   )
 
   require topic.is_told_by(drafted)
-  require are_the_same(found.findings_of(section), drafted)
+  require are_the_same(forecast.findings_of(section), drafted)
 
-  claim is_true(found.findings_of(section), section.kind, section.round, under_way, map)
+  claim is_true(forecast.findings_of(section), section.kind, section.round, under_way, map)
 
-  the_same_draws_have_the_same_verdicts(topic, by_rules, found.findings_of(section))
+  the_same_draws_have_the_same_verdicts(topic, by_rules, forecast.findings_of(section))
 }
 
 proof fn a_section_stays_true(
@@ -267,22 +267,22 @@ proof fn a_section_stays_true(
 
 // A result leaves the sections of its own round and the earlier ones as right as they were.
 pub proof fn earlier_rounds_stay_right(
-  found: Forecast,
+  forecast: Forecast,
   before: Playoff,
   after: Playoff,
   map: CityMap,
   win: Win,
 ) {
-  require found.is_right(before, map), after.has_moved_on(before, win)
-  claim found.is_right_up_to(win, after, map)
+  require forecast.is_right(before, map), after.has_moved_on(before, win)
+  claim forecast.is_right_up_to(win, after, map)
 
-  prove every round in 0..after.rounds.size, section in found.sections {
+  prove every round in 0..after.rounds.size, section in forecast.sections {
     if section.round <= round and after.is_sure_in(round, win) {
-      is_true(found.findings_of(section), section.kind, section.round, after, map)
+      is_true(forecast.findings_of(section), section.kind, section.round, after, map)
     }
   } by {
     a_section_stays_true(
-      found.findings_of(section),
+      forecast.findings_of(section),
       section.kind,
       section.round,
       before,
