@@ -29,7 +29,7 @@ pub type GameOdds {
   is_certain: [Bool; pairs] = [false; pairs],
   chances: [F64; pairs] = [0.0; pairs],
   more_than: [[F64; max_games]; lanes] = [[0.0; max_games]; lanes],  // By venue, and then games.
-  pub readonly fewest: Row = [max_games; lanes],  // Each venue's fewest games in any draw.
+  fewest: Row = [max_games; lanes],  // Each venue's fewest games in any draw.
   pub readonly most: Row = [0; lanes],
 }
 

@@ -47,12 +47,6 @@ pub fn Shape.survivors(self) -> TeamCount {
 // The host is the better seed.
 pub data Game { host: Team, visitor: Team }
 
-pub fn Shape.game(self, draw: Row, game: Int) -> Game {
-  require 0 <= game < @games
-
-  Game { host: draw[@byes + 2 * game], visitor: draw[@byes + 2 * game + 1] }
-}
-
 pub fn lineup_of(teams: [Team]) -> Row {
   require teams.size <= lanes
   claim is_lineup(result, teams)

@@ -94,9 +94,6 @@ proof fn a_site_has_every_game(topic: Topic, site: u8, games: Int) {
       == if city == site and count <= games { :certain } else { :impossible }
   }
 
-  claim topic.verdict(site, games) == :certain
-
-  across.a_city_has_none_or_all(site, topic.homes, topic.shape, topic.brackets)
   prove every city in 0..256, count in 1..256 {
     topic.verdict(city, count)
       == if city == site and count <= games { :certain } else { :impossible }
