@@ -175,6 +175,10 @@ proof fn stages_show_who_meets(under_way: Bracket, win: Win) {
   prove title.draws().has(title.draws()[0]) and title.shape.games == 0
 }
 
+// Every draw that the program lists has all its seats filled, with no team in two, and the better
+// seed hosts each game.
+//
+// No other proof uses this. It states README.md's rule "Everyone plays once".
 pub proof fn stages_are_seated(under_way: Bracket, round: Int) {
   require 0 <= round < under_way.stages.size
 

@@ -3,6 +3,8 @@ part of playoff
 
 // While the conferences are being played, no team can meet one from another conference. After that,
 // two teams can only meet if each may have won a conference of its own.
+//
+// No other proof uses this. It states README.md's rule "Conferences".
 pub proof fn conferences_meet_only_as_champions(under_way: Playoff, round: Int, a: Team, b: Team) {
   require not under_way.conferences.is_empty(), 0 <= round < under_way.rounds.size
   require verdict_across(:matchup(a, b), under_way.shape(round), under_way.draws(round))
@@ -43,6 +45,8 @@ pub proof fn conferences_meet_only_as_champions(under_way: Playoff, round: Int, 
 
 // A conference's matchups and byes have the verdicts of its bracket by itself. Those go by its
 // seeds, its rounds and its results, and by nothing else in the playoff.
+//
+// No other proof uses this. It states README.md's rule "A conference's own verdicts".
 pub proof fn a_conference_has_its_own_verdicts(
   under_way: Playoff,
   at: Int,

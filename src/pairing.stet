@@ -164,6 +164,8 @@ pub inline fn Squeezer.survivors(self, draw: Row, upsets: Upsets) -> Row {
 }
 
 // Squeezing keeps each bye and each game's winner, in their order, and nobody else.
+//
+// No other proof uses this. It states README.md's rule "Squeezing".
 pub proof fn squeezing_keeps_the_survivors(shape: Shape, draw: Row, upsets: Upsets, game: Int) {
   spec lineup = Squeezer(shape).survivors(draw, upsets)
   claim every line in 0..shape.byes { lineup[line] == draw[line] }

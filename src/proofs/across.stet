@@ -91,6 +91,8 @@ pub proof fn the_same_draws_have_the_same_verdict(
 
 // Where just one bracket plays a round, something is certain if it's in every draw, and impossible
 // if it's in none.
+//
+// No other proof uses this. It states README.md's rule "Verdicts", for one bracket.
 pub proof fn one_bracket_has_its_own_verdict(event: Event, shape: Shape, draws: List<Draw>) {
   claim verdict_across(event, shape, [draws]) == verdict_on(event, shape, draws)
 }

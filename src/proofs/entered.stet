@@ -9,6 +9,8 @@ import ./seating { each_survivor_has_one_seat, every_draw_is_seated, is_seated, 
 
 // A result holds in every outcome. Its game is in every draw of some round, its winner is in every
 // draw of the next, and its loser is in no later one.
+//
+// No other proof uses this. It states README.md's rule "A result holds".
 pub proof fn a_result_holds(schedule: Schedule, results: Results, winner: Team, loser: Team) {
   require are_settled(schedule, results), results[loser] == winner
   claim any round in 0..schedule.rounds.size {
