@@ -105,8 +105,10 @@ That prints the report above, and then a new one, which begins like this:
          60.0%  (4) Yetis   at (2) Herons  in Houston
          40.0%  (5) Otters  at (2) Herons  in Houston
 
+A game that has been played stays in the report, with its winner. A result is refused until its game is certain, since a mistyped name could otherwise knock out a team that never lost.
+
 ### Taking a result back
-If you entered the wrong winner, send `undo` with the same teams:
+If you entered the wrong winner, the opposite result is refused, so first send `undo` with the same teams:
 
     printf 'result Pilots beats Nomads\nundo Pilots beats Nomads\n' | tmp/odds examples/six.txt --follow
 
@@ -125,7 +127,7 @@ Either team may now be given the win. On a game night, run `tmp/odds examples/si
 
 A file of `-` means standard input. The exit code is 1 for a mistake in the file or in any result or `undo`, 2 for a wrong option or unreadable input, and 3 if output was lost.
 
-The CSV's columns are `kind,round,team,opponent,city,games,winner,verdict,chance`. The kind is `matchup`, `bye`, `city`, `conference_champion` or `champion`, and the *verdict* is `certain`, `possible` or `impossible`. A city has a row for each number of `games` from 1 to the most that it may have, with the chance of at least that many. A file with conferences gets a last column, `conference`, which is empty for a city or a matchup across conferences.
+The CSV's columns are `kind,round,team,opponent,city,games,winner,verdict,chance`. The kind is `matchup`, `bye`, `city`, `conference_champion` or `champion`, and the *verdict* is `certain`, `possible` or `impossible`. A `possible` entry may have a chance of 0 or 1, so only the verdict says what's settled. A city has a row for each number of `games` from 1 to the most that it may have, with the chance of at least that many. A file with conferences gets a last column, `conference`, which is empty for a city or a matchup across conferences.
 
 ## The bracket file
 Each line has one of these forms. Put straight quotes (`"`) around a name that has spaces. A word that begins with `#` starts a comment. The order of the rounds counts, and so does that of the conferences. Other lines may be in any order.
