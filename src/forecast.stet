@@ -77,6 +77,7 @@ pub fn Forecast.update(edit self, under_way: Playoff, map: CityMap, first_round:
   @forget_from(first_round)
   var draft = Draft { lists_impossible: @lists_impossible }
   for round in first_round..under_way.rounds.size {
+    // The rounds before this one are done.
     invariant draft.size == 0 and @is_right_before(round, under_way, map)
 
     if under_way.conferences.is_empty() {
